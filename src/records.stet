@@ -1,0 +1,15 @@
+// The rows that the server saves. A form shows the message that follows each `where`.
+import ../share/texts { is_filled_in }
+
+pub type UserName = Text where is_filled_in(it, 100), "Enter a name of up to 100 characters."
+pub type Title = Text where is_filled_in(it, 120), "Enter a title of up to 120 characters."
+
+pub type Question = Text
+  where is_filled_in(it, 4_000), "Say what the council is asking, in up to 4,000 characters."
+
+pub data Consultation {
+  title: Title,
+  question: Question,
+  closes_at: Moment,  // the first instant at which a point is too late
+  published_at: Moment? = none,
+}
