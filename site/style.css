@@ -21,6 +21,8 @@ textarea { min-height: 6rem }
 .field { display: grid; gap: .3rem }
 .reading { --gap: 1.5rem; width: 100%; max-width: 46rem; margin-inline: auto }
 .eyebrow { font: 600 .78rem/1.4 var(--font-sans); letter-spacing: .07em; text-transform: uppercase; color: var(--muted-foreground) }
+.prose { font: 1.15rem/1.55 var(--font-serif); white-space: pre-line }
+.voice { padding-inline-start: .9rem; border-inline-start: 3px solid var(--voice) }
 @media print { .screen-only { display: none } }
 
 /* Signing in */

@@ -1,8 +1,9 @@
 // Who may see and do what. Queries and mutations get their rows from these functions, and don't
 // test the caller themselves.
 import calls
-import server/backend { Staff }
-import ./records { Consultation }
+import server/backend { Staff, User }
+import server/private_rows
+import ./records { Consultation, Point, PointKey, Submission }
 import ./state { State }
 
 // ## Consultations
@@ -23,4 +24,43 @@ fn unpublished(db: State, id: Str) -> Consultation {
   }
 
   found
+}
+
+pub fn check_open(db: State, id: Str, now: Moment) {
+  claim succeeds
+    == (db.consultations.row(id) is some(asked)
+      and asked.published_at is none
+      and now < asked.closes_at)
+
+  found = consultation(db, id)
+  if found.published_at is not none or now >= found.closes_at {
+    fail calls.invalid("This consultation has closed, so it isn't taking new points.")
+  }
+}
+
+// ## A contributor's own points
+
+pub fn own_point_keys(db: State, user: User) -> List<PointKey> {
+  db.points.all_with_key(it => it.author, user.id).keys()
+}
+
+// Someone else's point gets the same answer as one that doesn't exist.
+pub fn own_point(db: State, user_id: Str, key: PointKey) -> Point {
+  claim succeeds == (db.points.row(key)?.author_id == user_id)
+
+  if db.points.get(key) is some(point) and point.author_id == user_id { return point }
+  fail calls.not_found("You haven't raised a point with that number.")
+}
+
+pub fn own_point_to_change(db: State, user_id: Str, key: PointKey) -> Point {
+  point = own_point(db, user_id, key)
+  _ = unpublished(db, key.0)
+  point
+}
+
+pub fn own_submission(db: State, user: User, key: PointKey) -> Submission? {
+  claim (result is not none) == (db.submissions.row(key)?.owner == user.id)
+
+  stored = try db.submissions.get(key)
+  stored.read(private_rows.read_as(user.id))
 }

@@ -2,6 +2,8 @@ import server/access_test { Customer }
 import server/scenarios { anonymous }
 import server/two_worlds
 import ./account { joined, signed_in }
+import ./consultations { river_plan }
+import ./points { raising }
 import ./main { play }
 import ./people { invited }
 
@@ -14,6 +16,8 @@ test "each route keeps users apart" with scenarios {
     :shared("/_calls/account/join"),
     :shared("/_calls/reset/*"),
     :shared("/_calls/consultations/list"),
+    :shared("/_calls/consultations/one"),
+    :shared_input("/_calls/points/raise", "consultation_id"),  // Anyone may answer a consultation.
   ])
 }
 
@@ -46,6 +50,8 @@ fn set_up_users(name: Str) -> Customer {
   expect signed_out.post("/_calls/sign_out", "").status() == 204
   ((clerk, _), (leaver, leaver_id)) =
     (invited("clerk-{name}", :staff), invited("left-{name}", :staff))
+  id = admin.send(Server.consultations.open(river_plan()))
+  _ = user.send(raising(id, "What {name} thinks"))
   Customer {
     people: [user],
     staff: [copy admin, copy clerk],  // They may see every user's data.

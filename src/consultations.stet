@@ -2,6 +2,7 @@
 import calls
 import time { Date }
 import server/backend { Now, Staff, Tx }
+import ./access
 import ./nz_time
 import ./records { Consultation, Question, Title }
 import ./state { State }
@@ -31,6 +32,10 @@ pub fn overview(id: Str, saved: Consultation, now: Moment) -> Overview {
 // The newest come first.
 export query list(db: State, now: Now) -> List<Overview> by anyone {
   db.consultations.all().reversed().map(row => overview(row.key(), row.value(), now))
+}
+
+export query one(db: State, now: Now, id: Text) -> Overview by anyone {
+  overview(id, access.consultation(db, id), now)
 }
 
 export mutation open(_staff: Staff, edit db: State, edit tx: Tx, details: Details) -> Text {

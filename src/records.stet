@@ -7,9 +7,24 @@ pub type Title = Text where is_filled_in(it, 120), "Enter a title of up to 120 c
 pub type Question = Text
   where is_filled_in(it, 4_000), "Say what the council is asking, in up to 4,000 characters."
 
+pub type PointText = Text
+  where is_filled_in(it, 3_000), "Write your point, in up to 3,000 characters."
+
+pub type Affiliation = Text where it.char_count() <= 100, "Keep this to 100 characters."
+
 pub data Consultation {
   title: Title,
   question: Question,
   closes_at: Moment,  // the first instant at which a point is too late
   published_at: Moment? = none,
 }
+
+// A consultation's id, and a point's number in it, which counts from 1.
+pub type PointKey = (Text, Int)
+
+// What a contributor wrote. It's saved apart from its Point, so that it can be kept private.
+pub data Submission { text: PointText, speaks_for: Affiliation }
+
+pub data Point { author_id: Text, raised_at: Moment, place: Place = :unsorted }
+
+pub type Place = unsorted | withdrawn

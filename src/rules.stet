@@ -1,6 +1,6 @@
 // The rules in NOTES.md, as the store enforces them. They run after every change, whichever
 // mutation or job made it, and if one is broken, nothing is saved. A rule that has a
-// `proved require` is also proved for every mutation.
+// `proved require` is also proved for every mutation. conditions.stet spells each one out.
 part of state
 
 pub State is saved_state.Stored {
@@ -10,19 +10,35 @@ pub State is saved_state.Stored {
 
   fn rules(before: State, after: State, edit tx: Tx) {
     // A new table won't compile until it's listed here.
-    State { names: _, consultations: _ } = after
+    State { names, consultations: _, points: _, submissions: _ } = after
+    is_staff = tx.role >= Role.staff.rank()
 
-    keep_staff_rules(before, after, edit tx)
+    only_own_name = names.all_changes(before.names, (id, _, _) => id == tx.user_id)
+    tx.guard_rule("only staff can set someone else's name", is_staff or only_own_name)
+
+    authors = tx.keeps_rule(
+      "a point is never lost, or put in someone else's name",
+      keeps_authors(before, after, tx.user_id),
+    )
+    proved require authors
+
+    deadline = tx.keeps_rule(
+      "a point is only raised while its consultation is open",
+      is_raised_in_time(before, after, tx.now),
+    )
+    proved require deadline
+
+    withdrawals = tx.keeps_rule(
+      "only its author withdraws a point, and that's final",
+      is_withdrawn_by_author(before, after, tx.user_id),
+    )
+    proved require withdrawals
+
+    words = tx.keeps_rule("nobody changes a point's words", keeps_words(before, after, tx.user_id))
+    proved require words
+
+    staff_only =
+      tx.keeps_rule("only staff run a consultation", is_staff or leaves_staff_work(before, after))
+    proved require staff_only
   }
-}
-
-fn is_by_staff(tx: Tx) -> Bool { tx.role >= Role.staff.rank() }
-
-fn keep_staff_rules(before: State, after: State, edit tx: Tx) {
-  only_own_name = after.names.all_changes(before.names, (id, _, _) => id == tx.user_id)
-  tx.guard_rule("only staff can set someone else's name", only_own_name or is_by_staff(tx))
-
-  is_untouched = after.consultations.all_changes(before.consultations, (_, _, _) => false)
-  kept_staff_only = tx.keeps_rule("only staff run a consultation", is_untouched or is_by_staff(tx))
-  proved require kept_staff_only
 }

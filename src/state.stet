@@ -1,19 +1,29 @@
 // The server's tables. Rows are held in memory, and each change is synced to a log on disk before
 // the reply is sent. rules.stet has the rules that every change has to follow.
+part conditions
 part rules
 
 import server/members
+import server/private_rows { Private }
 import server/saved_state { Tx }
 import server/store
-import ./records { Consultation, UserName }
+import ./records { Consultation, Point, PointKey, Submission, UserName }
 import ./roles { Role }
 
 pub type State {
   pub names: store.Table<Text, UserName> = store.Table(),  // by user id
   pub consultations: store.Table<Text, Consultation> = store.Table(),
+  pub points: store.Table<PointKey, Point, store.InMemory, PointIndexes> = store.Table(),
+  pub submissions: store.Table<PointKey, Private<Submission>> = store.Table(),
 }
 
 pub State is store.Tables
+
+pub data PointIndexes { author: store.Index<Text> }
+
+pub PointIndexes is store.Indexes<PointKey, Point> {
+  fn add_keys(edit self, _key: PointKey, point: Point) { @author.add(point.author_id) }
+}
 
 pub const database = saved_state.Database<State>.new()
 

@@ -1,6 +1,8 @@
 // These tests break each rule on purpose. The mutations never do, so nothing else would notice if
 // one were weakened or removed.
 
+import ./records
+
 const closing_time = Moment.epoch() + 24h
 
 fn sample_state() -> State {
@@ -11,7 +13,21 @@ fn sample_state() -> State {
     closes_at: closing_time,
   })
 
+  add_point(edit sample, 1, "hine")
   sample
+}
+
+fn words_of(author_id: Str, text: Str) -> Private<Submission> {
+  Private(author_id, Submission { text, speaks_for: "" })
+}
+
+fn add_point(edit db: State, number: Int, author_id: Str) {
+  db.points.put(("awa", number), Point { author_id, raised_at: Moment.epoch() })
+  db.submissions.put(("awa", number), words_of(author_id, "We do not agree."))
+}
+
+fn move_point(edit db: State, number: Int, place: records.Place) {
+  _ = db.points.update(("awa", number), point => { point.place = place })
 }
 
 // Returns the name of the rule that this edit breaks, or "" if it's allowed. Only "staff" is staff.
@@ -39,4 +55,35 @@ test "only staff run a consultation" {
   expect broken_by("staff", db => db.consultations.put("roads", another)) == ""
   expect broken_by("hine", db => db.consultations.put("roads", another))
     == "only staff run a consultation"
+}
+
+test "a point is never lost, or put in someone else's name" {
+  rule = "a point is never lost, or put in someone else's name"
+  expect broken_by("tama", db => add_point(edit db, 2, "tama")) == ""
+  expect broken_by("staff", db => add_point(edit db, 2, "tama")) == rule
+  expect broken_by("tama", db => add_point(edit db, 1, "tama")) == rule
+  expect broken_by("staff", db => db.points.remove(("awa", 1))) == rule
+}
+
+test "a point is only raised while its consultation is open" {
+  expect broken_by("tama", now: closing_time - 1ms, db => add_point(edit db, 2, "tama")) == ""
+  expect broken_by("tama", now: closing_time, db => add_point(edit db, 2, "tama"))
+    == "a point is only raised while its consultation is open"
+}
+
+test "only its author withdraws a point, and that's final" {
+  rule = "only its author withdraws a point, and that's final"
+  expect broken_by("hine", db => move_point(edit db, 1, :withdrawn)) == ""
+  expect broken_by(each("staff", "tama"), db => move_point(edit db, 1, :withdrawn)) == rule
+
+  var withdrawn = sample_state()
+  move_point(edit withdrawn, 1, :withdrawn)
+  expect broken_by("staff", before: withdrawn, db => move_point(edit db, 1, :unsorted)) == rule
+}
+
+test "nobody changes a point's words" {
+  (rule, user_id) = ("nobody changes a point's words", each("hine", "staff"))
+  expect broken_by(user_id, db => db.submissions.put(("awa", 1), words_of("hine", "We agree.")))
+    == rule
+  expect broken_by(user_id, db => db.submissions.remove(("awa", 1))) == rule
 }

@@ -58,6 +58,16 @@ view ConsultationCard(consultation: Overview) {
     <div><StageBadge consultation={consultation}/></div>
     <h3>{consultation.details.title}</h3>
     <p class="muted clamped">{consultation.details.question}</p>
+    <div class="row">
+      verb = if consultation.stage is :open { "Have your say" } else { "Read more" }
+      <a
+        class="button"
+        href="/consultations/{consultation.id}"
+        aria-label="{verb} on {consultation.details.title}"
+      >
+        {verb}
+      </a>
+    </div>
   </li>
 }
 

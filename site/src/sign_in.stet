@@ -6,10 +6,16 @@ import ../../src/account
 import ./layout { Field, Layout }
 
 // For a visitor this screen's query is refused, so the error page draws the form in its place.
-view SignedIn() at "/sign-in" in Layout {
+view SignedIn(consultation: Text? = none) at "/sign-in" in Layout {
   live name = await Server.account.my_name()
 
-  task go_home { router.replace("/") }
+  task go_back {
+    if consultation is some(id) {
+      router.replace("/consultations/{id}")
+    } else {
+      router.replace("/")
+    }
+  }
 
   <h1>"Kia ora, {@name}"</h1>
 }

@@ -1,0 +1,66 @@
+// One consultation as a contributor sees it: the question, a form to answer it, and their points.
+import widgets/toasts
+import ../../src/account
+import ../../src/consultations
+import ../../src/points
+import ./consultation_parts { StageBadge }
+import ./layout { Field, LongField, Narrow }
+import ./own_point { OwnPointCard }
+
+view ConsultationScreen(id: Text) at "/consultations/{id}" in Narrow {
+  live me = await Server.account.me()
+  live consultation = await Server.consultations.one(id)
+
+  <title>{@consultation.details.title}</title>
+  <div class="stack">
+    <div><StageBadge consultation={@consultation}/></div>
+    <h1>{@consultation.details.title}</h1>
+    <p class="prose">{@consultation.details.question}</p>
+  </div>
+  match @consultation.stage {
+    :open => if @me is none {
+      <div>
+        <a class="button primary" href="/sign-in?consultation={id}">"Sign in to have your say"</a>
+      </div>
+    } else {
+      <NewPointForm consultation_id={id}/>
+    }
+    else => <p class="alert">"This consultation has closed, so it isn't taking new points."</p>
+  }
+  if @me is not none { <OwnPoints consultation={@consultation}/> }
+}
+
+view NewPointForm(consultation_id: Str) {
+  <form
+    class="card"
+    on.submit={
+      number = await Server.points.raise(consultation_id, form)
+      form.reset()
+      toasts.show(
+        "Ngā mihi. That's point {number}, and the report has to account for it.",
+        kind: :success,
+      )
+    }
+  >
+    <h2>"Raise a point"</h2>
+    <LongField
+      label="Your point"
+      hint="Write in te reo Māori or English. Send each point separately, so that each gets an answer. Council staff will see it with your name, and it's only quoted if you approve."
+      name="text"
+      required
+    />
+    <Field label="Iwi, hapū, marae or group you speak for (optional)" name="speaks_for"/>
+    <footer><button class="primary">"Send this point"</button></footer>
+  </form>
+}
+
+view OwnPoints(consultation: consultations.Overview) {
+  live own = Server.points.mine(consultation.id)
+
+  if @own is some(own) and not own.is_empty() {
+    <h2>"Your points"</h2>
+    for point in own {
+      <OwnPointCard consultation={consultation} point={point}/>
+    }
+  }
+}

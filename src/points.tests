@@ -1,0 +1,100 @@
+import tasks
+import test_tabs { css, open_tab }
+import server/scenarios { TestClient, anonymous, kill, start, wait }
+import ./account { join_by_form, joined, signed_in }
+import ./consultations { river_plan }
+import ./main { play }
+
+with scenarios
+
+pub const tuna = "The tuna are gone from our awa, and we do not support another outfall at Te Puna."
+pub const drains = "Stormwater runs straight into the swimming hole."
+pub const parking = "Parking outside the kura is dangerous."
+
+// A consultation in which Hine has raised points 1 and 3, and Tama point 2.
+pub data Scene { id: Text, staff: TestClient, hine: TestClient, tama: TestClient }
+
+pub fn with_points() -> Scene {
+  staff = signed_in("admin")
+  id = staff.send(Server.consultations.open(river_plan()))
+  (hine, tama) = (joined("Hine"), joined("Tama"))
+  _ = hine.send(Server.points.raise(id, NewPoint { text: tuna, speaks_for: "Te Puna Marae" }))
+  _ = tama.send(raising(id, drains))
+  _ = hine.send(raising(id, parking))
+  Scene { id, staff, hine, tama }
+}
+
+pub fn raising(id: Str, text: Str) -> calls.ExportCall<Int> {
+  Server.points.raise(id, NewPoint { text, speaks_for: "" })
+}
+
+test "a visitor joins, comes back to the consultation, and raises a point" with test_tabs {
+  play(() => {
+    (scene, tab) = (with_points(), open_tab("/"))
+    tab.click("Have your say on River plan")
+    tab.click("Sign in to have your say")
+    join_by_form(tab, "Mere")
+    expect tab.address() == "/consultations/{scene.id}"
+
+    tab.type("Your point", "\u{a0}")
+    tab.click("Send this point")
+    expect tab.is_visible("Write your point, in up to 3,000 characters.")
+    tab.type("Your point", "Plant the banks.")
+    tab.click("Send this point")
+    expect tab.texts(css(".own-point .voice")) == ["Plant the banks."]
+    expect tab.is_visible("Point 4") and tab.is_visible("Raised on 1 March 2027")
+    expect tab.value("Your point") == ""
+  })
+}
+
+test "a point is saved once whatever the network does, and outlasts a restart" with test_tabs {
+  play(() => {
+    Scene { id, tama, .. } = with_points()
+    tab = tama.open_tab("/consultations/{id}")
+    tab.type("Your point", "Plant the banks.")
+    tab.set_network(each(:lost_request(1), :lost_reply(1), :repeat(5s)))
+    tab.click("Send this point")
+    wait(45s)
+    kill()
+    start([])
+    expect tama.send(Server.points.mine(id)).map(point => point.number) == [2, 4]
+  })
+}
+
+test "points that are raised at the same time each get a number of their own" {
+  play(() => {
+    Scene { id, hine, tama, .. } = with_points()
+    people = [copy hine, copy tama, hine, tama]
+    numbers = tasks.map_index(people.size, i => people[i].send(raising(id, "Point {i}")))
+    expect numbers.sorted() == [4, 5, 6, 7]
+  })
+}
+
+test "a consultation closes at midnight in New Zealand, though it's still that day in UTC" {
+  play(() => {
+    id = signed_in("admin").send(Server.consultations.open(river_plan(last_day: 1)))
+    hine = joined("Hine")
+    wait(119m)
+    expect hine.send(raising(id, "Just in time")) == 1
+    wait(1m)
+    expect hine.send(raising(id, "Too late")) fails e
+      and e.message == "This consultation has closed, so it isn't taking new points."
+    expect anonymous().send(Server.consultations.one(id)).stage is :drafting
+  })
+}
+
+test "only the person who raised a point can withdraw it" with test_tabs {
+  play(() => {
+    Scene { id, staff, hine, tama } = with_points()
+    for other in [staff, tama] {
+      expect other.send(Server.points.withdraw(id, 1)) fails e and e.kind is :not_found
+    }
+
+    tab = hine.open_tab("/consultations/{id}")
+    expect tab.texts(css(".own-point .voice")) == [tuna, parking]
+    tab.click("Withdraw point 1")
+    tab.click("Withdraw it")
+    expect tab.texts(css(".own-point .voice")) == [parking]
+    expect tab.is_visible("You withdrew this point.")
+  })
+}
