@@ -32,6 +32,15 @@ fn keeps_words(before: State, after: State, user_id: Str) -> Bool {
   })
 }
 
+fn keeps_answered_question(before: State, after: State) -> Bool {
+  after.consultations.all_changes(before.consultations, (id, old_row, new_row) => {
+    was = old_row else return true
+    new_row is some(row)
+      and (before.points.count_under(id) == 0
+        or (row.title == was.title and row.question == was.question))
+  })
+}
+
 // ## The report
 
 fn leaves_staff_work(before: State, after: State) -> Bool {

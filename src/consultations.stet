@@ -1,5 +1,5 @@
 // What the council is asking, and until when.
-import calls
+import calls { Edit }
 import time { Date }
 import server/backend { Now, Staff, Tx }
 import ./access
@@ -11,6 +11,7 @@ pub type Stage = open | drafting | published
 
 pub data Details { title: Title, question: Question, last_day: Date }
 pub data Overview { key id: Text, details: Details, stage: Stage }
+pub data DeskOverview { consultation: Overview, has_points: Bool }
 
 fn details_of(saved: Consultation) -> Details {
   last_day = nz_time.last_day_before(saved.closes_at)
@@ -38,6 +39,11 @@ export query one(db: State, now: Now, id: Text) -> Overview by anyone {
   overview(id, access.consultation(db, id), now)
 }
 
+export query for_staff(_staff: Staff, db: State, now: Now, id: Text) -> DeskOverview {
+  consultation = overview(id, access.consultation(db, id), now)
+  DeskOverview { consultation, has_points: db.points.count_under(id) > 0 }
+}
+
 export mutation open(_staff: Staff, edit db: State, edit tx: Tx, details: Details) -> Text {
   closes_at = deadline(details.last_day, tx.now)
   id = tx.new_id()
@@ -48,6 +54,37 @@ export mutation open(_staff: Staff, edit db: State, edit tx: Tx, details: Detail
   })
 
   id
+}
+
+export mutation change(
+  staff: Staff,
+  edit db: State,
+  now: Now,
+  id: Text,
+  edited: Edit<Details>,
+) -> Details {
+  var saved = access.consultation_to_change(db, staff, id)
+  was = details_of(saved)
+  details = edited.over(was)
+  is_reworded = details.title != was.title or details.question != was.question
+  if is_reworded and db.points.count_under(id) > 0 {
+    fail calls.invalid("People have answered this question, so its wording can't be changed.")
+  }
+
+  saved.title = details.title
+  saved.question = details.question
+
+  // Saving the form on the day of an early closing mustn't open it again.
+  if details.last_day != was.last_day { saved.closes_at = deadline(details.last_day, now) }
+  db.consultations.put(id, saved)
+  details
+}
+
+export mutation close_now(staff: Staff, edit db: State, now: Now, id: Text) {
+  saved = access.consultation_to_change(db, staff, id)
+  if now < saved.closes_at {
+    db.consultations.put(id, Consultation { ..saved, closes_at: now })
+  }
 }
 
 fn deadline(last_day: Date, now: Moment) -> Moment {

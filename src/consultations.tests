@@ -2,6 +2,7 @@ import test_tabs { css, open_tab }
 import server/scenarios { TestClient, anonymous }
 import ./account { joined, signed_in }
 import ./main { play }
+import ./points { raising, with_points }
 
 with scenarios
 
@@ -43,5 +44,37 @@ test "only staff can open a consultation" {
     opening = Server.consultations.open(river_plan())
     expect joined("hine").send(opening) fails e and e.kind is :forbidden
     expect anonymous().send(opening) fails e and e.kind is :signed_out
+  })
+}
+
+test "a question can be corrected until someone answers it" {
+  play(() => {
+    staff = signed_in("admin")
+    id = staff.send(Server.consultations.open(river_plan()))
+    corrected = Details { ..river_plan(), question: "What does the awa need?" }
+    _ = staff.send(Server.consultations.change(id, Edit.of(river_plan(), corrected)))
+    _ = joined("Hine").send(raising(id, "Shade"))
+    expect staff.send(Server.consultations.change(id, Edit.of(corrected, river_plan()))) fails e
+      and e.message == "People have answered this question, so its wording can't be changed."
+    expect anonymous().send(Server.consultations.one(id)).details == corrected
+  })
+}
+
+test "staff close a consultation early, and open it again with a later day" with test_tabs {
+  play(() => {
+    scene = with_points()
+    tab = scene.staff.open_tab("/desk/{scene.id}/details")
+    tab.click("Close early")
+    tab.click("Close it now")
+    expect tab.value("Last day to raise a point") == "2027-03-01"
+    tab.click("Save")
+    expect tab.is_visible("Report being written")
+    expect scene.hine.send(raising(scene.id, "One more")) fails e
+      and e.message.contains("has closed")
+
+    tab.type("Last day to raise a point", "2027-03-20")
+    tab.click("Save")
+    expect tab.is_visible("Open until 20 March 2027")
+    expect scene.hine.send(raising(scene.id, "One more")) == 4
   })
 }

@@ -37,6 +37,12 @@ pub State is saved_state.Stored {
     words = tx.keeps_rule("nobody changes a point's words", keeps_words(before, after, tx.user_id))
     proved require words
 
+    question = tx.keeps_rule(
+      "a question that has been answered isn't changed",
+      keeps_answered_question(before, after),
+    )
+    proved require question
+
     staff_only =
       tx.keeps_rule("only staff run a consultation", is_staff or leaves_staff_work(before, after))
     proved require staff_only

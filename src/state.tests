@@ -87,3 +87,10 @@ test "nobody changes a point's words" {
     == rule
   expect broken_by(user_id, db => db.submissions.remove(("awa", 1))) == rule
 }
+
+test "a question that has been answered isn't changed" {
+  rule = "a question that has been answered isn't changed"
+  reworded = Consultation { title: "River", question: "Why not?", closes_at: closing_time }
+  expect broken_by("staff", db => db.consultations.put("awa", reworded)) == rule
+  expect broken_by("staff", db => db.consultations.remove("awa")) == rule
+}
