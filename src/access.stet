@@ -3,7 +3,7 @@
 import calls
 import server/backend { Staff, User }
 import server/private_rows
-import ./records { Consultation, Point, PointKey, Submission }
+import ./records { Consultation, Point, PointKey, Submission, Theme, ThemeKey }
 import ./state { State }
 
 // ## Consultations
@@ -63,4 +63,15 @@ pub fn own_submission(db: State, user: User, key: PointKey) -> Submission? {
 
   stored = try db.submissions.get(key)
   stored.read(private_rows.read_as(user.id))
+}
+
+// ## What staff work on
+
+pub fn theme(db: State, _staff: Staff, key: ThemeKey) -> Theme {
+  db.themes.get(key) else fail calls.not_found("That theme has been removed.")
+}
+
+pub fn theme_to_change(db: State, staff: Staff, key: ThemeKey) -> Theme {
+  _ = unpublished(db, key.0)
+  theme(db, staff, key)
 }

@@ -45,4 +45,5 @@ fn keeps_answered_question(before: State, after: State) -> Bool {
 
 fn leaves_staff_work(before: State, after: State) -> Bool {
   after.consultations.all_changes(before.consultations, (_, _, _) => false)
+    and after.themes.all_changes(before.themes, (_, _, _) => false)
 }

@@ -10,6 +10,7 @@ pub type Question = Text
 pub type PointText = Text
   where is_filled_in(it, 3_000), "Write your point, in up to 3,000 characters."
 
+pub type Prose = Text where it.char_count() <= 6_000, "Keep this to 6,000 characters."
 pub type Affiliation = Text where it.char_count() <= 100, "Keep this to 100 characters."
 
 pub data Consultation {
@@ -28,3 +29,9 @@ pub data Submission { text: PointText, speaks_for: Affiliation }
 pub data Point { author_id: Text, raised_at: Moment, place: Place = :unsorted }
 
 pub type Place = unsorted | withdrawn
+
+// A consultation's id, and a theme's.
+pub type ThemeKey = (Text, Text)
+
+// One section of the report. Sections are in the order of their positions, which may have gaps.
+pub data Theme { title: Title, position: Int, summary: Prose = "", response: Prose = "" }

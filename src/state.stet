@@ -7,7 +7,7 @@ import server/members
 import server/private_rows { Private }
 import server/saved_state { Tx }
 import server/store
-import ./records { Consultation, Point, PointKey, Submission, UserName }
+import ./records { Consultation, Point, PointKey, Submission, Theme, ThemeKey, UserName }
 import ./roles { Role }
 
 pub type State {
@@ -15,6 +15,7 @@ pub type State {
   pub consultations: store.Table<Text, Consultation> = store.Table(),
   pub points: store.Table<PointKey, Point, store.InMemory, PointIndexes> = store.Table(),
   pub submissions: store.Table<PointKey, Private<Submission>> = store.Table(),
+  pub themes: store.Table<ThemeKey, Theme> = store.Table(),
 }
 
 pub State is store.Tables

@@ -51,10 +51,13 @@ test "only staff can set someone else's name" {
 }
 
 test "only staff run a consultation" {
+  (user_id, rule) = each(("staff", ""), ("hine", "only staff run a consultation"))
   another = Consultation { title: "Roads", question: "Where?", closes_at: closing_time }
-  expect broken_by("staff", db => db.consultations.put("roads", another)) == ""
-  expect broken_by("hine", db => db.consultations.put("roads", another))
-    == "only staff run a consultation"
+  expect broken_by(user_id, db => db.consultations.put("roads", another)) == rule
+  expect broken_by(user_id, db => db.themes.put(("awa", "new"), Theme {
+    title: "New",
+    position: 2,
+  })) == rule
 }
 
 test "a point is never lost, or put in someone else's name" {

@@ -8,6 +8,8 @@ import ./home_screen
 import ./people_screen
 import ./consultation_screen
 import ./details_screen
+import ./theme_screen
+import ./themes_screen
 import ./reset_screens
 import ./sign_in { SignInForm }
 

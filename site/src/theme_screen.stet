@@ -1,0 +1,71 @@
+// Where staff write one section of the report.
+import calls
+import editing { Draft }
+import router
+import widgets/dialog
+import widgets/toasts
+import ../../src/consultations
+import ../../src/themes { ListedTheme }
+import ./desk { Desk }
+import ./layout { Field, LongField }
+
+view ThemeScreen(id: Text, theme_id: Text) at "/desk/{id}/themes/{theme_id}" in Desk {
+  live desk = await Server.consultations.for_staff(id)
+  live theme = await Server.themes.one(id, theme_id)
+  live is_published = @desk.consultation.stage is :published
+
+  <header>
+    <h2>{@theme.writing.title}</h2>
+    if not @is_published { <RemoveButton consultation_id={id} theme={@theme}/> }
+  </header>
+  <WritingForm consultation_id={id} theme={@theme} is_published={@is_published}/>
+}
+
+view WritingForm(consultation_id: Str, theme: ListedTheme, is_published: Bool) {
+  var draft = Draft.of(theme.writing)
+
+  <form
+    class="card"
+    edits={edit @draft}
+    key={theme.id}
+    on.submit={
+      await Server.themes.write(consultation_id, theme.id, form)
+      toasts.show("Saved", kind: :success)
+    }
+  >
+    <Field label="Heading" value={edit @draft.title} required readonly={is_published}/>
+    <LongField
+      label="What we heard"
+      hint="Sum up these points in the council's own words."
+      value={edit @draft.summary}
+      readonly={is_published}
+    />
+    <LongField
+      label="The council's response"
+      hint="This has to answer every point in the theme. The people who raised them can read it, marked as a draft, as soon as it's saved."
+      value={edit @draft.response}
+      readonly={is_published}
+    />
+    if not is_published { <footer><button class="primary">"Save"</button></footer> }
+  </form>
+}
+
+view RemoveButton(consultation_id: Str, theme: ListedTheme) {
+  live decision = calls.deciding_on(theme.writing)
+
+  <button
+    class="ghost"
+    on.click={
+      if await dialog.confirm(
+        "Remove “{theme.writing.title}”?",
+        accept: "Remove it",
+        is_destructive: true,
+      ) {
+        await Server.themes.remove(consultation_id, theme.id, @decision.seen)
+        router.replace("/desk/{consultation_id}/themes")
+      }
+    }
+  >
+    "Remove this theme"
+  </button>
+}

@@ -1,0 +1,102 @@
+// The themes that staff group points under, each with the council's response.
+import calls { Edit, Seen }
+import unicode
+import server/backend { Staff, Tx }
+import ../share/texts { has_content }
+import ./access
+import ./records { Prose, Theme, Title }
+import ./state { State }
+
+pub type ThemeTitle = Title
+
+pub data Writing { title: Title, summary: Prose, response: Prose }
+pub data ListedTheme { key id: Text, writing: Writing, has_response: Bool }
+
+fn writing_of(theme: Theme) -> Writing {
+  Writing { title: theme.title, summary: theme.summary, response: theme.response }
+}
+
+fn listed(id: Str, theme: Theme) -> ListedTheme {
+  ListedTheme { id, writing: writing_of(theme), has_response: has_content(theme.response) }
+}
+
+// A consultation's themes and their ids, in the report's order.
+pub fn in_order(db: State, consultation_id: Str) -> List<(Text, Theme)> {
+  rows = db.themes.all().under(consultation_id).map(row => (row.key().1, row.value()))
+  rows.sorted_by(row => row.1.position)
+}
+
+export query list(_staff: Staff, db: State, consultation_id: Text) -> List<ListedTheme> {
+  in_order(db, consultation_id).map(((id, theme)) => listed(id, theme))
+}
+
+export query one(staff: Staff, db: State, consultation_id: Text, id: Text) -> ListedTheme {
+  listed(id, access.theme(db, staff, (consultation_id, id)))
+}
+
+export mutation add(
+  staff: Staff,
+  edit db: State,
+  edit tx: Tx,
+  consultation_id: Text,
+  title: ThemeTitle,
+) -> Text {
+  _ = access.consultation_to_change(db, staff, consultation_id)
+  id = tx.new_id()
+  check_title_is_free(db, consultation_id, id, title)
+  last_position = in_order(db, consultation_id).map(row => row.1.position).max() else 0
+  db.themes.insert((consultation_id, id), Theme { title, position: last_position + 1 })
+  id
+}
+
+export mutation write(
+  staff: Staff,
+  edit db: State,
+  consultation_id: Text,
+  id: Text,
+  edited: Edit<Writing>,
+) -> Writing {
+  saved = access.theme_to_change(db, staff, (consultation_id, id))
+  writing = edited.over(writing_of(saved))
+  check_title_is_free(db, consultation_id, id, writing.title)
+  Writing { title, summary, response } = writing
+  db.themes.put((consultation_id, id), Theme { ..saved, title, summary, response })
+  writing
+}
+
+// Puts a theme in front of `next_id`, or last if there's no such theme.
+export mutation move(
+  staff: Staff,
+  edit db: State,
+  consultation_id: Text,
+  id: Text,
+  next_id: Text?,
+) {
+  _ = access.theme_to_change(db, staff, (consultation_id, id))
+  var ids = in_order(db, consultation_id).map(row => row.0).filter(other => other != id)
+  ids.insert(ids.find_where(other => next_id == other) else ids.size, id)
+  for position, theme_id in ids {
+    _ = db.themes.update((consultation_id, theme_id), theme => { theme.position = position })
+  }
+}
+
+export mutation remove(
+  staff: Staff,
+  edit db: State,
+  consultation_id: Text,
+  id: Text,
+  seen: Seen<Writing>,
+) {
+  saved = access.theme_to_change(db, staff, (consultation_id, id))
+  seen.check_unchanged(writing_of(saved))
+  db.themes.remove((consultation_id, id))
+}
+
+// Contributors are told where a point went by its theme's title, so no two may share one.
+fn check_title_is_free(db: State, consultation_id: Str, id: Str, title: Str) {
+  for (other_id, other) in in_order(db, consultation_id) {
+    if other_id != id and unicode.name_key(other.title) == unicode.name_key(title) {
+      fail calls.invalid("There's already a theme with that title.", field: "title")
+    }
+  }
+}

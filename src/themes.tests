@@ -1,0 +1,62 @@
+import test_tabs { css }
+import server/scenarios
+import ./main { play }
+import ./people { invited }
+import ./points { Scene, with_points }
+
+with scenarios
+
+pub fn rewrite(scene: Scene, theme_id: Str, change: fn(edit Writing)) {
+  was = scene.staff.send(Server.themes.one(scene.id, theme_id)).writing
+  var writing = copy was
+  change(edit writing)
+  _ = scene.staff.send(Server.themes.write(scene.id, theme_id, Edit.of(was, writing)))
+}
+
+test "staff add themes, respond to one and remove another" with test_tabs {
+  play(() => {
+    scene = with_points()
+    tab = scene.staff.open_tab("/desk/{scene.id}/themes")
+    for title in ["Water", "Access", "Roads", "water "] {
+      tab.type("New theme", title)
+      tab.click("Add theme")
+    }
+
+    expect tab.is_visible("There's already a theme with that title.")
+    tab.click("Access")
+    tab.type("The council's response", "We will build a path.")
+    tab.click("Save")
+    tab.click("Themes")
+    tab.click("Roads")
+    tab.click("Remove this theme")
+    tab.click("Remove it")
+    expect tab.texts(css(".theme-row a")) == ["Water", "Access"]
+    expect tab.texts(css(".theme-row .badge")) == ["Needs a response", "Has a response"]
+  })
+}
+
+test "themes stay in the order that staff put them in" {
+  play(() => {
+    Scene { id, staff, .. } = with_points()
+    ids = ["A", "B", "C"].map(title => staff.send(Server.themes.add(id, title)))
+    staff.send(Server.themes.move(id, ids[2], ids[0]))
+    staff.send(Server.themes.move(id, ids[0], none))
+    _ = staff.send(Server.themes.add(id, "D"))
+    expect staff.send(Server.themes.list(id)).map(theme => theme.writing.title).join("") == "CBAD"
+  })
+}
+
+test "one writer doesn't overwrite another's response" with test_tabs {
+  play(() => {
+    Scene { id, staff, .. } = with_points()
+    water = staff.send(Server.themes.add(id, "Water"))
+    address = "/desk/{id}/themes/{water}"
+    (first, second) = (staff.open_tab(address), invited("sam", :staff).0.open_tab(address))
+    first.type("The council's response", "We will fence it.")
+    second.type("The council's response", "We will plant it.")
+    first.click("Save")
+    second.click("Save")
+    expect second.has_text(css("body"), "while you were editing")
+    expect staff.send(Server.themes.one(id, water)).writing.response == "We will fence it."
+  })
+}
