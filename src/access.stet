@@ -4,6 +4,7 @@ import calls
 import server/backend { Staff, User }
 import server/private_rows
 import ./records { Consultation, Point, PointKey, Submission, Theme, ThemeKey }
+import ./roles { Role }
 import ./state { State }
 
 // ## Consultations
@@ -74,4 +75,17 @@ pub fn theme(db: State, _staff: Staff, key: ThemeKey) -> Theme {
 pub fn theme_to_change(db: State, staff: Staff, key: ThemeKey) -> Theme {
   _ = unpublished(db, key.0)
   theme(db, staff, key)
+}
+
+pub fn any_point(db: State, _staff: Staff, key: PointKey) -> Point {
+  db.points.get(key) else fail calls.not_found("There's no point with that number.")
+}
+
+// This is none once the point has been withdrawn.
+pub fn any_submission(db: State, staff: Staff, key: PointKey) -> Submission? {
+  claim if result is not none { staff.role >= Role.staff.rank() }
+
+  if staff.role < Role.staff.rank() { return none }
+  stored = try db.submissions.get(key)
+  stored.read(private_rows.read_as(stored.owner))
 }

@@ -62,6 +62,7 @@ fn set_up_users(name: Str) -> Customer {
       "/_calls/consultations/change",
       "/_calls/consultations/close_now",
       "/_calls/themes/*",
+      "/_calls/sorting/*",
     ],
     refused: [(signed_out, "/_calls/account/my_name"), (clerk, only_for_admins)],
     leavers: [(leaver, admin.new_call(Server.people.set_disabled(leaver_id, true)))],

@@ -41,9 +41,23 @@ fn keeps_answered_question(before: State, after: State) -> Bool {
   })
 }
 
+fn has_points_themes(before: State, after: State) -> Bool {
+  is_put_in_theme = after.points.all_changes(before.points, (key, _, point) => {
+    some(:in_theme(theme_id)) = point?.place else return true
+    after.themes.has((key.0, theme_id))
+  })
+
+  is_put_in_theme and after.themes.all_changes(before.themes, (key, _, theme) => {
+    theme is not none or after.points.count_by(it => it.theme, key) == 0
+  })
+}
+
 // ## The report
 
 fn leaves_staff_work(before: State, after: State) -> Bool {
   after.consultations.all_changes(before.consultations, (_, _, _) => false)
     and after.themes.all_changes(before.themes, (_, _, _) => false)
+    and after.points.all_changes(before.points, (_, old_point, point) => {
+      point?.place == (if old_point is none { Place.unsorted } else { Place.withdrawn })
+    })
 }

@@ -10,6 +10,7 @@ pub type Question = Text
 pub type PointText = Text
   where is_filled_in(it, 3_000), "Write your point, in up to 3,000 characters."
 
+pub type Reason = Text where is_filled_in(it, 1_000), "Give a reason, in up to 1,000 characters."
 pub type Prose = Text where it.char_count() <= 6_000, "Keep this to 6,000 characters."
 pub type Affiliation = Text where it.char_count() <= 100, "Keep this to 100 characters."
 
@@ -28,7 +29,7 @@ pub data Submission { text: PointText, speaks_for: Affiliation }
 
 pub data Point { author_id: Text, raised_at: Moment, place: Place = :unsorted }
 
-pub type Place = unsorted | withdrawn
+pub type Place = unsorted | in_theme(theme_id: Text) | set_aside(reason: Reason) | withdrawn
 
 // A consultation's id, and a theme's.
 pub type ThemeKey = (Text, Text)

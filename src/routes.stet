@@ -7,6 +7,7 @@ import ./consultations
 import ./people
 import ./points
 import ./themes
+import ./sorting
 import ./reset
 import ./state { database }
 
@@ -24,6 +25,7 @@ pub fn add(edit router: backend.Router) {
   people.add_routes(edit router)
   points.add_routes(edit router)
   themes.add_routes(edit router)
+  sorting.add_routes(edit router)
   reset.add_routes(edit router)
   backend.add_sign_out(edit router, database)
   router.background(() => account_mail.send_codes(database))

@@ -47,4 +47,10 @@ pub State is saved_state.Stored {
       tx.keeps_rule("only staff run a consultation", is_staff or leaves_staff_work(before, after))
     proved require staff_only
   }
+
+  // A new release also tests these on the rows that it starts with.
+  fn invariants(before: State, after: State, edit checks: saved_state.Checks) {
+    themes_exist = checks.keeps_rule("a point's theme exists", has_points_themes(before, after))
+    proved require themes_exist
+  }
 }

@@ -7,7 +7,7 @@ import server/members
 import server/private_rows { Private }
 import server/saved_state { Tx }
 import server/store
-import ./records { Consultation, Point, PointKey, Submission, Theme, ThemeKey, UserName }
+import ./records { Consultation, Place, Point, PointKey, Submission, Theme, ThemeKey, UserName }
 import ./roles { Role }
 
 pub type State {
@@ -20,10 +20,13 @@ pub type State {
 
 pub State is store.Tables
 
-pub data PointIndexes { author: store.Index<Text> }
+pub data PointIndexes { author: store.Index<Text>, theme: store.Index<ThemeKey> }
 
 pub PointIndexes is store.Indexes<PointKey, Point> {
-  fn add_keys(edit self, _key: PointKey, point: Point) { @author.add(point.author_id) }
+  fn add_keys(edit self, key: PointKey, point: Point) {
+    @author.add(point.author_id)
+    if point.place is :in_theme(theme_id) { @theme.add((key.0, theme_id)) }
+  }
 }
 
 pub const database = saved_state.Database<State>.new()

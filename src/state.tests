@@ -1,8 +1,6 @@
 // These tests break each rule on purpose. The mutations never do, so nothing else would notice if
 // one were weakened or removed.
 
-import ./records
-
 const closing_time = Moment.epoch() + 24h
 
 fn sample_state() -> State {
@@ -13,7 +11,9 @@ fn sample_state() -> State {
     closes_at: closing_time,
   })
 
+  sample.themes.put(("awa", "water"), Theme { title: "Water", position: 1, response: "We won't." })
   add_point(edit sample, 1, "hine")
+  move_point(edit sample, 1, :in_theme("water"))
   sample
 }
 
@@ -26,7 +26,7 @@ fn add_point(edit db: State, number: Int, author_id: Str) {
   db.submissions.put(("awa", number), words_of(author_id, "We do not agree."))
 }
 
-fn move_point(edit db: State, number: Int, place: records.Place) {
+fn move_point(edit db: State, number: Int, place: Place) {
   _ = db.points.update(("awa", number), point => { point.place = place })
 }
 
@@ -54,6 +54,7 @@ test "only staff run a consultation" {
   (user_id, rule) = each(("staff", ""), ("hine", "only staff run a consultation"))
   another = Consultation { title: "Roads", question: "Where?", closes_at: closing_time }
   expect broken_by(user_id, db => db.consultations.put("roads", another)) == rule
+  expect broken_by(user_id, db => move_point(edit db, 1, :set_aside("Not ours"))) == rule
   expect broken_by(user_id, db => db.themes.put(("awa", "new"), Theme {
     title: "New",
     position: 2,
@@ -96,4 +97,10 @@ test "a question that has been answered isn't changed" {
   reworded = Consultation { title: "River", question: "Why not?", closes_at: closing_time }
   expect broken_by("staff", db => db.consultations.put("awa", reworded)) == rule
   expect broken_by("staff", db => db.consultations.remove("awa")) == rule
+}
+
+test "a point's theme exists" {
+  rule = "a point's theme exists"
+  expect broken_by("staff", db => move_point(edit db, 1, :in_theme("gone"))) == rule
+  expect broken_by("staff", db => db.themes.remove(("awa", "water"))) == rule
 }

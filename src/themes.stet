@@ -4,20 +4,25 @@ import unicode
 import server/backend { Staff, Tx }
 import ../share/texts { has_content }
 import ./access
-import ./records { Prose, Theme, Title }
+import ./records { Prose, Theme, ThemeKey, Title }
 import ./state { State }
 
 pub type ThemeTitle = Title
 
 pub data Writing { title: Title, summary: Prose, response: Prose }
-pub data ListedTheme { key id: Text, writing: Writing, has_response: Bool }
+pub data ListedTheme { key id: Text, writing: Writing, has_response: Bool, point_count: Int }
 
 fn writing_of(theme: Theme) -> Writing {
   Writing { title: theme.title, summary: theme.summary, response: theme.response }
 }
 
-fn listed(id: Str, theme: Theme) -> ListedTheme {
-  ListedTheme { id, writing: writing_of(theme), has_response: has_content(theme.response) }
+fn listed(db: State, key: ThemeKey, theme: Theme) -> ListedTheme {
+  ListedTheme {
+    id: key.1,
+    writing: writing_of(theme),
+    has_response: has_content(theme.response),
+    point_count: db.points.count_by(it => it.theme, key),
+  }
 }
 
 // A consultation's themes and their ids, in the report's order.
@@ -27,11 +32,11 @@ pub fn in_order(db: State, consultation_id: Str) -> List<(Text, Theme)> {
 }
 
 export query list(_staff: Staff, db: State, consultation_id: Text) -> List<ListedTheme> {
-  in_order(db, consultation_id).map(((id, theme)) => listed(id, theme))
+  in_order(db, consultation_id).map(((id, theme)) => listed(db, (consultation_id, id), theme))
 }
 
 export query one(staff: Staff, db: State, consultation_id: Text, id: Text) -> ListedTheme {
-  listed(id, access.theme(db, staff, (consultation_id, id)))
+  listed(db, (consultation_id, id), access.theme(db, staff, (consultation_id, id)))
 }
 
 export mutation add(
@@ -89,6 +94,10 @@ export mutation remove(
 ) {
   saved = access.theme_to_change(db, staff, (consultation_id, id))
   seen.check_unchanged(writing_of(saved))
+  if db.points.count_by(it => it.theme, (consultation_id, id)) > 0 {
+    fail calls.invalid("Move this theme's points somewhere else before you remove it.")
+  }
+
   db.themes.remove((consultation_id, id))
 }
 

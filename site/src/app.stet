@@ -10,6 +10,7 @@ import ./consultation_screen
 import ./details_screen
 import ./theme_screen
 import ./themes_screen
+import ./points_screen
 import ./reset_screens
 import ./sign_in { SignInForm }
 

@@ -15,6 +15,7 @@ pub view Desk(id: Text, children: view()) at "/desk/{id}" in Layout {
       <StageBadge consultation={@consultation}/>
     </div>
     <nav class="desk-nav" aria-label="This consultation">
+      <DeskLink id={id} section="points">"Points"</DeskLink>
       <DeskLink id={id} section="themes">"Themes"</DeskLink>
       <DeskLink id={id} section="details">"Details"</DeskLink>
     </nav>

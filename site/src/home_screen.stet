@@ -25,7 +25,9 @@ view Home() at "/" in Layout {
     <p class="empty">"The council hasn't opened a consultation yet."</p>
   }
   <ul class="cards">
-    for consultation in @all { <ConsultationCard consultation={consultation}/> }
+    for consultation in @all {
+      <ConsultationCard consultation={consultation} is_staff={@is_staff}/>
+    }
   </ul>
 }
 
@@ -53,12 +55,21 @@ view Welcome() {
   </div>
 }
 
-view ConsultationCard(consultation: Overview) {
+view ConsultationCard(consultation: Overview, is_staff: Bool) {
   <li class="card stack">
     <div><StageBadge consultation={consultation}/></div>
     <h3>{consultation.details.title}</h3>
     <p class="muted clamped">{consultation.details.question}</p>
     <div class="row">
+      if is_staff {
+        <a
+          class="button"
+          href="/desk/{consultation.id}/points"
+          aria-label="Work on {consultation.details.title}"
+        >
+          <Icon name={icons.pen_line}/>"Work on it"
+        </a>
+      }
       verb = if consultation.stage is :open { "Have your say" } else { "Read more" }
       <a
         class="button"
@@ -83,8 +94,8 @@ view NewConsultation() at "/new" in Narrow {
       edits={edit @draft}
       key={1}
       on.submit={
-        _ = await Server.consultations.open(form)
-        router.push("/")
+        id = await Server.consultations.open(form)
+        router.push("/desk/{id}/points")
       }
     >
       <DetailsFields details={edit @draft}/>

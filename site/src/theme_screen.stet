@@ -8,17 +8,32 @@ import ../../src/consultations
 import ../../src/themes { ListedTheme }
 import ./desk { Desk }
 import ./layout { Field, LongField }
+import ./point_parts { PointCard }
+import ../../src/sorting
 
 view ThemeScreen(id: Text, theme_id: Text) at "/desk/{id}/themes/{theme_id}" in Desk {
   live desk = await Server.consultations.for_staff(id)
   live theme = await Server.themes.one(id, theme_id)
+  live points = await Server.sorting.in_theme(id, theme_id)
   live is_published = @desk.consultation.stage is :published
 
   <header>
     <h2>{@theme.writing.title}</h2>
-    if not @is_published { <RemoveButton consultation_id={id} theme={@theme}/> }
+    if @points.is_empty() and not @is_published {
+      <RemoveButton consultation_id={id} theme={@theme}/>
+    }
   </header>
-  <WritingForm consultation_id={id} theme={@theme} is_published={@is_published}/>
+  <div class="with-aside">
+    <div class="stack">
+      <WritingForm consultation_id={id} theme={@theme} is_published={@is_published}/>
+    </div>
+    <aside class="stack" aria-label="The points in this theme">
+      if @points.is_empty() {
+        <p class="empty">"No points have been moved to this theme yet."</p>
+      }
+      for point in @points { <PointCard point={point}></PointCard> }
+    </aside>
+  </div>
 }
 
 view WritingForm(consultation_id: Str, theme: ListedTheme, is_published: Bool) {

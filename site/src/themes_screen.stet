@@ -54,6 +54,7 @@ fn with_move(saved: [ListedTheme], id: Str, next_id: Text?) -> List<ListedTheme>
 view ThemeRow(consultation_id: Str, theme: ListedTheme) {
   <div class="row theme-row">
     <a href="/desk/{consultation_id}/themes/{theme.id}">{theme.writing.title}</a>
+    <small class="muted">{theme.point_count.with_noun("point", "points")}</small>
     if theme.has_response {
       <span class="badge success end">"Has a response"</span>
     } else {

@@ -1,0 +1,35 @@
+// Pieces of a point that several of the staff's screens draw.
+import ../../src/progress { Standing }
+import ../../src/sorting { StaffPoint }
+
+pub table standing_label(standing: Standing) -> Str {
+  :unsorted   => "Not sorted"
+  :unanswered => "No response yet"
+  :answered   => "Answered"
+  :set_aside  => "Set aside"
+  :withdrawn  => "Withdrawn"
+}
+
+pub view StandingBadge(standing: Standing) {
+  <span
+    class="badge"
+    class.success={standing is :answered}
+    class.warning={standing is :unsorted | :unanswered}
+  >
+    {standing_label(standing)}
+  </span>
+}
+
+pub view PointCard(point: StaffPoint, children: view()) {
+  <article class="card stack staff-point">
+    <div class="row">
+      <strong>"Point {point.number}"</strong>
+      <small class="muted">
+        {point.author}
+        if not point.speaks_for.is_blank() { ", for {point.speaks_for}" }
+      </small>
+    </div>
+    <p class="prose voice">{point.text}</p>
+    children()
+  </article>
+}

@@ -1,0 +1,3 @@
+.point-text { max-width: 30rem; padding-block: .35rem; white-space: pre-line }
+.wraps { min-width: 7rem; white-space: normal }
+small { display: block }

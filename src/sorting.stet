@@ -1,0 +1,83 @@
+// Staff read the points, and put each under a theme or set it aside.
+import calls
+import server/backend { Staff }
+import ./access
+import ./account
+import ./progress { Standing }
+import ./records { Place, Point, PointKey }
+import ./state { State }
+
+pub data StaffPoint {
+  key number: Int,
+  text: Text,
+  author: Text,
+  speaks_for: Text,
+  place: Place,
+  standing: Standing,
+  theme_title: Text,
+}
+
+// Where a point was when someone chose to move it.
+pub data Placed { number: Int, place: Place }
+
+pub fn staff_point(db: State, staff: Staff, key: PointKey) -> StaffPoint {
+  point = access.any_point(db, staff, key)
+  submission = access.any_submission(db, staff, key)
+  StaffPoint {
+    number: key.1,
+    text: submission?.text else "",
+    author: if point.place is :withdrawn { "" } else { account.name_of(db, point.author_id) },
+    speaks_for: submission?.speaks_for else "",
+    place: point.place,
+    standing: progress.standing(db, key.0, point.place),
+    theme_title: progress.theme_of(db, key.0, point.place)?.title else "",
+  }
+}
+
+export query list(staff: Staff, db: State, consultation_id: Text) -> List<StaffPoint> {
+  db.points.all().under(consultation_id).keys().map(key => staff_point(db, staff, key))
+}
+
+export query in_theme(
+  staff: Staff,
+  db: State,
+  consultation_id: Text,
+  theme_id: Text,
+) -> List<StaffPoint> {
+  keys = db.points.all_with_key(it => it.theme, (consultation_id, theme_id)).keys()
+  keys.map(key => staff_point(db, staff, key))
+}
+
+// Either all of the points move, or none does.
+export mutation move(
+  staff: Staff,
+  edit db: State,
+  consultation_id: Text,
+  points: List<Placed>,
+  to: Place,
+) {
+  _ = access.consultation_to_change(db, staff, consultation_id)
+  if to is :withdrawn {
+    fail calls.forbidden("Only the person who raised a point can withdraw it.")
+  }
+
+  if to is :in_theme(theme_id) { _ = access.theme(db, staff, (consultation_id, theme_id)) }
+
+  for seen in points {
+    key: PointKey = (consultation_id, seen.number)
+    point = movable_point(db, staff, key, seen)
+    db.points.put(key, Point { ..point, place: to })
+  }
+}
+
+fn movable_point(db: State, staff: Staff, key: PointKey, seen: Placed) -> Point {
+  (point, number) = (access.any_point(db, staff, key), key.1)
+  if point.place is :withdrawn { fail calls.invalid("Point {number} has been withdrawn.") }
+  if point.place != seen.place {
+    fail calls.invalid(
+      "Someone else has just moved point {number}. Check where it is, and try again."
+    )
+  }
+
+  point
+}

@@ -1,0 +1,90 @@
+import test_tabs { css }
+import server/scenarios
+import ./main { play }
+import ./points { Scene, drains, parking, tuna, with_points }
+import ./themes { rewrite }
+
+with scenarios
+
+pub fn put(scene: Scene, number: Int, to: Place) {
+  place = scene.staff.send(Server.sorting.list(scene.id))[number - 1].place
+  scene.staff.send(Server.sorting.move(scene.id, [Placed { number, place }], to))
+}
+
+// Puts points 1 and 2 under a theme that has a response, sets point 3 aside, and returns the
+// theme's id.
+pub fn answer_all(scene: Scene) -> Text {
+  water = scene.staff.send(Server.themes.add(scene.id, "Water"))
+  for number in [1, 2] { put(scene, number, :in_theme(water)) }
+  put(scene, 3, :set_aside("Passed to the roading team."))
+  rewrite(scene, water, writing => { writing.response = "We will not build it." })
+  water
+}
+
+test "staff sort points into a theme, set one aside, and answer the rest" with test_tabs {
+  play(() => {
+    scene = with_points()
+    tab = scene.staff.open_tab("/")
+    tab.click("Work on River plan")
+    expect tab.texts(css(".point-text p")) == [tuna, drains, parking]
+    tab.click("Select 1")
+    tab.click("Move to a theme")
+    tab.click("A new theme…")
+    tab.type("Title", "Water")
+    tab.click("Add it and move them")
+    expect tab.texts(css("td .badge")) == ["No response yet", "Not sorted", "Not sorted"]
+
+    tab.click("Select 2")
+    tab.click("Move to a theme")
+    tab.click(css("[role=menuitem]", text: "Water"))
+    tab.click("Select 3")
+    tab.click("Set aside…")
+    tab.type("Reason", "\u{200b}")
+    tab.click("Set aside with this reason")
+    expect tab.is_visible("Give a reason, in up to 1,000 characters.")
+    tab.type("Reason", "Passed to the roading team.")
+    tab.click("Set aside with this reason")
+
+    tab.click("Themes")
+    expect tab.texts(css(".theme-row small")) == ["2 points"]
+    tab.click("Water")
+    expect tab.texts(css(".staff-point .voice")) == [tuna, drains]
+    expect tab.texts(css(".staff-point small")) == ["Hine, for Te Puna Marae", "Tama"]
+    tab.type("The council's response", "We will not build it.")
+    tab.click("Save")
+    tab.click("Points")
+    expect tab.texts(css("td .badge")) == ["Answered", "Answered", "Set aside"]
+  })
+}
+
+test "nothing moves if one of the points has been moved or withdrawn meanwhile" {
+  play(() => {
+    scene = with_points()
+    both: List<Placed> = [
+      Placed { number: 1, place: :unsorted },
+      Placed { number: 2, place: :unsorted },
+    ]
+    moving = Server.sorting.move(scene.id, both, :set_aside("Out of scope"))
+    put(scene, 2, :set_aside("Already fixed"))
+    expect scene.staff.send(moving) fails e and e.message.contains("has just moved point 2")
+    scene.tama.send(Server.points.withdraw(scene.id, 2))
+    expect scene.staff.send(moving) fails e and e.message == "Point 2 has been withdrawn."
+
+    listed = scene.staff.send(Server.sorting.list(scene.id))
+    expect listed.map(point => point.standing) == [:unsorted, :withdrawn, :unsorted]
+    expect listed[1].text == "" and listed[1].author == ""
+  })
+}
+
+test "staff can't withdraw a point, or lose it in a theme that's gone" {
+  play(() => {
+    scene = with_points()
+    expect put(scene, 1, :withdrawn) fails e and e.kind is :forbidden
+    expect put(scene, 1, :in_theme("gone")) fails e and e.message == "That theme has been removed."
+
+    water = answer_all(scene)
+    writing = scene.staff.send(Server.themes.one(scene.id, water)).writing
+    expect scene.staff.send(Server.themes.remove(scene.id, water, calls.Seen.of(writing))) fails e
+      and e.message == "Move this theme's points somewhere else before you remove it."
+  })
+}
