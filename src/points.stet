@@ -1,16 +1,34 @@
 // What a contributor does with their own points. Nothing here depends on anyone else's words.
 import calls
 import time { Date }
-import server/backend { Tx, User }
+import server/backend { Now, Tx, User }
 import server/private_rows { Private }
 import ./access
+import ../share/texts { has_content }
+import ./consultations
 import ./nz_time
-import ./records { Point, PointKey, Submission }
+import ./records { Place, Point, PointKey, Submission }
 import ./state { State }
 
 pub data NewPoint { text: records.PointText, speaks_for: records.Affiliation }
 
-pub data OwnPoint { key number: Int, text: Text, speaks_for: Text, raised_on: Date }
+// Where a point went.
+pub type Outcome =
+  | unsorted
+  | unanswered(theme_title: Text)
+  | answered(theme_title: Text, response: Text)
+  | set_aside(reason: Text)
+  | withdrawn
+
+pub data OwnPoint {
+  key number: Int,
+  text: Text,
+  speaks_for: Text,
+  raised_on: Date,
+  outcome: Outcome,
+}
+
+pub data Contribution { consultation: consultations.Overview, points: List<OwnPoint> }
 
 // Returns the point's number, by which the report will account for it.
 export mutation raise(edit db: State, edit tx: Tx, consultation_id: Text, point: NewPoint) -> Int {
@@ -28,6 +46,13 @@ export query mine(user: User, db: State, consultation_id: Text) -> List<OwnPoint
   keys.map(key => own_point(db, user, key))
 }
 
+// The newest consultation comes first.
+export query all_mine(user: User, db: State, now: Now) -> List<Contribution> {
+  everything = consultations.list(db, now)
+    .map(consultation => Contribution { consultation, points: mine(user, db, consultation.id) })
+  everything.filter(contribution => not contribution.points.is_empty())
+}
+
 fn own_point(db: State, user: User, key: PointKey) -> OwnPoint {
   point = access.own_point(db, user.id, key)
   submission = access.own_submission(db, user, key)
@@ -36,6 +61,23 @@ fn own_point(db: State, user: User, key: PointKey) -> OwnPoint {
     text: submission?.text else "",
     speaks_for: submission?.speaks_for else "",
     raised_on: nz_time.date_at(point.raised_at),
+    outcome: outcome(db, key.0, point.place),
+  }
+}
+
+fn outcome(db: State, consultation_id: Str, place: Place) -> Outcome {
+  match place {
+    :unsorted => :unsorted
+    :in_theme(theme_id) => {
+      theme = db.themes.get((consultation_id, theme_id)) else return :unsorted
+      if has_content(theme.response) {
+        :answered(theme.title, theme.response)
+      } else {
+        :unanswered(theme.title)
+      }
+    }
+    :set_aside(reason) => :set_aside(reason)
+    :withdrawn => :withdrawn
   }
 }
 

@@ -4,6 +4,8 @@ import server/scenarios { TestClient, anonymous, kill, start, wait }
 import ./account { join_by_form, joined, signed_in }
 import ./consultations { river_plan }
 import ./main { play }
+import ./sorting { answer_all }
+import ./themes { rewrite }
 
 with scenarios
 
@@ -96,5 +98,25 @@ test "only the person who raised a point can withdraw it" with test_tabs {
     tab.click("Withdraw it")
     expect tab.texts(css(".own-point .voice")) == [parking]
     expect tab.is_visible("You withdrew this point.")
+  })
+}
+
+test "a contributor sees where each of their own points went, and nobody else's" with test_tabs {
+  play(() => {
+    scene = with_points()
+    tab = scene.hine.open_tab("/my-points")
+    expect tab.texts(css(".outcome strong")) == ["Received", "Received"]
+
+    water = answer_all(scene)
+    wait(5s)
+    expect tab.texts(css(".own-point .voice")) == [tuna, parking]
+    expect tab.texts(css(".outcome strong"))
+      == ["Draft answer under “Water”", "Set aside in the draft"]
+    expect tab.texts(css(".outcome p")) == ["We will not build it.", "Passed to the roading team."]
+
+    rewrite(scene, water, writing => { writing.response = " " })
+    wait(5s)
+    expect tab.is_visible("Grouped under “Water”")
+    expect joined("Mere").open_tab("/my-points").is_visible("You haven't raised a point yet.")
   })
 }

@@ -11,6 +11,7 @@ import ./details_screen
 import ./theme_screen
 import ./themes_screen
 import ./points_screen
+import ./my_points_screen
 import ./reset_screens
 import ./sign_in { SignInForm }
 

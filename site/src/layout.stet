@@ -22,6 +22,9 @@ pub view Layout(children: view()) {
       <a class="brand" href="/"><Icon name={icons.message_square_quote}/>"Kōrero Pono"</a>
       <nav>
         <NavLink to="/"><Icon name={icons.landmark}/>"Consultations"</NavLink>
+        if @me is not none {
+          <NavLink to="/my-points"><Icon name={icons.route}/>"My points"</NavLink>
+        }
         if @me?.is_staff == true {
           <NavLink to="/people"><Icon name={icons.users}/>"People"</NavLink>
         }

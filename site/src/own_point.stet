@@ -1,11 +1,12 @@
 // One of a contributor's own points, and what became of it.
+import icons { Icon }
 import locale
 import widgets/dialog
 import ../../src/consultations { Overview }
-import ../../src/points { OwnPoint }
+import ../../src/points { Outcome, OwnPoint }
 
 pub view OwnPointCard(consultation: Overview, point: OwnPoint) {
-  live is_withdrawn = point.text.is_empty()
+  live is_withdrawn = point.outcome is :withdrawn
 
   <article class="card stack own-point" tabindex="-1">
     <div class="row">
@@ -18,12 +19,45 @@ pub view OwnPointCard(consultation: Overview, point: OwnPoint) {
         <WithdrawButton consultation_id={consultation.id} number={point.number}/>
       }
     </div>
-    if @is_withdrawn {
-      <p>"You withdrew this point."</p>
-    } else {
-      <p class="prose voice">{point.text}</p>
-    }
+    if not @is_withdrawn { <p class="prose voice">{point.text}</p> }
+    <OutcomeNote outcome={point.outcome} is_final={consultation.stage is :published}/>
   </article>
+}
+
+view OutcomeNote(outcome: Outcome, is_final: Bool) {
+  <div class="outcome">
+    match outcome {
+      :unsorted => {
+        <Icon name={icons.inbox}/>
+        <strong>"Received"</strong>
+        <p>"Staff haven't sorted this point yet."</p>
+      }
+      :unanswered(theme_title) => {
+        <Icon name={icons.hourglass}/>
+        <strong>"Grouped under “{theme_title}”"</strong>
+        <p>"The council hasn't responded yet."</p>
+      }
+      :answered(theme_title, response) => {
+        <Icon name={icons.circle_check} class="success"/>
+        <strong>
+          "{if is_final { "Answered" } else { "Draft answer" }} under “{theme_title}”"
+        </strong>
+        <p>{response}</p>
+      }
+      :set_aside(reason) => {
+        <Icon name={icons.corner_down_right}/>
+        <strong>
+          if is_final { "Set aside" } else { "Set aside in the draft" }
+        </strong>
+        <p>{reason}</p>
+      }
+      :withdrawn => {
+        <Icon name={icons.undo_2}/>
+        <strong>"Withdrawn"</strong>
+        <p>"You withdrew this point."</p>
+      }
+    }
+  </div>
 }
 
 view WithdrawButton(consultation_id: Str, number: Int) {

@@ -1,0 +1,34 @@
+// A contributor's private account of where each of their points went.
+import icons { Icon }
+import ../../src/points
+import ./consultation_parts { StageBadge }
+import ./layout { Narrow }
+import ./own_point { OwnPointCard }
+
+view MyPoints() at "/my-points" in Narrow {
+  live contributions = await Server.points.all_mine()
+
+  <title>"My points"</title>
+  <hgroup>
+    <h1>"Where your kōrero went"</h1>
+    <p><Icon name={icons.lock}/> " This page is private to you."</p>
+  </hgroup>
+  if @contributions.is_empty() {
+    <div class="empty">
+      <p>"You haven't raised a point yet."</p>
+      <a href="/">"See what the council is asking"</a>
+    </div>
+  }
+  for contribution in @contributions key contribution.consultation.id {
+    consultation = contribution.consultation
+    <section class="stack">
+      <div class="row">
+        <h2><a href="/consultations/{consultation.id}">{consultation.details.title}</a></h2>
+        <StageBadge consultation={consultation}/>
+      </div>
+      for point in contribution.points {
+        <OwnPointCard consultation={consultation} point={point}/>
+      }
+    </section>
+  }
+}
