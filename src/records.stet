@@ -19,6 +19,7 @@ pub data Consultation {
   question: Question,
   closes_at: Moment,  // the first instant at which a point is too late
   published_at: Moment? = none,
+  theme_order: List<Text> = [],  // Themes that aren't listed come last, from the oldest.
 }
 
 // A consultation's id, and a point's number in it, which counts from 1.
@@ -34,5 +35,5 @@ pub type Place = unsorted | in_theme(theme_id: Text) | set_aside(reason: Reason)
 // A consultation's id, and a theme's.
 pub type ThemeKey = (Text, Text)
 
-// One section of the report. Sections are in the order of their positions, which may have gaps.
-pub data Theme { title: Title, position: Int, summary: Prose = "", response: Prose = "" }
+// One section of the report.
+pub data Theme { title: Title, summary: Prose = "", response: Prose = "" }

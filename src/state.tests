@@ -11,7 +11,7 @@ fn sample_state() -> State {
     closes_at: closing_time,
   })
 
-  sample.themes.put(("awa", "water"), Theme { title: "Water", position: 1, response: "We won't." })
+  sample.themes.put(("awa", "water"), Theme { title: "Water", response: "We won't." })
   add_point(edit sample, 1, "hine")
   move_point(edit sample, 1, :in_theme("water"))
   sample
@@ -55,10 +55,7 @@ test "only staff run a consultation" {
   another = Consultation { title: "Roads", question: "Where?", closes_at: closing_time }
   expect broken_by(user_id, db => db.consultations.put("roads", another)) == rule
   expect broken_by(user_id, db => move_point(edit db, 1, :set_aside("Not ours"))) == rule
-  expect broken_by(user_id, db => db.themes.put(("awa", "new"), Theme {
-    title: "New",
-    position: 2,
-  })) == rule
+  expect broken_by(user_id, db => db.themes.put(("awa", "new"), Theme { title: "New" })) == rule
 }
 
 test "a point is never lost, or put in someone else's name" {

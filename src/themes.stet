@@ -4,7 +4,7 @@ import unicode
 import server/backend { Staff, Tx }
 import ../share/texts { has_content }
 import ./access
-import ./records { Prose, Theme, ThemeKey, Title }
+import ./records { Consultation, Prose, Theme, ThemeKey, Title }
 import ./state { State }
 
 pub type ThemeTitle = Title
@@ -28,7 +28,8 @@ fn listed(db: State, key: ThemeKey, theme: Theme) -> ListedTheme {
 // A consultation's themes and their ids, in the report's order.
 pub fn in_order(db: State, consultation_id: Str) -> List<(Text, Theme)> {
   rows = db.themes.all().under(consultation_id).map(row => (row.key().1, row.value()))
-  rows.sorted_by(row => row.1.position)
+  order = db.consultations.get(consultation_id)?.theme_order else []
+  rows.sorted_by(row => order.find(row.0) else order.size)
 }
 
 export query list(_staff: Staff, db: State, consultation_id: Text) -> List<ListedTheme> {
@@ -49,8 +50,7 @@ export mutation add(
   _ = access.consultation_to_change(db, staff, consultation_id)
   id = tx.new_id()
   check_title_is_free(db, consultation_id, id, title)
-  last_position = in_order(db, consultation_id).map(row => row.1.position).max() else 0
-  db.themes.insert((consultation_id, id), Theme { title, position: last_position + 1 })
+  db.themes.insert((consultation_id, id), Theme { title })
   id
 }
 
@@ -77,12 +77,11 @@ export mutation move(
   id: Text,
   next_id: Text?,
 ) {
-  _ = access.theme_to_change(db, staff, (consultation_id, id))
+  consultation = access.consultation_to_change(db, staff, consultation_id)
+  _ = access.theme(db, staff, (consultation_id, id))
   var ids = in_order(db, consultation_id).map(row => row.0).filter(other => other != id)
   ids.insert(ids.find_where(other => next_id == other) else ids.size, id)
-  for position, theme_id in ids {
-    _ = db.themes.update((consultation_id, theme_id), theme => { theme.position = position })
-  }
+  db.consultations.put(consultation_id, Consultation { ..consultation, theme_order: ids })
 }
 
 export mutation remove(
