@@ -1,9 +1,14 @@
+import calls { Seen }
 import server/access_test { Customer }
-import server/scenarios { anonymous }
+import server/scenarios { TestClient, anonymous }
 import server/two_worlds
 import ./account { joined, signed_in }
 import ./consultations { river_plan }
-import ./points { raising }
+import ./points { Scene, raising }
+import ./quoting { hine_approves, requote, shown_to_hine }
+import ./sorting { put }
+import ./themes
+import ./approvals
 import ./main { play }
 import ./people { invited }
 
@@ -50,8 +55,7 @@ fn set_up_users(name: Str) -> Customer {
   expect signed_out.post("/_calls/sign_out", "").status() == 204
   ((clerk, _), (leaver, leaver_id)) =
     (invited("clerk-{name}", :staff), invited("left-{name}", :staff))
-  id = admin.send(Server.consultations.open(river_plan()))
-  _ = user.send(raising(id, "What {name} thinks"))
+  raise_and_answer(admin, user, name)
   Customer {
     people: [user],
     staff: [copy admin, copy clerk],  // They may see every user's data.
@@ -62,9 +66,31 @@ fn set_up_users(name: Str) -> Customer {
       "/_calls/consultations/change",
       "/_calls/consultations/close_now",
       "/_calls/themes/*",
+      "/_calls/quoting/*",
       "/_calls/sorting/*",
     ],
     refused: [(signed_out, "/_calls/account/my_name"), (clerk, only_for_admins)],
     leavers: [(leaver, admin.new_call(Server.people.set_disabled(leaver_id, true)))],
   }
+}
+
+// Gives a contributor a point that's quoted, and has them decline that and then approve it.
+fn raise_and_answer(staff: TestClient, contributor: TestClient, name: Str) {
+  id = staff.send(Server.consultations.open(river_plan()))
+  _ = contributor.send(raising(id, "What {name} thinks"))
+  scene = Scene { id, staff, hine: contributor, tama: anonymous() }
+  put(scene, 1, :in_theme(staff.send(Server.themes.add(id, "Water"))))
+  requote(scene, passage => {
+    passage.lead_in = "As {name} said:"
+    passage.kept[0] = false
+  })
+
+  contributor.send(Server.approvals.decline(id, 1, Seen.of(shown_to_hine(scene)), "Not {name}"))
+  hine_approves(scene, credit: name)
+
+  // The test can't make up this call, whose arguments have to agree with a saved theme.
+  spare = themes.Writing { title: "Spare", summary: "", response: "" }
+  staff.send(
+    Server.themes.remove(id, staff.send(Server.themes.add(id, spare.title)), Seen.of(spare))
+  )
 }

@@ -52,12 +52,76 @@ fn has_points_themes(before: State, after: State) -> Bool {
   })
 }
 
+// ## Quotations
+
+fn is_answered_by_author(before: State, after: State, user_id: Str) -> Bool {
+  after.quotations.all_changes(before.quotations, (key, old_quotation, new_quotation) => {
+    quotation = new_quotation else return true
+    quotation.consent is :waiting
+      or old_quotation?.consent == quotation.consent
+      or before.points.get(key)?.author_id == user_id
+  })
+}
+
+fn cancels_when_reworded(before: State, after: State) -> Bool {
+  after.quotations.all_changes(before.quotations, (_, old_quotation, new_quotation) => {
+    quotation = new_quotation else return true
+    quotation.consent is :waiting
+      or (old_quotation is some(was)
+        and was.passage == quotation.passage
+        and was.theme_id == quotation.theme_id)
+  })
+}
+
+fn cancels_when_retitled(before: State, after: State) -> Bool {
+  after.themes.all_changes(before.themes, (key, old_theme, new_theme) => {
+    (some(was), some(theme)) = (old_theme, new_theme) else return true
+    was.title == theme.title or after.quotations.count_by(it => it.answered_under, key) == 0
+  })
+}
+
+fn has_quotations_in_place(before: State, after: State) -> Bool {
+  after.quotations.all_changes(before.quotations, (key, old_quotation, quotation) => {
+    old_quotation?.theme_id == quotation?.theme_id or is_in_place(after, key)
+  })
+    and after.points.all_changes(
+      before.points,
+      (key, old_point, _) => old_point is none or is_in_place(after, key),
+    )
+}
+
+fn is_in_place(db: State, key: PointKey) -> Bool {
+  quotation = db.quotations.get(key) else return true
+  db.points.get(key)?.place == :in_theme(quotation.theme_id)
+}
+
+fn has_quotations_that_fit(before: State, after: State) -> Bool {
+  after.quotations.all_changes(before.quotations, (key, _, _) => fits_source(after, key))
+    and after.submissions.all_changes(before.submissions, (key, _, _) => fits_source(after, key))
+}
+
+fn fits_source(db: State, key: PointKey) -> Bool {
+  quotation = db.quotations.get(key) else return true
+  excerpt.quote(source_text(db, key), quotation.passage.kept) is not none
+}
+
+// A withdrawn point has no text.
+fn source_text(db: State, key: PointKey) -> Text {
+  stored = db.submissions.get(key) else return ""
+  stored.read(private_rows.read_as(stored.owner))?.text else ""
+}
+
 // ## The report
 
+// Without staff, a point can only be raised or withdrawn, and a quotation answered.
 fn leaves_staff_work(before: State, after: State) -> Bool {
   after.consultations.all_changes(before.consultations, (_, _, _) => false)
     and after.themes.all_changes(before.themes, (_, _, _) => false)
     and after.points.all_changes(before.points, (_, old_point, point) => {
       point?.place == (if old_point is none { Place.unsorted } else { Place.withdrawn })
+    })
+    and after.quotations.all_changes(before.quotations, (key, old_quotation, new_quotation) => {
+      quotation = new_quotation else return after.points.get(key)?.place == :withdrawn
+      old_quotation?.passage == quotation.passage
     })
 }

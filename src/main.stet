@@ -18,7 +18,11 @@ import ./routes
 import ./state { database }
 
 // Only these functions can look inside a saved submission. This doesn't cover a copy of its text.
-claim never uses private_rows.read_as except [access.own_submission, access.any_submission]
+claim never uses private_rows.read_as except [
+  access.own_submission,
+  access.any_submission,
+  state.State.invariants,
+]
 
 fn main() {
   system.private_file_modes()  // so that this machine's other users can't read what it saves

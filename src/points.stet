@@ -7,6 +7,8 @@ import ./access
 import ../share/texts { has_content }
 import ./consultations
 import ./nz_time
+import ./approvals
+import ./paragraphs
 import ./records { Place, Point, PointKey, Submission }
 import ./state { State }
 
@@ -26,6 +28,7 @@ pub data OwnPoint {
   speaks_for: Text,
   raised_on: Date,
   outcome: Outcome,
+  quotation: paragraphs.Request?,
 }
 
 pub data Contribution { consultation: consultations.Overview, points: List<OwnPoint> }
@@ -62,6 +65,7 @@ fn own_point(db: State, user: User, key: PointKey) -> OwnPoint {
     speaks_for: submission?.speaks_for else "",
     raised_on: nz_time.date_at(point.raised_at),
     outcome: outcome(db, key.0, point.place),
+    quotation: approvals.own_request(db, user, key),
   }
 }
 
@@ -87,4 +91,5 @@ export mutation withdraw(edit db: State, edit tx: Tx, consultation_id: Text, num
   point = access.own_point_to_change(db, tx.user_id, key)
   db.points.put(key, Point { ..point, place: :withdrawn })
   db.submissions.remove(key)
+  db.quotations.remove(key)
 }

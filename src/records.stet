@@ -12,6 +12,8 @@ pub type PointText = Text
 
 pub type Reason = Text where is_filled_in(it, 1_000), "Give a reason, in up to 1,000 characters."
 pub type Prose = Text where it.char_count() <= 6_000, "Keep this to 6,000 characters."
+pub type Note = Text where it.char_count() <= 1_000, "Keep this to 1,000 characters."
+pub type Credit = Text where it.char_count() <= 250, "Keep this to 250 characters."
 pub type Affiliation = Text where it.char_count() <= 100, "Keep this to 100 characters."
 
 pub data Consultation {
@@ -37,3 +39,21 @@ pub type ThemeKey = (Text, Text)
 
 // One section of the report.
 pub data Theme { title: Title, summary: Prose = "", response: Prose = "" }
+
+// A paragraph of the report. `kept` says, for each word of a point, whether it's quoted. The words
+// themselves are only ever saved in the Submission, so a quotation can't differ from them.
+pub data Passage { lead_in: Prose, kept: List<Bool>, follow_on: Prose }
+
+// `credit` is the name that they asked to be quoted under. If it's blank, they aren't named.
+pub type Consent = waiting | approved(credit: Credit) | declined(note: Note)
+
+// An answer that a change has cancelled, with the wording that it was given to.
+pub data EarlierAnswer { heading: Text, passage: Passage, consent: Consent }
+
+// A point has at most one, which is saved under the point's key.
+pub data Quotation {
+  theme_id: Text,
+  passage: Passage,
+  consent: Consent = :waiting,
+  earlier: EarlierAnswer? = none,
+}

@@ -8,6 +8,8 @@ import ./people
 import ./points
 import ./themes
 import ./sorting
+import ./quoting
+import ./approvals
 import ./reset
 import ./state { database }
 
@@ -26,6 +28,8 @@ pub fn add(edit router: backend.Router) {
   points.add_routes(edit router)
   themes.add_routes(edit router)
   sorting.add_routes(edit router)
+  quoting.add_routes(edit router)
+  approvals.add_routes(edit router)
   reset.add_routes(edit router)
   backend.add_sign_out(edit router, database)
   router.background(() => account_mail.send_codes(database))

@@ -10,7 +10,7 @@ pub State is saved_state.Stored {
 
   fn rules(before: State, after: State, edit tx: Tx) {
     // A new table won't compile until it's listed here.
-    State { names, consultations: _, points: _, submissions: _, themes: _ } = after
+    State { names, consultations: _, points: _, submissions: _, themes: _, quotations: _ } = after
     is_staff = tx.role >= Role.staff.rank()
 
     only_own_name = names.all_changes(before.names, (id, _, _) => id == tx.user_id)
@@ -43,6 +43,24 @@ pub State is saved_state.Stored {
     )
     proved require question
 
+    consent = tx.keeps_rule(
+      "only the person who is quoted can answer",
+      is_answered_by_author(before, after, tx.user_id),
+    )
+    proved require consent
+
+    wording = tx.keeps_rule(
+      "changing a quotation or its paragraph cancels its approval",
+      cancels_when_reworded(before, after),
+    )
+    proved require wording
+
+    heading = tx.keeps_rule(
+      "changing a heading cancels the approvals under it",
+      cancels_when_retitled(before, after),
+    )
+    proved require heading
+
     staff_only =
       tx.keeps_rule("only staff run a consultation", is_staff or leaves_staff_work(before, after))
     proved require staff_only
@@ -52,5 +70,13 @@ pub State is saved_state.Stored {
   fn invariants(before: State, after: State, edit checks: saved_state.Checks) {
     themes_exist = checks.keeps_rule("a point's theme exists", has_points_themes(before, after))
     proved require themes_exist
+
+    in_place = checks.keeps_rule(
+      "a quotation is under its point's theme",
+      has_quotations_in_place(before, after),
+    )
+    proved require in_place
+
+    checks.guard_rule("a quotation fits its source", has_quotations_that_fit(before, after))
   }
 }

@@ -3,6 +3,8 @@ import calls
 import server/backend { Staff }
 import ./access
 import ./account
+import ./paragraphs
+import ./quoting
 import ./progress { Standing }
 import ./records { Place, Point, PointKey }
 import ./state { State }
@@ -15,6 +17,8 @@ pub data StaffPoint {
   place: Place,
   standing: Standing,
   theme_title: Text,
+  passage: records.Passage,
+  quotation: paragraphs.Request?,
 }
 
 // Where a point was when someone chose to move it.
@@ -23,14 +27,17 @@ pub data Placed { number: Int, place: Place }
 pub fn staff_point(db: State, staff: Staff, key: PointKey) -> StaffPoint {
   point = access.any_point(db, staff, key)
   submission = access.any_submission(db, staff, key)
+  text: Text = submission?.text else ""
   StaffPoint {
     number: key.1,
-    text: submission?.text else "",
+    text,
     author: if point.place is :withdrawn { "" } else { account.name_of(db, point.author_id) },
     speaks_for: submission?.speaks_for else "",
     place: point.place,
     standing: progress.standing(db, key.0, point.place),
     theme_title: progress.theme_of(db, key.0, point.place)?.title else "",
+    passage: quoting.passage_for(db, key, text),
+    quotation: paragraphs.request(db, key, text),
   }
 }
 
@@ -66,6 +73,13 @@ export mutation move(
   for seen in points {
     key: PointKey = (consultation_id, seen.number)
     point = movable_point(db, staff, key, seen)
+    if point.place == to { continue }
+    if db.quotations.has(key) {
+      fail calls.invalid(
+        "Point {key.1} is quoted in its theme. Remove its quotation before you move it."
+      )
+    }
+
     db.points.put(key, Point { ..point, place: to })
   }
 }

@@ -7,7 +7,10 @@ import server/members
 import server/private_rows { Private }
 import server/saved_state { Tx }
 import server/store
-import ./records { Consultation, Place, Point, PointKey, Submission, Theme, ThemeKey, UserName }
+import ../share/excerpt
+import ./records {
+  Consultation, Place, Point, PointKey, Quotation, Submission, Theme, ThemeKey, UserName,
+}
 import ./roles { Role }
 
 pub type State {
@@ -16,6 +19,8 @@ pub type State {
   pub points: store.Table<PointKey, Point, store.InMemory, PointIndexes> = store.Table(),
   pub submissions: store.Table<PointKey, Private<Submission>> = store.Table(),
   pub themes: store.Table<ThemeKey, Theme> = store.Table(),
+  pub quotations: store.Table<PointKey, Quotation, store.InMemory, QuotationIndexes> =
+    store.Table(),
 }
 
 pub State is store.Tables
@@ -26,6 +31,15 @@ pub PointIndexes is store.Indexes<PointKey, Point> {
   fn add_keys(edit self, key: PointKey, point: Point) {
     @author.add(point.author_id)
     if point.place is :in_theme(theme_id) { @theme.add((key.0, theme_id)) }
+  }
+}
+
+// `answered_under` finds a theme's quotations that have been approved or declined.
+pub data QuotationIndexes { answered_under: store.Index<ThemeKey> }
+
+pub QuotationIndexes is store.Indexes<PointKey, Quotation> {
+  fn add_keys(edit self, key: PointKey, quotation: Quotation) {
+    if quotation.consent is not :waiting { @answered_under.add((key.0, quotation.theme_id)) }
   }
 }
 

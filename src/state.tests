@@ -1,6 +1,8 @@
 // These tests break each rule on purpose. The mutations never do, so nothing else would notice if
 // one were weakened or removed.
 
+import ./records
+
 const closing_time = Moment.epoch() + 24h
 
 fn sample_state() -> State {
@@ -100,4 +102,67 @@ test "a point's theme exists" {
   rule = "a point's theme exists"
   expect broken_by("staff", db => move_point(edit db, 1, :in_theme("gone"))) == rule
   expect broken_by("staff", db => db.themes.remove(("awa", "water"))) == rule
+}
+
+// Hine's point is quoted, and she has answered as `consent` says.
+fn quoted_state(consent: records.Consent) -> State {
+  var db = sample_state()
+  passage = records.Passage { lead_in: "She said", kept: [true, true, true, true], follow_on: "" }
+  db.quotations.put(("awa", 1), Quotation { theme_id: "water", passage, consent })
+  db
+}
+
+fn broken_by_editing_quotation(
+  user_id: Str,
+  consent: records.Consent,
+  change: fn(edit Quotation),
+) -> Text {
+  broken_by(user_id, before: quoted_state(consent), db => {
+    _ = db.quotations.update(("awa", 1), change)
+  })
+}
+
+test "only the person who is quoted can answer" {
+  refused = "only the person who is quoted can answer"
+  (user_id, rule) = each(("hine", ""), ("tama", refused), ("staff", refused))
+  expect broken_by_editing_quotation(user_id, :waiting, it => { it.consent = :approved("") })
+    == rule
+  expect broken_by_editing_quotation(user_id, :approved(""), it => {
+    it.consent = :approved("Hine")
+  }) == rule
+}
+
+test "changing a quotation or its paragraph cancels its approval" {
+  rule = "changing a quotation or its paragraph cancels its approval"
+  expect broken_by_editing_quotation("staff", :approved(""), it => { it.passage.kept[2] = false })
+    == rule
+  expect broken_by_editing_quotation("staff", :approved(""), it => {
+    it.passage.follow_on = "Odd."
+  }) == rule
+
+  expect broken_by_editing_quotation("staff", :waiting, it => { it.passage.follow_on = "Odd." })
+    == ""
+  expect broken_by_editing_quotation("hine", :waiting, it => { it.passage.follow_on = "Odd." })
+    == "only staff run a consultation"
+}
+
+test "changing a heading cancels the approvals under it" {
+  renamed = Theme { title: "Minor complaints" }
+  expect broken_by(
+    "staff",
+    before: quoted_state(:waiting),
+    db => db.themes.put(("awa", "water"), renamed),
+  ) == ""
+  expect broken_by(
+    "staff",
+    before: quoted_state(:approved("")),
+    db => db.themes.put(("awa", "water"), renamed),
+  ) == "changing a heading cancels the approvals under it"
+}
+
+test "a quotation is under its point's theme, and fits its source" {
+  expect broken_by("staff", before: quoted_state(:waiting), db => move_point(edit db, 1, :unsorted))
+    == "a quotation is under its point's theme"
+  expect broken_by_editing_quotation("staff", :waiting, it => it.passage.kept.push(true))
+    == "a quotation fits its source"
 }

@@ -4,6 +4,7 @@ import unicode
 import server/backend { Staff, Tx }
 import ../share/texts { has_content }
 import ./access
+import ./quoting
 import ./records { Consultation, Prose, Theme, ThemeKey, Title }
 import ./state { State }
 
@@ -65,6 +66,10 @@ export mutation write(
   writing = edited.over(writing_of(saved))
   check_title_is_free(db, consultation_id, id, writing.title)
   Writing { title, summary, response } = writing
+  if title != saved.title {
+    quoting.cancel_answers_under(edit db, (consultation_id, id), saved.title)
+  }
+
   db.themes.put((consultation_id, id), Theme { ..saved, title, summary, response })
   writing
 }

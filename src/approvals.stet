@@ -1,0 +1,54 @@
+// A contributor approves or declines a quotation of their words. They can change their mind until
+// the report is published.
+import calls { Seen }
+import server/backend { User }
+import ./access
+import ./paragraphs { Proposal }
+import ./records { Consent, Credit, Note, PointKey, Quotation }
+import ./state { State }
+
+export query waiting_count(user: User?, db: State) -> Int by anyone {
+  caller = user else return 0
+  access.own_point_keys(db, caller).count(key => db.quotations.get(key)?.consent == :waiting)
+}
+
+export mutation approve(
+  user: User,
+  edit db: State,
+  consultation_id: Text,
+  number: Int,
+  seen: Seen<Proposal>,
+  credit: Credit,
+) {
+  answer(user, edit db, (consultation_id, number), seen, :approved(credit))
+}
+
+export mutation decline(
+  user: User,
+  edit db: State,
+  consultation_id: Text,
+  number: Int,
+  seen: Seen<Proposal>,
+  note: Note,
+) {
+  answer(user, edit db, (consultation_id, number), seen, :declined(note))
+}
+
+// `seen` has their last answer as well as the paragraph, so an approval that arrives late can't
+// undo a refusal that they've made since.
+fn answer(user: User, edit db: State, key: PointKey, seen: Seen<Proposal>, take consent: Consent) {
+  _ = access.own_point_to_change(db, user.id, key)
+  quotation =
+    db.quotations.get(key) else fail calls.not_found("This point is no longer being quoted.")
+  request = own_request(db, user, key) else panic("a quoted point has its words")
+  seen.check_unchanged(
+    request.current,
+    message: "This has changed since you read it. Please read it again before you answer.",
+  )
+  db.quotations.put(key, Quotation { ..quotation, consent, earlier: none })
+}
+
+pub fn own_request(db: State, user: User, key: PointKey) -> paragraphs.Request? {
+  submission = try access.own_submission(db, user, key)
+  paragraphs.request(db, key, submission.text)
+}

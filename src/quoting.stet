@@ -1,0 +1,94 @@
+// Staff choose a passage from a point, and write the paragraph around it.
+import calls { Edit, Seen }
+import server/backend { Staff }
+import ../share/excerpt
+import ../share/texts { has_content }
+import ./access
+import ./paragraphs { Proposal }
+import ./records { EarlierAnswer, Passage, PointKey, Quotation, ThemeKey }
+import ./state { State }
+
+// The saved passage, or else the one that a new quotation starts from, which keeps every word.
+pub fn passage_for(db: State, key: PointKey, source: Str) -> Passage {
+  db.quotations.get(key)?.passage
+    else Passage { lead_in: "", kept: excerpt.words_of(source).map(_ => true), follow_on: "" }
+}
+
+// Proposes a quotation, or changes the one that the point has.
+export mutation save(
+  staff: Staff,
+  edit db: State,
+  consultation_id: Text,
+  number: Int,
+  edited: Edit<Passage>,
+) -> Passage {
+  key: PointKey = (consultation_id, number)
+  _ = access.consultation_to_change(db, staff, consultation_id)
+  source = source_of(db, staff, key)
+  :in_theme(theme_id) = access.any_point(db, staff, key).place
+    else fail calls.invalid("Put point {number} under a theme before you quote it.")
+  passage = edited.over(passage_for(db, key, source))
+  check_passage(passage, source)
+
+  var quotation = db.quotations.get(key) else Quotation { theme_id, passage }
+  if quotation.passage != passage {
+    cancel_answer(edit quotation, access.theme(db, staff, (consultation_id, theme_id)).title)
+    quotation.passage = passage
+  }
+
+  db.quotations.put(key, quotation)
+  passage
+}
+
+export mutation remove(
+  staff: Staff,
+  edit db: State,
+  consultation_id: Text,
+  number: Int,
+  seen: Seen<Proposal>,
+) {
+  key: PointKey = (consultation_id, number)
+  _ = access.consultation_to_change(db, staff, consultation_id)
+  request = paragraphs.request(db, key, source_of(db, staff, key)) else return
+  seen.check_unchanged(request.current)
+  db.quotations.remove(key)
+}
+
+// A heading is part of what people approved, so a new one means asking them all again.
+pub fn cancel_answers_under(edit db: State, theme: ThemeKey, old_heading: Str) {
+  for key in db.quotations.all_with_key(it => it.answered_under, theme).keys() {
+    _ = db.quotations.update(key, quotation => cancel_answer(edit quotation, old_heading))
+  }
+
+  if db.quotations.count_by(it => it.answered_under, theme) != 0 {
+    panic("the loop has cancelled every answer")
+  }
+}
+
+// Call this before the change, since it keeps what was answered for the contributor to compare.
+fn cancel_answer(edit quotation: Quotation, heading: Str) {
+  if quotation.consent is :waiting { return }
+  quotation.earlier = EarlierAnswer {
+    heading,
+    passage: quotation.passage,
+    consent: quotation.consent,
+  }
+
+  quotation.consent = :waiting
+}
+
+fn source_of(db: State, staff: Staff, key: PointKey) -> Text {
+  _ = access.any_point(db, staff, key)
+  access.any_submission(db, staff, key)?.text
+    else fail calls.invalid("Point {key.1} has been withdrawn.")
+}
+
+fn check_passage(passage: Passage, source: Str) {
+  if excerpt.quote(source, passage.kept) is none {
+    fail calls.invalid("Choose at least one of the point's own words to quote.")
+  }
+
+  if not has_content(passage.lead_in) {
+    fail calls.invalid("Write the words that lead in to the quotation.", field: "lead_in")
+  }
+}

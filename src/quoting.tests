@@ -1,0 +1,152 @@
+import server/scenarios
+import ../share/excerpt { keeping }
+import ./approvals
+import ./main { play }
+import ./points { Scene, with_points }
+import ./sorting { answer_all, put }
+import ./themes { rewrite }
+
+with scenarios
+
+pub const tuna_quoted = "[…] we do not support another outfall […]"
+
+// Quotes Hine's first point, or changes that quotation.
+pub fn requote(scene: Scene, change: fn(edit Passage)) {
+  was = scene.staff.send(Server.sorting.list(scene.id))[0].passage
+  var passage = copy was
+  change(edit passage)
+  _ = scene.staff.send(Server.quoting.save(scene.id, 1, Edit.of(was, passage)))
+}
+
+// Answers every point, asks to quote Hine's first, and returns its theme's id.
+pub fn ask_hine(scene: Scene) -> Text {
+  water = answer_all(scene)
+  requote(scene, passage => {
+    passage = Passage {
+      lead_in: "One marae said:",
+      kept: keeping("........xxxxxx..."),
+      follow_on: "Others agreed.",
+    }
+  })
+
+  water
+}
+
+pub fn shown_to_hine(scene: Scene) -> Proposal {
+  scene.hine.send(Server.points.mine(scene.id))[0].quotation?.current else panic("it isn't quoted")
+}
+
+pub fn hine_approves(scene: Scene, credit: Str = "Hine") {
+  scene.hine.send(Server.approvals.approve(scene.id, 1, Seen.of(shown_to_hine(scene)), credit))
+}
+
+test "the contributor is shown the quotation in its paragraph, under its heading" {
+  play(() => {
+    scene = with_points()
+    _ = ask_hine(scene)
+    expect shown_to_hine(scene) == Proposal {
+      paragraph: paragraphs.Paragraph {
+        heading: "Water",
+        lead_in: "One marae said:",
+        quoted: tuna_quoted,
+        follow_on: "Others agreed.",
+      },
+      consent: :waiting,
+    }
+  })
+}
+
+test "changing the quotation, its paragraph or its heading cancels the approval" {
+  play(() => {
+    scene = with_points()
+    water = ask_hine(scene)
+    hine_approves(scene)
+    match each(0..4) {
+      0 => requote(scene, passage => { passage.kept[10] = false })
+      1 => requote(scene, passage => { passage.lead_in = "Only one marae said:" })
+      2 => requote(scene, passage => { passage.follow_on = "Nobody agreed." })
+      else => rewrite(scene, water, writing => { writing.title = "Minor complaints" })
+    }
+
+    expect shown_to_hine(scene).consent is :waiting
+  })
+}
+
+test "putting the old words back doesn't bring the approval back" {
+  play(() => {
+    scene = with_points()
+    _ = ask_hine(scene)
+    hine_approves(scene)
+    requote(scene, passage => { passage.follow_on = "Nobody agreed." })
+    requote(scene, passage => { passage.follow_on = "Others agreed." })
+    expect shown_to_hine(scene).consent is :waiting
+  })
+}
+
+test "an approval outlasts a save that changes nothing, and a new response" {
+  play(() => {
+    scene = with_points()
+    water = ask_hine(scene)
+    hine_approves(scene)
+    requote(scene, _ => {})
+    rewrite(scene, water, writing => { writing.response = "We will fence it." })
+    expect shown_to_hine(scene).consent == :approved("Hine")
+  })
+}
+
+test "only the person who is quoted can answer, and only to what they were shown" {
+  play(() => {
+    scene = with_points()
+    _ = ask_hine(scene)
+    seen = Seen.of(shown_to_hine(scene))
+    answering = if each(true, false) {
+      Server.approvals.approve(scene.id, 1, seen, "")
+    } else {
+      Server.approvals.decline(scene.id, 1, seen, "")
+    }
+
+    expect scene.staff.send(answering) fails e and e.kind is :not_found
+    expect scene.tama.send(answering) fails e and e.kind is :not_found
+
+    requote(scene, passage => { passage.kept[10] = false })
+    expect scene.hine.send(answering) fails e and e.message.contains("changed since you read it")
+    expect shown_to_hine(scene).consent is :waiting
+  })
+}
+
+test "an approval that arrives late doesn't undo a refusal" {
+  play(() => {
+    scene = with_points()
+    _ = ask_hine(scene)
+    seen = Seen.of(shown_to_hine(scene))
+    scene.hine.send(Server.approvals.decline(scene.id, 1, seen, "Kāo."))
+    expect scene.hine.send(Server.approvals.approve(scene.id, 1, seen, "")) fails e
+      and e.code == "changed_elsewhere"
+    expect shown_to_hine(scene).consent == :declined("Kāo.")
+  })
+}
+
+test "a quotation needs a theme, a lead-in and some of its point's words" {
+  play(() => {
+    scene = with_points()
+    expect requote(scene, _ => {}) fails e and e.message.contains("under a theme")
+    _ = ask_hine(scene)
+    expect requote(scene, passage => { passage.lead_in = " " }) fails e
+      and e.message.contains("lead in")
+    expect requote(scene, passage => passage.kept.fill(false)) fails e
+      and e.message.contains("own words")
+    expect requote(scene, passage => passage.kept.push(true)) fails e
+      and e.message.contains("own words")
+  })
+}
+
+test "a quoted point can't be moved, and withdrawing it takes the quotation too" {
+  play(() => {
+    scene = with_points()
+    _ = ask_hine(scene)
+    hine_approves(scene)
+    expect put(scene, 1, :unsorted) fails e and e.message.contains("Remove its quotation")
+    scene.hine.send(Server.points.withdraw(scene.id, 1))
+    expect scene.staff.send(Server.sorting.list(scene.id))[0].quotation is none
+  })
+}
