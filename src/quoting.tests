@@ -1,4 +1,5 @@
-import server/scenarios
+import test_tabs { css }
+import server/scenarios { wait }
 import ../share/excerpt { keeping }
 import ./approvals
 import ./main { play }
@@ -148,5 +149,39 @@ test "a quoted point can't be moved, and withdrawing it takes the quotation too"
     expect put(scene, 1, :unsorted) fails e and e.message.contains("Remove its quotation")
     scene.hine.send(Server.points.withdraw(scene.id, 1))
     expect scene.staff.send(Server.sorting.list(scene.id))[0].quotation is none
+  })
+}
+
+// ## Through the page
+
+test "staff pick the words to quote, change the paragraph, and remove it" with test_tabs {
+  play(() => {
+    scene = with_points()
+    tab = scene.staff.open_tab("/desk/{scene.id}/themes/{answer_all(scene)}")
+    tab.click("Quote point 1")
+    tab.type("Before the quotation", "We heard that")
+    tab.click("Leave all out")
+    for word in ["The", "tuna", "are", "gone", "Puna."] { tab.click(word) }
+    expected = "We heard that “The tuna are gone […] Puna.”"
+    expect tab.texts(css("dialog .quoted-paragraph")) == ["{expected} (name as they choose)"]
+    tab.click("Ask for approval")
+    expect tab.texts(css(".quotation-card .badge")) == ["Waiting for approval"]
+
+    hine_approves(scene)
+    wait(5s)
+    expect tab.texts(css(".quoted-paragraph")) == ["{expected} (Hine)"]
+    tab.click("Edit the quotation of point 1")
+    expect tab.is_visible("Hine has approved this. Any change cancels that approval.")
+    tab.click("Puna.")
+    tab.click("Ask for approval")
+    expect tab.texts(css(".quotation-card .badge")) == ["Changed, so needs approval again"]
+
+    // Hine answered while this screen was open, so the first press is stopped.
+    tab.click("Remove the quotation of point 1")
+    tab.click("Remove it")
+    expect tab.has_text(css("body"), "has changed since")
+    tab.click("Remove the quotation of point 1")
+    tab.click("Remove it")
+    expect tab.is_visible("Nobody is quoted in this theme.")
   })
 }

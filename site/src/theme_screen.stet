@@ -1,6 +1,7 @@
 // Where staff write one section of the report.
 import calls
 import editing { Draft }
+import icons { Icon }
 import router
 import widgets/dialog
 import widgets/toasts
@@ -9,6 +10,8 @@ import ../../src/themes { ListedTheme }
 import ./desk { Desk }
 import ./layout { Field, LongField }
 import ./point_parts { PointCard }
+import ./quotation_card { QuotationCard }
+import ./quotation_editor { QuotationEditor }
 import ../../src/sorting
 
 view ThemeScreen(id: Text, theme_id: Text) at "/desk/{id}/themes/{theme_id}" in Desk {
@@ -16,6 +19,7 @@ view ThemeScreen(id: Text, theme_id: Text) at "/desk/{id}/themes/{theme_id}" in 
   live theme = await Server.themes.one(id, theme_id)
   live points = await Server.sorting.in_theme(id, theme_id)
   live is_published = @desk.consultation.stage is :published
+  var quoting_number: Int? = none
 
   <header>
     <h2>{@theme.writing.title}</h2>
@@ -26,14 +30,50 @@ view ThemeScreen(id: Text, theme_id: Text) at "/desk/{id}/themes/{theme_id}" in 
   <div class="with-aside">
     <div class="stack">
       <WritingForm consultation_id={id} theme={@theme} is_published={@is_published}/>
+      <h3>"Quotations"</h3>
+      if @points.all(point => point.quotation is none) {
+        <p class="empty">"Nobody is quoted in this theme."</p>
+      }
+      for point in @points {
+        request = point.quotation else continue
+        <QuotationCard
+          consultation_id={id}
+          point={point}
+          request={request}
+          may_change={not @is_published}
+          on.reword={@quoting_number = point.number}
+        />
+      }
     </div>
     <aside class="stack" aria-label="The points in this theme">
       if @points.is_empty() {
         <p class="empty">"No points have been moved to this theme yet."</p>
       }
-      for point in @points { <PointCard point={point}></PointCard> }
+      for point in @points {
+        <PointCard point={point}>
+          if point.quotation is none and not @is_published {
+            <div>
+              <button
+                class="small"
+                aria-label="Quote point {point.number}"
+                on.click={@quoting_number = point.number}
+              >
+                <Icon name={icons.quote}/>"Quote this"
+              </button>
+            </div>
+          }
+        </PointCard>
+      }
     </aside>
   </div>
+  if @points.first_where(point => @quoting_number == point.number) is some(point) {
+    <QuotationEditor
+      key={point.number}
+      consultation_id={id}
+      point={point}
+      on.close={@quoting_number = none}
+    />
+  }
 }
 
 view WritingForm(consultation_id: Str, theme: ListedTheme, is_published: Bool) {
@@ -48,7 +88,13 @@ view WritingForm(consultation_id: Str, theme: ListedTheme, is_published: Bool) {
       toasts.show("Saved", kind: :success)
     }
   >
-    <Field label="Heading" value={edit @draft.title} required readonly={is_published}/>
+    <Field
+      label="Heading"
+      hint="Changing the heading cancels the approval of every quotation under it."
+      value={edit @draft.title}
+      required
+      readonly={is_published}
+    />
     <LongField
       label="What we heard"
       hint="Sum up these points in the council's own words."
