@@ -23,6 +23,9 @@ textarea { min-height: 6rem }
 .eyebrow { font: 600 .78rem/1.4 var(--font-sans); letter-spacing: .07em; text-transform: uppercase; color: var(--muted-foreground) }
 .prose { font: 1.15rem/1.55 var(--font-serif); white-space: pre-line }
 .voice { padding-inline-start: .9rem; border-inline-start: 3px solid var(--voice) }
+.paper { padding: clamp(1.1rem, 3vw, 2rem); border-top: 4px solid var(--primary) }
+.request { border-color: var(--voice); background: var(--voice-wash) }
+.answers { --gap: 1rem; --column-width: 17rem; align-items: stretch }
 .sorting-bar { position: sticky; top: calc(var(--look-bars) + .5rem); z-index: 3; padding-block: .6rem }
 .with-aside { display: grid; gap: 1.5rem; align-items: start }
 @media (width > 56rem) { .with-aside { grid-template-columns: minmax(0, 7fr) minmax(0, 5fr) } }

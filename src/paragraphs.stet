@@ -10,7 +10,7 @@ pub data Paragraph { heading: Text, lead_in: Text, quoted: Text, follow_on: Text
 pub data Proposal { paragraph: Paragraph, consent: Consent }
 
 // `earlier` is what they last answered, if the paragraph has been changed since.
-pub data Request { current: Proposal, earlier: Proposal? }
+pub data Request { current: Proposal, kept: List<Bool>, earlier: Proposal? }
 
 pub fn paragraph(heading: Str, passage: Passage, source: Str) -> Paragraph {
   claim excerpt.quote(source, passage.kept) == result.quoted
@@ -28,6 +28,7 @@ pub fn request(db: State, key: PointKey, source: Str) -> Request? {
   theme = db.themes.get((key.0, theme_id)) else panic("a quoted point's theme exists")
   Request {
     current: Proposal { paragraph: paragraph(theme.title, passage, source), consent },
+    kept: passage.kept,
     earlier: earlier.map(was => Proposal {
       paragraph: paragraph(was.heading, was.passage, source),
       consent: was.consent,

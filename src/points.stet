@@ -49,6 +49,10 @@ export query mine(user: User, db: State, consultation_id: Text) -> List<OwnPoint
   keys.map(key => own_point(db, user, key))
 }
 
+export query one_of_mine(user: User, db: State, consultation_id: Text, number: Int) -> OwnPoint {
+  own_point(db, user, (consultation_id, number))
+}
+
 // The newest consultation comes first.
 export query all_mine(user: User, db: State, now: Now) -> List<Contribution> {
   everything = consultations.list(db, now)

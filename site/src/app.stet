@@ -12,6 +12,7 @@ import ./theme_screen
 import ./themes_screen
 import ./points_screen
 import ./my_points_screen
+import ./approval_screen
 import ./reset_screens
 import ./sign_in { SignInForm }
 

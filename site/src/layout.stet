@@ -5,11 +5,13 @@ import router
 import widgets/dialog
 import widgets/toasts
 import ../../src/account
+import ../../src/approvals
 import ./sign_in { SignInAgain }
 
 // Goes around every screen.
 pub view Layout(children: view()) {
   live me = await Server.account.me()
+  live waiting_count = await Server.approvals.waiting_count()
 
   task follow { await Server.follow_changes() }
 
@@ -23,7 +25,13 @@ pub view Layout(children: view()) {
       <nav>
         <NavLink to="/"><Icon name={icons.landmark}/>"Consultations"</NavLink>
         if @me is not none {
-          <NavLink to="/my-points"><Icon name={icons.route}/>"My points"</NavLink>
+          <NavLink to="/my-points">
+            <Icon name={icons.route}/>
+            "My points"
+            if @waiting_count > 0 {
+              <span class="badge warning">"{@waiting_count} to answer"</span>
+            }
+          </NavLink>
         }
         if @me?.is_staff == true {
           <NavLink to="/people"><Icon name={icons.users}/>"People"</NavLink>

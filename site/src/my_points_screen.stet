@@ -1,6 +1,6 @@
 // A contributor's private account of where each of their points went.
 import icons { Icon }
-import ../../src/points
+import ../../src/points { Contribution }
 import ./consultation_parts { StageBadge }
 import ./layout { Narrow }
 import ./own_point { OwnPointCard }
@@ -20,6 +20,9 @@ view MyPoints() at "/my-points" in Narrow {
     </div>
   }
   for contribution in @contributions key contribution.consultation.id {
+    <WaitingRequests contribution={contribution}/>
+  }
+  for contribution in @contributions key contribution.consultation.id {
     consultation = contribution.consultation
     <section class="stack">
       <div class="row">
@@ -30,5 +33,25 @@ view MyPoints() at "/my-points" in Narrow {
         <OwnPointCard consultation={consultation} point={point}/>
       }
     </section>
+  }
+}
+
+view WaitingRequests(contribution: Contribution) {
+  consultation = contribution.consultation
+
+  for point in contribution.points if point.quotation?.current.consent == :waiting {
+    <div class="card row request">
+      <div>
+        <strong>"The council would like to quote you"</strong>
+        <p>"{consultation.details.title}, point {point.number}"</p>
+      </div>
+      <a
+        class="button primary end"
+        href="/my-points/{consultation.id}/{point.number}"
+        aria-label="Read the quotation of point {point.number}"
+      >
+        "Read the quotation"
+      </a>
+    </div>
   }
 }

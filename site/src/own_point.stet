@@ -4,6 +4,7 @@ import locale
 import widgets/dialog
 import ../../src/consultations { Overview }
 import ../../src/points { Outcome, OwnPoint }
+import ./quotation_parts { ConsentBadge }
 
 pub view OwnPointCard(consultation: Overview, point: OwnPoint) {
   live is_withdrawn = point.outcome is :withdrawn
@@ -21,6 +22,20 @@ pub view OwnPointCard(consultation: Overview, point: OwnPoint) {
     </div>
     if not @is_withdrawn { <p class="prose voice">{point.text}</p> }
     <OutcomeNote outcome={point.outcome} is_final={consultation.stage is :published}/>
+    if point.quotation is some(request) {
+      <div class="row">
+        <Icon name={icons.quote}/>
+        "A quotation from this point"
+        <ConsentBadge request={request}/>
+        <a
+          class="end"
+          href="/my-points/{consultation.id}/{point.number}"
+          aria-label="See the quotation of point {point.number}"
+        >
+          "See the quotation"
+        </a>
+      </div>
+    }
   </article>
 }
 

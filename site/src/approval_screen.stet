@@ -1,0 +1,144 @@
+// Where a contributor reads a quotation in its paragraph, and approves or declines it.
+import calls
+import widgets/toasts
+import ../../share/excerpt
+import ../../src/account
+import ../../src/approvals
+import ../../src/consultations
+import ../../src/paragraphs { Proposal, Request }
+import ../../src/points { OwnPoint }
+import ./layout { Field, LongField, Narrow }
+import ./quotation_parts { Changes, ConsentBadge, QuotedParagraph }
+
+view ApprovalScreen(id: Text, number: Int) at "/my-points/{id}/{number}" in Narrow {
+  live name = await Server.account.my_name()
+  live consultation = await Server.consultations.one(id)
+  live point = await Server.points.one_of_mine(id, number)
+
+  <title>"A quotation of your words"</title>
+  <div>
+    <p class="eyebrow">"{@consultation.details.title} · Point {number}"</p>
+    <h1>"A quotation of your words"</h1>
+  </div>
+  if @point.quotation is some(request) {
+    <Approval
+      key={number}
+      consultation_id={id}
+      point={@point}
+      request={request}
+      name={@name}
+      is_published={@consultation.stage is :published}
+    />
+  } else {
+    <p class="empty">"The council isn't asking to quote this point."</p>
+  }
+  <a href="/my-points">"Back to my points"</a>
+}
+
+view Approval(
+  consultation_id: Str,
+  point: OwnPoint,
+  request: Request,
+  name: Str,
+  is_published: Bool,
+) {
+  var typed_credit: Text = suggested_credit(request, name, point.speaks_for)
+  live paragraph = request.current.paragraph
+  live credit: Text = if request.current.consent is :approved(chosen) {
+    chosen
+  } else {
+    @typed_credit
+  }
+
+  if request.earlier is some(earlier) {
+    <div class="card stack">
+      <p class="alert warning">
+        "Staff changed this after you answered, so your answer no longer counts."
+      </p>
+      <Changes before={earlier.paragraph} after={@paragraph}/>
+    </div>
+  }
+  <div class="card stack paper">
+    <div class="row">
+      <p class="eyebrow">"As it appears in the report"</p>
+      <div class="end"><ConsentBadge request={request}/></div>
+    </div>
+    <h2>{@paragraph.heading}</h2>
+    <QuotedParagraph paragraph={@paragraph} credit={@credit}/>
+  </div>
+  <Source text={point.text} kept={request.kept}/>
+  if is_published {
+    <p class="alert">"The report has been published with this quotation, as you approved it."</p>
+  } else {
+    <Answers
+      consultation_id={consultation_id}
+      number={point.number}
+      proposal={request.current}
+      credit={edit @typed_credit}
+    />
+  }
+}
+
+// Someone who chose not to be named mustn't be named just because they were asked again.
+fn suggested_credit(request: Request, name: Str, speaks_for: Str) -> Text {
+  if request.current.consent is :approved(credit) { return credit }
+  if request.earlier?.consent is some(:approved(credit)) { return credit }
+  if speaks_for.is_blank() { name } else { "{name}, {speaks_for}" }
+}
+
+view Source(text: Str, kept: [Bool]) {
+  <div class="stack">
+    <p class="eyebrow">
+      "What you wrote"
+      if kept.has(false) { ", with the words left out struck through" }
+    </p>
+    <p class="prose voice source">
+      for position, word in excerpt.words_of(text) key position {
+        if kept.get(position) == true { "{word} " } else { <del class="muted">"{word} "</del> }
+      }
+    </p>
+  </div>
+}
+
+view Answers(consultation_id: Str, number: Int, proposal: Proposal, edit credit: Text) {
+  live decision = calls.deciding_on(proposal)
+
+  <div class="columns answers">
+    if proposal.consent is not :approved(_) {
+      <form
+        class="card"
+        on.submit={
+          await Server.approvals.approve(consultation_id, number, @decision.seen, form)
+          toasts.show("Ngā mihi. You've approved this quotation.", kind: :success)
+        }
+      >
+        <h3>"Āe, you may quote me"</h3>
+        <Field
+          label="Name me as"
+          hint="Leave this empty to be called “a contributor”."
+          name="credit"
+          value={edit @credit}
+        />
+        <footer><button class="primary">"Approve"</button></footer>
+      </form>
+    }
+    if proposal.consent is not :declined(_) {
+      <form
+        class="card"
+        on.submit={
+          await Server.approvals.decline(consultation_id, number, @decision.seen, form)
+          toasts.show("You've declined, so this can't be published.")
+        }
+      >
+        <h3>
+          if proposal.consent is :waiting { "Kāo, not like this" } else { "Changed your mind?" }
+        </h3>
+        <LongField label="Tell staff why (optional)" name="note"/>
+        <footer><button>"Decline"</button></footer>
+      </form>
+    }
+  </div>
+  <p class="muted">
+    "Your point has to be accounted for either way. You can change your answer until the report is published, but not afterwards. If staff change the quotation, its paragraph or its heading, they have to ask you again."
+  </p>
+}

@@ -1,0 +1,86 @@
+import test_tabs { css }
+import server/scenarios { wait }
+import ./main { play }
+import ./points { with_points }
+import ./quoting { ask_hine, hine_approves, requote, shown_to_hine, tuna_quoted }
+
+with scenarios, test_tabs
+
+test "a contributor reads the paragraph, approves it unnamed, and then changes their mind" {
+  play(() => {
+    scene = with_points()
+    water = ask_hine(scene)
+    tab = scene.hine.open_tab("/my-points")
+    expect tab.texts(css("nav .badge")) == ["1 to answer"]
+    expect scene.tama.open_tab("/").count(css("nav .badge")) == 0
+
+    tab.click("Read the quotation of point 1")
+    expect tab.texts(css(".paper h2")) == ["Water"]
+    expect tab.texts(css(".quoted-paragraph"))
+      == ["One marae said: “{tuna_quoted}” (Hine, Te Puna Marae) Others agreed."]
+    expect tab.texts(css(".source del")).join(" ")
+      == "The tuna are gone from our awa, and at Te Puna."
+    tab.type("Name me as", "")
+    expect tab.texts(css(".credit")) == ["(a contributor)"]
+    tab.click("Approve")
+    expect shown_to_hine(scene).consent == :approved("")
+    expect tab.count(css("nav .badge")) == 0
+
+    tab.type("Tell staff why (optional)", "Keep the tuna in.")
+    tab.click("Decline")
+    office = scene.staff.open_tab("/desk/{scene.id}/themes/{water}")
+    expect office.is_visible("Declined") and office.is_visible("Hine says: Keep the tuna in.")
+  })
+}
+
+test "after a change, a contributor is shown what changed, and stays unnamed" {
+  play(() => {
+    scene = with_points()
+    _ = ask_hine(scene)
+    hine_approves(scene, credit: "")
+    requote(scene, passage => { passage.follow_on = "Nobody agreed." })
+    tab = scene.hine.open_tab("/my-points/{scene.id}/1")
+    expect tab.is_visible("Changed, so needs approval again")
+    expect tab.has_text(css(".card del"), "Others") and tab.has_text(css(".card ins"), "Nobody")
+    expect tab.value("Name me as") == ""
+  })
+}
+
+test "Approve is stopped once if the paragraph changes while it's being read" {
+  play(() => {
+    scene = with_points()
+    _ = ask_hine(scene)
+    tab = scene.hine.open_tab("/my-points/{scene.id}/1")
+    requote(scene, passage => { passage.kept[10] = false })
+    wait(5s)
+    expect tab.texts(css(".quoted")) == ["“[…] we do […] support another outfall […]”"]
+    tab.click("Approve")
+    expect tab.has_text(css("body"), "has changed since")
+    expect shown_to_hine(scene).consent is :waiting
+    tab.click("Approve")
+    expect shown_to_hine(scene).consent is :approved(_)
+  })
+}
+
+test "an approval that's overtaken by an edit is refused" {
+  play(() => {
+    scene = with_points()
+    _ = ask_hine(scene)
+    tab = scene.hine.open_tab("/my-points/{scene.id}/1")
+    tab.set_network(:late_request(2s))
+    tab.click("Approve")
+    requote(scene, passage => { passage.lead_in = "Only one marae said:" })
+    wait(10s)
+    expect tab.has_text(css("body"), "This has changed since you read it.")
+    expect shown_to_hine(scene).consent is :waiting
+  })
+}
+
+test "nobody else can open a contributor's quotation" {
+  play(() => {
+    scene = with_points()
+    _ = ask_hine(scene)
+    tab = scene.tama.open_tab("/my-points/{scene.id}/1")
+    expect tab.is_visible("You haven't raised a point with that number.")
+  })
+}
