@@ -3,6 +3,7 @@
 import calls
 import server/backend { Staff, User }
 import server/private_rows
+import ./paragraphs { Credited }
 import ./records { Consultation, Point, PointKey, Submission, Theme, ThemeKey }
 import ./roles { Role }
 import ./state { State }
@@ -88,4 +89,42 @@ pub fn any_submission(db: State, staff: Staff, key: PointKey) -> Submission? {
   if staff.role < Role.staff.rank() { return none }
   stored = try db.submissions.get(key)
   stored.read(private_rows.read_as(stored.owner))
+}
+
+// ## Reports
+
+// The right to read one consultation's report. Only this module can make one.
+pub check ReportPass { pub readonly consultation_id: Text }
+
+pub fn published_report(db: State, id: Str) -> ReportPass {
+  claim succeeds == (db.consultations.row(id)?.published_at is not none)
+
+  if consultation(db, id).published_at is none {
+    fail calls.not_found("This report hasn't been published yet.")
+  }
+
+  ReportPass { consultation_id: id }
+}
+
+pub fn draft_report(db: State, _staff: Staff, id: Str) -> ReportPass {
+  _ = consultation(db, id)
+  ReportPass { consultation_id: id }
+}
+
+// This is the only way for a contributor's words to get into a report.
+pub fn approved_quotation(db: State, pass: ReportPass, number: Int) -> Credited? {
+  claim if result is some(shown) {
+    db.quotations.row((pass.consultation_id, number)) is some(saved)
+      and saved.consent is :approved(chosen)
+      and shown.credit == chosen
+      and shown.paragraph.lead_in == saved.passage.lead_in
+      and shown.paragraph.follow_on == saved.passage.follow_on
+  }
+
+  key: PointKey = (pass.consultation_id, number)
+  stored = try db.submissions.get(key)
+  submission = try stored.read(private_rows.read_as(stored.owner))
+  proposal = (try paragraphs.request(db, key, submission.text)).current
+  :approved(credit) = proposal.consent else return none
+  Credited { paragraph: proposal.paragraph, credit }
 }

@@ -5,6 +5,7 @@ import server/two_worlds
 import ./account { joined, signed_in }
 import ./consultations { river_plan }
 import ./points { Scene, raising }
+import ./publishing
 import ./quoting { hine_approves, requote, shown_to_hine }
 import ./sorting { put }
 import ./themes
@@ -22,6 +23,7 @@ test "each route keeps users apart" with scenarios {
     :shared("/_calls/reset/*"),
     :shared("/_calls/consultations/list"),
     :shared("/_calls/consultations/one"),
+    :shared("/_calls/report/published"),
     :shared_input("/_calls/points/raise", "consultation_id"),  // Anyone may answer a consultation.
   ])
 }
@@ -56,6 +58,7 @@ fn set_up_users(name: Str) -> Customer {
   ((clerk, _), (leaver, leaver_id)) =
     (invited("clerk-{name}", :staff), invited("left-{name}", :staff))
   raise_and_answer(admin, user, name)
+  publish_empty_report(admin)
   Customer {
     people: [user],
     staff: [copy admin, copy clerk],  // They may see every user's data.
@@ -66,6 +69,7 @@ fn set_up_users(name: Str) -> Customer {
       "/_calls/consultations/change",
       "/_calls/consultations/close_now",
       "/_calls/themes/*",
+      "/_calls/publishing/*",
       "/_calls/quoting/*",
       "/_calls/sorting/*",
     ],
@@ -93,4 +97,11 @@ fn raise_and_answer(staff: TestClient, contributor: TestClient, name: Str) {
   staff.send(
     Server.themes.remove(id, staff.send(Server.themes.add(id, spare.title)), Seen.of(spare))
   )
+}
+
+fn publish_empty_report(staff: TestClient) {
+  id = staff.send(Server.consultations.open(river_plan()))
+  staff.send(Server.consultations.close_now(id))
+  version = staff.send(Server.publishing.preview(id)).version
+  staff.send(Server.publishing.publish(id, Seen.of(version)))
 }

@@ -113,6 +113,51 @@ fn source_text(db: State, key: PointKey) -> Text {
 
 // ## The report
 
+// Whether `is_fit` is true of each consultation that this change publishes.
+fn is_published_only_if(before: State, after: State, is_fit: fn(Text) -> Bool) -> Bool {
+  after.consultations.all_changes(before.consultations, (id, _, consultation) => {
+    consultation?.published_at is none or is_fit(id)
+  })
+}
+
+fn accounts_for_every_point(db: State, id: Text) -> Bool {
+  keys = db.points.all().under(id).keys()
+  keys.all(key => db.points.get(key) is some(point) and is_accounted_for(db, id, point.place))
+}
+
+fn is_accounted_for(db: State, id: Text, place: Place) -> Bool {
+  match place {
+    :unsorted => false
+    :in_theme(theme_id) =>
+      db.themes.get((id, theme_id)) is some(theme) and has_content(theme.response)
+    :set_aside(_) | :withdrawn => true  // A Reason can't be blank.
+  }
+}
+
+fn has_every_approval(db: State, id: Text) -> Bool {
+  db.quotations.all().under(id).to_list().all(row => row.1.consent is :approved(_))
+}
+
+fn has_closed(db: State, id: Text, now: Moment) -> Bool {
+  db.consultations.get(id) is some(consultation) and consultation.closes_at <= now
+}
+
+fn leaves_published_alone(before: State, after: State) -> Bool {
+  after.consultations.all_changes(before.consultations, (id, _, _) => is_unpublished(before, id))
+    and after.points.all_changes(before.points, (key, _, _) => is_unpublished(before, key.0))
+    and after.submissions.all_changes(
+      before.submissions,
+      (key, _, _) => is_unpublished(before, key.0),
+    )
+    and after.themes.all_changes(before.themes, (key, _, _) => is_unpublished(before, key.0))
+    and after.quotations.all_changes(
+      before.quotations,
+      (key, _, _) => is_unpublished(before, key.0),
+    )
+}
+
+fn is_unpublished(db: State, id: Str) -> Bool { db.consultations.get(id)?.published_at is none }
+
 // Without staff, a point can only be raised or withdrawn, and a quotation answered.
 fn leaves_staff_work(before: State, after: State) -> Bool {
   after.consultations.all_changes(before.consultations, (_, _, _) => false)

@@ -21,6 +21,7 @@ import ./state { database }
 claim never uses private_rows.read_as except [
   access.own_submission,
   access.any_submission,
+  access.approved_quotation,
   state.State.invariants,
 ]
 

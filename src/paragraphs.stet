@@ -1,5 +1,6 @@
 // A quotation in its paragraph. Staff, the person who is quoted and the report all get their
 // paragraphs from here, so they read the same words.
+import json { Json }
 import ../share/excerpt
 import ./records { Consent, Passage, PointKey, Quotation }
 import ./state { State }
@@ -11,6 +12,12 @@ pub data Proposal { paragraph: Paragraph, consent: Consent }
 
 // `earlier` is what they last answered, if the paragraph has been changed since.
 pub data Request { current: Proposal, kept: List<Bool>, earlier: Proposal? }
+
+// A paragraph that has been approved, and the name to print with it.
+pub data Credited { paragraph: Paragraph, credit: Text }
+
+pub Paragraph is Json
+pub Credited is Json
 
 pub fn paragraph(heading: Str, passage: Passage, source: Str) -> Paragraph {
   claim excerpt.quote(source, passage.kept) == result.quoted

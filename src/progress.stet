@@ -1,9 +1,12 @@
 // How far the report has got with each point.
+import json { Json }
 import ../share/texts { has_content }
-import ./records { Place }
+import ./records { Place, PointKey }
 import ./state { State }
 
 pub type Standing = unsorted | unanswered | answered | set_aside | withdrawn
+
+pub Standing is Json
 
 pub fn standing(db: State, consultation_id: Str, place: Place) -> Standing {
   match place {
@@ -20,4 +23,34 @@ pub fn standing(db: State, consultation_id: Str, place: Place) -> Standing {
 pub fn theme_of(db: State, consultation_id: Str, place: Place) -> records.Theme? {
   :in_theme(theme_id) = place else return none
   db.themes.get((consultation_id, theme_id))
+}
+
+// The points that are neither answered nor set aside.
+pub fn unanswered(db: State, consultation_id: Text) -> List<PointKey> {
+  claim every key: PointKey {
+    result.has(key)
+      == (key.0 == consultation_id
+        and db.points.row(key) is some(point)
+        and needs_answer(db, key.0, point.place))
+  }
+
+  rows = db.points.all().under(consultation_id).to_list()
+  rows
+    .filter(row => standing(db, consultation_id, row.1.place) is :unsorted | :unanswered)
+    .map(row => row.0)
+}
+
+pub spec fn needs_answer(db: State, consultation_id: Text, place: Place) -> Bool {
+  match place {
+    :unsorted => true
+    :in_theme(theme_id) => not (db.themes.row((consultation_id, theme_id)) is some(theme)
+      and has_content(theme.response))
+    :set_aside(_) | :withdrawn => false
+  }
+}
+
+// The points whose quotations are waiting for an answer, or have been declined.
+pub fn unapproved(db: State, consultation_id: Text) -> List<PointKey> {
+  rows = db.quotations.all().under(consultation_id).to_list()
+  rows.filter(row => row.1.consent is not :approved(_)).map(row => row.0)
 }

@@ -10,6 +10,8 @@ import ./themes
 import ./sorting
 import ./quoting
 import ./approvals
+import ./publishing
+import ./report
 import ./reset
 import ./state { database }
 
@@ -30,6 +32,8 @@ pub fn add(edit router: backend.Router) {
   sorting.add_routes(edit router)
   quoting.add_routes(edit router)
   approvals.add_routes(edit router)
+  publishing.add_routes(edit router)
+  report.add_routes(edit router)
   reset.add_routes(edit router)
   backend.add_sign_out(edit router, database)
   router.background(() => account_mail.send_codes(database))

@@ -61,6 +61,27 @@ pub State is saved_state.Stored {
     )
     proved require heading
 
+    answered = tx.keeps_rule(
+      "a report accounts for every point",
+      is_published_only_if(before, after, id => accounts_for_every_point(after, id)),
+    )
+    proved require answered
+
+    approved = tx.keeps_rule(
+      "a report's quotations are all approved",
+      is_published_only_if(before, after, id => has_every_approval(after, id)),
+    )
+    proved require approved
+
+    closed = tx.keeps_rule(
+      "a report waits for its consultation to close",
+      is_published_only_if(before, after, id => has_closed(before, id, tx.now)),
+    )
+    proved require closed
+
+    fixed = tx.keeps_rule("what's published never changes", leaves_published_alone(before, after))
+    proved require fixed
+
     staff_only =
       tx.keeps_rule("only staff run a consultation", is_staff or leaves_staff_work(before, after))
     proved require staff_only

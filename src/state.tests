@@ -166,3 +166,48 @@ test "a quotation is under its point's theme, and fits its source" {
   expect broken_by_editing_quotation("staff", :waiting, it => it.passage.kept.push(true))
     == "a quotation fits its source"
 }
+
+fn publish(edit db: State) {
+  _ = db.consultations.update("awa", it => { it.published_at = closing_time })
+}
+
+fn broken_by_publishing(before: State) -> Text {
+  broken_by("staff", before: before, now: closing_time, db => publish(edit db))
+}
+
+test "a report accounts for every point" {
+  var db = sample_state()
+  expect broken_by_publishing(db) == ""
+  add_point(edit db, 2, "tama")
+  expect broken_by_publishing(db) == "a report accounts for every point"
+  move_point(edit db, 2, :set_aside("Not ours"))
+  expect broken_by_publishing(db) == ""
+  db.themes.put(("awa", "water"), Theme { title: "Water", response: " " })
+  expect broken_by_publishing(db) == "a report accounts for every point"
+}
+
+test "a report's quotations are all approved" {
+  expect broken_by_publishing(quoted_state(:approved(""))) == ""
+  expect broken_by_publishing(quoted_state(each(:waiting, :declined(""))))
+    == "a report's quotations are all approved"
+}
+
+test "a report waits for its consultation to close" {
+  expect broken_by("staff", now: closing_time - 1ms, db => publish(edit db))
+    == "a report waits for its consultation to close"
+}
+
+test "what's published never changes" {
+  var published = quoted_state(:approved(""))
+  publish(edit published)
+  broken = broken_by("staff", before: published, db => match each(0..4) {
+    0 => {
+      _ = db.consultations.update("awa", it => { it.published_at = none })
+    }
+    1 => db.themes.put(("awa", "water"), Theme { title: "Water", response: "We will." })
+    2 => db.quotations.remove(("awa", 1))
+    else => add_point(edit db, 2, "staff")
+  })
+
+  expect broken == "what's published never changes"
+}

@@ -1,0 +1,80 @@
+// What still stands in the way of a report, and publishing it.
+import calls { Seen }
+import codec
+import json
+import sha256
+import server/backend { Now, Staff, Tx }
+import ./access
+import ./progress
+import ./records { Consultation }
+import ./report { Report }
+import ./sorting { StaffPoint }
+import ./state { State }
+
+pub data Checklist { is_open: Bool, unanswered: List<StaffPoint>, unapproved: List<StaffPoint> }
+
+// `version` stands for everything in the report, which may be too long to send back.
+pub data Preview { report: Report, version: Text, is_ready: Bool }
+
+export query checklist(staff: Staff, db: State, now: Now, id: Text) -> Checklist {
+  Checklist {
+    is_open: now < access.consultation(db, id).closes_at,
+    unanswered: progress.unanswered(db, id).map(key => sorting.staff_point(db, staff, key)),
+    unapproved: progress.unapproved(db, id).map(key => sorting.staff_point(db, staff, key)),
+  }
+}
+
+export query preview(staff: Staff, db: State, now: Now, id: Text) -> Preview {
+  draft = report.compose(db, access.draft_report(db, staff, id))
+  is_ready = obstacle(db, id, access.consultation(db, id), now) is none
+  Preview { version: version_of(draft), report: draft, is_ready }
+}
+
+export mutation publish(
+  staff: Staff,
+  edit db: State,
+  edit tx: Tx,
+  id: Text,
+  seen_version: Seen<Text>,
+) {
+  consultation = access.consultation_to_change(db, staff, id)
+  if obstacle(db, id, consultation, tx.now) is some(reason) { fail calls.invalid(reason) }
+  seen_version.check_unchanged(
+    version_of(report.compose(db, access.draft_report(db, staff, id))),
+    message: "The report has changed since you read it. Read it again before you publish.",
+  )
+  db.consultations.put(id, Consultation { ..consultation, published_at: tx.now })
+}
+
+// Returns the first reason that the report can't be published, if there is one.
+fn obstacle(db: State, id: Text, consultation: Consultation, now: Moment) -> Text? {
+  // The rules would hold if no report were ever published, so this says exactly when one may be.
+  claim (result is none) == (consultation.closes_at <= now and is_finished(db, id))
+
+  if now < consultation.closes_at {
+    return "People can still raise points, so the report can't be published yet."
+  }
+
+  if progress.unanswered(db, id).first() is some(key) {
+    return "Point {key.1} hasn't been answered or set aside."
+  }
+
+  if progress.unapproved(db, id).first() is some(key) {
+    return "The quotation from point {key.1} hasn't been approved."
+  }
+
+  none
+}
+
+spec fn is_finished(db: State, id: Text) -> Bool {
+  every number: Int {
+    (if db.points.row((id, number)) is some(point) {
+      not progress.needs_answer(db, id, point.place)
+    })
+      and (if db.quotations.row((id, number)) is some(quotation) {
+        quotation.consent is :approved(_)
+      })
+  }
+}
+
+fn version_of(draft: Report) -> Text { codec.hex(sha256.sha256(json.encode(draft))) }

@@ -1,0 +1,132 @@
+import calls { Edit }
+import tasks
+import server/scenarios { anonymous, kill, start }
+import ./approvals
+import ./consultations { river_plan }
+import ./main { play }
+import ./points { Scene, raising, with_points }
+import ./quoting { ask_hine, hine_approves, requote, shown_to_hine }
+import ./sorting { put }
+import ./themes { rewrite }
+
+with scenarios
+
+// Does all that the report needs, and returns its one theme's id.
+pub fn get_ready(scene: Scene) -> Text {
+  water = ask_hine(scene)
+  hine_approves(scene)
+  scene.staff.send(Server.consultations.close_now(scene.id))
+  water
+}
+
+// The call that staff would make if they read the report now.
+fn publishing_call(scene: Scene) -> calls.ExportCall<()> {
+  version = scene.staff.send(Server.publishing.preview(scene.id)).version
+  Server.publishing.publish(scene.id, Seen.of(version))
+}
+
+// Returns why it was refused, or "" if it's now published.
+pub fn try_to_publish(scene: Scene) -> Text {
+  scene.staff.send(publishing_call(scene)) catch refusal { return refusal.message }
+  ""
+}
+
+test "a report isn't published while any one thing is outstanding" {
+  play(() => {
+    scene = with_points()
+    water = get_ready(scene)
+    reason = match each(0..5) {
+      0 => {
+        put(scene, 3, :unsorted)
+        "Point 3 hasn't been answered or set aside."
+      }
+      1 => {
+        rewrite(scene, water, writing => { writing.response = "\u{a0}" })
+        "Point 1 hasn't been answered or set aside."
+      }
+      2 => {
+        requote(scene, passage => { passage.follow_on = "" })
+        "The quotation from point 1 hasn't been approved."
+      }
+      3 => {
+        scene.hine.send(Server.approvals.decline(scene.id, 1, Seen.of(shown_to_hine(scene)), ""))
+        "The quotation from point 1 hasn't been approved."
+      }
+      else => {
+        extended = Edit.of(river_plan(last_day: 1), river_plan())
+        _ = scene.staff.send(Server.consultations.change(scene.id, extended))
+        "People can still raise points, so the report can't be published yet."
+      }
+    }
+
+    expect try_to_publish(scene) == reason
+    expect anonymous().send(Server.report.published(scene.id)) fails e and e.kind is :not_found
+  })
+}
+
+test "another consultation's points neither hold a report up nor appear in it" {
+  play(() => {
+    scene = with_points()
+    other = scene.staff.send(Server.consultations.open(river_plan()))
+    _ = scene.tama.send(raising(other, "Something else"))
+    _ = get_ready(scene)
+    expect try_to_publish(scene) == ""
+    expect anonymous().send(Server.report.published(scene.id)).register.size == 3
+  })
+}
+
+test "only staff can publish, and only the report that they've read" {
+  play(() => {
+    scene = with_points()
+    water = get_ready(scene)
+    call = publishing_call(scene)
+    expect scene.hine.send(call) fails e and e.kind is :forbidden
+    rewrite(scene, water, writing => { writing.response = "We will build it." })
+    expect scene.staff.send(call) fails e and e.message.contains("has changed since you read it")
+  })
+}
+
+test "if a refusal races with publishing, just one of them succeeds" {
+  play(() => {
+    scene = with_points()
+    _ = get_ready(scene)
+    racers = [
+      (copy scene.staff, publishing_call(scene)),
+      (copy scene.hine, Server.approvals.decline(scene.id, 1, Seen.of(shown_to_hine(scene)), "")),
+    ]
+    simulate(only: [], () => {
+      replies = tasks.map_index(2, i => racers[i].0.post_call(racers[i].1))
+      expect replies.count(reply => reply.status() == 200) == 1
+    })
+
+    is_published = anonymous().send(Server.consultations.one(scene.id)).stage is :published
+    expect is_published == (shown_to_hine(scene).consent is :approved(_))
+  })
+}
+
+test "nothing changes a published report, and it outlasts a restart" {
+  play(() => {
+    scene = with_points()
+    Scene { id, staff, hine, .. } = scene
+    water = get_ready(scene)
+    expect try_to_publish(scene) == ""
+    first_read = anonymous().send(Server.report.published(id))
+
+    too_late = "The report has been published, so this can no longer be changed."
+    seen = Seen.of(shown_to_hine(scene))
+    expect try_to_publish(scene) == too_late
+    expect put(scene, 2, :unsorted) fails e and e.message == too_late
+    expect requote(scene, _ => {}) fails e and e.message == too_late
+    expect rewrite(scene, water, _ => {}) fails e and e.message == too_late
+    expect staff.send(Server.themes.add(id, "More")) fails e and e.message == too_late
+    expect staff.send(Server.themes.move(id, water, none)) fails e and e.message == too_late
+    expect staff.send(Server.quoting.remove(id, 1, seen)) fails e and e.message == too_late
+    expect hine.send(Server.approvals.decline(id, 1, seen, "")) fails e and e.message == too_late
+    expect hine.send(Server.points.withdraw(id, 1)) fails e and e.message == too_late
+    expect hine.send(raising(id, "One more")) fails e and e.message.contains("has closed")
+
+    kill()
+    start([])
+    expect anonymous().send(Server.report.published(id)) == first_read
+  })
+}
