@@ -49,6 +49,12 @@ export query mine(user: User, db: State, consultation_id: Text) -> List<OwnPoint
   keys.map(key => own_point(db, user, key))
 }
 
+// A visitor has none.
+export query my_numbers(user: User?, db: State, consultation_id: Text) -> List<Int> by anyone {
+  caller = user else return []
+  access.own_point_keys(db, caller).filter(key => key.0 == consultation_id).map(key => key.1)
+}
+
 export query one_of_mine(user: User, db: State, consultation_id: Text, number: Int) -> OwnPoint {
   own_point(db, user, (consultation_id, number))
 }

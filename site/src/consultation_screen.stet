@@ -25,7 +25,8 @@ view ConsultationScreen(id: Text) at "/consultations/{id}" in Narrow {
     } else {
       <NewPointForm consultation_id={id}/>
     }
-    else => <p class="alert">"This consultation has closed, so it isn't taking new points."</p>
+    :published => <div><a class="button primary" href="/reports/{id}">"Read the report"</a></div>
+    :drafting => <p class="alert">"This consultation has closed, so it isn't taking new points."</p>
   }
   if @me is not none { <OwnPoints consultation={@consultation}/> }
 }

@@ -70,14 +70,28 @@ view ConsultationCard(consultation: Overview, is_staff: Bool) {
           <Icon name={icons.pen_line}/>"Work on it"
         </a>
       }
-      verb = if consultation.stage is :open { "Have your say" } else { "Read more" }
-      <a
-        class="button"
-        href="/consultations/{consultation.id}"
-        aria-label="{verb} on {consultation.details.title}"
-      >
-        {verb}
-      </a>
+      title = consultation.details.title
+      if consultation.stage is :published {
+        <a class="button" href="/reports/{consultation.id}" aria-label="Read the report on {title}">
+          <Icon name={icons.book_open}/>"Read the report"
+        </a>
+      } else if consultation.stage is :open and not is_staff {
+        <a
+          class="button primary"
+          href="/consultations/{consultation.id}"
+          aria-label="Have your say on {title}"
+        >
+          "Have your say"
+        </a>
+      } else {
+        <a
+          class="button"
+          href="/consultations/{consultation.id}"
+          aria-label="See the question on {title}"
+        >
+          "See the question"
+        </a>
+      }
     </div>
   </li>
 }

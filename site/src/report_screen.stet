@@ -1,0 +1,121 @@
+// The report, as the public reads it and as staff preview it.
+import fields
+import icons { Icon }
+import locale
+import extra/data_table
+import ../../src/account
+import ../../src/points
+import ../../src/progress { Standing }
+import ../../src/report { Entry, Report, Section }
+import ./layout { Layout }
+import ./point_parts { standing_label }
+import ./quotation_parts { QuotedParagraph }
+
+view ReportScreen(id: Text) at "/reports/{id}" in Layout {
+  live published = await Server.report.published(id)
+  live own_numbers = await Server.points.my_numbers(id)
+
+  <title>"{@published.title}: consultation report"</title>
+  if not @own_numbers.is_empty() {
+    <div class="card row request report screen-only">
+      <Icon name={icons.lock}/>
+      <p>"You raised {numbered(@own_numbers)}. Only you see this note."</p>
+      <a class="end" href="/consultations/{id}">"See what became of your kōrero"</a>
+    </div>
+  }
+  <ReportPages shown={@published}/>
+}
+
+pub view ReportPages(shown: Report) {
+  <article class="card paper report">
+    <div class="stack">
+      <p class="eyebrow">"Consultation report"</p>
+      <h1>{shown.title}</h1>
+      <p class="muted dates">
+        if shown.published_on is some(day) {
+          "Published on {locale.date(day, :long)}. "
+        } else {
+          "A draft. "
+        }
+        "Last day to raise a point: {locale.date(shown.last_day, :long)}."
+      </p>
+    </div>
+    <Totals shown={shown}/>
+    <div class="stack">
+      <h2 class="eyebrow">"What we asked"</h2>
+      <p class="prose">{shown.question}</p>
+      <p class="muted">
+        "Each quotation is word for word, with […] where words are left out. The person quoted approved it in the paragraph where it appears, and chose how to be named."
+      </p>
+    </div>
+    for section in shown.sections key section.title { <ThemeSection section={section}/> }
+    <section class="stack">
+      <h2>"Every point raised"</h2>
+      <Register entries={shown.register}/>
+    </section>
+  </article>
+}
+
+view Totals(shown: Report) {
+  live final_standings: List<Standing> = [:answered, :set_aside, :withdrawn]
+
+  <dl class="totals">
+    <div><dt>"Contributors"</dt><dd>"{shown.contributor_count}"</dd></div>
+    <div><dt>"Points raised"</dt><dd>"{shown.register.size}"</dd></div>
+    for standing in @final_standings {
+      <div>
+        <dt>{standing_label(standing)}</dt>
+        <dd>"{shown.register.count(entry => entry.standing == standing)}"</dd>
+      </div>
+    }
+  </dl>
+}
+
+view ThemeSection(section: Section) {
+  <section class="stack">
+    <h2>{section.title}</h2>
+    if not section.summary.is_blank() { <p class="prose">{section.summary}</p> }
+    for i, quotation in section.quotations key i {
+      <QuotedParagraph paragraph={quotation.paragraph} credit={quotation.credit}/>
+    }
+    <div class="stack response">
+      <h3 class="eyebrow">"The council's response to {numbered(section.point_numbers)}"</h3>
+      <p class="prose">
+        if section.response.is_blank() { "None has been written yet." } else { {section.response} }
+      </p>
+    </div>
+  </section>
+}
+
+fn numbered(numbers: [Int]) -> Text {
+  noun = if numbers.size == 1 { "point" } else { "points" }
+  "{noun} {locale.list(numbers.map(number => "{number}"))}"
+}
+
+data RegisterRow { number: Int, outcome: Text, detail: Text }
+
+RegisterRow is fields.Fields
+
+fn register_row(entry: Entry) -> RegisterRow {
+  detail: Text = match entry.standing {
+    :answered | :unanswered => "Under “{entry.detail}”"
+    :withdrawn => "By the person who raised it"
+    :set_aside | :unsorted => entry.detail
+  }
+
+  RegisterRow { number: entry.number, outcome: standing_label(entry.standing), detail }
+}
+
+view Register(entries: [Entry]) {
+  live rows = entries.map(register_row)
+  live columns = [
+    data_table.column("number", "Point", width: 90),
+    data_table.column("outcome", "Outcome", width: 160),
+    data_table.column("detail", "Where, or why", sortable: false),
+  ]
+  live table = data_table.table(@rows, row => "{row.number}", @columns, is_paged: false)
+
+  <data_table.Table table={@table} label="Every point raised" empty="Nobody raised a point.">
+    view cell(row, field) { <div class="wraps">{@table.cell_text(row, field)}</div> }
+  </data_table.Table>
+}

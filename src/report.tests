@@ -1,0 +1,66 @@
+import test_tabs { css, open_tab }
+import server/scenarios
+import ./account { joined }
+import ./main { play }
+import ./points { drains, raising, with_points }
+import ./publishing { get_ready, try_to_publish }
+import ./quoting { tuna_quoted }
+import ./sorting { put }
+import ./themes { rewrite }
+
+with scenarios, test_tabs
+
+test "a visitor reads a report that accounts for every point" {
+  play(() => {
+    scene = with_points()
+    mere = joined("Mere")
+    for text in ["Never mind.", "Open the gate."] { _ = mere.send(raising(scene.id, text)) }
+    mere.send(Server.points.withdraw(scene.id, 4))
+    water = get_ready(scene)
+    _ = scene.staff.send(Server.themes.add(scene.id, "Unused"))
+    gates = scene.staff.send(Server.themes.add(scene.id, "Access"))
+    put(scene, 5, :in_theme(gates))
+    rewrite(scene, gates, writing => { writing.response = "It opens in May." })
+    scene.staff.send(Server.themes.move(scene.id, gates, water))
+    expect try_to_publish(scene) == ""
+
+    tab = open_tab("/")
+    tab.click("Read the report on River plan")
+    expect tab.texts(css(".totals dt"))
+      == ["Contributors", "Points raised", "Answered", "Set aside", "Withdrawn"]
+    expect tab.texts(css(".totals dd")) == ["3", "5", "3", "1", "1"]
+    expect tab.texts(css("section h2")) == ["Access", "Water", "Every point raised"]
+    expect tab.texts(css(".response h3"))
+      == ["The council's response to point 5", "The council's response to points 1 and 2"]
+    expect tab.texts(css(".response p")) == ["It opens in May.", "We will not build it."]
+    expect tab.texts(css(".quoted-paragraph"))
+      == ["One marae said: “{tuna_quoted}” (Hine) Others agreed."]
+    expect tab.texts(css("td .wraps")).chunks(3).map(row => row.join(" | ")) == [
+      "1 | Answered | Under “Water”",
+      "2 | Answered | Under “Water”",
+      "3 | Set aside | Passed to the roading team.",
+      "4 | Withdrawn | By the person who raised it",
+      "5 | Answered | Under “Access”",
+    ]
+    for private in [drains, "tuna", "Tama", "Mere", "Te Puna", "You raised"] {
+      expect not tab.screen().contains(private)
+    }
+  })
+}
+
+test "a contributor is told which of a report's points are theirs, and gets the final answers" {
+  play(() => {
+    scene = with_points()
+    _ = get_ready(scene)
+    expect open_tab("/reports/{scene.id}").is_visible("This report hasn't been published yet.")
+    expect try_to_publish(scene) == ""
+
+    tab = scene.hine.open_tab("/reports/{scene.id}")
+    expect tab.is_visible("You raised points 1 and 3. Only you see this note.")
+    tab.click("See what became of your kōrero")
+    expect tab.texts(css(".outcome strong")) == ["Answered under “Water”", "Set aside"]
+    expect not tab.is_visible("Withdraw point 1")
+    tab.click("See the quotation of point 1")
+    expect not tab.is_visible("Decline")
+  })
+}
