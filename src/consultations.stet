@@ -4,6 +4,7 @@ import time { Date }
 import server/backend { Now, Staff, Tx }
 import ./access
 import ./nz_time
+import ./progress
 import ./records { Consultation, Question, Title }
 import ./state { State }
 
@@ -11,7 +12,14 @@ pub type Stage = open | drafting | published
 
 pub data Details { title: Title, question: Question, last_day: Date }
 pub data Overview { key id: Text, details: Details, stage: Stage }
-pub data DeskOverview { consultation: Overview, has_points: Bool }
+
+pub data DeskOverview {
+  consultation: Overview,
+  point_count: Int,
+  unanswered_count: Int,
+  quotation_count: Int,
+  unapproved_count: Int,
+}
 
 fn details_of(saved: Consultation) -> Details {
   last_day = nz_time.last_day_before(saved.closes_at)
@@ -41,7 +49,13 @@ export query one(db: State, now: Now, id: Text) -> Overview by anyone {
 
 export query for_staff(_staff: Staff, db: State, now: Now, id: Text) -> DeskOverview {
   consultation = overview(id, access.consultation(db, id), now)
-  DeskOverview { consultation, has_points: db.points.count_under(id) > 0 }
+  DeskOverview {
+    consultation,
+    point_count: db.points.count_under(id),
+    unanswered_count: progress.unanswered(db, id).size,
+    quotation_count: db.quotations.count_under(id),
+    unapproved_count: progress.unapproved(db, id).size,
+  }
 }
 
 export mutation open(_staff: Staff, edit db: State, edit tx: Tx, details: Details) -> Text {

@@ -1,6 +1,7 @@
 import calls { Edit }
 import tasks
-import server/scenarios { anonymous, kill, start }
+import test_tabs { css }
+import server/scenarios { anonymous, kill, start, wait }
 import ./approvals
 import ./consultations { river_plan }
 import ./main { play }
@@ -128,5 +129,41 @@ test "nothing changes a published report, and it outlasts a restart" {
     kill()
     start([])
     expect anonymous().send(Server.report.published(id)) == first_read
+  })
+}
+
+// ## Through the page
+
+test "staff are shown what's left, and publish when nothing is" with test_tabs {
+  play(() => {
+    scene = with_points()
+    _ = ask_hine(scene)
+    for text in ["Open the gate.", "Plant the banks."] {
+      _ = scene.tama.send(raising(scene.id, text))
+    }
+
+    put(scene, 4, :in_theme(scene.staff.send(Server.themes.add(scene.id, "Access"))))
+
+    tab = scene.staff.open_tab("/desk/{scene.id}/report")
+    expect not tab.is_visible("Publish") and tab.count(css(".quoted")) == 0
+    tab.click("See what's left")
+    expect tab.texts(css(".meter strong")) == ["3 of 5", "0 of 1"]
+    expect tab.texts(css(".unanswered p")) == ["Open the gate.", "Plant the banks."]
+    expect tab.texts(css(".unanswered .badge")) == ["No response yet", "Not sorted"]
+    expect tab.texts(css(".unapproved small")) == ["Point 1, from Hine"]
+    expect tab.texts(css(".verdict")) == ["Not yet", "Not yet", "Not yet"]
+
+    for number in [4, 5] { put(scene, number, :set_aside("For the parks plan.")) }
+    hine_approves(scene)
+    scene.staff.send(Server.consultations.close_now(scene.id))
+    wait(5s)
+    expect tab.texts(css(".meter strong")) == ["5 of 5", "1 of 1"]
+    expect not tab.is_visible("Not yet")
+    tab.click("Read the report")
+    tab.click("Publish")
+    tab.set_network(:lost_reply(1))
+    tab.click("Publish it")
+    wait(45s)
+    expect tab.is_visible("This report has been published, and can't be changed.")
   })
 }

@@ -14,6 +14,7 @@ import ./points_screen
 import ./my_points_screen
 import ./approval_screen
 import ./report_screen
+import ./publish_screen
 import ./reset_screens
 import ./sign_in { SignInForm }
 

@@ -45,7 +45,7 @@ view DetailsForm(desk: DeskOverview) {
       toasts.show("Saved", kind: :success)
     }
   >
-    <DetailsFields details={edit @draft} is_question_fixed={desk.has_points}/>
+    <DetailsFields details={edit @draft} is_question_fixed={desk.point_count > 0}/>
     <footer><button class="primary">"Save"</button></footer>
   </form>
 }

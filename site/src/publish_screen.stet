@@ -1,0 +1,130 @@
+// What's left to do before a report can be published, and the last look at it.
+import calls
+import icons { Icon }
+import widgets/dialog
+import ../../src/publishing
+import ../../src/sorting { StaffPoint }
+import ./desk { Desk }
+import ./point_parts { StandingBadge }
+import ./quotation_parts { ConsentBadge }
+import ./report_screen { ReportPages }
+
+view ChecklistScreen(id: Text) at "/desk/{id}/checklist" in Desk {
+  live checklist = await Server.publishing.checklist(id)
+
+  <div class="stack checklist">
+    <Check
+      title="Every point is answered, or set aside with a reason"
+      is_met={@checklist.unanswered.is_empty()}
+    >
+      <ul class="list unanswered">
+        for point in @checklist.unanswered {
+          <Outstanding consultation_id={id} point={point} text={point.text}>
+            <StandingBadge standing={point.standing}/>
+          </Outstanding>
+        }
+      </ul>
+    </Check>
+    <Check title="Every quotation is approved" is_met={@checklist.unapproved.is_empty()}>
+      <p class="muted">
+        "Reword or remove one that's declined, or that its contributor doesn't answer."
+      </p>
+      <ul class="list unapproved">
+        for point in @checklist.unapproved {
+          request = point.quotation else continue
+          <Outstanding
+            consultation_id={id}
+            point={point}
+            text="“{request.current.paragraph.quoted}”"
+          >
+            <ConsentBadge request={request}/>
+          </Outstanding>
+        }
+      </ul>
+    </Check>
+    <Check title="The consultation has closed" is_met={not @checklist.is_open}>
+      <p class="muted">
+        "People can still raise points. Wait for the last day to pass, or "
+        <a href="/desk/{id}/details">"close it early"</a> "."
+      </p>
+    </Check>
+    <div><a class="button primary" href="/desk/{id}/report">"Read the report"</a></div>
+  </div>
+}
+
+view Check(title: Str, is_met: Bool, children: view()) {
+  <div class="card stack check">
+    <div class="row">
+      if is_met {
+        <Icon name={icons.circle_check} class="success"/>
+      } else {
+        <Icon name={icons.circle_dashed} class="warning"/>
+      }
+      <h3>{title}</h3>
+      <strong class="end verdict" class.success={is_met} class.warning={not is_met}>
+        if is_met { "Done" } else { "Not yet" }
+      </strong>
+    </div>
+    if not is_met { children() }
+  </div>
+}
+
+view Outstanding(consultation_id: Str, point: StaffPoint, text: Str, children: view()) {
+  <li>
+    <div><p>{text}</p><small>"Point {point.number}, from {point.author}"</small></div>
+    children()
+    if point.place is :in_theme(theme_id) {
+      <a
+        class="button small"
+        href="/desk/{consultation_id}/themes/{theme_id}"
+        aria-label="Open the theme of point {point.number}"
+      >
+        "Open theme"
+      </a>
+    } else {
+      <a
+        class="button small"
+        href="/desk/{consultation_id}/points"
+        aria-label="Sort point {point.number}"
+      >
+        "Sort"
+      </a>
+    }
+  </li>
+}
+
+view PreviewScreen(id: Text) at "/desk/{id}/report" in Desk {
+  live preview = await Server.publishing.preview(id)
+
+  <div class="card row screen-only">
+    if @preview.report.published_on is not none {
+      <p>"This report has been published, and can't be changed."</p>
+      <a class="button end" href="/reports/{id}">"Open the public page"</a>
+    } else if @preview.is_ready {
+      <p>"Everything is accounted for. This is exactly what the public will read."</p>
+      <PublishButton id={id} version={@preview.version}/>
+    } else {
+      <p>"This draft can't be published yet. Only approved quotations appear in it."</p>
+      <a class="button end" href="/desk/{id}/checklist">"See what's left"</a>
+    }
+  </div>
+  <ReportPages shown={@preview.report}/>
+}
+
+view PublishButton(id: Str, version: Text) {
+  live decision = calls.deciding_on(version)
+
+  <button
+    class="primary end"
+    on.click={
+      is_sure = await dialog.confirm(
+        "Publish this report?",
+        detail: "Anyone will be able to read it, and it can never be changed.",
+        accept: "Publish it",
+      )
+      if is_sure { await Server.publishing.publish(id, @decision.seen) }
+    }
+  >
+    "Publish"
+  </button>
+}
