@@ -13,12 +13,16 @@
 
 main { overflow-wrap: break-word }
 h1 { font-size: 2.1rem }
-h2 { font-size: 1.5rem }
-h3 { font-size: 1.25rem }
+h2 { font-family: var(--font-serif); font-size: 1.6rem }
+h3 { font-size: 1.15rem }
 textarea { min-height: 6rem }
 
+/* The look spaces an article as prose, but these are cards that have gaps of their own. */
+article.card > *, article.card .stack > *, .eyebrow + h1 { margin-block: 0 }
+
+.shell nav .badge { background: var(--voice); color: var(--background); font-weight: 600 }
 .account-link { display: flex; align-items: center; gap: .5rem; color: inherit; text-decoration: none }
-.field { display: grid; gap: .3rem }
+.field { display: grid; gap: .3rem; align-content: start }
 .reading { --gap: 1.5rem; width: 100%; max-width: 46rem; margin-inline: auto }
 .eyebrow { font: 600 .78rem/1.4 var(--font-sans); letter-spacing: .07em; text-transform: uppercase; color: var(--muted-foreground) }
 .prose { font: 1.15rem/1.55 var(--font-serif); white-space: pre-line }
@@ -26,7 +30,10 @@ textarea { min-height: 6rem }
 .paper { padding: clamp(1.1rem, 3vw, 2rem); border-top: 4px solid var(--primary) }
 .request { border-color: var(--voice); background: var(--voice-wash) }
 .answers { --gap: 1rem; --column-width: 17rem; align-items: stretch }
+.answers form { grid-template-rows: auto 1fr auto }
+.answers textarea { min-height: 4rem }
 .sorting-bar { position: sticky; top: calc(var(--look-bars) + .5rem); z-index: 3; padding-block: .6rem }
+@media (width < 34rem) { .sorting-bar > p { flex-basis: 100% } }
 .with-aside { display: grid; gap: 1.5rem; align-items: start }
 @media (width > 56rem) { .with-aside { grid-template-columns: minmax(0, 7fr) minmax(0, 5fr) } }
 @media print { .screen-only { display: none } }

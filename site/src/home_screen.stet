@@ -34,7 +34,7 @@ view Home() at "/" in Layout {
 view Welcome() {
   <div class="welcome">
     <p class="eyebrow" lang="mi">"Nau mai, haere mai"</p>
-    <h1>"Have your say, and see what became of it."</h1>
+    <h1>"Have your say, and see what becomes of it."</h1>
     <ul>
       <li>
         <Icon name={icons.list_checks}/>

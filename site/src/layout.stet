@@ -29,7 +29,9 @@ pub view Layout(children: view()) {
             <Icon name={icons.route}/>
             "My points"
             if @waiting_count > 0 {
-              <span class="badge warning">"{@waiting_count} to answer"</span>
+              <span class="badge warning">
+                "{@waiting_count}" <span class="sr-only">" to answer"</span>
+              </span>
             }
           </NavLink>
         }
