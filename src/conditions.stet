@@ -1,5 +1,5 @@
-// What each rule in rules.stet asks of a change. These don't call the mutations' helpers, so that a
-// slip in one of those isn't in the rule too.
+// What each rule in rules.stet asks of a change. These are written apart from the mutations' own
+// checks, so that a slip in one of those isn't in the rule too.
 part of state
 
 // ## Points
@@ -140,6 +140,38 @@ fn has_every_approval(db: State, id: Text) -> Bool {
 
 fn has_closed(db: State, id: Text, now: Moment) -> Bool {
   db.consultations.get(id) is some(consultation) and consultation.closes_at <= now
+}
+
+fn has_no_pasted_words(before: State, after: State) -> Bool {
+  in_themes = after.themes.all_changes(before.themes, (key, was, theme) => {
+    not brings_in_point(after, key.0, was?.writing() else "", theme?.writing() else "")
+  })
+
+  in_paragraphs = after.quotations.all_changes(before.quotations, (key, was, quotation) => {
+    not brings_in_point(
+      after,
+      key.0,
+      was?.passage.writing() else "",
+      quotation?.passage.writing() else "",
+    )
+  })
+
+  // Hundreds of points may be set aside for one reason, which only needs one search.
+  var verdicts = Map<(Text, Text), Bool>()
+  in_reasons = after.points.all_changes(before.points, (key, _, point) => {
+    some(:set_aside(reason)) = point?.place else return true
+    is_pasted = verdicts.get((key.0, reason)) else brings_in_point(after, key.0, "", reason)
+    verdicts[(key.0, reason)] = is_pasted
+    not is_pasted
+  })
+
+  in_themes and in_paragraphs and in_reasons
+}
+
+fn brings_in_point(db: State, id: Str, was: Str, text: Str) -> Bool {
+  runs = pasting.new_runs(text, "{db.consultations.get(id)?.writing() else ""} {was}")
+  if runs.is_empty() { return false }
+  db.submissions.all().under(id).keys().any(key => runs.first_in(source_text(db, key)) is not none)
 }
 
 fn leaves_published_alone(before: State, after: State) -> Bool {

@@ -23,6 +23,7 @@ claim never uses private_rows.read_as except [
   access.any_submission,
   access.approved_quotation,
   state.State.invariants,
+  state.State.rules,
 ]
 
 fn main() {

@@ -4,6 +4,7 @@ import server/backend { Staff }
 import ../share/excerpt
 import ../share/texts { has_content }
 import ./access
+import ./own_words
 import ./paragraphs { Proposal }
 import ./records { EarlierAnswer, Passage, PointKey, Quotation, ThemeKey }
 import ./state { State }
@@ -27,8 +28,10 @@ export mutation save(
   source = source_of(db, staff, key)
   :in_theme(theme_id) = access.any_point(db, staff, key).place
     else fail calls.invalid("Put point {number} under a theme before you quote it.")
-  passage = edited.over(passage_for(db, key, source))
+  was = passage_for(db, key, source)
+  passage = edited.over(was)
   check_passage(passage, source)
+  own_words.check_edit(db, staff, consultation_id, was.writing(), passage.writing())
 
   var quotation = db.quotations.get(key) else Quotation { theme_id, passage }
   if quotation.passage != passage {

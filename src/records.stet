@@ -57,3 +57,9 @@ pub data Quotation {
   consent: Consent = :waiting,
   earlier: EarlierAnswer? = none,
 }
+
+// ## All that staff have typed in each kind of row
+
+pub fn Consultation.writing(self) -> Text { "{@title} {@question}" }
+pub fn Theme.writing(self) -> Text { "{@title} {@summary} {@response}" }
+pub fn Passage.writing(self) -> Text { "{@lead_in} {@follow_on}" }

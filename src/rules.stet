@@ -79,6 +79,8 @@ pub State is saved_state.Stored {
     )
     proved require closed
 
+    tx.guard_rule("staff don't paste a contributor's words", has_no_pasted_words(before, after))
+
     fixed = tx.keeps_rule("what's published never changes", leaves_published_alone(before, after))
     proved require fixed
 

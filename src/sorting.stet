@@ -2,6 +2,7 @@
 import calls
 import server/backend { Staff }
 import ./access
+import ./own_words
 import ./account
 import ./paragraphs
 import ./quoting
@@ -69,6 +70,7 @@ export mutation move(
   }
 
   if to is :in_theme(theme_id) { _ = access.theme(db, staff, (consultation_id, theme_id)) }
+  if to is :set_aside(reason) { own_words.check_edit(db, staff, consultation_id, "", reason) }
 
   for seen in points {
     key: PointKey = (consultation_id, seen.number)

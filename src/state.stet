@@ -9,6 +9,7 @@ import server/saved_state { Tx }
 import server/store
 import ../share/excerpt
 import ../share/texts { has_content }
+import ./pasting
 import ./records {
   Consultation, Place, Point, PointKey, Quotation, Submission, Theme, ThemeKey, UserName,
 }

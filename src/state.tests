@@ -211,3 +211,21 @@ test "what's published never changes" {
 
   expect broken == "what's published never changes"
 }
+
+test "staff don't paste a contributor's words" {
+  (rule, text) = ("staff don't paste a contributor's words", "a b c d e f g h i j")
+  var db = quoted_state(:waiting)
+  db.submissions.put(("awa", 2), words_of("tama", text))
+  broken = broken_by("staff", before: db, it => match each(0..3) {
+    0 => it.themes.put(("awa", "water"), Theme { title: "Water", summary: text })
+    1 => {
+      _ = it.quotations.update(("awa", 1), quotation => { quotation.passage.lead_in = text })
+    }
+    else => {
+      it.quotations.remove(("awa", 1))
+      move_point(edit it, 1, :set_aside(text))
+    }
+  })
+
+  expect broken == rule
+}

@@ -4,6 +4,7 @@ import unicode
 import server/backend { Staff, Tx }
 import ../share/texts { has_content }
 import ./access
+import ./own_words
 import ./quoting
 import ./records { Consultation, Prose, Theme, ThemeKey, Title }
 import ./state { State }
@@ -51,7 +52,9 @@ export mutation add(
   _ = access.consultation_to_change(db, staff, consultation_id)
   id = tx.new_id()
   check_title_is_free(db, consultation_id, id, title)
-  db.themes.insert((consultation_id, id), Theme { title })
+  theme = Theme { title }
+  own_words.check_edit(db, staff, consultation_id, "", theme.writing())
+  db.themes.insert((consultation_id, id), theme)
   id
 }
 
@@ -66,11 +69,13 @@ export mutation write(
   writing = edited.over(writing_of(saved))
   check_title_is_free(db, consultation_id, id, writing.title)
   Writing { title, summary, response } = writing
+  theme = Theme { title, summary, response }
+  own_words.check_edit(db, staff, consultation_id, saved.writing(), theme.writing())
   if title != saved.title {
     quoting.cancel_answers_under(edit db, (consultation_id, id), saved.title)
   }
 
-  db.themes.put((consultation_id, id), Theme { ..saved, title, summary, response })
+  db.themes.put((consultation_id, id), theme)
   writing
 }
 
