@@ -5,6 +5,7 @@ import json
 import sha256
 import server/backend { Now, Staff, Tx }
 import ./access
+import ./notices
 import ./progress
 import ./records { Consultation }
 import ./report { Report }
@@ -44,6 +45,7 @@ export mutation publish(
     message: "The report has changed since you read it. Read it again before you publish.",
   )
   db.consultations.put(id, Consultation { ..consultation, published_at: tx.now })
+  notices.announce_report(db, edit tx, id)
 }
 
 // Returns the first reason that the report can't be published, if there is one.

@@ -1,9 +1,10 @@
 // Staff choose a passage from a point, and write the paragraph around it.
 import calls { Edit, Seen }
-import server/backend { Staff }
+import server/backend { Staff, Tx }
 import ../share/excerpt
 import ../share/texts { has_content }
 import ./access
+import ./notices
 import ./own_words
 import ./paragraphs { Proposal }
 import ./records { EarlierAnswer, Passage, PointKey, Quotation, ThemeKey }
@@ -19,6 +20,7 @@ pub fn passage_for(db: State, key: PointKey, source: Str) -> Passage {
 export mutation save(
   staff: Staff,
   edit db: State,
+  edit tx: Tx,
   consultation_id: Text,
   number: Int,
   edited: Edit<Passage>,
@@ -33,6 +35,7 @@ export mutation save(
   check_passage(passage, source)
   own_words.check_edit(db, staff, consultation_id, was.writing(), passage.writing())
 
+  was_waiting = db.quotations.get(key)?.consent == :waiting
   var quotation = db.quotations.get(key) else Quotation { theme_id, passage }
   if quotation.passage != passage {
     cancel_answer(edit quotation, access.theme(db, staff, (consultation_id, theme_id)).title)
@@ -40,6 +43,10 @@ export mutation save(
   }
 
   db.quotations.put(key, quotation)
+  if quotation.consent is :waiting and not was_waiting {
+    notices.ask_for_approval(db, edit tx, key)
+  }
+
   passage
 }
 
@@ -58,9 +65,10 @@ export mutation remove(
 }
 
 // A heading is part of what people approved, so a new one means asking them all again.
-pub fn cancel_answers_under(edit db: State, theme: ThemeKey, old_heading: Str) {
+pub fn cancel_answers_under(edit db: State, edit tx: Tx, theme: ThemeKey, old_heading: Str) {
   for key in db.quotations.all_with_key(it => it.answered_under, theme).keys() {
     _ = db.quotations.update(key, quotation => cancel_answer(edit quotation, old_heading))
+    notices.ask_for_approval(db, edit tx, key)
   }
 
   if db.quotations.count_by(it => it.answered_under, theme) != 0 {

@@ -61,6 +61,7 @@ export mutation add(
 export mutation write(
   staff: Staff,
   edit db: State,
+  edit tx: Tx,
   consultation_id: Text,
   id: Text,
   edited: Edit<Writing>,
@@ -72,7 +73,7 @@ export mutation write(
   theme = Theme { title, summary, response }
   own_words.check_edit(db, staff, consultation_id, saved.writing(), theme.writing())
   if title != saved.title {
-    quoting.cancel_answers_under(edit db, (consultation_id, id), saved.title)
+    quoting.cancel_answers_under(edit db, edit tx, (consultation_id, id), saved.title)
   }
 
   db.themes.put((consultation_id, id), theme)

@@ -1,0 +1,88 @@
+// The mail that tells a contributor that the council would like to quote them, or has published its
+// report. An inbox may be shared, so a mail only has a link, and never anyone's words.
+import error
+import json { Json }
+import smtp
+import server/jobs
+import server/mail
+import server/saved_state { Tx }
+import ./mail_settings { Mailer }
+import ./records { PointKey }
+import ./state { State, database }
+
+type News = quotation_to_answer(number: Int) | report_published
+data Notice { user_id: Text, consultation_id: Text, news: News }
+
+News is Json { is_saved = true }
+Notice is Json { is_saved = true }
+
+data Notices {}
+
+Notices is jobs.Queue {
+  name = "notices"
+  Value = Notice
+}
+
+pub fn ask_for_approval(db: State, edit tx: Tx, key: PointKey) {
+  point = db.points.get(key) else panic("a quoted point exists")
+  Notices {}.add(edit tx, point.author_id, Notice {
+    user_id: point.author_id,
+    consultation_id: key.0,
+    news: :quotation_to_answer(key.1),
+  })
+}
+
+// Each person is told once, however many points they raised.
+pub fn announce_report(db: State, edit tx: Tx, consultation_id: Str) {
+  points = db.points.all().under(consultation_id).values()
+  authors = points.filter(point => point.place is not :withdrawn).map(point => point.author_id)
+  for user_id in Set.of(authors) {
+    Notices {}.add(edit tx, consultation_id, Notice {
+      user_id,
+      consultation_id,
+      news: :report_published,
+    })
+  }
+}
+
+// Sends the notices until the server stops. account_mail.stet logs it if the settings are wrong.
+pub fn send_all() {
+  mailer = mail_settings.mailer() catch _ { return }
+  site_url = mail_settings.site_url() catch _ { return }
+  Notices {}.run_calls(database, :one_peer, job => send(mailer, site_url, job))
+}
+
+fn send(mailer: Mailer, site_url: Href, job: jobs.Job<Notice>) {
+  member = database.members().get(job.value.user_id) else return
+  address =
+    smtp.Address.parse_international(member.name) else fail jobs.give_up(error.other("bad address"))
+  (subject, text) = wording(site_url, job.value)
+  message = smtp.Mail {
+    sender: smtp.Mailbox { name: "", address: mailer.sender },
+    to: [smtp.Mailbox { name: "", address }],
+    subject,
+    text,
+  }
+
+  jobs.require_sent(mail.try_send_smtp(mailer.relay, job.idempotency_key, message))
+}
+
+// Returns a mail's subject and its text.
+fn wording(site_url: Href, notice: Notice) -> (Text, Text) {
+  match notice.news {
+    :quotation_to_answer(number) => {
+      link: Href = "{site_url}/my-points/{notice.consultation_id}/{number}"
+      (
+        "May the council quote you?",
+        "Kia ora,\n\nThe council would like to quote you in a report, and won't unless you approve. Please read the paragraph, and give your answer:\n\n{link}\n",
+      )
+    }
+    :report_published => {
+      link: Href = "{site_url}/reports/{notice.consultation_id}"
+      (
+        "The council has published its report",
+        "Kia ora,\n\nThank you for your kōrero. The report says what became of every point that was raised:\n\n{link}\n",
+      )
+    }
+  }
+}
