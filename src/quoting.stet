@@ -40,6 +40,8 @@ export mutation save(
   if quotation.passage != passage {
     cancel_answer(edit quotation, access.theme(db, staff, (consultation_id, theme_id)).title)
     quotation.passage = passage
+  } else if quotation.consent is :declined(_) {
+    fail calls.invalid("This wording has been declined. Change it before you ask again.")
   }
 
   db.quotations.put(key, quotation)

@@ -127,6 +127,17 @@ test "an approval that arrives late doesn't undo a refusal" {
   })
 }
 
+test "a declined quotation has to be changed before staff ask again" {
+  play(() => {
+    scene = with_points()
+    _ = ask_hine(scene)
+    scene.hine.send(Server.approvals.decline(scene.id, 1, Seen.of(shown_to_hine(scene)), ""))
+    expect requote(scene, _ => {}) fails e and e.message.contains("has been declined")
+    requote(scene, passage => passage.kept.fill(true))
+    expect shown_to_hine(scene).consent is :waiting
+  })
+}
+
 test "a quotation needs a theme, a lead-in and some of its point's words" {
   play(() => {
     scene = with_points()
