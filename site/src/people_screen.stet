@@ -1,20 +1,62 @@
 // The staff's list of accounts. For anyone else the query is refused, and they get the error page.
+import fields
+import extra/data_table { DataTable }
 import ../../src/account
 import ../../src/people { Person }
 import ../../src/roles { Role }
 import ./layout { Field, Layout }
 
+// What the table searches, sorts and filters by.
+data PersonRow { id: Text, name: Text, email: Text, role: Text, status: Text }
+
+PersonRow is fields.Fields
+
+fn row_of(person: Person) -> PersonRow {
+  status = if person.is_disabled {
+    "disabled"
+  } else if person.is_invited {
+    "invited"
+  } else {
+    "active"
+  }
+
+  PersonRow {
+    id: person.id,
+    name: person.name,
+    email: person.email,
+    role: person.role.name,
+    status,
+  }
+}
+
 view PeopleScreen() at "/people" in Layout {
   live everyone = await Server.people.list()
   live is_admin = await Server.account.is_admin()
+  live rows = @everyone.map(row_of)
+  live columns = [
+    data_table.column("name", "Name"),
+    data_table.column("email", "Email"),
+    data_table.column("role", "Role", filter: true),
+    data_table.column("status", "Status", filter: true),
+    data_table.actions_column("Actions", width: 380),
+  ]
+  live table = data_table.table(@rows, row => row.id, @columns, default_sort: "name")
 
   <title>"People"</title>
-  <nav><a href="/account">"Back"</a></nav>
   <h1>"People"</h1>
-  <ul class="list">
-    for person in @everyone { <PersonRow person={person} is_admin={@is_admin}/> }
-  </ul>
-  <h2>"Invite someone"</h2>
+  <DataTable table={@table} label="People">
+    view cell(row, field) {
+      if field != "actions" {
+        {@table.cell_text(row, field)}
+      } else if @everyone.first_where(it => it.id == row.id and it.may_change) is some(person) {
+        <PersonButtons person={person} is_admin={@is_admin}/>
+      }
+    }
+  </DataTable>
+  <InvitationForm is_admin={@is_admin}/>
+}
+
+view InvitationForm(is_admin: Bool) {
   <form
     class="card"
     on.submit={
@@ -22,56 +64,55 @@ view PeopleScreen() at "/people" in Layout {
       form.reset()
     }
   >
-    <Field label="Their name" name="name" required autocomplete="off"/>
-    <Field label="Their email" name="email" type="email" required autocomplete="off"/>
-    <label>
-      "Their role"
-      <select name="role">
-        for role in Role.all.filter(it => @is_admin or it is :contributor) key role {
-          <option value={role}>{role.name}</option>
-        }
-      </select>
-    </label>
-    if @is_admin {
-      <p class="muted">"An admin can demote or disable any other admin, including you."</p>
+    <h2>"Invite someone"</h2>
+    <div class="columns invitation">
+      <Field label="Their name" name="name" required autocomplete="off"/>
+      <Field label="Their email" name="email" type="email" required autocomplete="off"/>
+      <label>
+        "Their role"
+        <select name="role">
+          for role in Role.all.filter(it => is_admin or it is :contributor) key role {
+            <option value={role}>{role.name}</option>
+          }
+        </select>
+      </label>
+    </div>
+    if is_admin {
+      <p class="muted">
+        "Staff can read every point. An admin can also demote or disable any other admin, including you."
+      </p>
     }
-    <button class="primary">"Invite"</button>
+    <footer><button class="primary">"Invite"</button></footer>
   </form>
 }
 
-view PersonRow(person: Person, is_admin: Bool) {
-  <li tabindex="-1">
-    <div>
-      "{person.name} ({person.email})"
-      <small>
-        {person.role.name}
-        if person.is_invited { ", invited" }
-      </small>
-    </div>
-    if person.may_change {
-      for role in Role.all.filter(it => is_admin and it != person.role) key role {
-        <button
-          aria-label="Make {person.email} {role.name}"
-          on.click={await Server.people.set_role(person.id, role)}
-        >
-          "Make {role.name}"
-        </button>
-      }
-      verb = if person.is_disabled { "Enable" } else { "Disable" }
-      <button
-        aria-label="{verb} {person.email}"
-        on.click={await Server.people.set_disabled(person.id, not person.is_disabled)}
-      >
-        {verb}
-      </button>
-      if person.is_invited {
-        <button
-          aria-label="Delete {person.email}"
-          on.click={await Server.people.withdraw(person.id)}
-        >
-          "Delete"
-        </button>
-      }
-    }
-  </li>
+view PersonButtons(person: Person, is_admin: Bool) {
+  for role in Role.all.filter(it => is_admin and it != person.role) key role {
+    <button
+      class="ghost small"
+      aria-label="Make {person.email} {role.name}"
+      on.click={await Server.people.set_role(person.id, role)}
+    >
+      "Make {role.name}"
+    </button>
+  }
+
+  verb = if person.is_disabled { "Enable" } else { "Disable" }
+
+  <button
+    class="ghost small"
+    aria-label="{verb} {person.email}"
+    on.click={await Server.people.set_disabled(person.id, not person.is_disabled)}
+  >
+    {verb}
+  </button>
+  if person.is_invited {
+    <button
+      class="ghost small"
+      aria-label="Delete {person.email}"
+      on.click={await Server.people.withdraw(person.id)}
+    >
+      "Delete"
+    </button>
+  }
 }
