@@ -4,18 +4,17 @@ import server/scenarios { TestClient, anonymous }
 import server/two_worlds
 import ./account { joined, signed_in }
 import ./consultations { river_plan }
-import ./points { Scene, raising }
-import ./publishing
-import ./quoting { hine_approves, requote, shown_to_hine }
+import ./points { Scene, raising, with_points }
+import ./publishing { get_ready, try_to_publish }
+import ./quoting { ask_hine, hine_approves, requote, shown_to_hine }
 import ./sorting { put }
 import ./themes
 import ./approvals
 import ./main { play }
 import ./people { invited }
 
-// This fails if a user can see or change what's another's, or use what's only for staff. It finds
-// each export by itself, so keep it when you replace the example. If the app is meant to share
-// something, list that here.
+// This finds each export by itself, and fails if a contributor can see or change what's another's,
+// or use what's only for staff. What the app means to share is listed.
 test "each route keeps users apart" with scenarios {
   set_time_limit(5m)
   access_test.run(play, set_up_users, [
@@ -28,9 +27,9 @@ test "each route keeps users apart" with scenarios {
   ])
 }
 
-// The test above lets a `:shared` route send anything. This one plays a scene twice, changing only
-// a secret, and fails if any route then sends an outsider something different. Copy it for each
-// thing that your app hides, such as a private title or a bid.
+// The next three tests each play a scene twice, changing only a secret, and fail if any route then
+// sends an outsider something different.
+
 test "only staff can tell what a member's email address is" with scenarios {
   set_time_limit(5m)
   two_worlds.run(play, worlds => {
@@ -40,6 +39,36 @@ test "only staff can tell what a member's email address is" with scenarios {
       outsiders: [bo, anonymous()],
       () => admin.post_call(Server.people.invite("Ann", "ann@example.com", :contributor)),
       () => admin.post_call(Server.people.invite("Ann", "amy@example.com", :contributor)),
+    )
+  })
+}
+
+test "only staff can tell what a point says, even once the report is out" with scenarios {
+  set_time_limit(5m)
+  two_worlds.run(play, worlds => {
+    scene = with_points()
+    _ = worlds.secretly_either(
+      owner: scene.hine,
+      outsiders: [copy scene.tama, anonymous()],
+      () => scene.hine.post_call(raising(scene.id, "The urupā is north")),
+      () => scene.hine.post_call(raising(scene.id, "The urupā is south")),
+    )
+    put(scene, 4, :in_theme(get_ready(scene)))
+    expect try_to_publish(scene) == ""
+  })
+}
+
+test "only staff can tell whether someone has approved a quotation in a draft" with scenarios {
+  set_time_limit(5m)
+  two_worlds.run(play, worlds => {
+    scene = with_points()
+    _ = ask_hine(scene)
+    seen = Seen.of(shown_to_hine(scene))
+    _ = worlds.secretly_either(
+      owner: scene.hine,
+      outsiders: [copy scene.tama, anonymous()],
+      () => scene.hine.post_call(Server.approvals.approve(scene.id, 1, seen, "Hine")),
+      () => scene.hine.post_call(Server.approvals.decline(scene.id, 1, seen, "Kāo.")),
     )
   })
 }
