@@ -1,0 +1,80 @@
+#!/usr/bin/env python3
+"""Takes a consultation with 2,000 of the longest points through the built server."""
+import http.client
+import json
+import os
+import subprocess
+import time
+import uuid
+
+POINT_COUNT = 2000
+PORT = int(os.environ["PORT"])
+ADMIN = {"email": "admin@example.com", "password": "a-long-test-password"}
+headers = {"Content-Type": "application/json", "Origin": os.environ["URL"].rstrip("/")}
+
+
+def call(name, **arguments):
+    connection = http.client.HTTPConnection("127.0.0.1", PORT, timeout=60)
+    started = time.monotonic()
+    key = {"Idempotency-Key": str(uuid.uuid4())}
+    connection.request("POST", f"/_calls/{name}", json.dumps(arguments), headers | key)
+    reply = connection.getresponse()
+    body = reply.read()
+    connection.close()
+    assert reply.status == 200, (name, reply.status, body[:300])
+    if cookie := reply.getheader("Set-Cookie"):
+        headers["Cookie"] = cookie.split(";")[0]
+    if name != "points/raise":
+        print(f"{name}: {time.monotonic() - started:.2f} s, {len(body)} bytes")
+    return json.loads(body or "null")
+
+
+def wait_for_server():
+    for _ in range(300):
+        try:
+            return call("consultations/list")
+        except ConnectionError:
+            time.sleep(0.1)
+    raise SystemExit("The server didn't start.")
+
+
+def raise_points(consultation):
+    for number in range(POINT_COUNT):
+        text = " ".join(f"kōrero{(number + 1) * i % 997}" for i in range(400))[:3000]
+        call("points/raise", consultation_id=consultation, point={"text": text, "speaks_for": ""})
+
+
+def answer_points(consultation):
+    points = call("sorting/list", consultation_id=consultation)
+    placed = [{"number": point["number"], "place": point["place"]} for point in points]
+    theme = call("themes/add", consultation_id=consultation, title="Water")
+    reply = "The council has thought about all of this, and will come back to it next year."
+    for half, place in [(placed[::2], {"in_theme": theme}), (placed[1::2], {"set_aside": reply})]:
+        call("sorting/move", consultation_id=consultation, points=half, to=place)
+    was = {"title": "Water", "summary": "", "response": ""}
+    edited = {"was": was, "now": was | {"response": reply}}
+    call("themes/write", consultation_id=consultation, id=theme, edited=edited)
+
+
+def run_consultation():
+    call("account/sign_in", **ADMIN)
+    details = {"title": "River", "question": "How?", "last_day": "2999-01-01"}
+    consultation = call("consultations/open", details=details)
+    raise_points(consultation)
+    assert len(call("publishing/checklist", id=consultation)["unanswered"]) == POINT_COUNT
+    answer_points(consultation)
+    call("consultations/close_now", id=consultation)
+    version = call("publishing/preview", id=consultation)["version"]
+    call("publishing/publish", id=consultation, seen_version=version)
+    register = call("report/published", id=consultation)["register"]
+    assert [entry["number"] for entry in register] == list(range(1, POINT_COUNT + 1))
+
+
+settings = {"ADMIN_EMAIL": ADMIN["email"], "ADMIN_PASSWORD": ADMIN["password"]}
+server = subprocess.Popen([os.environ["PROGRAM"]], env=os.environ | settings)
+try:
+    wait_for_server()
+    run_consultation()
+finally:
+    server.terminate()
+    server.wait()
