@@ -29,7 +29,8 @@ article.card > *, article.card .stack > *, .eyebrow + h1 { margin-block: 0 }
 .voice { padding-inline-start: .9rem; border-inline-start: 3px solid var(--voice) }
 .paper { padding: clamp(1.1rem, 3vw, 2rem); border-top: 4px solid var(--primary) }
 .request { border-color: var(--voice); background: var(--voice-wash) }
-.invitation { --gap: 1rem; --column-width: 14rem }
+.invitation { max-width: none }
+.invitation .columns { --gap: 1rem; --column-width: 14rem }
 .answers { --gap: 1rem; --column-width: 17rem; align-items: stretch }
 .answers form { grid-template-rows: auto 1fr auto }
 .answers textarea { min-height: 4rem }

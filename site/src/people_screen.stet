@@ -58,14 +58,14 @@ view PeopleScreen() at "/people" in Layout {
 
 view InvitationForm(is_admin: Bool) {
   <form
-    class="card"
+    class="card invitation"
     on.submit={
       await Server.people.invite(form)
       form.reset()
     }
   >
     <h2>"Invite someone"</h2>
-    <div class="columns invitation">
+    <div class="columns">
       <Field label="Their name" name="name" required autocomplete="off"/>
       <Field label="Their email" name="email" type="email" required autocomplete="off"/>
       <label>

@@ -9,7 +9,7 @@ section { --gap: 1rem; padding-top: 1.75rem; border-top: 1px solid var(--border)
 .totals dd { margin: 0; font: 600 2rem/1.2 var(--font-serif); color: var(--primary-text) }
 
 .response { --gap: .4rem; padding: 1.1rem 1.25rem; border-radius: var(--radius); background: color-mix(in oklab, var(--primary) 9%, transparent) }
-.wraps { white-space: pre-line }
+.wraps { padding-block: .2rem; white-space: pre-line }
 
 @media print {
   article.report { padding: 0; border: 0; box-shadow: none }

@@ -109,18 +109,13 @@ fn register_row(entry: Entry) -> RegisterRow {
 view Register(entries: [Entry]) {
   live rows = entries.map(register_row)
   live columns = [
-    data_table.column("number", "Point"),
-    data_table.column("outcome", "Outcome"),
+    data_table.column("number", "Point", width: 80),
+    data_table.column("outcome", "Outcome", width: 170),
     data_table.column("detail", "Where, or why", sortable: false),
   ]
   live table = data_table.table(@rows, row => "{row.number}", @columns, is_paged: false)
 
-  <data_table.Table
-    table={@table}
-    label="Every point raised"
-    empty="Nobody raised a point."
-    cards={false}
-  >
+  <data_table.Table table={@table} label="Every point raised" empty="Nobody raised a point.">
     view cell(row, field) { <div class="wraps">{@table.cell_text(row, field)}</div> }
   </data_table.Table>
 }
