@@ -78,3 +78,14 @@ test "staff close a consultation early, and open it again with a later day" with
     expect scene.hine.send(raising(scene.id, "One more")) == 4
   })
 }
+
+test "a last day is read back as it was chosen, when the clocks change or far in the future" {
+  play(() => {
+    staff = signed_in("admin")
+    for text in ["2027-04-03", "2027-04-04", "2027-09-26", "9999-12-30"] {
+      last_day = Date.parse(text) else panic("that's a date")
+      id = staff.send(Server.consultations.open(Details { ..river_plan(), last_day }))
+      expect staff.send(Server.consultations.one(id)).details.last_day == last_day
+    }
+  })
+}

@@ -196,3 +196,17 @@ test "staff pick the words to quote, change the paragraph, and remove it" with t
     expect tab.is_visible("Nobody is quoted in this theme.")
   })
 }
+
+test "a shift-click leaves out a whole run of words" with test_tabs {
+  play(() => {
+    scene = with_points()
+    tab = scene.staff.open_tab("/desk/{scene.id}/themes/{answer_all(scene)}")
+    tab.click("Quote point 1")
+    (first, second) = each(("from", "Te"), ("Te", "from"))
+    tab.click(first)
+    tab.key_down("shift")
+    tab.click(second)
+    tab.key_up("shift")
+    expect tab.texts(css(".quoted")) == ["“The tuna are gone […] Puna.”"]
+  })
+}

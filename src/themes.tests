@@ -60,3 +60,18 @@ test "one writer doesn't overwrite another's response" with test_tabs {
     expect staff.send(Server.themes.one(id, water)).writing.response == "We will fence it."
   })
 }
+
+test "a theme that's moved on the page stays where it was dropped" with test_tabs {
+  play(() => {
+    Scene { id, staff, .. } = with_points()
+    for title in ["Water", "Access", "Roads"] { _ = staff.send(Server.themes.add(id, title)) }
+    tab = staff.open_tab("/desk/{id}/themes")
+    tab.set_network(:late_request(2s))
+    tab.press_in(css(".outline li:last-of-type button"), "space")
+    tab.press("up")
+    tab.press("space")
+    expect tab.texts(css(".theme-row a")) == ["Water", "Roads", "Access"]
+    scenarios.wait(10s)
+    expect staff.send(Server.themes.list(id))[1].writing.title == "Roads"
+  })
+}
