@@ -7,6 +7,8 @@
 - **May staff enter what was said at a hui?** Not yet. Everyone submits their own words, so that nobody else can approve a quotation for them.
 - **Who approves for an iwi, hapū or marae?** Whoever submitted the point. The app doesn't check whom they speak for, or the name that they ask to be quoted under.
 - **Is one response enough for all the points in a theme?** It's taken to be. The app can't judge whether a response is a good one, so contributors see it while it's still a draft.
+- **How much context does an approval cover?** The quotation, its paragraph and its heading. Staff can still change the section's summary and response without asking again.
+- **Should disabling an account cancel its approvals?** It doesn't, although that person can then no longer sign in to change their mind.
 - **Is the te reo Māori right for this rohe?** The screens are in English with a few Māori words, which mana whenua should review, along with the app's name.
 
 ## Rules that must always hold
@@ -33,9 +35,25 @@
 
 ### The report
 
-8. A report can't be published until every point is answered or set aside with a reason.
+8. A report can't be published until every point is answered, set aside with a reason, or withdrawn by its author.
 9. A report can't be published with a quotation that isn't approved.
 10. A report can't be published while people can still raise points.
-11. Staff can't get around consent by pasting a passage of someone's point into their own text.
+11. Staff can't get around consent by pasting ten or more words in a row from someone's point into their own text.
 12. Nothing in a published consultation ever changes.
 13. Only staff can open a consultation, sort its points, write its report or publish it.
+
+## Other rules that a user would notice
+
+- A consultation closes at the end of its last day, New Zealand time. Until it's published, staff can close it early, or open it again by choosing a later day.
+- A point is answered when it's in a theme whose response isn't blank. It's in at most one theme.
+- Contributors see their point's theme, response or reason as soon as it's saved, marked as a draft.
+- Withdrawing a point takes its words and its quotation off every screen, and can't be undone. Its author still counts as a contributor. The store's log and backups may still hold the words.
+- A point is quoted at most once, in a paragraph of its own that has to have a lead-in. A theme's quotations are in the order of their points.
+- Words are kept or left out whole, with their punctuation. A quotation has single spaces where its source has line breaks.
+- A contributor chooses the name on each quotation, or none, and can change their answer until the report is published.
+- Putting the old wording back doesn't bring an approval back.
+- A declined or unanswered quotation holds the report up until it's approved or removed.
+- A quoted point can't be moved until its quotation is removed, and a theme can't be removed while it has points.
+- No two themes in a consultation share a title, and a theme with no points is left out of the report.
+- The check for pasted words ignores case, macrons and punctuation. It allows what was already in the question or in the text being edited. It can't spot a shorter phrase, a paraphrase or a name.
+- A contributor is mailed when they're asked to approve, when their answer is cancelled, and when a report that has one of their standing points is published.
