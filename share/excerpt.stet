@@ -39,6 +39,21 @@ pub fn pieces(kept: [Bool]) -> List<Piece> {
   claim if result.first() is some(:word(at)) { at == 0 }
   claim if result.last() is some(:word(at)) { at == kept.size - 1 }
 
+  // A mark always stands for something that was left out, and no gap is marked twice.
+  claim every i in 1..result.size {
+    match (result[i - 1], result[i]) {
+      (:word(at), :omission) => kept.get(at + 1) == false
+      (:omission, :word(at)) => at > 0 and not kept[at - 1]
+      (:omission, :omission) => false
+      (:word(_), :word(_)) => true
+    }
+  }
+
+  // If nothing is left out, the pieces are just the words.
+  claim if not kept.has(false) {
+    result.size == kept.size and every at in 0..kept.size { result[at] == :word(at) }
+  }
+
   var found = List<Piece>()
   for position, is_kept in kept {
     if is_kept {
@@ -53,6 +68,14 @@ pub fn pieces(kept: [Bool]) -> List<Piece> {
 
 // Returns none unless `kept` has a Bool for each word, and keeps at least one.
 pub fn quote(source: Str, kept: [Bool]) -> Text? {
+  claim (result is not none) == (kept.size == words_of(source).size and kept.has(true))
+
+  // The text is those pieces and nothing else, with one space between each and the next.
+  claim if result is some(text) { text == spelled_out(pieces(kept), words_of(source)) }
+
+  // Someone who is quoted in full has all of their words, and no mark.
+  claim if result is some(text) and not kept.has(false) { text == words_of(source).join(" ") }
+
   words = words_of(source)
   if kept.size != words.size or not kept.has(true) { return none }
   shown = pieces(kept).map(piece => match piece {
@@ -60,5 +83,10 @@ pub fn quote(source: Str, kept: [Bool]) -> Text? {
     :omission => Text(omission_mark)
   })
 
+  prove if not kept.has(false) { shown == words }
   shown.join(" ")
+}
+
+spec fn spelled_out(chosen: [Piece], words: [Text]) -> [u8] {
+  chosen.map(piece => if piece is :word(at) { words.get(at) else "" } else { "[…]" }).join(" ")
 }

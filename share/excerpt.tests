@@ -21,6 +21,19 @@ test "words are split at any space, and nowhere else" {
   expect words_of(" Te\u{a0}Awa—tapu,\r\n\tmate-kai ") == ["Te", "Awa—tapu,", "mate-kai"]
 }
 
+// Unicode's spaces, and the byte order mark. They're written out so that a test fails if a later
+// version of the library splits at others.
+const spaces = "\t\n\u{b}\u{c}\r \u{85}\u{a0}\u{1680}\u{2000}\u{2001}\u{2002}\u{2003}\u{2004}"
+  + "\u{2005}\u{2006}\u{2007}\u{2008}\u{2009}\u{200a}\u{2028}\u{2029}\u{202f}\u{205f}\u{3000}\u{feff}"
+
+test "every character either is a space, or stays in its word just as it was" {
+  for code in 0..=0x10ffff {
+    char = Char.of(code) else continue
+    text = "{char}a{char}{char}b{char}"
+    expect words_of(text) == if spaces.contains("{char}") { ["a", "b"] } else { [text] }
+  }
+}
+
 test "a quotation is its source with each run of omitted words marked" (choices: List<(u8, Bool)>) {
   source = choices.map(((number, _)) => "kupu{number}").join(" ")
   kept = choices.map(((_, is_kept)) => is_kept)
