@@ -98,6 +98,7 @@ pub check ReportPass { pub readonly consultation_id: Text }
 
 pub fn published_report(db: State, id: Str) -> ReportPass {
   claim succeeds == (db.consultations.row(id)?.published_at is not none)
+  claim if succeeds { result.consultation_id == id }
 
   if consultation(db, id).published_at is none {
     fail calls.not_found("This report hasn't been published yet.")
@@ -113,12 +114,11 @@ pub fn draft_report(db: State, _staff: Staff, id: Str) -> ReportPass {
 
 // This is the only way for a contributor's words to get into a report.
 pub fn approved_quotation(db: State, pass: ReportPass, number: Int) -> Credited? {
+  spec quoted_key = (pass.consultation_id, number)
+  spec answer = db.quotations.row(quoted_key)?.consent
+  claim (result is not none) == (answer is some(:approved(_)) and db.submissions.has(quoted_key))
   claim if result is some(shown) {
-    db.quotations.row((pass.consultation_id, number)) is some(saved)
-      and saved.consent is :approved(chosen)
-      and shown.credit == chosen
-      and shown.paragraph.lead_in == saved.passage.lead_in
-      and shown.paragraph.follow_on == saved.passage.follow_on
+    answer == :approved(shown.credit) and paragraphs.is_paragraph_of(db, quoted_key, shown.paragraph)
   }
 
   key: PointKey = (pass.consultation_id, number)

@@ -1,6 +1,7 @@
 // A quotation in its paragraph. Staff, the person who is quoted and the report all get their
 // paragraphs from here, so they read the same words.
 import json { Json }
+import server/private_rows
 import ../share/excerpt
 import ./records { Consent, Passage, PointKey, Quotation }
 import ./state { State }
@@ -41,4 +42,18 @@ pub fn request(db: State, key: PointKey, source: Str) -> Request? {
       consent: was.consent,
     }),
   }
+}
+
+// ## What the claims mean by a quotation's paragraph
+
+// Whether `shown` is the saved paragraph of this point: the heading of its theme, the text that
+// staff wrote around it, and the chosen words of that point's own submission.
+pub spec fn is_paragraph_of(db: State, key: PointKey, shown: Paragraph) -> Bool {
+  db.quotations.row(key) is some(saved)
+    and db.themes.row((key.0, saved.theme_id))?.title == shown.heading
+    and saved.passage.lead_in == shown.lead_in
+    and saved.passage.follow_on == shown.follow_on
+    and db.submissions.row(key) is some(stored)
+    and stored.read(private_rows.read_as(stored.owner)) is some(submission)
+    and excerpt.quote(submission.text, saved.passage.kept) == shown.quoted
 }
