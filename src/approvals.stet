@@ -20,6 +20,11 @@ export mutation approve(
   seen: Seen<Proposal>,
   credit: Credit,
 ) {
+  spec key = (consultation_id, number)
+  claim succeeds == may_answer(old db, user.id, key, seen.value)
+  claim if succeeds { paragraphs.stands_as(db, key, seen.value.paragraph, :approved(credit)) }
+  claim db.quotations.differs_only_at(old db.quotations, key)
+
   answer(user, edit db, (consultation_id, number), seen, :approved(credit))
 }
 
@@ -31,6 +36,11 @@ export mutation decline(
   seen: Seen<Proposal>,
   note: Note,
 ) {
+  spec key = (consultation_id, number)
+  claim succeeds == may_answer(old db, user.id, key, seen.value)
+  claim if succeeds { paragraphs.stands_as(db, key, seen.value.paragraph, :declined(note)) }
+  claim db.quotations.differs_only_at(old db.quotations, key)
+
   answer(user, edit db, (consultation_id, number), seen, :declined(note))
 }
 
@@ -51,4 +61,13 @@ fn answer(user: User, edit db: State, key: PointKey, seen: Seen<Proposal>, take 
 pub fn own_request(db: State, user: User, key: PointKey) -> paragraphs.Request? {
   submission = try access.own_submission(db, user, key)
   paragraphs.request(db, key, submission.text)
+}
+
+// It's their own point, the report is still a draft, and what they saw is what's saved.
+spec fn may_answer(db: State, user_id: Text, key: PointKey, seen: Proposal) -> Bool {
+  db.points.row(key)?.author_id == user_id
+    and db.submissions.row(key)?.owner == user_id
+    and db.consultations.row(key.0) is some(consultation)
+    and consultation.published_at is none
+    and paragraphs.stands_as(db, key, seen.paragraph, seen.consent)
 }

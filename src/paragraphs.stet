@@ -57,3 +57,8 @@ pub spec fn is_paragraph_of(db: State, key: PointKey, shown: Paragraph) -> Bool 
     and stored.read(private_rows.read_as(stored.owner)) is some(submission)
     and excerpt.quote(submission.text, saved.passage.kept) == shown.quoted
 }
+
+// Whether that's the point's paragraph, and `consent` is its author's answer.
+pub spec fn stands_as(db: State, key: PointKey, shown: Paragraph, consent: Consent) -> Bool {
+  is_paragraph_of(db, key, shown) and db.quotations.row(key)?.consent == consent
+}

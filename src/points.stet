@@ -56,6 +56,17 @@ export query my_numbers(user: User?, db: State, consultation_id: Text) -> List<I
 }
 
 export query one_of_mine(user: User, db: State, consultation_id: Text, number: Int) -> OwnPoint {
+  // The approval screen is sent the same paragraph that the report would print.
+  spec key = (consultation_id, number)
+  claim succeeds == (db.points.row(key)?.author_id == user.id)
+  claim if succeeds and result.quotation is some(request) {
+    paragraphs.stands_as(db, key, request.current.paragraph, request.current.consent)
+  }
+
+  claim if succeeds and db.submissions.row(key)?.owner == user.id {
+    result.quotation?.kept == db.quotations.row(key)?.passage.kept
+  }
+
   own_point(db, user, (consultation_id, number))
 }
 

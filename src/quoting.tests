@@ -1,3 +1,4 @@
+import tasks
 import test_tabs { css }
 import server/scenarios { wait }
 import ../share/excerpt { keeping }
@@ -5,7 +6,7 @@ import ./approvals
 import ./main { play }
 import ./points { Scene, with_points }
 import ./sorting { answer_all, put }
-import ./themes { rewrite }
+import ./themes { Writing, rewrite }
 
 with scenarios
 
@@ -112,6 +113,26 @@ test "only the person who is quoted can answer, and only to what they were shown
     requote(scene, passage => { passage.kept[10] = false })
     expect scene.hine.send(answering) fails e and e.message.contains("changed since you read it")
     expect shown_to_hine(scene).consent is :waiting
+  })
+}
+
+test "if an approval races with a new heading, it never counts for that heading" {
+  play(() => {
+    scene = with_points()
+    water = ask_hine(scene)
+    seen = Seen.of(shown_to_hine(scene))
+    was = scene.staff.send(Server.themes.one(scene.id, water)).writing
+    retitled = Edit.of(was, Writing { ..was, title: "Minor complaints" })
+    simulate(only: [], () => {
+      _ = tasks.map_index(2, racer => if racer == 0 {
+        _ = scene.hine.post_call(Server.approvals.approve(scene.id, 1, seen, "Hine"))
+      } else {
+        _ = scene.staff.send(Server.themes.write(scene.id, water, retitled))
+      })
+    })
+
+    shown = shown_to_hine(scene)
+    expect shown.paragraph.heading == "Minor complaints" and shown.consent is :waiting
   })
 }
 
