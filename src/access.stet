@@ -118,7 +118,8 @@ pub fn approved_quotation(db: State, pass: ReportPass, number: Int) -> Credited?
   spec answer = db.quotations.row(quoted_key)?.consent
   claim (result is not none) == (answer is some(:approved(_)) and db.submissions.has(quoted_key))
   claim if result is some(shown) {
-    answer == :approved(shown.credit) and paragraphs.is_paragraph_of(db, quoted_key, shown.paragraph)
+    answer == :approved(shown.credit)
+      and paragraphs.is_paragraph_of(db, quoted_key, shown.paragraph)
   }
 
   key: PointKey = (pass.consultation_id, number)

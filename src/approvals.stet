@@ -22,7 +22,10 @@ export mutation approve(
 ) {
   spec key = (consultation_id, number)
   claim succeeds == may_answer(old db, user.id, key, seen.value)
-  claim if succeeds { paragraphs.stands_as(db, key, seen.value.paragraph, :approved(credit)) }
+  claim if succeeds {
+    paragraphs.stands_as(db, key, seen.value.paragraph, :approved(credit))
+  }
+
   claim db.quotations.differs_only_at(old db.quotations, key)
 
   answer(user, edit db, (consultation_id, number), seen, :approved(credit))
@@ -38,7 +41,10 @@ export mutation decline(
 ) {
   spec key = (consultation_id, number)
   claim succeeds == may_answer(old db, user.id, key, seen.value)
-  claim if succeeds { paragraphs.stands_as(db, key, seen.value.paragraph, :declined(note)) }
+  claim if succeeds {
+    paragraphs.stands_as(db, key, seen.value.paragraph, :declined(note))
+  }
+
   claim db.quotations.differs_only_at(old db.quotations, key)
 
   answer(user, edit db, (consultation_id, number), seen, :declined(note))

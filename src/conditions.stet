@@ -2,6 +2,22 @@
 // checks, so that a slip in one of those isn't in the rule too.
 part of state
 
+// How the tables agree with one another. The claims about the report start from this, and
+// `State.invariants` proves that it's true of whatever the server has saved.
+pub spec fn State.is_valid(self) -> Bool {
+  every key: PointKey {
+    point = @points.row(key)
+    author_id = if point?.place == :withdrawn { none } else { point?.author_id }
+    @submissions.row(key)?.owner == author_id
+      and (if point?.place is some(:in_theme(theme_id)) { @themes.has((key.0, theme_id)) })
+      and (if @quotations.row(key) is some(quotation) {
+        point?.place == :in_theme(quotation.theme_id)
+      })
+  }
+}
+
+pub proof fn new_state_is_valid() { claim State {}.is_valid() }
+
 // ## Points
 
 fn keeps_authors(before: State, after: State, user_id: Str) -> Bool {
@@ -30,6 +46,20 @@ fn keeps_words(before: State, after: State, user_id: Str) -> Bool {
     words = new_words else return after.points.get(key)?.place == :withdrawn
     words.owner == user_id and not before.points.has(key) and after.points.has(key)
   })
+}
+
+fn has_points_words(before: State, after: State) -> Bool {
+  after.points.all_changes(before.points, (key, _, _) => has_own_words(after, key))
+    and after.submissions.all_changes(before.submissions, (key, _, _) => has_own_words(after, key))
+}
+
+fn has_own_words(db: State, key: PointKey) -> Bool {
+  owner = db.submissions.read(key, stored => copy stored.owner)
+  if db.points.get(key) is some(point) and point.place is not :withdrawn {
+    owner == point.author_id
+  } else {
+    owner is none
+  }
 }
 
 fn keeps_answered_question(before: State, after: State) -> Bool {
@@ -78,6 +108,19 @@ fn cancels_when_retitled(before: State, after: State) -> Bool {
     (some(was), some(theme)) = (old_theme, new_theme) else return true
     was.title == theme.title or after.quotations.count_by(it => it.answered_under, key) == 0
   })
+}
+
+// Whoever has an answer standing after a change has the same paragraph as they had before it.
+spec fn keeps_answered_paragraphs(before: State, after: State) -> Bool {
+  every key: PointKey {
+    if after.quotations.row(key) is some(quotation) and quotation.consent is not :waiting {
+      before.quotations.row(key) is some(was)
+        and was.passage == quotation.passage
+        and before.themes.row((key.0, was.theme_id))?.title
+          == after.themes.row((key.0, quotation.theme_id))?.title
+        and identical(before.submissions.row(key), after.submissions.row(key))
+    }
+  }
 }
 
 fn has_quotations_in_place(before: State, after: State) -> Bool {

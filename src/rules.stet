@@ -61,6 +61,12 @@ pub State is saved_state.Stored {
     )
     proved require heading
 
+    // The harm that those rules are for. This doesn't go by the index of answers, as they and the
+    // mutations do, so it would catch a slip there.
+    if not tx.skips_proof {
+      proved require if before.is_valid() { keeps_answered_paragraphs(before, after) }
+    }
+
     answered = tx.keeps_rule(
       "a report accounts for every point",
       is_published_only_if(before, after, id => accounts_for_every_point(after, id)),
@@ -101,5 +107,12 @@ pub State is saved_state.Stored {
     proved require in_place
 
     checks.guard_rule("a quotation fits its source", has_quotations_that_fit(before, after))
+
+    checks.guard_rule(
+      "a point has its author's words until it's withdrawn",
+      has_points_words(before, after),
+    )
+
+    proved require if before.is_valid() and checks.have_passed() { after.is_valid() }
   }
 }

@@ -32,6 +32,11 @@ fn move_point(edit db: State, number: Int, place: Place) {
   _ = db.points.update(("awa", number), point => { point.place = place })
 }
 
+fn withdraw_point(edit db: State, number: Int) {
+  move_point(edit db, number, :withdrawn)
+  db.submissions.remove(("awa", number))
+}
+
 // Returns the name of the rule that this edit breaks, or "" if it's allowed. Only "staff" is staff.
 fn broken_by(
   user_id: Str,
@@ -76,11 +81,11 @@ test "a point is only raised while its consultation is open" {
 
 test "only its author withdraws a point, and that's final" {
   rule = "only its author withdraws a point, and that's final"
-  expect broken_by("hine", db => move_point(edit db, 1, :withdrawn)) == ""
-  expect broken_by(each("staff", "tama"), db => move_point(edit db, 1, :withdrawn)) == rule
+  expect broken_by("hine", db => withdraw_point(edit db, 1)) == ""
+  expect broken_by(each("staff", "tama"), db => withdraw_point(edit db, 1)) == rule
 
   var withdrawn = sample_state()
-  move_point(edit withdrawn, 1, :withdrawn)
+  withdraw_point(edit withdrawn, 1)
   expect broken_by("staff", before: withdrawn, db => move_point(edit db, 1, :unsorted)) == rule
 }
 
@@ -89,6 +94,13 @@ test "nobody changes a point's words" {
   expect broken_by(user_id, db => db.submissions.put(("awa", 1), words_of("hine", "We agree.")))
     == rule
   expect broken_by(user_id, db => db.submissions.remove(("awa", 1))) == rule
+}
+
+test "a point has its author's words until it's withdrawn" {
+  rule = "a point has its author's words until it's withdrawn"
+  wordless = Point { author_id: "tama", raised_at: Moment.epoch() }
+  expect broken_by("tama", db => db.points.put(("awa", 2), wordless)) == rule
+  expect broken_by("hine", db => move_point(edit db, 1, :withdrawn)) == rule
 }
 
 test "a question that has been answered isn't changed" {
