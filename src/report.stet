@@ -1,11 +1,14 @@
 // The report. It's worked out from its consultation's rows, which can't change once it's published.
+part report_claims
+
 import json { Json }
 import time { Date }
+import ../share/texts { has_content }
 import ./access { ReportPass }
 import ./nz_time
 import ./paragraphs { Credited }
 import ./progress { Standing }
-import ./records { Point, Theme }
+import ./records { Point, PointKey, Theme }
 import ./state { State }
 import ./themes
 
@@ -35,41 +38,102 @@ pub Entry is Json
 pub Report is Json
 
 export query published(db: State, id: Text) -> Report by anyone {
+  claim succeeds == (db.consultations.row(id)?.published_at is not none)
+  claim if succeeds and db.is_valid() { is_faithful(db, id, result) }
+
   compose(db, access.published_report(db, id))
 }
 
 pub fn compose(db: State, pass: ReportPass) -> Report {
+  claim succeeds == db.consultations.has(pass.consultation_id)
+  claim if succeeds and db.is_valid() { is_faithful(db, pass.consultation_id, result) }
+
   id = pass.consultation_id
   consultation = access.consultation(db, id)
   authors = db.points.all().under(id).map(row => row.value().author_id)
-  sections = themes.in_order(db, id).map(((theme_id, theme)) => section(db, pass, theme_id, theme))
   Report {
     title: consultation.title,
     question: consultation.question,
     last_day: nz_time.last_day_before(consultation.closes_at),
     published_on: consultation.published_at.map(nz_time.date_at),
     contributor_count: Set.of(authors).size,
-    sections: sections.filter(it => not it.point_numbers.is_empty()),
+    sections: sections(db, pass),
     register: register(db, id),
   }
 }
 
-fn section(db: State, pass: ReportPass, theme_id: Str, theme: Theme) -> Section {
-  keys = db.points.all_with_key(it => it.theme, (pass.consultation_id, theme_id)).keys()
-  point_numbers = keys.map(key => key.1)
+// A theme with no points is left out.
+fn sections(db: State, pass: ReportPass) -> List<Section> {
+  spec id = pass.consultation_id
+  claim if db.is_valid() {
+    every shown in result { is_true_section(db, id, shown) }
+  }
+
+  claim if db.is_valid() { has_each_sorted_point_once(db, id, result) }
+
+  ordered = themes.in_order(db, pass.consultation_id)
+  var found = List<Section>()
+  for done, (theme_id, theme) in ordered {
+    invariant if db.is_valid() {
+      every shown in found { is_true_section(db, id, shown) }
+    }
+
+    invariant every number: Int {
+      sections_with(found, number)
+        == if any row in ordered[..done] { is_in_theme(db, (id, number), row.0) } { 1 } else { 0 }
+    }
+
+    next = section(db, pass, theme_id, theme)
+    if not next.point_numbers.is_empty() { found.push(next) }
+  }
+
+  found
+}
+
+fn section(db: State, pass: ReportPass, theme_id: Text, theme: Theme) -> Section {
+  spec id = pass.consultation_id
+  claim every number: Int {
+    result.point_numbers.has(number) == is_in_theme(db, (id, number), theme_id)
+  }
+
+  claim if db.is_valid()
+      and db.themes.row((id, theme_id)) == theme
+      and not result.point_numbers.is_empty() {
+    is_true_section(db, id, result)
+  }
+
+  point_numbers = numbers_in(db, pass.consultation_id, theme_id)
   Section {
     title: theme.title,
     summary: theme.summary,
-    quotations: point_numbers.filter_map(number => access.approved_quotation(db, pass, number)),
+    quotations: quotations_of(db, pass, point_numbers),
     response: theme.response,
     point_numbers,
   }
 }
 
-fn register(db: State, id: Text) -> List<Entry> {
-  // The report lists every point that was raised.
+fn numbers_in(db: State, id: Text, theme_id: Text) -> List<Int> {
   claim every number: Int {
-    if db.points.has((id, number)) { result.any(it => it.number == number) }
+    result.has(number) == is_in_theme(db, (id, number), theme_id)
+  }
+
+  claim every i in 1..result.size { result[i - 1] < result[i] }
+
+  db.points.all_with_key(it => it.theme, (id, theme_id)).keys().map(key => key.1)
+}
+
+fn quotations_of(db: State, pass: ReportPass, numbers: [Int]) -> List<Credited> {
+  claim if db.is_valid() {
+    are_approved_quotations(db, pass.consultation_id, numbers, result)
+  }
+
+  numbers.filter_map(number => access.approved_quotation(db, pass, number))
+}
+
+fn register(db: State, id: Text) -> List<Entry> {
+  claim has_every_point_once(db, id, result)
+  claim if db.is_valid() {
+    every line in result { is_true_entry(db, id, line) }
   }
 
   db.points.all().under(id).to_list().map(((key, point)) => entry(db, id, key.1, point))

@@ -28,8 +28,21 @@ fn listed(db: State, key: ThemeKey, theme: Theme) -> ListedTheme {
 }
 
 // A consultation's themes and their ids, in the report's order.
-pub fn in_order(db: State, consultation_id: Str) -> List<(Text, Theme)> {
-  rows = db.themes.all().under(consultation_id).map(row => (row.key().1, row.value()))
+pub fn in_order(db: State, consultation_id: Text) -> List<(Text, Theme)> {
+  claim every (id, theme) in result { db.themes.row((consultation_id, id)) == theme }
+  claim every id: Text {
+    if db.themes.has((consultation_id, id)) {
+      any row in result { row.0 == id }
+    }
+  }
+
+  claim result.all_distinct(row => row.0)
+
+  saved = db.themes.all().under(consultation_id).to_list()
+  prove saved.all_distinct(row => row.0)
+  prove every row in saved { row.0.0 == consultation_id }
+  rows = saved.map(((key, theme)) => (key.1, theme))
+  prove rows.all_distinct(row => row.0)
   order = db.consultations.get(consultation_id)?.theme_order else []
   rows.sorted_by(row => order.find(row.0) else order.size)
 }

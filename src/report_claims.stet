@@ -1,0 +1,85 @@
+// What it means for a report to be a faithful account. This goes by the saved rows alone, and not
+// by the indexes or the helpers that the report is made with.
+part of report
+
+pub spec fn is_faithful(db: State, id: Text, shown: Report) -> Bool {
+  db.consultations.row(id) is some(asked)
+    and shown.title == asked.title
+    and shown.question == asked.question
+    and has_every_point_once(db, id, shown.register)
+    and (every line in shown.register { is_true_entry(db, id, line) })
+    and has_each_sorted_point_once(db, id, shown.sections)
+    and (every it in shown.sections { is_true_section(db, id, it) })
+}
+
+// ## The register
+
+spec fn has_every_point_once(db: State, id: Text, lines: [Entry]) -> Bool {
+  (every number: Int {
+    if db.points.has((id, number)) { lines.any(it => it.number == number) }
+  })
+    and every j in 0..lines.size {
+      every i in 0..j { lines[i].number < lines[j].number }
+    }
+}
+
+spec fn is_true_entry(db: State, id: Text, line: Entry) -> Bool {
+  point = db.points.row((id, line.number)) else return false
+  match point.place {
+    :unsorted => line.standing is :unsorted and line.detail == ""
+    :in_theme(theme_id) => {
+      theme = db.themes.row((id, theme_id)) else return false
+      standing: Standing = if has_content(theme.response) { :answered } else { :unanswered }
+      line.standing == standing and line.detail == theme.title
+    }
+    :set_aside(reason) => line.standing is :set_aside and line.detail == reason
+    :withdrawn => line.standing is :withdrawn and line.detail == ""
+  }
+}
+
+// ## The sections
+
+// A point that has a theme is in exactly one section, and any other is in none.
+spec fn has_each_sorted_point_once(db: State, id: Text, shown: [Section]) -> Bool {
+  every number: Int {
+    has_theme = db.points.row((id, number))?.place is some(:in_theme(_))
+    sections_with(shown, number) == if has_theme { 1 } else { 0 }
+  }
+}
+
+spec fn sections_with(shown: [Section], number: Int) -> Int {
+  shown.count(it => it.point_numbers.has(number))
+}
+
+spec fn is_in_theme(db: State, key: PointKey, theme_id: Text) -> Bool {
+  db.points.row(key)?.place == :in_theme(theme_id)
+}
+
+spec fn is_true_section(db: State, id: Text, shown: Section) -> Bool {
+  opaque
+
+  not shown.point_numbers.is_empty()
+    and (every number in shown.point_numbers { has_theme_of(db, (id, number), shown) })
+    and are_approved_quotations(db, id, shown.point_numbers, shown.quotations)
+    and every quotation in shown.quotations { quotation.paragraph.heading == shown.title }
+}
+
+// The section has the heading, the summary and the response of this point's own theme.
+spec fn has_theme_of(db: State, key: PointKey, shown: Section) -> Bool {
+  db.points.row(key)?.place is some(:in_theme(theme_id))
+    and db.themes.row((key.0, theme_id)) is some(theme)
+    and shown.title == theme.title
+    and shown.summary == theme.summary
+    and shown.response == theme.response
+}
+
+// `shown` has the approved quotations of these points, each once and in their order, and no others.
+spec fn are_approved_quotations(db: State, id: Text, numbers: [Int], shown: [Credited]) -> Bool {
+  approved =
+    numbers.filter(number => db.quotations.row((id, number))?.consent is some(:approved(_)))
+  shown.size == approved.size and every i, quotation in shown {
+    db.quotations.row((id, approved[i]))?.consent is some(:approved(credit))
+      and quotation.credit == credit
+      and paragraphs.is_paragraph_of(db, (id, approved[i]), quotation.paragraph)
+  }
+}
