@@ -10,6 +10,7 @@ import ./nz_time
 import ./approvals
 import ./paragraphs
 import ./records { Place, Point, PointKey, Submission }
+import ./report { Report }
 import ./state { State }
 
 pub data NewPoint { text: records.PointText, speaks_for: records.Affiliation }
@@ -45,8 +46,22 @@ export mutation raise(edit db: State, edit tx: Tx, consultation_id: Text, point:
 }
 
 export query mine(user: User, db: State, consultation_id: Text) -> List<OwnPoint> {
+  claim succeeds and every number: Int {
+    result.any(point => point.number == number)
+      == (db.points.row((consultation_id, number))?.author_id == user.id)
+  }
+
+  claim succeeds and every point in result { agrees_with_report(db, consultation_id, point) }
+
   keys = access.own_point_keys(db, user).filter(key => key.0 == consultation_id)
-  keys.map(key => own_point(db, user, key))
+  found = keys.map(key => own_point(db, user, key))
+  prove found.size == keys.size and every i, key in keys { found[i].number == key.1 }
+  prove every number: Int {
+    keys.has((consultation_id, number))
+      == (db.points.row((consultation_id, number))?.author_id == user.id)
+  }
+
+  found
 }
 
 // A visitor has none.
@@ -56,9 +71,13 @@ export query my_numbers(user: User?, db: State, consultation_id: Text) -> List<I
 }
 
 export query one_of_mine(user: User, db: State, consultation_id: Text, number: Int) -> OwnPoint {
-  // The approval screen is sent the same paragraph that the report would print.
   spec key = (consultation_id, number)
   claim succeeds == (db.points.row(key)?.author_id == user.id)
+  claim if succeeds {
+    result.number == number and agrees_with_report(db, consultation_id, result)
+  }
+
+  // The approval screen is sent the same paragraph that the report would print.
   claim if succeeds and result.quotation is some(request) {
     paragraphs.stands_as(db, key, request.current.paragraph, request.current.consent)
   }
@@ -72,12 +91,20 @@ export query one_of_mine(user: User, db: State, consultation_id: Text, number: I
 
 // The newest consultation comes first.
 export query all_mine(user: User, db: State, now: Now) -> List<Contribution> {
+  claim succeeds and every it in result {
+    every point in it.points { agrees_with_report(db, it.consultation.id, point) }
+  }
+
   everything = consultations.list(db, now)
     .map(consultation => Contribution { consultation, points: mine(user, db, consultation.id) })
   everything.filter(contribution => not contribution.points.is_empty())
 }
 
 fn own_point(db: State, user: User, key: PointKey) -> OwnPoint {
+  claim if succeeds {
+    result.number == key.1 and agrees_with_report(db, key.0, result)
+  }
+
   point = access.own_point(db, user.id, key)
   submission = access.own_submission(db, user, key)
   OwnPoint {
@@ -104,6 +131,37 @@ fn outcome(db: State, consultation_id: Str, place: Place) -> Outcome {
     :set_aside(reason) => :set_aside(reason)
     :withdrawn => :withdrawn
   }
+}
+
+// A contributor is told what the report says about their point. `report.compose` claims that each
+// report is faithful, whether it's a draft or published.
+spec fn agrees_with_report(db: State, consultation_id: Text, told: OwnPoint) -> Bool {
+  opaque
+
+  every shown: Report {
+    if report.is_faithful(db, consultation_id, shown) {
+      (every line in shown.register {
+        if line.number == told.number { agrees_with_line(told.outcome, line) }
+      })
+        and every section in shown.sections {
+          if section.point_numbers.has(told.number) { agrees_with_section(told.outcome, section) }
+        }
+    }
+  }
+}
+
+spec fn agrees_with_line(told: Outcome, line: report.Entry) -> Bool {
+  match told {
+    :unsorted => line.standing is :unsorted
+    :unanswered(title) => line.standing is :unanswered and line.detail == title
+    :answered(title, _) => line.standing is :answered and line.detail == title
+    :set_aside(reason) => line.standing is :set_aside and line.detail == reason
+    :withdrawn => line.standing is :withdrawn
+  }
+}
+
+spec fn agrees_with_section(told: Outcome, section: report.Section) -> Bool {
+  told == :answered(section.title, section.response) or told == :unanswered(section.title)
 }
 
 // The words are removed, and the number stays so that the report can still account for it.
