@@ -43,7 +43,9 @@ pub fn check_open(db: State, id: Str, now: Moment) {
 // ## A contributor's own points
 
 pub fn own_point_keys(db: State, user: User) -> List<PointKey> {
-  claim every key: PointKey { result.has(key) == (db.points.row(key)?.author_id == user.id) }
+  claim every key: PointKey {
+    result.has(key) == (db.points.row(key)?.author_id == user.id)
+  }
 
   db.points.all_with_key(it => it.author, user.id).keys()
 }

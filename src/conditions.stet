@@ -172,8 +172,9 @@ fn is_accounted_for(db: State, id: Text, place: Place) -> Bool {
   match place {
     :unsorted => false
     :in_theme(theme_id) =>
-      db.themes.get((id, theme_id)) is some(theme) and has_content(theme.response)
-    :set_aside(_) | :withdrawn => true  // A Reason can't be blank.
+      db.themes.get((id, theme_id)) is some(theme) and can_be_seen(theme.response)
+    :set_aside(reason) => can_be_seen(reason)
+    :withdrawn => true
   }
 }
 

@@ -128,7 +128,7 @@ fn outcome(db: State, consultation_id: Str, place: Place) -> Outcome {
         :unanswered(theme.title)
       }
     }
-    :set_aside(reason) => :set_aside(reason)
+    :set_aside(reason) => if has_content(reason) { :set_aside(reason) } else { :unsorted }
     :withdrawn => :withdrawn
   }
 }

@@ -3,6 +3,7 @@ import json { Json }
 import ../share/texts { has_content }
 import ./records { Place, PointKey }
 import ./state { State }
+import ./text_rules { can_be_seen }
 
 pub type Standing = unsorted | unanswered | answered | set_aside | withdrawn
 
@@ -15,7 +16,7 @@ pub fn standing(db: State, consultation_id: Str, place: Place) -> Standing {
       theme = db.themes.get((consultation_id, theme_id)) else return :unsorted
       if has_content(theme.response) { :answered } else { :unanswered }
     }
-    :set_aside(_) => :set_aside
+    :set_aside(reason) => if has_content(reason) { :set_aside } else { :unsorted }
     :withdrawn => :withdrawn
   }
 }
@@ -44,8 +45,9 @@ pub spec fn needs_answer(db: State, consultation_id: Text, place: Place) -> Bool
   match place {
     :unsorted => true
     :in_theme(theme_id) => not (db.themes.row((consultation_id, theme_id)) is some(theme)
-      and has_content(theme.response))
-    :set_aside(_) | :withdrawn => false
+      and can_be_seen(theme.response))
+    :set_aside(reason) => not can_be_seen(reason)
+    :withdrawn => false
   }
 }
 

@@ -65,6 +65,18 @@ test "a report isn't published while any one thing is outstanding" {
   })
 }
 
+test "a character that draws nothing doesn't pass for a response, a reason or a lead-in" {
+  blank = each("\u{3164}", "\u{2800}", "\u{fe0f}")
+  play(() => {
+    scene = with_points()
+    water = get_ready(scene)
+    expect put(scene, 3, :set_aside(blank)) fails e and e.message == "Give a reason."
+    expect requote(scene, it => { it.lead_in = blank }) fails e and e.message.contains("lead in")
+    rewrite(scene, water, writing => { writing.response = blank })
+    expect try_to_publish(scene) == "Point 1 hasn't been answered or set aside."
+  })
+}
+
 test "another consultation's points neither hold a report up nor appear in it" {
   play(() => {
     scene = with_points()

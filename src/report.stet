@@ -3,13 +3,13 @@ part report_claims
 
 import json { Json }
 import time { Date }
-import ../share/texts { has_content }
 import ./access { ReportPass }
 import ./nz_time
 import ./paragraphs { Credited }
 import ./progress { Standing }
 import ./records { Point, PointKey, Theme }
 import ./state { State }
+import ./text_rules { can_be_seen }
 import ./themes
 
 pub data Section {

@@ -29,10 +29,13 @@ spec fn is_true_entry(db: State, id: Text, line: Entry) -> Bool {
     :unsorted => line.standing is :unsorted and line.detail == ""
     :in_theme(theme_id) => {
       theme = db.themes.row((id, theme_id)) else return false
-      standing: Standing = if has_content(theme.response) { :answered } else { :unanswered }
+      standing: Standing = if can_be_seen(theme.response) { :answered } else { :unanswered }
       line.standing == standing and line.detail == theme.title
     }
-    :set_aside(reason) => line.standing is :set_aside and line.detail == reason
+    :set_aside(reason) => {
+      standing: Standing = if can_be_seen(reason) { :set_aside } else { :unsorted }
+      line.standing == standing and line.detail == reason
+    }
     :withdrawn => line.standing is :withdrawn and line.detail == ""
   }
 }

@@ -1,6 +1,7 @@
 // Staff read the points, and put each under a theme or set it aside.
 import calls
 import server/backend { Staff }
+import ../share/texts { has_content }
 import ./access
 import ./own_words
 import ./account
@@ -70,7 +71,10 @@ export mutation move(
   }
 
   if to is :in_theme(theme_id) { _ = access.theme(db, staff, (consultation_id, theme_id)) }
-  if to is :set_aside(reason) { own_words.check_edit(db, staff, consultation_id, "", reason) }
+  if to is :set_aside(reason) {
+    if not has_content(reason) { fail calls.invalid("Give a reason.", field: "reason") }
+    own_words.check_edit(db, staff, consultation_id, "", reason)
+  }
 
   for seen in points {
     key: PointKey = (consultation_id, seen.number)

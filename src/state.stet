@@ -8,12 +8,12 @@ import server/private_rows { Private }
 import server/saved_state { Tx }
 import server/store
 import ../share/excerpt
-import ../share/texts { has_content }
 import ./pasting
 import ./records {
   Consultation, Place, Point, PointKey, Quotation, Submission, Theme, ThemeKey, UserName,
 }
 import ./roles { Role }
+import ./text_rules { can_be_seen }
 
 pub type State {
   pub names: store.Table<Text, UserName> = store.Table(),  // by user id

@@ -192,6 +192,8 @@ test "a report accounts for every point" {
   expect broken_by_publishing(db) == ""
   add_point(edit db, 2, "tama")
   expect broken_by_publishing(db) == "a report accounts for every point"
+  move_point(edit db, 2, :set_aside("\u{3164}"))
+  expect broken_by_publishing(db) == "a report accounts for every point"
   move_point(edit db, 2, :set_aside("Not ours"))
   expect broken_by_publishing(db) == ""
   db.themes.put(("awa", "water"), Theme { title: "Water", response: " " })
