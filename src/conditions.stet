@@ -188,16 +188,11 @@ fn has_closed(db: State, id: Text, now: Moment) -> Bool {
 
 fn has_no_pasted_words(before: State, after: State) -> Bool {
   in_themes = after.themes.all_changes(before.themes, (key, was, theme) => {
-    not brings_in_point(after, key.0, was?.writing() else "", theme?.writing() else "")
+    not brings_in_point(after, key.0, typed_in_theme(was), typed_in_theme(theme))
   })
 
   in_paragraphs = after.quotations.all_changes(before.quotations, (key, was, quotation) => {
-    not brings_in_point(
-      after,
-      key.0,
-      was?.passage.writing() else "",
-      quotation?.passage.writing() else "",
-    )
+    not brings_in_point(after, key.0, typed_around(was), typed_around(quotation))
   })
 
   // Hundreds of points may be set aside for one reason, which only needs one search.
@@ -213,9 +208,22 @@ fn has_no_pasted_words(before: State, after: State) -> Bool {
 }
 
 fn brings_in_point(db: State, id: Str, was: Str, text: Str) -> Bool {
-  runs = pasting.new_runs(text, "{db.consultations.get(id)?.writing() else ""} {was}")
-  if runs.is_empty() { return false }
-  db.submissions.all().under(id).keys().any(key => runs.first_in(source_text(db, key)) is not none)
+  asked = db.consultations.get(id).map(it => "{it.title} {it.question}") else ""
+  phrases = text_rules.new_phrases(text, asked, was)
+  if phrases.is_empty() { return false }
+  keys = db.submissions.all().under(id).keys()
+  keys.any(key => phrases.any_is_in(source_text(db, key)))
+}
+
+// These two name every field, so a new one won't compile until the rule has been told of it.
+fn typed_in_theme(theme: Theme?) -> Text {
+  some(Theme { title, summary, response }) = theme else return ""
+  "{title} {summary} {response}"
+}
+
+fn typed_around(quotation: Quotation?) -> Text {
+  some(Passage { lead_in, kept: _, follow_on }) = quotation?.passage else return ""
+  "{lead_in} {follow_on}"
 }
 
 fn leaves_published_alone(before: State, after: State) -> Bool {

@@ -8,7 +8,7 @@ import ./state { State }
 // Refuses an edit from `was` to `text` if it brings in a passage from someone's point.
 pub fn check_edit(db: State, staff: Staff, consultation_id: Str, was: Str, text: Str) {
   asked = access.consultation(db, consultation_id)
-  runs = pasting.new_runs(text, "{asked.writing()} {was}")
+  runs = pasting.new_runs(text, [asked.writing(), was])
   if runs.is_empty() { return }
 
   for key in db.submissions.all().under(consultation_id).keys() {

@@ -8,9 +8,8 @@ import server/private_rows { Private }
 import server/saved_state { Tx }
 import server/store
 import ../share/excerpt
-import ./pasting
 import ./records {
-  Consultation, Place, Point, PointKey, Quotation, Submission, Theme, ThemeKey, UserName,
+  Consultation, Passage, Place, Point, PointKey, Quotation, Submission, Theme, ThemeKey, UserName,
 }
 import ./roles { Role }
 import ./text_rules { can_be_seen }

@@ -1,7 +1,10 @@
 // How the rules and the claims judge text. The mutations have code of their own for that, and
 // mustn't call this, or one slip would change both a mutation and the rule that checks it.
+import text_search
 import unicode
 import ../share/texts
+
+// ## Blank text
 
 // This goes by Unicode's properties, where `texts.has_content` lists the characters.
 pub fn can_be_seen(text: Str) -> Bool { text.char_list().any(char => leaves_ink(char)) }
@@ -14,4 +17,55 @@ fn leaves_ink(char: Char) -> Bool {
 
 pub proof fn agrees_on_what_is_blank(text: Str) {
   claim texts.has_content(text) == can_be_seen(text)
+}
+
+// ## Pasted words
+
+// `first_words` is only for speed.
+pub type Phrases { all: Set<Text> = Set(), first_words: Set<Text> = Set() }
+
+// Each ten words in a row that `text` has, and that neither the question nor the old text had.
+pub fn new_phrases(text: Str, question: Str, old_text: Str) -> Phrases {
+  (asked, written) = (phrases_in(question), phrases_in(old_text))
+  var found = phrases_in(text)
+  found.all.retain(phrase => not asked.all.has(phrase) and not written.all.has(phrase))
+  found
+}
+
+pub fn Phrases.is_empty(self) -> Bool { @all.is_empty() }
+
+pub fn Phrases.any_is_in(self, text: Str) -> Bool {
+  plain = plain_letters(text)
+  words = plain.words().list()
+  for at in 0..words.size - 9 {
+    if @first_words.has(words[at]) and @all.has(words[at..at + 10].join(" ")) { return true }
+  }
+
+  false
+}
+
+fn phrases_in(text: Str) -> Phrases {
+  plain = plain_letters(text)
+  words = plain.words().list()
+  var found = Phrases {}
+  for at in 0..words.size - 9 {
+    _ = found.first_words.add(words[at])
+    _ = found.all.add(words[at..at + 10].join(" "))
+  }
+
+  found
+}
+
+// The text in lower case, with no macrons or hidden characters, and spaces for its punctuation.
+fn plain_letters(text: Str) -> Text {
+  var spaced = ""
+  for char in text.chars {
+    if not unicode.is_default_ignorable(char) {
+      spaced.push_char(if unicode.is_word_char(char) { char } else { ' ' })
+    } else if unicode.is_letter(char) {
+      spaced.push(' ')  // An invisible letter leaves a gap.
+    }
+  }
+
+  text_search.fold(spaced)
 }
