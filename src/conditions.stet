@@ -156,6 +156,16 @@ fn source_text(db: State, key: PointKey) -> Text {
 
 // ## The report
 
+// Every report that has been published is still finished. `State.rules` proves that this stays
+// true.
+pub spec fn State.has_only_finished_reports(self) -> Bool {
+  every id: Text {
+    if @consultations.row(id)?.published_at is not none { progress.is_finished(self, id) }
+  }
+}
+
+pub proof fn new_state_has_no_unfinished_report() { claim State {}.has_only_finished_reports() }
+
 // Whether `is_fit` is true of each consultation that this change publishes.
 fn is_published_only_if(before: State, after: State, is_fit: fn(Text) -> Bool) -> Bool {
   after.consultations.all_changes(before.consultations, (id, _, consultation) => {

@@ -56,3 +56,13 @@ pub fn unapproved(db: State, consultation_id: Text) -> List<PointKey> {
   rows = db.quotations.all().under(consultation_id).to_list()
   rows.filter(row => row.1.consent is not :approved(_)).map(row => row.0)
 }
+
+// No point needs an answer, and every quotation is approved.
+pub spec fn is_finished(db: State, id: Text) -> Bool {
+  every number: Int {
+    (if db.points.row((id, number)) is some(point) { not needs_answer(db, id, point.place) })
+      and (if db.quotations.row((id, number)) is some(quotation) {
+        quotation.consent is :approved(_)
+      })
+  }
+}

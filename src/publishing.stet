@@ -38,6 +38,15 @@ export mutation publish(
   id: Text,
   seen_version: Seen<Text>,
 ) {
+  // A finished report can always be published, but only by someone who has previewed it as it is.
+  claim succeeds
+    == (old db.consultations.row(id) is some(asked)
+      and asked.published_at is none
+      and asked.closes_at <= tx.now
+      and progress.is_finished(old db, id)
+      and seen_version.value == preview(staff, old db, tx.now, id).version)
+  claim if succeeds { db.consultations.row(id)?.published_at == tx.now }
+
   consultation = access.consultation_to_change(db, staff, id)
   if obstacle(db, id, consultation, tx.now) is some(reason) { fail calls.invalid(reason) }
   seen_version.check_unchanged(
@@ -51,7 +60,7 @@ export mutation publish(
 // Returns the first reason that the report can't be published, if there is one.
 fn obstacle(db: State, id: Text, consultation: Consultation, now: Moment) -> Text? {
   // The rules would hold if no report were ever published, so this says exactly when one may be.
-  claim (result is none) == (consultation.closes_at <= now and is_finished(db, id))
+  claim (result is none) == (consultation.closes_at <= now and progress.is_finished(db, id))
 
   if now < consultation.closes_at {
     return "People can still raise points, so the report can't be published yet."
@@ -66,17 +75,6 @@ fn obstacle(db: State, id: Text, consultation: Consultation, now: Moment) -> Tex
   }
 
   none
-}
-
-spec fn is_finished(db: State, id: Text) -> Bool {
-  every number: Int {
-    (if db.points.row((id, number)) is some(point) {
-      not progress.needs_answer(db, id, point.place)
-    })
-      and (if db.quotations.row((id, number)) is some(quotation) {
-        quotation.consent is :approved(_)
-      })
-  }
 }
 
 fn version_of(draft: Report) -> Text { codec.hex(sha256.sha256(json.encode(draft))) }

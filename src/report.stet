@@ -41,6 +41,11 @@ export query published(db: State, id: Text) -> Report by anyone {
   claim succeeds == (db.consultations.row(id)?.published_at is not none)
   claim if succeeds and db.is_valid() { is_faithful(db, id, result) }
 
+  // The public never reads a report that has left someone's point unanswered.
+  claim if succeeds and db.is_valid() and db.has_only_finished_reports() {
+    every line in result.register { line.standing is :answered | :set_aside | :withdrawn }
+  }
+
   compose(db, access.published_report(db, id))
 }
 

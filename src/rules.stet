@@ -90,6 +90,10 @@ pub State is saved_state.Stored {
     fixed = tx.keeps_rule("what's published never changes", leaves_published_alone(before, after))
     proved require fixed
 
+    if not tx.skips_proof {
+      proved require if before.has_only_finished_reports() { after.has_only_finished_reports() }
+    }
+
     staff_only =
       tx.keeps_rule("only staff run a consultation", is_staff or leaves_staff_work(before, after))
     proved require staff_only

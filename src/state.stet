@@ -8,6 +8,7 @@ import server/private_rows { Private }
 import server/saved_state { Tx }
 import server/store
 import ../share/excerpt
+import ./progress
 import ./records {
   Consultation, Passage, Place, Point, PointKey, Quotation, Submission, Theme, ThemeKey, UserName,
 }
