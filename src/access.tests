@@ -1,13 +1,15 @@
-import calls { Seen }
+import calls { Edit, Seen }
 import server/access_test { Customer }
 import server/scenarios { TestClient, anonymous }
 import server/two_worlds
 import ./account { joined, signed_in }
 import ./consultations { river_plan }
-import ./points { Scene, raising, with_points }
+import ./paragraphs { Paragraph, Proposal }
+import ./points { NewPoint, Scene, drains, parking, raising, tuna, with_points }
 import ./publishing { get_ready, try_to_publish }
-import ./quoting { ask_hine, hine_approves, requote, shown_to_hine }
-import ./sorting { put }
+import ./quoting { ask_hine, hine_approves, requote, shown_to_hine, tuna_quoted }
+import ./records { Passage }
+import ./sorting { Placed, answer_all, put }
 import ./themes
 import ./approvals
 import ./main { play }
@@ -27,7 +29,8 @@ test "each route keeps users apart" with scenarios {
   ])
 }
 
-// The next three tests each play a scene twice, changing only a secret, and fail if any route then
+// ## Secrets
+// Each of these tests plays a scene twice, changing only a secret, and fails if any route then
 // sends an outsider something different.
 
 test "only staff can tell what a member's email address is" with scenarios {
@@ -36,10 +39,11 @@ test "only staff can tell what a member's email address is" with scenarios {
     (admin, (bo, _)) = (signed_in("admin"), invited("bo"))
     _ = worlds.secretly_either(
       owner: admin,
-      outsiders: [bo, anonymous()],
+      outsiders: [copy bo, anonymous()],
       () => admin.post_call(Server.people.invite("Ann", "ann@example.com", :contributor)),
       () => admin.post_call(Server.people.invite("Ann", "amy@example.com", :contributor)),
     )
+    pry(bo, admin.send(Server.consultations.open(river_plan())), 1)
   })
 }
 
@@ -53,8 +57,78 @@ test "only staff can tell what a point says, even once the report is out" with s
       () => scene.hine.post_call(raising(scene.id, "The urupā is north")),
       () => scene.hine.post_call(raising(scene.id, "The urupā is south")),
     )
-    put(scene, 4, :in_theme(get_ready(scene)))
-    expect try_to_publish(scene) == ""
+    pry_until_published(scene, 4)
+  })
+}
+
+test "only staff can tell whom a point speaks for, even once it's quoted" with scenarios {
+  set_time_limit(5m)
+  two_worlds.run(play, worlds => {
+    (staff, hine, tama) = (signed_in("admin"), joined("Hine"), joined("Tama"))
+    id = staff.send(Server.consultations.open(river_plan()))
+    _ = worlds.secretly_either(
+      owner: hine,
+      outsiders: [copy tama, anonymous()],
+      () => hine.post_call(Server.points.raise(id, NewPoint {
+        text: tuna,
+        speaks_for: "Ngāti Awa",
+      })),
+      () => hine.post_call(raising(id, tuna)),
+    )
+    for text in [drains, parking] { _ = tama.send(raising(id, text)) }
+    pry_until_published(Scene { id, staff, hine, tama }, 1)
+  })
+}
+
+// The report counts its contributors, so Hine and Mere each have a point in both worlds.
+test "only staff can tell who raised a point, even once the report is out" with scenarios {
+  set_time_limit(5m)
+  two_worlds.run(play, worlds => {
+    (scene, mere) = (with_points(), joined("Mere"))
+    put(scene, mere.send(raising(scene.id, "Plant the banks.")), :set_aside("For the parks plan."))
+    complaint = raising(scene.id, "The council has ignored us.")
+    _ = worlds.secretly_either(
+      owner: scene.staff,
+      outsiders: [copy scene.tama, anonymous()],
+      () => scene.hine.post_call(complaint),
+      () => mere.post_call(complaint),
+    )
+    pry_until_published(scene, 5)
+  })
+}
+
+test "only staff can read the draft response to someone else's point" with scenarios {
+  set_time_limit(5m)
+  two_worlds.run(play, worlds => {
+    scene = with_points()
+    _ = answer_all(scene)
+    roads = scene.staff.send(Server.themes.add(scene.id, "Roads"))
+    put(scene, 3, :in_theme(roads))
+    was = scene.staff.send(Server.themes.one(scene.id, roads)).writing
+    draft = themes.Writing { title: "Safety", summary: "It's a worry.", response: "We'll fix it." }
+    _ = worlds.secretly(
+      owner: scene.hine,
+      outsiders: [copy scene.tama, anonymous()],
+      () => scene.staff.post_call(Server.themes.write(scene.id, roads, Edit.of(was, draft))),
+    )
+    pry(scene.tama, scene.id, 3)
+  })
+}
+
+test "only staff can tell where someone else's point went in a draft, or why" with scenarios {
+  set_time_limit(5m)
+  two_worlds.run(play, worlds => {
+    scene = with_points()
+    water = scene.staff.send(Server.themes.add(scene.id, "Water"))
+    put(scene, 2, :in_theme(water))
+    hines: List<Placed> = [Placed { number: 1, place: :unsorted }]
+    _ = worlds.secretly_either(
+      owner: scene.hine,
+      outsiders: [copy scene.tama, anonymous()],
+      () => scene.staff.post_call(Server.sorting.move(scene.id, hines, :in_theme(water))),
+      () => scene.staff.post_call(Server.sorting.move(scene.id, hines, :set_aside("Not ours."))),
+    )
+    pry(scene.tama, scene.id, 1)
   })
 }
 
@@ -70,8 +144,50 @@ test "only staff can tell whether someone has approved a quotation in a draft" w
       () => scene.hine.post_call(Server.approvals.approve(scene.id, 1, seen, "Hine")),
       () => scene.hine.post_call(Server.approvals.decline(scene.id, 1, seen, "Kāo.")),
     )
+    pry(scene.tama, scene.id, 1)
   })
 }
+
+// A contributor and a visitor make the calls whose arguments two_worlds can't find.
+fn pry(contributor: TestClient, id: Str, number: Int) {
+  meddle_with_point(contributor, id, number)
+  _ = invited("rewi")  // The visitor sets a password, which takes a mailed code.
+}
+
+// They guess the paragraph in `ask_hine`, and Hine's answer, in case a refusal confirms a guess.
+fn meddle_with_point(contributor: TestClient, id: Str, number: Int) {
+  paragraph = Paragraph {
+    heading: "Water",
+    lead_in: "One marae said:",
+    quoted: tuna_quoted,
+    follow_on: "Others agreed.",
+  }
+
+  guess = Seen.of(Proposal { paragraph, consent: :approved("Hine") })
+  passage = Passage { lead_in: "They said:", kept: [true], follow_on: "" }
+  for outsider in [copy contributor, anonymous()] {
+    replies = [
+      outsider.post_call(Server.approvals.approve(id, number, guess, "")),
+      outsider.post_call(Server.approvals.decline(id, number, guess, "")),
+      outsider.post_call(Server.points.withdraw(id, number)),
+      outsider.post_call(Server.points.one_of_mine(id, number)),
+      outsider.post_call(Server.quoting.save(id, number, Edit.of(passage, passage))),
+      outsider.post_call(Server.quoting.remove(id, number, guess)),
+    ]
+    expect replies.all(reply => 400 <= reply.status() < 500)
+  }
+}
+
+// Outsiders pry into a point in the draft, and again in the report, which quotes Hine unnamed.
+fn pry_until_published(scene: Scene, number: Int) {
+  put(scene, number, :in_theme(get_ready(scene)))
+  hine_approves(scene, credit: "")
+  meddle_with_point(scene.tama, scene.id, number)
+  expect try_to_publish(scene) == ""
+  pry(scene.tama, scene.id, number)
+}
+
+// ## The access test's set-up
 
 // List what a lower role may use after `except`, so that a route that's added later is refused too.
 const only_for_admins = """
@@ -87,6 +203,7 @@ fn set_up_users(name: Str) -> Customer {
   ((clerk, _), (leaver, leaver_id)) =
     (invited("clerk-{name}", :staff), invited("left-{name}", :staff))
   raise_and_answer(admin, user, name)
+  leave_waiting(admin, user, name)
   publish_empty_report(admin)
   Customer {
     people: [user],
@@ -126,6 +243,15 @@ fn raise_and_answer(staff: TestClient, contributor: TestClient, name: Str) {
   staff.send(
     Server.themes.remove(id, staff.send(Server.themes.add(id, spare.title)), Seen.of(spare))
   )
+}
+
+// Gives a contributor a quotation that they've yet to answer.
+fn leave_waiting(staff: TestClient, contributor: TestClient, name: Str) {
+  id = staff.send(Server.consultations.open(river_plan()))
+  _ = contributor.send(raising(id, "What else {name} thinks"))
+  scene = Scene { id, staff, hine: contributor, tama: anonymous() }
+  put(scene, 1, :in_theme(staff.send(Server.themes.add(id, "Water"))))
+  requote(scene, passage => { passage.lead_in = "As {name} added:" })
 }
 
 fn publish_empty_report(staff: TestClient) {
