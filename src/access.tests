@@ -1,5 +1,6 @@
 import calls { Edit, Seen }
 import server/access_test { Customer }
+import server/request_search
 import server/scenarios { TestClient, anonymous }
 import server/two_worlds
 import ./account { joined, signed_in }
@@ -27,6 +28,16 @@ test "each route keeps users apart" with scenarios {
     :shared("/_calls/report/published"),
     :shared_input("/_calls/points/raise", "consultation_id"),  // Anyone may answer a consultation.
   ])
+}
+
+// Some rules are only checked as the server runs, so a mutation that forgot one would give a 500.
+test "no request breaks a rule or panics" (seed: request_search.Seed) with scenarios {
+  set_time_limit(5m)
+
+  // The search can't come by a mailed code or an open invitation. reset.tests and people.tests
+  // have those two calls.
+  out_of_reach: [Str] = ["POST /_calls/reset/set_password", "POST /_calls/people/withdraw"]
+  request_search.run(play, seed, set_up_users, except: out_of_reach, requests: 300)
 }
 
 // ## Secrets

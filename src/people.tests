@@ -58,3 +58,18 @@ test "an admin can disable another, even the first, but not themselves" with sce
     expect ann.send(Server.people.set_disabled(ann_id, true)) fails e and e.kind is :forbidden
   })
 }
+
+test "an invitation can be withdrawn, but only until it's accepted" with scenarios {
+  play(() => {
+    (admin, since) = (signed_in("admin"), checkpoint())
+    admin.send(Server.people.invite("ann", "ann@example.com", :contributor))
+    code = mailed_code("ann", since)
+    admin.send(Server.people.withdraw(id_of(admin, "ann")))
+    expect anonymous().send(Server.reset.set_password(code, "a-password")) fails e
+      and e.code == "bad-link"
+
+    (bo, bo_id) = invited("bo")
+    expect admin.post_call(Server.people.withdraw(bo_id)).status() == 409
+    expect bo.send(Server.account.my_name()) == "bo"
+  })
+}

@@ -99,6 +99,27 @@ test "only staff can publish, and only the report that they've read" {
   })
 }
 
+test "any change that shows in the report stops a publish that was decided before it" {
+  play(() => {
+    scene = with_points()
+    water = get_ready(scene)
+    call = publishing_call(scene)
+    match each(0..5) {
+      0 => hine_approves(scene, credit: "")
+      1 => scene.tama.send(Server.points.withdraw(scene.id, 2))
+      2 => put(scene, 3, :set_aside("Not ours."))
+      3 => rewrite(scene, water, writing => { writing.summary = "Few people minded." })
+      else => {
+        requote(scene, passage => { passage.kept[10] = false })
+        hine_approves(scene)
+      }
+    }
+
+    expect scene.staff.send(call) fails e and e.message.contains("has changed since you read it")
+    expect try_to_publish(scene) == ""
+  })
+}
+
 test "if a refusal races with publishing, just one of them succeeds" {
   play(() => {
     scene = with_points()

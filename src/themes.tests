@@ -35,6 +35,20 @@ test "staff add themes, respond to one and remove another" with test_tabs {
   })
 }
 
+// The register names a point's section by its title.
+test "a theme can't be renamed to another's title" {
+  play(() => {
+    scene = with_points()
+    ids = ["Wāhi tapu", "Roads"].map(title => scene.staff.send(Server.themes.add(scene.id, title)))
+    for title in ["Wāhi tapu", " WA\u{304}HI TAPU"] {
+      expect rewrite(scene, ids[1], writing => { writing.title = title }) fails e
+        and e.message == "There's already a theme with that title."
+    }
+
+    rewrite(scene, ids[0], writing => { writing.title = "Wāhi Tapu" })
+  })
+}
+
 test "themes stay in the order that staff put them in" {
   play(() => {
     Scene { id, staff, .. } = with_points()
