@@ -2,6 +2,8 @@
 
 ## Open questions for the owner
 
+- **How far should the check for pasted words reach?** It falls short of rule 11. It compares a report's text with the standing points of that consultation alone, so it misses a point from another consultation, a point that's pasted into a new consultation's question, and words that have been withdrawn. Searching every consultation would slow each save as the years go by, and withdrawn words aren't kept.
+- **Should a small consultation's report count its contributors?** It does. But if there are only one or two, and one is quoted by name, a reader can work out who raised the other points.
 - **Can consent be taken back after publication?** For now it can't. A published report is a fixed public record, and contributors are told so before they approve.
 - **Should the report print every point in full?** It doesn't, since that would quote people who haven't agreed to it. It accounts for each point by its number.
 - **May staff enter what was said at a hui?** Not yet. Everyone submits their own words, so that nobody else can approve a quotation for them.
@@ -46,6 +48,7 @@
 
 - A consultation closes at the end of its last day, New Zealand time. Until it's published, staff can close it early, or open it again by choosing a later day.
 - A point is answered when it's in a theme whose response isn't blank. It's in at most one theme.
+- A response, a reason, a lead-in or the name on a quotation is blank if it has only spaces and characters that draw nothing. A point whose saved reason is blank counts as not sorted.
 - Contributors see their point's theme, response or reason as soon as it's saved, marked as a draft.
 - Withdrawing a point takes its words and its quotation off every screen, and can't be undone. Its author still counts as a contributor. The store's log and backups may still hold the words.
 - A point is quoted at most once, in a paragraph of its own that has to have a lead-in. A theme's quotations are in the order of their points.
@@ -55,5 +58,5 @@
 - A declined or unanswered quotation holds the report up until it's approved or removed.
 - A quoted point can't be moved until its quotation is removed, and a theme can't be removed while it has points.
 - No two themes in a consultation share a title, and a theme with no points is left out of the report.
-- The check for pasted words ignores case, macrons and punctuation. It allows what was already in the question or in the text being edited. It can't spot a shorter phrase, a paraphrase or a name.
+- The check for pasted words ignores case, macrons and hidden characters such as soft hyphens, and reads punctuation as a space. It allows what was already in the question or in the text being edited. It can't spot a shorter phrase, a paraphrase or a name.
 - A contributor is mailed when they're asked to approve, when their answer is cancelled, and when a report that has one of their standing points is published.

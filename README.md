@@ -13,31 +13,46 @@ Open http://127.0.0.1:8081, sign in, and open a consultation. To be a contributo
 ## What's proved, and what's only tested
 
 Proved of every change that the server can save (src/rules.stet):
-- A report is only published after its consultation has closed, with every quotation approved, and with every point in a theme that has a response, set aside with a reason, or withdrawn. Telling a blank response or reason from a written one is only tested.
+- A report is only published after its consultation has closed, with every quotation approved, and with every point in a theme that has a response, set aside with a reason, or withdrawn. A response or a reason only counts if it has a character that isn't a space, a control or one of Unicode's invisible ones.
 - Nothing that's saved about a published consultation changes.
 - Only the person who raised a point can approve or decline its quotation.
 - Changing a quotation's words, its paragraph or its heading cancels that answer.
 - No point is lost, reworded, raised late or put in someone else's name, and only its author can withdraw it.
 - A question isn't changed once it has been answered.
 - Only staff change a consultation or a theme, sort a point, or write a quotation.
+- A point's theme exists, and its quotation is under that theme.
 
-Proved of single functions:
-- A quotation takes just the chosen words, in order, and marks every omission, at its ends too. That's proved of the words' positions. Splitting a point into words, and joining them again, is only tested.
-- The function that gives the report its quotations only gives approved ones, with the approved name and the text around them.
-- The report's register has a line for every point. What each line says is only tested.
-- The check before publishing passes exactly when nothing is outstanding.
+Proved of what the server is asked and what it answers:
 
-The proofs trust Stet's store, and its sign-in.
+| What's proved | Where the proof stops, and tests take over |
+|-|-|
+| **A quotation is word for word.** Its text is just the chosen words, in order, with one “[…]” for each gap, at its ends too (share/excerpt.stet). | Splitting a point into words, which is tested for every Unicode character. |
+| **An answer is to the paragraph that was shown.** The approval screen is sent the saved paragraph and heading. Approving or declining succeeds exactly when the point's author sends those back, with their last answer, just as they're now saved, and the report is still a draft. It then saves the answer that they gave (src/approvals.stet). | That the page draws what it was sent, and sends back what it drew. Any new way to answer would need a claim of its own. |
+| **The report accounts for every point.** Its register has one true line for each. A point that has a theme is in exactly one section, with that theme's heading, summary and response. No point in a published report is unanswered (src/report_claims.stet). | The order of the sections, the dates and the count of contributors. |
+| **The report has the approved quotations, and no others.** Each is in its point's section, with that point's words, and the heading, paragraph and name that were approved. | Drawing the report. |
+| **A contributor is told what the report says.** Their list for a consultation has all of their own points and no others, and each has the register's outcome and its section's response (src/points.stet). | That “My points” lists every consultation that they've answered. |
+| **A finished report can be published,** once its consultation has closed, and only with its preview's version. The public can read it exactly when it's published (src/publishing.stet). | That the version, which is a hash, changes whenever the report does. |
+| **A contributor's queries about their own points give nothing away** of another's words, affiliation, quotation or answer, or of a theme that has none of their points, even in a refusal (src/privacy.stet). | The query for “My points”, all other calls, and who raised a point or where it went. |
+
+These proofs are about calls that don't panic. They trust Stet's store, its sign-in and its Unicode tables. That a published report has no unanswered point is proved of those that this build publishes.
+
+Checked on every change, and not proved:
+- Staff don't paste ten words in a row from one of a consultation's points into its themes, paragraphs or reasons. The mutations and the rule search separately, and both are tested against a plain model. NOTES.md says what neither looks at.
+- A saved quotation fits its point's words.
+- A point has its author's words until it's withdrawn, and none afterwards. The proofs about the report rely on this check.
+- Only staff set someone else's name.
 
 Only tested:
-- Everything on the page, and the mail.
-- That an answer, or a decision to publish, is refused if the wording has changed since it was read.
-- That nobody but staff learns another's point, or their answer while the report is a draft. The compiler limits which functions can open a point's words, and tests compare what outsiders are sent when only a secret differs.
-- That staff can't paste a point into their own text, which is also checked on every change.
+- Everything on the page, the mail, the accounts, and which instant ends a New Zealand day.
+- That no two themes share a title.
+- That no call tells an outsider what a point says, who raised it or whom it speaks for, or what a draft has done with it. src/access.tests compares what outsiders are sent when only one of those differs. It doesn't compare timing or mail. The compiler also limits which functions can open a point's words.
+- That no request panics or breaks a checked rule, by a search of generated requests.
+
+The access test notes that it never moved a point to or from “withdrawn”. That's never allowed, as is proved above, and src/sorting.tests tries both refusals.
 
 ## Reading the code
 
-Start with src/records.stet, which has the saved rows, then src/rules.stet, and src/access.stet, which says who may see what. share/excerpt.stet makes a quotation. Most other files in src/ export what the screens in site/src/ call.
+Start with src/records.stet, which has the saved rows, then src/rules.stet, and src/access.stet, which says who may see what. share/excerpt.stet makes a quotation, and src/report_claims.stet says what makes a report faithful. Most other files in src/ export what the screens in site/src/ call.
 
 The page uses Stet's look, data tables, sortable list, prose diff, dialogs, menus, toasts and icons. It leaves out these parts:
 - Tabs, since each of a consultation's sections has an address, so they're links.
