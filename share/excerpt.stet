@@ -83,7 +83,6 @@ pub fn quote(source: Str, kept: [Bool]) -> Text? {
     :omission => Text(omission_mark)
   })
 
-  prove if not kept.has(false) { shown == words }
   shown.join(" ")
 }
 

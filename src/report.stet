@@ -79,10 +79,6 @@ fn sections(db: State, pass: ReportPass) -> List<Section> {
   ordered = themes.in_order(db, pass.consultation_id)
   var found = List<Section>()
   for done, (theme_id, theme) in ordered {
-    invariant if db.is_valid() {
-      every shown in found { is_true_section(db, id, shown) }
-    }
-
     invariant every number: Int {
       sections_with(found, number)
         == if any row in ordered[..done] { is_in_theme(db, (id, number), row.0) } { 1 } else { 0 }

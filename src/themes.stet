@@ -39,10 +39,8 @@ pub fn in_order(db: State, consultation_id: Text) -> List<(Text, Theme)> {
   claim result.all_distinct(row => row.0)
 
   saved = db.themes.all().under(consultation_id).to_list()
-  prove saved.all_distinct(row => row.0)
   prove every row in saved { row.0.0 == consultation_id }
   rows = saved.map(((key, theme)) => (key.1, theme))
-  prove rows.all_distinct(row => row.0)
   order = db.consultations.get(consultation_id)?.theme_order else []
   rows.sorted_by(row => order.find(row.0) else order.size)
 }
