@@ -211,8 +211,9 @@ const only_for_admins = """
 fn set_up_users(name: Str) -> Customer {
   (user, signed_out, admin) = (joined(name), joined("old-{name}"), signed_in("admin"))
   expect signed_out.post("/_calls/sign_out", "").status() == 204
-  ((clerk, _), (leaver, leaver_id)) =
-    (invited("clerk-{name}", :staff), invited("left-{name}", :staff))
+  ((clerk, clerk_id), (leaver, leaver_id)) =
+    (invited("clerk-{name}"), invited("left-{name}", :staff))
+  admin.send(Server.people.set_role(clerk_id, :staff))
   raise_and_answer(admin, user, name)
   leave_waiting(admin, user, name)
   publish_empty_report(admin)
