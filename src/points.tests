@@ -72,6 +72,21 @@ test "points that are raised at the same time each get a number of their own" {
   })
 }
 
+test "one account can't bury a consultation in points, even by withdrawing them" {
+  set_time_limit(2m)
+  play(() => {
+    Scene { id, staff, hine, tama } = with_points()
+    for count in 2..500 { _ = tama.send(raising(id, "Point {count}")) }
+    tama.send(Server.points.withdraw(id, 2))
+    replies = tasks.map_index(3, i => tama.post_call(raising(id, "The last, try {i}")))
+    expect replies.map(reply => reply.status()).sorted() == [200, 400, 400]
+    expect tama.send(raising(id, "One more")) fails e and e.message.contains("raised 500 points")
+
+    expect hine.send(raising(id, "I have more to say")) == 503
+    expect tama.send(raising(staff.send(Server.consultations.open(river_plan())), "Shade")) == 1
+  })
+}
+
 test "a consultation closes at midnight in New Zealand, though it's still that day in UTC" {
   play(() => {
     id = signed_in("admin").send(Server.consultations.open(river_plan(last_day: 1)))
