@@ -33,6 +33,15 @@ fn is_raised_in_time(before: State, after: State, now: Moment) -> Bool {
   })
 }
 
+// Someone who is already over the limit keeps their points, and staff can still sort them.
+fn limits_each_author(before: State, after: State) -> Bool {
+  after.points.all_changes(before.points, (key, old_point, new_point) => {
+    (none, some(point)) = (old_point, new_point) else return true
+    theirs = after.points.all_with_key(it => it.author, point.author_id).keys()
+    theirs.count(other => other.0 == key.0) <= records.max_points_each
+  })
+}
+
 fn is_withdrawn_by_author(before: State, after: State, user_id: Str) -> Bool {
   after.points.all_changes(before.points, (_, old_point, new_point) => {
     old_point?.place != :withdrawn

@@ -27,6 +27,10 @@ pub data Consultation {
 // A consultation's id, and a point's number in it, which counts from 1.
 pub type PointKey = (Text, Int)
 
+// Every point has to be answered, and staff can't delete one. So with no limit, one stranger could
+// keep a report from being published. This is for each consultation, and counts withdrawn points.
+pub const max_points_each = 500
+
 // What a contributor wrote. It's saved apart from its Point, so that it can be kept private.
 pub data Submission { text: PointText, speaks_for: Affiliation }
 

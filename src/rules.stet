@@ -28,6 +28,8 @@ pub State is saved_state.Stored {
     )
     proved require deadline
 
+    tx.guard_rule("nobody buries a consultation in points", limits_each_author(before, after))
+
     withdrawals = tx.keeps_rule(
       "only its author withdraws a point, and that's final",
       is_withdrawn_by_author(before, after, tx.user_id),

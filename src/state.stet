@@ -9,6 +9,7 @@ import server/saved_state { Tx }
 import server/store
 import ../share/excerpt
 import ./progress
+import ./records
 import ./records {
   Consultation, Passage, Place, Point, PointKey, Quotation, Submission, Theme, ThemeKey, UserName,
 }

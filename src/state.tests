@@ -79,6 +79,17 @@ test "a point is only raised while its consultation is open" {
     == "a point is only raised while its consultation is open"
 }
 
+test "nobody buries a consultation in points" {
+  var full = sample_state()
+  for number in 2..=500 { add_point(edit full, number, "hine") }
+  expect broken_by("tama", before: full, db => add_point(edit db, 501, "tama")) == ""
+  expect broken_by("hine", before: full, db => add_point(edit db, 501, "hine"))
+    == "nobody buries a consultation in points"
+
+  add_point(edit full, 501, "hine")
+  expect broken_by("staff", before: full, db => move_point(edit db, 501, :in_theme("water"))) == ""
+}
+
 test "only its author withdraws a point, and that's final" {
   rule = "only its author withdraws a point, and that's final"
   expect broken_by("hine", db => withdraw_point(edit db, 1)) == ""
