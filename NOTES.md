@@ -4,6 +4,7 @@
 
 - **How far should the check for pasted words reach?** It falls short of rule 11. It compares a report's text with the standing points of that consultation alone, so it misses a point from another consultation, a point that's pasted into a new consultation's question, and words that have been withdrawn. Searching every consultation would slow each save as the years go by, and withdrawn words aren't kept.
 - **Should a small consultation's report count its contributors?** It does. But if there are only one or two, and one is quoted by name, a reader can work out who raised the other points.
+- **Is 500 the right limit on one account's points in a consultation?** The spec has none, but without one a stranger could raise so many that staff couldn't list them. Someone with about 40 email addresses still could, since staff can't delete a point. If that's a worry, let people in by invitation only (share/joining.stet).
 - **Can consent be taken back after publication?** For now it can't. A published report is a fixed public record, and contributors are told so before they approve.
 - **Should the report print every point in full?** It doesn't, since that would quote people who haven't agreed to it. It accounts for each point by its number.
 - **May staff enter what was said at a hui?** Not yet. Everyone submits their own words, so that nobody else can approve a quotation for them.
@@ -26,7 +27,7 @@
 
 1. Nobody can raise a point in someone else's name, or change its words afterwards.
 2. No point is ever lost. Only the person who raised it can withdraw it, and the report still lists its number.
-3. A point can only be raised while its consultation is open.
+3. A point can only be raised while its consultation is open. One account can raise at most 500 in it, counting those that it has withdrawn.
 4. The question can't be changed once someone has answered it.
 
 ### Quotations

@@ -40,6 +40,7 @@ Checked on every change, and not proved:
 - Staff don't paste ten words in a row from one of a consultation's points into its themes, paragraphs or reasons. The mutations and the rule search separately, and both are tested against a plain model. NOTES.md says what neither looks at.
 - A saved quotation fits its point's words.
 - A point has its author's words until it's withdrawn, and none afterwards. The proofs about the report rely on this check.
+- One account raises at most 500 points in a consultation.
 - Only staff set someone else's name.
 
 Only tested:

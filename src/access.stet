@@ -4,7 +4,7 @@ import calls
 import server/backend { Staff, User }
 import server/private_rows
 import ./paragraphs { Credited }
-import ./records { Consultation, Point, PointKey, Submission, Theme, ThemeKey }
+import ./records { Consultation, Point, PointKey, Submission, Theme, ThemeKey, max_points_each }
 import ./roles { Role }
 import ./state { State }
 
@@ -48,6 +48,14 @@ pub fn own_point_keys(db: State, user: User) -> List<PointKey> {
   }
 
   db.points.all_with_key(it => it.author, user.id).keys()
+}
+
+pub fn check_may_raise_another(db: State, user: User, consultation_id: Str) {
+  if own_point_keys(db, user).count(key => key.0 == consultation_id) >= max_points_each {
+    fail calls.invalid(
+      "You've raised {max_points_each} points here, which is the most that one account can."
+    )
+  }
 }
 
 // Someone else's point gets the same answer as one that doesn't exist.

@@ -35,8 +35,15 @@ pub data OwnPoint {
 pub data Contribution { consultation: consultations.Overview, points: List<OwnPoint> }
 
 // Returns the point's number, by which the report will account for it.
-export mutation raise(edit db: State, edit tx: Tx, consultation_id: Text, point: NewPoint) -> Int {
+export mutation raise(
+  user: User,
+  edit db: State,
+  edit tx: Tx,
+  consultation_id: Text,
+  point: NewPoint,
+) -> Int {
   access.check_open(db, consultation_id, tx.now)
+  access.check_may_raise_another(db, user, consultation_id)
   number = db.points.count_under(consultation_id) + 1
   key: PointKey = (consultation_id, number)
   submission = Submission { text: point.text, speaks_for: point.speaks_for }

@@ -3,17 +3,21 @@
 import http.client
 import json
 import os
+import re
 import subprocess
+import sys
+import tempfile
 import time
 import uuid
 
 POINT_COUNT = 2000
+MAX_POINTS_EACH = 500
 PORT = int(os.environ["PORT"])
 ADMIN = {"email": "admin@example.com", "password": "a-long-test-password"}
 headers = {"Content-Type": "application/json", "Origin": os.environ["URL"].rstrip("/")}
 
 
-def call(name, **arguments):
+def call(name, /, **arguments):
     connection = http.client.HTTPConnection("127.0.0.1", PORT, timeout=60)
     started = time.monotonic()
     key = {"Idempotency-Key": str(uuid.uuid4())}
@@ -38,8 +42,24 @@ def wait_for_server():
     raise SystemExit("The server didn't start.")
 
 
-def raise_points(consultation):
-    for number in range(POINT_COUNT):
+def mailed_code():
+    for _ in range(300):
+        if link := re.search(rb"/reset#([\w-]+)\W", log.read()):
+            return link[1].decode()
+        time.sleep(0.1)
+    raise SystemExit("No invitation was mailed.")
+
+
+def become_contributor(name):
+    login = {"email": f"{name}@example.com", "password": ADMIN["password"]}
+    call("people/invite", name=name, email=login["email"], role="contributor")
+    call("reset/set_password", code=mailed_code(), password=login["password"])
+    call("account/sign_in", **login)
+
+
+def raise_points(consultation, first):
+    become_contributor(f"contributor{first}")
+    for number in range(first, first + MAX_POINTS_EACH):
         text = " ".join(f"kōrero{(number + 1) * i % 997}" for i in range(400))[:3000]
         call("points/raise", consultation_id=consultation, point={"text": text, "speaks_for": ""})
 
@@ -60,7 +80,9 @@ def run_consultation():
     call("account/sign_in", **ADMIN)
     details = {"title": "River", "question": "How?", "last_day": "2999-01-01"}
     consultation = call("consultations/open", details=details)
-    raise_points(consultation)
+    for first in range(0, POINT_COUNT, MAX_POINTS_EACH):
+        raise_points(consultation, first)
+        call("account/sign_in", **ADMIN)
     assert len(call("publishing/checklist", id=consultation)["unanswered"]) == POINT_COUNT
     answer_points(consultation)
     call("consultations/close_now", id=consultation)
@@ -70,11 +92,14 @@ def run_consultation():
     assert [entry["number"] for entry in register] == list(range(1, POINT_COUNT + 1))
 
 
-settings = {"ADMIN_EMAIL": ADMIN["email"], "ADMIN_PASSWORD": ADMIN["password"]}
-server = subprocess.Popen([os.environ["PROGRAM"]], env=os.environ | settings)
+settings = {"ADMIN_EMAIL": ADMIN["email"], "ADMIN_PASSWORD": ADMIN["password"], "SMTP": "log"}
+output = tempfile.NamedTemporaryFile()  # The invitations are read from the server's log.
+log = open(output.name, "rb")
+server = subprocess.Popen([os.environ["PROGRAM"]], env=os.environ | settings, stderr=output)
 try:
     wait_for_server()
     run_consultation()
 finally:
     server.terminate()
     server.wait()
+    sys.stderr.buffer.write(log.read())
