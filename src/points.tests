@@ -1,8 +1,9 @@
+import calls { Edit }
 import tasks
 import test_tabs { css, open_tab }
 import server/scenarios { TestClient, anonymous, kill, start, wait }
 import ./account { join_by_form, joined, signed_in }
-import ./consultations { river_plan }
+import ./consultations { Details, river_plan }
 import ./main { play }
 import ./sorting { answer_all }
 import ./themes { rewrite }
@@ -60,6 +61,38 @@ test "a point is saved once whatever the network does, and outlasts a restart" w
     kill()
     start([])
     expect tama.send(Server.points.mine(id)).map(point => point.number) == [2, 4]
+  })
+}
+
+test "a point isn't saved under a question that was reworded as it was written" with test_tabs {
+  play(() => {
+    (staff, hine) = (signed_in("admin"), joined("Hine"))
+    asked = Details { ..river_plan(), question: "Should we build the outfall?" }
+    id = staff.send(Server.consultations.open(asked))
+    tab = hine.open_tab("/consultations/{id}")
+    tab.type("Your point", "No.")
+
+    // The change may reach the page first, or overtake the point on its way to the server.
+    is_overtaken = each(false, true)
+    if is_overtaken {
+      tab.set_network(:late_request(2s))
+      tab.click("Send this point")
+    }
+
+    reworded = each(
+      Details { ..asked, question: "Should we scrap the outfall?" },
+      Details { ..asked, title: "Harbour plan" },
+    )
+    _ = staff.send(Server.consultations.change(id, Edit.of(asked, reworded)))
+    wait(10s)
+    if not is_overtaken { tab.click("Send this point") }
+    expect hine.send(Server.points.mine(id)).is_empty()
+    expect tab.has_text(css("body"), "has changed since") and tab.value("Your point") == "No."
+
+    tab.set_network(:ok)
+    tab.type("Your point", "Yes.")
+    tab.click("Send this point")
+    expect hine.send(Server.points.mine(id)).map(point => point.text) == ["Yes."]
   })
 }
 
