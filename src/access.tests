@@ -6,7 +6,7 @@ import server/two_worlds
 import ./account { joined, signed_in }
 import ./consultations { river_plan }
 import ./paragraphs { Paragraph, Proposal }
-import ./points { NewPoint, Scene, drains, parking, raising, tuna, with_points }
+import ./points { Scene, drains, parking, raising, tuna, with_points }
 import ./publishing { get_ready, try_to_publish }
 import ./quoting { ask_hine, hine_approves, requote, shown_to_hine, tuna_quoted }
 import ./records { Passage }
@@ -80,10 +80,7 @@ test "only staff can tell whom a point speaks for, even once it's quoted" with s
     _ = worlds.secretly_either(
       owner: hine,
       outsiders: [copy tama, anonymous()],
-      () => hine.post_call(Server.points.raise(id, NewPoint {
-        text: tuna,
-        speaks_for: "Ngāti Awa",
-      })),
+      () => hine.post_call(raising(id, tuna, speaks_for: "Ngāti Awa")),
       () => hine.post_call(raising(id, tuna)),
     )
     for text in [drains, parking] { _ = tama.send(raising(id, text)) }

@@ -13,6 +13,9 @@ pub type Stage = open | drafting | published
 pub data Details { title: Title, question: Question, last_day: Date }
 pub data Overview { key id: Text, details: Details, stage: Stage }
 
+// What a contributor reads before they raise a point.
+pub data Wording { title: Text, question: Text }
+
 pub data DeskOverview {
   consultation: Overview,
   point_count: Int,

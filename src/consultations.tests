@@ -53,7 +53,7 @@ test "a question can be corrected until someone answers it" {
     id = staff.send(Server.consultations.open(river_plan()))
     corrected = Details { ..river_plan(), question: "What does the awa need?" }
     _ = staff.send(Server.consultations.change(id, Edit.of(river_plan(), corrected)))
-    _ = joined("Hine").send(raising(id, "Shade"))
+    _ = joined("Hine").send(raising(id, "Shade", asked: corrected))
     expect staff.send(Server.consultations.change(id, Edit.of(corrected, river_plan()))) fails e
       and e.message == "People have answered this question, so its wording can't be changed."
     expect anonymous().send(Server.consultations.one(id)).details == corrected

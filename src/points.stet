@@ -1,11 +1,13 @@
 // What a contributor does with their own points. Nothing here depends on anyone else's words.
-import calls
+import calls { Seen }
 import time { Date }
 import server/backend { Now, Tx, User }
+import server/private_rows
 import server/private_rows { Private }
 import ./access
 import ../share/texts { has_content }
 import ./consultations
+import ./consultations { Wording }
 import ./nz_time
 import ./approvals
 import ./paragraphs
@@ -40,8 +42,21 @@ export mutation raise(
   edit db: State,
   edit tx: Tx,
   consultation_id: Text,
+  seen: Seen<Wording>,
   point: NewPoint,
 ) -> Int {
+  // What's saved is their own words, under the very question that they were answering.
+  claim if succeeds {
+    db.consultations.row(consultation_id) is some(asked)
+      and asked.title == seen.value.title
+      and asked.question == seen.value.question
+  }
+
+  claim if succeeds {
+    db.submissions.row((consultation_id, result)) is some(stored)
+      and stored.read(private_rows.read_as(tx.user_id))?.text == point.text
+  }
+
   access.check_open(db, consultation_id, tx.now)
   access.check_may_raise_another(db, user, consultation_id)
   number = db.points.count_under(consultation_id) + 1

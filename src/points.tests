@@ -21,14 +21,20 @@ pub fn with_points() -> Scene {
   staff = signed_in("admin")
   id = staff.send(Server.consultations.open(river_plan()))
   (hine, tama) = (joined("Hine"), joined("Tama"))
-  _ = hine.send(Server.points.raise(id, NewPoint { text: tuna, speaks_for: "Te Puna Marae" }))
+  _ = hine.send(raising(id, tuna, speaks_for: "Te Puna Marae"))
   _ = tama.send(raising(id, drains))
   _ = hine.send(raising(id, parking))
   Scene { id, staff, hine, tama }
 }
 
-pub fn raising(id: Str, text: Str) -> calls.ExportCall<Int> {
-  Server.points.raise(id, NewPoint { text, speaks_for: "" })
+pub fn raising(
+  id: Str,
+  text: Str,
+  speaks_for: Str = "",
+  asked: Details = river_plan(),
+) -> calls.ExportCall<Int> {
+  seen = Seen.of(Wording { title: asked.title, question: asked.question })
+  Server.points.raise(id, seen, NewPoint { text, speaks_for })
 }
 
 test "a visitor joins, comes back to the consultation, and raises a point" with test_tabs {

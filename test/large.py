@@ -13,6 +13,7 @@ import uuid
 POINT_COUNT = 2000
 MAX_POINTS_EACH = 500
 PORT = int(os.environ["PORT"])
+WORDING = {"title": "River", "question": "How?"}
 ADMIN = {"email": "admin@example.com", "password": "a-long-test-password"}
 headers = {"Content-Type": "application/json", "Origin": os.environ["URL"].rstrip("/")}
 
@@ -61,7 +62,8 @@ def raise_points(consultation, first):
     become_contributor(f"contributor{first}")
     for number in range(first, first + MAX_POINTS_EACH):
         text = " ".join(f"kōrero{(number + 1) * i % 997}" for i in range(400))[:3000]
-        call("points/raise", consultation_id=consultation, point={"text": text, "speaks_for": ""})
+        point = {"text": text, "speaks_for": ""}
+        call("points/raise", consultation_id=consultation, seen=WORDING, point=point)
 
 
 def answer_points(consultation):
@@ -78,7 +80,7 @@ def answer_points(consultation):
 
 def run_consultation():
     call("account/sign_in", **ADMIN)
-    details = {"title": "River", "question": "How?", "last_day": "2999-01-01"}
+    details = WORDING | {"last_day": "2999-01-01"}
     consultation = call("consultations/open", details=details)
     for first in range(0, POINT_COUNT, MAX_POINTS_EACH):
         raise_points(consultation, first)

@@ -1,7 +1,8 @@
 // One consultation as a contributor sees it: the question, a form to answer it, and their points.
+import calls
 import widgets/toasts
 import ../../src/account
-import ../../src/consultations
+import ../../src/consultations { Details, Overview, Wording }
 import ../../src/points
 import ./consultation_parts { StageBadge }
 import ./layout { Field, LongField, Narrow }
@@ -23,7 +24,7 @@ view ConsultationScreen(id: Text) at "/consultations/{id}" in Narrow {
         <a class="button primary" href="/sign-in?consultation={id}">"Sign in to have your say"</a>
       </div>
     } else {
-      <NewPointForm consultation_id={id}/>
+      <NewPointForm consultation_id={id} asked={@consultation.details}/>
     }
     :published => <div><a class="button primary" href="/reports/{id}">"Read the report"</a></div>
     :drafting => <p class="alert">"This consultation has closed, so it isn't taking new points."</p>
@@ -31,11 +32,13 @@ view ConsultationScreen(id: Text) at "/consultations/{id}" in Narrow {
   if @me is not none { <OwnPoints consultation={@consultation}/> }
 }
 
-view NewPointForm(consultation_id: Str) {
+view NewPointForm(consultation_id: Str, asked: Details) {
+  live decision = calls.deciding_on(Wording { title: asked.title, question: asked.question })
+
   <form
     class="card"
     on.submit={
-      number = await Server.points.raise(consultation_id, form)
+      number = await Server.points.raise(consultation_id, @decision.seen, form)
       form.reset()
       toasts.show(
         "Ngā mihi. That's point {number}, and the report has to account for it.",
@@ -55,7 +58,7 @@ view NewPointForm(consultation_id: Str) {
   </form>
 }
 
-view OwnPoints(consultation: consultations.Overview) {
+view OwnPoints(consultation: Overview) {
   live own = Server.points.mine(consultation.id)
 
   if @own is some(own) and not own.is_empty() {
