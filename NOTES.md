@@ -28,7 +28,7 @@
 1. Nobody can raise a point in someone else's name, or change its words afterwards.
 2. No point is ever lost. Only the person who raised it can withdraw it, and the report still lists its number.
 3. A point can only be raised while its consultation is open. One account can raise at most 500 in it, counting those that it has withdrawn.
-4. The question can't be changed once someone has answered it.
+4. The question can't be changed once someone has answered it, and a point is only saved under the wording that its author was shown.
 
 ### Quotations
 

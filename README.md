@@ -26,6 +26,7 @@ Proved of what the server is asked and what it answers:
 
 | What's proved | Where the proof stops, and tests take over |
 |-|-|
+| **A point is saved as it was sent,** and only if it came with the consultation's title and question as they're now worded (src/points.stet). | That the page sends back the question that it drew, and that a good point is taken. |
 | **A quotation is word for word.** Its text is just the chosen words, in order, with one “[…]” for each gap, at its ends too (share/excerpt.stet). | Splitting a point into words, which is tested for every Unicode character. |
 | **An answer is to the paragraph that was shown.** The approval screen is sent the saved paragraph and heading. Approving or declining succeeds exactly when the point's author sends those back, with their last answer, just as they're now saved, and the report is still a draft. It then saves the answer that they gave (src/approvals.stet). | That the page draws what it was sent, and sends back what it drew. Any new way to answer would need a claim of its own. |
 | **The report accounts for every point.** Its register has one true line for each. A point that has a theme is in exactly one section, with that theme's heading, summary and response. No point in a published report is unanswered (src/report_claims.stet). | The order of the sections, the dates and the count of contributors. |

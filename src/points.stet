@@ -59,6 +59,12 @@ export mutation raise(
 
   access.check_open(db, consultation_id, tx.now)
   access.check_may_raise_another(db, user, consultation_id)
+  consultation = access.consultation(db, consultation_id)
+  seen.check_unchanged(
+    Wording { title: consultation.title, question: consultation.question },
+    message: "The question has changed since you read it. Please read it again before you answer.",
+  )
+
   number = db.points.count_under(consultation_id) + 1
   key: PointKey = (consultation_id, number)
   submission = Submission { text: point.text, speaks_for: point.speaks_for }
