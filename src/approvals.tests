@@ -2,7 +2,9 @@ import test_tabs { css }
 import server/scenarios { wait }
 import ./main { play }
 import ./points { with_points }
-import ./quoting { ask_hine, hine_approves, requote, shown_to_hine, tuna_quoted }
+import ./quoting {
+  ask_hine, hine_approves, hine_declines, requote, shown_to_hine, tuna_quoted, unquote,
+}
 
 with scenarios, test_tabs
 
@@ -43,6 +45,18 @@ test "after a change, a contributor is shown what changed, and stays unnamed" {
     expect tab.is_visible("Changed, so needs approval again")
     expect tab.has_text(css(".card del"), "Others") and tab.has_text(css(".card ins"), "Nobody")
     expect tab.value("Name me as") == ""
+  })
+}
+
+test "someone who chose not to be named isn't named when they're asked afresh" {
+  play(() => {
+    scene = with_points()
+    _ = ask_hine(scene)
+    hine_approves(scene, credit: "")
+    if each(true, false) { hine_declines(scene) } else { unquote(scene) }
+    requote(scene, passage => { passage.lead_in = "We heard:" })
+    scene.hine.open_tab("/my-points/{scene.id}/1").click("Approve")
+    expect shown_to_hine(scene).consent == :approved("")
   })
 }
 

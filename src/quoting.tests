@@ -42,6 +42,14 @@ pub fn hine_approves(scene: Scene, credit: Str = "Hine") {
   scene.hine.send(Server.approvals.approve(scene.id, 1, Seen.of(shown_to_hine(scene)), credit))
 }
 
+pub fn hine_declines(scene: Scene) {
+  scene.hine.send(Server.approvals.decline(scene.id, 1, Seen.of(shown_to_hine(scene)), ""))
+}
+
+pub fn unquote(scene: Scene) {
+  scene.staff.send(Server.quoting.remove(scene.id, 1, Seen.of(shown_to_hine(scene))))
+}
+
 test "the contributor is shown the quotation in its paragraph, under its heading" {
   play(() => {
     scene = with_points()
