@@ -5,6 +5,7 @@ import ./points { with_points }
 import ./quoting {
   ask_hine, hine_approves, hine_declines, requote, shown_to_hine, tuna_quoted, unquote,
 }
+import ./themes { rewrite }
 
 with scenarios, test_tabs
 
@@ -57,6 +58,40 @@ test "someone who chose not to be named isn't named when they're asked afresh" {
     requote(scene, passage => { passage.lead_in = "We heard:" })
     scene.hine.open_tab("/my-points/{scene.id}/1").click("Approve")
     expect shown_to_hine(scene).consent == :approved("")
+  })
+}
+
+type Step = approve_unnamed | approve_as_kuia | decline | reword | retitle | quote_afresh
+type Steps = List<Step> where it.size <= 5
+
+// Hine answers on her phone, and has this tab open all along.
+test "the form never offers a name other than the one that was last chosen" (steps: Steps) {
+  set_time_limit(2m)
+  play(() => {
+    scene = with_points()
+    water = ask_hine(scene)
+    tab = scene.hine.open_tab("/my-points/{scene.id}/1")
+    var chosen = ""
+    hine_approves(scene, credit: chosen)
+    for i, step in steps {
+      match step {
+        :approve_unnamed | :approve_as_kuia => {
+          chosen = if step is :approve_as_kuia { "A kuia" } else { "" }
+          hine_approves(scene, credit: chosen)
+        }
+        :decline => hine_declines(scene)
+        :reword => requote(scene, passage => { passage.lead_in = "Lead-in {i}" })
+        :retitle => rewrite(scene, water, writing => { writing.title = "Heading {i}" })
+        :quote_afresh => {
+          unquote(scene)
+          requote(scene, passage => { passage.lead_in = "Lead-in {i}" })
+        }
+      }
+
+      wait(5s)
+      if shown_to_hine(scene).consent is :approved(_) { continue }
+      expect tab.value("Name me as") == chosen or tab.value("Name me as") == ""
+    }
   })
 }
 
