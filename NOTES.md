@@ -54,7 +54,7 @@
 - Withdrawing a point takes its words and its quotation off every screen, and can't be undone. Its author still counts as a contributor. The store's log and backups may still hold the words.
 - A point is quoted at most once, in a paragraph of its own that has to have a lead-in. A theme's quotations are in the order of their points.
 - Words are kept or left out whole, with their punctuation. A quotation has single spaces where its source has line breaks.
-- A contributor chooses the name on each quotation, or none, and can change their answer until the report is published.
+- A contributor chooses the name on each quotation, or none, and can change their answer until the report is published. The form starts with no name, unless it's asking again about a quotation that they'd approved under one.
 - Putting the old wording back doesn't bring an approval back.
 - A declined or unanswered quotation holds the report up until it's approved or removed.
 - A quoted point can't be moved until its quotation is removed, and a theme can't be removed while it has points.

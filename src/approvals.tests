@@ -19,6 +19,8 @@ test "a contributor reads the paragraph, approves it unnamed, and then changes t
 
     tab.click("Read the quotation of point 1")
     expect tab.texts(css(".paper h2")) == ["Water"]
+    expect tab.texts(css(".credit")) == ["(a contributor)"]
+    tab.click("Use my name")
     expect tab.texts(css(".quoted-paragraph"))
       == ["One marae said: “{tuna_quoted}” (Hine, Te Puna Marae) Others agreed."]
     expect tab.texts(css(".source del")).join(" ")
@@ -36,16 +38,17 @@ test "a contributor reads the paragraph, approves it unnamed, and then changes t
   })
 }
 
-test "after a change, a contributor is shown what changed, and stays unnamed" {
+test "after a change, a contributor is shown what changed, and keeps the name that they chose" {
+  credit = each("", "A kuia")
   play(() => {
     scene = with_points()
     _ = ask_hine(scene)
-    hine_approves(scene, credit: "")
+    hine_approves(scene, credit: credit)
     requote(scene, passage => { passage.follow_on = "Nobody agreed." })
     tab = scene.hine.open_tab("/my-points/{scene.id}/1")
     expect tab.is_visible("Changed, so needs approval again")
     expect tab.has_text(css(".card del"), "Others") and tab.has_text(css(".card ins"), "Nobody")
-    expect tab.value("Name me as") == ""
+    expect tab.value("Name me as") == credit
   })
 }
 

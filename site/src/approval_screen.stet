@@ -21,8 +21,9 @@ view ApprovalScreen(id: Text, number: Int) at "/my-points/{id}/{number}" in Narr
     <h1>"A quotation of your words"</h1>
   </div>
   if @point.quotation is some(request) {
+    // The key has the form start again if they choose another name on another device.
     <Approval
-      key={number}
+      key={chosen_credit(request)}
       consultation_id={id}
       point={@point}
       request={request}
@@ -42,7 +43,7 @@ view Approval(
   name: Str,
   is_published: Bool,
 ) {
-  var typed_credit: Text = suggested_credit(request, name, point.speaks_for)
+  var typed_credit: Text = chosen_credit(request)
   live paragraph = request.current.paragraph
   live credit: Text = if request.current.consent is :approved(chosen) {
     chosen
@@ -74,16 +75,18 @@ view Approval(
       consultation_id={consultation_id}
       number={point.number}
       proposal={request.current}
+      own_name={if point.speaks_for.is_blank() { name } else { "{name}, {point.speaks_for}" }}
       credit={edit @typed_credit}
     />
   }
 }
 
-// Someone who chose not to be named mustn't be named just because they were asked again.
-fn suggested_credit(request: Request, name: Str, speaks_for: Str) -> Text {
+// Someone who chose not to be named mustn't be named just because they were asked again. That
+// choice isn't kept once they decline or the quotation is removed, so a name is never assumed.
+fn chosen_credit(request: Request) -> Text {
   if request.current.consent is :approved(credit) { return credit }
   if request.earlier?.consent is some(:approved(credit)) { return credit }
-  if speaks_for.is_blank() { name } else { "{name}, {speaks_for}" }
+  ""
 }
 
 view Source(text: Str, kept: [Bool]) {
@@ -100,7 +103,7 @@ view Source(text: Str, kept: [Bool]) {
   </div>
 }
 
-view Answers(consultation_id: Str, number: Int, proposal: Proposal, edit credit: Text) {
+view Answers(consultation_id: Str, number: Int, proposal: Proposal, own_name: Str, edit credit: Text) {
   live decision = calls.deciding_on(proposal)
 
   <div class="columns answers">
@@ -119,7 +122,10 @@ view Answers(consultation_id: Str, number: Int, proposal: Proposal, edit credit:
           name="credit"
           value={edit @credit}
         />
-        <footer><button class="primary">"Approve"</button></footer>
+        <footer>
+          <button type="button" on.click={@credit = own_name}>"Use my name"</button>
+          <button class="primary">"Approve"</button>
+        </footer>
       </form>
     }
     if proposal.consent is not :declined(_) {
