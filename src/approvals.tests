@@ -114,6 +114,23 @@ test "Approve is stopped once if the paragraph changes while it's being read" {
   })
 }
 
+test "Approve is stopped once if the quotation is removed and replaced while it's open" {
+  play(() => {
+    scene = with_points()
+    _ = ask_hine(scene)
+    tab = scene.hine.open_tab("/my-points/{scene.id}/1")
+    unquote(scene)
+    wait(1m)
+    requote(scene, passage => { passage.lead_in = "Only one marae said:" })
+    wait(5s)
+    tab.click("Approve")
+    expect shown_to_hine(scene).consent is :waiting
+    expect tab.has_text(css("body"), "has changed since")
+    tab.click("Approve")
+    expect shown_to_hine(scene).consent is :approved(_)
+  })
+}
+
 test "an approval that's overtaken by an edit is refused" {
   play(() => {
     scene = with_points()
