@@ -1,7 +1,7 @@
 import test_tabs { css }
 import server/scenarios { wait }
 import ./main { play }
-import ./points { with_points }
+import ./points { Scene, with_points }
 import ./quoting {
   ask_hine, hine_approves, hine_declines, requote, shown_to_hine, tuna_quoted, unquote,
 }
@@ -64,10 +64,28 @@ test "someone who chose not to be named isn't named when they're asked afresh" {
   })
 }
 
+// What can happen while Hine has a tab open. She gives these answers on her phone.
 type Step = approve_unnamed | approve_as_kuia | decline | reword | retitle | quote_afresh
 type Steps = List<Step> where it.size <= 5
 
-// Hine answers on her phone, and has this tab open all along.
+// `turn` makes each new wording differ from those before it.
+fn take_step(scene: Scene, theme_id: Str, step: Step, turn: Int) {
+  match step {
+    :approve_unnamed => hine_approves(scene, credit: "")
+    :approve_as_kuia => hine_approves(scene, credit: "A kuia")
+    :decline => hine_declines(scene)
+    :reword => requote(scene, passage => { passage.lead_in = "Lead-in {turn}" })
+    :retitle => rewrite(scene, theme_id, writing => { writing.title = "Heading {turn}" })
+    :quote_afresh => {
+      unquote(scene)
+      wait(5s)
+      requote(scene, passage => { passage.lead_in = "Lead-in {turn}" })
+    }
+  }
+
+  wait(5s)
+}
+
 test "the form never offers a name other than the one that was last chosen" (steps: Steps) {
   set_time_limit(2m)
   play(() => {
@@ -76,25 +94,29 @@ test "the form never offers a name other than the one that was last chosen" (ste
     tab = scene.hine.open_tab("/my-points/{scene.id}/1")
     var chosen = ""
     hine_approves(scene, credit: chosen)
-    for i, step in steps {
-      match step {
-        :approve_unnamed | :approve_as_kuia => {
-          chosen = if step is :approve_as_kuia { "A kuia" } else { "" }
-          hine_approves(scene, credit: chosen)
-        }
-        :decline => hine_declines(scene)
-        :reword => requote(scene, passage => { passage.lead_in = "Lead-in {i}" })
-        :retitle => rewrite(scene, water, writing => { writing.title = "Heading {i}" })
-        :quote_afresh => {
-          unquote(scene)
-          requote(scene, passage => { passage.lead_in = "Lead-in {i}" })
-        }
+    for turn, step in steps {
+      take_step(scene, water, step, turn)
+      if shown_to_hine(scene).consent is :approved(credit) {
+        chosen = credit
+      } else {
+        expect tab.value("Name me as") == chosen or tab.value("Name me as") == ""
       }
-
-      wait(5s)
-      if shown_to_hine(scene).consent is :approved(_) { continue }
-      expect tab.value("Name me as") == chosen or tab.value("Name me as") == ""
     }
+  })
+}
+
+test "one press never approves other wording than the tab was opened on" (steps: Steps) {
+  set_time_limit(2m)
+  play(() => {
+    scene = with_points()
+    water = ask_hine(scene)
+    tab = scene.hine.open_tab("/my-points/{scene.id}/1")
+    for turn, step in steps { take_step(scene, water, step, turn) }
+    take_step(scene, water, each(Step.reword, Step.retitle, Step.quote_afresh), steps.size)
+    tab.click("Approve")
+    expect shown_to_hine(scene).consent is :waiting
+    tab.click("Approve")
+    expect shown_to_hine(scene).consent is :approved(_)
   })
 }
 
