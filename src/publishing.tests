@@ -3,7 +3,7 @@ import tasks
 import test_tabs { css }
 import server/scenarios { anonymous, kill, start, wait }
 import ./approvals
-import ./consultations { river_plan }
+import ./consultations { Stage, river_plan }
 import ./main { play }
 import ./points { Scene, raising, with_points }
 import ./quoting { ask_hine, hine_approves, requote, shown_to_hine }
@@ -198,5 +198,41 @@ test "staff are shown what's left, and publish when nothing is" with test_tabs {
     tab.click("Publish it")
     wait(45s)
     expect tab.is_visible("This report has been published, and can't be changed.")
+  })
+}
+
+test "Publish is stopped if the report changes while staff are asked whether they're sure"
+    with test_tabs {
+  play(() => {
+    scene = with_points()
+    _ = get_ready(scene)
+    tab = scene.staff.open_tab("/desk/{scene.id}/report")
+    tab.click("Publish")
+    put(scene, 2, :set_aside("Not ours."))
+    wait(5s)
+    tab.click("Publish it")
+    expect tab.has_text(css("body"), "has changed since")
+    expect anonymous().send(Server.consultations.one(scene.id)).stage is :drafting
+  })
+}
+
+test "Publish is stopped once if the report changes, even if the button went away meanwhile"
+    with test_tabs {
+  play(() => {
+    scene = with_points()
+    _ = get_ready(scene)
+    tab = scene.staff.open_tab("/desk/{scene.id}/report")
+    if each(false, true) {
+      put(scene, 2, :unsorted)
+      wait(1m)
+    }
+
+    put(scene, 2, :set_aside("Not ours."))
+    wait(5s)
+    for stage in [Stage.drafting, Stage.published] {
+      tab.click("Publish")
+      tab.click("Publish it")
+      expect anonymous().send(Server.consultations.one(scene.id)).stage == stage
+    }
   })
 }

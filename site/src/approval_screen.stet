@@ -1,19 +1,28 @@
 // Where a contributor reads a quotation in its paragraph, and approves or declines it.
-import calls
+import calls { Seen }
 import widgets/toasts
 import ../../share/excerpt
 import ../../src/account
 import ../../src/approvals
 import ../../src/consultations
-import ../../src/paragraphs { Proposal, Request }
+import ../../src/paragraphs { Paragraph, Proposal, Request }
 import ../../src/points { OwnPoint }
 import ./layout { Field, LongField, Narrow }
 import ./quotation_parts { Changes, ConsentBadge, QuotedParagraph }
+
+// This stands for what the screen shows while the point isn't quoted.
+const no_proposal = Proposal {
+  paragraph: Paragraph { heading: "", lead_in: "", quoted: "", follow_on: "" },
+  consent: :waiting,
+}
 
 view ApprovalScreen(id: Text, number: Int) at "/my-points/{id}/{number}" in Narrow {
   live name = await Server.account.my_name()
   live consultation = await Server.consultations.one(id)
   live point = await Server.points.one_of_mine(id, number)
+
+  // The views below start again if a quotation is replaced, so they wouldn't notice that change.
+  live decision = calls.deciding_on(@point.quotation?.current else no_proposal)
 
   <title>"A quotation of your words"</title>
   <div>
@@ -27,6 +36,7 @@ view ApprovalScreen(id: Text, number: Int) at "/my-points/{id}/{number}" in Narr
       consultation_id={id}
       point={@point}
       request={request}
+      seen={@decision.seen}
       name={@name}
       is_published={@consultation.stage is :published}
     />
@@ -40,6 +50,7 @@ view Approval(
   consultation_id: Str,
   point: OwnPoint,
   request: Request,
+  seen: Seen<Proposal>,
   name: Str,
   is_published: Bool,
 ) {
@@ -74,7 +85,7 @@ view Approval(
     <Answers
       consultation_id={consultation_id}
       number={point.number}
-      proposal={request.current}
+      seen={seen}
       own_name={if point.speaks_for.is_blank() { name } else { "{name}, {point.speaks_for}" }}
       credit={edit @typed_credit}
     />
@@ -103,15 +114,15 @@ view Source(text: Str, kept: [Bool]) {
   </div>
 }
 
-view Answers(consultation_id: Str, number: Int, proposal: Proposal, own_name: Str, edit credit: Text) {
-  live decision = calls.deciding_on(proposal)
+view Answers(consultation_id: Str, number: Int, seen: Seen<Proposal>, own_name: Str, edit credit: Text) {
+  live consent = seen.value.consent
 
   <div class="columns answers">
-    if proposal.consent is not :approved(_) {
+    if @consent is not :approved(_) {
       <form
         class="card"
         on.submit={
-          await Server.approvals.approve(consultation_id, number, @decision.seen, form)
+          await Server.approvals.approve(consultation_id, number, seen, form)
           toasts.show("Ngā mihi. You've approved this quotation.", kind: :success)
         }
       >
@@ -128,16 +139,16 @@ view Answers(consultation_id: Str, number: Int, proposal: Proposal, own_name: St
         </footer>
       </form>
     }
-    if proposal.consent is not :declined(_) {
+    if @consent is not :declined(_) {
       <form
         class="card"
         on.submit={
-          await Server.approvals.decline(consultation_id, number, @decision.seen, form)
+          await Server.approvals.decline(consultation_id, number, seen, form)
           toasts.show("You've declined, so this can't be published.")
         }
       >
         <h3>
-          if proposal.consent is :waiting { "Kāo, not like this" } else { "Changed your mind?" }
+          if @consent is :waiting { "Kāo, not like this" } else { "Changed your mind?" }
         </h3>
         <LongField label="Tell staff why (optional)" name="note"/>
         <footer><button>"Decline"</button></footer>

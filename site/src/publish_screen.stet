@@ -1,5 +1,5 @@
 // What's left to do before a report can be published, and the last look at it.
-import calls
+import calls { Seen }
 import icons { Icon }
 import widgets/dialog
 import ../../src/publishing
@@ -96,13 +96,16 @@ view Outstanding(consultation_id: Str, point: StaffPoint, text: Str, children: v
 view PreviewScreen(id: Text) at "/desk/{id}/report" in Desk {
   live preview = await Server.publishing.preview(id)
 
+  // The button comes and goes as the report is worked on, so it wouldn't notice every change.
+  live decision = calls.deciding_on(@preview.version)
+
   <div class="card row screen-only">
     if @preview.report.published_on is not none {
       <p>"This report has been published, and can't be changed."</p>
       <a class="button end" href="/reports/{id}">"Open the public page"</a>
     } else if @preview.is_ready {
       <p>"Everything is accounted for. This is exactly what the public will read."</p>
-      <PublishButton id={id} version={@preview.version}/>
+      <PublishButton id={id} seen={@decision.seen}/>
     } else {
       <p>"This draft can't be published yet. Only approved quotations appear in it."</p>
       <a class="button end" href="/desk/{id}/checklist">"See what's left"</a>
@@ -111,9 +114,7 @@ view PreviewScreen(id: Text) at "/desk/{id}/report" in Desk {
   <ReportPages shown={@preview.report}/>
 }
 
-view PublishButton(id: Str, version: Text) {
-  live decision = calls.deciding_on(version)
-
+view PublishButton(id: Str, seen: Seen<Text>) {
   <button
     class="primary end"
     on.click={
@@ -122,7 +123,7 @@ view PublishButton(id: Str, version: Text) {
         detail: "Anyone will be able to read it, and it can never be changed.",
         accept: "Publish it",
       )
-      if is_sure { await Server.publishing.publish(id, @decision.seen) }
+      if is_sure { await Server.publishing.publish(id, seen) }
     }
   >
     "Publish"
