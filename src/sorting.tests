@@ -2,6 +2,7 @@ import test_tabs { css }
 import server/scenarios
 import ./main { play }
 import ./points { Scene, drains, parking, tuna, with_points }
+import ./quoting { ask_hine, unquote }
 import ./themes { rewrite }
 
 with scenarios
@@ -54,6 +55,25 @@ test "staff sort points into a theme, set one aside, and answer the rest" with t
     tab.click("Save")
     tab.click("Points")
     expect tab.texts(css("td .badge")) == ["Answered", "Answered", "Set aside"]
+  })
+}
+
+test "a new theme isn't added if its points can't move, so staff can try again" with test_tabs {
+  play(() => {
+    scene = with_points()
+    _ = ask_hine(scene)
+    tab = scene.staff.open_tab("/desk/{scene.id}/points")
+    tab.click("Select 1")
+    tab.click("Move to a theme")
+    tab.click("A new theme…")
+    tab.type("Title", "Tuna")
+    tab.click("Add it and move them")
+    expect tab.has_text(css("dialog"), "Remove its quotation before you move it.")
+    expect scene.staff.send(Server.themes.list(scene.id)).size == 1
+
+    unquote(scene)
+    tab.click("Add it and move them")
+    expect scene.staff.send(Server.sorting.list(scene.id))[0].theme_title == "Tuna"
   })
 }
 
