@@ -1,6 +1,6 @@
 // Staff read the points, and put each under a theme or set it aside.
 import calls
-import server/backend { Staff }
+import server/backend { Staff, Tx }
 import ../share/texts { has_content }
 import ./access
 import ./own_words
@@ -10,6 +10,8 @@ import ./quoting
 import ./progress { Standing }
 import ./records { Place, Point, PointKey }
 import ./state { State }
+import ./themes
+import ./themes { ThemeTitle }
 
 pub data StaffPoint {
   key number: Int,
@@ -88,6 +90,19 @@ export mutation move(
 
     db.points.put(key, Point { ..point, place: to })
   }
+}
+
+// This is one change, so a move that's refused doesn't leave the theme behind.
+export mutation move_to_new_theme(
+  staff: Staff,
+  edit db: State,
+  edit tx: Tx,
+  consultation_id: Text,
+  points: List<Placed>,
+  title: ThemeTitle,
+) {
+  theme_id = themes.add(staff, edit db, edit tx, consultation_id, title)
+  move(staff, edit db, consultation_id, points, :in_theme(theme_id))
 }
 
 fn movable_point(db: State, staff: Staff, key: PointKey, seen: Placed) -> Point {

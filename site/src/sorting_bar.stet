@@ -20,15 +20,19 @@ pub view SortingBar(
 
   fn move_to(place: Place) {
     await Server.sorting.move(consultation_id, @placed, place)
-    @asking = :no_question
-    await on.moved()
+    await finish()
   }
 
   fn set_aside(reason: Reason) { await move_to(:set_aside(reason)) }
 
   fn move_to_new_theme(title: ThemeTitle) {
-    theme_id = await Server.themes.add(consultation_id, title)
-    await move_to(:in_theme(theme_id))
+    await Server.sorting.move_to_new_theme(consultation_id, @placed, title)
+    await finish()
+  }
+
+  fn finish() {
+    @asking = :no_question
+    await on.moved()
   }
 
   <div class="card row sorting-bar">
