@@ -1,5 +1,5 @@
 import test_tabs { css }
-import server/scenarios
+import server/scenarios { wait }
 import ./main { play }
 import ./points { Scene, drains, parking, tuna, with_points }
 import ./quoting { ask_hine, unquote }
@@ -74,6 +74,24 @@ test "a new theme isn't added if its points can't move, so staff can try again" 
     unquote(scene)
     tab.click("Add it and move them")
     expect scene.staff.send(Server.sorting.list(scene.id))[0].theme_title == "Tuna"
+  })
+}
+
+test "staff who are writing a reason don't undo a colleague's move" with test_tabs {
+  play(() => {
+    scene = with_points()
+    tab = scene.staff.open_tab("/desk/{scene.id}/points")
+    tab.click("Select 2")
+    tab.click("Set aside…")
+    tab.type("Reason", "Out of scope.")
+    _ = answer_all(scene)
+    wait(5s)
+    tab.click("Set aside with this reason")
+    expect scene.staff.send(Server.sorting.list(scene.id))[1].standing is :answered
+    expect tab.has_text(css("dialog"), "has changed since")
+
+    tab.click("Set aside with this reason")
+    expect scene.staff.send(Server.sorting.list(scene.id))[1].place == :set_aside("Out of scope.")
   })
 }
 
