@@ -1,4 +1,4 @@
-import test_tabs { css }
+import test_tabs { BrowserTab, css }
 import server/scenarios { wait }
 import ./main { play }
 import ./points { Scene, drains, parking, tuna, with_points }
@@ -74,6 +74,47 @@ test "a new theme isn't added if its points can't move, so staff can try again" 
     unquote(scene)
     tab.click("Add it and move them")
     expect scene.staff.send(Server.sorting.list(scene.id))[0].theme_title == "Tuna"
+  })
+}
+
+type Destination = theme | new_theme | not_sorted | aside
+
+// Takes every step but the last, and returns the button that would move the ticked points.
+fn get_ready_to_move(tab: BrowserTab, to: Destination) -> Text {
+  tab.click(if to is :aside { "Set aside…" } else { "Move to a theme" })
+  match to {
+    :theme => css("[role=menuitem]", text: "Roads")
+    :not_sorted => css("[role=menuitem]", text: "Back to not sorted")
+    :new_theme => {
+      tab.click("A new theme…")
+      tab.type("Title", "Access")
+      css("dialog .primary")
+    }
+    :aside => {
+      tab.type("Reason", "Out of scope.")
+      css("dialog .primary")
+    }
+  }
+}
+
+test "a move is stopped just if someone else has moved a point since it was ticked" with test_tabs {
+  to = each(Destination.theme, Destination.new_theme, Destination.not_sorted, Destination.aside)
+  moved_number = each(1, 2, 3)
+  play(() => {
+    scene = with_points()
+    _ = answer_all(scene)
+    _ = scene.staff.send(Server.themes.add(scene.id, "Roads"))
+    tab = scene.staff.open_tab("/desk/{scene.id}/points")
+    tab.click("Select 1")
+    tab.click("Select 2")
+    button = get_ready_to_move(tab, to)
+    put(scene, moved_number, :set_aside("Already fixed."))
+    wait(5s)
+    before = scene.staff.send(Server.sorting.list(scene.id))
+    tab.click(button)
+    is_stopped = scene.staff.send(Server.sorting.list(scene.id)) == before
+    expect is_stopped == (moved_number != 3)
+    expect tab.has_text(css("body"), "has changed since") == is_stopped
   })
 }
 
