@@ -129,7 +129,7 @@ test "only staff can tell where someone else's point went in a draft, or why" wi
     scene = with_points()
     water = scene.staff.send(Server.themes.add(scene.id, "Water"))
     put(scene, 2, :in_theme(water))
-    hines: List<Placed> = [Placed { number: 1, place: :unsorted }]
+    hines = Seen<List<Placed>>.of([Placed { number: 1, place: :unsorted }])
     _ = worlds.secretly_either(
       owner: scene.hine,
       outsiders: [copy scene.tama, anonymous()],

@@ -1,5 +1,5 @@
 // Staff read the points, and put each under a theme or set it aside.
-import calls
+import calls { Seen }
 import server/backend { Staff, Tx }
 import ../share/texts { has_content }
 import ./access
@@ -64,7 +64,7 @@ export mutation move(
   staff: Staff,
   edit db: State,
   consultation_id: Text,
-  points: List<Placed>,
+  points: Seen<List<Placed>>,
   to: Place,
 ) {
   _ = access.consultation_to_change(db, staff, consultation_id)
@@ -78,7 +78,7 @@ export mutation move(
     own_words.check_edit(db, staff, consultation_id, "", reason)
   }
 
-  for seen in points {
+  for seen in points.value {
     key: PointKey = (consultation_id, seen.number)
     point = movable_point(db, staff, key, seen)
     if point.place == to { continue }
@@ -98,7 +98,7 @@ export mutation move_to_new_theme(
   edit db: State,
   edit tx: Tx,
   consultation_id: Text,
-  points: List<Placed>,
+  points: Seen<List<Placed>>,
   title: ThemeTitle,
 ) {
   theme_id = themes.add(staff, edit db, edit tx, consultation_id, title)

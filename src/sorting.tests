@@ -9,7 +9,7 @@ with scenarios
 
 pub fn put(scene: Scene, number: Int, to: Place) {
   place = scene.staff.send(Server.sorting.list(scene.id))[number - 1].place
-  scene.staff.send(Server.sorting.move(scene.id, [Placed { number, place }], to))
+  scene.staff.send(Server.sorting.move(scene.id, Seen.of([Placed { number, place }]), to))
 }
 
 // Puts points 1 and 2 under a theme that has a response, sets point 3 aside, and returns the
@@ -143,7 +143,7 @@ test "nothing moves if one of the points has been moved or withdrawn meanwhile" 
       Placed { number: 1, place: :unsorted },
       Placed { number: 2, place: :unsorted },
     ]
-    moving = Server.sorting.move(scene.id, both, :set_aside("Out of scope"))
+    moving = Server.sorting.move(scene.id, Seen.of(both), :set_aside("Out of scope"))
     put(scene, 2, :set_aside("Already fixed"))
     expect scene.staff.send(moving) fails e and e.message.contains("has just moved point 2")
     scene.tama.send(Server.points.withdraw(scene.id, 2))
@@ -163,7 +163,7 @@ test "staff can't withdraw a point, or lose it in a theme that's gone" {
 
     water = answer_all(scene)
     writing = scene.staff.send(Server.themes.one(scene.id, water)).writing
-    expect scene.staff.send(Server.themes.remove(scene.id, water, calls.Seen.of(writing))) fails e
+    expect scene.staff.send(Server.themes.remove(scene.id, water, Seen.of(writing))) fails e
       and e.message == "Move this theme's points somewhere else before you remove it."
   })
 }

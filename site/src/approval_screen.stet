@@ -114,7 +114,13 @@ view Source(text: Str, kept: [Bool]) {
   </div>
 }
 
-view Answers(consultation_id: Str, number: Int, seen: Seen<Proposal>, own_name: Str, edit credit: Text) {
+view Answers(
+  consultation_id: Str,
+  number: Int,
+  seen: Seen<Proposal>,
+  own_name: Str,
+  edit credit: Text,
+) {
   live consent = seen.value.consent
 
   <div class="columns answers">

@@ -1,4 +1,5 @@
 // The buttons that move the points that staff have ticked.
+import calls
 import icons { Icon }
 import widgets/dialog
 import widgets/menus
@@ -16,17 +17,18 @@ pub view SortingBar(
   on.moved,
 ) {
   live placed = selected.map(point => Placed { number: point.number, place: point.place })
+  live decision = calls.deciding_on(@placed)
   var asking = Asking.no_question
 
   fn move_to(place: Place) {
-    await Server.sorting.move(consultation_id, @placed, place)
+    await Server.sorting.move(consultation_id, @decision.seen, place)
     await finish()
   }
 
   fn set_aside(reason: Reason) { await move_to(:set_aside(reason)) }
 
   fn move_to_new_theme(title: ThemeTitle) {
-    await Server.sorting.move_to_new_theme(consultation_id, @placed, title)
+    await Server.sorting.move_to_new_theme(consultation_id, @decision.seen, title)
     await finish()
   }
 
