@@ -49,6 +49,19 @@ test "a theme can't be renamed to another's title" {
   })
 }
 
+test "a theme's title has to be seen, and to read differently from the others" {
+  play(() => {
+    Scene { id, staff, .. } = with_points()
+    _ = staff.send(Server.themes.add(id, "Clean water"))
+    (title, refusal) = each(
+      ("Clean  water", "There's already a theme with that title."),
+      ("Clean\u{a0}water", "There's already a theme with that title."),
+      ("\u{3164}", "Enter a title."),
+    )
+    expect staff.send(Server.themes.add(id, title)) fails e and e.message == refusal
+  })
+}
+
 test "themes stay in the order that staff put them in" {
   play(() => {
     Scene { id, staff, .. } = with_points()
