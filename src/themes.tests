@@ -62,6 +62,20 @@ test "a theme's title has to be seen, and to read differently from the others" {
   })
 }
 
+test "no space or hidden character makes a title new, though a macron does" {
+  var db = State {}
+  db.themes.put(("awa", "first"), Theme { title: "Mana wai" })
+  for code in 0..=0x10ffff {
+    char = Char.of(code) else continue
+    if not (char.is_space() or unicode.is_default_ignorable(char)) { continue }
+    for title in ["{char}Mana wai{char}", "Mana {char}wai", "Mana{char} wai", "{char}"] {
+      expect check_title_is_free(db, "awa", "second", title) fails _
+    }
+  }
+
+  for title in ["Māna wai", "Manawai"] { check_title_is_free(db, "awa", "second", title) }
+}
+
 test "themes stay in the order that staff put them in" {
   play(() => {
     Scene { id, staff, .. } = with_points()
