@@ -49,7 +49,7 @@
 
 - A consultation closes at the end of its last day, New Zealand time. Until it's published, staff can close it early, or open it again by choosing a later day.
 - A point is answered when it's in a theme whose response isn't blank. It's in at most one theme.
-- A response, a reason, a lead-in or the name on a quotation is blank if it has only spaces and characters that draw nothing. A point whose saved reason is blank counts as not sorted.
+- A theme's title, a response, a reason, a lead-in or the name on a quotation is blank if it has only spaces and characters that draw nothing. A point whose saved reason is blank counts as not sorted.
 - Contributors see their point's theme, response or reason as soon as it's saved, marked as a draft.
 - Withdrawing a point takes its words and its quotation off every screen, and can't be undone. Its author still counts as a contributor. The store's log and backups may still hold the words.
 - A point is quoted at most once, in a paragraph of its own that has to have a lead-in. A theme's quotations are in the order of their points.
@@ -58,6 +58,6 @@
 - Putting the old wording back doesn't bring an approval back.
 - A declined or unanswered quotation holds the report up until it's approved or removed.
 - A quoted point can't be moved until its quotation is removed, and a theme can't be removed while it has points.
-- No two themes in a consultation share a title, and a theme with no points is left out of the report.
+- No two themes in a consultation share a title, whatever its case, spacing or hidden characters. A theme with no points is left out of the report.
 - The check for pasted words ignores case, macrons and hidden characters such as soft hyphens, and reads punctuation as a space. It allows what was already in the question or in the text being edited. It can't spot a shorter phrase, a paraphrase or a name.
 - A contributor is mailed when they're asked to approve, when their answer is cancelled, and when a report that has one of their standing points is published.

@@ -124,9 +124,18 @@ export mutation remove(
 
 // Contributors are told where a point went by its theme's title, so no two may share one.
 fn check_title_is_free(db: State, consultation_id: Str, id: Str, title: Str) {
+  // A saved title may always stay, since changing it would cancel the approvals under it.
+  if db.themes.get((consultation_id, id))?.title == title { return }
+  if not has_content(title) { fail calls.invalid("Enter a title.", field: "title") }
   for (other_id, other) in in_order(db, consultation_id) {
-    if other_id != id and unicode.name_key(other.title) == unicode.name_key(title) {
+    if other_id != id and as_read(other.title) == as_read(title) {
       fail calls.invalid("There's already a theme with that title.", field: "title")
     }
   }
+}
+
+// This leaves out a title's case, its spacing and its hidden characters, and keeps its macrons.
+fn as_read(title: Str) -> Text {
+  visible = unicode.split_where(title, unicode.is_default_ignorable).join("")
+  unicode.name_key(unicode.words(visible).join(" "))
 }

@@ -76,6 +76,13 @@ test "no space or hidden character makes a title new, though a macron does" {
   for title in ["Māna wai", "Manawai"] { check_title_is_free(db, "awa", "second", title) }
 }
 
+test "a theme that's already saved with a look-alike title can still be written" {
+  var db = State {}
+  db.themes.put(("awa", "first"), Theme { title: "Mana wai" })
+  db.themes.put(("awa", "second"), Theme { title: "Mana  wai" })
+  check_title_is_free(db, "awa", "second", "Mana  wai")
+}
+
 test "themes stay in the order that staff put them in" {
   play(() => {
     Scene { id, staff, .. } = with_points()
