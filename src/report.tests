@@ -1,3 +1,4 @@
+import calls { Seen }
 import test_tabs { css, open_tab }
 import server/scenarios
 import ./account { joined }
@@ -5,7 +6,7 @@ import ./main { play }
 import ./points { drains, raising, with_points }
 import ./publishing { get_ready, try_to_publish }
 import ./quoting { tuna_quoted }
-import ./sorting { put }
+import ./sorting { Placed, put }
 import ./themes { rewrite }
 
 with scenarios, test_tabs
@@ -62,5 +63,25 @@ test "a contributor is told which of a report's points are theirs, and gets the 
     expect not tab.is_visible("Withdraw point 1")
     tab.click("See the quotation of point 1")
     expect not tab.is_visible("Decline")
+  })
+}
+
+test "a long report has every point on the page at once, for a reader to find or copy" {
+  set_time_limit(2m)
+  play(() => {
+    scene = with_points()
+    var later = List<Placed>()
+    for _ in 4..=150 {
+      number = scene.tama.send(raising(scene.id, "Plant the banks."))
+      later.push(Placed { number, place: :unsorted })
+    }
+
+    scene.staff.send(
+      Server.sorting.move(scene.id, Seen.of(later), :set_aside("For the parks plan."))
+    )
+    _ = get_ready(scene)
+    expect try_to_publish(scene) == ""
+    tab = open_tab("/reports/{scene.id}")
+    expect tab.texts(css("td:first-child .wraps")) == List.filled_by(150, i => "{i + 1}")
   })
 }
