@@ -116,6 +116,14 @@ view Register(entries: [Entry]) {
   live table = data_table.table(@rows, row => "{row.number}", @columns, is_paged: false)
 
   <data_table.Table table={@table} label="Every point raised" empty="Nobody raised a point.">
-    view cell(row, field) { <div class="wraps">{@table.cell_text(row, field)}</div> }
+    // The table's own body draws only the rows in view, so Find or a copy would miss the rest.
+    view body() {
+      for index, position in @table.positions key position {
+        row = @table.row_at(position) else continue
+        <data_table.TableRow table={@table} index={index} row={row}>
+          view cell(entry, field) { <div class="wraps">{@table.cell_text(entry, field)}</div> }
+        </data_table.TableRow>
+      }
+    }
   </data_table.Table>
 }
