@@ -2,7 +2,8 @@
 
 ## Open questions for the owner
 
-- **How far should the check for pasted words reach?** It falls short of rule 11. It compares a report's text with the standing points of that consultation alone, so it misses a point from another consultation, a point that's pasted into a new consultation's question, and words that have been withdrawn. Searching every consultation would slow each save as the years go by, and withdrawn words aren't kept.
+- **How far should the check for pasted words reach?** It falls short of rule 11. It compares a report's text with the standing points of that consultation alone, so it misses a point from another consultation, a point that's pasted into a new consultation's question, and words that have been withdrawn. A question is public as soon as it's saved. Searching every consultation would slow each save by up to a quarter of a second for each 1,000 points ever raised, and withdrawn words aren't kept.
+- **Should staff be able to overrule that check?** They can't. So once a point names “Te Ture Whaimana o Te Awa o Waikato, the Vision and Strategy”, no response can name it in those words. And once a point repeats a draft reason or response, staff can't use that wording anywhere new.
 - **Should a small consultation's report count its contributors?** It does. But if there are only one or two, and one is quoted by name, a reader can work out who raised the other points.
 - **Is 500 the right limit on one account's points in a consultation?** The spec has none, but without one a stranger could raise so many that staff couldn't list them. Someone with about 40 email addresses still could, since staff can't delete a point. If that's a worry, let people in by invitation only (share/joining.stet).
 - **Can consent be taken back after publication?** For now it can't. A published report is a fixed public record, and contributors are told so before they approve.
@@ -10,8 +11,9 @@
 - **May staff enter what was said at a hui?** Not yet. Everyone submits their own words, so that nobody else can approve a quotation for them.
 - **Who approves for an iwi, hapū or marae?** Whoever submitted the point. The app doesn't check whom they speak for, or the name that they ask to be quoted under.
 - **Is one response enough for all the points in a theme?** It's taken to be. The app can't judge whether a response is a good one, so contributors see it while it's still a draft.
-- **How much context does an approval cover?** The quotation, its paragraph and its heading. Staff can still change the section's summary and response without asking again.
-- **Should disabling an account cancel its approvals?** It doesn't, although that person can then no longer sign in to change their mind.
+- **How much context does an approval cover?** The quotation, its paragraph and its heading. Staff can still change the section's summary and response without asking again. The summary is printed just above the quotations, and the people quoted don't see it before publication, so it could recast one, or name someone who chose not to be named. Covering it would mean asking them all again after each edit.
+- **Should disabling an account cancel its approvals?** It doesn't, although that person can then no longer sign in to change their mind. So any of the staff can lock an approval in, by disabling its author until the report is out.
+- **Should the approval form start with a contributor's name?** It starts with none, and has a button that fills theirs in. To start with it, the app would have to remember who has chosen not to be named, even after their quotation is removed.
 - **Is the te reo Māori right for this rohe?** The screens are in English with a few Māori words, which mana whenua should review, along with the app's name.
 
 ## Rules that must always hold
@@ -49,7 +51,7 @@
 
 - A consultation closes at the end of its last day, New Zealand time. Until it's published, staff can close it early, or open it again by choosing a later day.
 - A point is answered when it's in a theme whose response isn't blank. It's in at most one theme.
-- A theme's title, a response, a reason, a lead-in or the name on a quotation is blank if it has only spaces and characters that draw nothing. A point whose saved reason is blank counts as not sorted.
+- A theme's title, a response, a reason, a lead-in or the name on a quotation is blank if it has only spaces and characters that draw nothing. A point whose saved reason is blank counts as not sorted. A point, a person's name, and a consultation's title and question can still be just a rare character that draws nothing, such as Braille's blank.
 - Contributors see their point's theme, response or reason as soon as it's saved, marked as a draft.
 - Withdrawing a point takes its words and its quotation off every screen, and can't be undone. Its author still counts as a contributor. The store's log and backups may still hold the words.
 - A point is quoted at most once, in a paragraph of its own that has to have a lead-in. A theme's quotations are in the order of their points.
@@ -57,7 +59,8 @@
 - A contributor chooses the name on each quotation, or none, and can change their answer until the report is published. The form starts with no name, unless it's asking again about a quotation that they'd approved under one.
 - Putting the old wording back doesn't bring an approval back.
 - A declined or unanswered quotation holds the report up until it's approved or removed.
+- If a question, a quotation, a report or a ticked point's place changes while someone has it open, their next press to answer, publish or move it is stopped, and they're told why. A second press goes ahead.
 - A quoted point can't be moved until its quotation is removed, and a theme can't be removed while it has points.
 - No two themes in a consultation share a title, whatever its case, spacing or hidden characters. A theme with no points is left out of the report.
-- The check for pasted words ignores case, macrons and hidden characters such as soft hyphens, and reads punctuation as a space. It allows what was already in the question or in the text being edited. It can't spot a shorter phrase, a paraphrase or a name.
-- A contributor is mailed when they're asked to approve, when their answer is cancelled, and when a report that has one of their standing points is published.
+- The check for pasted words ignores case, macrons and hidden characters such as soft hyphens, and reads punctuation as a space. It allows what was already in the question or in the text being edited. It can't spot a shorter phrase, a paraphrase, a name, or a paste that's disguised on purpose.
+- A contributor is mailed when they're asked to approve, when a change cancels their answer, and when a report that has one of their standing points is published. They aren't mailed when their quotation is removed.
