@@ -67,6 +67,7 @@ test "someone who chose not to be named isn't named when they're asked afresh" {
 // What can happen while Hine has a tab open. She gives these answers on her phone.
 type Step = approve_unnamed | approve_as_kuia | decline | reword | retitle | quote_afresh
 type Steps = List<Step> where it.size <= 5
+type NewWording = Step where it is :reword | :retitle | :quote_afresh
 
 // `turn` makes each new wording differ from those before it.
 fn take_step(scene: Scene, theme_id: Str, step: Step, turn: Int) {
@@ -105,14 +106,17 @@ test "the form never offers a name other than the one that was last chosen" (ste
   })
 }
 
-test "one press never approves other wording than the tab was opened on" (steps: Steps) {
+test "one press never approves other wording than the tab was opened on" (
+  steps: Steps,
+  last: NewWording,
+) {
   set_time_limit(2m)
   play(() => {
     scene = with_points()
     water = ask_hine(scene)
     tab = scene.hine.open_tab("/my-points/{scene.id}/1")
     for turn, step in steps { take_step(scene, water, step, turn) }
-    take_step(scene, water, each(Step.reword, Step.retitle, Step.quote_afresh), steps.size)
+    take_step(scene, water, last, steps.size)
     tab.click("Approve")
     expect shown_to_hine(scene).consent is :waiting
     tab.click("Approve")
