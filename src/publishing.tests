@@ -65,6 +65,16 @@ test "a report isn't published while any one thing is outstanding" {
   })
 }
 
+test "a quotation isn't published under a summary that was written after it was approved" {
+  play(() => {
+    scene = with_points()
+    water = get_ready(scene)
+    hine_approves(scene, credit: "")
+    rewrite(scene, water, it => { it.summary = "Hine, who always complains, told us this:" })
+    expect try_to_publish(scene) == "The quotation from point 1 hasn't been approved."
+  })
+}
+
 test "a character that draws nothing doesn't pass for a response, a reason or a lead-in" {
   blank = each("\u{3164}", "\u{2800}", "\u{fe0f}")
   play(() => {
