@@ -112,21 +112,24 @@ fn cancels_when_reworded(before: State, after: State) -> Bool {
   })
 }
 
-fn cancels_when_retitled(before: State, after: State) -> Bool {
+fn cancels_when_reframed(before: State, after: State) -> Bool {
   after.themes.all_changes(before.themes, (key, old_theme, new_theme) => {
     (some(was), some(theme)) = (old_theme, new_theme) else return true
-    was.title == theme.title or after.quotations.count_by(it => it.answered_under, key) == 0
+    (was.title == theme.title and was.summary == theme.summary)
+      or after.quotations.count_by(it => it.answered_under, key) == 0
   })
 }
 
-// Whoever has an answer standing after a change has the same paragraph as they had before it.
+// Whoever has an answer standing after a change has the same paragraph as they had before it, under
+// the same theme. Only the response, which comes after the quotations, may differ.
 spec fn keeps_answered_paragraphs(before: State, after: State) -> Bool {
   every key: PointKey {
     if after.quotations.row(key) is some(quotation) and quotation.consent is not :waiting {
       before.quotations.row(key) is some(was)
         and was.passage == quotation.passage
-        and before.themes.row((key.0, was.theme_id))?.title
-          == after.themes.row((key.0, quotation.theme_id))?.title
+        and before.themes.row((key.0, was.theme_id)) is some(old_theme)
+        and after.themes.row((key.0, quotation.theme_id)) is some(theme)
+        and theme == Theme { ..old_theme, response: theme.response }
         and identical(before.submissions.row(key), after.submissions.row(key))
     }
   }

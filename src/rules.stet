@@ -57,11 +57,11 @@ pub State is saved_state.Stored {
     )
     proved require wording
 
-    heading = tx.keeps_rule(
-      "changing a heading cancels the approvals under it",
-      cancels_when_retitled(before, after),
+    framing = tx.keeps_rule(
+      "changing a heading or a summary cancels the approvals under it",
+      cancels_when_reframed(before, after),
     )
-    proved require heading
+    proved require framing
 
     // The harm that those rules are for. This doesn't go by the index of answers, as they and the
     // mutations do, so it would catch a slip there.

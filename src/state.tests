@@ -169,18 +169,23 @@ test "changing a quotation or its paragraph cancels its approval" {
     == "only staff run a consultation"
 }
 
-test "changing a heading cancels the approvals under it" {
-  renamed = Theme { title: "Minor complaints" }
+test "changing a heading or a summary cancels the approvals under it" {
+  refused = "changing a heading or a summary cancels the approvals under it"
+  (theme, rule) = each(
+    (Theme { title: "Minor complaints" }, refused),
+    (Theme { title: "Water", summary: "Few minded." }, refused),
+    (Theme { title: "Water", response: "We will." }, ""),
+  )
   expect broken_by(
     "staff",
     before: quoted_state(:waiting),
-    db => db.themes.put(("awa", "water"), renamed),
+    db => db.themes.put(("awa", "water"), theme),
   ) == ""
   expect broken_by(
     "staff",
-    before: quoted_state(:approved("")),
-    db => db.themes.put(("awa", "water"), renamed),
-  ) == "changing a heading cancels the approvals under it"
+    before: quoted_state(each(:approved(""), :declined(""))),
+    db => db.themes.put(("awa", "water"), theme),
+  ) == rule
 }
 
 test "a quotation is under its point's theme, and fits its source" {
