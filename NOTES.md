@@ -11,7 +11,6 @@
 - **May staff enter what was said at a hui?** Not yet. Everyone submits their own words, so that nobody else can approve a quotation for them.
 - **Who approves for an iwi, hapū or marae?** Whoever submitted the point. The app doesn't check whom they speak for, or the name that they ask to be quoted under.
 - **Is one response enough for all the points in a theme?** It's taken to be. The app can't judge whether a response is a good one, so contributors see it while it's still a draft.
-- **How much context does an approval cover?** The quotation, its paragraph and its heading. Staff can still change the section's summary and response without asking again. The summary is printed just above the quotations, and the people quoted don't see it before publication, so it could recast one, or name someone who chose not to be named. Covering it would mean asking them all again after each edit.
 - **Should disabling an account cancel its approvals?** It doesn't, although that person can then no longer sign in to change their mind. So any of the staff can lock an approval in, by disabling its author until the report is out.
 - **Should the approval form start with a contributor's name?** It starts with none, and has a button that fills theirs in. To start with it, the app would have to remember who has chosen not to be named, even after their quotation is removed.
 - **Is the te reo Māori right for this rohe?** The screens are in English with a few Māori words, which mana whenua should review, along with the app's name.
@@ -36,7 +35,7 @@
 
 5. A quotation has its source's own words, in their order, and every omission is marked.
 6. Only the person who is quoted can approve or decline, and only the wording that they were shown.
-7. Changing a quotation, the paragraph around it or the heading above it cancels its approval.
+7. A quotation is only published under the heading and summary, and in the paragraph, that its author saw and approved. Changing any of those, or the quotation, cancels their answer. Changing the response doesn't.
 
 ### The report
 
@@ -58,6 +57,7 @@
 - Words are kept or left out whole, with their punctuation. A quotation has single spaces where its source has line breaks.
 - A contributor chooses the name on each quotation, or none, and can change their answer until the report is published. The form starts with no name, unless it's asking again about a quotation that they'd approved under one.
 - Putting the old wording back doesn't bring an approval back.
+- An approval that was saved before the approval screen showed the summary still stands, until that summary changes.
 - A declined or unanswered quotation holds the report up until it's approved or removed.
 - If a question, a quotation, a report or a ticked point's place changes while someone has it open, their next press to answer, publish or move it is stopped, and they're told why. A second press goes ahead.
 - A quoted point can't be moved until its quotation is removed, and a theme can't be removed while it has points.

@@ -2,7 +2,7 @@
 
 A web app for a New Zealand council that consults Māori communities. Its report accounts for every point raised, and quotes people only in the context that they've approved.
 
-Contributors raise points, and see privately where each one went. Staff sort the points into themes, respond or set them aside, and pick passages to quote. The person quoted reads the paragraph, approves or declines, and chooses how to be named. Staff publish when nothing is left. NOTES.md has the rules, and the open questions.
+Contributors raise points, and see privately where each one went. Staff sort the points into themes, respond or set them aside, and pick passages to quote. The person quoted reads the paragraph under its heading and summary, approves or declines, and chooses how to be named. Staff publish when nothing is left. NOTES.md has the rules, and the open questions.
 
 ## Starting it
 
@@ -16,7 +16,7 @@ Proved of every change that the server can save (src/rules.stet):
 - A report is only published after its consultation has closed, with every quotation approved, and with every point in a theme that has a response, set aside with a reason, or withdrawn. A response or a reason only counts if it has a character that isn't a space, a control or one of Unicode's invisible ones.
 - Nothing that's saved about a published consultation changes.
 - Only the person who raised a point can approve or decline its quotation.
-- Changing a quotation's words, its paragraph or its heading cancels that answer.
+- Changing a quotation's words, its paragraph, or the heading or summary above it cancels that answer.
 - No point is lost, reworded, raised late or put in someone else's name, and only its author can withdraw it.
 - A question isn't changed once it has been answered.
 - Only staff change a consultation or a theme, sort a point, or write a quotation.
@@ -28,9 +28,9 @@ Proved of what the server is asked and what it answers:
 |-|-|
 | **A point's words are saved as they were sent,** and only if they came with the consultation's title and question as they're now worded (src/points.stet). | That the page sends back the question that it drew, and that a good point is taken. |
 | **A quotation is word for word.** Its text is just the chosen words, in order, with one “[…]” for each gap, at its ends too (share/excerpt.stet). | Splitting a point into words, which is tested for every Unicode character. |
-| **An answer is to the paragraph that was shown.** The approval screen is sent the saved paragraph and heading. Approving or declining succeeds exactly when the point's author sends those back, with their last answer, just as they're now saved, and the report is still a draft. It then saves the answer that they gave (src/approvals.stet). | That the page draws what it was sent, sends back what it drew, and notices a change while it's being read. The name that the form offers. Any new way to answer would need a claim of its own. |
+| **An answer is to the paragraph that was shown.** The approval screen is sent the saved paragraph, heading and summary. Approving or declining succeeds exactly when the point's author sends those back, with their last answer, just as they're now saved, and the report is still a draft. It then saves the answer that they gave (src/approvals.stet). | That the page draws what it was sent, sends back what it drew, and notices a change while it's being read. The name that the form offers. Any new way to answer would need a claim of its own. |
 | **The report accounts for every point.** Its register has one true line for each. A point that has a theme is in exactly one section, with that theme's heading, summary and response. No point in a published report is unanswered (src/report_claims.stet). | The order of the sections, the dates and the count of contributors. |
-| **The report has the approved quotations, and no others.** Each is in its point's section, with that point's words, and the heading, paragraph and name that were approved. | Drawing the report. |
+| **The report has the approved quotations, and no others.** Each is in its point's section, with that point's words, and the heading, summary, paragraph and name that were approved. | Drawing the report. |
 | **A contributor is told what the report says.** Their list for a consultation has all of their own points and no others, and each has the register's outcome and its section's response (src/points.stet). | That each is shown with its own words, and that “My points” lists every consultation that they've answered. |
 | **A finished report can be published,** once its consultation has closed, and only with its preview's version. The public can read it exactly when it's published (src/publishing.stet). | That the version, which is a hash, changes whenever the report does, and that the page notices a change while it's being read. |
 | **A contributor's queries about their own points give nothing away** of another's words, affiliation, quotation or answer, or of a theme that has none of their points, even in a refusal (src/privacy.stet). | The query for “My points”, all other calls, and who raised a point or where it went. |

@@ -166,6 +166,7 @@ fn pry(contributor: TestClient, id: Str, number: Int) {
 fn meddle_with_point(contributor: TestClient, id: Str, number: Int) {
   paragraph = Paragraph {
     heading: "Water",
+    summary: "",
     lead_in: "One marae said:",
     quoted: tuna_quoted,
     follow_on: "Others agreed.",

@@ -1,11 +1,16 @@
 import test_tabs { css }
-import server/scenarios { wait }
+import server/scenarios { checkpoint, wait }
 import ./main { play }
+import ./notices { mail_to }
 import ./points { Scene, with_points }
+import ./publishing { try_to_publish }
 import ./quoting {
-  ask_hine, hine_approves, hine_declines, requote, shown_to_hine, tuna_quoted, unquote,
+  answer_quotation, ask_hine, consents, hine_approves, hine_declines, quote_whole, requote,
+  shown_to_hine, tuna_quoted, unquote,
 }
+import ./sorting { put }
 import ./themes { rewrite }
+import ./consultations
 
 with scenarios, test_tabs
 
@@ -52,6 +57,41 @@ test "after a change, a contributor is shown what changed, and keeps the name th
   })
 }
 
+test "a contributor approves under the summary, and is asked again when it changes" {
+  play(() => {
+    scene = with_points()
+    Scene { id, staff, hine, tama } = scene
+    water = ask_hine(scene)
+    rewrite(scene, water, writing => { writing.summary = "Most opposed the outfall." })
+    drains = staff.send(Server.themes.add(id, "Drains"))
+    rewrite(scene, drains, writing => { writing.response = "We will fix them." })
+    put(scene, 2, :in_theme(drains))
+    quote_whole(staff, id, 2)
+    answer_quotation(tama, id, 2, :approved("Tama"))
+    staff.send(Server.consultations.close_now(id))
+
+    tab = hine.open_tab("/my-points/{id}/1")
+    expect tab.texts(css(".paper > h2, .paper > p")) == [
+      "Water",
+      "Most opposed the outfall.",
+      "One marae said: “{tuna_quoted}” (a contributor) Others agreed.",
+    ]
+    tab.click("Approve")
+    wait(20s)
+
+    since = checkpoint()
+    rewrite(scene, water, writing => { writing.summary = "A few opposed the outfall." })
+    expect mail_to("Hine", since).size == 1
+    expect consents(staff, id) == [:waiting, :approved("Tama")]
+    expect tab.texts(css(".card del")) == ["Most"] and tab.texts(css(".card ins")) == ["A few"]
+    expect try_to_publish(scene) == "The quotation from point 1 hasn't been approved."
+
+    rewrite(scene, water, writing => { writing.summary = "Most opposed the outfall." })
+    expect consents(staff, id) == [:waiting, :approved("Tama")]
+    expect mail_to("Hine", since).size == 1 and mail_to("Tama", since).is_empty()
+  })
+}
+
 test "someone who chose not to be named isn't named when they're asked afresh" {
   play(() => {
     scene = with_points()
@@ -65,9 +105,9 @@ test "someone who chose not to be named isn't named when they're asked afresh" {
 }
 
 // What can happen while Hine has a tab open. She gives these answers on her phone.
-type Step = approve_unnamed | approve_as_kuia | decline | reword | retitle | quote_afresh
+type Step = approve_unnamed | approve_as_kuia | decline | reword | retitle | sum_up | quote_afresh
 type Steps = List<Step> where it.size <= 5
-type NewWording = Step where it is :reword | :retitle | :quote_afresh
+type NewWording = Step where it is :reword | :retitle | :sum_up | :quote_afresh
 
 // `turn` makes each new wording differ from those before it.
 fn take_step(scene: Scene, theme_id: Str, step: Step, turn: Int) {
@@ -77,6 +117,7 @@ fn take_step(scene: Scene, theme_id: Str, step: Step, turn: Int) {
     :decline => hine_declines(scene)
     :reword => requote(scene, passage => { passage.lead_in = "Lead-in {turn}" })
     :retitle => rewrite(scene, theme_id, writing => { writing.title = "Heading {turn}" })
+    :sum_up => rewrite(scene, theme_id, writing => { writing.summary = "Summary {turn}" })
     :quote_afresh => {
       unquote(scene)
       wait(5s)
@@ -134,6 +175,23 @@ test "Approve is stopped once if the paragraph changes while it's being read" {
     expect tab.texts(css(".quoted")) == ["“[…] we do […] support another outfall […]”"]
     tab.click("Approve")
     expect tab.has_text(css("body"), "has changed since")
+    expect shown_to_hine(scene).consent is :waiting
+    tab.click("Approve")
+    expect shown_to_hine(scene).consent is :approved(_)
+  })
+}
+
+test "Approve is stopped once if the summary changes, and the old summary can't be approved" {
+  play(() => {
+    scene = with_points()
+    water = ask_hine(scene)
+    tab = scene.hine.open_tab("/my-points/{scene.id}/1")
+    stale = Server.approvals.approve(scene.id, 1, Seen.of(shown_to_hine(scene)), "")
+    rewrite(scene, water, writing => { writing.summary = "A few opposed the outfall." })
+    wait(5s)
+    tab.click("Approve")
+    expect tab.has_text(css("body"), "has changed since")
+    expect scene.hine.send(stale) fails e and e.message.contains("changed since you read it")
     expect shown_to_hine(scene).consent is :waiting
     tab.click("Approve")
     expect shown_to_hine(scene).consent is :approved(_)

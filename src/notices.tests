@@ -2,12 +2,12 @@ import server/scenarios { Checkpoint, checkpoint, wait }
 import ./main { play }
 import ./points { with_points }
 import ./publishing { get_ready, try_to_publish }
-import ./quoting { ask_hine, hine_approves, requote }
+import ./quoting { ask_hine, hine_approves, requote, shown_to_hine }
 import ./themes { rewrite }
 
 with scenarios
 
-fn mail_to(name: Str, since: Checkpoint) -> List<Text> {
+pub fn mail_to(name: Str, since: Checkpoint) -> List<Text> {
   wait(20s)
   since.outgoing_calls("MAIL {name}@example.com").map(call => call.body)
 }
@@ -26,6 +26,20 @@ test "a contributor is mailed a link when they're asked, and again if their answ
     hine_approves(scene)
     rewrite(scene, water, writing => { writing.title = "Wai" })
     expect mail_to("Hine", since).size == 3 and mail_to("Tama", since).is_empty()
+  })
+}
+
+test "nobody is mailed about a new response, or a theme that's saved unchanged" {
+  play(() => {
+    scene = with_points()
+    water = ask_hine(scene)
+    rewrite(scene, water, writing => { writing.summary = "Most opposed the outfall." })
+    hine_approves(scene)
+    wait(20s)
+    since = checkpoint()
+    rewrite(scene, water, writing => { writing.response = "We will fence it." })
+    rewrite(scene, water, _ => {})
+    expect mail_to("Hine", since).is_empty() and shown_to_hine(scene).consent == :approved("Hine")
   })
 }
 

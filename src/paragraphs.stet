@@ -6,7 +6,8 @@ import ../share/excerpt
 import ./records { Consent, Passage, PointKey, Quotation }
 import ./state { State }
 
-pub data Paragraph { heading: Text, lead_in: Text, quoted: Text, follow_on: Text }
+// The heading and the summary are its theme's, and are printed above it.
+pub data Paragraph { heading: Text, summary: Text, lead_in: Text, quoted: Text, follow_on: Text }
 
 // A paragraph, and what the person who is quoted has said to it.
 pub data Proposal { paragraph: Paragraph, consent: Consent }
@@ -20,14 +21,15 @@ pub data Credited { paragraph: Paragraph, credit: Text }
 pub Paragraph is Json
 pub Credited is Json
 
-pub fn paragraph(heading: Str, passage: Passage, source: Str) -> Paragraph {
+pub fn paragraph(heading: Str, summary: Str, passage: Passage, source: Str) -> Paragraph {
   claim excerpt.quote(source, passage.kept) == result.quoted
   claim result.heading == heading
+    and result.summary == summary
     and result.lead_in == passage.lead_in
     and result.follow_on == passage.follow_on
 
   quoted = excerpt.quote(source, passage.kept) else panic("a saved quotation fits its source")
-  Paragraph { heading, lead_in: passage.lead_in, quoted, follow_on: passage.follow_on }
+  Paragraph { heading, summary, lead_in: passage.lead_in, quoted, follow_on: passage.follow_on }
 }
 
 // Returns none if the point isn't quoted.
@@ -35,10 +37,13 @@ pub fn request(db: State, key: PointKey, source: Str) -> Request? {
   Quotation { theme_id, passage, consent, earlier } = try db.quotations.get(key)
   theme = db.themes.get((key.0, theme_id)) else panic("a quoted point's theme exists")
   Request {
-    current: Proposal { paragraph: paragraph(theme.title, passage, source), consent },
+    current: Proposal {
+      paragraph: paragraph(theme.title, theme.summary, passage, source),
+      consent,
+    },
     kept: passage.kept,
     earlier: earlier.map(was => Proposal {
-      paragraph: paragraph(was.heading, was.passage, source),
+      paragraph: paragraph(was.heading, was.summary, was.passage, source),
       consent: was.consent,
     }),
   }
@@ -46,11 +51,12 @@ pub fn request(db: State, key: PointKey, source: Str) -> Request? {
 
 // ## What the claims mean by a quotation's paragraph
 
-// Whether `shown` is the saved paragraph of this point: the heading of its theme, the text that
-// staff wrote around it, and the chosen words of that point's own submission.
+// Whether `shown` is the saved paragraph of this point: its theme's heading and summary, the text
+// that staff wrote around it, and the chosen words of that point's own submission.
 pub spec fn is_paragraph_of(db: State, key: PointKey, shown: Paragraph) -> Bool {
   db.quotations.row(key) is some(saved)
     and db.themes.row((key.0, saved.theme_id))?.title == shown.heading
+    and db.themes.row((key.0, saved.theme_id))?.summary == shown.summary
     and saved.passage.lead_in == shown.lead_in
     and saved.passage.follow_on == shown.follow_on
     and db.submissions.row(key) is some(stored)

@@ -118,7 +118,10 @@ test "any change that shows in the report stops a publish that was decided befor
       0 => hine_approves(scene, credit: "")
       1 => scene.tama.send(Server.points.withdraw(scene.id, 2))
       2 => put(scene, 3, :set_aside("Not ours."))
-      3 => rewrite(scene, water, writing => { writing.summary = "Few people minded." })
+      3 => {
+        rewrite(scene, water, writing => { writing.summary = "Few people minded." })
+        hine_approves(scene)
+      }
       else => {
         requote(scene, passage => { passage.kept[10] = false })
         hine_approves(scene)

@@ -7,7 +7,7 @@ import ./access
 import ./notices
 import ./own_words
 import ./paragraphs { Proposal }
-import ./records { EarlierAnswer, Passage, PointKey, Quotation, ThemeKey }
+import ./records { EarlierAnswer, Passage, PointKey, Quotation, Theme, ThemeKey }
 import ./state { State }
 
 // The saved passage, or else the one that a new quotation starts from, which keeps every word.
@@ -38,7 +38,7 @@ export mutation save(
   was_waiting = db.quotations.get(key)?.consent == :waiting
   var quotation = db.quotations.get(key) else Quotation { theme_id, passage }
   if quotation.passage != passage {
-    cancel_answer(edit quotation, access.theme(db, staff, (consultation_id, theme_id)).title)
+    cancel_answer(edit quotation, access.theme(db, staff, (consultation_id, theme_id)))
     quotation.passage = passage
   } else if quotation.consent is :declined(_) {
     fail calls.invalid("This wording has been declined. Change it before you ask again.")
@@ -66,10 +66,11 @@ export mutation remove(
   db.quotations.remove(key)
 }
 
-// A heading is part of what people approved, so a new one means asking them all again.
-pub fn cancel_answers_under(edit db: State, edit tx: Tx, theme: ThemeKey, old_heading: Str) {
+// People approve a theme's heading and summary too, so a change to either means asking them all
+// again.
+pub fn cancel_answers_under(edit db: State, edit tx: Tx, theme: ThemeKey, was: Theme) {
   for key in db.quotations.all_with_key(it => it.answered_under, theme).keys() {
-    _ = db.quotations.update(key, quotation => cancel_answer(edit quotation, old_heading))
+    _ = db.quotations.update(key, quotation => cancel_answer(edit quotation, was))
     notices.ask_for_approval(db, edit tx, key)
   }
 
@@ -79,10 +80,11 @@ pub fn cancel_answers_under(edit db: State, edit tx: Tx, theme: ThemeKey, old_he
 }
 
 // Call this before the change, since it keeps what was answered for the contributor to compare.
-fn cancel_answer(edit quotation: Quotation, heading: Str) {
+fn cancel_answer(edit quotation: Quotation, theme: Theme) {
   if quotation.consent is :waiting { return }
   quotation.earlier = EarlierAnswer {
-    heading,
+    heading: theme.title,
+    summary: theme.summary,
     passage: quotation.passage,
     consent: quotation.consent,
   }

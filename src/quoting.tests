@@ -1,10 +1,11 @@
 import tasks
 import test_tabs { css }
-import server/scenarios { wait }
+import server/scenarios { TestClient, wait }
 import ../share/excerpt { keeping }
 import ./approvals
 import ./main { play }
 import ./points { Scene, with_points }
+import ./records { Consent }
 import ./sorting { answer_all, put }
 import ./themes { Writing, rewrite }
 
@@ -42,6 +43,30 @@ pub fn hine_approves(scene: Scene, credit: Str = "Hine") {
   scene.hine.send(Server.approvals.approve(scene.id, 1, Seen.of(shown_to_hine(scene)), credit))
 }
 
+// Staff ask to quote the whole of a point that's in a theme.
+pub fn quote_whole(staff: TestClient, id: Str, number: Int) {
+  was = staff.send(Server.sorting.list(id))[number - 1].passage
+  _ = staff.send(Server.quoting.save(id, number, Edit.of(was, Passage {
+    ..was,
+    lead_in: "We heard:",
+  })))
+}
+
+pub fn answer_quotation(author: TestClient, id: Str, number: Int, consent: Consent) {
+  point = author.send(Server.points.one_of_mine(id, number))
+  seen = Seen.of(point.quotation?.current else panic("it isn't quoted"))
+  author.send(match consent {
+    :approved(credit) => Server.approvals.approve(id, number, seen, credit)
+    :declined(note) => Server.approvals.decline(id, number, seen, note)
+    :waiting => panic("that isn't an answer")
+  })
+}
+
+// The answer to each of a consultation's quotations, in the order of their points.
+pub fn consents(staff: TestClient, id: Str) -> List<Consent> {
+  staff.send(Server.sorting.list(id)).filter_map(point => point.quotation?.current.consent)
+}
+
 pub fn hine_declines(scene: Scene) {
   scene.hine.send(Server.approvals.decline(scene.id, 1, Seen.of(shown_to_hine(scene)), ""))
 }
@@ -57,6 +82,7 @@ test "the contributor is shown the quotation in its paragraph, under its heading
     expect shown_to_hine(scene) == Proposal {
       paragraph: paragraphs.Paragraph {
         heading: "Water",
+        summary: "",
         lead_in: "One marae said:",
         quoted: tuna_quoted,
         follow_on: "Others agreed.",
@@ -66,15 +92,16 @@ test "the contributor is shown the quotation in its paragraph, under its heading
   })
 }
 
-test "changing the quotation, its paragraph or its heading cancels the approval" {
+test "changing the quotation, its paragraph, its heading or its summary cancels the approval" {
   play(() => {
     scene = with_points()
     water = ask_hine(scene)
     hine_approves(scene)
-    match each(0..4) {
+    match each(0..5) {
       0 => requote(scene, passage => { passage.kept[10] = false })
       1 => requote(scene, passage => { passage.lead_in = "Only one marae said:" })
       2 => requote(scene, passage => { passage.follow_on = "Nobody agreed." })
+      3 => rewrite(scene, water, writing => { writing.summary = "Few people minded." })
       else => rewrite(scene, water, writing => { writing.title = "Minor complaints" })
     }
 
@@ -124,23 +151,25 @@ test "only the person who is quoted can answer, and only to what they were shown
   })
 }
 
-test "if an approval races with a new heading, it never counts for that heading" {
+test "if an approval races with a new heading or summary, it never counts for that" {
   play(() => {
     scene = with_points()
     water = ask_hine(scene)
     seen = Seen.of(shown_to_hine(scene))
     was = scene.staff.send(Server.themes.one(scene.id, water)).writing
-    retitled = Edit.of(was, Writing { ..was, title: "Minor complaints" })
+    written =
+      each(Writing { ..was, title: "Minor complaints" }, Writing { ..was, summary: "Few minded." })
     simulate(only: [], () => {
       _ = tasks.map_index(2, racer => if racer == 0 {
         _ = scene.hine.post_call(Server.approvals.approve(scene.id, 1, seen, "Hine"))
       } else {
-        _ = scene.staff.send(Server.themes.write(scene.id, water, retitled))
+        _ = scene.staff.send(Server.themes.write(scene.id, water, Edit.of(was, written)))
       })
     })
 
     shown = shown_to_hine(scene)
-    expect shown.paragraph.heading == "Minor complaints" and shown.consent is :waiting
+    expect shown.paragraph.heading == written.title and shown.paragraph.summary == written.summary
+    expect shown.consent is :waiting
   })
 }
 
@@ -223,6 +252,22 @@ test "staff pick the words to quote, change the paragraph, and remove it" with t
     tab.click("Remove the quotation of point 1")
     tab.click("Remove it")
     expect tab.is_visible("Nobody is quoted in this theme.")
+  })
+}
+
+test "staff are warned about the summary, and see it in what they're asking to have approved"
+    with test_tabs {
+  play(() => {
+    scene = with_points()
+    tab = scene.staff.open_tab("/desk/{scene.id}/themes/{answer_all(scene)}")
+    expect tab.has_text(
+      css(".field", showing: "What we heard"),
+      "Changing this summary cancels the approval",
+    )
+    tab.type("What we heard", "Most opposed the outfall.")
+    tab.click("Save")
+    tab.click("Quote point 1")
+    expect tab.texts(css("dialog .summary")) == ["Most opposed the outfall."]
   })
 }
 

@@ -51,8 +51,9 @@ pub data Passage { lead_in: Prose, kept: List<Bool>, follow_on: Prose }
 // `credit` is the name that they asked to be quoted under. If it's blank, they aren't named.
 pub type Consent = waiting | approved(credit: Credit) | declined(note: Note)
 
-// An answer that a change has cancelled, with the wording that it was given to.
-pub data EarlierAnswer { heading: Text, passage: Passage, consent: Consent }
+// An answer that a change has cancelled, with the wording that it was given to. One that was saved
+// with no summary was given without seeing any.
+pub data EarlierAnswer { heading: Text, summary: Text = "", passage: Passage, consent: Consent }
 
 // A point has at most one, which is saved under the point's key.
 pub data Quotation {

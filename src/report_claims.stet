@@ -64,7 +64,9 @@ spec fn is_true_section(db: State, id: Text, shown: Section) -> Bool {
   not shown.point_numbers.is_empty()
     and (every number in shown.point_numbers { has_theme_of(db, (id, number), shown) })
     and are_approved_quotations(db, id, shown.point_numbers, shown.quotations)
-    and every quotation in shown.quotations { quotation.paragraph.heading == shown.title }
+    and every quotation in shown.quotations {
+      quotation.paragraph.heading == shown.title and quotation.paragraph.summary == shown.summary
+    }
 }
 
 // The section has the heading, the summary and the response of this point's own theme.

@@ -83,8 +83,8 @@ export mutation write(
   Writing { title, summary, response } = writing
   theme = Theme { title, summary, response }
   own_words.check_edit(db, staff, consultation_id, saved.writing(), theme.writing())
-  if title != saved.title {
-    quoting.cancel_answers_under(edit db, edit tx, (consultation_id, id), saved.title)
+  if title != saved.title or summary != saved.summary {
+    quoting.cancel_answers_under(edit db, edit tx, (consultation_id, id), saved)
   }
 
   db.themes.put((consultation_id, id), theme)

@@ -8,11 +8,11 @@ import ../../src/consultations
 import ../../src/paragraphs { Paragraph, Proposal, Request }
 import ../../src/points { OwnPoint }
 import ./layout { Field, LongField, Narrow }
-import ./quotation_parts { Changes, ConsentBadge, QuotedParagraph }
+import ./quotation_parts { Changes, ConsentBadge, QuotedParagraph, Summary }
 
 // This stands for what the screen shows while the point isn't quoted.
 const no_proposal = Proposal {
-  paragraph: Paragraph { heading: "", lead_in: "", quoted: "", follow_on: "" },
+  paragraph: Paragraph { heading: "", summary: "", lead_in: "", quoted: "", follow_on: "" },
   consent: :waiting,
 }
 
@@ -76,6 +76,7 @@ view Approval(
       <div class="end"><ConsentBadge request={request}/></div>
     </div>
     <h2>{@paragraph.heading}</h2>
+    <Summary text={@paragraph.summary}/>
     <QuotedParagraph paragraph={@paragraph} credit={@credit}/>
   </div>
   <Source text={point.text} kept={request.kept}/>
@@ -162,6 +163,6 @@ view Answers(
     }
   </div>
   <p class="muted">
-    "Your point has to be accounted for either way. You can change your answer until the report is published, but not afterwards. If staff change the quotation, its paragraph or its heading, they have to ask you again."
+    "Your point has to be accounted for either way. You can change your answer until the report is published, but not afterwards. If staff change the quotation, its paragraph, or the heading or summary above it, they have to ask you again."
   </p>
 }

@@ -6,16 +6,17 @@ import ../../src/paragraphs { Paragraph }
 import ../../src/quoting
 import ../../src/sorting { StaffPoint }
 import ./layout { LongField }
-import ./quotation_parts { QuotedParagraph }
+import ./quotation_parts { QuotedParagraph, Summary }
 
 // This stands for the contributor's name until they've said how they want to be credited.
 pub const credit_to_come = "name as they choose"
 
-pub view QuotationEditor(consultation_id: Str, point: StaffPoint, on.close) {
+pub view QuotationEditor(consultation_id: Str, point: StaffPoint, summary: Str, on.close) {
   var draft = Draft.of(point.passage)
   live kept = @draft.kept.map(is_kept => is_kept.value() == true)
   live preview = Paragraph {
     heading: point.theme_title,
+    summary,
     lead_in: @draft.lead_in.text(),
     quoted: excerpt.quote(point.text, @kept) else "",
     follow_on: @draft.follow_on.text(),
@@ -52,6 +53,7 @@ pub view QuotationEditor(consultation_id: Str, point: StaffPoint, on.close) {
       <div class="stack preview">
         <p class="eyebrow">"What {point.author} will be asked to approve"</p>
         <h3>{@preview.heading}</h3>
+        <Summary text={@preview.summary}/>
         <QuotedParagraph paragraph={@preview} credit={credit_to_come}/>
       </div>
       <footer>

@@ -1,9 +1,13 @@
-// How a quotation is drawn. The contributor's screen and the report use the same view, so what is
-// approved is what is published.
+// How a quotation is drawn. The contributor's screen and the report use the same views, so what
+// is approved is what is published.
 import extra/diff_view
 import extra/prose_diff
 import ../../share/texts { has_content }
 import ../../src/paragraphs { Paragraph, Request }
+
+pub view Summary(text: Str) {
+  if not text.is_blank() { <p class="prose summary">{text}</p> }
+}
 
 pub view QuotedParagraph(paragraph: Paragraph, credit: Str) {
   <p class="prose quoted-paragraph">
@@ -33,6 +37,6 @@ pub view Changes(before: Paragraph, after: Paragraph) {
 }
 
 fn as_prose(paragraph: Paragraph) -> List<prose_diff.Paragraph> {
-  Paragraph { heading, lead_in, quoted, follow_on } = paragraph
-  prose_diff.from_text("{heading}\n{lead_in} “{quoted}” {follow_on}")
+  Paragraph { heading, summary, lead_in, quoted, follow_on } = paragraph
+  prose_diff.from_text("{heading}\n{summary}\n{lead_in} “{quoted}” {follow_on}")
 }

@@ -9,7 +9,7 @@ import ../../src/progress { Standing }
 import ../../src/report { Entry, Report, Section }
 import ./layout { Layout }
 import ./point_parts { standing_label }
-import ./quotation_parts { QuotedParagraph }
+import ./quotation_parts { QuotedParagraph, Summary }
 
 view ReportScreen(id: Text) at "/reports/{id}" in Layout {
   live published = await Server.report.published(id)
@@ -74,7 +74,7 @@ view Totals(shown: Report) {
 view ThemeSection(section: Section) {
   <section class="stack">
     <h2>{section.title}</h2>
-    if not section.summary.is_blank() { <p class="prose">{section.summary}</p> }
+    <Summary text={section.summary}/>
     for i, quotation in section.quotations key i {
       <QuotedParagraph paragraph={quotation.paragraph} credit={quotation.credit}/>
     }

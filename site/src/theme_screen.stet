@@ -71,6 +71,7 @@ view ThemeScreen(id: Text, theme_id: Text) at "/desk/{id}/themes/{theme_id}" in 
       key={point.number}
       consultation_id={id}
       point={point}
+      summary={@theme.writing.summary}
       on.close={@quoting_number = none}
     />
   }
@@ -97,7 +98,7 @@ view WritingForm(consultation_id: Str, theme: ListedTheme, is_published: Bool) {
     />
     <LongField
       label="What we heard"
-      hint="Sum up these points in the council's own words."
+      hint="Sum up these points in the council's own words. Changing this summary cancels the approval of every quotation under it."
       value={edit @draft.summary}
       readonly={is_published}
     />
