@@ -3,6 +3,8 @@ import server/scenarios { TestClient, anonymous, checkpoint }
 import ./account { mailed_code, signed_in }
 import ./main { play }
 import ./people
+import ./points { with_points }
+import ./publishing { get_ready, try_to_publish }
 import ./reset
 import ./roles { Role }
 
@@ -71,5 +73,16 @@ test "an invitation can be withdrawn, but only until it's accepted" with scenari
     (bo, bo_id) = invited("bo")
     expect admin.post_call(Server.people.withdraw(bo_id)).status() == 409
     expect bo.send(Server.account.my_name()) == "bo"
+  })
+}
+
+// ## Disabling someone who is quoted
+
+test "staff can't lock an approval in by disabling its author" with scenarios {
+  play(() => {
+    scene = with_points()
+    _ = get_ready(scene)
+    scene.staff.send(Server.people.set_disabled(id_of(scene.staff, "Hine"), true))
+    expect try_to_publish(scene) == "The quotation from point 1 hasn't been approved."
   })
 }
