@@ -135,6 +135,16 @@ spec fn keeps_answered_paragraphs(before: State, after: State) -> Bool {
   }
 }
 
+// Everyone who has an approval in a draft can still sign in to take it back.
+fn has_no_locked_approval(db: State, accounts: members.Members) -> Bool {
+  drafts = db.consultations.all().keys().filter(id => is_unpublished(db, id))
+  drafts.flat_map(id => db.quotations.all().under(id).keys()).all(key => {
+    point = db.points.get(key) else return true
+    accounts.get(point.author_id)?.disabled != true
+      or db.quotations.get(key)?.consent is not some(:approved(_))
+  })
+}
+
 fn has_quotations_in_place(before: State, after: State) -> Bool {
   after.quotations.all_changes(before.quotations, (key, old_quotation, quotation) => {
     old_quotation?.theme_id == quotation?.theme_id or is_in_place(after, key)

@@ -69,6 +69,12 @@ pub State is saved_state.Stored {
       proved require if before.is_valid() { keeps_answered_paragraphs(before, after) }
     }
 
+    // This reads every draft's quotations. Only staff can disable someone, so others are spared it.
+    tx.guard_rule(
+      "a disabled account has no approval in a draft",
+      not is_staff or has_no_locked_approval(after, tx.members),
+    )
+
     answered = tx.keeps_rule(
       "a report accounts for every point",
       is_published_only_if(before, after, id => accounts_for_every_point(after, id)),

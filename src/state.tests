@@ -188,6 +188,28 @@ test "changing a heading or a summary cancels the approvals under it" {
   ) == rule
 }
 
+test "a disabled account has no approval in a draft" {
+  (consent, is_published, is_disabled) = (
+    each(records.Consent.approved(""), :declined(""), :waiting),
+    each(false, true),
+    each(false, true),
+  )
+  var tx = saved_state.fake_tx("staff", closing_time, Role.staff.rank())
+  id = members.add_account(edit tx, "tama", members.no_password(), database).id
+  if is_disabled {
+    members.disable(edit tx, id, members.allowed_by_app(), database)
+  }
+
+  var db = quoted_state(consent)
+  add_point(edit db, 1, id)
+  move_point(edit db, 1, :in_theme("water"))
+  if is_published { publish(edit db) }
+  saved_state.run_rules(db, db, edit tx)
+  is_locked_in = consent is :approved(_) and is_disabled and not is_published
+  expect tx.broken_rule.map(rule => "{rule.text()}")
+    == if is_locked_in { some("a disabled account has no approval in a draft") } else { none }
+}
+
 test "a quotation is under its point's theme, and fits its source" {
   expect broken_by("staff", before: quoted_state(:waiting), db => move_point(edit db, 1, :unsorted))
     == "a quotation is under its point's theme"
