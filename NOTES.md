@@ -11,7 +11,6 @@
 - **May staff enter what was said at a hui?** Not yet. Everyone submits their own words, so that nobody else can approve a quotation for them.
 - **Who approves for an iwi, hapū or marae?** Whoever submitted the point. The app doesn't check whom they speak for, or the name that they ask to be quoted under.
 - **Is one response enough for all the points in a theme?** It's taken to be. The app can't judge whether a response is a good one, so contributors see it while it's still a draft.
-- **Should disabling an account cancel its approvals?** It doesn't, although that person can then no longer sign in to change their mind. So any of the staff can lock an approval in, by disabling its author until the report is out.
 - **Should the approval form start with a contributor's name?** It starts with none, and has a button that fills theirs in. To start with it, the app would have to remember who has chosen not to be named, even after their quotation is removed.
 - **Is the te reo Māori right for this rohe?** The screens are in English with a few Māori words, which mana whenua should review, along with the app's name.
 
@@ -35,7 +34,7 @@
 
 5. A quotation has its source's own words, in their order, and every omission is marked.
 6. Only the person who is quoted can approve or decline, and only the wording that they were shown.
-7. A quotation is only published under the heading and summary, and in the paragraph, that its author saw and approved. Changing any of those, or the quotation, cancels their answer. Changing the response doesn't.
+7. A quotation is only published under the heading and summary, and in the paragraph, that its author saw and approved. Changing any of those, or the quotation, cancels their answer. Changing the response doesn't. Disabling their account cancels their approval too, so no unpublished report has one from someone who has been disabled since they gave it.
 
 ### The report
 
@@ -58,9 +57,11 @@
 - A contributor chooses the name on each quotation, or none, and can change their answer until the report is published. The form starts with no name, unless it's asking again about a quotation that they'd approved under one.
 - Putting the old wording back doesn't bring an approval back.
 - An approval that was saved before the approval screen showed the summary still stands, until that summary changes.
+- Staff are asked before they disable an account, and are told how many approvals that will cancel. If the number changes meanwhile, they have to press again. The account's declines, its points and published reports stay as they are, and enabling it restores no approval. “What's left” marks a quotation that's waiting on a disabled account.
+- If saved data has an approval in a draft from an account that's disabled, it's cancelled as the server starts. One from an account that an earlier release disabled and then enabled stands, since that left no trace.
 - A declined or unanswered quotation holds the report up until it's approved or removed.
 - If a question, a quotation, a report or a ticked point's place changes while someone has it open, their next press to answer, publish or move it is stopped, and they're told why. A second press goes ahead.
 - A quoted point can't be moved until its quotation is removed, and a theme can't be removed while it has points.
 - No two themes in a consultation share a title, whatever its case, spacing or hidden characters. A theme with no points is left out of the report.
 - The check for pasted words ignores case, macrons and hidden characters such as soft hyphens, and reads punctuation as a space. It allows what was already in the question or in the text being edited. It can't spot a shorter phrase, a paraphrase, a name, or a paste that's disguised on purpose.
-- A contributor is mailed when they're asked to approve, when a change cancels their answer, and when a report that has one of their standing points is published. They aren't mailed when their quotation is removed.
+- A contributor is mailed when they're asked to approve, when a change cancels their answer, and when a report that has one of their standing points is published. They aren't mailed when their quotation is removed. No request is mailed to a disabled account, and enabling it mails one for each quotation that's waiting.

@@ -29,6 +29,7 @@ Proved of what the server is asked and what it answers:
 | **A point's words are saved as they were sent,** and only if they came with the consultation's title and question as they're now worded (src/points.stet). | That the page sends back the question that it drew, and that a good point is taken. |
 | **A quotation is word for word.** Its text is just the chosen words, in order, with one “[…]” for each gap, at its ends too (share/excerpt.stet). | Splitting a point into words, which is tested for every Unicode character. |
 | **An answer is to the paragraph that was shown.** The approval screen is sent the saved paragraph, heading and summary. Approving or declining succeeds exactly when the point's author sends those back, with their last answer, just as they're now saved, and the report is still a draft. It then saves the answer that they gave (src/approvals.stet). | That the page draws what it was sent, sends back what it drew, and notices a change while it's being read. The name that the form offers. Any new way to answer would need a claim of its own. |
+| **Cancelling someone's approvals misses none.** Each that they've given in a draft goes back to waiting, and no other quotation changes (src/quoting.stet). | That disabling an account does this, which is checked on every change that staff make, and the number that staff are told. |
 | **The report accounts for every point.** Its register has one true line for each. A point that has a theme is in exactly one section, with that theme's heading, summary and response. No point in a published report is unanswered (src/report_claims.stet). | The order of the sections, the dates and the count of contributors. |
 | **The report has the approved quotations, and no others.** Each is in its point's section, with that point's words, and the heading, summary, paragraph and name that were approved. | Drawing the report. |
 | **A contributor is told what the report says.** Their list for a consultation has all of their own points and no others, and each has the register's outcome and its section's response (src/points.stet). | That each is shown with its own words, and that “My points” lists every consultation that they've answered. |
@@ -39,6 +40,7 @@ These proofs are about calls that don't panic. They trust Stet's store, its sign
 
 Checked on every change, and not proved:
 - Staff don't paste ten words in a row from one of a consultation's points into its themes, paragraphs or reasons. The mutations and the rule search separately, and both are tested against a plain model. NOTES.md says what neither looks at.
+- No change by staff, who alone can disable an account, leaves a disabled account with an approval in a draft.
 - A saved quotation fits its point's words.
 - A point has its author's words until it's withdrawn, and none afterwards. The proofs about the report rely on this check.
 - One account raises at most 500 points in a consultation.

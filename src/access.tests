@@ -201,7 +201,7 @@ fn pry_until_published(scene: Scene, number: Int) {
 // List what a lower role may use after `except`, so that a route that's added later is refused too.
 const only_for_admins = """
   /_calls/people/* except /_calls/people/list /_calls/people/invite /_calls/people/withdraw
-  /_calls/people/set_disabled
+  /_calls/people/approval_count /_calls/people/disable /_calls/people/enable
   """
 
 // This is called for each of two users, on one server. If the test can't make an export work, it
@@ -230,7 +230,7 @@ fn set_up_users(name: Str) -> Customer {
       "/_calls/sorting/*",
     ],
     refused: [(signed_out, "/_calls/account/my_name"), (clerk, only_for_admins)],
-    leavers: [(leaver, admin.new_call(Server.people.set_disabled(leaver_id, true)))],
+    leavers: [(leaver, admin.new_call(Server.people.disable(leaver_id, Seen.of(0))))],
   }
 }
 

@@ -32,6 +32,14 @@ pub fn ask_for_approval(db: State, edit tx: Tx, key: PointKey) {
   })
 }
 
+// Any request that's still queued is replaced, so that they get one for each quotation.
+pub fn ask_for_each_waiting(db: State, edit tx: Tx, author_id: Text) {
+  Notices {}.remove_for(edit tx, author_id)
+  for key in db.points.all_with_key(it => it.author, author_id).keys() {
+    if db.quotations.get(key)?.consent == :waiting { ask_for_approval(db, edit tx, key) }
+  }
+}
+
 // Each person is told once, however many points they raised.
 pub fn announce_report(db: State, edit tx: Tx, consultation_id: Str) {
   points = db.points.all().under(consultation_id).values()
@@ -54,6 +62,9 @@ pub fn send_all() {
 
 fn send(mailer: Mailer, site_url: Href, job: jobs.Job<Notice>) {
   member = database.members().get(job.value.user_id) else return
+
+  // They couldn't sign in to answer. They're asked when their account is enabled.
+  if member.disabled and job.value.news is :quotation_to_answer(_) { return }
   address =
     smtp.Address.parse_international(member.name) else fail jobs.give_up(error.other("bad address"))
   (subject, text) = wording(site_url, job.value)

@@ -3,7 +3,7 @@
 import json { Json }
 import server/private_rows
 import ../share/excerpt
-import ./records { Consent, Passage, PointKey, Quotation }
+import ./records { Cancellation, Consent, Passage, PointKey, Quotation }
 import ./state { State }
 
 // The heading and the summary are its theme's, and are printed above it.
@@ -12,8 +12,13 @@ pub data Paragraph { heading: Text, summary: Text, lead_in: Text, quoted: Text, 
 // A paragraph, and what the person who is quoted has said to it.
 pub data Proposal { paragraph: Paragraph, consent: Consent }
 
-// `earlier` is what they last answered, if the paragraph has been changed since.
-pub data Request { current: Proposal, kept: List<Bool>, earlier: Proposal? }
+// `earlier` is what they last answered, if that has been cancelled since.
+pub data Request {
+  current: Proposal,
+  kept: List<Bool>,
+  earlier: Proposal?,
+  cancelled_by: Cancellation?,
+}
 
 // A paragraph that has been approved, and the name to print with it.
 pub data Credited { paragraph: Paragraph, credit: Text }
@@ -46,6 +51,7 @@ pub fn request(db: State, key: PointKey, source: Str) -> Request? {
       paragraph: paragraph(was.heading, was.summary, was.passage, source),
       consent: was.consent,
     }),
+    cancelled_by: earlier?.cancelled_by,
   }
 }
 

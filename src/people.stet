@@ -4,12 +4,16 @@
 //
 // Nothing here sets a password or an address, since whoever can do that can sign in as anyone, and
 // read what's private to them. People choose their own passwords, by a link that's mailed to them.
+import calls { Seen }
 import server/backend { After, Staff, Tx }
 import server/members
 import server/password_reset
+import server/rules
 import ./account
 import ./account { UserName }
 import ./account_mail
+import ./notices
+import ./quoting
 import ./roles
 import ./roles { Role }
 import ./state { database, State }
@@ -79,17 +83,39 @@ export mutation set_role(staff: Staff, edit _db: State, edit tx: Tx, id: Text, r
   members.set_role(edit tx, id, role.rank(), members.as_staff(staff), database)
 }
 
-// For someone who has left. They're signed out and can't sign in, and their rows stay.
-export mutation set_disabled(
+// How many approvals disabling someone would cancel.
+export query approval_count(_staff: Staff, db: State, id: Text) -> Int {
+  quoting.approved_in_drafts(db, id).size
+}
+
+// For someone who has left. They're signed out and can't sign in. Their rows stay, but their
+// approvals in drafts are cancelled.
+export mutation disable(
   staff: Staff,
-  edit _db: State,
+  edit db: State,
   edit tx: Tx,
   id: Text,
-  is_disabled: Bool,
+  seen_count: Seen<Int>,
 ) {
-  if is_disabled {
-    members.disable(edit tx, id, members.as_staff(staff), database)
-  } else {
-    members.enable(edit tx, id, members.as_staff(staff), database)
-  }
+  members.disable(edit tx, id, members.as_staff(staff), database)
+  seen_count.check_unchanged(
+    approval_count(staff, db, id),
+    message: "The number of approvals that this would cancel has changed. Press Disable again to see it.",
+  )
+  quoting.cancel_approvals_by(edit db, id)
+}
+
+export mutation enable(staff: Staff, edit db: State, edit tx: Tx, id: Text) {
+  was_disabled = tx.members.get(id)?.disabled == true
+  members.enable(edit tx, id, members.as_staff(staff), database)
+  if was_disabled { notices.ask_for_each_waiting(db, edit tx, id) }
+}
+
+// Saved data may have an account that an earlier release disabled without cancelling its approvals.
+pub fn cancel_locked_approvals() {
+  database.change(rules.no_caller(), (db, tx) => {
+    for member in tx.members.list().items {
+      if member.disabled { quoting.cancel_approvals_by(edit db, member.id) }
+    }
+  })
 }

@@ -1,12 +1,23 @@
-import test_tabs { open_tab }
-import server/scenarios { TestClient, anonymous, checkpoint }
+import tasks
+import test_tabs { css, open_tab }
+import server/scenarios { TestClient, anonymous, checkpoint, kill, start, wait }
 import ./account { mailed_code, signed_in }
-import ./main { play }
+import ./consultations { river_plan }
+import ./main { play, play_with_old_data }
+import ./notices { mail_to }
 import ./people
-import ./points { with_points }
+import ./points { Scene, raising, with_points }
 import ./publishing { get_ready, try_to_publish }
+import ./quoting {
+  answer_quotation, ask_hine, consents, hine_approves, quote_whole, requote, shown_to_hine,
+}
+import ./records { Consent }
 import ./reset
 import ./roles { Role }
+import ./sorting { put }
+import ./themes { rewrite }
+import ./report
+import ./approvals
 
 // Returns someone whom the admin has invited, and their account's id.
 pub fn invited(name: Str, role: Role = :contributor) -> (TestClient, Text) {
@@ -19,6 +30,10 @@ pub fn invited(name: Str, role: Role = :contributor) -> (TestClient, Text) {
 fn id_of(staff: TestClient, name: Str) -> Text {
   everyone = staff.send(Server.people.list())
   copy (everyone.first_where(it => it.email == "{name}@example.com") else panic("not listed")).id
+}
+
+fn disable_as(staff: TestClient, id: Str) {
+  staff.send(Server.people.disable(id, Seen.of(staff.send(Server.people.approval_count(id)))))
 }
 
 test "an admin invites someone as staff, demotes them, and disables them"
@@ -37,6 +52,8 @@ test "an admin invites someone as staff, demotes them, and disables them"
     office.click("Make ann@example.com contributor")
     expect ann.send(Server.people.list()) fails e and e.kind is :forbidden
     office.click("Disable ann@example.com")
+    expect office.is_visible("They won't be able to sign in.")
+    office.click("Disable it")
     expect ann.send(Server.people.list()) fails e and e.kind is :signed_out
   })
 }
@@ -47,7 +64,8 @@ test "staff can't give a role, or change their equals or an admin" with scenario
     inviting = Server.people.invite("cy", "cy@example.com", :staff)
     expect ann.send(inviting) fails e and e.kind is :forbidden
     for person in ann.send(Server.people.list()) {
-      expect ann.send(Server.people.set_disabled(person.id, true)) fails e and e.kind is :forbidden
+      expect disable_as(ann, person.id) fails e and e.kind is :forbidden
+      expect ann.send(Server.people.enable(person.id)) fails e and e.kind is :forbidden
     }
   })
 }
@@ -55,9 +73,9 @@ test "staff can't give a role, or change their equals or an admin" with scenario
 test "an admin can disable another, even the first, but not themselves" with scenarios {
   play(() => {
     ((ann, ann_id), first) = (invited("ann", :admin), signed_in("admin"))
-    ann.send(Server.people.set_disabled(id_of(ann, "admin"), true))
+    disable_as(ann, id_of(ann, "admin"))
     expect first.send(Server.people.list()) fails e and e.kind is :signed_out
-    expect ann.send(Server.people.set_disabled(ann_id, true)) fails e and e.kind is :forbidden
+    expect disable_as(ann, ann_id) fails e and e.kind is :forbidden
   })
 }
 
@@ -82,7 +100,138 @@ test "staff can't lock an approval in by disabling its author" with scenarios {
   play(() => {
     scene = with_points()
     _ = get_ready(scene)
-    scene.staff.send(Server.people.set_disabled(id_of(scene.staff, "Hine"), true))
+    disable_as(scene.staff, id_of(scene.staff, "Hine"))
     expect try_to_publish(scene) == "The quotation from point 1 hasn't been approved."
+  })
+}
+
+// A closed consultation whose only point is Tama's, which is quoted and has his answer.
+fn quoting_tama(people: Scene, consent: Consent) -> Scene {
+  scene = Scene { ..people, id: people.staff.send(Server.consultations.open(river_plan())) }
+  _ = scene.tama.send(raising(scene.id, "Plant the banks."))
+  banks = scene.staff.send(Server.themes.add(scene.id, "Banks"))
+  rewrite(scene, banks, writing => { writing.response = "We will." })
+  put(scene, 1, :in_theme(banks))
+  quote_whole(scene.staff, scene.id, 1)
+  answer_quotation(scene.tama, scene.id, 1, consent)
+  scene.staff.send(Server.consultations.close_now(scene.id))
+  scene
+}
+
+test "disabling cancels someone's approvals in drafts, and enabling asks for them again"
+    with scenarios, test_tabs {
+  play(() => {
+    hines = with_points()
+    _ = get_ready(hines)
+    staff = hines.staff
+    drafts = [quoting_tama(hines, :approved("Tama")), quoting_tama(hines, :approved(""))]
+    (declined, published) =
+      (quoting_tama(hines, :declined("Kāo.")), quoting_tama(hines, :approved("Tama")))
+    expect try_to_publish(published) == ""
+    report = staff.send(Server.report.published(published.id))
+    wait(20s)
+
+    (office, since) = (staff.open_tab("/people"), checkpoint())
+    office.click("Disable Tama@example.com")
+    expect office.has_text(css("dialog"), "This will cancel 2 approvals")
+    office.click("Cancel")
+    expect consents(staff, drafts[0].id) == [:approved("Tama")]
+    office.click("Disable Tama@example.com")
+    office.click("Disable it")
+    for draft in drafts {
+      expect try_to_publish(draft) == "The quotation from point 1 hasn't been approved."
+      expect staff.open_tab("/desk/{draft.id}/checklist").texts(css(".unapproved .badge"))
+        == ["Their account is disabled", "Waiting for approval"]
+    }
+
+    expect mail_to("Tama", since).is_empty()
+    expect consents(staff, declined.id) == [:declined("Kāo.")]
+    expect staff.send(Server.publishing.checklist(declined.id)).waiting_on_disabled.is_empty()
+    expect staff.send(Server.report.published(published.id)) == report
+    expect consents(staff, hines.id) == [:approved("Hine")]
+
+    office.click("Enable Tama@example.com")
+    staff.send(Server.people.enable(id_of(staff, "Tama")))  // A colleague presses it too.
+    mails = mail_to("Tama", since)
+    expect mails.size == 2
+    for draft in drafts {
+      expect mails.any(text => text.contains("/my-points/{draft.id}/1"))
+      expect staff.open_tab("/desk/{draft.id}/checklist").texts(css(".unapproved .badge"))
+        == ["Waiting for approval"]
+    }
+
+    tab = signed_in("Tama").open_tab("/my-points/{drafts[0].id}/1")
+    expect tab.has_text(css(".alert"), "cancelled when your account was disabled")
+    tab.click("Approve")
+    expect try_to_publish(drafts[0]) == "" and consents(staff, drafts[1].id) == [:waiting]
+  })
+}
+
+test "a request that's made while an account is disabled is only mailed once it's enabled"
+    with scenarios, test_tabs {
+  play(() => {
+    scene = with_points()
+    water = ask_hine(scene)
+    hine_approves(scene)
+    wait(20s)
+    (hine_id, since) = (id_of(scene.staff, "Hine"), checkpoint())
+    disable_as(scene.staff, hine_id)
+    requote(scene, passage => { passage.follow_on = "Nobody agreed." })
+    put(scene, 3, :in_theme(water))
+    quote_whole(scene.staff, scene.id, 3)
+    expect mail_to("Hine", since).is_empty()
+
+    scene.staff.send(Server.people.enable(hine_id))
+    expect mail_to("Hine", since).size == 2
+    tab = signed_in("Hine").open_tab("/my-points/{scene.id}/1")
+    expect tab.texts(css(".card del")) == ["Others"] and tab.texts(css(".card ins")) == ["Nobody"]
+  })
+}
+
+test "Disable is stopped if it would cancel an approval that staff weren't told of"
+    with scenarios, test_tabs {
+  play(() => {
+    scene = with_points()
+    _ = ask_hine(scene)
+    office = scene.staff.open_tab("/people")
+    office.click("Disable Hine@example.com")
+    hine_approves(scene)
+    office.click("Disable it")
+    expect office.has_text(css("body"), "Press Disable again")
+    expect shown_to_hine(scene).consent == :approved("Hine")
+    office.click("Disable Hine@example.com")
+    expect office.has_text(css("dialog"), "This will cancel 1 approval that")
+  })
+}
+
+test "if an approval races with disabling its author, just one of them succeeds" with scenarios {
+  play(() => {
+    scene = with_points()
+    _ = ask_hine(scene)
+    racers = [
+      (copy scene.hine, Server.approvals.approve(scene.id, 1, Seen.of(shown_to_hine(scene)), "")),
+      (copy scene.staff, Server.people.disable(id_of(scene.staff, "Hine"), Seen.of(0))),
+    ]
+    simulate(only: [], () => {
+      replies = tasks.map_index(2, i => racers[i].0.post_call(racers[i].1))
+      expect replies.count(reply => reply.status() == 200) == 1
+    })
+
+    is_disabled = scene.staff.send(Server.people.list()).any(person => person.is_disabled)
+    expect is_disabled == (consents(scene.staff, scene.id) == [:waiting])
+  })
+}
+
+test "an approval that an earlier release locked in is cancelled at the start" with scenarios {
+  play_with_old_data(() => {
+    scene = with_points()
+    _ = get_ready(scene)
+    (draft, published) = (quoting_tama(scene, :approved("")), quoting_tama(scene, :approved("")))
+    expect try_to_publish(published) == ""
+    tama_id = id_of(scene.staff, "Tama")
+    kill()
+    start(["DISABLED={tama_id}"])
+    expect [draft, published, copy scene].flat_map(it => consents(scene.staff, it.id))
+      == [:waiting, :approved(""), :approved("Hine")]
   })
 }

@@ -3,26 +3,42 @@ import calls { Seen }
 import codec
 import json
 import sha256
-import server/backend { Now, Staff, Tx }
+import server/backend { Now, Request, Staff, Tx }
 import ./access
 import ./notices
 import ./progress
 import ./records { Consultation }
 import ./report { Report }
 import ./sorting { StaffPoint }
-import ./state { State }
+import ./state { State, database }
 
-pub data Checklist { is_open: Bool, unanswered: List<StaffPoint>, unapproved: List<StaffPoint> }
+pub data Checklist {
+  is_open: Bool,
+  unanswered: List<StaffPoint>,
+  unapproved: List<StaffPoint>,
+  waiting_on_disabled: List<Int>,  // the points whose authors can't sign in to answer
+}
 
 // `version` stands for everything in the report, which may be too long to send back.
 pub data Preview { report: Report, version: Text, is_ready: Bool }
 
-export query checklist(staff: Staff, db: State, now: Now, id: Text) -> Checklist {
-  Checklist {
-    is_open: now < access.consultation(db, id).closes_at,
-    unanswered: progress.unanswered(db, id).map(key => sorting.staff_point(db, staff, key)),
-    unapproved: progress.unapproved(db, id).map(key => sorting.staff_point(db, staff, key)),
-  }
+// A query that took `db` couldn't read the accounts.
+export query checklist(staff: Staff, request: Request, now: Now, id: Text) -> Checklist {
+  accounts = database.members()
+  database.read(request, db => {
+    unapproved = progress.unapproved(db, id)
+    on_disabled = unapproved.filter(key => {
+      db.quotations.get(key)?.consent == :waiting
+        and accounts.get(access.any_point(db, staff, key).author_id)?.disabled == true
+    })
+
+    Checklist {
+      is_open: now < access.consultation(db, id).closes_at,
+      unanswered: progress.unanswered(db, id).map(key => sorting.staff_point(db, staff, key)),
+      unapproved: unapproved.map(key => sorting.staff_point(db, staff, key)),
+      waiting_on_disabled: on_disabled.map(key => key.1),
+    }
+  })
 }
 
 export query preview(staff: Staff, db: State, now: Now, id: Text) -> Preview {

@@ -7,7 +7,7 @@ import ./access
 import ./notices
 import ./own_words
 import ./paragraphs { Proposal }
-import ./records { EarlierAnswer, Passage, PointKey, Quotation, Theme, ThemeKey }
+import ./records { Cancellation, EarlierAnswer, Passage, PointKey, Quotation, Theme, ThemeKey }
 import ./state { State }
 
 // The saved passage, or else the one that a new quotation starts from, which keeps every word.
@@ -38,7 +38,7 @@ export mutation save(
   was_waiting = db.quotations.get(key)?.consent == :waiting
   var quotation = db.quotations.get(key) else Quotation { theme_id, passage }
   if quotation.passage != passage {
-    cancel_answer(edit quotation, access.theme(db, staff, (consultation_id, theme_id)))
+    cancel_answer(edit quotation, access.theme(db, staff, (consultation_id, theme_id)), :rewording)
     quotation.passage = passage
   } else if quotation.consent is :declined(_) {
     fail calls.invalid("This wording has been declined. Change it before you ask again.")
@@ -70,7 +70,7 @@ export mutation remove(
 // again.
 pub fn cancel_answers_under(edit db: State, edit tx: Tx, theme: ThemeKey, was: Theme) {
   for key in db.quotations.all_with_key(it => it.answered_under, theme).keys() {
-    _ = db.quotations.update(key, quotation => cancel_answer(edit quotation, was))
+    _ = db.quotations.update(key, quotation => cancel_answer(edit quotation, was, :rewording))
     notices.ask_for_approval(db, edit tx, key)
   }
 
@@ -79,14 +79,49 @@ pub fn cancel_answers_under(edit db: State, edit tx: Tx, theme: ThemeKey, was: T
   }
 }
 
+// The approvals that someone could still take back.
+pub fn approved_in_drafts(db: State, author_id: Text) -> List<PointKey> {
+  claim every key: PointKey { result.has(key) == is_draft_approval(db, author_id, key) }
+
+  db.points.all_with_key(it => it.author, author_id).keys().filter(key => {
+    db.quotations.get(key)?.consent is some(:approved(_))
+      and db.consultations.get(key.0)?.published_at is none
+  })
+}
+
+spec fn is_draft_approval(db: State, author_id: Text, key: PointKey) -> Bool {
+  db.points.row(key)?.author_id == author_id
+    and db.quotations.row(key)?.consent is some(:approved(_))
+    and db.consultations.row(key.0)?.published_at is none
+}
+
+// Someone who can't sign in can't change their mind, so their approvals can't be relied on.
+pub fn cancel_approvals_by(edit db: State, author_id: Text) {
+  claim every key: PointKey {
+    if is_draft_approval(old db, author_id, key) {
+      db.quotations.row(key)?.consent == :waiting
+    } else {
+      identical(db.quotations.row(key), old db.quotations.row(key))
+    }
+  }
+
+  for key in approved_in_drafts(db, author_id) {
+    var quotation = db.quotations.get(key) else panic("an approved quotation exists")
+    theme = db.themes.get((key.0, quotation.theme_id)) else panic("a quoted point's theme exists")
+    cancel_answer(edit quotation, theme, :disabling)
+    db.quotations.put(key, quotation)
+  }
+}
+
 // Call this before the change, since it keeps what was answered for the contributor to compare.
-fn cancel_answer(edit quotation: Quotation, theme: Theme) {
+fn cancel_answer(edit quotation: Quotation, theme: Theme, cancelled_by: Cancellation) {
   if quotation.consent is :waiting { return }
   quotation.earlier = EarlierAnswer {
     heading: theme.title,
     summary: theme.summary,
     passage: quotation.passage,
     consent: quotation.consent,
+    cancelled_by,
   }
 
   quotation.consent = :waiting

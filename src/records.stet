@@ -53,7 +53,15 @@ pub type Consent = waiting | approved(credit: Credit) | declined(note: Note)
 
 // An answer that a change has cancelled, with the wording that it was given to. One that was saved
 // with no summary was given without seeing any.
-pub data EarlierAnswer { heading: Text, summary: Text = "", passage: Passage, consent: Consent }
+pub data EarlierAnswer {
+  heading: Text,
+  summary: Text = "",
+  passage: Passage,
+  consent: Consent,
+  cancelled_by: Cancellation = :rewording,
+}
+
+pub type Cancellation = rewording | disabling
 
 // A point has at most one, which is saved under the point's key.
 pub data Quotation {

@@ -65,9 +65,15 @@ view Approval(
   if request.earlier is some(earlier) {
     <div class="card stack">
       <p class="alert warning">
-        "Staff changed this after you answered, so your answer no longer counts."
+        if request.cancelled_by == :disabling {
+          "Your approval was cancelled when your account was disabled, so staff are asking again."
+        } else {
+          "Staff changed this after you answered, so your answer no longer counts."
+        }
       </p>
-      <Changes before={earlier.paragraph} after={@paragraph}/>
+      if request.cancelled_by == :rewording or earlier.paragraph != @paragraph {
+        <Changes before={earlier.paragraph} after={@paragraph}/>
+      }
     </div>
   }
   <div class="card stack paper">

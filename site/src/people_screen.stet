@@ -1,6 +1,8 @@
 // The staff's list of accounts. For anyone else the query is refused, and they get the error page.
+import calls { Seen }
 import fields
 import extra/data_table { DataTable }
+import widgets/dialog
 import ../../src/account
 import ../../src/people { Person }
 import ../../src/roles { Role }
@@ -102,7 +104,9 @@ view PersonButtons(person: Person, is_admin: Bool) {
   <button
     class="ghost small"
     aria-label="{verb} {person.email}"
-    on.click={await Server.people.set_disabled(person.id, not person.is_disabled)}
+    on.click={
+      if person.is_disabled { await Server.people.enable(person.id) } else { await disable(person) }
+    }
   >
     {verb}
   </button>
@@ -115,4 +119,22 @@ view PersonButtons(person: Person, is_admin: Bool) {
       "Delete"
     </button>
   }
+}
+
+fn disable(person: Person) {
+  count = await Server.people.approval_count(person.id)
+  var detail = "They won't be able to sign in."
+  if count > 0 {
+    detail += " This will cancel {count.with_noun("approval", "approvals")} that they've given in unpublished reports. Enabling the account won't restore any."
+  }
+
+  is_sure = await dialog.confirm(
+    "Disable {person.name}'s account?",
+    detail: detail,
+    accept: "Disable it",
+    is_destructive: true,
+  )
+
+  // allow(unchecked-edit): the question showed this very count, and no refresh changes it.
+  if is_sure { await Server.people.disable(person.id, Seen.of(count)) }
 }

@@ -37,6 +37,9 @@ view ChecklistScreen(id: Text) at "/desk/{id}/checklist" in Desk {
             point={point}
             text="“{request.current.paragraph.quoted}”"
           >
+            if @checklist.waiting_on_disabled.has(point.number) {
+              <span class="badge danger">"Their account is disabled"</span>
+            }
             <ConsentBadge request={request}/>
           </Outstanding>
         }

@@ -23,7 +23,7 @@ pub view ConsentBadge(request: Request) {
     :approved(_) => <span class="badge success">"Approved"</span>
     :declined(_) => <span class="badge danger">"Declined"</span>
     :waiting => <span class="badge warning">
-      if request.earlier?.consent is some(:approved(_)) {
+      if request.earlier?.consent is some(:approved(_)) and request.cancelled_by == :rewording {
         "Changed, so needs approval again"
       } else {
         "Waiting for approval"
