@@ -1,6 +1,7 @@
 import server/scenarios
+import ./consultations { Details, river_plan }
 import ./main { play }
-import ./points { raising, tuna, with_points }
+import ./points { Scene, raising, tuna, with_points }
 import ./quoting { ask_hine, requote }
 import ./sorting { answer_all, put }
 import ./themes { rewrite }
@@ -29,5 +30,24 @@ test "a contributor who repeats a draft response doesn't stop staff from editing
     rewrite(scene, water, it => { it.response = response })
     _ = scene.tama.send(raising(scene.id, "{response} That's too slow."))
     rewrite(scene, water, it => { it.response = "{response} We'll try for sooner." })
+  })
+}
+
+const urupa = "Our whānau urupā lies north of the old pā beside the second bend of the awa."
+
+fn coast_plan() -> Details { Details { ..river_plan(), title: "Coast plan" } }
+
+test "a point can't become a new consultation's question, or another one's summary" {
+  play(() => {
+    scene = with_points()
+    _ = scene.hine.send(raising(scene.id, urupa))
+    if each(true, false) {
+      opening = Server.consultations.open(Details { ..coast_plan(), question: urupa })
+      expect scene.staff.send(opening) fails e and e.kind is :invalid
+    } else {
+      coast = Scene { ..scene, id: scene.staff.send(Server.consultations.open(coast_plan())) }
+      dunes = coast.staff.send(Server.themes.add(coast.id, "Dunes"))
+      expect rewrite(coast, dunes, it => { it.summary = urupa }) fails e and e.kind is :invalid
+    }
   })
 }
