@@ -219,35 +219,45 @@ fn has_closed(db: State, id: Text, now: Moment) -> Bool {
 }
 
 fn has_no_pasted_words(before: State, after: State) -> Bool {
+  in_questions = after.consultations.all_changes(before.consultations, (id, was, consultation) => {
+    not brings_in_point(before, id, typed_in_consultation(was), typed_in_consultation(consultation))
+  })
+
   in_themes = after.themes.all_changes(before.themes, (key, was, theme) => {
-    not brings_in_point(after, key.0, typed_in_theme(was), typed_in_theme(theme))
+    not brings_in_point(before, key.0, typed_in_theme(was), typed_in_theme(theme))
   })
 
   in_paragraphs = after.quotations.all_changes(before.quotations, (key, was, quotation) => {
-    not brings_in_point(after, key.0, typed_around(was), typed_around(quotation))
+    not brings_in_point(before, key.0, typed_around(was), typed_around(quotation))
   })
 
   // Hundreds of points may be set aside for one reason, which only needs one search.
   var verdicts = Map<(Text, Text), Bool>()
   in_reasons = after.points.all_changes(before.points, (key, _, point) => {
     some(:set_aside(reason)) = point?.place else return true
-    is_pasted = verdicts.get((key.0, reason)) else brings_in_point(after, key.0, "", reason)
+    is_pasted = verdicts.get((key.0, reason)) else brings_in_point(before, key.0, "", reason)
     verdicts[(key.0, reason)] = is_pasted
     not is_pasted
   })
 
-  in_themes and in_paragraphs and in_reasons
+  in_questions and in_themes and in_paragraphs and in_reasons
 }
 
 fn brings_in_point(db: State, id: Str, was: Str, text: Str) -> Bool {
-  asked = db.consultations.get(id).map(it => "{it.title} {it.question}") else ""
+  asked = typed_in_consultation(db.consultations.get(id))
   phrases = text_rules.new_phrases(text, asked, was)
   if phrases.is_empty() { return false }
-  keys = db.submissions.all().under(id).keys()
+  keys = db.submissions.all().keys()
   keys.any(key => phrases.any_is_in(source_text(db, key)))
 }
 
-// These two name every field, so a new one won't compile until the rule has been told of it.
+// These name every field, so a new one won't compile until the rule has been told of it.
+fn typed_in_consultation(consultation: Consultation?) -> Text {
+  some(Consultation { title, question, closes_at: _, published_at: _, theme_order: _ }) =
+    consultation else return ""
+  "{title} {question}"
+}
+
 fn typed_in_theme(theme: Theme?) -> Text {
   some(Theme { title, summary, response }) = theme else return ""
   "{title} {summary} {response}"

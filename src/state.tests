@@ -264,20 +264,55 @@ test "what's published never changes" {
   expect broken == "what's published never changes"
 }
 
-test "staff don't paste a contributor's words" {
-  (rule, text) = ("staff don't paste a contributor's words", "a b c d e f g h i j")
-  var db = quoted_state(:waiting)
-  db.submissions.put(("awa", 2), words_of("tama", text))
-  broken = broken_by("staff", before: db, it => match each(0..3) {
-    0 => it.themes.put(("awa", "water"), Theme { title: "Water", summary: text })
-    1 => {
-      _ = it.quotations.update(("awa", 1), quotation => { quotation.passage.lead_in = text })
-    }
-    else => {
-      it.quotations.remove(("awa", 1))
-      move_point(edit it, 1, :set_aside(text))
-    }
+type Slot = title | question | heading | summary | response | lead_in | follow_on | reason
+
+fn type_in(edit db: State, slot: Slot, text: Str) {
+  _ = db.consultations.update("coast", it => {
+    if slot is :title { it.title = text }
+    if slot is :question { it.question = text }
   })
 
-  expect broken == rule
+  _ = db.themes.update(("awa", "water"), it => {
+    if slot is :heading { it.title = text }
+    if slot is :summary { it.summary = text }
+    if slot is :response { it.response = text }
+  })
+
+  _ = db.quotations.update(("awa", 1), it => {
+    if slot is :lead_in { it.passage.lead_in = text }
+    if slot is :follow_on { it.passage.follow_on = text }
+  })
+
+  if slot is :reason {
+    _ = db.points.update(("awa", 2), it => { it.place = :set_aside(text) })
+  }
+}
+
+const ten_words = "a b c d e f g h i j"
+
+// Point 2 of "awa" has the ten words, and nobody has answered "coast".
+fn state_to_paste_in() -> State {
+  var db = quoted_state(:waiting)
+  add_point(edit db, 2, "tama")
+  db.submissions.put(("awa", 2), words_of("tama", ten_words))
+  db.consultations.put("coast", Consultation {
+    title: "Coast",
+    question: "How?",
+    closes_at: closing_time,
+  })
+
+  db
+}
+
+test "staff don't paste a contributor's words" {
+  slot = Slot.all[each(0..8)]
+  var db = state_to_paste_in()
+  if each(false, true) {
+    db.submissions.put(("awa", 2), words_of("tama", "No."))
+    db.submissions.put(("elsewhere", 1), words_of("tama", ten_words))
+  }
+
+  expect broken_by("staff", before: db, it => type_in(edit it, slot, ten_words))
+    == "staff don't paste a contributor's words"
+  expect broken_by("staff", before: db, it => type_in(edit it, slot, "a b c d e f g h i")) == ""
 }
