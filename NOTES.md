@@ -2,7 +2,6 @@
 
 ## Open questions for the owner
 
-- **How far should the check for pasted words reach?** It falls short of rule 11. It compares a report's text with the standing points of that consultation alone, so it misses a point from another consultation, a point that's pasted into a new consultation's question, and words that have been withdrawn. A question is public as soon as it's saved. Searching every consultation would slow each save by up to a quarter of a second for each 1,000 points ever raised, and withdrawn words aren't kept.
 - **Should staff be able to overrule that check?** They can't. So once a point names “Te Ture Whaimana o Te Awa o Waikato, the Vision and Strategy”, no response can name it in those words. And once a point repeats a draft reason or response, staff can't use that wording anywhere new.
 - **Should a small consultation's report count its contributors?** It does. But if there are only one or two, and one is quoted by name, a reader can work out who raised the other points.
 - **Is 500 the right limit on one account's points in a consultation?** The spec has none, but without one a stranger could raise so many that staff couldn't list them. Someone with about 40 email addresses still could, since staff can't delete a point. If that's a worry, let people in by invitation only (share/joining.stet).
@@ -41,7 +40,7 @@
 8. A report can't be published until every point is answered, set aside with a reason, or withdrawn by its author.
 9. A report can't be published with a quotation that isn't approved.
 10. A report can't be published while people can still raise points.
-11. Staff can't get around consent by pasting ten or more words in a row from someone's point into their own text.
+11. Staff can't get around consent by pasting ten or more words in a row from anyone's standing point, in any consultation, into their own text. That includes titles and questions. Withdrawn words aren't kept, so the check can't spot them.
 12. Nothing in a published consultation ever changes.
 13. Only staff can open a consultation, sort its points, write its report or publish it.
 

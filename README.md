@@ -39,7 +39,7 @@ Proved of what the server is asked and what it answers:
 These proofs are about calls that don't panic. They trust Stet's store, its sign-in and its Unicode tables. That a published report has no unanswered point is proved of those that this build publishes.
 
 Checked on every change, and not proved:
-- Staff don't paste ten words in a row from one of a consultation's points into its themes, paragraphs or reasons. The mutations and the rule search separately, and both are tested against a plain model. NOTES.md says what neither looks at.
+- Staff don't paste ten words in a row from any consultation's standing points into a title, a question, a theme, a paragraph or a reason. The mutations and the rule search separately, and both are tested against a plain model. NOTES.md says what neither looks at.
 - No change by staff, who alone can disable an account, leaves a disabled account with an approval in a draft.
 - A saved quotation fits its point's words.
 - A point has its author's words until it's withdrawn, and none afterwards. The proofs about the report rely on this check.

@@ -4,6 +4,7 @@ import time { Date }
 import server/backend { Now, Staff, Tx }
 import ./access
 import ./nz_time
+import ./own_words
 import ./progress
 import ./records { Consultation, Question, Title }
 import ./state { State }
@@ -61,15 +62,12 @@ export query for_staff(_staff: Staff, db: State, now: Now, id: Text) -> DeskOver
   }
 }
 
-export mutation open(_staff: Staff, edit db: State, edit tx: Tx, details: Details) -> Text {
+export mutation open(staff: Staff, edit db: State, edit tx: Tx, details: Details) -> Text {
   closes_at = deadline(details.last_day, tx.now)
   id = tx.new_id()
-  db.consultations.insert(id, Consultation {
-    title: details.title,
-    question: details.question,
-    closes_at,
-  })
-
+  consultation = Consultation { title: details.title, question: details.question, closes_at }
+  own_words.check_edit(db, staff, id, "", consultation.writing())
+  db.consultations.insert(id, consultation)
   id
 }
 
@@ -90,6 +88,7 @@ export mutation change(
 
   saved.title = details.title
   saved.question = details.question
+  if is_reworded { own_words.check_edit(db, staff, id, "", saved.writing()) }
 
   // Saving the form on the day of an early closing mustn't open it again.
   if details.last_day != was.last_day { saved.closes_at = deadline(details.last_day, now) }

@@ -1,8 +1,12 @@
+import calls { Edit }
+import test_tabs { css }
 import server/scenarios
+import ./account { joined, signed_in }
 import ./consultations { Details, river_plan }
 import ./main { play }
 import ./points { Scene, raising, tuna, with_points }
-import ./quoting { ask_hine, requote }
+import ./publishing { try_to_publish }
+import ./quoting { ask_hine, hine_approves, quote_whole, requote }
 import ./sorting { answer_all, put }
 import ./themes { rewrite }
 
@@ -12,7 +16,7 @@ test "staff can't paste a point into any of the report's own text" {
   play(() => {
     scene = with_points()
     water = ask_hine(scene)
-    refusal = "“The tuna are gone from our awa and we do” is from point 1. Put it in your own words, or ask to quote it."
+    refusal = "“The tuna are gone from our awa and we do” is from point 1 of “River plan”. Put it in your own words, or ask to quote it."
     expect scene.staff.send(Server.themes.add(scene.id, tuna)) fails e and e.message == refusal
     expect rewrite(scene, water, it => { it.summary = tuna }) fails e and e.message == refusal
     expect rewrite(scene, water, it => { it.response = tuna }) fails e and e.message == refusal
@@ -49,5 +53,104 @@ test "a point can't become a new consultation's question, or another one's summa
       dunes = coast.staff.send(Server.themes.add(coast.id, "Dunes"))
       expect rewrite(coast, dunes, it => { it.summary = urupa }) fails e and e.kind is :invalid
     }
+  })
+}
+
+// Each place where staff write.
+type Slot =
+  | new_title
+  | new_question
+  | changed_title
+  | changed_question
+  | new_heading
+  | heading
+  | summary
+  | response
+  | lead_in
+  | follow_on
+  | reason
+
+// In a Desk, point 1 is under a theme and point 2 isn't sorted. Nobody has answered
+// `unanswered_id`.
+data Desk { scene: Scene, theme_id: Text, unanswered_id: Text }
+
+fn coast_desk(people: Scene) -> Desk {
+  scene = Scene { ..people, id: people.staff.send(Server.consultations.open(coast_plan())) }
+  for text in ["Fence the dunes.", "Open the gate."] {
+    _ = scene.tama.send(raising(scene.id, text, asked: coast_plan()))
+  }
+
+  theme_id = scene.staff.send(Server.themes.add(scene.id, "Dunes"))
+  put(scene, 1, :in_theme(theme_id))
+  quote_whole(scene.staff, scene.id, 1)
+  Desk { scene, theme_id, unanswered_id: scene.staff.send(Server.consultations.open(coast_plan())) }
+}
+
+fn Desk.save(self, slot: Slot, text: Str) {
+  staff = @scene.staff
+  was = staff.send(Server.consultations.one(@unanswered_id)).details
+  match slot {
+    :new_title => _ = staff.send(Server.consultations.open(Details { ..coast_plan(), title: text }))
+    :new_question =>
+      _ = staff.send(Server.consultations.open(Details { ..coast_plan(), question: text }))
+    :changed_title => _ = staff.send(
+      Server.consultations.change(@unanswered_id, Edit.of(was, Details { ..was, title: text }))
+    )
+    :changed_question => _ = staff.send(
+      Server.consultations.change(@unanswered_id, Edit.of(was, Details { ..was, question: text }))
+    )
+    :new_heading => _ = staff.send(Server.themes.add(@scene.id, text))
+    :heading => rewrite(@scene, @theme_id, it => { it.title = text })
+    :summary => rewrite(@scene, @theme_id, it => { it.summary = text })
+    :response => rewrite(@scene, @theme_id, it => { it.response = text })
+    :lead_in => requote(@scene, it => { it.lead_in = text })
+    :follow_on => requote(@scene, it => { it.follow_on = text })
+    :reason => put(@scene, 2, :set_aside(text))
+  }
+}
+
+// Hine's point about the urupā is point 1 of "River plan", and is quoted in full with her approval.
+fn with_urupa() -> Scene {
+  (staff, hine, tama) = (signed_in("admin"), joined("Hine"), joined("Tama"))
+  river = Scene { id: staff.send(Server.consultations.open(river_plan())), staff, hine, tama }
+  _ = river.hine.send(raising(river.id, urupa))
+  theme_id = river.staff.send(Server.themes.add(river.id, "Wāhi tapu"))
+  rewrite(river, theme_id, it => { it.response = "We will protect it." })
+  put(river, 1, :in_theme(theme_id))
+  quote_whole(river.staff, river.id, 1)
+  hine_approves(river)
+  river.staff.send(Server.consultations.close_now(river.id))
+  river
+}
+
+test "ten words of a point are refused everywhere, even once it's published, and nine aren't" {
+  play(() => {
+    river = with_urupa()
+    if each(false, true) { expect try_to_publish(river) == "" }
+    coast = coast_desk(river)
+    (staff, id) = (river.staff, coast.scene.id)
+    asked = staff.send(Server.consultations.list())
+    (listed, points) = (staff.send(Server.themes.list(id)), staff.send(Server.sorting.list(id)))
+    for slot in Slot.all {
+      expect coast.save(slot, urupa) fails e and e.message.contains("point 1 of “River plan”")
+    }
+
+    expect staff.send(Server.consultations.list()) == asked
+    expect staff.send(Server.themes.list(id)) == listed
+      and staff.send(Server.sorting.list(id)) == points
+    for slot in Slot.all {
+      coast.save(slot, "{slot.name}: Our whānau urupā lies north of the old pā")
+    }
+  })
+}
+
+test "the form for a new consultation says where its words came from" with test_tabs {
+  play(() => {
+    tab = with_urupa().staff.open_tab("/new")
+    tab.type("Title", "Coast plan")
+    tab.type("What the council is asking", urupa)
+    tab.type("Last day to raise a point", "2027-03-12")
+    tab.click("Open the consultation")
+    expect tab.has_text(css("form"), "is from point 1 of “River plan”")
   })
 }
