@@ -154,3 +154,19 @@ test "the form for a new consultation says where its words came from" with test_
     expect tab.has_text(css("form"), "is from point 1 of “River plan”")
   })
 }
+
+// ## The council's own words
+
+test "a contributor who repeats a reason doesn't stop staff from giving it to others" {
+  play(() => {
+    scene = with_points()
+    coast = coast_desk(scene)
+    reason = "This is a matter for the regional council, and we have passed it on to them."
+    her_own = "They say that the stopbank is yours and that you must fix it."
+    put(scene, 3, :set_aside(reason))
+    _ = scene.hine.send(raising(scene.id, "You told me: {reason} {her_own}"))
+    put(scene, 2, :set_aside(reason))
+    coast.save(:reason, reason)
+    expect put(scene, 2, :set_aside(her_own)) fails e and e.message.contains("point 4 of")
+  })
+}
