@@ -170,3 +170,18 @@ test "a contributor who repeats a reason doesn't stop staff from giving it to ot
     expect put(scene, 2, :set_aside(her_own)) fails e and e.message.contains("point 4 of")
   })
 }
+
+test "whatever staff have saved can be used anywhere else, after a point has repeated it" {
+  set_time_limit(2m)
+  first = Slot.all[each(0..Slot.all.size)]
+  play(() => {
+    scene = with_points()
+    (coast, harbour) = (coast_desk(scene), coast_desk(scene))
+    for next in Slot.all {
+      text = List.filled_by(10, i => "w{Int(next)}x{i}").join(" ")
+      coast.save(first, text)
+      _ = scene.hine.send(raising(scene.id, "You said {text} to us."))
+      harbour.save(next, text)
+    }
+  })
+}
