@@ -2,7 +2,6 @@
 
 ## Open questions for the owner
 
-- **Should staff be able to overrule that check?** They can't. So once a point names “Te Ture Whaimana o Te Awa o Waikato, the Vision and Strategy”, no response can name it in those words. And once a point repeats a draft reason or response, staff can't use that wording anywhere new.
 - **Should a small consultation's report count its contributors?** It does. But if there are only one or two, and one is quoted by name, a reader can work out who raised the other points.
 - **Is 500 the right limit on one account's points in a consultation?** The spec has none, but without one a stranger could raise so many that staff couldn't list them. Someone with about 40 email addresses still could, since staff can't delete a point. If that's a worry, let people in by invitation only (share/joining.stet).
 - **Can consent be taken back after publication?** For now it can't. A published report is a fixed public record, and contributors are told so before they approve.
@@ -40,7 +39,7 @@
 8. A report can't be published until every point is answered, set aside with a reason, or withdrawn by its author.
 9. A report can't be published with a quotation that isn't approved.
 10. A report can't be published while people can still raise points.
-11. Staff can't get around consent by pasting ten or more words in a row from anyone's standing point, in any consultation, into their own text. That includes titles and questions. Withdrawn words aren't kept, so the check can't spot them.
+11. Staff can't get around consent by pasting ten or more words in a row from anyone's standing point, in any consultation, into their own text. That includes titles and questions. The words are allowed if they already stand in something that staff have saved, in any consultation: a title, question, heading, summary, response, reason, or the text before or after a quotation. Quoted words don't count as staff's. Nobody can overrule the check, and it has two limits. Withdrawn words aren't kept, so it can't spot them. And a long name that a point used first has to be shortened.
 12. Nothing in a published consultation ever changes.
 13. Only staff can open a consultation, sort its points, write its report or publish it.
 
@@ -62,5 +61,5 @@
 - If a question, a quotation, a report or a ticked point's place changes while someone has it open, their next press to answer, publish or move it is stopped, and they're told why. A second press goes ahead.
 - A quoted point can't be moved until its quotation is removed, and a theme can't be removed while it has points.
 - No two themes in a consultation share a title, whatever its case, spacing or hidden characters. A theme with no points is left out of the report.
-- The check for pasted words ignores case, macrons and hidden characters such as soft hyphens, and reads punctuation as a space. It allows what was already in the question or in the text being edited. It can't spot a shorter phrase, a paraphrase, a name, or a paste that's disguised on purpose.
+- The check for pasted words ignores case, macrons and hidden characters such as soft hyphens, and reads punctuation as a space. It reads the fields of one form as one text, so a paste can't be split between them. Wording that staff have since changed or removed everywhere no longer counts as theirs. A paste that an earlier release let through stays, and does count as theirs. It can't spot a shorter phrase, a paraphrase, a name, or a paste that's disguised on purpose.
 - A contributor is mailed when they're asked to approve, when a change cancels their answer, and when a report that has one of their standing points is published. They aren't mailed when their quotation is removed. No request is mailed to a disabled account, and enabling it mails one for each quotation that's waiting.

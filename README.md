@@ -39,7 +39,7 @@ Proved of what the server is asked and what it answers:
 These proofs are about calls that don't panic. They trust Stet's store, its sign-in and its Unicode tables. That a published report has no unanswered point is proved of those that this build publishes.
 
 Checked on every change, and not proved:
-- Staff don't paste ten words in a row from any consultation's standing points into a title, a question, a theme, a paragraph or a reason. The mutations and the rule search separately, and both are tested against a plain model. NOTES.md says what neither looks at.
+- Staff don't paste ten words in a row from any consultation's standing points into a title, a question, a theme, a paragraph or a reason, unless those words already stand in something that staff have saved. The mutations and the rule search separately, and both are tested against a plain model. Nobody can overrule this check. Withdrawn words aren't kept, so it can't spot them, and a long name that a point used first has to be shortened. NOTES.md says what else it misses.
 - No change by staff, who alone can disable an account, leaves a disabled account with an approval in a draft.
 - A saved quotation fits its point's words.
 - A point has its author's words until it's withdrawn, and none afterwards. The proofs about the report rely on this check.
@@ -66,6 +66,8 @@ The page uses Stet's look, data tables, sortable list, prose diff, dialogs, menu
 - Uploads, since a quotation can't be matched word for word against a file.
 
 Staff's screens fetch all of a consultation's points at once. test/large.py takes 2,000 of the longest points through the server, where that list is 10 MB before compression. At 20,000 of them it can outgrow a request's memory, and the screen then fails.
+
+The check for pasted words reads every consultation, so a save that has ten new words in a row gets slower as the data grows, and other changes wait for it. On the machine where it was measured, it took 0.22 s with 2,000 of the longest points, and 2.3 s with 20,000. Each megabyte of the council's own text added 0.06 s. A request gets 10 s of CPU time, so such saves would fail at about 90,000 of the longest points, or 270 million characters. `cpu` in src/routes.stet's `http.Config` can raise that limit.
 
 ## Putting it online
 Stet's pages are experimental, and `stet doc KNOWN.pages` lists their known bugs.

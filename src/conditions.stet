@@ -219,53 +219,64 @@ fn has_closed(db: State, id: Text, now: Moment) -> Bool {
 }
 
 fn has_no_pasted_words(before: State, after: State) -> Bool {
-  in_questions = after.consultations.all_changes(before.consultations, (id, was, consultation) => {
-    not brings_in_point(before, id, typed_in_consultation(was), typed_in_consultation(consultation))
-  })
-
-  in_themes = after.themes.all_changes(before.themes, (key, was, theme) => {
-    not brings_in_point(before, key.0, typed_in_theme(was), typed_in_theme(theme))
-  })
-
-  in_paragraphs = after.quotations.all_changes(before.quotations, (key, was, quotation) => {
-    not brings_in_point(before, key.0, typed_around(was), typed_around(quotation))
-  })
-
   // Hundreds of points may be set aside for one reason, which only needs one search.
-  var verdicts = Map<(Text, Text), Bool>()
-  in_reasons = after.points.all_changes(before.points, (key, _, point) => {
-    some(:set_aside(reason)) = point?.place else return true
-    is_pasted = verdicts.get((key.0, reason)) else brings_in_point(before, key.0, "", reason)
-    verdicts[(key.0, reason)] = is_pasted
-    not is_pasted
-  })
-
-  in_questions and in_themes and in_paragraphs and in_reasons
+  var verdicts = Map<List<Text>, Bool>()
+  after.consultations.all_new_values(
+    before.consultations,
+    typed_in_consultation,
+    it => not brings_in_point(before, it),
+  )
+    and after.themes.all_new_values(
+      before.themes,
+      typed_in_theme,
+      it => not brings_in_point(before, it),
+    )
+    and after.quotations.all_new_values(
+      before.quotations,
+      typed_around,
+      it => not brings_in_point(before, it),
+    )
+    and after.points.all_new_values(before.points, typed_as_reason, it => {
+      is_pasted = verdicts.get(it) else brings_in_point(before, it)
+      verdicts[it] = is_pasted
+      not is_pasted
+    })
 }
 
-fn brings_in_point(db: State, id: Str, was: Str, text: Str) -> Bool {
-  asked = typed_in_consultation(db.consultations.get(id))
-  phrases = text_rules.new_phrases(text, asked, was)
-  if phrases.is_empty() { return false }
-  keys = db.submissions.all().keys()
-  keys.any(key => phrases.any_is_in(source_text(db, key)))
+fn brings_in_point(db: State, fields: [Text]) -> Bool {
+  if text_rules.new_phrases(fields, []).is_empty() { return false }
+  phrases = text_rules.new_phrases(fields, typed_by_staff(db))
+  not phrases.is_empty()
+    and db.submissions.all().keys().any(key => phrases.any_is_in(source_text(db, key)))
+}
+
+fn typed_by_staff(db: State) -> List<List<Text>> {
+  var reasons = Set<List<Text>>()
+  for row in db.points.all() { _ = reasons.add(typed_as_reason(row.value())) }
+  db.consultations.all().map(row => typed_in_consultation(row.value()))
+    + db.themes.all().map(row => typed_in_theme(row.value()))
+    + db.quotations.all().map(row => typed_around(row.value()))
+    + reasons.keys()
 }
 
 // These name every field, so a new one won't compile until the rule has been told of it.
-fn typed_in_consultation(consultation: Consultation?) -> Text {
-  some(Consultation { title, question, closes_at: _, published_at: _, theme_order: _ }) =
-    consultation else return ""
-  "{title} {question}"
+fn typed_in_consultation(consultation: Consultation) -> List<Text> {
+  Consultation { title, question, closes_at: _, published_at: _, theme_order: _ } = consultation
+  [title, question]
 }
 
-fn typed_in_theme(theme: Theme?) -> Text {
-  some(Theme { title, summary, response }) = theme else return ""
-  "{title} {summary} {response}"
+fn typed_in_theme(theme: Theme) -> List<Text> {
+  Theme { title, summary, response } = theme
+  [title, summary, response]
 }
 
-fn typed_around(quotation: Quotation?) -> Text {
-  some(Passage { lead_in, kept: _, follow_on }) = quotation?.passage else return ""
-  "{lead_in} {follow_on}"
+fn typed_around(quotation: Quotation) -> List<Text> {
+  Passage { lead_in, kept: _, follow_on } = quotation.passage
+  [lead_in, follow_on]
+}
+
+fn typed_as_reason(point: Point) -> List<Text> {
+  if point.place is :set_aside(reason) { [reason] } else { [] }
 }
 
 fn leaves_published_alone(before: State, after: State) -> Bool {

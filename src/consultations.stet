@@ -66,7 +66,7 @@ export mutation open(staff: Staff, edit db: State, edit tx: Tx, details: Details
   closes_at = deadline(details.last_day, tx.now)
   id = tx.new_id()
   consultation = Consultation { title: details.title, question: details.question, closes_at }
-  own_words.check_edit(db, staff, id, "", consultation.writing())
+  own_words.check_writing(db, staff, consultation.writing())
   db.consultations.insert(id, consultation)
   id
 }
@@ -88,7 +88,7 @@ export mutation change(
 
   saved.title = details.title
   saved.question = details.question
-  if is_reworded { own_words.check_edit(db, staff, id, "", saved.writing()) }
+  if is_reworded { own_words.check_writing(db, staff, saved.writing()) }
 
   // Saving the form on the day of an early closing mustn't open it again.
   if details.last_day != was.last_day { saved.closes_at = deadline(details.last_day, now) }

@@ -2,14 +2,13 @@
 import calls
 import server/backend { Staff }
 import ./access
-import ./pasting
+import ./pasting { Runs }
 import ./state { State }
 
-// Refuses an edit from `was` to `text` if it brings in a passage from someone's point, in any
-// consultation.
-pub fn check_edit(db: State, staff: Staff, consultation_id: Str, was: Str, text: Str) {
-  asked = db.consultations.get(consultation_id).map(it => it.writing()) else ""
-  runs = pasting.new_runs(text, [asked, was])
+// Refuses a row's fields if they bring in a passage from someone's point, in any consultation.
+pub fn check_writing(db: State, staff: Staff, fields: [Text]) {
+  var runs = pasting.runs_in(fields)
+  allow_councils_words(edit runs, db)
   if runs.is_empty() { return }
 
   for key in db.submissions.all().keys() {
@@ -20,5 +19,19 @@ pub fn check_edit(db: State, staff: Staff, consultation_id: Str, was: Str, text:
         "“{words}” is from point {key.1} of “{title}”. Put it in your own words, or ask to quote it."
       )
     }
+  }
+}
+
+// Otherwise a contributor who repeated the council's words could stop it from using them. A passage
+// doesn't hold the words that it quotes, so those never count.
+fn allow_councils_words(edit runs: Runs, db: State) {
+  if runs.is_empty() { return }
+  for row in db.consultations.all() { runs.allow(row.value().writing()) }
+  for row in db.themes.all() { runs.allow(row.value().writing()) }
+  for row in db.quotations.all() { runs.allow(row.value().passage.writing()) }
+
+  var reasons = Set<Text>()
+  for row in db.points.all() {
+    if row.value().place is :set_aside(reason) and reasons.add(reason) { runs.allow([reason]) }
   }
 }

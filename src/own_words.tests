@@ -185,3 +185,16 @@ test "whatever staff have saved can be used anywhere else, after a point has rep
     }
   })
 }
+
+test "wording stops being the council's once it no longer stands anywhere" {
+  play(() => {
+    scene = with_points()
+    _ = ask_hine(scene)
+    lead_in = "We heard the same thing from every marae that is on the river:"
+    requote(scene, it => { it.lead_in = lead_in })
+    hine_approves(scene)
+    _ = scene.tama.send(raising(scene.id, lead_in))
+    requote(scene, it => { it.lead_in = "We heard:" })
+    expect put(scene, 2, :set_aside(lead_in)) fails e and e.message.contains("point 4 of")
+  })
+}

@@ -30,10 +30,9 @@ export mutation save(
   source = source_of(db, staff, key)
   :in_theme(theme_id) = access.any_point(db, staff, key).place
     else fail calls.invalid("Put point {number} under a theme before you quote it.")
-  was = passage_for(db, key, source)
-  passage = edited.over(was)
+  passage = edited.over(passage_for(db, key, source))
   check_passage(passage, source)
-  own_words.check_edit(db, staff, consultation_id, was.writing(), passage.writing())
+  own_words.check_writing(db, staff, passage.writing())
 
   was_waiting = db.quotations.get(key)?.consent == :waiting
   var quotation = db.quotations.get(key) else Quotation { theme_id, passage }

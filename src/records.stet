@@ -71,8 +71,8 @@ pub data Quotation {
   earlier: EarlierAnswer? = none,
 }
 
-// ## All that staff have typed in each kind of row
+// ## Each field that staff have typed, in each kind of row
 
-pub fn Consultation.writing(self) -> Text { "{@title} {@question}" }
-pub fn Theme.writing(self) -> Text { "{@title} {@summary} {@response}" }
-pub fn Passage.writing(self) -> Text { "{@lead_in} {@follow_on}" }
+pub fn Consultation.writing(self) -> List<Text> { [@title, @question] }
+pub fn Theme.writing(self) -> List<Text> { [@title, @summary, @response] }
+pub fn Passage.writing(self) -> List<Text> { [@lead_in, @follow_on] }

@@ -75,7 +75,7 @@ export mutation move(
   if to is :in_theme(theme_id) { _ = access.theme(db, staff, (consultation_id, theme_id)) }
   if to is :set_aside(reason) {
     if not has_content(reason) { fail calls.invalid("Give a reason.", field: "reason") }
-    own_words.check_edit(db, staff, consultation_id, "", reason)
+    own_words.check_writing(db, staff, [reason])
   }
 
   for seen in points.value {

@@ -316,3 +316,14 @@ test "staff don't paste a contributor's words" {
     == "staff don't paste a contributor's words"
   expect broken_by("staff", before: db, it => type_in(edit it, slot, "a b c d e f g h i")) == ""
 }
+
+test "staff may use words that they'd already saved, but not ones that arrive in the same change" {
+  (first, next) = (Slot.all[each(0..8)], Slot.all[each(0..8)])
+  var db = state_to_paste_in()
+  expect broken_by("staff", before: db, it => {
+    for slot in [first, next] { type_in(edit it, slot, ten_words) }
+  }) == "staff don't paste a contributor's words"
+
+  type_in(edit db, first, ten_words)
+  expect broken_by("staff", before: db, it => type_in(edit it, next, ten_words)) == ""
+}

@@ -24,12 +24,26 @@ pub proof fn agrees_on_what_is_blank(text: Str) {
 // `first_words` is only for speed.
 pub type Phrases { all: Set<Text> = Set(), first_words: Set<Text> = Set() }
 
-// Each ten words in a row that `text` has, and that neither the question nor the old text had.
-pub fn new_phrases(text: Str, question: Str, old_text: Str) -> Phrases {
-  (asked, written) = (phrases_in(question), phrases_in(old_text))
-  var found = phrases_in(text)
-  found.all.retain(phrase => not asked.all.has(phrase) and not written.all.has(phrase))
+// Each ten words in a row that one of these fields has and no saved field does, or that they have
+// when they're read one after another and no saved row does.
+pub fn new_phrases(fields: [Text], saved: [List<Text>]) -> Phrases {
+  var found = Phrases {}
+  found.add_new(fields, saved.flat_map(row => row))
+  found.add_new([fields.join(" ")], saved.map(row => row.join(" ")))
   found
+}
+
+fn Phrases.add_new(edit self, written: [Text], saved: [Text]) {
+  var fresh = Set.of(written.flat_map(text => phrases_in(text)))
+  for text in saved {
+    if fresh.is_empty() { return }
+    for phrase in phrases_in(text) { _ = fresh.swap_remove(phrase) }
+  }
+
+  for phrase in fresh {
+    _ = @first_words.add(phrase.cut(' ').0)
+    _ = @all.add(phrase)
+  }
 }
 
 pub fn Phrases.is_empty(self) -> Bool { @all.is_empty() }
@@ -44,16 +58,10 @@ pub fn Phrases.any_is_in(self, text: Str) -> Bool {
   false
 }
 
-fn phrases_in(text: Str) -> Phrases {
+fn phrases_in(text: Str) -> List<Text> {
   plain = plain_letters(text)
   words = plain.words().list()
-  var found = Phrases {}
-  for at in 0..words.size - 9 {
-    _ = found.first_words.add(words[at])
-    _ = found.all.add(words[at..at + 10].join(" "))
-  }
-
-  found
+  List.filled_by(max(0, words.size - 9), at => words[at..at + 10].join(" "))
 }
 
 // The text in lower case, with no macrons or hidden characters, and spaces for its punctuation.

@@ -64,7 +64,7 @@ export mutation add(
   id = tx.new_id()
   check_title_is_free(db, consultation_id, id, title)
   theme = Theme { title }
-  own_words.check_edit(db, staff, consultation_id, "", theme.writing())
+  own_words.check_writing(db, staff, theme.writing())
   db.themes.insert((consultation_id, id), theme)
   id
 }
@@ -82,7 +82,7 @@ export mutation write(
   check_title_is_free(db, consultation_id, id, writing.title)
   Writing { title, summary, response } = writing
   theme = Theme { title, summary, response }
-  own_words.check_edit(db, staff, consultation_id, saved.writing(), theme.writing())
+  own_words.check_writing(db, staff, theme.writing())
   if title != saved.title or summary != saved.summary {
     quoting.cancel_answers_under(edit db, edit tx, (consultation_id, id), saved)
   }

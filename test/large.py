@@ -87,6 +87,9 @@ def run_consultation():
         call("account/sign_in", **ADMIN)
     assert len(call("publishing/checklist", id=consultation)["unanswered"]) == POINT_COUNT
     answer_points(consultation)
+    # Every point is searched for the longest question that there can be.
+    question = " ".join(f"kōrero{i}" for i in reversed(range(500)))[:4000]
+    call("consultations/open", details=details | {"question": question})
     call("consultations/close_now", id=consultation)
     version = call("publishing/preview", id=consultation)["version"]
     call("publishing/publish", id=consultation, seen_version=version)
