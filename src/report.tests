@@ -1,9 +1,10 @@
 import calls { Seen }
 import test_tabs { css, open_tab }
-import server/scenarios
-import ./account { joined }
+import server/scenarios { anonymous }
+import ./account { joined, signed_in }
+import ./consultations { river_plan }
 import ./main { play }
-import ./points { drains, raising, with_points }
+import ./points { Scene, drains, raising, with_points }
 import ./publishing { get_ready, try_to_publish }
 import ./quoting { tuna_quoted }
 import ./sorting { Placed, put }
@@ -83,5 +84,33 @@ test "a long report has every point on the page at once, for a reader to find or
     expect try_to_publish(scene) == ""
     tab = open_tab("/reports/{scene.id}")
     expect tab.texts(css("td:first-child .wraps")) == List.filled_by(150, i => "{i + 1}")
+  })
+}
+
+// A closed consultation with five points that are set aside, from this many people.
+fn with_contributors(count: Int) -> Scene {
+  staff = signed_in("admin")
+  id = staff.send(Server.consultations.open(river_plan()))
+  scene = Scene { id, staff, hine: anonymous(), tama: anonymous() }
+  people = List.filled_by(count, i => joined("person{i}of{count}"))
+  for i in 0..5 {
+    put(
+      scene,
+      people[i % count].send(raising(id, "Plant the banks.")),
+      :set_aside("For the parks plan."),
+    )
+  }
+
+  scene.staff.send(Server.consultations.close_now(id))
+  scene
+}
+
+test "a report and its preview only count their contributors from five" {
+  (count, shown) = each((1, "Fewer than 5"), (4, "Fewer than 5"), (5, "5"))
+  play(() => {
+    scene = with_contributors(count)
+    expect scene.staff.open_tab("/desk/{scene.id}/report").texts(css(".totals dd"))[0] == shown
+    expect try_to_publish(scene) == ""
+    expect open_tab("/reports/{scene.id}").texts(css(".totals dd"))[0] == shown
   })
 }
