@@ -88,7 +88,8 @@ test "only staff can tell whom a point speaks for, even once it's quoted" with s
   })
 }
 
-// The report counts its contributors, so Hine and Mere each have a point in both worlds.
+// Hine and Mere each have a point in both worlds. In the next test, Mere only has one in one of
+// them.
 test "only staff can tell who raised a point, even once the report is out" with scenarios {
   set_time_limit(5m)
   two_worlds.run(play, worlds => {
@@ -102,6 +103,21 @@ test "only staff can tell who raised a point, even once the report is out" with 
       () => mere.post_call(complaint),
     )
     pry_until_published(scene, 5)
+  })
+}
+
+test "only staff can tell how many people answered, if it's fewer than five" with scenarios {
+  set_time_limit(5m)
+  two_worlds.run(play, worlds => {
+    (scene, mere) = (with_points(), joined("Mere"))
+    complaint = raising(scene.id, "The council has ignored us.")
+    _ = worlds.secretly_either(
+      owner: scene.staff,
+      outsiders: [copy scene.tama, anonymous()],
+      () => scene.hine.post_call(complaint),
+      () => mere.post_call(complaint),
+    )
+    pry_until_published(scene, 4)
   })
 }
 
