@@ -2,7 +2,6 @@
 
 ## Open questions for the owner
 
-- **Should a small consultation's report count its contributors?** It does. But if there are only one or two, and one is quoted by name, a reader can work out who raised the other points.
 - **Is 500 the right limit on one account's points in a consultation?** The spec has none, but without one a stranger could raise so many that staff couldn't list them. Someone with about 40 email addresses still could, since staff can't delete a point. If that's a worry, let people in by invitation only (share/joining.stet).
 - **Can consent be taken back after publication?** For now it can't. A published report is a fixed public record, and contributors are told so before they approve.
 - **Should the report print every point in full?** It doesn't, since that would quote people who haven't agreed to it. It accounts for each point by its number.
@@ -42,6 +41,7 @@
 11. Staff can't get around consent by pasting ten or more words in a row from anyone's standing point, in any consultation, into their own text. That includes titles and questions. The words are allowed if they already stand in something that staff have saved, in any consultation: a title, question, heading, summary, response, reason, or the text before or after a quotation. Quoted words don't count as staff's. Nobody can overrule the check, and it has two limits. Withdrawn words aren't kept, so it can't spot them. And a long name that a point used first has to be shortened.
 12. Nothing in a published consultation ever changes.
 13. Only staff can open a consultation, sort its points, write its report or publish it.
+14. A report with fewer than five contributors says “Fewer than 5”, and the exact count is never sent to the public. That goes for previews, and for reports that are already published.
 
 ## Other rules that a user would notice
 

@@ -30,7 +30,8 @@ Proved of what the server is asked and what it answers:
 | **A quotation is word for word.** Its text is just the chosen words, in order, with one “[…]” for each gap, at its ends too (share/excerpt.stet). | Splitting a point into words, which is tested for every Unicode character. |
 | **An answer is to the paragraph that was shown.** The approval screen is sent the saved paragraph, heading and summary. Approving or declining succeeds exactly when the point's author sends those back, with their last answer, just as they're now saved, and the report is still a draft. It then saves the answer that they gave (src/approvals.stet). | That the page draws what it was sent, sends back what it drew, and notices a change while it's being read. The name that the form offers. Any new way to answer would need a claim of its own. |
 | **Cancelling someone's approvals misses none.** Each that they've given in a draft goes back to waiting, and no other quotation changes (src/quoting.stet). | That disabling an account does this, which is checked on every change that staff make, and the number that staff are told. |
-| **The report accounts for every point.** Its register has one true line for each. A point that has a theme is in exactly one section, with that theme's heading, summary and response. No point in a published report is unanswered (src/report_claims.stet). | The order of the sections, the dates and the count of contributors. |
+| **The report accounts for every point.** Its register has one true line for each. A point that has a theme is in exactly one section, with that theme's heading, summary and response. No point in a published report is unanswered (src/report_claims.stet). | The order of the sections, and the dates. |
+| **The public is never sent a count of contributors that's below five** (src/report.stet). | That the count is right, and is sent from five up. That no other reply depends on it. The register still shows how many points there were, so a report with one point plainly has one contributor. |
 | **The report has the approved quotations, and no others.** Each is in its point's section, with that point's words, and the heading, summary, paragraph and name that were approved. | Drawing the report. |
 | **A contributor is told what the report says.** Their list for a consultation has all of their own points and no others, and each has the register's outcome and its section's response (src/points.stet). | That each is shown with its own words, and that “My points” lists every consultation that they've answered. |
 | **A finished report can be published,** once its consultation has closed, and only with its preview's version. The public can read it exactly when it's published (src/publishing.stet). | That the version, which is a hash, changes whenever the report does, and that the page notices a change while it's being read. |

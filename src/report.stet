@@ -3,6 +3,7 @@ part report_claims
 
 import json { Json }
 import time { Date }
+import ../share/counting { fewest_counted }
 import ./access { ReportPass }
 import ./nz_time
 import ./paragraphs { Credited }
@@ -28,7 +29,7 @@ pub data Report {
   question: Text,
   last_day: Date,
   published_on: Date?,
-  contributor_count: Int,
+  contributor_count: Int?,  // none if there are too few to count
   sections: List<Section>,
   register: List<Entry>,
 }
@@ -40,6 +41,7 @@ pub Report is Json
 export query published(db: State, id: Text) -> Report by anyone {
   claim succeeds == (db.consultations.row(id)?.published_at is not none)
   claim if succeeds and db.is_valid() { is_faithful(db, id, result) }
+  claim if succeeds and result.contributor_count is some(count) { count >= 5 }
 
   // The public never reads a report that has left someone's point unanswered.
   claim if succeeds and db.is_valid() and db.has_only_finished_reports() {
@@ -55,13 +57,13 @@ pub fn compose(db: State, pass: ReportPass) -> Report {
 
   id = pass.consultation_id
   consultation = access.consultation(db, id)
-  authors = db.points.all().under(id).map(row => row.value().author_id)
+  count = Set.of(db.points.all().under(id).map(row => row.value().author_id)).size
   Report {
     title: consultation.title,
     question: consultation.question,
     last_day: nz_time.last_day_before(consultation.closes_at),
     published_on: consultation.published_at.map(nz_time.date_at),
-    contributor_count: Set.of(authors).size,
+    contributor_count: if count >= fewest_counted { count } else { none },
     sections: sections(db, pass),
     register: register(db, id),
   }

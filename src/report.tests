@@ -30,7 +30,7 @@ test "a visitor reads a report that accounts for every point" {
     tab.click("Read the report on River plan")
     expect tab.texts(css(".totals dt"))
       == ["Contributors", "Points raised", "Answered", "Set aside", "Withdrawn"]
-    expect tab.texts(css(".totals dd")) == ["3", "5", "3", "1", "1"]
+    expect tab.texts(css(".totals dd")) == ["Fewer than 5", "5", "3", "1", "1"]
     expect tab.texts(css("section h2")) == ["Access", "Water", "Every point raised"]
     expect tab.texts(css(".response h3"))
       == ["The council's response to point 5", "The council's response to points 1 and 2"]
@@ -87,13 +87,13 @@ test "a long report has every point on the page at once, for a reader to find or
   })
 }
 
-// A closed consultation with five points that are set aside, from this many people.
+// A closed consultation with six points that are set aside, from this many people.
 fn with_contributors(count: Int) -> Scene {
   staff = signed_in("admin")
   id = staff.send(Server.consultations.open(river_plan()))
   scene = Scene { id, staff, hine: anonymous(), tama: anonymous() }
   people = List.filled_by(count, i => joined("person{i}of{count}"))
-  for i in 0..5 {
+  for i in 0..6 {
     put(
       scene,
       people[i % count].send(raising(id, "Plant the banks.")),
@@ -106,11 +106,13 @@ fn with_contributors(count: Int) -> Scene {
 }
 
 test "a report and its preview only count their contributors from five" {
-  (count, shown) = each((1, "Fewer than 5"), (4, "Fewer than 5"), (5, "5"))
+  (count, shown, sent) =
+    each((1, "Fewer than 5", none), (4, "Fewer than 5", none), (5, "5", some(5)))
   play(() => {
     scene = with_contributors(count)
     expect scene.staff.open_tab("/desk/{scene.id}/report").texts(css(".totals dd"))[0] == shown
     expect try_to_publish(scene) == ""
     expect open_tab("/reports/{scene.id}").texts(css(".totals dd"))[0] == shown
+    expect anonymous().send(Server.report.published(scene.id)).contributor_count == sent
   })
 }

@@ -3,8 +3,8 @@ article.report { display: grid; grid-template-columns: minmax(0, 1fr); gap: 2.25
 h1 { font-size: clamp(2rem, 5vw, 2.75rem) }
 section { --gap: 1rem; padding-top: 1.75rem; border-top: 1px solid var(--border) }
 
-.totals { display: grid; grid-template-columns: repeat(auto-fit, minmax(5.5rem, 1fr)); gap: 1rem; padding-block: 1rem; border-block: 1px solid var(--border) }
-.totals div { display: block }
+.totals { display: flex; flex-wrap: wrap; gap: 1rem; padding-block: 1rem; border-block: 1px solid var(--border) }
+.totals div { display: block; flex: 1 0 auto; min-width: 5.5rem }
 .totals dt { color: var(--muted-foreground); font-size: .9rem }
 .totals dd { margin: 0; font: 600 2rem/1.2 var(--font-serif); color: var(--primary-text) }
 

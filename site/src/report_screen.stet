@@ -3,6 +3,7 @@ import fields
 import icons { Icon }
 import locale
 import extra/data_table
+import ../../share/counting { fewest_counted }
 import ../../src/account
 import ../../src/points
 import ../../src/progress { Standing }
@@ -60,7 +61,12 @@ view Totals(shown: Report) {
   live final_standings: List<Standing> = [:answered, :set_aside, :withdrawn]
 
   <dl class="totals">
-    <div><dt>"Contributors"</dt><dd>"{shown.contributor_count}"</dd></div>
+    <div>
+      <dt>"Contributors"</dt>
+      <dd>
+        if shown.contributor_count is some(count) { "{count}" } else { "Fewer than {fewest_counted}" }
+      </dd>
+    </div>
     <div><dt>"Points raised"</dt><dd>"{shown.register.size}"</dd></div>
     for standing in @final_standings {
       <div>
