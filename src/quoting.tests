@@ -284,3 +284,18 @@ test "a shift-click leaves out a whole run of words" with test_tabs {
     expect tab.texts(css(".quoted")) == ["“The tuna are gone […] Puna.”"]
   })
 }
+
+test "Escape asks before it drops what was typed in the editor" with test_tabs {
+  play(() => {
+    scene = with_points()
+    tab = scene.staff.open_tab("/desk/{scene.id}/themes/{ask_hine(scene)}")
+    tab.click("Edit the quotation of point 1")
+    tab.click("Puna.")
+    tab.type("After the quotation (optional)", "Many agreed.")
+    tab.press("escape")
+    expect tab.is_visible("Discard your changes?")
+    tab.click("Keep editing")
+    expect tab.value("After the quotation (optional)") == "Many agreed."
+    expect tab.texts(css("dialog .quoted")) == ["“{tuna_quoted} Puna.”"]
+  })
+}
