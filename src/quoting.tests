@@ -1,5 +1,5 @@
 import tasks
-import test_tabs { css }
+import test_tabs { BrowserTab, css }
 import server/scenarios { TestClient, wait }
 import ../share/excerpt { keeping }
 import ./approvals
@@ -297,5 +297,62 @@ test "Escape asks before it drops what was typed in the editor" with test_tabs {
     tab.click("Keep editing")
     expect tab.value("After the quotation (optional)") == "Many agreed."
     expect tab.texts(css("dialog .quoted")) == ["“{tuna_quoted} Puna.”"]
+  })
+}
+
+// Everything that can be entered in a dialog.
+type Entry = lead_in | follow_on | words | reason | theme_title
+
+fn open_dialog(scene: Scene, theme_id: Str, entry: Entry) -> BrowserTab {
+  if entry is :lead_in | :follow_on | :words {
+    tab = scene.staff.open_tab("/desk/{scene.id}/themes/{theme_id}")
+    tab.click(each("Edit the quotation of point 1", "Quote point 2"))
+    return tab
+  }
+
+  tab = scene.staff.open_tab("/desk/{scene.id}/points")
+  tab.click("Select 2")
+  tab.click(if entry is :reason { "Set aside…" } else { "Move to a theme" })
+  if entry is :theme_title { tab.click("A new theme…") }
+  tab
+}
+
+table field_of(entry: Entry) -> Str? {
+  :lead_in     => "Before the quotation"
+  :follow_on   => "After the quotation (optional)"
+  :words       => none
+  :reason      => "Reason"
+  :theme_title => "Title"
+}
+
+test "a dialog asks before it closes just if something in it is unsaved" with test_tabs {
+  set_time_limit(2m)
+  (entry, is_changed, is_by_key) =
+    (Entry.all[each(0..Entry.all.size)], each(false, true), each(false, true))
+  play(() => {
+    scene = with_points()
+    tab = open_dialog(scene, ask_hine(scene), entry)
+    saved = scene.staff.send(Server.sorting.list(scene.id))
+    if is_changed {
+      if field_of(entry) is some(label) {
+        tab.type(label, "Unsaved")
+      } else {
+        tab.click("Leave all out")
+      }
+
+      if is_by_key { tab.press("escape") } else { tab.click("Cancel") }
+      expect tab.is_visible("Discard your changes?")
+      if is_by_key { tab.press("escape") } else { tab.click("Keep editing") }
+      if field_of(entry) is some(label) {
+        expect tab.value(label) == "Unsaved"
+      } else {
+        expect tab.texts(css("dialog .quoted")) == ["“”"]
+      }
+    }
+
+    if is_by_key { tab.press("escape") } else { tab.click("Cancel") }
+    if is_changed { tab.click("Discard them") }
+    expect tab.count(css("dialog")) == 0
+      and scene.staff.send(Server.sorting.list(scene.id)) == saved
   })
 }
