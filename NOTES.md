@@ -59,6 +59,7 @@
 - If saved data has an approval in a draft from an account that's disabled, it's cancelled as the server starts. One from an account that an earlier release disabled and then enabled stands, since that left no trace.
 - A declined or unanswered quotation holds the report up until it's approved or removed.
 - If a question, a quotation, a report or a ticked point's place changes while someone has it open, their next press to answer, publish or move it is stopped, and they're told why. A second press goes ahead.
+- Closing the quotation editor, or the dialog for a reason or a new theme, asks first if it has unsaved changes.
 - A quoted point can't be moved until its quotation is removed, and a theme can't be removed while it has points.
 - No two themes in a consultation share a title, whatever its case, spacing or hidden characters. A theme with no points is left out of the report.
 - The check for pasted words ignores case, macrons and hidden characters such as soft hyphens, and reads punctuation as a space. It reads the fields of one form as one text, so a paste can't be split between them. Wording that staff have since changed or removed everywhere no longer counts as theirs. A paste that an earlier release let through stays, and does count as theirs. It can't spot a shorter phrase, a paraphrase, a name, or a paste that's disguised on purpose.

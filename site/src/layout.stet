@@ -1,5 +1,6 @@
 // What the screens share.
 import avatar { Avatar }
+import form_state
 import icons { Icon }
 import router
 import widgets/dialog
@@ -85,4 +86,15 @@ pub view LongField(label: Str, hint: Str = "", ...textarea) {
     <label>{label} <textarea .../></label>
     if not hint.is_empty() { <small class="muted">{hint}</small> }
   </div>
+}
+
+// Call this before closing a dialog that has a form. It only asks if something would be lost.
+pub fn may_discard(form_id: Str) -> Bool {
+  if not form_state.is_dirty(form_id) { return true }
+  await dialog.confirm(
+    "Discard your changes?",
+    accept: "Discard them",
+    decline: "Keep editing",
+    is_destructive: true,
+  )
 }

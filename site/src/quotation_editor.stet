@@ -5,7 +5,7 @@ import ../../share/excerpt
 import ../../src/paragraphs { Paragraph }
 import ../../src/quoting
 import ../../src/sorting { StaffPoint }
-import ./layout { LongField }
+import ./layout { LongField, may_discard }
 import ./quotation_parts { QuotedParagraph, Summary }
 
 // This stands for the contributor's name until they've said how they want to be credited.
@@ -22,12 +22,15 @@ pub view QuotationEditor(consultation_id: Str, point: StaffPoint, summary: Str, 
     follow_on: @draft.follow_on.text(),
   }
 
+  fn cancel() { if await may_discard("quotation") { await on.close() } }
+
   <dialog.AlertDialog
     class="quotation-editor"
     aria-label="Quote point {point.number}"
-    on.close={on.close()}
+    on.close={await cancel()}
   >
     <form
+      id="quotation"
       edits={edit @draft}
       key={point.number}
       on.submit={
@@ -57,7 +60,7 @@ pub view QuotationEditor(consultation_id: Str, point: StaffPoint, summary: Str, 
         <QuotedParagraph paragraph={@preview} credit={credit_to_come}/>
       </div>
       <footer>
-        <button type="button" on.click={on.close()}>"Cancel"</button>
+        <button type="button" on.click={await cancel()}>"Cancel"</button>
         <button class="primary">"Ask for approval"</button>
       </footer>
     </form>

@@ -6,7 +6,7 @@ import widgets/menus
 import ../../src/records { Place, Reason }
 import ../../src/sorting { Placed, StaffPoint }
 import ../../src/themes { ListedTheme, ThemeTitle }
-import ./layout { Field, LongField }
+import ./layout { Field, LongField, may_discard }
 
 type Asking = no_question | reason | theme_title
 
@@ -31,6 +31,8 @@ pub view SortingBar(
     await Server.sorting.move_to_new_theme(consultation_id, @decision.seen, title)
     await finish()
   }
+
+  fn cancel() { if await may_discard("sorting") { @asking = :no_question } }
 
   fn finish() {
     @asking = :no_question
@@ -63,8 +65,8 @@ pub view SortingBar(
   </div>
   match @asking {
     :no_question => {}
-    :reason => <dialog.Dialog aria-label="Why set these aside?" on.close={@asking = :no_question}>
-      <form on.submit={await set_aside(form)}>
+    :reason => <dialog.Dialog aria-label="Why set these aside?" on.close={await cancel()}>
+      <form id="sorting" on.submit={await set_aside(form)}>
         <h2>"Set aside {selected.size.with_noun("point", "points")}"</h2>
         <LongField
           label="Reason"
@@ -73,17 +75,17 @@ pub view SortingBar(
           required
         />
         <footer>
-          <button type="button" on.click={@asking = :no_question}>"Cancel"</button>
+          <button type="button" on.click={await cancel()}>"Cancel"</button>
           <button class="primary">"Set aside with this reason"</button>
         </footer>
       </form>
     </dialog.Dialog>
-    :theme_title => <dialog.Dialog aria-label="A new theme" on.close={@asking = :no_question}>
-      <form on.submit={await move_to_new_theme(form)}>
+    :theme_title => <dialog.Dialog aria-label="A new theme" on.close={await cancel()}>
+      <form id="sorting" on.submit={await move_to_new_theme(form)}>
         <h2>"A new theme"</h2>
         <Field label="Title" name="title" required/>
         <footer>
-          <button type="button" on.click={@asking = :no_question}>"Cancel"</button>
+          <button type="button" on.click={await cancel()}>"Cancel"</button>
           <button class="primary">"Add it and move them"</button>
         </footer>
       </form>
