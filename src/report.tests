@@ -1,13 +1,13 @@
 import calls { Seen }
 import test_tabs { css, open_tab }
-import server/scenarios { anonymous }
+import server/scenarios { anonymous, wait }
 import ./account { joined, signed_in }
 import ./consultations { river_plan }
 import ./main { play }
 import ./points { Scene, drains, raising, with_points }
 import ./publishing { get_ready, try_to_publish }
 import ./quoting { tuna_quoted }
-import ./sorting { Placed, put }
+import ./sorting { Placed, answer_all, put }
 import ./themes { rewrite }
 
 with scenarios, test_tabs
@@ -114,5 +114,22 @@ test "a report and its preview only count their contributors from five" {
     expect try_to_publish(scene) == ""
     expect open_tab("/reports/{scene.id}").texts(css(".totals dd"))[0] == shown
     expect anonymous().send(Server.report.published(scene.id)).contributor_count == sent
+  })
+}
+
+test "a response's heading lists ten points, and only counts eleven" {
+  play(() => {
+    scene = with_points()
+    water = answer_all(scene)
+    for _ in 4..=10 { _ = scene.tama.send(raising(scene.id, "Plant the banks.")) }
+    for number in 3..=10 { put(scene, number, :in_theme(water)) }
+    tab = scene.staff.open_tab("/desk/{scene.id}/report")
+    expect tab.texts(css(".response h3"))
+      == ["The council's response to points 1, 2, 3, 4, 5, 6, 7, 8, 9 and 10"]
+
+    put(scene, scene.tama.send(raising(scene.id, "Open the gate.")), :in_theme(water))
+    wait(5s)
+    expect tab.texts(css(".response h3")) == ["The council's response to 11 points"]
+    expect tab.texts(css("td:first-child .wraps")) == List.filled_by(11, i => "{i + 1}")
   })
 }
