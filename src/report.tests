@@ -133,3 +133,22 @@ test "a response's heading lists ten points, and only counts eleven" {
     expect tab.texts(css("td:first-child .wraps")) == List.filled_by(11, i => "{i + 1}")
   })
 }
+
+type PointCount = Int where 11 <= it <= 120
+
+test "no heading grows with its points, and their author is still told each number" (
+  count: PointCount,
+) {
+  set_time_limit(2m)
+  play(() => {
+    scene = with_points()
+    numbers = List.filled_by(count, _ => scene.tama.send(raising(scene.id, "Plant the banks.")))
+    placed = numbers.map(number => Placed { number, place: :unsorted })
+    scene.staff.send(Server.sorting.move(scene.id, Seen.of(placed), :in_theme(get_ready(scene))))
+    expect try_to_publish(scene) == ""
+    tab = scene.tama.open_tab("/reports/{scene.id}")
+    expect tab.texts(css(".report :is(h1, h2, h3)")).all(heading => heading.size <= 40)
+    expect tab.texts(css(".response h3")) == ["The council's response to {count + 2} points"]
+    expect tab.has_text(css(".request"), numbers[..count - 1].map(it => "{it}").join(", "))
+  })
+}
