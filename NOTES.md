@@ -62,5 +62,6 @@
 - Closing the quotation editor, or the dialog for a reason or a new theme, asks first if it has unsaved changes.
 - A quoted point can't be moved until its quotation is removed, and a theme can't be removed while it has points.
 - No two themes in a consultation share a title, whatever its case, spacing or hidden characters. A theme with no points is left out of the report.
+- A response's heading lists its points' numbers if there are up to ten, and otherwise says how many there are.
 - The check for pasted words ignores case, macrons and hidden characters such as soft hyphens, and reads punctuation as a space. It reads the fields of one form as one text, so a paste can't be split between them. Wording that staff have since changed or removed everywhere no longer counts as theirs. A paste that an earlier release let through stays, and does count as theirs. It can't spot a shorter phrase, a paraphrase, a name, or a paste that's disguised on purpose.
 - A contributor is mailed when they're asked to approve, when a change cancels their answer, and when a report that has one of their standing points is published. They aren't mailed when their quotation is removed. No request is mailed to a disabled account, and enabling it mails one for each quotation that's waiting.

@@ -85,12 +85,17 @@ view ThemeSection(section: Section) {
       <QuotedParagraph paragraph={quotation.paragraph} credit={quotation.credit}/>
     }
     <div class="stack response">
-      <h3 class="eyebrow">"The council's response to {numbered(section.point_numbers)}"</h3>
+      <h3 class="eyebrow">"The council's response to {numbered_or_counted(section.point_numbers)}"</h3>
       <p class="prose">
         if section.response.is_blank() { "None has been written yet." } else { {section.response} }
       </p>
     </div>
   </section>
+}
+
+// A long list would bury a heading, and the register has each number.
+fn numbered_or_counted(numbers: [Int]) -> Text {
+  if numbers.size > 10 { "{numbers.size.with_commas()} points" } else { numbered(numbers) }
 }
 
 fn numbered(numbers: [Int]) -> Text {
