@@ -2,13 +2,8 @@
 
 ## Open questions for the owner
 
-- **Is 500 the right limit on one account's points in a consultation?** The spec has none, but without one a stranger could raise so many that staff couldn't list them. Someone with about 40 email addresses still could, since staff can't delete a point. If that's a worry, let people in by invitation only (share/joining.stet).
-- **Can consent be taken back after publication?** For now it can't. A published report is a fixed public record, and contributors are told so before they approve.
-- **Should the report print every point in full?** It doesn't, since that would quote people who haven't agreed to it. It accounts for each point by its number.
 - **May staff enter what was said at a hui?** Not yet. Everyone submits their own words, so that nobody else can approve a quotation for them.
-- **Who approves for an iwi, hapū or marae?** Whoever submitted the point. The app doesn't check whom they speak for, or the name that they ask to be quoted under.
 - **Is one response enough for all the points in a theme?** It's taken to be. The app can't judge whether a response is a good one, so contributors see it while it's still a draft.
-- **Should the approval form start with a contributor's name?** It starts with none, and has a button that fills theirs in. To start with it, the app would have to remember who has chosen not to be named, even after their quotation is removed.
 - **Is the te reo Māori right for this rohe?** The screens are in English with a few Māori words, which mana whenua should review, along with the app's name.
 
 ## Rules that must always hold
@@ -30,7 +25,7 @@
 ### Quotations
 
 5. A quotation has its source's own words, in their order, and every omission is marked.
-6. Only the person who is quoted can approve or decline, and only the wording that they were shown.
+6. Only the person who is quoted can approve or decline, and only the wording that they were shown. That's whoever raised the point, even if they speak for an iwi, hapū or marae. They aren't named unless they ask to be.
 7. A quotation is only published under the heading and summary, and in the paragraph, that its author saw and approved. Changing any of those, or the quotation, cancels their answer. Changing the response doesn't. Disabling their account cancels their approval too, so no unpublished report has one from someone who has been disabled since they gave it.
 
 ### The report
@@ -39,9 +34,10 @@
 9. A report can't be published with a quotation that isn't approved.
 10. A report can't be published while people can still raise points.
 11. Staff can't get around consent by pasting ten or more words in a row from anyone's standing point, in any consultation, into their own text. That includes titles and questions. The words are allowed if they already stand in something that staff have saved, in any consultation: a title, question, heading, summary, response, reason, or the text before or after a quotation. Quoted words don't count as staff's. Nobody can overrule the check, and it has two limits. Withdrawn words aren't kept, so it can't spot them. And a long name that a point used first has to be shortened.
-12. Nothing in a published consultation ever changes.
+12. Nothing in a published consultation ever changes. So consent is final at publication, and contributors are told that before they approve.
 13. Only staff can open a consultation, sort its points, write its report or publish it.
 14. A report with fewer than five contributors says “Fewer than 5”, and the exact count is never sent to the public. That goes for previews, and for reports that are already published.
+15. A point that isn't quoted isn't printed. The report accounts for it by its number.
 
 ## Other rules that a user would notice
 
@@ -53,6 +49,7 @@
 - A point is quoted at most once, in a paragraph of its own that has to have a lead-in. A theme's quotations are in the order of their points.
 - Words are kept or left out whole, with their punctuation. A quotation has single spaces where its source has line breaks.
 - A contributor chooses the name on each quotation, or none, and can change their answer until the report is published. The form starts with no name, unless it's asking again about a quotation that they'd approved under one.
+- The app doesn't check whom a contributor speaks for, or the name that they ask to be quoted under.
 - Putting the old wording back doesn't bring an approval back.
 - An approval that was saved before the approval screen showed the summary still stands, until that summary changes.
 - Staff are asked before they disable an account, and are told how many approvals that will cancel. If the number changes meanwhile, they have to press again. The account's declines, its points and published reports stay as they are, and enabling it restores no approval. “What's left” marks a quotation that's waiting on a disabled account.
