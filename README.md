@@ -31,13 +31,13 @@ Proved of what the server is asked and what it answers:
 | **An answer is to the paragraph that was shown.** The approval screen is sent the saved paragraph, heading and summary. Approving or declining succeeds exactly when the point's author sends those back, with their last answer, just as they're now saved, and the report is still a draft. It then saves the answer that they gave (src/approvals.stet). | That the page draws what it was sent, sends back what it drew, and notices a change while it's being read. The name that the form offers. Any new way to answer would need a claim of its own. |
 | **Cancelling someone's approvals misses none.** Each that they've given in a draft goes back to waiting, and no other quotation changes (src/quoting.stet). | That disabling an account does this, which is checked on every change that staff make, and the number that staff are told. |
 | **The report accounts for every point.** Its register has one true line for each. A point that has a theme is in exactly one section, with that theme's heading, summary and response. No point in a published report is unanswered (src/report_claims.stet). | The order of the sections, and the dates. |
-| **The public is never sent a count of contributors that's below five** (src/report.stet). | That the count is right, and is sent from five up. That no other reply depends on it. The register still shows how many points there were, so a report with one point plainly has one contributor. |
+| **The public is never sent a count of contributors that's below five** (src/report.stet). | That the count is right, and is sent from five up. That no other reply depends on it. The register still gives a reader hints, since it shows how many points were raised and withdrawn, and people who withdrew are counted. |
 | **The report has the approved quotations, and no others.** Each is in its point's section, with that point's words, and the heading, summary, paragraph and name that were approved. | Drawing the report. |
 | **A contributor is told what the report says.** Their list for a consultation has all of their own points and no others, and each has the register's outcome and its section's response (src/points.stet). | That each is shown with its own words, and that “My points” lists every consultation that they've answered. |
 | **A finished report can be published,** once its consultation has closed, and only with its preview's version. The public can read it exactly when it's published (src/publishing.stet). | That the version, which is a hash, changes whenever the report does, and that the page notices a change while it's being read. |
 | **A contributor's queries about their own points give nothing away** of another's words, affiliation, quotation or answer, or of a theme that has none of their points, even in a refusal (src/privacy.stet). | The query for “My points”, all other calls, and who raised a point or where it went. |
 
-These proofs are about calls that don't panic. They trust Stet's store, its sign-in and its Unicode tables. That a published report has no unanswered point is proved of those that this build publishes.
+These proofs are about calls that don't panic. They trust Stet's store, its sign-in and its Unicode tables. That a published report has no unanswered point is proved of those that this build publishes. An approval that was saved before the approval screen showed the summary still stands, so its author may not have read that summary.
 
 Checked on every change, and not proved:
 - Staff don't paste ten words in a row from any consultation's standing points into a title, a question, a theme, a paragraph or a reason, unless those words already stand in something that staff have saved. The mutations and the rule search separately, and both are tested against a plain model. Nobody can overrule this check. Withdrawn words aren't kept, so it can't spot them, and a long name that a point used first has to be shortened. NOTES.md says what else it misses.
@@ -66,7 +66,7 @@ The page uses Stet's look, data tables, sortable list, prose diff, dialogs, menu
 - Tooltips, since hints are printed under their fields, where they show on a phone too.
 - Uploads, since a quotation can't be matched word for word against a file.
 
-Staff's screens fetch all of a consultation's points at once. test/large.py takes 2,000 of the longest points through the server, where that list is 10 MB before compression. At 20,000 of them it can outgrow a request's memory, and the screen then fails.
+Staff's screens fetch all of a consultation's points at once. test/large.py takes 2,000 of the longest points through the server, where that list is 10 MB before compression. At 20,000 of them it can outgrow a request's memory, and the screen then fails. Each quotation is sent with its theme's summary, and 500 of the longest, all waiting to be approved again, make that list 32 MB.
 
 The check for pasted words reads every consultation, so a save that has ten new words in a row gets slower as the data grows, and other changes wait for it. On the machine where it was measured, it took 0.22 s with 2,000 of the longest points, and 2.3 s with 20,000. Each megabyte of the council's own text added 0.06 s. A request gets 10 s of CPU time, so such saves would fail at about 90,000 of the longest points, or 270 million characters. `cpu` in src/routes.stet's `http.Config` can raise that limit.
 
