@@ -22,7 +22,9 @@ pub view QuotationEditor(consultation_id: Str, point: StaffPoint, summary: Str, 
     follow_on: @draft.follow_on.text(),
   }
 
-  fn cancel() { if await may_discard("quotation") { await on.close() } }
+  fn cancel() {
+    if await may_discard("quotation") { await on.close() }
+  }
 
   <dialog.AlertDialog
     class="quotation-editor"

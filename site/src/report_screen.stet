@@ -64,7 +64,11 @@ view Totals(shown: Report) {
     <div>
       <dt>"Contributors"</dt>
       <dd>
-        if shown.contributor_count is some(count) { "{count}" } else { "Fewer than {fewest_counted}" }
+        if shown.contributor_count is some(count) {
+          "{count}"
+        } else {
+          "Fewer than {fewest_counted}"
+        }
       </dd>
     </div>
     <div><dt>"Points raised"</dt><dd>"{shown.register.size}"</dd></div>
@@ -85,7 +89,9 @@ view ThemeSection(section: Section) {
       <QuotedParagraph paragraph={quotation.paragraph} credit={quotation.credit}/>
     }
     <div class="stack response">
-      <h3 class="eyebrow">"The council's response to {numbered_or_counted(section.point_numbers)}"</h3>
+      <h3 class="eyebrow">
+        "The council's response to {numbered_or_counted(section.point_numbers)}"
+      </h3>
       <p class="prose">
         if section.response.is_blank() { "None has been written yet." } else { {section.response} }
       </p>

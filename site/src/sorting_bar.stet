@@ -32,7 +32,9 @@ pub view SortingBar(
     await finish()
   }
 
-  fn cancel() { if await may_discard("sorting") { @asking = :no_question } }
+  fn cancel() {
+    if await may_discard("sorting") { @asking = :no_question }
+  }
 
   fn finish() {
     @asking = :no_question
