@@ -190,6 +190,7 @@ fn meddle_with_point(contributor: TestClient, id: Str, number: Int) {
 
   guess = Seen.of(Proposal { paragraph, consent: :approved("Hine") })
   passage = Passage { lead_in: "They said:", kept: [true], follow_on: "" }
+  unsorted = Seen<List<Placed>>.of([Placed { number, place: :unsorted }])
   for outsider in [copy contributor, anonymous()] {
     replies = [
       outsider.post_call(Server.approvals.approve(id, number, guess, "")),
@@ -198,6 +199,7 @@ fn meddle_with_point(contributor: TestClient, id: Str, number: Int) {
       outsider.post_call(Server.points.one_of_mine(id, number)),
       outsider.post_call(Server.quoting.save(id, number, Edit.of(passage, passage))),
       outsider.post_call(Server.quoting.remove(id, number, guess)),
+      outsider.post_call(Server.sorting.move_to_new_theme(id, unsorted, "Mine")),
     ]
     expect replies.all(reply => 400 <= reply.status() < 500)
   }
