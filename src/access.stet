@@ -51,7 +51,9 @@ pub fn own_point_keys(db: State, user: User) -> List<PointKey> {
 }
 
 pub fn check_may_raise_another(db: State, user: User, consultation_id: Str) {
-  if own_point_keys(db, user).count(key => key.0 == consultation_id) >= max_points_each {
+  raised_count = own_point_keys(db, user)
+    .count(key => key.0 == consultation_id and db.points.get(key)?.recording is none)
+  if raised_count >= max_points_each {
     fail calls.invalid(
       "You've raised {max_points_each} points here, which is the most that one account can."
     )

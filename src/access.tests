@@ -242,6 +242,7 @@ fn set_up_users(name: Str) -> Customer {
       "/_calls/consultations/for_staff",
       "/_calls/consultations/change",
       "/_calls/consultations/close_now",
+      "/_calls/recording/*",
       "/_calls/themes/*",
       "/_calls/publishing/*",
       "/_calls/quoting/*",

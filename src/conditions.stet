@@ -7,11 +7,11 @@ part of state
 pub spec fn State.is_valid(self) -> Bool {
   every key: PointKey {
     point = @points.row(key)
-    author_id = if point?.place == :withdrawn { none } else { point?.author_id }
-    @submissions.row(key)?.owner == author_id
+    @submissions.row(key)?.owner == owner_of_words(point)
       and (if point?.place is some(:in_theme(theme_id)) { @themes.has((key.0, theme_id)) })
       and (if @quotations.row(key) is some(quotation) {
         point?.place == :in_theme(quotation.theme_id)
+          and point?.recording?.confirmation != :unconfirmed
       })
   }
 }
@@ -22,14 +22,17 @@ pub proof fn new_state_is_valid() { claim State {}.is_valid() }
 
 fn keeps_authors(before: State, after: State, user_id: Str) -> Bool {
   after.points.all_changes(before.points, (_, old_point, new_point) => {
-    new_point is some(point) and point.author_id == (old_point?.author_id else user_id)
+    point = new_point else return false
+    was = old_point else return point.author_id == user_id or point.recording is not none
+    point.author_id == was.author_id
   })
 }
 
 fn is_raised_in_time(before: State, after: State, now: Moment) -> Bool {
-  after.points.all_changes(before.points, (key, old_point, _) => {
+  after.points.all_changes(before.points, (key, old_point, new_point) => {
     old_point is not none
-      or (before.consultations.get(key.0) is some(asked) and now < asked.closes_at)
+      or (before.consultations.get(key.0) is some(asked)
+        and (now < asked.closes_at or new_point?.recording is not none))
   })
 }
 
@@ -37,8 +40,10 @@ fn is_raised_in_time(before: State, after: State, now: Moment) -> Bool {
 fn limits_each_author(before: State, after: State) -> Bool {
   after.points.all_changes(before.points, (key, old_point, new_point) => {
     (none, some(point)) = (old_point, new_point) else return true
-    theirs = after.points.all_with_key(it => it.author, point.author_id).keys()
-    theirs.count(other => other.0 == key.0) <= records.max_points_each
+    (some(author_id), none) = (point.author_id, point.recording) else return true
+    theirs = after.points.all_with_key(it => it.author, author_id).keys()
+    theirs.count(other => other.0 == key.0 and after.points.get(other)?.recording is none)
+      <= records.max_points_each
   })
 }
 
@@ -53,7 +58,9 @@ fn is_withdrawn_by_author(before: State, after: State, user_id: Str) -> Bool {
 fn keeps_words(before: State, after: State, user_id: Str) -> Bool {
   after.submissions.all_changes(before.submissions, (key, _, new_words) => {
     words = new_words else return after.points.get(key)?.place == :withdrawn
-    words.owner == user_id and not before.points.has(key) and after.points.has(key)
+    not before.points.has(key)
+      and after.points.get(key) is some(point)
+      and (words.owner == user_id or point.recording is not none)
   })
 }
 
@@ -63,12 +70,14 @@ fn has_points_words(before: State, after: State) -> Bool {
 }
 
 fn has_own_words(db: State, key: PointKey) -> Bool {
-  owner = db.submissions.read(key, stored => copy stored.owner)
-  if db.points.get(key) is some(point) and point.place is not :withdrawn {
-    owner == point.author_id
-  } else {
-    owner is none
-  }
+  db.submissions.read(key, stored => copy stored.owner) == owner_of_words(db.points.get(key))
+}
+
+// This is none where there should be no words.
+fn owner_of_words(row: Point?) -> Text? {
+  point = try row
+  if point.place is :withdrawn { return none }
+  point.author_id else records.no_owner
 }
 
 fn keeps_answered_question(before: State, after: State) -> Bool {
@@ -89,6 +98,28 @@ fn has_points_themes(before: State, after: State) -> Bool {
   is_put_in_theme and after.themes.all_changes(before.themes, (key, _, theme) => {
     theme is not none or after.points.count_by(it => it.theme, key) == 0
   })
+}
+
+// ## Records
+
+// A record starts unconfirmed, and always says who made it. No other point becomes one.
+fn marks_records(before: State, after: State, user_id: Str) -> Bool {
+  after.points.all_changes(before.points, (_, old_point, new_point) => {
+    recording = new_point?.recording
+    if old_point is some(was) { return was.recording?.recorder_id == recording?.recorder_id }
+    recording is none
+      or (recording?.recorder_id == user_id and recording?.confirmation == :unconfirmed)
+  })
+}
+
+fn quotes_only_confirmed(before: State, after: State) -> Bool {
+  after.quotations.all_changes(before.quotations, (key, old_quotation, _) => {
+    old_quotation is not none or is_confirmed_if_quoted(after, key)
+  }) and after.points.all_changes(before.points, (key, _, _) => is_confirmed_if_quoted(after, key))
+}
+
+fn is_confirmed_if_quoted(db: State, key: PointKey) -> Bool {
+  not db.quotations.has(key) or db.points.get(key)?.recording?.confirmation != :unconfirmed
 }
 
 // ## Quotations
@@ -139,8 +170,8 @@ spec fn keeps_answered_paragraphs(before: State, after: State) -> Bool {
 fn has_no_locked_approval(db: State, accounts: members.Members) -> Bool {
   drafts = db.consultations.all().keys().filter(id => is_unpublished(db, id))
   drafts.flat_map(id => db.quotations.all().under(id).keys()).all(key => {
-    point = db.points.get(key) else return true
-    accounts.get(point.author_id)?.disabled != true
+    author_id = db.points.get(key)?.author_id else return true
+    accounts.get(author_id)?.disabled != true
       or db.quotations.get(key)?.consent is not some(:approved(_))
   })
 }
@@ -300,7 +331,11 @@ fn leaves_staff_work(before: State, after: State) -> Bool {
   after.consultations.all_changes(before.consultations, (_, _, _) => false)
     and after.themes.all_changes(before.themes, (_, _, _) => false)
     and after.points.all_changes(before.points, (_, old_point, point) => {
-      point?.place == (if old_point is none { Place.unsorted } else { Place.withdrawn })
+      if old_point is none {
+        return point?.place == :unsorted and point?.recording is none
+      }
+
+      point?.place == :withdrawn
     })
     and after.quotations.all_changes(before.quotations, (key, old_quotation, new_quotation) => {
       quotation = new_quotation else return after.points.get(key)?.place == :withdrawn

@@ -24,9 +24,9 @@ Notices is jobs.Queue {
 }
 
 pub fn ask_for_approval(db: State, edit tx: Tx, key: PointKey) {
-  point = db.points.get(key) else panic("a quoted point exists")
-  Notices {}.add(edit tx, point.author_id, Notice {
-    user_id: point.author_id,
+  author_id = db.points.get(key)?.author_id else panic("a quoted point has an author")
+  Notices {}.add(edit tx, author_id, Notice {
+    user_id: author_id,
     consultation_id: key.0,
     news: :quotation_to_answer(key.1),
   })
@@ -43,7 +43,7 @@ pub fn ask_for_each_waiting(db: State, edit tx: Tx, author_id: Text) {
 // Each person is told once, however many points they raised.
 pub fn announce_report(db: State, edit tx: Tx, consultation_id: Str) {
   points = db.points.all().under(consultation_id).values()
-  authors = points.filter(point => point.place is not :withdrawn).map(point => point.author_id)
+  authors = points.filter(point => point.place is not :withdrawn).filter_map(point => point.contributor_id())
   for user_id in Set.of(authors) {
     Notices {}.add(edit tx, consultation_id, Notice {
       user_id,

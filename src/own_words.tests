@@ -7,6 +7,7 @@ import ./main { play }
 import ./points { Scene, raising, tuna, with_points }
 import ./publishing { try_to_publish }
 import ./quoting { ask_hine, hine_approves, quote_whole, requote }
+import ./recording { NewRecord, at_hui, record_for, said_by }
 import ./sorting { answer_all, put }
 import ./themes { rewrite }
 
@@ -152,6 +153,23 @@ test "the form for a new consultation says where its words came from" with test_
     tab.type("Last day to raise a point", "2027-03-12")
     tab.click("Open the consultation")
     expect tab.has_text(css("form"), "is from point 1 of “River plan”")
+  })
+}
+
+test "a record's words are protected, and recording them again doesn't make them the council's" {
+  play(() => {
+    river = at_hui()
+    expect record_for(river, said_by("Rewi", text: urupa)) == 1
+    (coast, water) = (coast_desk(river), river.staff.send(Server.themes.add(river.id, "Water")))
+    for number in [2, 3] {
+      expect rewrite(river, water, it => { it.summary = urupa }) fails e
+        and e.message.contains("point 1 of “River plan”")
+      expect coast.save(:summary, urupa) fails e and e.message.contains("point 1 of “River plan”")
+
+      // Nor do a record's other fields.
+      again = NewRecord { ..said_by(urupa, text: urupa), speaks_for: urupa, occasion: urupa }
+      expect record_for(river, again) == number
+    }
   })
 }
 

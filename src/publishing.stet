@@ -29,7 +29,8 @@ export query checklist(staff: Staff, request: Request, now: Now, id: Text) -> Ch
     unapproved = progress.unapproved(db, id)
     on_disabled = unapproved.filter(key => {
       db.quotations.get(key)?.consent == :waiting
-        and accounts.get(access.any_point(db, staff, key).author_id)?.disabled == true
+        and access.any_point(db, staff, key).author_id is some(author_id)
+        and accounts.get(author_id)?.disabled == true
     })
 
     Checklist {

@@ -28,7 +28,12 @@ export mutation save(
   key: PointKey = (consultation_id, number)
   _ = access.consultation_to_change(db, staff, consultation_id)
   source = source_of(db, staff, key)
-  :in_theme(theme_id) = access.any_point(db, staff, key).place
+  point = access.any_point(db, staff, key)
+  if point.is_unconfirmed() {
+    fail calls.invalid("Point {number} can't be quoted until its speaker has confirmed it.")
+  }
+
+  :in_theme(theme_id) = point.place
     else fail calls.invalid("Put point {number} under a theme before you quote it.")
   passage = edited.over(passage_for(db, key, source))
   check_passage(passage, source)

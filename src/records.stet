@@ -1,4 +1,5 @@
 // The rows that the server saves. A form shows the message that follows each `where`.
+import time { Date }
 import ../share/texts { is_filled_in }
 
 pub type UserName = Text where is_filled_in(it, 100), "Enter a name of up to 100 characters."
@@ -16,6 +17,9 @@ pub type Note = Text where it.char_count() <= 1_000, "Keep this to 1,000 charact
 pub type Credit = Text where it.char_count() <= 250, "Keep this to 250 characters."
 pub type Affiliation = Text where it.char_count() <= 100, "Keep this to 100 characters."
 
+pub type Occasion = Text
+  where is_filled_in(it, 120), "Say what the occasion was, in up to 120 characters."
+
 pub data Consultation {
   title: Title,
   question: Question,
@@ -28,13 +32,42 @@ pub data Consultation {
 pub type PointKey = (Text, Int)
 
 // Every point has to be answered, and staff can't delete one. So with no limit, one stranger could
-// keep a report from being published. This is for each consultation, and counts withdrawn points.
+// keep a report from being published. This is for each consultation, and counts withdrawn points
+// but not records.
 pub const max_points_each = 500
 
-// What a contributor wrote. It's saved apart from its Point, so that it can be kept private.
-pub data Submission { text: PointText, speaks_for: Affiliation }
+// What a contributor wrote, or what staff heard them say. It's saved apart from its Point, so that
+// it can be kept private.
+pub data Submission { text: PointText, speaks_for: Affiliation, hearing: Hearing? = none }
 
-pub data Point { author_id: Text, raised_at: Moment, place: Place = :unsorted }
+// The private details of a record. It loses its speaker's name if it's disowned.
+pub data Hearing { speaker_name: UserName?, occasion: Occasion, day: Date }
+
+// A Submission's owner while its point has no account. No user has this id.
+pub const no_owner = ""
+
+// A point that staff typed for its speaker is a record, and has a `recording`. Its author is the
+// account that it's linked to, if there is one.
+pub data Point {
+  author_id: Text?,
+  raised_at: Moment,
+  place: Place = :unsorted,
+  recording: Recording? = none,
+}
+
+pub data Recording {
+  recorder_id: Text,
+  confirmation: Confirmation = :unconfirmed,
+  disowned_by: List<Text> = [],
+}
+
+// A speaker who has changed the words has confirmed them too.
+pub type Confirmation = unconfirmed | confirmed | reworded
+
+pub fn Point.is_unconfirmed(self) -> Bool { @recording?.confirmation == :unconfirmed }
+
+// Whoever raised it or confirmed it, even if they've withdrawn it since.
+pub fn Point.contributor_id(self) -> Text? { if @is_unconfirmed() { none } else { @author_id } }
 
 pub type Place = unsorted | in_theme(theme_id: Text) | set_aside(reason: Reason) | withdrawn
 

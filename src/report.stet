@@ -57,7 +57,7 @@ pub fn compose(db: State, pass: ReportPass) -> Report {
 
   id = pass.consultation_id
   consultation = access.consultation(db, id)
-  count = Set.of(db.points.all().under(id).map(row => row.value().author_id)).size
+  count = Set.of(db.points.all().under(id).values().filter_map(point => point.contributor_id())).size
   Report {
     title: consultation.title,
     question: consultation.question,

@@ -7,6 +7,7 @@ import ./consultations
 import ./notices
 import ./people
 import ./points
+import ./recording
 import ./themes
 import ./sorting
 import ./quoting
@@ -29,6 +30,7 @@ pub fn add(edit router: backend.Router) {
   consultations.add_routes(edit router)
   people.add_routes(edit router)
   points.add_routes(edit router)
+  recording.add_routes(edit router)
   themes.add_routes(edit router)
   sorting.add_routes(edit router)
   quoting.add_routes(edit router)

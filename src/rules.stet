@@ -39,6 +39,12 @@ pub State is saved_state.Stored {
     words = tx.keeps_rule("nobody changes a point's words", keeps_words(before, after, tx.user_id))
     proved require words
 
+    marked = tx.keeps_rule(
+      "a record starts unconfirmed, and says who made it",
+      marks_records(before, after, tx.user_id),
+    )
+    proved require marked
+
     question = tx.keeps_rule(
       "a question that has been answered isn't changed",
       keeps_answered_question(before, after),
@@ -117,6 +123,12 @@ pub State is saved_state.Stored {
       has_quotations_in_place(before, after),
     )
     proved require in_place
+
+    confirmed = checks.keeps_rule(
+      "a record isn't quoted until it's confirmed",
+      quotes_only_confirmed(before, after),
+    )
+    proved require confirmed
 
     checks.guard_rule("a quotation fits its source", has_quotations_that_fit(before, after))
 

@@ -8,7 +8,7 @@ import ./account
 import ./paragraphs
 import ./quoting
 import ./progress { Standing }
-import ./records { Place, Point, PointKey }
+import ./records { Hearing, Place, Point, PointKey }
 import ./state { State }
 import ./themes
 import ./themes { ThemeTitle }
@@ -35,7 +35,7 @@ pub fn staff_point(db: State, staff: Staff, key: PointKey) -> StaffPoint {
   StaffPoint {
     number: key.1,
     text,
-    author: if point.place is :withdrawn { "" } else { account.name_of(db, point.author_id) },
+    author: if point.place is :withdrawn { "" } else { author_name(db, point, submission?.hearing) },
     speaks_for: submission?.speaks_for else "",
     place: point.place,
     standing: progress.standing(db, key.0, point.place),
@@ -43,6 +43,13 @@ pub fn staff_point(db: State, staff: Staff, key: PointKey) -> StaffPoint {
     passage: quoting.passage_for(db, key, text),
     quotation: paragraphs.request(db, key, text),
   }
+}
+
+// Until its speaker confirms it, a record goes by the name that staff typed, if it still has that.
+fn author_name(db: State, point: Point, hearing: Hearing?) -> Text {
+  if point.is_unconfirmed() and hearing?.speaker_name is some(name) { return name }
+  author_id = point.author_id else return "An unknown speaker"
+  account.name_of(db, author_id)
 }
 
 export query list(staff: Staff, db: State, consultation_id: Text) -> List<StaffPoint> {

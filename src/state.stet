@@ -32,7 +32,7 @@ pub data PointIndexes { author: store.Index<Text>, theme: store.Index<ThemeKey> 
 
 pub PointIndexes is store.Indexes<PointKey, Point> {
   fn add_keys(edit self, key: PointKey, point: Point) {
-    @author.add(point.author_id)
+    if point.author_id is some(author_id) { @author.add(author_id) }
     if point.place is :in_theme(theme_id) { @theme.add((key.0, theme_id)) }
   }
 }

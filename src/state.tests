@@ -1,6 +1,7 @@
 // These tests break each rule on purpose. The mutations never do, so nothing else would notice if
 // one were weakened or removed.
 
+import time
 import ./records
 
 const closing_time = Moment.epoch() + 24h
@@ -126,6 +127,70 @@ test "a point's theme exists" {
   expect broken_by("staff", db => move_point(edit db, 1, :in_theme("gone"))) == rule
   expect broken_by("staff", db => db.themes.remove(("awa", "water"))) == rule
 }
+
+// ## Records
+
+// Point 2 is an unconfirmed record.
+fn add_record(edit db: State, account_id: Text?, recorder_id: Str = "staff") {
+  recording = records.Recording { recorder_id }
+  hearing = records.Hearing {
+    speaker_name: "Tama",
+    occasion: "A hui",
+    day: time.date(Moment.epoch()),
+  }
+
+  submission = Submission { text: "We agree.", speaks_for: "", hearing }
+  db.points.put(("awa", 2), Point { author_id: account_id, raised_at: Moment.epoch(), recording })
+  db.submissions.put(("awa", 2), Private(account_id else "", submission))
+}
+
+// The clerk has recorded point 2, and it's under the theme.
+fn recorded_state(account_id: Text?) -> State {
+  var db = sample_state()
+  add_record(edit db, account_id, recorder_id: "clerk")
+  move_point(edit db, 2, :in_theme("water"))
+  db
+}
+
+fn edit_recording(edit db: State, change: fn(edit records.Recording)) {
+  _ = db.points.update(("awa", 2), point => {
+    if edit point.recording is some(recording) { change(edit recording) }
+  })
+}
+
+test "only staff make a record, which they can do after closing" {
+  expect broken_by("staff", now: closing_time, db => add_record(edit db, none)) == ""
+  expect broken_by("tama", db => add_record(edit db, none, recorder_id: "tama"))
+    == "only staff run a consultation"
+}
+
+test "a record starts unconfirmed, and says who made it" {
+  rule = "a record starts unconfirmed, and says who made it"
+  expect broken_by("staff", db => add_record(edit db, none, recorder_id: "clerk")) == rule
+  expect broken_by("staff", db => {
+    add_record(edit db, none)
+    edit_recording(edit db, it => { it.confirmation = :confirmed })
+  }) == rule
+
+  expect broken_by("staff", before: recorded_state("tama"), db => {
+    _ = db.points.update(("awa", 2), point => { point.recording = none })
+  }) == rule
+}
+
+test "a record isn't quoted until it's confirmed" {
+  (confirmation, rule) = each(
+    (records.Confirmation.unconfirmed, "a record isn't quoted until it's confirmed"),
+    (records.Confirmation.confirmed, ""),
+  )
+  var before = recorded_state("tama")
+  edit_recording(edit before, it => { it.confirmation = confirmation })
+  passage = Passage { lead_in: "He said", kept: [true, true], follow_on: "" }
+  expect broken_by("staff", before: before, db => {
+    db.quotations.put(("awa", 2), Quotation { theme_id: "water", passage })
+  }) == rule
+}
+
+// ## Quotations and the report
 
 // Hine's point is quoted, and she has answered as `consent` says.
 fn quoted_state(consent: records.Consent) -> State {

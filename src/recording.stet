@@ -1,0 +1,64 @@
+// Staff record what someone said at a hui or wrote on paper.
+import calls { Seen }
+import time { Date }
+import server/backend { Staff, Tx }
+import server/private_rows { Private }
+import ../share/texts { has_content }
+import ./access
+import ./consultations { Wording }
+import ./nz_time
+import ./records { Consultation, Hearing, Point, PointKey, Recording, Submission, no_owner }
+import ./state { State }
+
+pub data NewRecord {
+  text: records.PointText,
+  speaker_name: records.UserName,
+  speaks_for: records.Affiliation,
+  occasion: records.Occasion,
+  day: Date,
+}
+
+// Returns the point's number. Nothing here is checked for pasting, since people sign the same
+// letter, and so none of it ever counts as the council's wording.
+export mutation record(
+  staff: Staff,
+  edit db: State,
+  edit tx: Tx,
+  consultation_id: Text,
+  seen: Seen<Wording>,
+  heard: NewRecord,
+) -> Int {
+  consultation = access.consultation_to_change(db, staff, consultation_id)
+  seen.check_unchanged(
+    Wording { title: consultation.title, question: consultation.question },
+    message: "The question has changed since you read it. Please read it again before you record.",
+  )
+  check_details(heard, consultation, tx.now)
+
+  NewRecord { text, speaker_name, speaks_for, occasion, day } = heard
+  number = db.points.count_under(consultation_id) + 1
+  key: PointKey = (consultation_id, number)
+  recording = Recording { recorder_id: tx.user_id }
+  submission = Submission { text, speaks_for, hearing: Hearing { speaker_name, occasion, day } }
+  db.points.insert(key, Point { author_id: none, raised_at: tx.now, recording })
+  db.submissions.insert(key, Private(no_owner, submission))
+  number
+}
+
+fn check_details(heard: NewRecord, consultation: Consultation, now: Moment) {
+  if not has_content(heard.speaker_name) {
+    fail calls.invalid("Enter the speaker's name.", field: "speaker_name")
+  }
+
+  if not has_content(heard.occasion) {
+    fail calls.invalid("Enter the occasion.", field: "occasion")
+  }
+
+  if heard.day > nz_time.date_at(now) {
+    fail calls.invalid("That day hasn't come yet.", field: "day")
+  }
+
+  if heard.day > nz_time.last_day_before(consultation.closes_at) {
+    fail calls.invalid("That's after the consultation's last day.", field: "day")
+  }
+}

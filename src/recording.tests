@@ -1,0 +1,140 @@
+import calls { Edit }
+import tasks
+import server/scenarios { TestClient, anonymous, wait }
+import ./account { joined, signed_in }
+import ./consultations { Details, march, river_plan }
+import ./main { play }
+import ./people { invited }
+import ./points { Scene, raising }
+import ./publishing { try_to_publish }
+import ./quoting { quote_whole }
+import ./sorting { StaffPoint, put }
+import ./themes { rewrite }
+
+with scenarios
+
+pub const tuna_gone = "The tuna are gone from our awa."
+pub const at_the_marae = "Hui at Te Puna Marae"
+
+// An open consultation with no points, whose staff member is the clerk.
+pub fn at_hui() -> Scene {
+  (clerk, _) = invited("clerk", :staff)
+  id = clerk.send(Server.consultations.open(river_plan()))
+  Scene { id, staff: clerk, hine: joined("Hine"), tama: joined("Tama") }
+}
+
+// What they said yesterday.
+pub fn said_by(speaker_name: Str, text: Str = tuna_gone) -> NewRecord {
+  day = Date.of(2027, 2, 28) else panic("February has that day")
+  NewRecord { text, speaker_name, speaks_for: "", occasion: at_the_marae, day }
+}
+
+pub fn recording_of(id: Str, heard: NewRecord) -> calls.ExportCall<Int> {
+  asked = river_plan()
+  Server.recording.record(
+    id,
+    Seen.of(Wording { title: asked.title, question: asked.question }),
+    heard,
+  )
+}
+
+pub fn record_for(scene: Scene, heard: NewRecord) -> Int {
+  scene.staff.send(recording_of(scene.id, heard))
+}
+
+pub fn seen_by_staff(scene: Scene, number: Int) -> StaffPoint {
+  scene.staff.send(Server.sorting.list(scene.id))[number - 1]
+}
+
+// Puts these points under "Water", which has a response, and returns its id.
+pub fn answer_under_water(scene: Scene, numbers: [Int]) -> Text {
+  water = scene.staff.send(Server.themes.add(scene.id, "Water"))
+  rewrite(scene, water, writing => { writing.response = "We will not build it." })
+  for number in numbers { put(scene, number, :in_theme(water)) }
+  water
+}
+
+test "a record takes the next number, and can be sorted but not quoted" {
+  play(() => {
+    scene = at_hui()
+    _ = scene.tama.send(raising(scene.id, "Plant the banks."))
+    expect record_for(scene, said_by("Rewi")) == 2
+    _ = answer_under_water(scene, [2])
+    point = seen_by_staff(scene, 2)
+    expect (point.text, point.author, point.theme_title) == (tuna_gone, "Rewi", "Water")
+    expect quote_whole(scene.staff, scene.id, 2) fails e
+      and e.message == "Point 2 can't be quoted until its speaker has confirmed it."
+    expect scene.staff.send(Server.points.withdraw(scene.id, 2)) fails e and e.kind is :not_found
+  })
+}
+
+test "a record that's refused takes no number" {
+  play(() => {
+    (scene, heard) = (at_hui(), said_by("Rewi"))
+    expect scene.tama.send(recording_of(scene.id, heard)) fails e and e.kind is :forbidden
+    expect anonymous().send(recording_of(scene.id, heard)) fails e and e.kind is :signed_out
+    for (bad, reason) in [
+      (NewRecord { ..heard, day: march(2) }, "That day hasn't come yet."),
+      (NewRecord { ..heard, occasion: "\u{2800}" }, "Enter the occasion."),
+      (NewRecord { ..heard, speaker_name: "\u{3164}" }, "Enter the speaker's name."),
+    ] {
+      expect record_for(scene, bad) fails e and e.message == reason
+    }
+
+    longest = NewRecord { ..heard, text: "ā".repeat(3_000), occasion: "ā".repeat(120) }
+    expect record_for(scene, longest) == 1
+  })
+}
+
+test "staff can record after closing, for a day on which it was open, until it's published" {
+  play(() => {
+    _ = at_hui()
+    id = signed_in("clerk").send(Server.consultations.open(river_plan(last_day: 1)))
+    wait(74h)
+    scene = Scene { id, staff: signed_in("clerk"), hine: anonymous(), tama: anonymous() }
+    expect record_for(scene, NewRecord { ..said_by("Rewi"), day: march(2) }) fails e
+      and e.message == "That's after the consultation's last day."
+    expect record_for(scene, NewRecord { ..said_by("Rewi"), day: march(1) }) == 1
+
+    expect try_to_publish(scene) == "Point 1 hasn't been answered or set aside."
+    put(scene, 1, :set_aside("Recorded twice."))
+    expect try_to_publish(scene) == ""
+    expect record_for(scene, said_by("Rewi")) fails e and e.message.contains("has been published")
+  })
+}
+
+test "today is New Zealand's, though it's still yesterday in UTC" {
+  play(() => {
+    (scene, heard) = (at_hui(), NewRecord { ..said_by("Rewi"), day: march(2) })
+    wait(118m)
+    expect record_for(scene, heard) fails e and e.message == "That day hasn't come yet."
+    wait(2m)
+    expect record_for(scene, heard) == 1
+  })
+}
+
+test "a record is only saved under the question that staff were shown, and then fixes it" {
+  play(() => {
+    scene = at_hui()
+    reworded = Details { ..river_plan(), question: "What does the awa need?" }
+    rewording = Server.consultations.change(scene.id, Edit.of(river_plan(), reworded))
+    _ = scene.staff.send(rewording)
+    expect record_for(scene, said_by("Rewi")) fails e and e.message.contains("has changed since")
+
+    _ = scene.staff.send(Server.consultations.change(scene.id, Edit.of(reworded, river_plan())))
+    expect record_for(scene, said_by("Rewi")) == 1
+    expect scene.staff.send(rewording) fails e and e.message.contains("can't be changed")
+  })
+}
+
+test "records and points that arrive at the same time each get a number of their own" {
+  play(() => {
+    scene = at_hui()
+    senders = [
+      (copy scene.staff, recording_of(scene.id, said_by("Rewi"))),
+      (signed_in("admin"), recording_of(scene.id, said_by("Mere"))),
+      (copy scene.tama, raising(scene.id, "Plant the banks.")),
+    ]
+    expect tasks.map_index(3, i => senders[i].0.send(senders[i].1)).sorted() == [1, 2, 3]
+  })
+}
