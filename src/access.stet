@@ -1,7 +1,7 @@
 // Who may see and do what. Queries and mutations get their rows from these functions, and don't
 // test the caller themselves.
 import calls
-import server/backend { Staff, User }
+import server/backend { Staff, Tx, User }
 import server/private_rows
 import ./paragraphs { Credited }
 import ./records { Consultation, Point, PointKey, Submission, Theme, ThemeKey, max_points_each }
@@ -81,6 +81,15 @@ pub fn own_submission(db: State, user: User, key: PointKey) -> Submission? {
   stored.read(private_rows.read_as(user.id))
 }
 
+// The records that an account can still confirm, correct or disown.
+pub fn records_to_answer(db: State, account_id: Text) -> List<PointKey> {
+  db.points.all_with_key(it => it.author, account_id).keys().filter(key => {
+    db.points.get(key) is some(point)
+      and point.awaits_speaker()
+      and db.consultations.get(key.0)?.published_at is none
+  })
+}
+
 // ## What staff work on
 
 pub fn theme(db: State, _staff: Staff, key: ThemeKey) -> Theme {
@@ -104,6 +113,28 @@ pub fn any_submission(db: State, staff: Staff, key: PointKey) -> Submission? {
   stored = try db.submissions.get(key)
   stored.read(private_rows.read_as(stored.owner))
 }
+
+// Whoever records or links could otherwise confirm a record, and approve its quotation, alone.
+pub fn record_to_link(db: State, staff: Staff, tx: Tx, key: PointKey, account_id: Str) -> Point {
+  _ = unpublished(db, key.0)
+  point = any_point(db, staff, key)
+  recording = point.recording else fail calls.invalid("Point {key.1} isn't a record.")
+  if point.author_id is not none or not point.awaits_speaker() {
+    fail calls.invalid("Point {key.1} is already linked to an account.")
+  }
+
+  account = tx.members.get(account_id) else fail bad_link("There's no such account.")
+  if account.disabled { fail bad_link("That account is disabled.") }
+  if account_id == tx.user_id { fail bad_link("You can't link a record to your own account.") }
+  if account_id == recording.recorder_id {
+    fail bad_link("A record can't be linked to the person who recorded it.")
+  }
+
+  if recording.disowned_by.has(account_id) { fail bad_link("They've said that this wasn't them.") }
+  point
+}
+
+fn bad_link(reason: Str) -> calls.CallError { calls.invalid(reason, field: "account_id") }
 
 // ## Reports
 

@@ -24,7 +24,7 @@ fn keeps_authors(before: State, after: State, user_id: Str) -> Bool {
   after.points.all_changes(before.points, (_, old_point, new_point) => {
     point = new_point else return false
     was = old_point else return point.author_id == user_id or point.recording is not none
-    point.author_id == was.author_id
+    point.author_id == was.author_id or (is_open_record(was) and is_open_record(point))
   })
 }
 
@@ -54,13 +54,14 @@ fn is_withdrawn_by_author(before: State, after: State, user_id: Str) -> Bool {
   })
 }
 
-// Words arrive with their point, and only go when it's withdrawn.
+// Words arrive with their point, and only go when it's withdrawn. A record's pass from one account
+// to another with it.
 fn keeps_words(before: State, after: State, user_id: Str) -> Bool {
   after.submissions.all_changes(before.submissions, (key, _, new_words) => {
     words = new_words else return after.points.get(key)?.place == :withdrawn
-    not before.points.has(key)
-      and after.points.get(key) is some(point)
-      and (words.owner == user_id or point.recording is not none)
+    point = after.points.get(key) else return false
+    was = before.points.get(key) else return words.owner == user_id or point.recording is not none
+    is_open_record(was) and submission_at(before, key) == submission_at(after, key)
   })
 }
 
@@ -102,6 +103,11 @@ fn has_points_themes(before: State, after: State) -> Bool {
 
 // ## Records
 
+// It's still staff's record, which its speaker has neither confirmed nor withdrawn.
+fn is_open_record(point: Point) -> Bool {
+  point.recording?.confirmation == :unconfirmed and point.place != :withdrawn
+}
+
 // A record starts unconfirmed, and always says who made it. No other point becomes one.
 fn marks_records(before: State, after: State, user_id: Str) -> Bool {
   after.points.all_changes(before.points, (_, old_point, new_point) => {
@@ -109,6 +115,30 @@ fn marks_records(before: State, after: State, user_id: Str) -> Bool {
     if old_point is some(was) { return was.recording?.recorder_id == recording?.recorder_id }
     recording is none
       or (recording?.recorder_id == user_id and recording?.confirmation == :unconfirmed)
+  })
+}
+
+fn links_only_speakers(before: State, after: State, user_id: Str) -> Bool {
+  after.points.all_changes(before.points, (_, old_point, new_point) => {
+    (some(id), some(recording)) = (new_point?.author_id, new_point?.recording) else return true
+    old_point?.author_id == id
+      or (old_point?.author_id is none
+        and id != user_id
+        and id != recording.recorder_id
+        and not recording.disowned_by.has(id))
+  })
+}
+
+// A record is linked to an account that isn't disabled, and stays so until it's disowned or that
+// account is gone.
+fn follows_accounts(before: State, after: State, accounts: members.Members) -> Bool {
+  after.points.all_changes(before.points, (_, old_point, new_point) => {
+    recording = new_point?.recording else return true
+    match (old_point?.author_id, new_point?.author_id) {
+      (none, some(id)) => accounts.get(id)?.disabled == false
+      (some(id), none) => recording.disowned_by.has(id) or accounts.get(id) is none
+      else => true
+    }
   })
 }
 
@@ -202,9 +232,11 @@ fn fits_source(db: State, key: PointKey) -> Bool {
 }
 
 // A withdrawn point has no text.
-fn source_text(db: State, key: PointKey) -> Text {
-  stored = db.submissions.get(key) else return ""
-  stored.read(private_rows.read_as(stored.owner))?.text else ""
+fn source_text(db: State, key: PointKey) -> Text { submission_at(db, key)?.text else "" }
+
+fn submission_at(db: State, key: PointKey) -> Submission? {
+  stored = try db.submissions.get(key)
+  stored.read(private_rows.read_as(stored.owner))
 }
 
 // ## The report

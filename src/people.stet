@@ -14,6 +14,7 @@ import ./account { UserName }
 import ./account_mail
 import ./notices
 import ./quoting
+import ./recording
 import ./roles
 import ./roles { Role }
 import ./state { database, State }
@@ -76,6 +77,7 @@ Invitation is backend.Change {
 export mutation withdraw(staff: Staff, edit db: State, edit tx: Tx, id: Text) {
   members.withdraw_invitation(edit tx, id, members.as_staff(staff), database)
   db.names.remove(id)
+  recording.unlink_from(edit db, staff, id)
 }
 
 export mutation set_role(staff: Staff, edit _db: State, edit tx: Tx, id: Text, role: Role) {

@@ -27,12 +27,12 @@ pub fn invited(name: Str, role: Role = :contributor) -> (TestClient, Text) {
   (signed_in(name), id_of(admin, name))
 }
 
-fn id_of(staff: TestClient, name: Str) -> Text {
+pub fn id_of(staff: TestClient, name: Str) -> Text {
   everyone = staff.send(Server.people.list())
   copy (everyone.first_where(it => it.email == "{name}@example.com") else panic("not listed")).id
 }
 
-fn disable_as(staff: TestClient, id: Str) {
+pub fn disable_as(staff: TestClient, id: Str) {
   staff.send(Server.people.disable(id, Seen.of(staff.send(Server.people.approval_count(id)))))
 }
 

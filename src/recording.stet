@@ -16,6 +16,7 @@ pub data NewRecord {
   speaks_for: records.Affiliation,
   occasion: records.Occasion,
   day: Date,
+  account_id: Text? = none,
 }
 
 // Returns the point's number. Nothing here is checked for pasting, since people sign the same
@@ -35,14 +36,42 @@ export mutation record(
   )
   check_details(heard, consultation, tx.now)
 
-  NewRecord { text, speaker_name, speaks_for, occasion, day } = heard
+  NewRecord { text, speaker_name, speaks_for, occasion, day, account_id } = heard
   number = db.points.count_under(consultation_id) + 1
   key: PointKey = (consultation_id, number)
   recording = Recording { recorder_id: tx.user_id }
   submission = Submission { text, speaks_for, hearing: Hearing { speaker_name, occasion, day } }
   db.points.insert(key, Point { author_id: none, raised_at: tx.now, recording })
   db.submissions.insert(key, Private(no_owner, submission))
+  if account_id is some(id) { link(staff, edit db, edit tx, consultation_id, number, id) }
   number
+}
+
+export mutation link(
+  staff: Staff,
+  edit db: State,
+  edit tx: Tx,
+  consultation_id: Text,
+  number: Int,
+  account_id: Text,
+) {
+  key: PointKey = (consultation_id, number)
+  point = access.record_to_link(db, staff, tx, key, account_id)
+  set_account(edit db, staff, key, point, account_id)
+}
+
+// For an invitation that's being withdrawn. A published consultation never changes, so its records
+// keep the id of an account that's gone.
+pub fn unlink_from(edit db: State, staff: Staff, account_id: Text) {
+  for key in access.records_to_answer(db, account_id) {
+    set_account(edit db, staff, key, access.any_point(db, staff, key), none)
+  }
+}
+
+fn set_account(edit db: State, staff: Staff, key: PointKey, point: Point, account_id: Text?) {
+  submission = access.any_submission(db, staff, key) else panic("a standing record has its words")
+  db.points.put(key, Point { ..point, author_id: account_id })
+  db.submissions.put(key, Private(account_id else no_owner, submission))
 }
 
 fn check_details(heard: NewRecord, consultation: Consultation, now: Moment) {

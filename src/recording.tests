@@ -4,12 +4,14 @@ import server/scenarios { TestClient, anonymous, wait }
 import ./account { joined, signed_in }
 import ./consultations { Details, march, river_plan }
 import ./main { play }
-import ./people { invited }
+import ./people { disable_as, id_of, invited }
+import ./people
 import ./points { Scene, raising }
 import ./publishing { try_to_publish }
 import ./quoting { quote_whole }
 import ./sorting { StaffPoint, put }
 import ./themes { rewrite }
+import ./report
 
 with scenarios
 
@@ -40,6 +42,15 @@ pub fn recording_of(id: Str, heard: NewRecord) -> calls.ExportCall<Int> {
 
 pub fn record_for(scene: Scene, heard: NewRecord) -> Int {
   scene.staff.send(recording_of(scene.id, heard))
+}
+
+// The clerk records it for this person's account.
+pub fn record_to(scene: Scene, name: Str, text: Str = tuna_gone) -> Int {
+  record_for(scene, NewRecord { ..said_by(name, text: text), account_id: id_of(scene.staff, name) })
+}
+
+pub fn link_as(staff: TestClient, id: Str, number: Int, name: Str) {
+  staff.send(Server.recording.link(id, number, id_of(staff, name)))
 }
 
 pub fn seen_by_staff(scene: Scene, number: Int) -> StaffPoint {
@@ -81,6 +92,12 @@ test "a record that's refused takes no number" {
       expect record_for(scene, bad) fails e and e.message == reason
     }
 
+    disable_as(scene.staff, id_of(scene.staff, "Hine"))
+    expect record_to(scene, "Hine") fails e and e.message == "That account is disabled."
+    expect record_to(scene, "clerk") fails e and e.message.contains("your own account")
+    expect record_for(scene, NewRecord { ..heard, account_id: "nobody" }) fails e
+      and e.message == "There's no such account."
+
     longest = NewRecord { ..heard, text: "ā".repeat(3_000), occasion: "ā".repeat(120) }
     expect record_for(scene, longest) == 1
   })
@@ -100,6 +117,7 @@ test "staff can record after closing, for a day on which it was open, until it's
     put(scene, 1, :set_aside("Recorded twice."))
     expect try_to_publish(scene) == ""
     expect record_for(scene, said_by("Rewi")) fails e and e.message.contains("has been published")
+    expect link_as(scene.staff, id, 1, "Hine") fails e and e.message.contains("has been published")
   })
 }
 
@@ -136,5 +154,58 @@ test "records and points that arrive at the same time each get a number of their
       (copy scene.tama, raising(scene.id, "Plant the banks.")),
     ]
     expect tasks.map_index(3, i => senders[i].0.send(senders[i].1)).sorted() == [1, 2, 3]
+  })
+}
+
+// ## The speaker's account
+
+test "staff link a record later, but not to themselves or its recorder, and only once" {
+  play(() => {
+    (scene, admin) = (at_hui(), signed_in("admin"))
+    _ = record_for(scene, said_by("Hine"))
+    _ = scene.tama.send(raising(scene.id, "Plant the banks."))
+    expect link_as(admin, scene.id, 1, "admin") fails e and e.message.contains("your own account")
+    expect link_as(admin, scene.id, 1, "clerk") fails e and e.message.contains("who recorded it")
+    expect link_as(admin, scene.id, 2, "Hine") fails e and e.message == "Point 2 isn't a record."
+    expect scene.hine.send(Server.points.mine(scene.id)).is_empty()
+
+    link_as(admin, scene.id, 1, "Hine")
+    expect scene.hine.send(Server.points.mine(scene.id)).map(point => point.text) == [tuna_gone]
+    expect link_as(admin, scene.id, 1, "Tama") fails e and e.message.contains("already linked")
+  })
+}
+
+test "if two staff link a record at the same time, just one person gets it" {
+  play(() => {
+    scene = at_hui()
+    _ = record_for(scene, said_by("Hine"))
+    racers = [
+      (copy scene.staff, Server.recording.link(scene.id, 1, id_of(scene.staff, "Hine"))),
+      (signed_in("admin"), Server.recording.link(scene.id, 1, id_of(scene.staff, "Tama"))),
+    ]
+    statuses = tasks.map_index(2, i => racers[i].0.post_call(racers[i].1).status())
+    expect statuses.sorted() == [200, 400]
+    expect [copy scene.hine, copy scene.tama].map(it => it.send(Server.points.mine(scene.id)).size)
+      == statuses.map(status => if status == 200 { 1 } else { 0 })
+  })
+}
+
+test "withdrawing an invitation unlinks its records, and leaves a published report alone" {
+  play(() => {
+    draft = at_hui()
+    published = Scene { ..draft, id: draft.staff.send(Server.consultations.open(river_plan())) }
+    draft.staff.send(Server.people.invite("Rewi", "Rewi@example.com", :contributor))
+    for scene in [copy draft, copy draft, copy published] { _ = record_to(scene, "Rewi") }
+    _ = answer_under_water(published, [1])
+    draft.staff.send(Server.consultations.close_now(published.id))
+    expect try_to_publish(published) == ""
+    report = anonymous().send(Server.report.published(published.id))
+
+    draft.staff.send(Server.people.withdraw(id_of(draft.staff, "Rewi")))
+    expect anonymous().send(Server.report.published(published.id)) == report
+    for number in [1, 2] {
+      expect seen_by_staff(draft, number).author == "Rewi"
+      link_as(draft.staff, draft.id, number, "Hine")
+    }
   })
 }

@@ -66,6 +66,8 @@ pub type Confirmation = unconfirmed | confirmed | reworded
 
 pub fn Point.is_unconfirmed(self) -> Bool { @recording?.confirmation == :unconfirmed }
 
+pub fn Point.awaits_speaker(self) -> Bool { @is_unconfirmed() and @place is not :withdrawn }
+
 // Whoever raised it or confirmed it, even if they've withdrawn it since.
 pub fn Point.contributor_id(self) -> Text? { if @is_unconfirmed() { none } else { @author_id } }
 

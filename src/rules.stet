@@ -45,6 +45,17 @@ pub State is saved_state.Stored {
     )
     proved require marked
 
+    links = tx.keeps_rule(
+      "a record is never linked to its linker, its recorder or a disowner, or taken from anyone",
+      links_only_speakers(before, after, tx.user_id),
+    )
+    proved require links
+
+    tx.guard_rule(
+      "a record is linked to a usable account, until it's disowned or the account is gone",
+      follows_accounts(before, after, tx.members),
+    )
+
     question = tx.keeps_rule(
       "a question that has been answered isn't changed",
       keeps_answered_question(before, after),

@@ -177,6 +177,52 @@ test "a record starts unconfirmed, and says who made it" {
   }) == rule
 }
 
+fn relink(edit db: State, account_id: Text?) {
+  submission = submission_at(db, ("awa", 2)) else panic("point 2 has words")
+  _ = db.points.update(("awa", 2), point => { point.author_id = account_id })
+  db.submissions.put(("awa", 2), Private(account_id else "", submission))
+}
+
+test "a record is never linked to its linker, its recorder or a disowner, or taken from anyone" {
+  rule = "a record is never linked to its linker, its recorder or a disowner, or taken from anyone"
+  var unlinked = recorded_state(none)
+  edit_recording(edit unlinked, it => it.disowned_by.push("tama"))
+  expect broken_by("staff", before: unlinked, db => relink(edit db, each("staff", "clerk", "tama")))
+    == rule
+  expect broken_by("staff", db => add_record(edit db, "staff")) == rule
+  expect broken_by("staff", before: recorded_state("tama"), db => relink(edit db, "hine")) == rule
+}
+
+test "a confirmed record is never put in someone else's name" {
+  var before = recorded_state("tama")
+  edit_recording(edit before, it => { it.confirmation = :confirmed })
+  expect broken_by(each("staff", "tama"), before: before, db => relink(edit db, none))
+    == "a point is never lost, or put in someone else's name"
+}
+
+type Account = usable | disabled | gone
+
+test "a record is linked to a usable account, until it's disowned or the account is gone" {
+  (account, is_linking) = (Account.all[each(0..3)], each(true, false))
+  var tx = saved_state.fake_tx("staff", Moment.epoch(), Role.staff.rank())
+  id = members.add_account(edit tx, "tama", members.no_password(), database).id
+  if account is :disabled {
+    members.disable(edit tx, id, members.allowed_by_app(), database)
+  }
+
+  if account is :gone {
+    members.remove_account(edit tx, id, members.allowed_by_app(), database)
+  }
+
+  before = recorded_state(if is_linking { none } else { some(copy id) })
+  var after = copy before
+  relink(edit after, if is_linking { some(id) } else { none })
+  saved_state.run_rules(before, after, edit tx)
+  rule = "a record is linked to a usable account, until it's disowned or the account is gone"
+  is_allowed = if is_linking { account is :usable } else { account is :gone }
+  expect tx.broken_rule.map(it => "{it.text()}") == if is_allowed { none } else { some(rule) }
+}
+
 test "a record isn't quoted until it's confirmed" {
   (confirmation, rule) = each(
     (records.Confirmation.unconfirmed, "a record isn't quoted until it's confirmed"),
