@@ -4,7 +4,7 @@ import calls
 import server/backend { Staff, Tx, User }
 import server/private_rows
 import ./paragraphs { Credited }
-import ./records { Consultation, Point, PointKey, Submission, Theme, ThemeKey, max_points_each }
+import ./records { Consultation, Point, PointKey, Recording, Submission, Theme, ThemeKey, max_points_each }
 import ./roles { Role }
 import ./state { State }
 
@@ -88,6 +88,12 @@ pub fn records_to_answer(db: State, account_id: Text) -> List<PointKey> {
       and point.awaits_speaker()
       and db.consultations.get(key.0)?.published_at is none
   })
+}
+
+pub fn own_record_to_answer(db: State, user_id: Str, key: PointKey) -> (Point, Recording) {
+  point = own_point_to_change(db, user_id, key)
+  if point.awaits_speaker() and point.recording is some(recording) { return (point, recording) }
+  fail calls.invalid("This point isn't waiting for you to confirm it.")
 }
 
 // ## What staff work on

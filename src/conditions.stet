@@ -54,15 +54,32 @@ fn is_withdrawn_by_author(before: State, after: State, user_id: Str) -> Bool {
   })
 }
 
-// Words arrive with their point, and only go when it's withdrawn. A record's pass from one account
-// to another with it.
+// Words arrive with their point, and only go when it's withdrawn. Until a record is confirmed, its
+// words follow it from one account to another, and its speaker may change them.
 fn keeps_words(before: State, after: State, user_id: Str) -> Bool {
   after.submissions.all_changes(before.submissions, (key, _, new_words) => {
     words = new_words else return after.points.get(key)?.place == :withdrawn
     point = after.points.get(key) else return false
     was = before.points.get(key) else return words.owner == user_id or point.recording is not none
-    is_open_record(was) and submission_at(before, key) == submission_at(after, key)
+    (some(recorded), some(saved)) =
+      (submission_at(before, key), submission_at(after, key)) else return false
+    is_open_record(was)
+      and (saved == recorded
+        or (was.author_id == user_id and is_speakers_change(recorded, saved, point)))
   })
+}
+
+// A speaker who disowns a record takes the name off it. One who confirms it may correct it, and new
+// words have to be sorted again.
+fn is_speakers_change(recorded: Submission, saved: Submission, point: Point) -> Bool {
+  if point.author_id is none {
+    nameless = recorded.hearing.map(was => records.Hearing { ..was, speaker_name: none })
+    return saved == Submission { ..recorded, hearing: nameless }
+  }
+
+  saved.hearing == recorded.hearing
+    and point.recording?.confirmation != :unconfirmed
+    and (saved.text == recorded.text or point.place == :unsorted)
 }
 
 fn has_points_words(before: State, after: State) -> Bool {
@@ -115,6 +132,18 @@ fn marks_records(before: State, after: State, user_id: Str) -> Bool {
     if old_point is some(was) { return was.recording?.recorder_id == recording?.recorder_id }
     recording is none
       or (recording?.recorder_id == user_id and recording?.confirmation == :unconfirmed)
+  })
+}
+
+// Only the account that a record is linked to can confirm or disown it, and neither is undone.
+fn is_answered_by_speaker(before: State, after: State, user_id: Str) -> Bool {
+  after.points.all_changes(before.points, (_, old_point, new_point) => {
+    (some(was), some(point)) = (old_point, new_point) else return true
+    (some(recorded), some(saved)) = (was.recording, point.recording) else return true
+    saved == recorded
+      or (is_open_record(was)
+        and was.author_id == user_id
+        and recorded.disowned_by.all(id => saved.disowned_by.has(id)))
   })
 }
 
@@ -358,16 +387,15 @@ fn leaves_published_alone(before: State, after: State) -> Bool {
 
 fn is_unpublished(db: State, id: Str) -> Bool { db.consultations.get(id)?.published_at is none }
 
-// Without staff, a point can only be raised or withdrawn, and a quotation answered.
+// Without staff, a point can only be raised or withdrawn, and a record or a quotation answered.
 fn leaves_staff_work(before: State, after: State) -> Bool {
   after.consultations.all_changes(before.consultations, (_, _, _) => false)
     and after.themes.all_changes(before.themes, (_, _, _) => false)
     and after.points.all_changes(before.points, (_, old_point, point) => {
-      if old_point is none {
-        return point?.place == :unsorted and point?.recording is none
-      }
-
+      was = old_point else return point?.place == :unsorted and point?.recording is none
       point?.place == :withdrawn
+        or (point?.recording != was.recording
+          and (point?.place == was.place or point?.place == :unsorted))
     })
     and after.quotations.all_changes(before.quotations, (key, old_quotation, new_quotation) => {
       quotation = new_quotation else return after.points.get(key)?.place == :withdrawn

@@ -8,6 +8,7 @@ import ./notices
 import ./people
 import ./points
 import ./recording
+import ./confirming
 import ./themes
 import ./sorting
 import ./quoting
@@ -31,6 +32,7 @@ pub fn add(edit router: backend.Router) {
   people.add_routes(edit router)
   points.add_routes(edit router)
   recording.add_routes(edit router)
+  confirming.add_routes(edit router)
   themes.add_routes(edit router)
   sorting.add_routes(edit router)
   quoting.add_routes(edit router)

@@ -36,7 +36,10 @@ pub State is saved_state.Stored {
     )
     proved require withdrawals
 
-    words = tx.keeps_rule("nobody changes a point's words", keeps_words(before, after, tx.user_id))
+    words = tx.keeps_rule(
+      "only a speaker's correction changes a point's words",
+      keeps_words(before, after, tx.user_id),
+    )
     proved require words
 
     marked = tx.keeps_rule(
@@ -44,6 +47,12 @@ pub State is saved_state.Stored {
       marks_records(before, after, tx.user_id),
     )
     proved require marked
+
+    speaker = tx.keeps_rule(
+      "only its speaker confirms or disowns a record, and that's final",
+      is_answered_by_speaker(before, after, tx.user_id),
+    )
+    proved require speaker
 
     links = tx.keeps_rule(
       "a record is never linked to its linker, its recorder or a disowner, or taken from anyone",

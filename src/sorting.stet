@@ -1,5 +1,6 @@
 // Staff read the points, and put each under a theme or set it aside.
 import calls { Seen }
+import time { Date }
 import server/backend { Staff, Tx }
 import ../share/texts { has_content }
 import ./access
@@ -23,10 +24,21 @@ pub data StaffPoint {
   theme_title: Text,
   passage: records.Passage,
   quotation: paragraphs.Request?,
+  record: StaffRecord?,  // none once it's withdrawn
 }
 
-// Where a point was when someone chose to move it.
-pub data Placed { number: Int, place: Place }
+// `account` is the name on the account that it's linked to.
+pub data StaffRecord {
+  confirmation: records.Confirmation,
+  occasion: Text,
+  day: Date,
+  recorder: Text,
+  account: Text?,
+  was_disowned: Bool,
+}
+
+// Where a point was when someone chose to move it, and whether its speaker had changed its words.
+pub data Placed { number: Int, place: Place, is_reworded: Bool = false }
 
 pub fn staff_point(db: State, staff: Staff, key: PointKey) -> StaffPoint {
   point = access.any_point(db, staff, key)
@@ -35,13 +47,30 @@ pub fn staff_point(db: State, staff: Staff, key: PointKey) -> StaffPoint {
   StaffPoint {
     number: key.1,
     text,
-    author: if point.place is :withdrawn { "" } else { author_name(db, point, submission?.hearing) },
+    author: if point.place is :withdrawn {
+      ""
+    } else {
+      author_name(db, point, submission?.hearing)
+    },
     speaks_for: submission?.speaks_for else "",
     place: point.place,
     standing: progress.standing(db, key.0, point.place),
     theme_title: progress.theme_of(db, key.0, point.place)?.title else "",
     passage: quoting.passage_for(db, key, text),
     quotation: paragraphs.request(db, key, text),
+    record: staff_record(db, point, submission?.hearing),
+  }
+}
+
+fn staff_record(db: State, point: Point, hearing: Hearing?) -> StaffRecord? {
+  (recording, heard) = (try point.recording, try hearing)
+  StaffRecord {
+    confirmation: recording.confirmation,
+    occasion: heard.occasion,
+    day: heard.day,
+    recorder: account.name_of(db, recording.recorder_id),
+    account: if point.author_id is some(id) { db.names.get(id) } else { none },
+    was_disowned: not recording.disowned_by.is_empty(),
   }
 }
 
@@ -115,6 +144,10 @@ export mutation move_to_new_theme(
 fn movable_point(db: State, staff: Staff, key: PointKey, seen: Placed) -> Point {
   (point, number) = (access.any_point(db, staff, key), key.1)
   if point.place is :withdrawn { fail calls.invalid("Point {number} has been withdrawn.") }
+  if (point.recording?.confirmation == :reworded) != seen.is_reworded {
+    fail calls.invalid("Its speaker has just corrected point {number}. Read it, and try again.")
+  }
+
   if point.place != seen.place {
     fail calls.invalid(
       "Someone else has just moved point {number}. Check where it is, and try again."

@@ -8,8 +8,9 @@ import ./themes { rewrite }
 with scenarios
 
 pub fn put(scene: Scene, number: Int, to: Place) {
-  place = scene.staff.send(Server.sorting.list(scene.id))[number - 1].place
-  scene.staff.send(Server.sorting.move(scene.id, Seen.of([Placed { number, place }]), to))
+  point = scene.staff.send(Server.sorting.list(scene.id))[number - 1]
+  seen = Placed { number, place: point.place, is_reworded: point.record?.confirmation == :reworded }
+  scene.staff.send(Server.sorting.move(scene.id, Seen.of([seen]), to))
 }
 
 // Puts points 1 and 2 under a theme that has a response, sets point 3 aside, and returns the

@@ -101,8 +101,8 @@ test "only its author withdraws a point, and that's final" {
   expect broken_by("staff", before: withdrawn, db => move_point(edit db, 1, :unsorted)) == rule
 }
 
-test "nobody changes a point's words" {
-  (rule, user_id) = ("nobody changes a point's words", each("hine", "staff"))
+test "only a speaker's correction changes a point's words" {
+  (rule, user_id) = ("only a speaker's correction changes a point's words", each("hine", "staff"))
   expect broken_by(user_id, db => db.submissions.put(("awa", 1), words_of("hine", "We agree.")))
     == rule
   expect broken_by(user_id, db => db.submissions.remove(("awa", 1))) == rule
@@ -195,9 +195,70 @@ test "a record is never linked to its linker, its recorder or a disowner, or tak
 
 test "a confirmed record is never put in someone else's name" {
   var before = recorded_state("tama")
-  edit_recording(edit before, it => { it.confirmation = :confirmed })
+  confirm(edit before)
   expect broken_by(each("staff", "tama"), before: before, db => relink(edit db, none))
     == "a point is never lost, or put in someone else's name"
+}
+
+fn confirm(edit db: State) {
+  edit_recording(edit db, it => { it.confirmation = :confirmed })
+}
+
+fn disown(edit db: State) {
+  relink(edit db, none)
+  edit_recording(edit db, it => it.disowned_by.push("tama"))
+}
+
+test "only its speaker confirms or disowns a record, and that's final" {
+  refused = "only its speaker confirms or disowns a record, and that's final"
+  (user_id, rule) = each(("tama", ""), ("hine", refused), ("staff", refused))
+  expect broken_by(user_id, before: recorded_state("tama"), db => confirm(edit db)) == rule
+  expect broken_by(user_id, before: recorded_state("tama"), db => disown(edit db)) == rule
+  expect broken_by("", before: recorded_state(none), db => confirm(edit db)) == refused
+
+  var answered = recorded_state("tama")
+  if each(true, false) { confirm(edit answered) } else { disown(edit answered) }
+  expect broken_by(user_id, before: answered, db => {
+    edit_recording(edit db, it => { it = records.Recording { recorder_id: "clerk" } })
+  }) == refused
+}
+
+fn resubmit(edit db: State, change: fn(edit Submission)) {
+  var submission = submission_at(db, ("awa", 2)) else panic("point 2 has words")
+  change(edit submission)
+  db.submissions.put(("awa", 2), Private(db.points.get(("awa", 2))?.author_id else "", submission))
+}
+
+test "a record's words only change as its speaker confirms it, and it's then not sorted" {
+  (user_id, was_confirmed) = (each("tama", "staff"), each(false, true))
+  (confirms, unsorts, keeps_details) = (each(true, false), each(true, false), each(true, false))
+  var before = recorded_state("tama")
+  if was_confirmed { confirm(edit before) }
+  broken = broken_by(user_id, before: before, db => {
+    resubmit(edit db, it => { it.text = "We do not agree." })
+    if not keeps_details {
+      resubmit(edit db, it => { it.hearing = none })
+    }
+
+    if confirms { confirm(edit db) }
+    if unsorts { move_point(edit db, 2, :unsorted) }
+  })
+
+  is_allowed = user_id == "tama" and not was_confirmed and confirms and unsorts and keeps_details
+  expect broken
+    == if is_allowed { "" } else { "only a speaker's correction changes a point's words" }
+}
+
+test "a speaker can't reword a record as they disown it, or sort it as they confirm it" {
+  expect broken_by("tama", before: recorded_state("tama"), db => {
+    disown(edit db)
+    resubmit(edit db, it => { it.text = "No." })
+  }) == "only a speaker's correction changes a point's words"
+
+  expect broken_by("tama", before: recorded_state("tama"), db => {
+    confirm(edit db)
+    move_point(edit db, 2, :set_aside("Not ours"))
+  }) == "only staff run a consultation"
 }
 
 type Account = usable | disabled | gone

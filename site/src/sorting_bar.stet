@@ -16,7 +16,11 @@ pub view SortingBar(
   choices: [ListedTheme],
   on.moved,
 ) {
-  live placed = selected.map(point => Placed { number: point.number, place: point.place })
+  live placed = selected.map(point => Placed {
+    number: point.number,
+    place: point.place,
+    is_reworded: point.record?.confirmation == :reworded,
+  })
   live decision = calls.deciding_on(@placed)
   var asking = Asking.no_question
 

@@ -1,0 +1,178 @@
+import calls { Seen }
+import tasks
+import server/scenarios { TestClient, anonymous }
+import ./account { signed_in }
+import ./consultations
+import ./main { play }
+import ./people { id_of }
+import ./points { Scene, raising }
+import ./publishing { try_to_publish }
+import ./quoting { consents, quote_whole }
+import ./recording { answer_under_water, at_hui, link_as, record_to, seen_by_staff, tuna_gone }
+import ./sorting { Placed }
+
+with scenarios
+
+const support = "We support the outfall."
+const oppose = "We do not support the outfall."
+
+pub fn correcting(
+  id: Str,
+  number: Int,
+  text: Str,
+  was: Str = tuna_gone,
+  speaks_for: Str = "",
+) -> calls.ExportCall<NewPoint> {
+  edited = Edit.of(NewPoint { text: was, speaks_for: "" }, NewPoint { text, speaks_for })
+  Server.confirming.correct(id, number, edited)
+}
+
+// They can't confirm, correct or disown the point, and are told this.
+pub fn expect_no_answer(client: TestClient, id: Str, number: Int, reason: Str) {
+  expect client.send(Server.confirming.confirm(id, number)) fails e and e.message.contains(reason)
+  expect client.send(correcting(id, number, "No.")) fails e and e.message.contains(reason)
+  expect client.send(Server.confirming.disown(id, number)) fails e and e.message.contains(reason)
+}
+
+test "only its speaker answers a record, and it can then be quoted where it is" {
+  play(() => {
+    scene = at_hui()
+    Scene { id, staff, hine, tama } = scene
+    _ = tama.send(raising(id, "Plant the banks."))
+    _ = answer_under_water(scene, [record_to(scene, "Hine")])
+    expect quote_whole(staff, id, 2) fails e and e.message.contains("has confirmed it")
+    for other in [copy staff, signed_in("admin"), copy tama] {
+      expect_no_answer(other, id, 2, "You haven't raised a point with that number.")
+      expect other.send(Server.points.withdraw(id, 2)) fails e and e.kind is :not_found
+    }
+
+    expect_no_answer(tama, id, 1, "isn't waiting for you")
+    hine.send(Server.confirming.confirm(id, 2))
+    expect seen_by_staff(scene, 2).theme_title == "Water"
+    expect_no_answer(hine, id, 2, "isn't waiting for you")
+    quote_whole(staff, id, 2)
+    expect consents(staff, id) == [:waiting]
+  })
+}
+
+test "corrected words replace the recorded ones, and have to be sorted again" {
+  play(() => {
+    scene = at_hui()
+    Scene { id, staff, hine, .. } = scene
+    _ = answer_under_water(scene, [record_to(scene, "Hine", text: support)])
+    staff.send(Server.consultations.close_now(id))
+    expect staff.send(Server.publishing.preview(id)).is_ready
+
+    _ = hine.send(correcting(id, 1, oppose, was: support))
+    point = seen_by_staff(scene, 1)
+    expect (point.text, point.place, point.record?.confirmation) == (oppose, :unsorted, :reworded)
+    expect try_to_publish(scene) == "Point 1 hasn't been answered or set aside."
+    for reply in [
+      staff.post_call(Server.sorting.list(id)),
+      staff.post_call(Server.publishing.checklist(id)),
+      hine.post_call(Server.points.all_mine()),
+    ] {
+      expect reply.contains(oppose) and not reply.contains(support)
+    }
+
+    expect_no_answer(hine, id, 1, "isn't waiting for you")
+  })
+}
+
+test "correcting only whom it speaks for confirms a record, and keeps its theme" {
+  play(() => {
+    scene = at_hui()
+    _ = answer_under_water(scene, [record_to(scene, "Hine")])
+    _ = scene.hine.send(correcting(scene.id, 1, tuna_gone, speaks_for: "Ngāti Awa"))
+    point = seen_by_staff(scene, 1)
+    expect (point.speaks_for, point.theme_title, point.record?.confirmation)
+      == ("Ngāti Awa", "Water", :confirmed)
+  })
+}
+
+test "a move that was decided on the old words doesn't sort the corrected ones" {
+  play(() => {
+    scene = at_hui()
+    _ = record_to(scene, "Hine", text: support)
+    water = answer_under_water(scene, [])
+    _ = scene.hine.send(correcting(scene.id, 1, oppose, was: support))
+    ticked = Placed { number: 1, place: :unsorted }
+    expect scene.staff.send(
+      Server.sorting.move(scene.id, Seen.of([ticked]), :in_theme(water))
+    ) fails e and e.message.contains("has just corrected point 1")
+    reread = Placed { ..ticked, is_reworded: true }
+    scene.staff.send(Server.sorting.move(scene.id, Seen.of([reread]), :in_theme(water)))
+  })
+}
+
+test "a disowned record keeps its place, and can be linked to anyone else" {
+  play(() => {
+    (scene, admin) = (at_hui(), signed_in("admin"))
+    Scene { id, hine, tama, .. } = scene
+    _ = answer_under_water(scene, [record_to(scene, "Tama")])
+    tama.send(Server.confirming.disown(id, 1))
+    expect tama.send(Server.points.all_mine()).is_empty()
+    expect tama.send(Server.points.one_of_mine(id, 1)) fails e and e.kind is :not_found
+    expect tama.send(Server.points.withdraw(id, 1)) fails e and e.kind is :not_found
+    point = seen_by_staff(scene, 1)
+    expect (point.text, point.theme_title, point.record?.was_disowned) == (tuna_gone, "Water", true)
+    expect not admin.post_call(Server.sorting.list(id)).contains("Tama")
+
+    expect link_as(admin, id, 1, "clerk") fails e and e.message.contains("who recorded it")
+    expect link_as(admin, id, 1, "admin") fails e and e.message.contains("your own account")
+    admin.send(Server.people.invite("Rewi", "Rewi@example.com", :contributor))
+    link_as(admin, id, 1, "Rewi")
+    expect seen_by_staff(scene, 1).record?.account == "Rewi"
+    admin.send(Server.people.withdraw(id_of(admin, "Rewi")))
+    expect seen_by_staff(scene, 1) == point
+    expect link_as(admin, id, 1, "Tama") fails e and e.message.contains("this wasn't them")
+
+    link_as(admin, id, 1, "Hine")
+    hine.send(Server.confirming.confirm(id, 1))
+    expect seen_by_staff(scene, 1).author == "Hine"
+  })
+}
+
+test "a record that its speaker has withdrawn has no details, and takes no other answer" {
+  play(() => {
+    scene = at_hui()
+    scene.hine.send(Server.points.withdraw(scene.id, record_to(scene, "Hine")))
+    point = seen_by_staff(scene, 1)
+    expect (point.text, point.author) == ("", "") and point.record is none
+    expect_no_answer(scene.hine, scene.id, 1, "isn't waiting for you")
+  })
+}
+
+test "a record isn't part of anyone's 500" {
+  set_time_limit(2m)
+  play(() => {
+    scene = at_hui()
+    Scene { id, hine, .. } = scene
+    for count in 0..499 { _ = hine.send(raising(id, "Point {count}")) }
+    hine.send(Server.confirming.confirm(id, record_to(scene, "Hine")))
+    expect hine.send(raising(id, "The last")) == 501
+    expect hine.send(raising(id, "One more")) fails e and e.message.contains("raised 500 points")
+    hine.send(Server.confirming.confirm(id, record_to(scene, "Hine")))
+  })
+}
+
+test "if a correction races with publishing, just one of them succeeds" {
+  play(() => {
+    scene = at_hui()
+    Scene { id, staff, hine, .. } = scene
+    _ = answer_under_water(scene, [record_to(scene, "Hine")])
+    staff.send(Server.consultations.close_now(id))
+    version = staff.send(Server.publishing.preview(id)).version
+    simulate(only: [], () => {
+      replies = tasks.map_index(2, i => match i {
+        0 => staff.post_call(Server.publishing.publish(id, Seen.of(version)))
+        else => hine.post_call(correcting(id, 1, oppose))
+      })
+
+      expect replies.count(reply => reply.status() == 200) == 1
+    })
+
+    is_published = anonymous().send(Server.consultations.one(id)).stage is :published
+    expect is_published == (seen_by_staff(scene, 1).text == tuna_gone)
+  })
+}
