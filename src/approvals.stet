@@ -7,9 +7,11 @@ import ./paragraphs { Proposal }
 import ./records { Consent, Credit, Note, PointKey, Quotation }
 import ./state { State }
 
+// The quotations and the records that they've yet to answer.
 export query waiting_count(user: User?, db: State) -> Int by anyone {
   caller = user else return 0
   access.own_point_keys(db, caller).count(key => db.quotations.get(key)?.consent == :waiting)
+    + access.records_to_answer(db, caller.id).size
 }
 
 export mutation approve(

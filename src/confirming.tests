@@ -1,6 +1,7 @@
 import calls { Seen }
 import tasks
-import server/scenarios { TestClient, anonymous }
+import test_tabs { css }
+import server/scenarios { TestClient, anonymous, wait }
 import ./account { signed_in }
 import ./consultations
 import ./main { play }
@@ -174,5 +175,90 @@ test "if a correction races with publishing, just one of them succeeds" {
 
     is_published = anonymous().send(Server.consultations.one(id)).stage is :published
     expect is_published == (seen_by_staff(scene, 1).text == tuna_gone)
+  })
+}
+
+// ## Through the page
+
+test "a speaker finds a record among their things to answer, and confirms it" with test_tabs {
+  play(() => {
+    scene = at_hui()
+    _ = scene.tama.send(raising(scene.id, "Plant the banks."))
+    _ = answer_under_water(scene, [record_to(scene, "Hine")])
+    for other in [copy scene.tama, anonymous()] {
+      for path in ["/my-points", "/consultations/{scene.id}", "/my-points/{scene.id}/2/record"] {
+        screen = other.open_tab(path).screen()
+        expect ["tuna", "Te Puna", "clerk", "to answer"].all(it => not screen.contains(it))
+      }
+    }
+
+    tab = scene.hine.open_tab("/my-points")
+    expect tab.texts(css("nav .badge")) == ["1 to answer"]
+    expect tab.texts(css(".own-point .voice")) == [tuna_gone]
+    expect tab.is_visible("Said on 28 February 2027")
+    expect tab.texts(css(".record-note span"))
+      == ["Staff's record, made by clerk. Occasion: Hui at Te Puna Marae", "Not confirmed"]
+
+    tab.click("Read the record of point 2")
+    tab.click("Confirm")
+    expect tab.texts(css(".record-note .badge")) == ["Confirmed"]
+    expect tab.texts(css(".outcome strong")) == ["Draft answer under “Water”"]
+    expect tab.count(css("nav .badge")) == 0 and not tab.is_visible("Correct it")
+  })
+}
+
+test "a speaker corrects a record, once whatever the network does" with test_tabs {
+  play(() => {
+    scene = at_hui()
+    _ = answer_under_water(scene, [record_to(scene, "Hine", text: support)])
+    tab = scene.hine.open_tab("/consultations/{scene.id}")
+    tab.click("Answer the record of point 1")
+    tab.click("Correct it")
+    expect tab.value("What you said") == support
+    tab.type("What you said", oppose)
+    tab.set_network(each(:ok, :lost_reply(1)))
+    tab.click("Save and confirm")
+    wait(45s)
+    expect tab.texts(css(".own-point .voice")) == [oppose] and not tab.screen().contains(support)
+    expect tab.texts(css(".outcome strong")) == ["Received"] and tab.is_visible("Confirmed")
+    expect not tab.screen().contains("isn't waiting")
+  })
+}
+
+test "a speaker says that it wasn't them, or withdraws it, and it has gone" with test_tabs {
+  play(() => {
+    scene = at_hui()
+    path = "/my-points/{scene.id}/{record_to(scene, "Tama")}/record"
+    tab = scene.tama.open_tab(path)
+    if each(true, false) {
+      tab.click("This wasn't me")
+      tab.click("It wasn't me")
+      expect tab.address() == "/my-points" and tab.is_visible("You haven't raised a point yet.")
+    } else {
+      tab.click("Withdraw point 1")
+      tab.click("Withdraw it")
+      expect tab.is_visible("You withdrew this point.")
+    }
+
+    tab.visit(path)
+    expect ["tuna", "Te Puna", "Confirm", "to answer"].all(it => not tab.screen().contains(it))
+  })
+}
+
+test "once the report is out, a record can be read but is no longer to answer" with test_tabs {
+  play(() => {
+    scene = at_hui()
+    _ = answer_under_water(scene, [record_to(scene, "Hine")])
+    scene.staff.send(Server.consultations.close_now(scene.id))
+    expect try_to_publish(scene) == ""
+    expect_no_answer(scene.hine, scene.id, 1, "has been published")
+    expect scene.hine.send(Server.points.withdraw(scene.id, 1)) fails e
+      and e.message.contains("has been published")
+
+    tab = scene.hine.open_tab("/my-points/{scene.id}/1/record")
+    expect tab.has_text(css(".alert"), "wasn't confirmed") and not tab.is_visible("Confirm")
+    tab.click("Back to my points")
+    expect tab.texts(css(".own-point .voice")) == [tuna_gone]
+    expect tab.count(css("nav .badge, .request, .record-note a")) == 0
   })
 }

@@ -5,13 +5,14 @@ import server/backend { Now, Tx, User }
 import server/private_rows
 import server/private_rows { Private }
 import ./access
+import ./account
 import ../share/texts { has_content }
 import ./consultations
 import ./consultations { Wording }
 import ./nz_time
 import ./approvals
 import ./paragraphs
-import ./records { Place, Point, PointKey, Submission }
+import ./records { Hearing, Place, Point, PointKey, Submission }
 import ./report { Report }
 import ./state { State }
 
@@ -32,7 +33,11 @@ pub data OwnPoint {
   raised_on: Date,
   outcome: Outcome,
   quotation: paragraphs.Request?,
+  record: OwnRecord?,  // none once it's withdrawn
 }
+
+// This leaves out the name that staff typed, which is someone else's if the link was a mistake.
+pub data OwnRecord { is_confirmed: Bool, occasion: Text, day: Date, recorder: Text }
 
 pub data Contribution { consultation: consultations.Overview, points: List<OwnPoint> }
 
@@ -142,6 +147,17 @@ fn own_point(db: State, user: User, key: PointKey) -> OwnPoint {
     raised_on: nz_time.date_at(point.raised_at),
     outcome: outcome(db, key.0, point.place),
     quotation: approvals.own_request(db, user, key),
+    record: own_record(db, point, submission?.hearing),
+  }
+}
+
+fn own_record(db: State, point: Point, hearing: Hearing?) -> OwnRecord? {
+  (recording, heard) = (try point.recording, try hearing)
+  OwnRecord {
+    is_confirmed: not point.is_unconfirmed(),
+    occasion: heard.occasion,
+    day: heard.day,
+    recorder: account.name_of(db, recording.recorder_id),
   }
 }
 

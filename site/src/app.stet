@@ -13,6 +13,7 @@ import ./themes_screen
 import ./points_screen
 import ./my_points_screen
 import ./approval_screen
+import ./record_screen
 import ./report_screen
 import ./publish_screen
 import ./reset_screens

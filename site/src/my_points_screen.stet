@@ -3,7 +3,7 @@ import icons { Icon }
 import ../../src/points { Contribution }
 import ./consultation_parts { StageBadge }
 import ./layout { Narrow }
-import ./own_point { OwnPointCard }
+import ./own_point { OwnPointCard, awaits_answer }
 
 view MyPoints() at "/my-points" in Narrow {
   live contributions = await Server.points.all_mine()
@@ -39,6 +39,21 @@ view MyPoints() at "/my-points" in Narrow {
 view WaitingRequests(contribution: Contribution) {
   consultation = contribution.consultation
 
+  for point in contribution.points if awaits_answer(consultation, point) {
+    <div class="card row request">
+      <div>
+        <strong>"Staff have recorded something that you said"</strong>
+        <p>"{consultation.details.title}, point {point.number}"</p>
+      </div>
+      <a
+        class="button primary end"
+        href="/my-points/{consultation.id}/{point.number}/record"
+        aria-label="Read the record of point {point.number}"
+      >
+        "Read the record"
+      </a>
+    </div>
+  }
   for point in contribution.points if point.quotation?.current.consent == :waiting {
     <div class="card row request">
       <div>

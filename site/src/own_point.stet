@@ -4,16 +4,25 @@ import locale
 import widgets/dialog
 import ../../src/consultations { Overview }
 import ../../src/points { Outcome, OwnPoint }
+import ./point_parts { ConfirmationBadge }
 import ./quotation_parts { ConsentBadge }
 
-pub view OwnPointCard(consultation: Overview, point: OwnPoint) {
+pub fn awaits_answer(consultation: Overview, point: OwnPoint) -> Bool {
+  point.record?.is_confirmed == false and consultation.stage is not :published
+}
+
+pub view OwnPointCard(consultation: Overview, point: OwnPoint, links_to_record: Bool = true) {
   live is_withdrawn = point.outcome is :withdrawn
 
   <article class="card stack own-point" tabindex="-1">
     <div class="row">
       <strong>"Point {point.number}"</strong>
       <small class="muted">
-        "Raised on {locale.date(point.raised_on, :long)}"
+        if point.record is some(record) {
+          "Said on {locale.date(record.day, :long)}"
+        } else {
+          "Raised on {locale.date(point.raised_on, :long)}"
+        }
         if not point.speaks_for.is_blank() { " for {point.speaks_for}" }
       </small>
       if not @is_withdrawn and consultation.stage is not :published {
@@ -21,6 +30,21 @@ pub view OwnPointCard(consultation: Overview, point: OwnPoint) {
       }
     </div>
     if not @is_withdrawn { <p class="prose voice">{point.text}</p> }
+    if point.record is some(record) {
+      <div class="row record-note">
+        <span>"Staff's record, made by {record.recorder}. Occasion: {record.occasion}"</span>
+        <ConfirmationBadge is_confirmed={record.is_confirmed}/>
+        if links_to_record and awaits_answer(consultation, point) {
+          <a
+            class="end"
+            href="/my-points/{consultation.id}/{point.number}/record"
+            aria-label="Answer the record of point {point.number}"
+          >
+            "Confirm or correct it"
+          </a>
+        }
+      </div>
+    }
     <OutcomeNote outcome={point.outcome} is_final={consultation.stage is :published}/>
     if point.quotation is some(request) {
       <div class="row">

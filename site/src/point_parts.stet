@@ -1,4 +1,4 @@
-// Pieces of a point that several of the staff's screens draw.
+// Pieces of a point that several screens draw.
 import ../../src/progress { Standing }
 import ../../src/sorting { StaffPoint }
 
@@ -17,6 +17,16 @@ pub view StandingBadge(standing: Standing) {
     class.warning={standing is :unsorted | :unanswered}
   >
     {standing_label(standing)}
+  </span>
+}
+
+pub fn confirmation_label(is_confirmed: Bool) -> Str {
+  if is_confirmed { "Confirmed" } else { "Not confirmed" }
+}
+
+pub view ConfirmationBadge(is_confirmed: Bool) {
+  <span class="badge" class.success={is_confirmed} class.warning={not is_confirmed}>
+    {confirmation_label(is_confirmed)}
   </span>
 }
 
