@@ -1,9 +1,18 @@
-import server/scenarios { Checkpoint, checkpoint, wait }
+import server/scenarios { Checkpoint, anonymous, checkpoint, kill, start, wait }
+import ./account { mailed_code, signed_in }
+import ./confirming
+import ./consultations { river_plan }
 import ./main { play }
-import ./points { with_points }
+import ./people { disable_as, id_of }
+import ./points { Scene, with_points }
 import ./publishing { get_ready, try_to_publish }
-import ./quoting { ask_hine, hine_approves, requote, shown_to_hine }
+import ./quoting { ask_hine, consents, hine_approves, quote_whole, requote, shown_to_hine }
+import ./recording {
+  answer_under_water, at_hui, link_as, record_for, record_to, said_by, seen_by_staff,
+}
+import ./reset
 import ./themes { rewrite }
+import ./approvals
 
 with scenarios
 
@@ -54,5 +63,101 @@ test "each contributor is told once that the report is out" {
       mails = mail_to(name, since)
       expect mails.size == 1 and mails[0].contains("https://app.example/reports/{scene.id}")
     }
+  })
+}
+
+// ## Records
+
+test "a speaker is mailed one link when a record is linked to them, then or later" {
+  play(() => {
+    (scene, since) = (at_hui(), checkpoint())
+    _ = record_to(scene, "Hine")
+    _ = record_for(scene, said_by("Tama"))
+    expect mail_to("Tama", since).is_empty()
+    link_as(scene.staff, scene.id, 2, "Tama")
+    for (name, number) in [("Hine", 1), ("Tama", 2)] {
+      mails = mail_to(name, since)
+      expect mails.size == 1
+      expect mails[0].contains("https://app.example/my-points/{scene.id}/{number}/record\n")
+      expect not mails[0].contains("tuna") and not mails[0].contains("Te Puna")
+    }
+  })
+}
+
+test "an invited speaker is mailed too, and confirms once they've chosen a password" {
+  play(() => {
+    (scene, since) = (at_hui(), checkpoint())
+    scene.staff.send(Server.people.invite("rewi", "rewi@example.com", :contributor))
+    code = mailed_code("rewi", since)
+    _ = record_to(scene, "rewi")
+    expect mail_to("rewi", since).count(text => text.contains("/1/record")) == 1
+    anonymous().send(Server.reset.set_password(code, "a-password"))
+    signed_in("rewi").send(Server.confirming.confirm(scene.id, 1))
+  })
+}
+
+test "disabling leaves a confirmation standing, and enabling mails what's left to answer" {
+  restarts = each(false, true)
+  play(() => {
+    scene = at_hui()
+    Scene { id, staff, hine, .. } = scene
+    for _ in 1..=3 { _ = record_to(scene, "Hine") }
+    _ = answer_under_water(scene, [1])
+    hine.send(Server.confirming.confirm(id, 1))
+    hine.send(Server.points.withdraw(id, 3))
+    quote_whole(staff, id, 1)
+    hine_approves(scene)
+
+    published = Scene { ..scene, id: staff.send(Server.consultations.open(river_plan())) }
+    _ = answer_under_water(published, [record_to(published, "Hine")])
+    staff.send(Server.consultations.close_now(published.id))
+    wait(20s)
+    since = checkpoint()
+    expect try_to_publish(published) == ""  // She isn't told, since it may not be her record.
+
+    disable_as(staff, id_of(staff, "Hine"))
+    if restarts {
+      kill()
+      start([])
+    }
+
+    expect consents(staff, id) == [:waiting] and mail_to("Hine", since).is_empty()
+    expect [1, 2].map(number => seen_by_staff(scene, number).record?.confirmation)
+      == [some(:confirmed), some(:unconfirmed)]
+
+    staff.send(Server.people.enable(id_of(staff, "Hine")))
+    mails = mail_to("Hine", since)
+    expect mails.size == 2
+    expect ["/{id}/1\n", "/{id}/2/record\n"].all(link => mails.any(text => text.contains(link)))
+    expect signed_in("Hine").send(Server.approvals.waiting_count()) == 2
+  })
+}
+
+test "a link that's still queued isn't mailed to a disabled account" {
+  play(() => {
+    scene = at_hui()
+    scenarios.set_peer("smtp", :down)
+    _ = record_to(scene, "Hine")
+    wait(5s)
+    disable_as(scene.staff, id_of(scene.staff, "Hine"))
+    scenarios.set_peer("smtp", :ok)
+    since = checkpoint()
+    wait(15m)
+    expect mail_to("Hine", since).is_empty()
+    scene.staff.send(Server.people.enable(id_of(scene.staff, "Hine")))
+    expect mail_to("Hine", since).size == 1
+  })
+}
+
+test "a speaker who has confirmed is told that the report is out" {
+  play(() => {
+    scene = at_hui()
+    _ = answer_under_water(scene, [record_to(scene, "Hine"), record_for(scene, said_by("Rewi"))])
+    scene.hine.send(Server.confirming.confirm(scene.id, 1))
+    scene.staff.send(Server.consultations.close_now(scene.id))
+    wait(20s)
+    since = checkpoint()
+    expect try_to_publish(scene) == ""
+    expect mail_to("Hine", since).map(text => text.contains("/reports/{scene.id}")) == [true]
   })
 }

@@ -6,6 +6,7 @@ import server/private_rows { Private }
 import ../share/texts { has_content }
 import ./access
 import ./consultations { Wording }
+import ./notices
 import ./nz_time
 import ./records { Consultation, Hearing, Point, PointKey, Recording, Submission, no_owner }
 import ./state { State }
@@ -58,6 +59,7 @@ export mutation link(
   key: PointKey = (consultation_id, number)
   point = access.record_to_link(db, staff, tx, key, account_id)
   set_account(edit db, staff, key, point, account_id)
+  notices.ask_for_confirmation(edit tx, account_id, key)
 }
 
 // For an invitation that's being withdrawn. A published consultation never changes, so its records
