@@ -4,7 +4,9 @@ import calls
 import server/backend { Staff, Tx, User }
 import server/private_rows
 import ./paragraphs { Credited }
-import ./records { Consultation, Point, PointKey, Recording, Submission, Theme, ThemeKey, max_points_each }
+import ./records {
+  Consultation, Point, PointKey, Recording, Submission, Theme, ThemeKey, max_points_each,
+}
 import ./roles { Role }
 import ./state { State }
 
@@ -131,7 +133,10 @@ pub fn record_to_link(db: State, staff: Staff, tx: Tx, key: PointKey, account_id
 
   account = tx.members.get(account_id) else fail bad_link("There's no such account.")
   if account.disabled { fail bad_link("That account is disabled.") }
-  if account_id == tx.user_id { fail bad_link("You can't link a record to your own account.") }
+  if account_id == tx.user_id {
+    fail bad_link("You can't link a record to your own account.")
+  }
+
   if account_id == recording.recorder_id {
     fail bad_link("A record can't be linked to the person who recorded it.")
   }

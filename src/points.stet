@@ -97,10 +97,12 @@ export query mine(user: User, db: State, consultation_id: Text) -> List<OwnPoint
   found
 }
 
-// A visitor has none.
+// The points that they've raised or confirmed. A visitor has none.
 export query my_numbers(user: User?, db: State, consultation_id: Text) -> List<Int> by anyone {
   caller = user else return []
-  access.own_point_keys(db, caller).filter(key => key.0 == consultation_id).map(key => key.1)
+  access.own_point_keys(db, caller)
+    .filter(key => key.0 == consultation_id and db.points.get(key)?.is_unconfirmed() == false)
+    .map(key => key.1)
 }
 
 export query one_of_mine(user: User, db: State, consultation_id: Text, number: Int) -> OwnPoint {

@@ -57,6 +57,12 @@ pub fn unapproved(db: State, consultation_id: Text) -> List<PointKey> {
   rows.filter(row => row.1.consent is not :approved(_)).map(row => row.0)
 }
 
+// The standing records that their speakers haven't confirmed.
+pub fn unconfirmed(db: State, consultation_id: Text) -> List<PointKey> {
+  rows = db.points.all().under(consultation_id).to_list()
+  rows.filter(row => row.1.awaits_speaker()).map(row => row.0)
+}
+
 // No point needs an answer, and every quotation is approved.
 pub spec fn is_finished(db: State, id: Text) -> Bool {
   every number: Int {

@@ -17,6 +17,7 @@ pub data Checklist {
   unanswered: List<StaffPoint>,
   unapproved: List<StaffPoint>,
   waiting_on_disabled: List<Int>,  // the points whose authors can't sign in to answer
+  unconfirmed: List<StaffPoint>,   // These don't hold the report up.
 }
 
 // `version` stands for everything in the report, which may be too long to send back.
@@ -38,6 +39,7 @@ export query checklist(staff: Staff, request: Request, now: Now, id: Text) -> Ch
       unanswered: progress.unanswered(db, id).map(key => sorting.staff_point(db, staff, key)),
       unapproved: unapproved.map(key => sorting.staff_point(db, staff, key)),
       waiting_on_disabled: on_disabled.map(key => key.1),
+      unconfirmed: progress.unconfirmed(db, id).map(key => sorting.staff_point(db, staff, key)),
     }
   })
 }

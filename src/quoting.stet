@@ -33,8 +33,8 @@ export mutation save(
     fail calls.invalid("Point {number} can't be quoted until its speaker has confirmed it.")
   }
 
-  :in_theme(theme_id) = point.place
-    else fail calls.invalid("Put point {number} under a theme before you quote it.")
+  :in_theme(theme_id) =
+    point.place else fail calls.invalid("Put point {number} under a theme before you quote it.")
   passage = edited.over(passage_for(db, key, source))
   check_passage(passage, source)
   own_words.check_writing(db, staff, passage.writing())

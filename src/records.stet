@@ -69,7 +69,9 @@ pub fn Point.is_unconfirmed(self) -> Bool { @recording?.confirmation == :unconfi
 pub fn Point.awaits_speaker(self) -> Bool { @is_unconfirmed() and @place is not :withdrawn }
 
 // Whoever raised it or confirmed it, even if they've withdrawn it since.
-pub fn Point.contributor_id(self) -> Text? { if @is_unconfirmed() { none } else { @author_id } }
+pub fn Point.contributor_id(self) -> Text? {
+  if @is_unconfirmed() { none } else { @author_id }
+}
 
 pub type Place = unsorted | in_theme(theme_id: Text) | set_aside(reason: Reason) | withdrawn
 

@@ -22,7 +22,10 @@ pub data Section {
 }
 
 // What became of one point. `detail` is its theme's title, or the reason that it was set aside.
-pub data Entry { number: Int, standing: Standing, detail: Text }
+// `recorded` is none unless it's a standing record.
+pub data Entry { number: Int, standing: Standing, detail: Text, recorded: Recorded? }
+
+pub type Recorded = confirmed | unconfirmed
 
 pub data Report {
   title: Text,
@@ -35,6 +38,7 @@ pub data Report {
 }
 
 pub Section is Json
+pub Recorded is Json
 pub Entry is Json
 pub Report is Json
 
@@ -57,7 +61,8 @@ pub fn compose(db: State, pass: ReportPass) -> Report {
 
   id = pass.consultation_id
   consultation = access.consultation(db, id)
-  count = Set.of(db.points.all().under(id).values().filter_map(point => point.contributor_id())).size
+  count =
+    Set.of(db.points.all().under(id).values().filter_map(point => point.contributor_id())).size
   Report {
     title: consultation.title,
     question: consultation.question,
@@ -148,5 +153,15 @@ fn entry(db: State, id: Str, number: Int, point: Point) -> Entry {
     else => progress.theme_of(db, id, point.place)?.title else ""
   }
 
-  Entry { number, standing: progress.standing(db, id, point.place), detail }
+  Entry {
+    number,
+    standing: progress.standing(db, id, point.place),
+    detail,
+    recorded: recorded(point),
+  }
+}
+
+fn recorded(point: Point) -> Recorded? {
+  if point.recording is none or point.place is :withdrawn { return none }
+  if point.is_unconfirmed() { :unconfirmed } else { :confirmed }
 }

@@ -2,11 +2,13 @@ import calls { Seen }
 import test_tabs { css, open_tab }
 import server/scenarios { anonymous, wait }
 import ./account { joined, signed_in }
+import ./confirming
 import ./consultations { river_plan }
 import ./main { play }
 import ./points { Scene, drains, raising, with_points }
 import ./publishing { get_ready, try_to_publish }
 import ./quoting { tuna_quoted }
+import ./recording { answer_under_water, at_hui, record_for, record_to, said_by }
 import ./sorting { Placed, answer_all, put }
 import ./themes { rewrite }
 
@@ -150,5 +152,101 @@ test "no heading grows with its points, and their author is still told each numb
     expect tab.texts(css(".report :is(h1, h2, h3)")).all(heading => heading.size <= 40)
     expect tab.texts(css(".response h3")) == ["The council's response to {count + 2} points"]
     expect tab.has_text(css(".request"), numbers[..count - 1].map(it => "{it}").join(", "))
+  })
+}
+
+// ## Records
+
+test "the totals count standing records, and a speaker once they've confirmed one" {
+  play(() => {
+    (scene, mere) = (at_hui(), joined("Mere"))
+    Scene { id, staff, hine, tama } = scene
+    for person in [copy hine, tama, joined("Ana"), joined("Pita")] {
+      _ = person.send(raising(id, "Plant the banks."))
+    }
+
+    for name in ["Mere", "Mere", "Mere", "Hine"] { _ = record_to(scene, name) }
+    _ = record_for(scene, said_by("Rewi"))
+    tab = staff.open_tab("/desk/{id}/report")
+    expect tab.texts(css(".totals dt")).join(", ")
+      == "Contributors, Points raised, Answered, Set aside, Withdrawn, Recorded by staff, Not confirmed"
+    expect tab.texts(css(".totals dd")) == ["Fewer than 5", "9", "0", "0", "0", "5", "5"]
+
+    for (speaker, call, totals) in [
+      (copy hine, Server.confirming.confirm(id, 8), "Fewer than 5, 9, 0, 0, 0, 5, 4"),
+      (copy mere, Server.confirming.confirm(id, 5), "5, 9, 0, 0, 0, 5, 3"),
+      (copy mere, Server.points.withdraw(id, 6), "5, 9, 0, 0, 1, 4, 2"),
+    ] {
+      speaker.send(call)
+      wait(5s)
+      expect tab.texts(css(".totals dd")).join(", ") == totals
+    }
+
+    expect tab.texts(css("td .wraps")).chunks(4).map(row => row.join(" | "))[3..7] == [
+      "4 | Not sorted |  | ",
+      "5 | Not sorted |  | Recorded by staff, confirmed by its speaker",
+      "6 | Withdrawn | By the person who raised it | ",
+      "7 | Not sorted |  | Recorded by staff, not confirmed",
+    ]
+    expect mere.send(Server.points.my_numbers(id)) == [5]
+  })
+}
+
+test "a speaker who withdraws their only record is counted just if they'd confirmed it" {
+  (confirms, shown) = each((true, "5"), (false, "Fewer than 5"))
+  play(() => {
+    (scene, mere) = (with_contributors(4), joined("Mere"))
+    number = record_to(scene, "Mere")
+    if confirms { mere.send(Server.confirming.confirm(scene.id, number)) }
+    mere.send(Server.points.withdraw(scene.id, number))
+    tab = scene.staff.open_tab("/desk/{scene.id}/report")
+    expect tab.texts(css(".totals dd")) == [shown, "7", "0", "6", "1"]
+    expect not tab.screen().contains("Record")
+  })
+}
+
+test "unconfirmed records are a warning, and the report says what they are and no more" {
+  play(() => {
+    scene = at_hui()
+    Scene { id, staff, .. } = scene
+    _ = (record_for(scene, said_by("Rewi")), record_to(scene, "Hine"))
+    staff.send(Server.consultations.close_now(id))
+    expect try_to_publish(scene) == "Point 1 hasn't been answered or set aside."
+    water = answer_under_water(scene, [1])
+    expect try_to_publish(scene) == "Point 2 hasn't been answered or set aside."
+    put(scene, 2, :in_theme(water))
+
+    office = staff.open_tab("/desk/{id}/checklist")
+    expect office.texts(css(".verdict")) == ["Done", "Done", "Done", "Warning"]
+    expect office.texts(css(".unconfirmed small")) == ["Point 1, from Rewi", "Point 2, from Hine"]
+    office.click("Read the report")
+    office.click("Publish")
+    expect office.has_text(css("dialog"), "2 records aren't confirmed")
+    office.click("Publish it")
+
+    expect open_tab("/reports/{id}").texts(css("td .wraps")).chunks(4).map(it => it.join(" | "))
+      == [
+        "1 | Answered | Under “Water” | Recorded by staff, not confirmed",
+        "2 | Answered | Under “Water” | Recorded by staff, not confirmed",
+      ]
+    sent = anonymous().post_call(Server.report.published(id))
+    expect ["Rewi", "Hine", "clerk", "tuna", "Te Puna", "02-28"].all(it => not sent.contains(it))
+  })
+}
+
+test "a confirmation stops a publish that was decided on the old count" {
+  play(() => {
+    scene = at_hui()
+    _ = answer_under_water(scene, [record_to(scene, "Hine")])
+    scene.staff.send(Server.consultations.close_now(scene.id))
+    office = scene.staff.open_tab("/desk/{scene.id}/report")
+    office.click("Publish")
+    expect office.has_text(css("dialog"), "1 record isn't confirmed")
+    scene.hine.send(Server.confirming.confirm(scene.id, 1))
+    wait(5s)
+    office.click("Publish it")
+    expect office.has_text(css("body"), "has changed since")
+    office.click("Publish")
+    expect office.is_visible("Anyone will be able to read it, and it can never be changed.")
   })
 }

@@ -25,6 +25,7 @@ spec fn has_every_point_once(db: State, id: Text, lines: [Entry]) -> Bool {
 
 spec fn is_true_entry(db: State, id: Text, line: Entry) -> Bool {
   point = db.points.row((id, line.number)) else return false
+  if not says_if_confirmed(point, line) { return false }
   match point.place {
     :unsorted => line.standing is :unsorted and line.detail == ""
     :in_theme(theme_id) => {
@@ -37,6 +38,15 @@ spec fn is_true_entry(db: State, id: Text, line: Entry) -> Bool {
       line.standing == standing and line.detail == reason
     }
     :withdrawn => line.standing is :withdrawn and line.detail == ""
+  }
+}
+
+// A withdrawn record's line is like any withdrawn point's.
+spec fn says_if_confirmed(point: Point, line: Entry) -> Bool {
+  match (point.place, point.recording?.confirmation) {
+    (:withdrawn, _) | (_, none) => line.recorded is none
+    (_, some(:unconfirmed)) => line.recorded == :unconfirmed
+    (_, some(:confirmed | :reworded)) => line.recorded == :confirmed
   }
 }
 
@@ -79,12 +89,14 @@ spec fn has_theme_of(db: State, key: PointKey, shown: Section) -> Bool {
 }
 
 // `shown` has the approved quotations of these points, each once and in their order, and no others.
+// None is of words that staff recorded and their speaker never confirmed.
 spec fn are_approved_quotations(db: State, id: Text, numbers: [Int], shown: [Credited]) -> Bool {
   approved =
     numbers.filter(number => db.quotations.row((id, number))?.consent is some(:approved(_)))
   shown.size == approved.size and every i, quotation in shown {
     db.quotations.row((id, approved[i]))?.consent is some(:approved(credit))
       and quotation.credit == credit
+      and db.points.row((id, approved[i]))?.recording?.confirmation != :unconfirmed
       and paragraphs.is_paragraph_of(db, (id, approved[i]), quotation.paragraph)
   }
 }

@@ -7,7 +7,7 @@ import ../../src/sorting { StaffPoint }
 import ./desk { Desk }
 import ./point_parts { StandingBadge }
 import ./quotation_parts { ConsentBadge }
-import ./report_screen { ReportPages }
+import ./report_screen { ReportPages, unconfirmed_count }
 
 view ChecklistScreen(id: Text) at "/desk/{id}/checklist" in Desk {
   live checklist = await Server.publishing.checklist(id)
@@ -51,6 +51,9 @@ view ChecklistScreen(id: Text) at "/desk/{id}/checklist" in Desk {
         <a href="/desk/{id}/details">"close it early"</a> "."
       </p>
     </Check>
+    if not @checklist.unconfirmed.is_empty() {
+      <UnconfirmedRecords points={@checklist.unconfirmed}/>
+    }
     <div><a class="button primary" href="/desk/{id}/report">"Read the report"</a></div>
   </div>
 }
@@ -70,6 +73,31 @@ view Check(title: Str, is_met: Bool, children: view()) {
     </div>
     if not is_met { children() }
   </div>
+}
+
+view UnconfirmedRecords(points: [StaffPoint]) {
+  <div class="card stack check">
+    <div class="row">
+      <Icon name={icons.triangle_alert} class="warning"/>
+      <h3>{not_confirmed(points.size)}</h3>
+      <strong class="end verdict warning">"Warning"</strong>
+    </div>
+    <p class="muted">
+      "This doesn't hold the report up, but the report will say so, and nobody can confirm a record once it's published."
+    </p>
+    <ul class="list unconfirmed">
+      for point in points {
+        <li>
+          <div><p>{point.text}</p><small>"Point {point.number}, from {point.author}"</small></div>
+          if point.record?.account is none { <span class="badge">"No account"</span> }
+        </li>
+      }
+    </ul>
+  </div>
+}
+
+fn not_confirmed(count: Int) -> Text {
+  "{count.with_noun("record isn't", "records aren't")} confirmed"
 }
 
 view Outstanding(consultation_id: Str, point: StaffPoint, text: Str, children: view()) {
@@ -108,7 +136,11 @@ view PreviewScreen(id: Text) at "/desk/{id}/report" in Desk {
       <a class="button end" href="/reports/{id}">"Open the public page"</a>
     } else if @preview.is_ready {
       <p>"Everything is accounted for. This is exactly what the public will read."</p>
-      <PublishButton id={id} seen={@decision.seen}/>
+      <PublishButton
+        id={id}
+        seen={@decision.seen}
+        unconfirmed={unconfirmed_count(@preview.report)}
+      />
     } else {
       <p>"This draft can't be published yet. Only approved quotations appear in it."</p>
       <a class="button end" href="/desk/{id}/checklist">"See what's left"</a>
@@ -117,13 +149,19 @@ view PreviewScreen(id: Text) at "/desk/{id}/report" in Desk {
   <ReportPages shown={@preview.report}/>
 }
 
-view PublishButton(id: Str, seen: Seen<Text>) {
+view PublishButton(id: Str, seen: Seen<Text>, unconfirmed: Int) {
+  live warning: Text = if unconfirmed > 0 {
+    " {not_confirmed(unconfirmed)}, and it will say so."
+  } else {
+    ""
+  }
+
   <button
     class="primary end"
     on.click={
       is_sure = await dialog.confirm(
         "Publish this report?",
-        detail: "Anyone will be able to read it, and it can never be changed.",
+        detail: "Anyone will be able to read it, and it can never be changed.{@warning}",
         accept: "Publish it",
       )
       if is_sure { await Server.publishing.publish(id, seen) }

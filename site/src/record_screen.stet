@@ -22,7 +22,9 @@ view RecordScreen(id: Text, number: Int) at "/my-points/{id}/{number}/record" in
   if awaits_answer(@consultation, @point) {
     <Answers consultation_id={id} point={@point}/>
   } else if @point.record?.is_confirmed == false {
-    <p class="alert">"The report has been published, and says that this record wasn't confirmed."</p>
+    <p class="alert">
+      "The report has been published, and says that this record wasn't confirmed."
+    </p>
   }
   <a href="/my-points">"Back to my points"</a>
 }
@@ -80,7 +82,10 @@ view CorrectionForm(consultation_id: Str, point: OwnPoint, on.cancel) {
       value={edit @draft.text}
       required
     />
-    <Field label="Iwi, hapū, marae or group you speak for (optional)" value={edit @draft.speaks_for}/>
+    <Field
+      label="Iwi, hapū, marae or group you speak for (optional)"
+      value={edit @draft.speaks_for}
+    />
     <footer>
       <button type="button" on.click={on.cancel()}>"Cancel"</button>
       <button class="primary">"Save and confirm"</button>

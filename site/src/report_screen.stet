@@ -7,7 +7,7 @@ import ../../share/counting { fewest_counted }
 import ../../src/account
 import ../../src/points
 import ../../src/progress { Standing }
-import ../../src/report { Entry, Report, Section }
+import ../../src/report { Entry, Recorded, Report, Section }
 import ./layout { Layout }
 import ./point_parts { standing_label }
 import ./quotation_parts { QuotedParagraph, Summary }
@@ -59,6 +59,7 @@ pub view ReportPages(shown: Report) {
 
 view Totals(shown: Report) {
   live final_standings: List<Standing> = [:answered, :set_aside, :withdrawn]
+  live record_count = shown.register.count(entry => entry.recorded is not none)
 
   <dl class="totals">
     <div>
@@ -78,7 +79,15 @@ view Totals(shown: Report) {
         <dd>"{shown.register.count(entry => entry.standing == standing)}"</dd>
       </div>
     }
+    if @record_count > 0 {
+      <div><dt>"Recorded by staff"</dt><dd>"{@record_count}"</dd></div>
+      <div><dt>"Not confirmed"</dt><dd>"{unconfirmed_count(shown)}"</dd></div>
+    }
   </dl>
+}
+
+pub fn unconfirmed_count(shown: Report) -> Int {
+  shown.register.count(entry => entry.recorded == :unconfirmed)
 }
 
 view ThemeSection(section: Section) {
@@ -109,7 +118,7 @@ fn numbered(numbers: [Int]) -> Text {
   "{noun} {locale.list(numbers.map(number => "{number}"))}"
 }
 
-data RegisterRow { number: Int, outcome: Text, detail: Text }
+data RegisterRow { number: Int, outcome: Text, detail: Text, record: Text }
 
 RegisterRow is fields.Fields
 
@@ -120,7 +129,18 @@ fn register_row(entry: Entry) -> RegisterRow {
     :set_aside | :unsorted => entry.detail
   }
 
-  RegisterRow { number: entry.number, outcome: standing_label(entry.standing), detail }
+  RegisterRow {
+    number: entry.number,
+    outcome: standing_label(entry.standing),
+    detail,
+    record: record_label(entry.recorded),
+  }
+}
+
+table record_label(recorded: Recorded?) -> Str {
+  none               => ""
+  some(:confirmed)   => "Recorded by staff, confirmed by its speaker"
+  some(:unconfirmed) => "Recorded by staff, not confirmed"
 }
 
 view Register(entries: [Entry]) {
@@ -129,7 +149,8 @@ view Register(entries: [Entry]) {
     data_table.column("number", "Point", width: 80),
     data_table.column("outcome", "Outcome", width: 170),
     data_table.column("detail", "Where, or why", sortable: false),
-  ]
+    data_table.column("record", "Record", width: 200),
+  ].filter(column => column.field != "record" or entries.any(it => it.recorded is not none))
   live table = data_table.table(@rows, row => "{row.number}", @columns, is_paged: false)
 
   <data_table.Table table={@table} label="Every point raised" empty="Nobody raised a point.">

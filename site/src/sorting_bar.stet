@@ -21,6 +21,7 @@ pub view SortingBar(
     place: point.place,
     is_reworded: point.record?.confirmation == :reworded,
   })
+
   live decision = calls.deciding_on(@placed)
   var asking = Asking.no_question
 
