@@ -1,6 +1,7 @@
 import calls { Edit }
 import tasks
-import server/scenarios { TestClient, anonymous, wait }
+import test_tabs { BrowserTab, css }
+import server/scenarios { TestClient, anonymous, becomes_true, wait }
 import ./account { joined, signed_in }
 import ./consultations { Details, march, river_plan }
 import ./main { play }
@@ -207,5 +208,78 @@ test "withdrawing an invitation unlinks its records, and leaves a published repo
       expect seen_by_staff(draft, number).author == "Rewi"
       link_as(draft.staff, draft.id, number, "Hine")
     }
+  })
+}
+
+// ## Through the page
+
+fn fill_in(tab: BrowserTab, speaker_name: Str, text: Str) {
+  tab.type("What they said", text)
+  tab.type("Speaker's name", speaker_name)
+}
+
+fn pick_account(tab: BrowserTab, label: Str, name: Str) {
+  tab.type(label, name)
+  tab.click(css("[role=option]", text: "{name} ({name}@example.com)"))
+}
+
+test "the form keeps the occasion and the day for the next record, and nothing else"
+    with test_tabs {
+  play(() => {
+    scene = at_hui()
+    _ = scene.tama.send(raising(scene.id, "Plant the banks."))
+    tab = scene.staff.open_tab("/desk/{scene.id}/points")
+    tab.click("Record")
+    tab.type("Occasion", at_the_marae)
+    tab.type("Day", "2027-02-28")
+    fill_in(tab, "Hine", tuna_gone)
+    group = "Iwi, hapū, marae or group they speak for (optional)"
+    tab.type(group, "Ngāti Awa")
+    pick_account(tab, "Speaker's account (optional)", "Hine")
+    tab.set_network(each(:ok, :lost_reply(1)))
+    tab.click("Record this point")
+    expect becomes_true(45s, () => tab.is_visible("Recorded as point 2."))
+    expect (tab.value("Occasion"), tab.value("Day")) == (at_the_marae, "2027-02-28")
+    for label in ["What they said", "Speaker's name", group, "Speaker's account (optional)"] {
+      expect tab.value(label) == ""
+    }
+
+    fill_in(tab, "Rewi", "Open the gate.")
+    tab.click("Record this point")
+    saved = [2, 3].filter_map(number => seen_by_staff(scene, number).record)
+    expect saved.map(it => "{it.occasion}, {it.day}, {it.account else "none"}")
+      == ["{at_the_marae}, 2027-02-28, Hine", "{at_the_marae}, 2027-02-28, none"]
+    expect seen_by_staff(scene, 2).speaks_for == "Ngāti Awa"
+  })
+}
+
+test "the form says what's wrong with a record, and saves nothing" with test_tabs {
+  play(() => {
+    scene = at_hui()
+    tab = scene.staff.open_tab("/desk/{scene.id}/record")
+    too_long = "Write your point, in up to 3,000 characters."
+    no_occasion = "Say what the occasion was, in up to 120 characters."
+    for (label, text, reason) in [
+      ("What they said", "ā".repeat(3_001), too_long),
+      ("Occasion", "ā".repeat(121), no_occasion),
+      ("Occasion", "\u{200b}", no_occasion),
+      ("Speaker's name", "\u{200b}", "Enter a name of up to 100 characters."),
+      ("Day", "2027-03-02", "That day hasn't come yet."),
+      ("Speaker's account (optional)", "Hi", "Choose one of the options."),
+      (
+        "Speaker's account (optional)",
+        "clerk (clerk@example.com)",
+        "You can't link a record to your own account.",
+      ),
+    ] {
+      tab.type("Occasion", at_the_marae)
+      tab.type("Day", "2027-03-01")
+      fill_in(tab, "Rewi", tuna_gone)
+      tab.type(label, text)
+      tab.press_in("Speaker's name", "enter")
+      expect tab.texts(css(".field-error")) == [reason]
+    }
+
+    expect scene.staff.send(Server.sorting.list(scene.id)).is_empty()
   })
 }

@@ -11,6 +11,7 @@ import ./details_screen
 import ./theme_screen
 import ./themes_screen
 import ./points_screen
+import ./recording_screen
 import ./my_points_screen
 import ./approval_screen
 import ./record_screen

@@ -30,6 +30,7 @@ pub view Desk(id: Text, children: view()) at "/desk/{id}" in Layout {
     </div>
     <nav class="desk-nav" aria-label="This consultation">
       <DeskLink id={id} section="points">"Points"</DeskLink>
+      <DeskLink id={id} section="record">"Record"</DeskLink>
       <DeskLink id={id} section="themes">"Themes"</DeskLink>
       <DeskLink id={id} section="checklist">"What's left"</DeskLink>
       <DeskLink id={id} section="report">"Report"</DeskLink>
