@@ -3,6 +3,7 @@ import tasks
 import test_tabs { BrowserTab, css }
 import server/scenarios { TestClient, anonymous, becomes_true, wait }
 import ./account { joined, signed_in }
+import ./confirming { correcting }
 import ./consultations { Details, march, river_plan }
 import ./main { play }
 import ./people { disable_as, id_of, invited }
@@ -281,5 +282,56 @@ test "the form says what's wrong with a record, and saves nothing" with test_tab
     }
 
     expect scene.staff.send(Server.sorting.list(scene.id)).is_empty()
+  })
+}
+
+test "staff see each record's state, filter by it, and link one that was disowned" with test_tabs {
+  play(() => {
+    scene = at_hui()
+    Scene { id, staff, hine, tama } = scene
+    _ = tama.send(raising(id, "Plant the banks."))
+    tab = staff.open_tab("/desk/{id}/points")
+    expect tab.count(css("th", text: "Record")) == 0
+
+    _ = hine.send(correcting(id, record_to(scene, "Hine"), "The tuna are few."))
+    tama.send(Server.confirming.disown(id, record_to(scene, "Tama")))
+    _ = record_for(scene, said_by("Rewi", text: "Open the gate."))
+    wait(5s)
+    expect tab.texts(css(".record .badge")) == ["Confirmed", "Not confirmed", "Not confirmed"]
+    details = "{at_the_marae}, 28 February 2027 | Recorded by clerk"
+    expect tab.texts(css(".record small")).join(" | ")
+      == [
+        "Corrected by its speaker | {details} | Linked to Hine",
+        "Disowned by someone it was linked to | {details} | No account",
+        "{details} | No account",
+      ].join(" | ")
+
+    tab.click("Link point 3")
+    pick_account(tab, "Speaker's account", "Tama")
+    tab.click("Link it")
+    expect tab.is_visible("They've said that this wasn't them.")
+    pick_account(tab, "Speaker's account", "Hine")
+    tab.click("Link it")
+    expect seen_by_staff(scene, 3).record?.account == "Hine" and not tab.is_visible("Link it")
+
+    tab.click("Filter by Record")
+    tab.click(css("label", text: "Not confirmed 2"))
+    expect tab.texts(css(".point-text p")) == [tuna_gone, "Open the gate."]
+  })
+}
+
+test "staff sort a corrected record again, and are only offered confirmed ones to quote"
+    with test_tabs {
+  play(() => {
+    scene = at_hui()
+    water = answer_under_water(scene, [record_to(scene, "Hine"), record_to(scene, "Tama")])
+    _ = scene.hine.send(correcting(scene.id, 1, "The tuna are few."))
+    tab = scene.staff.open_tab("/desk/{scene.id}/points")
+    tab.click("Select 1")
+    tab.click("Move to a theme")
+    tab.click(css("[role=menuitem]", text: "Water"))
+    tab.visit("/desk/{scene.id}/themes/{water}")
+    expect tab.texts(css(".staff-point .voice")) == ["The tuna are few.", tuna_gone]
+    expect tab.is_visible("Quote point 1") and not tab.is_visible("Quote point 2")
   })
 }

@@ -1,20 +1,30 @@
 // Every point in a consultation, for staff to sort into themes or set aside.
 import fields
+import locale
 import extra/data_table { DataTable }
 import ../../src/consultations
-import ../../src/sorting { StaffPoint }
+import ../../src/sorting { StaffPoint, StaffRecord }
 import ../../src/themes
 import ./desk { Desk }
-import ./point_parts { StandingBadge, standing_label }
+import ./link_dialog { LinkDialog }
+import ./point_parts { ConfirmationBadge, StandingBadge, confirmation_label, standing_label }
 import ./sorting_bar { SortingBar }
 
 // What the table searches, sorts and filters by.
-data PointRow { number: Int, text: Text, author: Text, speaks_for: Text, theme: Text, status: Text }
+data PointRow {
+  number: Int,
+  text: Text,
+  author: Text,
+  speaks_for: Text,
+  theme: Text,
+  status: Text,
+  record: Text,
+}
 
 PointRow is fields.Fields
 
 fn row_of(point: StaffPoint) -> PointRow {
-  StaffPoint { number, text, author, speaks_for, theme_title, standing, .. } = point
+  StaffPoint { number, text, author, speaks_for, theme_title, standing, record, .. } = point
   PointRow {
     number,
     text,
@@ -22,6 +32,11 @@ fn row_of(point: StaffPoint) -> PointRow {
     speaks_for,
     theme: theme_title,
     status: standing_label(standing),
+    record: if record is some(it) {
+      confirmation_label(it.confirmation != :unconfirmed)
+    } else {
+      ""
+    },
   }
 }
 
@@ -36,9 +51,11 @@ view PointsScreen(id: Text) at "/desk/{id}/points" in Desk {
     data_table.column("author", "Raised by", also_shows: ["speaks_for"]),
     data_table.column("theme", "Theme", filter: true),
     data_table.column("status", "Status", filter: true),
-  ]
+    data_table.column("record", "Record", filter: true),
+  ].filter(column => column.field != "record" or @points.any(point => point.record is not none))
   live rows = @points.map(row_of)
   live table = data_table.table(@rows, row => "{row.number}", @columns, selectable: @may_sort)
+  var linking_number: Int? = none
 
   if @may_sort and not @points.is_empty() {
     <SortingBar
@@ -51,10 +68,42 @@ view PointsScreen(id: Text) at "/desk/{id}/points" in Desk {
   <DataTable table={@table} label="Points" empty="Nobody has raised a point yet.">
     view cell(row, field) {
       if @points.first_where(point => point.number == row.number) is some(point) {
-        <PointCell point={point} field={field}/>
+        if field != "record" {
+          <PointCell point={point} field={field}/>
+        } else if point.record is some(record) {
+          <RecordCell
+            number={point.number}
+            record={record}
+            may_link={@may_sort}
+            on.link={@linking_number = point.number}
+          />
+        }
       }
     }
   </DataTable>
+  if @points.first_where(point => @linking_number == point.number) is some(point) {
+    <LinkDialog consultation_id={id} point={point} on.close={@linking_number = none}/>
+  }
+}
+
+view RecordCell(number: Int, record: StaffRecord, may_link: Bool, on.link) {
+  <div class="wraps record">
+    <ConfirmationBadge is_confirmed={record.confirmation != :unconfirmed}/>
+    if record.confirmation is :reworded { <small>"Corrected by its speaker"</small> }
+    if record.was_disowned {
+      <small class="danger">"Disowned by someone it was linked to"</small>
+    }
+    <small class="muted">"{record.occasion}, {locale.date(record.day, :long)}"</small>
+    <small class="muted">"Recorded by {record.recorder}"</small>
+    if record.account is some(name) {
+      <small class="muted">"Linked to {name}"</small>
+    } else {
+      <small class="muted">"No account"</small>
+      if may_link {
+        <button class="small" aria-label="Link point {number}" on.click={on.link()}>"Link…"</button>
+      }
+    }
+  </div>
 }
 
 view PointCell(point: StaffPoint, field: Str) {

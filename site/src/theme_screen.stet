@@ -51,7 +51,11 @@ view ThemeScreen(id: Text, theme_id: Text) at "/desk/{id}/themes/{theme_id}" in 
       }
       for point in @points {
         <PointCard point={point}>
-          if point.quotation is none and not @is_published {
+          if point.record?.confirmation == :unconfirmed {
+            <p class="muted">
+              "Recorded by staff, and can't be quoted unless its speaker confirms it."
+            </p>
+          } else if point.quotation is none and not @is_published {
             <div>
               <button
                 class="small"
