@@ -85,11 +85,13 @@ pub fn own_submission(db: State, user: User, key: PointKey) -> Submission? {
 
 // The records that an account can still confirm, correct or disown.
 pub fn records_to_answer(db: State, account_id: Text) -> List<PointKey> {
-  db.points.all_with_key(it => it.author, account_id).keys().filter(key => {
-    db.points.get(key) is some(point)
-      and point.awaits_speaker()
-      and db.consultations.get(key.0)?.published_at is none
-  })
+  db.points.all_with_key(it => it.author, account_id).keys().filter(key => is_to_answer(db, key))
+}
+
+pub fn is_to_answer(db: State, key: PointKey) -> Bool {
+  db.points.get(key) is some(point)
+    and point.awaits_speaker()
+    and db.consultations.get(key.0)?.published_at is none
 }
 
 pub fn own_record_to_answer(db: State, user_id: Str, key: PointKey) -> (Point, Recording) {

@@ -108,9 +108,9 @@ fn keeps_answered_question(before: State, after: State) -> Bool {
 }
 
 fn has_points_themes(before: State, after: State) -> Bool {
-  is_put_in_theme = after.points.all_changes(before.points, (key, _, point) => {
+  is_put_in_theme = after.points.all_changes(before.points, (key, old_point, point) => {
     some(:in_theme(theme_id)) = point?.place else return true
-    after.themes.has((key.0, theme_id))
+    old_point?.place == point?.place or after.themes.has((key.0, theme_id))
   })
 
   is_put_in_theme and after.themes.all_changes(before.themes, (key, _, theme) => {
@@ -174,7 +174,11 @@ fn follows_accounts(before: State, after: State, accounts: members.Members) -> B
 fn quotes_only_confirmed(before: State, after: State) -> Bool {
   after.quotations.all_changes(before.quotations, (key, old_quotation, _) => {
     old_quotation is not none or is_confirmed_if_quoted(after, key)
-  }) and after.points.all_changes(before.points, (key, _, _) => is_confirmed_if_quoted(after, key))
+  })
+    and after.points.all_changes(before.points, (key, old_point, _) => {
+      was = old_point else return true
+      was.recording?.confirmation == :unconfirmed or is_confirmed_if_quoted(after, key)
+    })
 }
 
 fn is_confirmed_if_quoted(db: State, key: PointKey) -> Bool {
@@ -241,7 +245,9 @@ fn has_quotations_in_place(before: State, after: State) -> Bool {
   })
     and after.points.all_changes(
       before.points,
-      (key, old_point, _) => old_point is none or is_in_place(after, key),
+      (key, old_point, point) => old_point is none
+        or old_point?.place == point?.place
+        or is_in_place(after, key),
     )
 }
 

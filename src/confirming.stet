@@ -1,6 +1,7 @@
 // A speaker answers what staff have recorded for them. They withdraw it as they would any point.
 import calls { Edit }
 import server/backend { User }
+import server/private_rows
 import server/private_rows { Private }
 import ./access
 import ./points { NewPoint }
@@ -31,6 +32,14 @@ export mutation correct(
   number: Int,
   edited: Edit<NewPoint>,
 ) -> NewPoint {
+  spec answered = (consultation_id, number)
+  claim if succeeds {
+    may_answer(old db, user.id, answered)
+      and db.points.row(answered)?.recording?.confirmation is some(:confirmed | :reworded)
+      and db.submissions.row(answered) is some(stored)
+      and stored.read(private_rows.read_as(user.id))?.text == result.text
+  }
+
   key: PointKey = (consultation_id, number)
   (point, recording) = access.own_record_to_answer(db, user.id, key)
   recorded = words_of(db, user, key)
@@ -38,6 +47,7 @@ export mutation correct(
   if corrected.text == recorded.text {
     confirm(user, edit db, consultation_id, number)
   } else {
+    if db.quotations.has(key) { panic("an unconfirmed record isn't quoted") }
     reworded = Recording { ..recording, confirmation: :reworded }
     db.points.put(key, Point { ..point, place: :unsorted, recording: reworded })
   }

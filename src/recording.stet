@@ -2,6 +2,7 @@
 import calls { Seen }
 import time { Date }
 import server/backend { Staff, Tx }
+import server/private_rows
 import server/private_rows { Private }
 import ../share/texts { has_content }
 import ./access
@@ -30,6 +31,18 @@ export mutation record(
   seen: Seen<Wording>,
   heard: NewRecord,
 ) -> Int {
+  // What's saved is what staff typed, under the very question that they were shown.
+  claim if succeeds {
+    db.consultations.row(consultation_id) is some(asked)
+      and asked.title == seen.value.title
+      and asked.question == seen.value.question
+  }
+
+  claim if succeeds {
+    db.points.row((consultation_id, result))?.author_id == heard.account_id
+      and words_at(db, (consultation_id, result)) == heard.text
+  }
+
   consultation = access.consultation_to_change(db, staff, consultation_id)
   seen.check_unchanged(
     Wording { title: consultation.title, question: consultation.question },
@@ -56,18 +69,45 @@ export mutation link(
   number: Int,
   account_id: Text,
 ) {
+  spec linked = (consultation_id, number)
+  claim if succeeds {
+    db.points.row(linked)?.author_id == account_id
+      and words_at(db, linked) == words_at(old db, linked)
+  }
+
   key: PointKey = (consultation_id, number)
   point = access.record_to_link(db, staff, tx, key, account_id)
   set_account(edit db, staff, key, point, account_id)
   notices.ask_for_confirmation(edit tx, account_id, key)
 }
 
+spec fn words_at(db: State, key: PointKey) -> Text? {
+  stored = try db.submissions.row(key)
+  stored.read(private_rows.read_as(stored.owner))?.text
+}
+
 // For an invitation that's being withdrawn. A published consultation never changes, so its records
 // keep the id of an account that's gone.
 pub fn unlink_from(edit db: State, staff: Staff, account_id: Text) {
-  for key in access.records_to_answer(db, account_id) {
+  for key in db.points.all_with_key(it => it.author, account_id).keys() {
+    invariant every other: PointKey { is_kept_or_unlinked(old db, db, other) }
+
+    if not access.is_to_answer(db, key) { continue }
+    prove is_kept_or_unlinked(old db, db, key)
     set_account(edit db, staff, key, access.any_point(db, staff, key), none)
+    prove is_kept_or_unlinked(old db, db, key)
   }
+}
+
+spec fn is_kept_or_unlinked(before: State, after: State, key: PointKey) -> Bool {
+  (identical(after.points.row(key), before.points.row(key))
+      and identical(after.submissions.row(key), before.submissions.row(key)))
+    or (before.points.row(key) is some(was)
+      and was.awaits_speaker()
+      and after.points.row(key) == Point { ..was, author_id: none }
+      and before.submissions.row(key) is some(stored)
+      and stored.read(private_rows.read_as(stored.owner)) is some(submission)
+      and identical(after.submissions.row(key), some(Private(no_owner, submission))))
 }
 
 fn set_account(edit db: State, staff: Staff, key: PointKey, point: Point, account_id: Text?) {
