@@ -4,17 +4,19 @@ import server/request_search
 import server/scenarios { TestClient, anonymous }
 import server/two_worlds
 import ./account { joined, signed_in }
-import ./consultations { river_plan }
+import ./confirming { correcting }
+import ./consultations { march, river_plan }
 import ./paragraphs { Paragraph, Proposal }
 import ./points { Scene, drains, parking, raising, tuna, with_points }
 import ./publishing { get_ready, try_to_publish }
 import ./quoting { ask_hine, hine_approves, requote, shown_to_hine, tuna_quoted }
+import ./recording { NewRecord, record_for, record_to, recording_of, said_by }
 import ./records { Passage }
 import ./sorting { Placed, answer_all, put }
 import ./themes
 import ./approvals
 import ./main { play }
-import ./people { invited }
+import ./people { id_of, invited }
 
 // This finds each export by itself, and fails if a contributor can see or change what's another's,
 // or use what's only for staff. What the app means to share is listed.
@@ -172,6 +174,45 @@ test "only staff can tell whether someone has approved a quotation in a draft" w
   })
 }
 
+test "only staff and its speaker can tell what a record says, or who said it, where or when"
+    with scenarios {
+  set_time_limit(5m)
+  two_worlds.run(play, worlds => {
+    scene = with_points()
+    hines = NewRecord { ..said_by("Hine"), account_id: id_of(scene.staff, "Hine") }
+    rewis = NewRecord {
+      text: "The urupā is north",
+      speaker_name: "Rewi",
+      speaks_for: "Ngāti Awa",
+      occasion: "A letter",
+      day: march(1),
+    }
+
+    _ = worlds.secretly_either(
+      owner: scene.staff,
+      outsiders: [copy scene.tama, anonymous()],
+      () => scene.staff.post_call(recording_of(scene.id, hines)),
+      () => scene.staff.post_call(recording_of(scene.id, rewis)),
+    )
+    pry_until_published(scene, 4)
+  })
+}
+
+test "someone who has disowned a record can't tell what its speaker makes of it" with scenarios {
+  set_time_limit(5m)
+  two_worlds.run(play, worlds => {
+    scene = with_points()
+    scene.tama.send(Server.confirming.disown(scene.id, record_to(scene, "Tama")))
+    scene.staff.send(Server.recording.link(scene.id, 4, id_of(scene.staff, "Hine")))
+    _ = worlds.secretly(
+      owner: scene.hine,
+      outsiders: [copy scene.tama, anonymous()],
+      () => scene.hine.post_call(correcting(scene.id, 4, "The urupā is north")),
+    )
+    pry(scene.tama, scene.id, 4)
+  })
+}
+
 // A contributor and a visitor make the calls whose arguments two_worlds can't find.
 fn pry(contributor: TestClient, id: Str, number: Int) {
   meddle_with_point(contributor, id, number)
@@ -200,6 +241,11 @@ fn meddle_with_point(contributor: TestClient, id: Str, number: Int) {
       outsider.post_call(Server.quoting.save(id, number, Edit.of(passage, passage))),
       outsider.post_call(Server.quoting.remove(id, number, guess)),
       outsider.post_call(Server.sorting.move_to_new_theme(id, unsorted, "Mine")),
+      outsider.post_call(recording_of(id, said_by("Rewi"))),
+      outsider.post_call(Server.recording.link(id, number, "")),
+      outsider.post_call(Server.confirming.confirm(id, number)),
+      outsider.post_call(correcting(id, number, "Mine")),
+      outsider.post_call(Server.confirming.disown(id, number)),
     ]
     expect replies.all(reply => 400 <= reply.status() < 500)
   }
@@ -230,6 +276,7 @@ fn set_up_users(name: Str) -> Customer {
   ((clerk, clerk_id), (leaver, leaver_id)) =
     (invited("clerk-{name}"), invited("left-{name}", :staff))
   admin.send(Server.people.set_role(clerk_id, :staff))
+  answer_records(admin, user, name)
   raise_and_answer(admin, user, name)
   leave_waiting(admin, user, name)
   publish_empty_report(admin)
@@ -281,6 +328,19 @@ fn leave_waiting(staff: TestClient, contributor: TestClient, name: Str) {
   scene = Scene { id, staff, hine: contributor, tama: anonymous() }
   put(scene, 1, :in_theme(staff.send(Server.themes.add(id, "Water"))))
   requote(scene, passage => { passage.lead_in = "As {name} added:" })
+}
+
+// Has a contributor give each answer to a record, and leaves one to answer and one to link.
+fn answer_records(staff: TestClient, contributor: TestClient, name: Str) {
+  id = staff.send(Server.consultations.open(river_plan()))
+  scene = Scene { id, staff, hine: contributor, tama: anonymous() }
+  said = "What {name} said"
+  for _ in 1..=3 { _ = record_to(scene, name, text: said) }
+  for _ in 4..=5 { _ = record_for(scene, said_by(name, text: said)) }
+  staff.send(Server.recording.link(id, 4, id_of(staff, name)))
+  contributor.send(Server.confirming.confirm(id, 1))
+  _ = contributor.send(correcting(id, 2, "What {name} meant", was: said))
+  contributor.send(Server.confirming.disown(id, 3))
 }
 
 fn publish_empty_report(staff: TestClient) {
