@@ -1,5 +1,5 @@
 #!/usr/bin/env python3
-"""Takes a consultation with 2,000 of the longest points through the built server."""
+"""Takes 2,000 of the longest points, and then as many records, through the built server."""
 import http.client
 import json
 import os
@@ -29,7 +29,7 @@ def call(name, /, **arguments):
     assert reply.status == 200, (name, reply.status, body[:300])
     if cookie := reply.getheader("Set-Cookie"):
         headers["Cookie"] = cookie.split(";")[0]
-    if name != "points/raise":
+    if name not in ("points/raise", "recording/record"):
         print(f"{name}: {time.monotonic() - started:.2f} s, {len(body)} bytes")
     return json.loads(body or "null")
 
@@ -58,11 +58,14 @@ def become_contributor(name):
     call("account/sign_in", **login)
 
 
+def longest_text(number):
+    return " ".join(f"kōrero{(number + 1) * i % 997}" for i in range(400))[:3000]
+
+
 def raise_points(consultation, first):
     become_contributor(f"contributor{first}")
     for number in range(first, first + MAX_POINTS_EACH):
-        text = " ".join(f"kōrero{(number + 1) * i % 997}" for i in range(400))[:3000]
-        point = {"text": text, "speaks_for": ""}
+        point = {"text": longest_text(number), "speaks_for": ""}
         call("points/raise", consultation_id=consultation, seen=WORDING, point=point)
 
 
@@ -97,6 +100,39 @@ def run_consultation():
     assert [entry["number"] for entry in register] == list(range(1, POINT_COUNT + 1))
 
 
+def account_id(name):
+    return next(person["id"] for person in call("people/list") if person["name"] == name)
+
+
+def run_hui():
+    consultation = call("consultations/open", details=WORDING | {"last_day": "2999-01-01"})
+    call("people/invite", name="invitee", email="invitee@example.com", role="contributor")
+    invitee, speaker = account_id("invitee"), account_id("contributor0")
+    heard = {"speaker_name": "ā" * 100, "speaks_for": "ā" * 100, "occasion": "ā" * 120}
+    started = time.monotonic()
+    for number in range(POINT_COUNT):
+        record = heard | {"text": longest_text(number), "day": "2020-01-01", "account_id": invitee}
+        call("recording/record", consultation_id=consultation, seen=WORDING, heard=record)
+    print(f"{POINT_COUNT} records: {time.monotonic() - started:.2f} s")
+    call("people/withdraw", id=invitee)
+    for number in (1, 2, 3):
+        call("recording/link", consultation_id=consultation, number=number, account_id=speaker)
+
+    call("account/sign_in", email="contributor0@example.com", password=ADMIN["password"])
+    assert call("approvals/waiting_count") == 3
+    call("confirming/confirm", consultation_id=consultation, number=1)
+    call("confirming/disown", consultation_id=consultation, number=2)
+    was = {"text": longest_text(2), "speaks_for": heard["speaks_for"]}
+    edited = {"was": was, "now": was | {"text": longest_text(3)}}
+    call("confirming/correct", consultation_id=consultation, number=3, edited=edited)
+
+    call("account/sign_in", **ADMIN)
+    assert len(call("sorting/list", consultation_id=consultation)) == POINT_COUNT
+    assert len(call("publishing/checklist", id=consultation)["unconfirmed"]) == POINT_COUNT - 2
+    register = call("publishing/preview", id=consultation)["report"]["register"]
+    assert [line["number"] for line in register if line["recorded"] == "confirmed"] == [1, 3]
+
+
 settings = {"ADMIN_EMAIL": ADMIN["email"], "ADMIN_PASSWORD": ADMIN["password"], "SMTP": "log"}
 output = tempfile.NamedTemporaryFile()  # The invitations are read from the server's log.
 log = open(output.name, "rb")
@@ -104,6 +140,7 @@ server = subprocess.Popen([os.environ["PROGRAM"]], env=os.environ | settings, st
 try:
     wait_for_server()
     run_consultation()
+    run_hui()
 finally:
     server.terminate()
     server.wait()
