@@ -23,6 +23,7 @@ article.card > *, article.card .stack > *, .eyebrow + h1 { margin-block: 0 }
 .shell nav .badge { background: var(--voice); color: var(--background); font-weight: 600 }
 .account-link { display: flex; align-items: center; gap: .5rem; color: inherit; text-decoration: none }
 .field { display: grid; gap: .3rem; align-content: start }
+.account-picker input { width: 100% }
 .reading { --gap: 1.5rem; width: 100%; max-width: 46rem; margin-inline: auto }
 .eyebrow { font: 600 .78rem/1.4 var(--font-sans); letter-spacing: .07em; text-transform: uppercase; color: var(--muted-foreground) }
 .prose { font: 1.15rem/1.55 var(--font-serif); white-space: pre-line }

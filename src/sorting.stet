@@ -77,7 +77,7 @@ fn staff_record(db: State, point: Point, hearing: Hearing?) -> StaffRecord? {
 // Until its speaker confirms it, a record goes by the name that staff typed, if it still has that.
 fn author_name(db: State, point: Point, hearing: Hearing?) -> Text {
   if point.is_unconfirmed() and hearing?.speaker_name is some(name) { return name }
-  author_id = point.author_id else return "An unknown speaker"
+  author_id = point.author_id else return "an unknown speaker"
   account.name_of(db, author_id)
 }
 

@@ -14,7 +14,7 @@ pub view AccountPicker(everyone: [Person], label: Str, is_required: Bool = false
     .map(person => combobox.Option { value: person.id, label: "{person.name} ({person.email})" })
     .filter(option => text_search.contains(option.label, @search))
 
-  <div class="field">
+  <div class="field account-picker">
     <label>
       {label}
       <combobox.SearchableSelect

@@ -52,9 +52,7 @@ view Answers(consultation_id: Str, point: OwnPoint) {
           "Confirm"
         </button>
         <button on.click={@is_correcting = true}>"Correct it"</button>
-        <button class="ghost end" on.click={await disown(consultation_id, point.number)}>
-          "This wasn't me"
-        </button>
+        <button on.click={await disown(consultation_id, point.number)}>"This wasn't me"</button>
       </div>
     </div>
   }

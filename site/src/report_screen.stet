@@ -41,7 +41,7 @@ pub view ReportPages(shown: Report) {
         "Last day to raise a point: {locale.date(shown.last_day, :long)}."
       </p>
     </div>
-    <Totals shown={shown}/>
+    <div><Totals shown={shown}/></div>
     <div class="stack">
       <h2 class="eyebrow">"What we asked"</h2>
       <p class="prose">{shown.question}</p>
@@ -79,11 +79,13 @@ view Totals(shown: Report) {
         <dd>"{shown.register.count(entry => entry.standing == standing)}"</dd>
       </div>
     }
-    if @record_count > 0 {
+  </dl>
+  if @record_count > 0 {
+    <dl class="totals">
       <div><dt>"Recorded by staff"</dt><dd>"{@record_count}"</dd></div>
       <div><dt>"Not confirmed"</dt><dd>"{unconfirmed_count(shown)}"</dd></div>
-    }
-  </dl>
+    </dl>
+  }
 }
 
 pub fn unconfirmed_count(shown: Report) -> Int {
