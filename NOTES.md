@@ -70,7 +70,7 @@ A record is a point that staff have typed for its speaker, from a hui or from pa
 - A quoted point can't be moved until its quotation is removed, and a theme can't be removed while it has points.
 - No two themes in a consultation share a title, whatever its case, spacing or hidden characters. A theme with no points is left out of the report.
 - A response's heading lists its points' numbers if there are up to ten, and otherwise says how many there are.
-- The check for pasted words ignores case, macrons and hidden characters such as soft hyphens, and reads punctuation as a space. It reads the fields of one form as one text, so a paste can't be split between them. Wording that staff have since changed or removed everywhere no longer counts as theirs. A paste that an earlier release let through stays, and does count as theirs. It can't spot a shorter phrase, a paraphrase, a name, or a paste that's disguised on purpose.
+- The check for pasted words ignores case, macrons and hidden characters such as soft hyphens, and reads punctuation as a space. It reads the fields of one form as one text, so a paste can't be split between them. Words that a speaker has corrected away are no longer protected, and ones that staff saved as their own before recording them stay allowed. Wording that staff have since changed or removed everywhere no longer counts as theirs. A paste that an earlier release let through stays, and does count as theirs. It can't spot a shorter phrase, a paraphrase, a name, or a paste that's disguised on purpose.
 - A contributor is mailed when they're asked to approve, when a change cancels their answer, when a record is linked to them, and when a report that has one of their standing points is published. A record only counts as one of those once they've confirmed it. They aren't mailed when their quotation is removed. No request is mailed to a disabled account, and enabling it mails one for each quotation that's waiting, and each standing record in a draft that's unconfirmed.
 - A record has its words, its speaker's name, whom they speak for, an occasion of up to 120 characters, and a day. The form keeps the occasion and the day for the next one.
 - A speaker sees a record's occasion, its day and who recorded it. They aren't shown the name that staff typed, which is someone else's if the link was a mistake. It's among their things to answer until they do, even if it's set aside, or until publication.

@@ -4,6 +4,10 @@ A web app for a New Zealand council that consults Māori communities. Its report
 
 Contributors raise points, and see privately where each one went. Staff sort the points into themes, respond or set them aside, and pick passages to quote. The person quoted reads the paragraph under its heading and summary, approves or declines, and chooses how to be named. Staff publish when nothing is left. NOTES.md has the rules, and the open questions.
 
+Staff can also record what was said at a hui or on paper, and link it to its speaker's account. The speaker confirms it, corrects it, withdraws it or says that it wasn't them. It can't be quoted until it's confirmed, and the report says which records were.
+
+**The app can't check that an account is really the speaker's.** Whoever holds the linked account can read the record, confirm it and approve its quotation. Staff can't link one to their own account or the recorder's, but nothing stops them from linking the wrong person, or a second account that they control.
+
 ## Starting it
 
     ADMIN_EMAIL=you@example.com ADMIN_PASSWORD=a-long-password stet run --watch
@@ -17,7 +21,10 @@ Proved of every change that the server can save (src/rules.stet):
 - Nothing that's saved about a published consultation changes.
 - Only the person who raised a point can approve or decline its quotation.
 - Changing a quotation's words, its paragraph, or the heading or summary above it cancels that answer.
-- No point is lost, reworded, raised late or put in someone else's name, and only its author can withdraw it.
+- No point is lost, and only its author can withdraw it. None is reworded, raised late or put in someone else's name, apart from what the next three lines allow of a record.
+- Only staff make a record or link it. It starts unconfirmed, and always says who made it. It's only linked while it has no account, and never to whoever is linking it, its recorder, or someone who has disowned it.
+- Only the linked account can confirm, correct, disown or withdraw a record, and only withdrawing is left once it's confirmed. Its words only change as it's confirmed, and it's then not sorted.
+- A record has no quotation until it's confirmed.
 - A question isn't changed once it has been answered.
 - Only staff change a consultation or a theme, sort a point, or write a quotation.
 - A point's theme exists, and its quotation is under that theme.
@@ -27,30 +34,34 @@ Proved of what the server is asked and what it answers:
 | What's proved | Where the proof stops, and tests take over |
 |-|-|
 | **A point's words are saved as they were sent,** and only if they came with the consultation's title and question as they're now worded (src/points.stet). | That the page sends back the question that it drew, and that a good point is taken. |
+| **A record's words are saved as staff sent them,** for the account that they chose, and only if they came with the title and question as they're now worded (src/recording.stet). | Its other details, the limits on its day, and that a good record is taken. |
+| **A speaker can answer their record.** Confirming or disowning succeeds exactly when it's linked to them, is neither confirmed nor withdrawn, and the report is still a draft. Either keeps its place. A correction is refused in every other case too, and confirms it (src/confirming.stet). | That a good correction is taken, and saves what they typed. That a disowned record loses its speaker's name. |
 | **A quotation is word for word.** Its text is just the chosen words, in order, with one “[…]” for each gap, at its ends too (share/excerpt.stet). | Splitting a point into words, which is tested for every Unicode character. |
 | **An answer is to the paragraph that was shown.** The approval screen is sent the saved paragraph, heading and summary. Approving or declining succeeds exactly when the point's author sends those back, with their last answer, just as they're now saved, and the report is still a draft. It then saves the answer that they gave (src/approvals.stet). | That the page draws what it was sent, sends back what it drew, and notices a change while it's being read. The name that the form offers. Any new way to answer would need a claim of its own. |
 | **Cancelling someone's approvals misses none.** Each that they've given in a draft goes back to waiting, and no other quotation changes (src/quoting.stet). | That disabling an account does this, which is checked on every change that staff make, and the number that staff are told. |
-| **The report accounts for every point.** Its register has one true line for each. A point that has a theme is in exactly one section, with that theme's heading, summary and response. No point in a published report is unanswered (src/report_claims.stet). | The order of the sections, and the dates. |
-| **The public is never sent a count of contributors that's below five** (src/report.stet). | That the count is right, and is sent from five up. That no other reply depends on it. The register still gives a reader hints, since it shows how many points were raised and withdrawn, and people who withdrew are counted. |
-| **The report has the approved quotations, and no others.** Each is in its point's section, with that point's words, and the heading, summary, paragraph and name that were approved. | Drawing the report. |
+| **The report accounts for every point.** Its register has one true line for each, which says whether it's a standing record, and whether that was confirmed. A point that has a theme is in exactly one section, with that theme's heading, summary and response. No point in a published report is unanswered (src/report_claims.stet). | The order of the sections, the dates, and the totals, which the page counts from the register. |
+| **The public is never sent a count of contributors that's below five** (src/report.stet). | That the count is right, has only the speakers who've confirmed, and is sent from five up. That no other reply depends on it. The register still gives a reader hints, since it shows how many points were raised and withdrawn, and people who withdrew are counted. |
+| **The report has the approved quotations, and no others.** Each is in its point's section, with that point's words, and the heading, summary, paragraph and name that were approved. None is of an unconfirmed record. | Drawing the report. |
 | **A contributor is told what the report says.** Their list for a consultation has all of their own points and no others, and each has the register's outcome and its section's response (src/points.stet). | That each is shown with its own words, and that “My points” lists every consultation that they've answered. |
 | **A finished report can be published,** once its consultation has closed, and only with its preview's version. The public can read it exactly when it's published (src/publishing.stet). | That the version, which is a hash, changes whenever the report does, and that the page notices a change while it's being read. |
-| **A contributor's queries about their own points give nothing away** of another's words, affiliation, quotation or answer, or of a theme that has none of their points, even in a refusal (src/privacy.stet). | The query for “My points”, all other calls, and who raised a point or where it went. |
+| **A contributor's queries about their own points give nothing away** of another's words, affiliation, quotation or answer, of a record's speaker's name, occasion or day unless it's linked to them, or of a theme that has none of their points, even in a refusal (src/privacy.stet). | The query for “My points”, all other calls, and who raised a point or where it went. |
 
 These proofs are about calls that don't panic. They trust Stet's store, its sign-in and its Unicode tables. That a published report has no unanswered point is proved of those that this build publishes. An approval that was saved before the approval screen showed the summary still stands, so its author may not have read that summary.
 
 Checked on every change, and not proved:
-- Staff don't paste ten words in a row from any consultation's standing points into a title, a question, a theme, a paragraph or a reason, unless those words already stand in something that staff have saved. The mutations and the rule search separately, and both are tested against a plain model. Nobody can overrule this check. Withdrawn words aren't kept, so it can't spot them, and a long name that a point used first has to be shortened. NOTES.md says what else it misses.
+- Staff don't paste ten words in a row from any consultation's standing points into a title, a question, a theme, a paragraph or a reason, unless those words already stand in something that staff have saved. The mutations and the rule search separately, and both are tested against a plain model. Nobody can overrule this check. Withdrawn words aren't kept, nor those that a speaker has corrected, so it can't spot them. Nor can it stop staff from using a speaker's words before they record them, and a long name that a point used first has to be shortened. NOTES.md says what else it misses.
 - No change by staff, who alone can disable an account, leaves a disabled account with an approval in a draft.
 - A saved quotation fits its point's words.
+- A record is only linked to an account that exists and isn't disabled, and only unlinked if it's disowned or that account is gone.
 - A point has its author's words until it's withdrawn, and none afterwards. The proofs about the report rely on this check.
-- One account raises at most 500 points in a consultation.
+- One account raises at most 500 points in a consultation, not counting records.
 - Only staff set someone else's name.
 
 Only tested:
 - Everything on the page, the mail, the accounts, and which instant ends a New Zealand day.
 - That no two themes share a title.
-- That no call tells an outsider what a point says, who raised it or whom it speaks for, or what a draft has done with it. src/access.tests compares what outsiders are sent when only one of those differs. It doesn't compare timing or mail. The compiler also limits which functions can open a point's words.
+- That withdrawing an invitation unlinks all of its records in drafts.
+- That no call tells an outsider what a point says, who raised it or whom it speaks for, where or when a record's words were said, or what a draft has done with it. src/access.tests compares what outsiders are sent when only one of those differs. It doesn't compare timing or mail. The compiler also limits which functions can open a point's words.
 - That no request panics or breaks a checked rule, by a search of generated requests.
 
 The access test notes that it never moved a point to or from “withdrawn”. That's never allowed, as is proved above, and src/sorting.tests tries both refusals.
@@ -59,14 +70,14 @@ The access test notes that it never moved a point to or from “withdrawn”. Th
 
 Start with src/records.stet, which has the saved rows, then src/rules.stet, and src/access.stet, which says who may see what. share/excerpt.stet makes a quotation, and src/report_claims.stet says what makes a report faithful. Most other files in src/ export what the screens in site/src/ call.
 
-The page uses Stet's look, data tables, sortable list, prose diff, dialogs, menus, toasts and icons. It leaves out these parts:
+The page uses Stet's look, data tables, sortable list, prose diff, combobox, dialogs, menus, toasts and icons. It leaves out these parts:
 - Tabs, since each of a consultation's sections has an address, so they're links.
 - Panes, since a theme's two columns have to stack on a phone.
-- The combobox and shortcuts, since a consultation has few enough themes for a menu.
+- Shortcuts, and the combobox for themes, since a consultation has few enough for a menu.
 - Tooltips, since hints are printed under their fields, where they show on a phone too.
 - Uploads, since a quotation can't be matched word for word against a file.
 
-Staff's screens fetch all of a consultation's points at once. test/large.py takes 2,000 of the longest points through the server, where that list is 10 MB before compression. At 20,000 of them it can outgrow a request's memory, and the screen then fails. Each quotation is sent with its theme's summary, and 500 of the longest, all waiting to be approved again, make that list 32 MB.
+Staff's screens fetch all of a consultation's points at once. test/large.py takes 2,000 of the longest points through the server, where that list is 10 MB before compression. At 20,000 of them it can outgrow a request's memory, and the screen then fails. Each quotation is sent with its theme's summary, and 500 of the longest, all waiting to be approved again, make that list 32 MB. Records have no limit on their number. With 2,000 of the longest, that list is 11 MB, and “What's left” is 23 MB while they're all unsorted and unconfirmed.
 
 The check for pasted words reads every consultation, so a save that has ten new words in a row gets slower as the data grows, and other changes wait for it. On the machine where it was measured, it took 0.22 s with 2,000 of the longest points, and 2.3 s with 20,000. Each megabyte of the council's own text added 0.06 s. A request gets 10 s of CPU time, so such saves would fail at about 90,000 of the longest points, or 270 million characters. `cpu` in src/routes.stet's `http.Config` can raise that limit.
 
