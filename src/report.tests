@@ -201,7 +201,7 @@ test "a speaker who withdraws their only record is counted just if they'd confir
     mere.send(Server.points.withdraw(scene.id, number))
     tab = scene.staff.open_tab("/desk/{scene.id}/report")
     expect tab.texts(css(".totals dd")) == [shown, "7", "0", "6", "1"]
-    expect not tab.screen().contains("Record")
+    expect tab.texts(css("article.report")).map(text => text.contains("Record")) == [false]
   })
 }
 
