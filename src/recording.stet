@@ -90,6 +90,7 @@ spec fn words_at(db: State, key: PointKey) -> Text? {
 // keep the id of an account that's gone.
 pub fn unlink_from(edit db: State, staff: Staff, account_id: Text) {
   for key in db.points.all_with_key(it => it.author, account_id).keys() {
+    // The rule on a point's words needs this, since each record has a row in two tables.
     invariant every other: PointKey { is_kept_or_unlinked(old db, db, other) }
 
     if not access.is_to_answer(db, key) { continue }
