@@ -2,7 +2,8 @@
 
 ## Open questions for the owner
 
-- **Should a speaker who hasn't confirmed be told that the report is out?** They aren't, since the record may not be theirs. They can still read it, and its outcome, among their points.
+- **Should a section ever give a count of contributors that's below five?** The ticket asks for a count in every section, but one to four are shown as “Raised by fewer than 5 contributors.” (rule 14). An exact one would give away a small report's total. And in a report of any size, “Raised by 1 contributor” under a named quotation and an unnamed one would name them both. Staff's list of themes has the exact number.
+- **Should reports that are already published say how many people raised each theme?** They do, since a report is worked out from its rows each time that it's read. Nothing that's saved about them changes (rule 12).
 - **Is the te reo Māori right for this rohe?** The screens are in English with a few Māori words, which mana whenua should review, along with the app's name.
 
 ## Rules that must always hold
@@ -35,7 +36,7 @@
 11. Staff can't get around consent by pasting ten or more words in a row from anyone's standing point, in any consultation, into their own text. That includes titles and questions. The words are allowed if they already stand in something that staff have saved, in any consultation: a title, question, heading, summary, response, reason, or the text before or after a quotation. Quoted words don't count as staff's. A record's words are protected like any point's, confirmed or not. Nothing in a record counts as staff's own text, so it's neither checked nor allowed elsewhere. Nobody can overrule the check, and it has two limits. Withdrawn words aren't kept, so it can't spot them. And a long name that a point used first has to be shortened.
 12. Nothing in a published consultation ever changes. So consent is final at publication, and contributors are told that before they approve.
 13. Only staff can open a consultation, sort its points, write its report or publish it.
-14. A report with fewer than five contributors says “Fewer than 5”, and the exact count is never sent to the public. That goes for previews, and for reports that are already published.
+14. A report with fewer than five contributors says “Fewer than 5”, and the exact count is never sent to the public. The same holds for each of its sections, however many contributors the report has. That goes for previews, and for reports that are already published.
 15. A point that isn't quoted isn't printed. The report accounts for it by its number.
 
 ### Records
@@ -48,6 +49,11 @@ A record is a point that staff have typed for its speaker, from a hui or from pa
 19. A record's day is never after the day that it's made, or the consultation's last day, in New Zealand.
 20. The report accounts for every record, and says truly whether each standing one was confirmed. An unconfirmed one has to be answered or set aside, but doesn't otherwise hold the report up. A speaker counts as a contributor once they've confirmed a record, and nobody counts twice.
 21. Only staff and the linked speaker see a record's words or details, apart from an approved quotation. Its occasion and day are never public.
+
+### How many people raised a theme
+
+22. What a section says of its contributors is true of the points under it, and counts nobody twice. It counts the people who have a point in that theme now, even if their account is disabled.
+23. Nobody is counted for a record that they haven't confirmed. A section says how many of its points are unconfirmed records, if any are.
 
 ## Other rules that a user would notice
 
@@ -70,8 +76,10 @@ A record is a point that staff have typed for its speaker, from a hui or from pa
 - A quoted point can't be moved until its quotation is removed, and a theme can't be removed while it has points.
 - No two themes in a consultation share a title, whatever its case, spacing or hidden characters. A theme with no points is left out of the report.
 - A response's heading lists its points' numbers if there are up to ten, and otherwise says how many there are.
+- Under that heading, a line says “Raised by 7 contributors.”, and then “3 of its points were recorded by staff and not confirmed.” A theme that has nothing but unconfirmed records gives only the second sentence. The line isn't part of what anyone approves, so a change in it cancels no approval. Someone with points in several themes counts in each, and the report's note on quotations says so.
+- Staff's list of themes gives each one's points and contributors, as in “12 points, 3 contributors”, or only its points if it has no contributors.
 - The check for pasted words ignores case, macrons and hidden characters such as soft hyphens, and reads punctuation as a space. It reads the fields of one form as one text, so a paste can't be split between them. Words that a speaker has corrected away are no longer protected, and ones that staff saved as their own before recording them stay allowed. Wording that staff have since changed or removed everywhere no longer counts as theirs. A paste that an earlier release let through stays, and does count as theirs. It can't spot a shorter phrase, a paraphrase, a name, or a paste that's disguised on purpose.
-- A contributor is mailed when they're asked to approve, when a change cancels their answer, when a record is linked to them, and when a report that has one of their standing points is published. A record only counts as one of those once they've confirmed it. They aren't mailed when their quotation is removed. No request is mailed to a disabled account, and enabling it mails one for each quotation that's waiting, and each standing record in a draft that's unconfirmed.
+- A contributor is mailed when they're asked to approve, when a change cancels their answer, when a record is linked to them, and when a report that has one of their standing points is published. A record only counts as one of those once they've confirmed it, so a speaker who hasn't isn't told that the report is out. They aren't mailed when their quotation is removed. No request is mailed to a disabled account, and enabling it mails one for each quotation that's waiting, and each standing record in a draft that's unconfirmed.
 - A record has its words, its speaker's name, whom they speak for, an occasion of up to 120 characters, and a day. The form keeps the occasion and the day for the next one.
 - A speaker sees a record's occasion, its day and who recorded it. They aren't shown the name that staff typed, which is someone else's if the link was a mistake. It's among their things to answer until they do, even if it's set aside, or until publication.
 - A disowned record leaves that person's screens and loses its speaker's name. It keeps its number, its place and its other details. Staff see that it was disowned, but not by whom.
