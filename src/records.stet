@@ -73,6 +73,11 @@ pub fn Point.contributor_id(self) -> Text? {
   if @is_unconfirmed() { none } else { @author_id }
 }
 
+// Each person counts once, however many of these points are theirs.
+pub fn count_contributors(points: [Point]) -> Int {
+  Set.of(points.filter_map(point => point.contributor_id())).size
+}
+
 pub type Place = unsorted | in_theme(theme_id: Text) | set_aside(reason: Reason) | withdrawn
 
 // A consultation's id, and a theme's.

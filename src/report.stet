@@ -8,7 +8,7 @@ import ./access { ReportPass }
 import ./nz_time
 import ./paragraphs { Credited }
 import ./progress { Standing }
-import ./records { Point, PointKey, Theme }
+import ./records { Point, PointKey, Theme, count_contributors }
 import ./state { State }
 import ./text_rules { can_be_seen }
 import ./themes
@@ -61,8 +61,7 @@ pub fn compose(db: State, pass: ReportPass) -> Report {
 
   id = pass.consultation_id
   consultation = access.consultation(db, id)
-  count =
-    Set.of(db.points.all().under(id).values().filter_map(point => point.contributor_id())).size
+  count = count_contributors(db.points.all().under(id).values())
   Report {
     title: consultation.title,
     question: consultation.question,

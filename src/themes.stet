@@ -6,13 +6,20 @@ import ../share/texts { has_content }
 import ./access
 import ./own_words
 import ./quoting
-import ./records { Consultation, Prose, Theme, ThemeKey, Title }
+import ./records { Consultation, Prose, Theme, ThemeKey, Title, count_contributors }
 import ./state { State }
 
 pub type ThemeTitle = Title
 
 pub data Writing { title: Title, summary: Prose, response: Prose }
-pub data ListedTheme { key id: Text, writing: Writing, has_response: Bool, point_count: Int }
+
+pub data ListedTheme {
+  key id: Text,
+  writing: Writing,
+  has_response: Bool,
+  point_count: Int,
+  contributor_count: Int,
+}
 
 fn writing_of(theme: Theme) -> Writing {
   Writing { title: theme.title, summary: theme.summary, response: theme.response }
@@ -24,6 +31,7 @@ fn listed(db: State, key: ThemeKey, theme: Theme) -> ListedTheme {
     writing: writing_of(theme),
     has_response: has_content(theme.response),
     point_count: db.points.count_by(it => it.theme, key),
+    contributor_count: count_contributors(db.points.all_with_key(it => it.theme, key).values()),
   }
 }
 

@@ -3,6 +3,8 @@ import server/scenarios
 import ./main { play }
 import ./people { invited }
 import ./points { Scene, with_points }
+import ./recording { record_for, said_by }
+import ./sorting { put }
 
 with scenarios
 
@@ -32,6 +34,23 @@ test "staff add themes, respond to one and remove another" with test_tabs {
     tab.click("Remove it")
     expect tab.texts(css(".theme-row a")) == ["Water", "Access"]
     expect tab.texts(css(".theme-row .badge")) == ["Needs a response", "Has a response"]
+  })
+}
+
+test "staff's list gives each theme's contributors exactly, unless it has none" with test_tabs {
+  play(() => {
+    scene = with_points()
+    for _ in 4..=5 { _ = record_for(scene, said_by("Koro")) }
+    ids = ["A", "B", "C", "D"].map(title => scene.staff.send(Server.themes.add(scene.id, title)))
+    for i, theme in [0, 1, 0, 2, 2] { put(scene, i + 1, :in_theme(ids[theme])) }
+    tab = scene.staff.open_tab("/desk/{scene.id}/themes")
+    expect tab.texts(css(".theme-row small"))
+      == ["2 points, 1 contributor", "1 point, 1 contributor", "2 points", "0 points"]
+
+    for number in [2, 4] { put(scene, number, :in_theme(ids[0])) }
+    scenarios.wait(5s)
+    expect tab.texts(css(".theme-row small"))
+      == ["4 points, 2 contributors", "0 points", "1 point", "0 points"]
   })
 }
 

@@ -54,13 +54,19 @@ fn with_move(saved: [ListedTheme], id: Str, next_id: Text?) -> List<ListedTheme>
 view ThemeRow(consultation_id: Str, theme: ListedTheme) {
   <div class="row theme-row">
     <a href="/desk/{consultation_id}/themes/{theme.id}">{theme.writing.title}</a>
-    <small class="muted">{theme.point_count.with_noun("point", "points")}</small>
+    <small class="muted">{counts_of(theme)}</small>
     if theme.has_response {
       <span class="badge success end">"Has a response"</span>
     } else {
       <span class="badge warning end">"Needs a response"</span>
     }
   </div>
+}
+
+fn counts_of(theme: ListedTheme) -> Text {
+  points = theme.point_count.with_noun("point", "points")
+  if theme.contributor_count == 0 { return points }
+  "{points}, {theme.contributor_count.with_noun("contributor")}"
 }
 
 view NewThemeForm(consultation_id: Str) {
