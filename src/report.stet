@@ -19,6 +19,8 @@ pub data Section {
   quotations: List<Credited>,
   response: Text,
   point_numbers: List<Int>,
+  contributor_count: Int?,  // none if there are too few to count
+  unconfirmed_count: Int,   // the points that are records which their speakers haven't confirmed
 }
 
 // What became of one point. `detail` is its theme's title, or the reason that it was set aside.
@@ -61,16 +63,20 @@ pub fn compose(db: State, pass: ReportPass) -> Report {
 
   id = pass.consultation_id
   consultation = access.consultation(db, id)
-  count = count_contributors(db.points.all().under(id).values())
   Report {
     title: consultation.title,
     question: consultation.question,
     last_day: nz_time.last_day_before(consultation.closes_at),
     published_on: consultation.published_at.map(nz_time.date_at),
-    contributor_count: if count >= fewest_counted { count } else { none },
+    contributor_count: public_count(db.points.all().under(id).values()),
     sections: sections(db, pass),
     register: register(db, id),
   }
+}
+
+fn public_count(points: [Point]) -> Int? {
+  count = count_contributors(points)
+  if count >= fewest_counted { count } else { none }
 }
 
 // A theme with no points is left out.
@@ -110,12 +116,15 @@ fn section(db: State, pass: ReportPass, theme_id: Text, theme: Theme) -> Section
   }
 
   point_numbers = numbers_in(db, pass.consultation_id, theme_id)
+  points = db.points.all_with_key(it => it.theme, (pass.consultation_id, theme_id)).values()
   Section {
     title: theme.title,
     summary: theme.summary,
     quotations: quotations_of(db, pass, point_numbers),
     response: theme.response,
     point_numbers,
+    contributor_count: public_count(points),
+    unconfirmed_count: points.count(point => point.is_unconfirmed()),
   }
 }
 

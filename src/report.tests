@@ -1,13 +1,15 @@
 import calls { Seen }
-import test_tabs { css, open_tab }
-import server/scenarios { anonymous, wait }
+import test_tabs { BrowserTab, css, open_tab }
+import server/scenarios { anonymous, checkpoint, kill, start, wait }
 import ./account { joined, signed_in }
-import ./confirming
+import ./confirming { correcting }
 import ./consultations { river_plan }
 import ./main { play }
+import ./notices { mail_to }
+import ./people { disable_as, id_of }
 import ./points { Scene, drains, raising, with_points }
 import ./publishing { get_ready, try_to_publish }
-import ./quoting { tuna_quoted }
+import ./quoting { answer_quotation, consents, hine_approves, quote_whole, tuna_quoted }
 import ./recording { answer_under_water, at_hui, record_for, record_to, said_by }
 import ./sorting { Placed, answer_all, put }
 import ./themes { rewrite }
@@ -248,5 +250,176 @@ test "a confirmation stops a publish that was decided on the old count" {
     expect office.has_text(css("body"), "has changed since")
     office.click("Publish")
     expect office.is_visible("Anyone will be able to read it, and it can never be changed.")
+  })
+}
+
+// ## How many people raised each theme
+
+// "Water" has points 1 to 8 from Hine, and 9 to 12 from Tama, Mere, Rewi and Aroha. "Access" has
+// points 13 to 18, from those four, Pita and Kiri. This returns the id of "Water" too.
+fn with_two_themes() -> (Scene, Text) {
+  scene = at_hui()
+  Scene { id, staff, hine, tama } = scene
+  others = [tama] + ["Mere", "Rewi", "Aroha", "Pita", "Kiri"].map(name => joined(name))
+  for person in List.filled(8, hine) + others[..4] + others {
+    _ = person.send(raising(id, "Plant the banks."))
+  }
+
+  water = answer_under_water(scene, List.filled_by(12, i => i + 1))
+  gates = staff.send(Server.themes.add(id, "Access"))
+  rewrite(scene, gates, writing => { writing.response = "It opens in May." })
+  for number in 13..=18 { put(scene, number, :in_theme(gates)) }
+  (scene, water)
+}
+
+fn preview_of(scene: Scene) -> BrowserTab { scene.staff.open_tab("/desk/{scene.id}/report") }
+
+// Each section's line, once the tab has caught up.
+fn lines(tab: BrowserTab) -> List<Text> {
+  wait(5s)
+  tab.texts(css(".response h3 + .raised-by"))
+}
+
+fn theme_rows(scene: Scene) -> List<Text> {
+  scene.staff.open_tab("/desk/{scene.id}/themes").texts(css(".theme-row small"))
+}
+
+fn expect_two_themes(tab: BrowserTab) {
+  expect tab.texts(css(".response h3"))[0] == "The council's response to 12 points"
+  expect lines(tab) == ["Raised by 5 contributors.", "Raised by 6 contributors."]
+  expect tab.texts(css(".totals dd"))[..2] == ["7", "18"]
+  expect tab.has_text(
+    css("article.report"),
+    "how to be named. A contributor may be counted under more than one theme.",
+  )
+}
+
+test "each section counts its people once, in the preview and the report, and after a restart" {
+  play(() => {
+    (scene, _) = with_two_themes()
+    expect_two_themes(preview_of(scene))
+    scene.staff.send(Server.consultations.close_now(scene.id))
+    expect try_to_publish(scene) == ""
+    expect_two_themes(open_tab("/reports/{scene.id}"))
+    kill()
+    start([])
+    expect_two_themes(open_tab("/reports/{scene.id}"))
+  })
+}
+
+test "staff's list and the preview both follow a point that's moved" {
+  play(() => {
+    (scene, water) = with_two_themes()
+    _ = scene.staff.send(Server.themes.add(scene.id, "Cost"))
+    tab = preview_of(scene)
+    expect theme_rows(scene)
+      == ["12 points, 5 contributors", "6 points, 6 contributors", "0 points"]
+    expect tab.texts(css("section h2")) == ["Water", "Access", "Every point raised"]
+
+    put(scene, 17, :in_theme(water))
+    expect theme_rows(scene)
+      == ["13 points, 6 contributors", "5 points, 5 contributors", "0 points"]
+    expect lines(tab) == ["Raised by 6 contributors.", "Raised by 5 contributors."]
+    expect tab.texts(css(".totals dd"))[0] == "7"
+  })
+}
+
+test "a section counts a disabled account, but no point that has left its theme" {
+  play(() => {
+    (scene, _) = with_two_themes()
+    tab = preview_of(scene)
+    scene.hine.send(Server.points.withdraw(scene.id, 1))
+    put(scene, 2, :set_aside("For the parks plan."))
+    disable_as(scene.staff, id_of(scene.staff, "Pita"))
+    expect lines(tab) == ["Raised by 5 contributors.", "Raised by 6 contributors."]
+
+    signed_in("Kiri").send(Server.points.withdraw(scene.id, 18))
+    expect lines(tab) == ["Raised by 5 contributors.", "Raised by 5 contributors."]
+    expect tab.texts(css(".totals dd"))[0] == "7"
+  })
+}
+
+test "a record counts its speaker in a section once they've confirmed it" {
+  play(() => {
+    (scene, water) = with_two_themes()
+    (pitas, hines) = (record_to(scene, "Pita"), record_to(scene, "Hine"))
+    for number in [pitas, hines, record_for(scene, said_by("Koro"))] {
+      put(scene, number, :in_theme(water))
+    }
+
+    tab = preview_of(scene)
+    expect lines(tab) == [
+      "Raised by 5 contributors. 3 of its points were recorded by staff and not confirmed.",
+      "Raised by 6 contributors.",
+    ]
+    signed_in("Pita").send(Server.confirming.confirm(scene.id, pitas))
+    expect lines(tab)[0]
+      == "Raised by 6 contributors. 2 of its points were recorded by staff and not confirmed."
+    scene.hine.send(Server.confirming.confirm(scene.id, hines))
+    expect lines(tab)[0]
+      == "Raised by 6 contributors. 1 of its points was recorded by staff and not confirmed."
+  })
+}
+
+test "a section of nothing but unconfirmed records says only that" {
+  play(() => {
+    (scene, _) = with_two_themes()
+    sacred = scene.staff.send(Server.themes.add(scene.id, "Wāhi tapu"))
+    for _ in 0..2 {
+      put(scene, record_for(scene, said_by("Koro")), :in_theme(sacred))
+    }
+
+    tab = preview_of(scene)
+    expect lines(tab)[2] == "2 of its points were recorded by staff and not confirmed."
+    expect theme_rows(scene)[2] == "2 points"
+
+    put(scene, 1, :in_theme(sacred))
+    expect lines(tab)[2]
+      == "Raised by fewer than 5 contributors. 2 of its points were recorded by staff and not confirmed."
+  })
+}
+
+test "a change in a section's line cancels no approval" {
+  play(() => {
+    (scene, water) = with_two_themes()
+    quote_whole(scene.staff, scene.id, 1)
+    hine_approves(scene)
+    tab = preview_of(scene)
+    wait(20s)
+    (since, number) = (checkpoint(), record_to(scene, "Kiri"))
+    put(scene, number, :in_theme(water))
+    expect lines(tab)[0]
+      == "Raised by 5 contributors. 1 of its points was recorded by staff and not confirmed."
+    expect consents(scene.staff, scene.id) == [:approved("Hine")]
+
+    _ = signed_in("Kiri").send(correcting(scene.id, number, "The tuna are back."))
+    expect lines(tab)[0] == "Raised by 5 contributors."
+    expect consents(scene.staff, scene.id) == [:approved("Hine")]
+
+    put(scene, number, :in_theme(water))
+    expect lines(tab)[0] == "Raised by 6 contributors."
+    expect consents(scene.staff, scene.id) == [:approved("Hine")]
+    expect mail_to("Hine", since).is_empty()
+  })
+}
+
+// With only Hine's points left in it, an exact count would say who gave the unnamed quotation.
+test "a section only counts its contributors from five, though its report has seven" {
+  (last_kept, row) = each((8, "8 points, 1 contributor"), (11, "11 points, 4 contributors"))
+  play(() => {
+    (scene, _) = with_two_themes()
+    for number in last_kept + 1..=12 { put(scene, number, :set_aside("For the parks plan.")) }
+    for (number, credit) in [(1, "Hine"), (2, "")] {
+      quote_whole(scene.staff, scene.id, number)
+      answer_quotation(scene.hine, scene.id, number, :approved(credit))
+    }
+
+    shown: List<Text> = ["Raised by fewer than 5 contributors.", "Raised by 6 contributors."]
+    expect lines(preview_of(scene)) == shown and theme_rows(scene)[0] == row
+    scene.staff.send(Server.consultations.close_now(scene.id))
+    expect try_to_publish(scene) == ""
+    expect lines(open_tab("/reports/{scene.id}")) == shown
+    sent = anonymous().send(Server.report.published(scene.id))
+    expect sent.sections.map(it => it.contributor_count) == [none, some(6)]
   })
 }

@@ -46,7 +46,7 @@ pub view ReportPages(shown: Report) {
       <h2 class="eyebrow">"What we asked"</h2>
       <p class="prose">{shown.question}</p>
       <p class="muted">
-        "Each quotation is word for word, with […] where words are left out. The person quoted approved it in the paragraph where it appears, and chose how to be named."
+        "Each quotation is word for word, with […] where words are left out. The person quoted approved it in the paragraph where it appears, and chose how to be named. A contributor may be counted under more than one theme."
       </p>
     </div>
     for section in shown.sections key section.title { <ThemeSection section={section}/> }
@@ -103,11 +103,27 @@ view ThemeSection(section: Section) {
       <h3 class="eyebrow">
         "The council's response to {numbered_or_counted(section.point_numbers)}"
       </h3>
+      <div class="muted raised-by">{raised_by(section)}</div>
       <p class="prose">
         if section.response.is_blank() { "None has been written yet." } else { {section.response} }
       </p>
     </div>
   </section>
+}
+
+fn raised_by(section: Section) -> Text {
+  unconfirmed = section.unconfirmed_count
+  count: Text = section.contributor_count?.with_commas() else "fewer than {fewest_counted}"
+  verb = if unconfirmed == 1 { "was" } else { "were" }
+  var sentences = List<Text>()
+  if unconfirmed < section.point_numbers.size { sentences.push("Raised by {count} contributors.") }
+  if unconfirmed > 0 {
+    sentences.push(
+      "{unconfirmed.with_commas()} of its points {verb} recorded by staff and not confirmed."
+    )
+  }
+
+  sentences.join(" ")
 }
 
 // A long list would bury a heading, and the register has each number.
