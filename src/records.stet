@@ -75,6 +75,9 @@ pub fn Point.contributor_id(self) -> Text? {
 
 // Each person counts once, however many of these points are theirs.
 pub fn count_contributors(points: [Point]) -> Int {
+  claim result == SpecSet.of(points.filter_map(point => point.contributor_id())).size()
+  claim result <= points.size - points.count(point => point.is_unconfirmed())
+
   Set.of(points.filter_map(point => point.contributor_id())).size
 }
 

@@ -48,6 +48,9 @@ export query published(db: State, id: Text) -> Report by anyone {
   claim succeeds == (db.consultations.row(id)?.published_at is not none)
   claim if succeeds and db.is_valid() { is_faithful(db, id, result) }
   claim if succeeds and result.contributor_count is some(count) { count >= 5 }
+  claim if succeeds {
+    every shown in result.sections { has_safe_count(shown) }
+  }
 
   // The public never reads a report that has left someone's point unanswered.
   claim if succeeds and db.is_valid() and db.has_only_finished_reports() {
@@ -60,6 +63,9 @@ export query published(db: State, id: Text) -> Report by anyone {
 pub fn compose(db: State, pass: ReportPass) -> Report {
   claim succeeds == db.consultations.has(pass.consultation_id)
   claim if succeeds and db.is_valid() { is_faithful(db, pass.consultation_id, result) }
+  claim if succeeds {
+    every shown in result.sections { has_safe_count(shown) }
+  }
 
   id = pass.consultation_id
   consultation = access.consultation(db, id)
@@ -87,6 +93,7 @@ fn sections(db: State, pass: ReportPass) -> List<Section> {
   }
 
   claim if db.is_valid() { has_each_sorted_point_once(db, id, result) }
+  claim every shown in result { has_safe_count(shown) }
 
   ordered = themes.in_order(db, pass.consultation_id)
   var found = List<Section>()
@@ -115,8 +122,12 @@ fn section(db: State, pass: ReportPass, theme_id: Text, theme: Theme) -> Section
     is_true_section(db, id, result)
   }
 
+  claim has_safe_count(result)
+
   point_numbers = numbers_in(db, pass.consultation_id, theme_id)
-  points = db.points.all_with_key(it => it.theme, (pass.consultation_id, theme_id)).values()
+  points = point_numbers.filter_map(number => db.points.get((pass.consultation_id, number)))
+  prove points.size == point_numbers.size
+  prove every i, number in point_numbers { db.points.row((id, number)) == points[i] }
   Section {
     title: theme.title,
     summary: theme.summary,

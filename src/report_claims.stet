@@ -74,6 +74,7 @@ spec fn is_true_section(db: State, id: Text, shown: Section) -> Bool {
   not shown.point_numbers.is_empty()
     and (every number in shown.point_numbers { has_theme_of(db, (id, number), shown) })
     and are_approved_quotations(db, id, shown.point_numbers, shown.quotations)
+    and has_true_counts(db, id, shown)
     and every quotation in shown.quotations {
       quotation.paragraph.heading == shown.title and quotation.paragraph.summary == shown.summary
     }
@@ -98,5 +99,32 @@ spec fn are_approved_quotations(db: State, id: Text, numbers: [Int], shown: [Cre
       and quotation.credit == credit
       and db.points.row((id, approved[i]))?.recording?.confirmation != :unconfirmed
       and paragraphs.is_paragraph_of(db, (id, approved[i]), quotation.paragraph)
+  }
+}
+
+// ## How many people raised a section
+
+// It counts the different people behind the section's own points, and says so from five up.
+spec fn has_true_counts(db: State, id: Text, shown: Section) -> Bool {
+  numbers = shown.point_numbers
+  people = SpecSet.of(numbers.filter_map(number => raiser_of(db, (id, number))))
+  unconfirmed = numbers.count(number => is_unconfirmed_record(db, (id, number)))
+  if shown.unconfirmed_count != unconfirmed { return false }
+  if people.size() < 5 { return shown.contributor_count is none }
+  shown.contributor_count == people.size()
+}
+
+spec fn raiser_of(db: State, key: PointKey) -> Text? {
+  if is_unconfirmed_record(db, key) { none } else { db.points.row(key)?.author_id }
+}
+
+spec fn is_unconfirmed_record(db: State, key: PointKey) -> Bool {
+  db.points.row(key)?.recording?.confirmation == :unconfirmed
+}
+
+// It gives no count below five, and never more people than it has points that someone stands by.
+spec fn has_safe_count(shown: Section) -> Bool {
+  if shown.contributor_count is some(count) {
+    5 <= count <= shown.point_numbers.size - shown.unconfirmed_count
   }
 }
