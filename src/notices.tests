@@ -149,6 +149,18 @@ test "a link that's still queued isn't mailed to a disabled account" {
   })
 }
 
+test "a speaker who hasn't confirmed isn't told that the report is out" {
+  play(() => {
+    scene = at_hui()
+    _ = answer_under_water(scene, [record_to(scene, "Hine")])
+    scene.staff.send(Server.consultations.close_now(scene.id))
+    wait(20s)
+    since = checkpoint()
+    expect try_to_publish(scene) == ""
+    expect mail_to("Hine", since).is_empty()
+  })
+}
+
 test "a speaker who has confirmed is told that the report is out" {
   play(() => {
     scene = at_hui()
