@@ -96,8 +96,11 @@ def run_consultation():
     call("consultations/close_now", id=consultation)
     version = call("publishing/preview", id=consultation)["version"]
     call("publishing/publish", id=consultation, seen_version=version)
-    register = call("report/published", id=consultation)["register"]
-    assert [entry["number"] for entry in register] == list(range(1, POINT_COUNT + 1))
+    report = call("report/published", id=consultation)
+    assert [entry["number"] for entry in report["register"]] == list(range(1, POINT_COUNT + 1))
+    # Staff are told of the four contributors, and the public isn't.
+    assert call("themes/list", consultation_id=consultation)[0]["contributor_count"] == 4
+    assert report["sections"][0].get("contributor_count") is None
 
 
 def account_id(name):
@@ -127,10 +130,18 @@ def run_hui():
     call("confirming/correct", consultation_id=consultation, number=3, edited=edited)
 
     call("account/sign_in", **ADMIN)
-    assert len(call("sorting/list", consultation_id=consultation)) == POINT_COUNT
+    points = call("sorting/list", consultation_id=consultation)
+    assert len(points) == POINT_COUNT
     assert len(call("publishing/checklist", id=consultation)["unconfirmed"]) == POINT_COUNT - 2
     register = call("publishing/preview", id=consultation)["report"]["register"]
     assert [line["number"] for line in register if line["recorded"] == "confirmed"] == [1, 3]
+
+    theme = call("themes/add", consultation_id=consultation, title="Water")
+    placed = [{"number": it["number"], "place": it["place"]} for it in points if it["number"] != 3]
+    call("sorting/move", consultation_id=consultation, points=placed, to={"in_theme": theme})
+    assert call("themes/one", consultation_id=consultation, id=theme)["contributor_count"] == 1
+    section = call("publishing/preview", id=consultation)["report"]["sections"][0]
+    assert section["unconfirmed_count"] == POINT_COUNT - 2
 
 
 settings = {"ADMIN_EMAIL": ADMIN["email"], "ADMIN_PASSWORD": ADMIN["password"], "SMTP": "log"}
