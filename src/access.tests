@@ -123,6 +123,26 @@ test "only staff can tell how many people answered, if it's fewer than five" wit
   })
 }
 
+// Five people answer in both worlds, so the report gives its total. Two or three raise "Water".
+test "only staff can tell how many people raised a theme, if it's fewer than five" with scenarios {
+  set_time_limit(5m)
+  two_worlds.run(play, worlds => {
+    (scene, others) = (with_points(), ["Mere", "Ana", "Pita"].map(name => joined(name)))
+    for person in others {
+      put(scene, person.send(raising(scene.id, "Plant the banks.")), :set_aside("Not ours."))
+    }
+
+    complaint = raising(scene.id, "The council has ignored us.")
+    _ = worlds.secretly_either(
+      owner: scene.staff,
+      outsiders: [copy scene.tama, anonymous()],
+      () => scene.hine.post_call(complaint),
+      () => others[0].post_call(complaint),
+    )
+    pry_until_published(scene, 7)
+  })
+}
+
 test "only staff can read the draft response to someone else's point" with scenarios {
   set_time_limit(5m)
   two_worlds.run(play, worlds => {
@@ -253,11 +273,16 @@ fn meddle_with_point(contributor: TestClient, id: Str, number: Int) {
 
 // Outsiders pry into a point in the draft, and again in the report, which quotes Hine unnamed.
 fn pry_until_published(scene: Scene, number: Int) {
-  put(scene, number, :in_theme(get_ready(scene)))
+  water = get_ready(scene)
+  put(scene, number, :in_theme(water))
   hine_approves(scene, credit: "")
   meddle_with_point(scene.tama, scene.id, number)
   expect try_to_publish(scene) == ""
   pry(scene.tama, scene.id, number)
+  for outsider in [copy scene.tama, anonymous()] {
+    expect 400 <= outsider.post_call(Server.themes.one(scene.id, water)).status() < 500
+    expect 400 <= outsider.post_call(Server.sorting.in_theme(scene.id, water)).status() < 500
+  }
 }
 
 // ## The access test's set-up
