@@ -2,7 +2,7 @@
 
 A web app for a New Zealand council that consults Māori communities. Its report accounts for every point raised, and quotes people only in the context that they've approved.
 
-Contributors raise points, and see privately where each one went. Staff sort the points into themes, respond or set them aside, and pick passages to quote. The person quoted reads the paragraph under its heading and summary, approves or declines, and chooses how to be named. Staff publish when nothing is left. NOTES.md has the rules, and the open questions.
+Contributors raise points, and see privately where each one went. Staff sort the points into themes, respond or set them aside, and pick passages to quote. The person quoted reads the paragraph under its heading and summary, approves or declines, and chooses how to be named. Staff publish when nothing is left. Each section of the report says how many people raised it, or “fewer than 5”. NOTES.md has the rules, and the open questions.
 
 Staff can also record what was said at a hui or on paper, and link it to its speaker's account. The speaker confirms it, corrects it, withdraws it or says that it wasn't them. It can't be quoted until it's confirmed, and the report says which records were.
 
@@ -40,7 +40,8 @@ Proved of what the server is asked and what it answers:
 | **An answer is to the paragraph that was shown.** The approval screen is sent the saved paragraph, heading and summary. Approving or declining succeeds exactly when the point's author sends those back, with their last answer, just as they're now saved, and the report is still a draft. It then saves the answer that they gave (src/approvals.stet). | That the page draws what it was sent, sends back what it drew, and notices a change while it's being read. The name that the form offers. Any new way to answer would need a claim of its own. |
 | **Cancelling someone's approvals misses none.** Each that they've given in a draft goes back to waiting, and no other quotation changes (src/quoting.stet). | That disabling an account does this, which is checked on every change that staff make, and the number that staff are told. |
 | **The report accounts for every point.** Its register has one true line for each, which says whether it's a standing record, and whether that was confirmed. A point that has a theme is in exactly one section, with that theme's heading, summary and response. No point in a published report is unanswered (src/report_claims.stet). | The order of the sections, the dates, and the totals, which the page counts from the register. |
-| **The public is never sent a count of contributors that's below five** (src/report.stet). | That the count is right, has only the speakers who've confirmed, and is sent from five up. That no other reply depends on it. The register still gives a reader hints, since it shows how many points were raised and withdrawn, and people who withdrew are counted. |
+| **A section's counts are true of the points under it.** It counts each person who raised or confirmed one of them once, and nobody for an unconfirmed record. That count is sent exactly when it's five or more. Its number of unconfirmed records is exact (src/report_claims.stet). | The line that the page makes of those numbers, and the counts in staff's list of themes. |
+| **The public is never sent a count of contributors that's below five,** for a report or for a section (src/report.stet). | That the report's total is right, has only the speakers who've confirmed, and is sent from five up. That no other reply depends on a small count. A reader still has hints: the register shows how many points were raised and withdrawn, people who withdrew are in the total, and a section with as many contributors as points has one from each. |
 | **The report has the approved quotations, and no others.** Each is in its point's section, with that point's words, and the heading, summary, paragraph and name that were approved. None is of an unconfirmed record. | Drawing the report. |
 | **A contributor is told what the report says.** Their list for a consultation has all of their own points and no others, and each has the register's outcome and its section's response (src/points.stet). | That each is shown with its own words, and that “My points” lists every consultation that they've answered. |
 | **A finished report can be published,** once its consultation has closed, and only with its preview's version. The public can read it exactly when it's published (src/publishing.stet). | That the version, which is a hash, changes whenever the report does, and that the page notices a change while it's being read. |
