@@ -48,7 +48,7 @@ test "staff sort points into a theme, set one aside, and answer the rest" with t
     tab.click("Set aside with this reason")
 
     tab.click("Themes")
-    expect tab.texts(css(".theme-row small")) == ["2 points"]
+    expect tab.texts(css(".theme-row small")) == ["2 points, 2 contributors"]
     tab.click("Water")
     expect tab.texts(css(".staff-point .voice")) == [tuna, drains]
     expect tab.texts(css(".staff-point small")) == ["Hine, for Te Puna Marae", "Tama"]
