@@ -6,7 +6,7 @@ Contributors raise points, and see privately where each one went. Staff sort the
 
 Staff can also record what was said at a hui or on paper, and link it to its speaker's account. The speaker confirms it, corrects it, withdraws it or says that it wasn't them. It can't be quoted until it's confirmed, and the report says which records were.
 
-**The app can't check that an account is really the speaker's.** Whoever holds the linked account can read the record, confirm it and approve its quotation. Staff can't link one to their own account or the recorder's, but nothing stops them from linking the wrong person, or a second account that they control.
+**The app can't check that an account is really the speaker's.** Whoever holds the linked account can read the record, confirm, correct or withdraw it, and approve its quotation. Staff can't link one to their own account or the recorder's, but nothing stops them from linking the wrong person, or a second account that they control.
 
 ## Starting it
 
@@ -16,16 +16,20 @@ Open http://127.0.0.1:8081, sign in, and open a consultation. To be a contributo
 
 ## What's proved, and what's only tested
 
+A “person” below is an account. Anyone can join, so someone who has two accounts counts as two people.
+
 Proved of every change that the server can save (src/rules.stet):
 - A report is only published after its consultation has closed, with every quotation approved, and with every point in a theme that has a response, set aside with a reason, or withdrawn. A response or a reason only counts if it has a character that isn't a space, a control or one of Unicode's invisible ones.
 - Nothing that's saved about a published consultation changes.
-- Only the person who raised a point can approve or decline its quotation.
-- Changing a quotation's words, its paragraph, or the heading or summary above it cancels that answer.
-- No point is lost, and only its author can withdraw it. None is reworded, raised late or put in someone else's name, apart from what the next three lines allow of a record.
+- Only the person who raised a point, or confirmed its record, can approve or decline its quotation.
+- Changing a quotation's words, its paragraph, or the heading or summary above it cancels that answer. This doesn't cover the response or the neighbouring paragraphs, which they don't approve.
+- No point is lost, and only its author can withdraw it.
+- A point that someone raises themselves is in their own name, arrives before the consultation closes, and is never reworded. That deadline doesn't apply to records.
 - Only staff make a record or link it. It starts unconfirmed, and always says who made it. It's only linked while it has no account, and never to whoever is linking it, its recorder, or someone who has disowned it.
-- Only the linked account can confirm, correct, disown or withdraw a record, and only withdrawing is left once it's confirmed. Its words only change as it's confirmed, and it's then not sorted.
+- Only the linked account can confirm, correct, disown or withdraw a record. Once it's confirmed, it can only be withdrawn.
+- Changing a record's words confirms it, and sends it back to be sorted again.
 - A record has no quotation until it's confirmed.
-- A question isn't changed once it has been answered.
+- A consultation's title and question aren't changed once it has a point or a record.
 - Only staff change a consultation or a theme, sort a point, or write a quotation.
 - A point's theme exists, and its quotation is under that theme.
 
@@ -35,19 +39,19 @@ Proved of what the server is asked and what it answers:
 |-|-|
 | **A point's words are saved as they were sent,** and only if they came with the consultation's title and question as they're now worded (src/points.stet). | That the page sends back the question that it drew, and that a good point is taken. |
 | **A record's words are saved as staff sent them,** for the account that they chose, and only if they came with the title and question as they're now worded (src/recording.stet). | Its other details, the limits on its day, and that a good record is taken. |
-| **A speaker can answer their record.** Confirming or disowning succeeds exactly when it's linked to them, is neither confirmed nor withdrawn, and the report is still a draft. Either keeps its place. A correction is refused in every other case too, and confirms it (src/confirming.stet). | That a good correction is taken, and saves what they typed. That a disowned record loses its speaker's name. |
+| **A speaker can answer their record.** They can confirm or disown it exactly when it's linked to them, it's neither confirmed nor withdrawn, and the report is still a draft. It then stays where staff sorted it. They can't correct it at any other time, and a correction confirms it (src/confirming.stet). | That a good correction is taken, and saves what they typed. That a disowned record loses its speaker's name. |
 | **A quotation is word for word.** Its text is just the chosen words, in order, with one “[…]” for each gap, at its ends too (share/excerpt.stet). | Splitting a point into words, which is tested for every Unicode character. |
-| **An answer is to the paragraph that was shown.** The approval screen is sent the saved paragraph, heading and summary. Approving or declining succeeds exactly when the point's author sends those back, with their last answer, just as they're now saved, and the report is still a draft. It then saves the answer that they gave (src/approvals.stet). | That the page draws what it was sent, sends back what it drew, and notices a change while it's being read. The name that the form offers. Any new way to answer would need a claim of its own. |
+| **An answer is to the paragraph that was shown.** The approval screen is sent the saved paragraph, heading and summary. The point's author can approve or decline exactly when the report is still a draft, and the wording and the last answer that their page sends back are still the saved ones. The answer that was sent is then saved (src/approvals.stet). | That the page draws what it was sent, sends back what it drew, and notices a change while it's being read. The name that the form offers. Nothing proves that a press was meant, and REVIEWS.md has a case where a second press on Decline approves. Any new way to answer would need a claim of its own. |
 | **Cancelling someone's approvals misses none.** Each that they've given in a draft goes back to waiting, and no other quotation changes (src/quoting.stet). | That disabling an account does this, which is checked on every change that staff make, and the number that staff are told. |
 | **The report accounts for every point.** Its register has one true line for each, which says whether it's a standing record, and whether that was confirmed. A point that has a theme is in exactly one section, with that theme's heading, summary and response. No point in a published report is unanswered (src/report_claims.stet). | The order of the sections, the dates, and the totals, which the page counts from the register. |
-| **A section's counts are true of the points under it.** It counts each person who raised or confirmed one of them once, and nobody for an unconfirmed record. That count is sent exactly when it's five or more. Its number of unconfirmed records is exact (src/report_claims.stet). | The line that the page makes of those numbers, and the counts in staff's list of themes. |
-| **The public is never sent a count of contributors that's below five,** for a report or for a section (src/report.stet). | That the report's total is right, has only the speakers who've confirmed, and is sent from five up. That no other reply depends on a small count. A reader still has hints: the register shows how many points were raised and withdrawn, people who withdrew are in the total, and a section with as many contributors as points has one from each. |
-| **The report has the approved quotations, and no others.** Each is in its point's section, with that point's words, and the heading, summary, paragraph and name that were approved. None is of an unconfirmed record. | Drawing the report. |
+| **A section's counts are true of the points under it.** Each person who raised or confirmed any of them counts once, and nobody counts for an unconfirmed record. That count is sent exactly when it's five or more. Its number of unconfirmed records is exact (src/report_claims.stet). | The line that the page makes of those numbers, and the counts in staff's list of themes. |
+| **A published report never gives a count of contributors that's below five,** in its totals or in a section (src/report.stet). | That the report's total is right, has only the speakers who've confirmed, and is sent from five up. That no other reply gives a small count away. A reader can still work some out, since the report shows how many points were raised, withdrawn and put in each section. A section of one point has at most one contributor, and one with as many contributors as points has one from each. People who withdrew are in the total. |
+| **The report has the approved quotations, and no others.** Each is in its point's section, with that point's words, and the heading, summary, paragraph and name that were approved. None is of an unconfirmed record. | Drawing the report. The proof doesn't cover what staff type themselves. That's checked for pasted words (see below), but not for names or short phrases. |
 | **A contributor is told what the report says.** Their list for a consultation has all of their own points and no others, and each has the register's outcome and its section's response (src/points.stet). | That each is shown with its own words, and that “My points” lists every consultation that they've answered. |
-| **A finished report can be published,** once its consultation has closed, and only with its preview's version. The public can read it exactly when it's published (src/publishing.stet). | That the version, which is a hash, changes whenever the report does, and that the page notices a change while it's being read. |
-| **A contributor's queries about their own points give nothing away** of another's words, affiliation, quotation or answer, of a record's speaker's name, occasion or day unless it's linked to them, or of a theme that has none of their points, even in a refusal (src/privacy.stet). | The query for “My points”, all other calls, and who raised a point or where it went. |
+| **A finished report can be published,** once its consultation has closed, by staff who send back its preview's current version. The public can read it exactly when it's published (src/publishing.stet, src/report.stet). | That staff have previewed what's published: that the preview shows this report, that its version (a hash) changes whenever the report does, and that the page notices a change while it's being read. |
+| **Looking up your own points in a consultation gives nothing away about anyone else's,** even in a refusal. That covers their words, whom they speak for, their quotation and their answer to it, and a record's speaker, occasion and day. It also covers any theme that has none of your points (src/privacy.stet). | The “My points” screen, and all other calls. That nothing gives away who raised a point, or where it went. |
 
-These proofs are about calls that don't panic. They trust Stet's store, its sign-in and its Unicode tables. That a published report has no unanswered point is proved of those that this build publishes. An approval that was saved before the approval screen showed the summary still stands, so its author may not have read that summary.
+These proofs are about calls that don't panic, or run out of memory or time. A call also has to pass the checks below. The proofs trust Stet's store, its sign-in and its Unicode tables. “No point in a published report is unanswered” only covers the reports that this build publishes. An approval that was saved before the approval screen showed the summary still stands, so its author may not have read that summary.
 
 Checked on every change, and not proved:
 - Staff don't paste ten words in a row from any consultation's standing points into a title, a question, a theme, a paragraph or a reason, unless those words already stand in something that staff have saved. The mutations and the rule search separately, and both are tested against a plain model. Nobody can overrule this check. Withdrawn words aren't kept, nor those that a speaker has corrected, so it can't spot them. Nor can it stop staff from using a speaker's words before they record them, and a long name that a point used first has to be shortened. NOTES.md says what else it misses.
