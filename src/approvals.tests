@@ -3,6 +3,7 @@ import server/scenarios { checkpoint, wait }
 import ./main { play }
 import ./notices { mail_to }
 import ./points { Scene, with_points }
+import ./pressing { press_repeatedly, screen_sizes }
 import ./publishing { try_to_publish }
 import ./quoting {
   answer_quotation, ask_hine, consents, hine_approves, hine_declines, quote_whole, requote,
@@ -235,5 +236,44 @@ test "nobody else can open a contributor's quotation" {
     _ = ask_hine(scene)
     tab = scene.tama.open_tab("/my-points/{scene.id}/1")
     expect tab.is_visible("You haven't raised a point with that number.")
+  })
+}
+
+// ## Pressing again
+
+const refusal = "Please do not quote me"
+
+test "a quotation stays declined, with its note, however often Decline's spot is pressed" {
+  set_time_limit(5m)
+  play(() => {
+    scene = with_points()
+    _ = ask_hine(scene)
+    scene.staff.send(Server.consultations.close_now(scene.id))
+    if each(false, true) { hine_approves(scene) }
+    tab = scene.hine.open_tab("/my-points/{scene.id}/1")
+    (width, height) = screen_sizes[each(0..3)]
+    tab.resize(width, height)
+    tab.type("Tell staff why (optional)", refusal)
+    press_repeatedly(tab, "Decline", 3, gap: each(600ms, 1s, 3s))
+    expect shown_to_hine(scene).consent == :declined(refusal)
+    expect try_to_publish(scene) == "The quotation from point 1 hasn't been approved."
+  })
+}
+
+test "approving a quotation that stands declined asks first" {
+  play(() => {
+    scene = with_points()
+    _ = ask_hine(scene)
+    tab = scene.hine.open_tab("/my-points/{scene.id}/1")
+    tab.type("Tell staff why (optional)", refusal)
+    tab.click("Decline")
+    tab.type("Name me as", "Hine")
+    tab.click("Approve")
+    expect shown_to_hine(scene).consent == :declined(refusal)
+    tab.click("Cancel")
+    expect shown_to_hine(scene).consent == :declined(refusal)
+    tab.click("Approve")
+    tab.click("Approve it")
+    expect shown_to_hine(scene).consent == :approved("Hine")
   })
 }
