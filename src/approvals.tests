@@ -1,14 +1,18 @@
-import test_tabs { css }
+import test_tabs { BoundingBox, css }
 import server/scenarios { checkpoint, wait }
 import ./main { play }
 import ./notices { mail_to }
 import ./points { Scene, with_points }
-import ./pressing { press_repeatedly, screen_sizes }
+import ./pressing {
+  accepting_button, are_side_by_side, places_of, press_again, press_repeatedly, screen_sizes,
+  screen_widths,
+}
 import ./publishing { try_to_publish }
 import ./quoting {
   answer_quotation, ask_hine, consents, hine_approves, hine_declines, quote_whole, requote,
   shown_to_hine, tuna_quoted, unquote,
 }
+import ./records { Consent }
 import ./sorting { put }
 import ./themes { rewrite }
 import ./consultations
@@ -275,5 +279,55 @@ test "approving a quotation that stands declined asks first" {
     tab.click("Approve")
     tab.click("Approve it")
     expect shown_to_hine(scene).consent == :approved("Hine")
+  })
+}
+
+test "whichever answer is given, and whatever came before, pressing again leaves it" {
+  set_time_limit(5m)
+  play(() => {
+    scene = with_points()
+    water = ask_hine(scene)
+    (earlier, button, answer): (List<Step>, Str, Consent) = each(
+      ([], "Approve", :approved("")),
+      ([], "Decline", :declined("")),
+      ([:approve_as_kuia], "Decline", :declined("")),
+      ([:decline], "Approve", :approved("")),
+      ([:approve_as_kuia, :reword], "Approve", :approved("A kuia")),
+      ([:approve_as_kuia, :reword], "Decline", :declined("")),
+    )
+    for turn, step in earlier { take_step(scene, water, step, turn) }
+    tab = scene.hine.open_tab("/my-points/{scene.id}/1")
+    (width, height) = screen_sizes[each(0..3)]
+    tab.resize(width, height)
+    press_repeatedly(tab, button, 1)
+    if tab.is_visible(accepting_button()) { press_repeatedly(tab, accepting_button(), 1) }
+    for _ in 0..3 {
+      expect shown_to_hine(scene).consent == answer
+      press_again(tab)
+    }
+
+    expect shown_to_hine(scene).consent == answer
+  })
+}
+
+test "at any width, nothing that approves is ever above or below where Decline has been" {
+  set_time_limit(5m)
+  play(() => {
+    scene = with_points()
+    water = ask_hine(scene)
+    tab = scene.hine.open_tab("/my-points/{scene.id}/1")
+    tab.resize(screen_widths[each(0..screen_widths.size)], 800)
+    var approving = List<BoundingBox>(), declining = List<BoundingBox>()
+    for turn, step in [Step.reword, :approve_as_kuia, :reword, :decline] {
+      take_step(scene, water, step, turn)
+      approving.append(places_of(tab, css(".answers button", text: "Approve")))
+      declining.append(places_of(tab, css(".answers button", text: "Decline")))
+    }
+
+    expect approving.size >= 3 and declining.size >= 3
+    tab.visit("/my-points/{scene.id}/1")
+    tab.click("Approve")
+    approving.append(places_of(tab, accepting_button()))
+    expect approving.all(yes => declining.all(no => are_side_by_side(yes, no)))
   })
 }
