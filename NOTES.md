@@ -55,6 +55,10 @@ A record is a point that staff have typed for its speaker, from a hui or from pa
 22. What a section says of its contributors is true of the points under it, and counts nobody twice. It counts the people who have a point in that theme now, even if their account is disabled.
 23. Nobody is counted for a record that they haven't confirmed. A section says how many of its points are unconfirmed records, if any are.
 
+### Doing only what was meant
+
+24. Pressing again in the same place never reverses what someone has just saved, or acts on someone else, without asking them.
+
 ## Other rules that a user would notice
 
 - A consultation closes at the end of its last day, New Zealand time. Until it's published, staff can close it early, or open it again by choosing a later day.
@@ -65,6 +69,7 @@ A record is a point that staff have typed for its speaker, from a hui or from pa
 - A point is quoted at most once, in a paragraph of its own that has to have a lead-in. A theme's quotations are in the order of their points.
 - Words are kept or left out whole, with their punctuation. A quotation has single spaces where its source has line breaks.
 - A contributor chooses the name on each quotation, or none, and can change their answer until the report is published. The form starts with no name, unless it's asking again about a quotation that they'd approved under one.
+- Approving a quotation that stands declined asks first. Any other answer takes one press. The answer that stands stays on the screen with its name or note, and its button is disabled.
 - The app doesn't check whom a contributor speaks for, or the name that they ask to be quoted under.
 - Putting the old wording back doesn't bring an approval back.
 - An approval that was saved before the approval screen showed the summary still stands, until that summary changes.

@@ -41,7 +41,7 @@ Proved of what the server is asked and what it answers:
 | **A record's words are saved as staff sent them,** for the account that they chose, and only if they came with the title and question as they're now worded (src/recording.stet). | Its other details, the limits on its day, and that a good record is taken. |
 | **A speaker can answer their record.** They can confirm or disown it exactly when it's linked to them, it's neither confirmed nor withdrawn, and the report is still a draft. It then stays where staff sorted it. They can't correct it at any other time, and a correction confirms it (src/confirming.stet). | That a good correction is taken, and saves what they typed. That a disowned record loses its speaker's name. |
 | **A quotation is word for word.** Its text is just the chosen words, in order, with one “[…]” for each gap, at its ends too (share/excerpt.stet). | Splitting a point into words, which is tested for every Unicode character. |
-| **An answer is to the paragraph that was shown.** The approval screen is sent the saved paragraph, heading and summary. The point's author can approve or decline exactly when the report is still a draft, and the wording and the last answer that their page sends back are still the saved ones. The answer that was sent is then saved (src/approvals.stet). | That the page draws what it was sent, sends back what it drew, and notices a change while it's being read. The name that the form offers. Nothing proves that a press was meant, and REVIEWS.md has a case where a second press on Decline approves. Any new way to answer would need a claim of its own. |
+| **An answer is to the paragraph that was shown.** The approval screen is sent the saved paragraph, heading and summary. The point's author can approve or decline exactly when the report is still a draft, and the wording and the last answer that their page sends back are still the saved ones. The answer that was sent is then saved (src/approvals.stet). | That the page draws what it was sent, sends back what it drew, and notices a change while it's being read. The name that the form offers. That a second press in the same place doesn't reverse an answer, which is tested in Chromium. Any new way to answer would need a claim of its own. |
 | **Cancelling someone's approvals misses none.** Each that they've given in a draft goes back to waiting, and no other quotation changes (src/quoting.stet). | That disabling an account does this, which is checked on every change that staff make, and the number that staff are told. |
 | **The report accounts for every point.** Its register has one true line for each, which says whether it's a standing record, and whether that was confirmed. A point that has a theme is in exactly one section, with that theme's heading, summary and response. No point in a published report is unanswered (src/report_claims.stet). | The order of the sections, the dates, and the totals, which the page counts from the register. |
 | **A section's counts are true of the points under it.** Each person who raised or confirmed any of them counts once, and nobody counts for an unconfirmed record. That count is sent exactly when it's five or more. Its number of unconfirmed records is exact (src/report_claims.stet). | The line that the page makes of those numbers, and the counts in staff's list of themes. |

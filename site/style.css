@@ -32,9 +32,15 @@ article.card > *, article.card .stack > *, .eyebrow + h1 { margin-block: 0 }
 .request { border-color: var(--voice); background: var(--voice-wash) }
 .invitation { max-width: none }
 .invitation .columns { --gap: 1rem; --column-width: 14rem }
-.answers { --gap: 1rem; --column-width: 17rem; align-items: stretch }
-.answers form { grid-template-rows: auto 1fr auto }
+
+/* Approve, and the button that accepts any question, are right of the middle. A button that acts
+   without asking keeps to the left, so that a second press on one of those can't land on it. */
+form > footer.keep-left { justify-content: start }
+form > footer.keep-left > button, .answers footer > button { flex: none }
+.answers { display: flex; flex-flow: row-reverse wrap; gap: 1rem }
+.answers form { flex: 1 1 17rem; max-width: none; grid-template-rows: auto 1fr auto }
 .answers textarea { min-height: 4rem }
+
 .sorting-bar { position: sticky; top: calc(var(--look-bars) + .5rem); z-index: 3; padding-block: .6rem }
 @media (width < 34rem) { .sorting-bar > p { flex-basis: 100% } }
 .with-aside { display: grid; gap: 1.5rem; align-items: start }

@@ -1,5 +1,6 @@
 // Where a contributor reads a quotation in its paragraph, and approves or declines it.
 import calls { Seen }
+import widgets/dialog
 import widgets/toasts
 import ../../share/excerpt
 import ../../src/account
@@ -129,46 +130,65 @@ view Answers(
   edit credit: Text,
 ) {
   live consent = seen.value.consent
+  live is_approved = @consent is :approved(_)
+  live is_declined = @consent is :declined(_)
 
-  <div class="columns answers">
-    if @consent is not :approved(_) {
-      <form
-        class="card"
-        on.submit={
-          await Server.approvals.approve(consultation_id, number, seen, form)
-          toasts.show("Ngā mihi. You've approved this quotation.", kind: :success)
+  // Both forms stay once one has been sent, so that a second press lands on a disabled button.
+  <div class="answers">
+    <form
+      class="card"
+      on.submit={
+        if @is_declined and not await means_to_approve() { return }
+        await Server.approvals.approve(consultation_id, number, seen, form)
+        toasts.show("Ngā mihi. You've approved this quotation.", kind: :success)
+      }
+    >
+      <h3>
+        if @is_approved { "You've approved this" } else { "Āe, you may quote me" }
+      </h3>
+      if @consent is :approved(chosen) {
+        <Field label="Name me as" hint="To change it, decline and approve again." value={chosen} readonly/>
+      } else {
+        <Field label="Name me as" hint="Leave this empty to be called “a contributor”." name="credit" value={edit @credit}/>
+      }
+      <footer>
+        <button type="button" disabled={@is_approved} on.click={@credit = own_name}>
+          "Use my name"
+        </button>
+        <button class="primary" disabled={@is_approved}>"Approve"</button>
+      </footer>
+    </form>
+    <form
+      class="card"
+      on.submit={
+        await Server.approvals.decline(consultation_id, number, seen, form)
+        toasts.show("You've declined, so this can't be published.")
+      }
+    >
+      <h3>
+        match @consent {
+          :waiting => "Kāo, not like this"
+          :approved(_) => "Changed your mind?"
+          :declined(_) => "You've declined this"
         }
-      >
-        <h3>"Āe, you may quote me"</h3>
-        <Field
-          label="Name me as"
-          hint="Leave this empty to be called “a contributor”."
-          name="credit"
-          value={edit @credit}
-        />
-        <footer>
-          <button type="button" on.click={@credit = own_name}>"Use my name"</button>
-          <button class="primary">"Approve"</button>
-        </footer>
-      </form>
-    }
-    if @consent is not :declined(_) {
-      <form
-        class="card"
-        on.submit={
-          await Server.approvals.decline(consultation_id, number, seen, form)
-          toasts.show("You've declined, so this can't be published.")
-        }
-      >
-        <h3>
-          if @consent is :waiting { "Kāo, not like this" } else { "Changed your mind?" }
-        </h3>
+      </h3>
+      if @consent is :declined(note) {
+        <LongField label="Tell staff why (optional)" value={note} readonly/>
+      } else {
         <LongField label="Tell staff why (optional)" name="note"/>
-        <footer><button>"Decline"</button></footer>
-      </form>
-    }
+      }
+      <footer class="keep-left"><button disabled={@is_declined}>"Decline"</button></footer>
+    </form>
   </div>
   <p class="muted">
     "Your point has to be accounted for either way. You can change your answer until the report is published, but not afterwards. If staff change the quotation, its paragraph, or the heading or summary above it, they have to ask you again."
   </p>
+}
+
+fn means_to_approve() -> Bool {
+  await dialog.confirm(
+    "Approve this quotation after all?",
+    detail: "You've declined it. If you approve it, staff can publish it, and any note that you left them is removed.",
+    accept: "Approve it",
+  )
 }
