@@ -220,6 +220,24 @@ test "Approve is stopped once if the quotation is removed and replaced while it'
   })
 }
 
+test "Approve is stopped once if a quotation that she'd approved is replaced while it's open" {
+  play(() => {
+    scene = with_points()
+    _ = ask_hine(scene)
+    hine_approves(scene)
+    tab = scene.hine.open_tab("/my-points/{scene.id}/1")
+    unquote(scene)
+    wait(each(0s, 1m))
+    requote(scene, passage => { passage.lead_in = "A crank said" })
+    wait(5s)
+    tab.click("Approve")
+    expect shown_to_hine(scene).consent is :waiting
+    expect tab.has_text(css("body"), "has changed since")
+    tab.click("Approve")
+    expect shown_to_hine(scene).consent is :approved(_)
+  })
+}
+
 test "an approval that's overtaken by an edit is refused" {
   play(() => {
     scene = with_points()

@@ -1,6 +1,6 @@
 import calls { Edit }
 import tasks
-import test_tabs { css }
+import test_tabs { BrowserTab, css }
 import server/scenarios { anonymous, kill, start, wait }
 import ./approvals
 import ./consultations { Stage, river_plan }
@@ -247,5 +247,34 @@ test "Publish is stopped once if the report changes, even if the button went awa
       tab.click("Publish it")
       expect anonymous().send(Server.consultations.one(scene.id)).stage == stage
     }
+  })
+}
+
+// Presses Publish and accepts its question, and returns whether a visitor can then read the report.
+fn publishes(scene: Scene, tab: BrowserTab) -> Bool {
+  wait(5s)
+  tab.click("Publish")
+  tab.click("Publish it")
+  anonymous().post_call(Server.report.published(scene.id)).status() == 200
+}
+
+test "Publish is stopped once if the report changes, even if it wasn't ready when it was opened"
+    with test_tabs {
+  (is_approval_last, is_rewritten) = each((true, true), (true, false), (false, true))
+  play(() => {
+    scene = with_points()
+    water = ask_hine(scene)
+    closing = Server.consultations.close_now(scene.id)
+    if is_approval_last { scene.staff.send(closing) } else { hine_approves(scene) }
+    tab = scene.staff.open_tab("/desk/{scene.id}/report")
+    if is_rewritten {
+      rewrite(scene, water, it => { it.response = "We will do nothing." })
+    }
+
+    wait(5s)
+    if is_approval_last { hine_approves(scene) } else { scene.staff.send(closing) }
+    expect not publishes(scene, tab)
+    expect tab.has_text(css("body"), "The report has changed")
+    expect publishes(scene, tab)
   })
 }
