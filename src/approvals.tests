@@ -1,4 +1,4 @@
-import test_tabs { BoundingBox, css }
+import test_tabs { BoundingBox, BrowserTab, css }
 import server/scenarios { checkpoint, wait }
 import ./main { play }
 import ./notices { mail_to }
@@ -153,6 +153,7 @@ test "the form never offers a name other than the one that was last chosen" (ste
 }
 
 test "one press never approves other wording than the tab was opened on" (
+  earlier: Step?,
   steps: Steps,
   last: NewWording,
 ) {
@@ -160,14 +161,33 @@ test "one press never approves other wording than the tab was opened on" (
   play(() => {
     scene = with_points()
     water = ask_hine(scene)
+    if earlier is some(step) { take_step(scene, water, step, -1) }
     tab = scene.hine.open_tab("/my-points/{scene.id}/1")
     for turn, step in steps { take_step(scene, water, step, turn) }
     take_step(scene, water, last, steps.size)
-    tab.click("Approve")
-    expect shown_to_hine(scene).consent is :waiting
-    tab.click("Approve")
-    expect shown_to_hine(scene).consent is :approved(_)
+    expect_stopped_once(scene, tab)
   })
+}
+
+test "one press never approves wording that came with the reply to her own answer" {
+  play(() => {
+    scene = with_points()
+    water = ask_hine(scene)
+    tab = scene.hine.open_tab("/my-points/{scene.id}/1")
+    tab.set_network(:lost_reply(1))
+    tab.click(each("Approve", "Decline"))
+    take_step(scene, water, each(Step.reword, :retitle, :sum_up, :quote_afresh), 0)
+    wait(45s)
+    expect_stopped_once(scene, tab)
+  })
+}
+
+fn expect_stopped_once(scene: Scene, tab: BrowserTab) {
+  tab.click("Approve")
+  expect shown_to_hine(scene).consent is :waiting
+  expect tab.has_text(css("body"), "has changed since")
+  tab.click("Approve")
+  expect shown_to_hine(scene).consent is :approved(_)
 }
 
 test "Approve is stopped once if the paragraph changes while it's being read" {
@@ -230,11 +250,7 @@ test "Approve is stopped once if a quotation that she'd approved is replaced whi
     wait(each(0s, 1m))
     requote(scene, passage => { passage.lead_in = "A crank said" })
     wait(5s)
-    tab.click("Approve")
-    expect shown_to_hine(scene).consent is :waiting
-    expect tab.has_text(css("body"), "has changed since")
-    tab.click("Approve")
-    expect shown_to_hine(scene).consent is :approved(_)
+    expect_stopped_once(scene, tab)
   })
 }
 

@@ -102,6 +102,25 @@ test "a point isn't saved under a question that was reworded as it was written" 
   })
 }
 
+test "a point is stopped once if the question changes, even if the form went away meanwhile"
+    with test_tabs {
+  play(() => {
+    (staff, hine) = (signed_in("admin"), joined("Hine"))
+    id = staff.send(Server.consultations.open(river_plan()))
+    tab = hine.open_tab("/consultations/{id}")
+    staff.send(Server.consultations.close_now(id))
+    wait(1m)
+    reworded = Details { ..river_plan(), question: "Should we scrap the outfall?" }
+    _ = staff.send(Server.consultations.change(id, Edit.of(river_plan(last_day: 1), reworded)))
+    wait(5s)
+    tab.type("Your point", "No.")
+    for count in [0, 1] {
+      tab.click("Send this point")
+      expect hine.send(Server.points.mine(id)).size == count
+    }
+  })
+}
+
 test "points that are raised at the same time each get a number of their own" {
   play(() => {
     Scene { id, hine, tama, .. } = with_points()

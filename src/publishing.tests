@@ -6,7 +6,7 @@ import ./approvals
 import ./consultations { Stage, river_plan }
 import ./main { play }
 import ./points { Scene, raising, with_points }
-import ./quoting { ask_hine, hine_approves, requote, shown_to_hine }
+import ./quoting { ask_hine, hine_approves, hine_declines, requote, shown_to_hine }
 import ./sorting { put }
 import ./themes { rewrite }
 
@@ -275,6 +275,52 @@ test "Publish is stopped once if the report changes, even if it wasn't ready whe
     if is_approval_last { hine_approves(scene) } else { scene.staff.send(closing) }
     expect not publishes(scene, tab)
     expect tab.has_text(css("body"), "The report has changed")
+    expect publishes(scene, tab)
+  })
+}
+
+// What others can do to a report. Some of these undo one another, and some change nothing.
+type Step = respond | unsort | set_aside | approve | decline | close | reopen
+
+fn take_step(scene: Scene, theme_id: Str, step: Step) {
+  match step {
+    :respond => rewrite(scene, theme_id, writing => { writing.response = "We will do nothing." })
+    :unsort => put(scene, 3, :unsorted)
+    :set_aside => put(scene, 3, :set_aside("Not ours."))
+    :approve => hine_approves(scene)
+    :decline => hine_declines(scene)
+    :close => scene.staff.send(Server.consultations.close_now(scene.id))
+    :reopen => {
+      was = scene.staff.send(Server.consultations.one(scene.id)).details
+      _ = scene.staff.send(Server.consultations.change(scene.id, Edit.of(was, river_plan())))
+    }
+  }
+
+  wait(5s)
+}
+
+test "the first try publishes exactly when the report has stayed as it was opened" with test_tabs {
+  set_time_limit(5m)
+  finishing: List<Step> = [:set_aside, :approve, :close]
+  play(() => {
+    scene = with_points()
+    water = ask_hine(scene)
+    for step in finishing + [Step.all[each(0..Step.all.size)]] { take_step(scene, water, step) }
+    tab = scene.staff.open_tab("/desk/{scene.id}/report")
+    opened = scene.staff.send(Server.publishing.preview(scene.id)).report
+    var has_changed = false
+    for step in [Step.all[each(0..Step.all.size)]] + finishing {
+      take_step(scene, water, step)
+      if scene.staff.send(Server.publishing.preview(scene.id)).report != opened {
+        has_changed = true
+      }
+    }
+
+    if has_changed {
+      expect not publishes(scene, tab)
+      expect tab.has_text(css("body"), "has changed since")
+    }
+
     expect publishes(scene, tab)
   })
 }
