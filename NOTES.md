@@ -58,6 +58,7 @@ A record is a point that staff have typed for its speaker, from a hui or from pa
 ### Doing only what was meant
 
 24. Pressing again in the same place never reverses what someone has just saved, or acts on someone else, without asking them.
+25. If a quotation or a report changes while someone has it open, they're told before their answer or its publication goes ahead. That holds whether or not it could be approved or published when they opened it, and even if it has been changed back. Only their own answer, given on that screen, doesn't count as a change.
 
 ## Other rules that a user would notice
 

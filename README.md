@@ -81,6 +81,7 @@ The page uses Stet's look, data tables, sortable list, prose diff, combobox, dia
 - Shortcuts, and the combobox for themes, since a consultation has few enough for a menu.
 - Tooltips, since hints are printed under their fields, where they show on a phone too.
 - Uploads, since a quotation can't be matched word for word against a file.
+- `calls.deciding_on`, for approving, publishing and raising a point, since it lets some changes through. site/src/changes.stet stops those too.
 
 Staff's screens fetch all of a consultation's points at once. test/large.py takes 2,000 of the longest points through the server, where that list is 10 MB before compression. At 20,000 of them it can outgrow a request's memory, and the screen then fails. Each quotation is sent with its theme's summary, and 500 of the longest, all waiting to be approved again, make that list 32 MB. Records have no limit on their number. With 2,000 of the longest, that list is 11 MB, and “What's left” is 23 MB while they're all unsorted and unconfirmed.
 

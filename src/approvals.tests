@@ -254,7 +254,7 @@ test "Approve is stopped once if a quotation that she'd approved is replaced whi
   })
 }
 
-test "an approval that's overtaken by an edit is refused" {
+test "an approval that's overtaken by an edit is refused, and the next goes ahead" {
   play(() => {
     scene = with_points()
     _ = ask_hine(scene)
@@ -265,6 +265,9 @@ test "an approval that's overtaken by an edit is refused" {
     wait(10s)
     expect tab.has_text(css("body"), "This has changed since you read it.")
     expect shown_to_hine(scene).consent is :waiting
+    tab.set_network(:ok)
+    tab.click("Approve")
+    expect shown_to_hine(scene).consent is :approved(_)
   })
 }
 

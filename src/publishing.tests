@@ -279,6 +279,21 @@ test "Publish is stopped once if the report changes, even if it wasn't ready whe
   })
 }
 
+test "a try that a change has overtaken is refused, and the next goes ahead" with test_tabs {
+  play(() => {
+    scene = with_points()
+    _ = get_ready(scene)
+    tab = scene.staff.open_tab("/desk/{scene.id}/report")
+    tab.set_network(:late_request(2s))
+    expect not publishes(scene, tab)
+    put(scene, 2, :set_aside("Not ours."))
+    wait(10s)
+    expect tab.has_text(css("body"), "The report has changed")
+    tab.set_network(:ok)
+    expect publishes(scene, tab)
+  })
+}
+
 // What others can do to a report. Some of these undo one another, and some change nothing.
 type Step = respond | unsort | set_aside | approve | decline | close | reopen
 

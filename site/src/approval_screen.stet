@@ -1,5 +1,4 @@
 // Where a contributor reads a quotation in its paragraph, and approves or declines it.
-import calls { Seen }
 import widgets/dialog
 import widgets/toasts
 import ../../share/excerpt
@@ -8,6 +7,8 @@ import ../../src/approvals
 import ../../src/consultations
 import ../../src/paragraphs { Paragraph, Proposal, Request }
 import ../../src/points { OwnPoint }
+import ../../src/records { Credit, Note }
+import ./changes
 import ./layout { Field, LongField, Narrow }
 import ./quotation_parts { Changes, ConsentBadge, QuotedParagraph, Summary }
 
@@ -21,9 +22,10 @@ view ApprovalScreen(id: Text, number: Int) at "/my-points/{id}/{number}" in Narr
   live name = await Server.account.my_name()
   live consultation = await Server.consultations.one(id)
   live point = await Server.points.one_of_mine(id, number)
-
-  // The views below start again if a quotation is replaced, so they wouldn't notice that change.
-  live decision = calls.deciding_on(@point.quotation?.current else no_proposal)
+  live decision = changes.watch(
+    @point.quotation?.current else no_proposal,
+    "This has changed since you opened it. Please read it again before you answer.",
+  )
 
   <title>"A quotation of your words"</title>
   <div>
@@ -37,7 +39,7 @@ view ApprovalScreen(id: Text, number: Int) at "/my-points/{id}/{number}" in Narr
       consultation_id={id}
       point={@point}
       request={request}
-      seen={@decision.seen}
+      decision={@decision}
       name={@name}
       is_published={@consultation.stage is :published}
     />
@@ -51,7 +53,7 @@ view Approval(
   consultation_id: Str,
   point: OwnPoint,
   request: Request,
-  seen: Seen<Proposal>,
+  decision: changes.watch<Proposal>,
   name: Str,
   is_published: Bool,
 ) {
@@ -93,9 +95,10 @@ view Approval(
     <Answers
       consultation_id={consultation_id}
       number={point.number}
-      seen={seen}
+      proposal={request.current}
+      decision={decision}
       own_name={if point.speaks_for.is_blank() { name } else { "{name}, {point.speaks_for}" }}
-      credit={edit @typed_credit}
+      typed_credit={edit @typed_credit}
     />
   }
 }
@@ -125,46 +128,61 @@ view Source(text: Str, kept: [Bool]) {
 view Answers(
   consultation_id: Str,
   number: Int,
-  seen: Seen<Proposal>,
+  proposal: Proposal,
+  decision: changes.watch<Proposal>,
   own_name: Str,
-  edit credit: Text,
+  edit typed_credit: Text,
 ) {
-  live consent = seen.value.consent
+  live consent = proposal.consent
   live is_approved = @consent is :approved(_)
   live is_declined = @consent is :declined(_)
 
+  fn approve(credit: Credit) {
+    if @is_declined and not await means_to_approve() { return }
+    await decision.decide(
+      becomes: Proposal { ..proposal, consent: :approved(credit) },
+      seen => await Server.approvals.approve(consultation_id, number, seen, credit),
+    )
+    toasts.show("Ngā mihi. You've approved this quotation.", kind: :success)
+  }
+
+  fn decline(note: Note) {
+    await decision.decide(
+      becomes: Proposal { ..proposal, consent: :declined(note) },
+      seen => await Server.approvals.decline(consultation_id, number, seen, note),
+    )
+    toasts.show("You've declined, so this can't be published.")
+  }
+
   // Both forms stay once one has been sent, so that a second press lands on a disabled button.
   <div class="answers">
-    <form
-      class="card"
-      on.submit={
-        if @is_declined and not await means_to_approve() { return }
-        await Server.approvals.approve(consultation_id, number, seen, form)
-        toasts.show("Ngā mihi. You've approved this quotation.", kind: :success)
-      }
-    >
+    <form class="card" on.submit={await approve(form)}>
       <h3>
         if @is_approved { "You've approved this" } else { "Āe, you may quote me" }
       </h3>
       if @consent is :approved(chosen) {
-        <Field label="Name me as" hint="To change it, decline and approve again." value={chosen} readonly/>
+        <Field
+          label="Name me as"
+          hint="To change it, decline and approve again."
+          value={chosen}
+          readonly
+        />
       } else {
-        <Field label="Name me as" hint="Leave this empty to be called “a contributor”." name="credit" value={edit @credit}/>
+        <Field
+          label="Name me as"
+          hint="Leave this empty to be called “a contributor”."
+          name="credit"
+          value={edit @typed_credit}
+        />
       }
       <footer>
-        <button type="button" disabled={@is_approved} on.click={@credit = own_name}>
+        <button type="button" disabled={@is_approved} on.click={@typed_credit = own_name}>
           "Use my name"
         </button>
         <button class="primary" disabled={@is_approved}>"Approve"</button>
       </footer>
     </form>
-    <form
-      class="card"
-      on.submit={
-        await Server.approvals.decline(consultation_id, number, seen, form)
-        toasts.show("You've declined, so this can't be published.")
-      }
-    >
+    <form class="card" on.submit={await decline(form)}>
       <h3>
         match @consent {
           :waiting => "Kāo, not like this"

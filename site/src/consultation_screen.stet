@@ -1,9 +1,9 @@
 // One consultation as a contributor sees it: the question, a form to answer it, and their points.
-import calls
 import widgets/toasts
 import ../../src/account
-import ../../src/consultations { Details, Overview, Wording }
-import ../../src/points
+import ../../src/consultations { Overview, Wording }
+import ../../src/points { NewPoint }
+import ./changes
 import ./consultation_parts { StageBadge }
 import ./layout { Field, LongField, Narrow }
 import ./own_point { OwnPointCard }
@@ -11,6 +11,10 @@ import ./own_point { OwnPointCard }
 view ConsultationScreen(id: Text) at "/consultations/{id}" in Narrow {
   live me = await Server.account.me()
   live consultation = await Server.consultations.one(id)
+  live decision = changes.watch(
+    Wording { title: @consultation.details.title, question: @consultation.details.question },
+    "The question has changed since you opened it. Please read it again before you answer.",
+  )
 
   <title>{@consultation.details.title}</title>
   <div class="stack">
@@ -24,7 +28,7 @@ view ConsultationScreen(id: Text) at "/consultations/{id}" in Narrow {
         <a class="button primary" href="/sign-in?consultation={id}">"Sign in to have your say"</a>
       </div>
     } else {
-      <NewPointForm consultation_id={id} asked={@consultation.details}/>
+      <NewPointForm consultation_id={id} decision={@decision}/>
     }
     :published => <div><a class="button primary" href="/reports/{id}">"Read the report"</a></div>
     :drafting => <p class="alert">"This consultation has closed, so it isn't taking new points."</p>
@@ -32,18 +36,22 @@ view ConsultationScreen(id: Text) at "/consultations/{id}" in Narrow {
   if @me is not none { <OwnPoints consultation={@consultation}/> }
 }
 
-view NewPointForm(consultation_id: Str, asked: Details) {
-  live decision = calls.deciding_on(Wording { title: asked.title, question: asked.question })
-
-  <form
-    class="card"
-    on.submit={
-      number = await Server.points.raise(consultation_id, @decision.seen, form)
-      form.reset()
+view NewPointForm(consultation_id: Str, decision: changes.watch<Wording>) {
+  fn raise(point: NewPoint) {
+    await decision.decide(seen => {
+      number = await Server.points.raise(consultation_id, seen, point)
       toasts.show(
         "Ngā mihi. That's point {number}, and the report has to account for it.",
         kind: :success,
       )
+    })
+  }
+
+  <form
+    class="card"
+    on.submit={
+      await raise(form)
+      form.reset()
     }
   >
     <h2>"Raise a point"</h2>

@@ -1,9 +1,9 @@
 // What's left to do before a report can be published, and the last look at it.
-import calls { Seen }
 import icons { Icon }
 import widgets/dialog
 import ../../src/publishing
 import ../../src/sorting { StaffPoint }
+import ./changes
 import ./desk { Desk }
 import ./point_parts { StandingBadge }
 import ./quotation_parts { ConsentBadge }
@@ -126,9 +126,10 @@ view Outstanding(consultation_id: Str, point: StaffPoint, text: Str, children: v
 
 view PreviewScreen(id: Text) at "/desk/{id}/report" in Desk {
   live preview = await Server.publishing.preview(id)
-
-  // The button comes and goes as the report is worked on, so it wouldn't notice every change.
-  live decision = calls.deciding_on(@preview.version)
+  live decision = changes.watch(
+    @preview.version,
+    "The report has changed since you opened it. Read it again before you publish.",
+  )
 
   <div class="card row screen-only">
     if @preview.report.published_on is not none {
@@ -137,9 +138,8 @@ view PreviewScreen(id: Text) at "/desk/{id}/report" in Desk {
     } else if @preview.is_ready {
       <p>"Everything is accounted for. This is exactly what the public will read."</p>
       <PublishButton
-        id={id}
-        seen={@decision.seen}
         unconfirmed={unconfirmed_count(@preview.report)}
+        on.publish={await @decision.decide(seen => await Server.publishing.publish(id, seen))}
       />
     } else {
       <p>"This draft can't be published yet. Only approved quotations appear in it."</p>
@@ -149,7 +149,7 @@ view PreviewScreen(id: Text) at "/desk/{id}/report" in Desk {
   <ReportPages shown={@preview.report}/>
 }
 
-view PublishButton(id: Str, seen: Seen<Text>, unconfirmed: Int) {
+view PublishButton(unconfirmed: Int, on.publish) {
   live warning: Text = if unconfirmed > 0 {
     " {not_confirmed(unconfirmed)}, and it will say so."
   } else {
@@ -164,7 +164,7 @@ view PublishButton(id: Str, seen: Seen<Text>, unconfirmed: Int) {
         detail: "Anyone will be able to read it, and it can never be changed.{@warning}",
         accept: "Publish it",
       )
-      if is_sure { await Server.publishing.publish(id, seen) }
+      if is_sure { await on.publish() }
     }
   >
     "Publish"
