@@ -11,6 +11,7 @@ import ./publishing { get_ready, try_to_publish }
 import ./quoting {
   answer_quotation, ask_hine, consents, hine_approves, quote_whole, requote, shown_to_hine,
 }
+import ./recording { NewRecord, at_hui, record_for, said_by }
 import ./records { Consent }
 import ./reset
 import ./roles { Role }
@@ -91,6 +92,57 @@ test "an invitation can be withdrawn, but only until it's accepted" with scenari
     (bo, bo_id) = invited("bo")
     expect admin.post_call(Server.people.withdraw(bo_id)).status() == 409
     expect bo.send(Server.account.my_name()) == "bo"
+  })
+}
+
+// ## Inviting an address again
+
+// Mere is invited at her whānau's address, and has point 1. Returns the code that she was mailed.
+fn invite_mere(scene: Scene) -> Text {
+  since = checkpoint()
+  scene.staff.send(Server.people.invite("Mere", "whanau@example.com", :contributor))
+  code = mailed_code("whanau", since)
+  _ = record_for(scene, NewRecord { ..said_by("Mere"), account_id: id_of(scene.staff, "whanau") })
+  wait(20s)
+  code
+}
+
+fn expect_meres_account(scene: Scene, code: Str) {
+  anonymous().send(Server.reset.set_password(code, "a-password"))
+  mere = signed_in("whanau")
+  expect mere.send(Server.account.my_name()) == "Mere"
+  expect mere.send(Server.points.mine(scene.id)).map(point => point.number) == [1]
+}
+
+test "an address that's invited can't be invited under another name" with scenarios, test_tabs {
+  play(() => {
+    scene = at_hui()
+    code = invite_mere(scene)
+    (office, since) = (scene.staff.open_tab("/people"), checkpoint())
+    office.type("Their name", "Rewi")
+    office.type("Their email", "Whanau@Example.com")
+    office.click("Invite")
+    expect office.is_visible(
+      "That address is already invited, as Mere. Each person needs their own address."
+    )
+    wait(20s)
+    expect since.outgoing_calls("MAIL").is_empty()
+    expect office.has_text(css("table"), "Mere") and not office.has_text(css("table"), "Rewi")
+    expect_meres_account(scene, code)
+  })
+}
+
+test "inviting the same person again mails one new link to the same account" with scenarios {
+  play(() => {
+    scene = at_hui()
+    first_code = invite_mere(scene)
+    since = checkpoint()
+    scene.staff.send(Server.people.invite("mere", "Whanau@Example.com", :contributor))
+    wait(20s)
+    expect since.outgoing_calls("MAIL").size == 1
+    expect anonymous().send(Server.reset.set_password(first_code, "a-password")) fails e
+      and e.code == "bad-link"
+    expect_meres_account(scene, mailed_code("whanau", since))
   })
 }
 
