@@ -18,6 +18,15 @@ pub spec fn State.is_valid(self) -> Bool {
 
 pub proof fn new_state_is_valid() { claim State {}.is_valid() }
 
+// ## Accounts
+
+// Staff go by an account's name, so a new one would give its records to someone else.
+fn keeps_names(before: State, after: State) -> Bool {
+  after.names.all_changes(before.names, (_, old_name, new_name) => {
+    old_name is none or new_name is none or old_name == new_name
+  })
+}
+
 // ## Points
 
 fn keeps_authors(before: State, after: State, user_id: Str) -> Bool {

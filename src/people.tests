@@ -146,6 +146,57 @@ test "inviting the same person again mails one new link to the same account" wit
   })
 }
 
+// Each list has the ways that one person's name might be typed.
+const spellings: List<List<Text>> = [
+  ["Mere", " MERE\u{a0}"],
+  ["Mere Kōtare", "mere  KO\u{304}TARE"],
+  ["Mere Kotare"],
+  ["Rewi"],
+]
+
+test "an invitation only ever leads to the records of the person whom it names" with scenarios {
+  (first, second) = (each(0..spellings.size), each(0..spellings.size))
+  is_deleted_between = each(false, true)
+  play(() => {
+    scene = at_hui()
+    staff = scene.staff
+    first_name = spellings[first][0]
+    staff.send(Server.people.invite(first_name, "whanau@example.com", :contributor))
+    first_id = id_of(staff, "whanau")
+    _ = record_for(scene, NewRecord { ..said_by(first_name), account_id: first_id })
+    if is_deleted_between { staff.send(Server.people.withdraw(first_id)) }
+    wait(20s)
+
+    (before, since) = (staff.send(Server.people.list()), checkpoint())
+    second_name = spellings[second][each(0..spellings[second].size)]
+    inviting = Server.people.invite(second_name, "WHANAU@example.com", :contributor)
+    if first != second and not is_deleted_between {
+      expect staff.send(inviting) fails e and e.message.contains("invited, as {first_name}.")
+      expect staff.send(Server.people.list()) == before
+      expect mail_to("whanau", since).is_empty()
+    } else {
+      staff.send(inviting)
+      anonymous().send(Server.reset.set_password(mailed_code("whanau", since), "a-password"))
+      expect signed_in("whanau").send(Server.points.mine(scene.id)).is_empty() == is_deleted_between
+    }
+  })
+}
+
+test "if two people are invited at one address at once, just one of them is" with scenarios {
+  play(() => {
+    (admin, names) = (signed_in("admin"), ["Mere", "Rewi"])
+    simulate(only: [], () => {
+      replies = tasks.map_index(2, i => {
+        admin.post_call(Server.people.invite(names[i], "whanau@example.com", :contributor))
+      })
+
+      listed = admin.send(Server.people.list()).map(person => person.name)
+      expect listed.size == 2
+      for i in 0..2 { expect (replies[i].status() == 200) == listed.has(names[i]) }
+    })
+  })
+}
+
 // ## Disabling someone who is quoted
 
 test "staff can't lock an approval in by disabling its author" with scenarios {

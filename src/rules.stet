@@ -16,6 +16,9 @@ pub State is saved_state.Stored {
     only_own_name = names.all_changes(before.names, (id, _, _) => id == tx.user_id)
     tx.guard_rule("only staff can set someone else's name", is_staff or only_own_name)
 
+    holders = tx.keeps_rule("an account is never renamed", keeps_names(before, after))
+    proved require holders
+
     authors = tx.keeps_rule(
       "a point is never lost, or put in someone else's name",
       keeps_authors(before, after, tx.user_id),

@@ -58,6 +58,14 @@ test "only staff can set someone else's name" {
     == "only staff can set someone else's name"
 }
 
+test "an account is never renamed" {
+  var named = sample_state()
+  named.names.put("mere", "Mere")
+  expect broken_by("staff", before: named, db => db.names.remove("mere")) == ""
+  expect broken_by(each("staff", "mere"), before: named, db => db.names.put("mere", "Rewi"))
+    == "an account is never renamed"
+}
+
 test "only staff run a consultation" {
   (user_id, rule) = each(("staff", ""), ("hine", "only staff run a consultation"))
   another = Consultation { title: "Roads", question: "Where?", closes_at: closing_time }
