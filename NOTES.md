@@ -59,6 +59,7 @@ A record is a point that staff have typed for its speaker, from a hui or from pa
 
 24. Pressing again in the same place never reverses what someone has just saved, or acts on someone else, without asking them.
 25. If a quotation or a report changes while someone has it open, they're told before their answer or its publication goes ahead. That holds whether or not it could be approved or published when they opened it, and even if it has been changed back. Only their own answer, given on that screen, doesn't count as a change.
+26. Inviting one person never gives them another's account or records. An address that's already invited is refused under any other name, and then nothing changes and nobody is mailed. An account is never renamed, so to correct a name, staff delete the invitation and invite again.
 
 ## Other rules that a user would notice
 
@@ -74,6 +75,7 @@ A record is a point that staff have typed for its speaker, from a hui or from pa
 - The app doesn't check whom a contributor speaks for, or the name that they ask to be quoted under.
 - Putting the old wording back doesn't bring an approval back.
 - An approval that was saved before the approval screen showed the summary still stands, until that summary changes.
+- Inviting someone again under the same name sends a new link, and keeps the name as it was first typed. Names are compared as themes' titles are: case, extra spaces and hidden characters don't matter, but macrons and where the words break do.
 - Staff are asked before they disable an account, and are told how many approvals that will cancel. If the number changes meanwhile, they have to press again. The account's declines, its points and published reports stay as they are, and enabling it restores no approval. “What's left” marks a quotation that's waiting on a disabled account.
 - If saved data has an approval in a draft from an account that's disabled, it's cancelled as the server starts. One from an account that an earlier release disabled and then enabled stands, since that left no trace.
 - A declined or unanswered quotation holds the report up until it's approved or removed.

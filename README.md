@@ -6,7 +6,7 @@ Contributors raise points, and see privately where each one went. Staff sort the
 
 Staff can also record what was said at a hui or on paper, and link it to its speaker's account. The speaker confirms it, corrects it, withdraws it or says that it wasn't them. It can't be quoted until it's confirmed, and the report says which records were.
 
-**The app can't check that an account is really the speaker's.** Whoever holds the linked account can read the record, confirm, correct or withdraw it, and approve its quotation. Staff can't link one to their own account or the recorder's, but nothing stops them from linking the wrong person, or a second account that they control.
+**The app can't check that an account is really the speaker's.** Whoever holds the linked account can read the record, confirm, correct or withdraw it, and approve its quotation. Staff can't link one to their own account or the recorder's, but nothing stops them from linking the wrong person, or a second account that they control. Nor can it tell who opens an invitation at a shared address, or tell apart two people who are invited there under one name.
 
 ## Starting it
 
@@ -32,6 +32,7 @@ Proved of every change that the server can save (src/rules.stet):
 - A consultation's title and question aren't changed once it has a point or a record.
 - Only staff change a consultation or a theme, sort a point, or write a quotation.
 - A point's theme exists, and its quotation is under that theme.
+- An account is never renamed. That an invitation under another name is refused is only tested.
 
 Proved of what the server is asked and what it answers:
 

@@ -1,5 +1,6 @@
 // What counts as having written something. A reason that is only a no-break space, or some other
 // character that can't be seen, mustn't pass for a reason.
+import unicode
 
 pub fn has_content(text: Str) -> Bool {
   text.char_list().any(char => not is_invisible(char) and not is_rare_blank(char))
@@ -9,6 +10,13 @@ pub fn has_content(text: Str) -> Bool {
 // blanks through, so where a rule depends on the text, test `has_content` too.
 pub fn is_filled_in(text: Str, max_chars: Int) -> Bool {
   text.char_count() <= max_chars and text.char_list().any(char => not is_invisible(char))
+}
+
+// For comparing names or titles. This leaves out their case, their spacing and their hidden
+// characters, and keeps their macrons.
+pub fn as_read(name: Str) -> Text {
+  visible = unicode.split_where(name, unicode.is_default_ignorable).join("")
+  unicode.name_key(unicode.words(visible).join(" "))
 }
 
 // These are Unicode's controls, spaces and common zero-width marks.

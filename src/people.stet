@@ -9,6 +9,7 @@ import server/backend { After, Staff, Tx }
 import server/members
 import server/password_reset
 import server/rules
+import ../share/texts { as_read }
 import ./account
 import ./account { UserName }
 import ./account_mail
@@ -69,7 +70,16 @@ Invitation is backend.Change {
     if @role is not :contributor { roles.check_at_least(staff.role, :admin) }
     member = password_reset.invite(edit tx, @email, members.as_staff(staff), database)
     members.set_role(edit tx, member.id, @role.rank(), members.as_staff(staff), database)
-    db.names.put(member.id, @name)
+
+    // An address that's already invited gives the same member. Failing undoes all of the above.
+    if not db.names.has(member.id) { db.names.insert(member.id, @name) }
+    invited_as = account.name_of(db, member.id)
+    if as_read(invited_as) != as_read(@name) {
+      fail calls.invalid(
+        "That address is already invited, as {invited_as}. Each person needs their own address.",
+        field: "email",
+      )
+    }
   }
 }
 

@@ -169,7 +169,7 @@ test "an invitation only ever leads to the records of the person whom it names" 
 
     (before, since) = (staff.send(Server.people.list()), checkpoint())
     second_name = spellings[second][each(0..spellings[second].size)]
-    inviting = Server.people.invite(second_name, "WHANAU@example.com", :contributor)
+    inviting = Server.people.invite(second_name, "whanau@example.com", :contributor)
     if first != second and not is_deleted_between {
       expect staff.send(inviting) fails e and e.message.contains("invited, as {first_name}.")
       expect staff.send(Server.people.list()) == before

@@ -1,8 +1,7 @@
 // The themes that staff group points under, each with the council's response.
 import calls { Edit, Seen }
-import unicode
 import server/backend { Staff, Tx }
-import ../share/texts { has_content }
+import ../share/texts { as_read, has_content }
 import ./access
 import ./own_words
 import ./quoting
@@ -140,10 +139,4 @@ fn check_title_is_free(db: State, consultation_id: Str, id: Str, title: Str) {
       fail calls.invalid("There's already a theme with that title.", field: "title")
     }
   }
-}
-
-// This leaves out a title's case, its spacing and its hidden characters, and keeps its macrons.
-fn as_read(title: Str) -> Text {
-  visible = unicode.split_where(title, unicode.is_default_ignorable).join("")
-  unicode.name_key(unicode.words(visible).join(" "))
 }
