@@ -1,6 +1,6 @@
 import calls { Seen }
 import tasks
-import test_tabs { css }
+import test_tabs { BrowserTab, css }
 import server/scenarios { TestClient, anonymous, wait }
 import ./account { signed_in }
 import ./consultations
@@ -9,7 +9,10 @@ import ./people { id_of }
 import ./points { Scene, raising }
 import ./publishing { try_to_publish }
 import ./quoting { consents, quote_whole }
-import ./recording { answer_under_water, at_hui, link_as, record_to, seen_by_staff, tuna_gone }
+import ./recording {
+  NewRecord, answer_under_water, at_hui, link_as, record_for, record_to, said_by, seen_by_staff,
+  tuna_gone,
+}
 import ./sorting { Placed }
 
 with scenarios
@@ -260,5 +263,41 @@ test "once the report is out, a record can be read but is no longer to answer" w
     tab.click("Back to my points")
     expect tab.texts(css(".own-point .voice")) == [tuna_gone]
     expect tab.count(css("nav .badge, .request, .record-note a")) == 0
+  })
+}
+
+// ## Withdrawing a record that may be someone else's
+
+fn expect_warning_of_record(tab: BrowserTab) {
+  for warning in ["Staff recorded", "erases it for everyone", "Only the person who said it"] {
+    expect tab.has_text(css("dialog"), warning)
+  }
+
+  expect tab.texts(css("dialog button")) == ["Cancel", "This wasn't me", "I said this, withdraw it"]
+}
+
+test "someone with another's record is warned before they erase it, and can disown it instead"
+    with test_tabs {
+  play(() => {
+    scene = at_hui()
+    koros = NewRecord { ..said_by("Koro"), account_id: id_of(scene.staff, "Tama") }
+    _ = answer_under_water(scene, [record_for(scene, koros), record_for(scene, koros)])
+    recorded = seen_by_staff(scene, 1)
+    tab = scene.tama.open_tab("/my-points")
+    tab.click("Withdraw point 1")
+    expect_warning_of_record(tab)
+    tab.click("Cancel")
+    expect seen_by_staff(scene, 1) == recorded and not tab.is_visible(css("dialog"))
+
+    tab.click("Withdraw point 1")
+    tab.click("This wasn't me")
+    expect tab.count(css(".own-point")) == 1 and not tab.is_visible("Point 1")
+    expect (seen_by_staff(scene, 1).text, seen_by_staff(scene, 1).record?.was_disowned)
+      == (tuna_gone, true)
+
+    tab.click("Withdraw point 2")
+    tab.click("I said this, withdraw it")
+    expect seen_by_staff(scene, 2).place == :withdrawn
+    expect scene.tama.send(Server.points.my_numbers(scene.id)).is_empty()
   })
 }
