@@ -301,3 +301,39 @@ test "someone with another's record is warned before they erase it, and can diso
     expect scene.tama.send(Server.points.my_numbers(scene.id)).is_empty()
   })
 }
+
+type Origin = raised | recorded | confirmed | corrected
+
+test "on every screen, Withdraw calls a point theirs only if they raised or confirmed it"
+    with test_tabs {
+  origin = Origin.all[each(0..Origin.all.size)]
+  play(() => {
+    scene = at_hui()
+    Scene { id, hine, .. } = scene
+    _ = if origin is :raised { hine.send(raising(id, tuna_gone)) } else { record_to(scene, "Hine") }
+    if origin is :confirmed { hine.send(Server.confirming.confirm(id, 1)) }
+    if origin is :corrected { _ = hine.send(correcting(id, 1, oppose)) }
+    path = each("/my-points", "/consultations/{id}", "/my-points/{id}/1/record")
+    tab = hine.open_tab(path)
+    tab.click("Withdraw point 1")
+    if origin is not :recorded {
+      expect tab.has_text(css("dialog"), "Your words and any quotation of them will be removed")
+      expect tab.texts(css("dialog button")) == ["Cancel", "Withdraw it"]
+      return
+    }
+
+    expect_warning_of_record(tab)
+    expect not tab.has_text(css("dialog"), "Your words")
+    is_theirs = each(true, false)
+    tab.click(
+      css(
+        "dialog button",
+        text: if is_theirs { "I said this, withdraw it" } else { "This wasn't me" },
+      )
+    )
+    expect seen_by_staff(scene, 1).text == if is_theirs { "" } else { tuna_gone }
+    expect not tab.screen().contains(tuna_gone) and not tab.is_visible(css("dialog"))
+    expect tab.address()
+      == if is_theirs or not path.ends_with("/record") { path } else { "/my-points" }
+  })
+}
