@@ -90,6 +90,7 @@ A record is a point that staff have typed for its speaker, from a hui or from pa
 - A contributor is mailed when they're asked to approve, when a change cancels their answer, when a record is linked to them, and when a report that has one of their standing points is published. A record only counts as one of those once they've confirmed it, so a speaker who hasn't isn't told that the report is out. They aren't mailed when their quotation is removed. No request is mailed to a disabled account, and enabling it mails one for each quotation that's waiting, and each standing record in a draft that's unconfirmed.
 - A record has its words, its speaker's name, whom they speak for, an occasion of up to 120 characters, and a day. The form keeps the occasion and the day for the next one.
 - A speaker sees a record's occasion, its day and who recorded it. They aren't shown the name that staff typed, which is someone else's if the link was a mistake. It's among their things to answer until they do, even if it's set aside, or until publication.
+- Withdrawing an unconfirmed record asks a question of its own, on every screen. It says that staff recorded it, that withdrawing erases it for everyone, and that only the person who said it should. It offers Cancel, “This wasn't me”, which disowns it at once, and “I said this, withdraw it”.
 - A disowned record leaves that person's screens and loses its speaker's name. It keeps its number, its place and its other details. Staff see that it was disowned, but not by whom.
 - Withdrawing an invitation leaves a published consultation's records as they're saved (rule 12). Their account is gone, so only staff can read them.
 - “What's left” warns of each standing record that's unconfirmed, the question before publishing gives their number, and staff can filter their points by it.

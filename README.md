@@ -6,7 +6,7 @@ Contributors raise points, and see privately where each one went. Staff sort the
 
 Staff can also record what was said at a hui or on paper, and link it to its speaker's account. The speaker confirms it, corrects it, withdraws it or says that it wasn't them. It can't be quoted until it's confirmed, and the report says which records were.
 
-**The app can't check that an account is really the speaker's.** Whoever holds the linked account can read the record, confirm, correct or withdraw it, and approve its quotation. Staff can't link one to their own account or the recorder's, but nothing stops them from linking the wrong person, or a second account that they control. Nor can it tell who opens an invitation at a shared address, or tell apart two people who are invited there under one name.
+**The app can't check that an account is really the speaker's.** Whoever holds the linked account can read the record, confirm, correct or withdraw it, and approve its quotation. Before they withdraw an unconfirmed one, they're warned that it's erased for everyone and offered “This wasn't me”, but the app can't tell who really spoke. Staff can't link one to their own account or the recorder's, but nothing stops them from linking the wrong person, or a second account that they control. Nor can it tell who opens an invitation at a shared address, or tell apart two people who are invited there under one name.
 
 ## Starting it
 

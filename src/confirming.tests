@@ -239,7 +239,7 @@ test "a speaker says that it wasn't them, or withdraws it, and it has gone" with
       expect tab.address() == "/my-points" and tab.is_visible("You haven't raised a point yet.")
     } else {
       tab.click("Withdraw point 1")
-      tab.click("Withdraw it")
+      tab.click("I said this, withdraw it")
       expect tab.is_visible("You withdrew this point.")
     }
 

@@ -2,6 +2,7 @@
 import icons { Icon }
 import locale
 import widgets/dialog
+import ../../src/confirming
 import ../../src/consultations { Overview }
 import ../../src/points { Outcome, OwnPoint }
 import ./point_parts { ConfirmationBadge }
@@ -11,7 +12,7 @@ pub fn awaits_answer(consultation: Overview, point: OwnPoint) -> Bool {
   point.record?.is_confirmed == false and consultation.stage is not :published
 }
 
-pub view OwnPointCard(consultation: Overview, point: OwnPoint, links_to_record: Bool = true) {
+pub view OwnPointCard(consultation: Overview, point: OwnPoint, links_to_record: Bool = true, on.disowned) {
   live is_withdrawn = point.outcome is :withdrawn
 
   <article class="card stack own-point" tabindex="-1">
@@ -25,7 +26,9 @@ pub view OwnPointCard(consultation: Overview, point: OwnPoint, links_to_record: 
         }
         if not point.speaks_for.is_blank() { " for {point.speaks_for}" }
       </small>
-      if not @is_withdrawn and consultation.stage is not :published {
+      if awaits_answer(consultation, point) {
+        <WithdrawRecordButton consultation_id={consultation.id} number={point.number} on.disowned={await on.disowned()}/>
+      } else if not @is_withdrawn and consultation.stage is not :published {
         <WithdrawButton consultation_id={consultation.id} number={point.number}/>
       }
     </div>
@@ -115,4 +118,38 @@ view WithdrawButton(consultation_id: Str, number: Int) {
   >
     "Withdraw"
   </button>
+}
+
+// The record may have been linked to them by mistake, and then its words are someone else's.
+view WithdrawRecordButton(consultation_id: Str, number: Int, on.disowned) {
+  var is_asking = false
+
+  <button class="ghost small end" aria-label="Withdraw point {number}" on.click={@is_asking = true}>
+    "Withdraw"
+  </button>
+  if @is_asking {
+    <dialog.AlertDialog class="withdraw-record" aria-label="Withdraw point {number}?" on.close={@is_asking = false}>
+      <h2>"Withdraw point {number}?"</h2>
+      <p>
+        "Staff recorded this, and withdrawing erases it for everyone. Only the person who said it should withdraw it."
+      </p>
+      <p class="muted">
+        "If it wasn't you, say so. It will leave your screens, and staff will keep it for the report. You can't undo either choice."
+      </p>
+      <footer>
+        <button on.click={@is_asking = false}>"Cancel"</button>
+        <button
+          on.click={
+            await Server.confirming.disown(consultation_id, number)
+            await on.disowned()
+          }
+        >
+          "This wasn't me"
+        </button>
+        <button class="danger" on.click={await Server.points.withdraw(consultation_id, number)}>
+          "I said this, withdraw it"
+        </button>
+      </footer>
+    </dialog.AlertDialog>
+  }
 }
