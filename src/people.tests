@@ -7,11 +7,12 @@ import ./main { play, play_with_old_data }
 import ./notices { mail_to }
 import ./people
 import ./points { Scene, raising, with_points }
+import ./pressing { accepting_button, press_repeatedly, screen_sizes }
 import ./publishing { get_ready, try_to_publish }
 import ./quoting {
   answer_quotation, ask_hine, consents, hine_approves, quote_whole, requote, shown_to_hine,
 }
-import ./recording { NewRecord, at_hui, record_for, said_by }
+import ./recording { NewRecord, at_hui, record_for, record_to, said_by, seen_by_staff }
 import ./records { Consent }
 import ./reset
 import ./roles { Role }
@@ -194,6 +195,56 @@ test "if two people are invited at one address at once, just one of them is" wit
       expect listed.size == 2
       for i in 0..2 { expect (replies[i].status() == 200) == listed.has(names[i]) }
     })
+  })
+}
+
+// ## Pressing again
+
+test "Delete asks about the person and their records, and takes nobody else's invitation"
+    with scenarios, test_tabs {
+  set_time_limit(2m)
+  play(() => {
+    (scene, since) = (at_hui(), checkpoint())
+    for name in ["aroha", "awhina"] {
+      scene.staff.send(Server.people.invite(name, "{name}@example.com", :contributor))
+    }
+
+    code = mailed_code("awhina", since)
+    numbers = ["aroha", "aroha", "awhina"].map(name => record_to(scene, name))
+    everyone = scene.staff.send(Server.people.list())
+    office = scene.staff.open_tab("/people")
+    (width, height) = screen_sizes[each(0..3)]
+    office.resize(width, height)
+    office.click("Delete aroha@example.com")
+    expect office.has_text(css("dialog"), "Delete aroha's invitation?")
+    expect office.has_text(css("dialog"), "This will unlink 2 records")
+    office.click("Cancel")
+    expect scene.staff.send(Server.people.list()) == everyone
+
+    office.click("Delete aroha@example.com")
+    press_repeatedly(office, accepting_button(), 2)
+    expect scene.staff.send(Server.people.list()) == everyone.filter(it => it.name != "aroha")
+    expect numbers.map(number => seen_by_staff(scene, number).record?.account else "")
+      == ["", "", "awhina"]
+    anonymous().send(Server.reset.set_password(code, "a-password"))
+  })
+}
+
+test "a change of role asks first, and a second press changes nothing" with scenarios, test_tabs {
+  set_time_limit(2m)
+  play(() => {
+    (_, _, admin) = (invited("pita", :staff), invited("rewi", :staff), signed_in("admin"))
+    office = admin.open_tab("/people")
+    (width, height) = screen_sizes[each(0..3)]
+    office.resize(width, height)
+    office.click("Make pita@example.com contributor")
+    expect office.has_text(css("dialog"), "Change pita's role to contributor?")
+    office.click("Cancel")
+    expect admin.send(Server.people.list()).map(it => it.role) == [:admin, :staff, :staff]
+
+    office.click("Make pita@example.com contributor")
+    press_repeatedly(office, accepting_button(), 2)
+    expect admin.send(Server.people.list()).map(it => it.role) == [:admin, :contributor, :staff]
   })
 }
 
