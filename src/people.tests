@@ -7,7 +7,9 @@ import ./main { play, play_with_old_data }
 import ./notices { mail_to }
 import ./people
 import ./points { Scene, raising, with_points }
-import ./pressing { accepting_button, press_repeatedly, screen_sizes }
+import ./pressing {
+  accepting_button, are_side_by_side, press_repeatedly, screen_sizes, screen_widths,
+}
 import ./publishing { get_ready, try_to_publish }
 import ./quoting {
   answer_quotation, ask_hine, consents, hine_approves, quote_whole, requote, shown_to_hine,
@@ -245,6 +247,46 @@ test "a change of role asks first, and a second press changes nothing" with scen
     office.click("Make pita@example.com contributor")
     press_repeatedly(office, accepting_button(), 2)
     expect admin.send(Server.people.list()).map(it => it.role) == [:admin, :contributor, :staff]
+  })
+}
+
+// Rows and their buttons move after any change, so a second press may land on any of them.
+test "every button in the list of people names its person, and does nothing until it's accepted"
+    with scenarios, test_tabs {
+  play(() => {
+    admin = signed_in("admin")
+    _ = (invited("bo"), invited("cy", :staff), invited("di", :admin))
+    disable_as(admin, invited("ed").1)
+    admin.send(Server.people.invite("flo", "flo@example.com", :contributor))
+    everyone = admin.send(Server.people.list())
+    office = admin.open_tab("/people")
+    for position, name in ["bo", "cy", "di", "ed", "flo"] {
+      buttons: Text = "tbody tr:nth-child({position + 2}) button"
+      expect office.count(css(buttons)) >= 3
+      for nth in 1..=office.count(css(buttons)) {
+        office.click(css("{buttons}:nth-of-type({nth})"))
+        expect admin.send(Server.people.list()) == everyone
+        expect office.has_text(css("dialog h2"), "{name}'s")
+        office.click("Cancel")
+        expect admin.send(Server.people.list()) == everyone
+      }
+    }
+  })
+}
+
+test "at any width, Invite is never above or below the button that accepts a question"
+    with scenarios, test_tabs {
+  set_time_limit(2m)
+  play(() => {
+    _ = invited("bo")
+    office = signed_in("admin").open_tab("/people")
+    for width in screen_widths {
+      office.resize(width, 800)
+      invite = office.bounding_box("Invite")
+      office.click("Disable bo@example.com")
+      expect are_side_by_side(invite, office.bounding_box(accepting_button()))
+      office.click("Cancel")
+    }
   })
 }
 
