@@ -76,6 +76,7 @@ A record is a point that staff have typed for its speaker, from a hui or from pa
 - Putting the old wording back doesn't bring an approval back.
 - An approval that was saved before the approval screen showed the summary still stands, until that summary changes.
 - Inviting someone again under the same name sends a new link, and keeps the name as it was first typed. Names are compared as themes' titles are: case, extra spaces and hidden characters don't matter, but macrons and where the words break do.
+- Every button in the list of people asks first, and names the person. That includes Enable, since a second press could land on it. A change of role names the role, and Delete says how many records it will unlink, if any, as they stand when it asks.
 - Staff are asked before they disable an account, and are told how many approvals that will cancel. If the number changes meanwhile, they have to press again. The account's declines, its points and published reports stay as they are, and enabling it restores no approval. “What's left” marks a quotation that's waiting on a disabled account.
 - If saved data has an approval in a draft from an account that's disabled, it's cancelled as the server starts. One from an account that an earlier release disabled and then enabled stands, since that left no trace.
 - A declined or unanswered quotation holds the report up until it's approved or removed.

@@ -290,7 +290,8 @@ fn pry_until_published(scene: Scene, number: Int) {
 // List what a lower role may use after `except`, so that a route that's added later is refused too.
 const only_for_admins = """
   /_calls/people/* except /_calls/people/list /_calls/people/invite /_calls/people/withdraw
-  /_calls/people/approval_count /_calls/people/disable /_calls/people/enable
+  /_calls/people/record_count /_calls/people/approval_count /_calls/people/disable
+  /_calls/people/enable
   """
 
 // This is called for each of two users, on one server. If the test can't make an export work, it

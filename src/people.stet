@@ -10,6 +10,7 @@ import server/members
 import server/password_reset
 import server/rules
 import ../share/texts { as_read }
+import ./access
 import ./account
 import ./account { UserName }
 import ./account_mail
@@ -81,6 +82,11 @@ Invitation is backend.Change {
       )
     }
   }
+}
+
+// How many records withdrawing someone's invitation would unlink.
+export query record_count(_staff: Staff, db: State, id: Text) -> Int {
+  access.records_to_answer(db, id).size
 }
 
 // Removes someone who hasn't accepted, which ends their link and frees their address.

@@ -14,7 +14,9 @@ import ./publishing { get_ready, try_to_publish }
 import ./quoting {
   answer_quotation, ask_hine, consents, hine_approves, quote_whole, requote, shown_to_hine,
 }
-import ./recording { NewRecord, at_hui, record_for, record_to, said_by, seen_by_staff }
+import ./recording {
+  NewRecord, answer_under_water, at_hui, record_for, record_to, said_by, seen_by_staff,
+}
 import ./records { Consent }
 import ./reset
 import ./roles { Role }
@@ -54,6 +56,7 @@ test "an admin invites someone as staff, demotes them, and disables them"
     ann = signed_in("ann")
     expect ann.send(Server.people.list()).size == 2
     office.click("Make ann@example.com contributor")
+    office.click("Change it")
     expect ann.send(Server.people.list()) fails e and e.kind is :forbidden
     office.click("Disable ann@example.com")
     expect office.is_visible("They won't be able to sign in.")
@@ -232,6 +235,23 @@ test "Delete asks about the person and their records, and takes nobody else's in
   })
 }
 
+test "Delete only mentions the records that it will unlink" with scenarios, test_tabs {
+  play(() => {
+    scene = at_hui()
+    scene.staff.send(Server.people.invite("rewi", "rewi@example.com", :contributor))
+    _ = answer_under_water(scene, [record_to(scene, "rewi")])
+    office = scene.staff.open_tab("/people")
+    office.click("Delete rewi@example.com")
+    expect office.has_text(css("dialog"), "This will unlink 1 record from")
+    office.click("Cancel")
+
+    scene.staff.send(Server.consultations.close_now(scene.id))
+    expect try_to_publish(scene) == ""
+    office.click("Delete rewi@example.com")
+    expect not office.has_text(css("dialog"), "unlink")
+  })
+}
+
 test "a change of role asks first, and a second press changes nothing" with scenarios, test_tabs {
   set_time_limit(2m)
   play(() => {
@@ -347,6 +367,7 @@ test "disabling cancels someone's approvals in drafts, and enabling asks for the
     expect consents(staff, hines.id) == [:approved("Hine")]
 
     office.click("Enable Tama@example.com")
+    office.click("Enable it")
     staff.send(Server.people.enable(id_of(staff, "Tama")))  // A colleague presses it too.
     mails = mail_to("Tama", since)
     expect mails.size == 2

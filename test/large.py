@@ -117,6 +117,7 @@ def run_hui():
         record = heard | {"text": longest_text(number), "day": "2020-01-01", "account_id": invitee}
         call("recording/record", consultation_id=consultation, seen=WORDING, heard=record)
     print(f"{POINT_COUNT} records: {time.monotonic() - started:.2f} s")
+    assert call("people/record_count", id=invitee) == POINT_COUNT
     call("people/withdraw", id=invitee)
     for number in (1, 2, 3):
         call("recording/link", consultation_id=consultation, number=number, account_id=speaker)

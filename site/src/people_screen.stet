@@ -84,16 +84,17 @@ view InvitationForm(is_admin: Bool) {
         "Staff can read every point. An admin can also demote or disable any other admin, including you."
       </p>
     }
-    <footer><button class="primary">"Invite"</button></footer>
+    <footer class="keep-left"><button class="primary">"Invite"</button></footer>
   </form>
 }
 
+// Each of these asks first, since any change can move another of them under the pointer.
 view PersonButtons(person: Person, is_admin: Bool) {
   for role in Role.all.filter(it => is_admin and it != person.role) key role {
     <button
       class="ghost small"
       aria-label="Make {person.email} {role.name}"
-      on.click={await Server.people.set_role(person.id, role)}
+      on.click={await set_role(person, role)}
     >
       "Make {role.name}"
     </button>
@@ -105,7 +106,7 @@ view PersonButtons(person: Person, is_admin: Bool) {
     class="ghost small"
     aria-label="{verb} {person.email}"
     on.click={
-      if person.is_disabled { await Server.people.enable(person.id) } else { await disable(person) }
+      if person.is_disabled { await enable(person) } else { await disable(person) }
     }
   >
     {verb}
@@ -114,11 +115,51 @@ view PersonButtons(person: Person, is_admin: Bool) {
     <button
       class="ghost small"
       aria-label="Delete {person.email}"
-      on.click={await Server.people.withdraw(person.id)}
+      on.click={await delete(person)}
     >
       "Delete"
     </button>
   }
+}
+
+fn set_role(person: Person, role: Role) {
+  is_sure = await dialog.confirm(
+    "Change {person.name}'s role to {role.name}?",
+    detail: powers_of(role),
+    accept: "Change it",
+  )
+  if is_sure { await Server.people.set_role(person.id, role) }
+}
+
+table powers_of(role: Role) -> Str {
+  :contributor => "They'll only be able to read their own points."
+  :staff       => "They'll be able to read every point, and publish reports."
+  :admin       => "They'll be able to read every point, and demote or disable anyone, including you."
+}
+
+fn delete(person: Person) {
+  count = await Server.people.record_count(person.id)
+  var detail = "The link that was mailed to {person.email} will stop working."
+  if count > 0 {
+    detail += " This will unlink {count.with_noun("record", "records")} from their account."
+  }
+
+  is_sure = await dialog.confirm(
+    "Delete {person.name}'s invitation?",
+    detail: detail,
+    accept: "Delete it",
+    is_destructive: true,
+  )
+  if is_sure { await Server.people.withdraw(person.id) }
+}
+
+fn enable(person: Person) {
+  is_sure = await dialog.confirm(
+    "Enable {person.name}'s account?",
+    detail: "They'll be able to sign in again.",
+    accept: "Enable it",
+  )
+  if is_sure { await Server.people.enable(person.id) }
 }
 
 fn disable(person: Person) {
