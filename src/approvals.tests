@@ -319,6 +319,23 @@ test "approving a quotation that stands declined asks first" {
   })
 }
 
+test "an approval is stopped if the paragraph changes while she's asked whether she's sure" {
+  play(() => {
+    scene = with_points()
+    water = ask_hine(scene)
+    hine_declines(scene)
+    tab = scene.hine.open_tab("/my-points/{scene.id}/1")
+    tab.click("Approve")
+    step = each(Step.reword, :quote_afresh)
+    take_step(scene, water, step, 0)
+
+    // The question goes when its quotation is removed.
+    tab.click(if step is :reword { "Approve it" } else { "Approve" })
+    expect shown_to_hine(scene).consent is :waiting
+    expect tab.has_text(css("body"), "has changed since")
+  })
+}
+
 test "whichever answer is given, and whatever came before, pressing again leaves it" {
   set_time_limit(5m)
   play(() => {

@@ -270,6 +270,20 @@ test "a change of role asks first, and a second press changes nothing" with scen
   })
 }
 
+test "a question stays about its person if the rows move while it's open"
+    with scenarios, test_tabs {
+  play(() => {
+    admin = signed_in("admin")
+    admin.send(Server.people.invite("bo", "bo@example.com", :contributor))
+    office = admin.open_tab("/people")
+    office.click("Delete bo@example.com")
+    admin.send(Server.people.invite("ann", "ann@example.com", :contributor))
+    wait(5s)
+    office.click("Delete it")
+    expect admin.send(Server.people.list()).map(person => person.name) == ["Admin", "ann"]
+  })
+}
+
 // Rows and their buttons move after any change, so a second press may land on any of them.
 test "every button in the list of people names its person, and does nothing until it's accepted"
     with scenarios, test_tabs {
