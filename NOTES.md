@@ -2,8 +2,6 @@
 
 ## Open questions for the owner
 
-- **Should a section ever give a count of contributors that's below five?** The ticket asks for a count in every section, but one to four are shown as “Raised by fewer than 5 contributors.” (rule 14). An exact one would give away a small report's total. And in a report of any size, “Raised by 1 contributor” under a named quotation and an unnamed one would name them both. Staff's list of themes has the exact number.
-- **Should reports that are already published say how many people raised each theme?** They do, since a report is worked out from its rows each time that it's read. Nothing that's saved about them changes (rule 12).
 - **Is the te reo Māori right for this rohe?** The screens are in English with a few Māori words, which mana whenua should review, along with the app's name.
 
 ## Rules that must always hold
@@ -80,12 +78,12 @@ A record is a point that staff have typed for its speaker, from a hui or from pa
 - Staff are asked before they disable an account, and are told how many approvals that will cancel. If the number changes meanwhile, they have to press again. The account's declines, its points and published reports stay as they are, and enabling it restores no approval. “What's left” marks a quotation that's waiting on a disabled account.
 - If saved data has an approval in a draft from an account that's disabled, it's cancelled as the server starts. One from an account that an earlier release disabled and then enabled stands, since that left no trace.
 - A declined or unanswered quotation holds the report up until it's approved or removed.
-- If a question, a quotation, a report or a ticked point's place or words change while someone has it open, their next press to answer, record, publish or move it is stopped, and they're told why. A second press goes ahead.
+- If a question, a quotation, a report or a ticked point's place or words change while someone has it open, their next press to answer, record, publish or move it is stopped, and they're told why. Where that press asks first, it's stopped once they accept. A second press goes ahead.
 - Closing the quotation editor, or the dialog for a reason or a new theme, asks first if it has unsaved changes.
 - A quoted point can't be moved until its quotation is removed, and a theme can't be removed while it has points.
 - No two themes in a consultation share a title, whatever its case, spacing or hidden characters. A theme with no points is left out of the report.
 - A response's heading lists its points' numbers if there are up to ten, and otherwise says how many there are.
-- Under that heading, a line says “Raised by 7 contributors.”, and then “3 of its points were recorded by staff and not confirmed.” A theme that has nothing but unconfirmed records gives only the second sentence. The line isn't part of what anyone approves, so a change in it cancels no approval. Someone with points in several themes counts in each, and the report's note on quotations says so.
+- Under that heading, a line says “Raised by 7 contributors.”, and then “3 of its points were recorded by staff and not confirmed.” A theme that has nothing but unconfirmed records gives only the second sentence. Reports that are already published have the line too. It isn't part of what anyone approves, so a change in it cancels no approval. Someone with points in several themes counts in each, and the report's note on quotations says so.
 - Staff's list of themes gives each one's points and contributors, as in “12 points, 3 contributors”, or only its points if it has no contributors.
 - The check for pasted words ignores case, macrons and hidden characters such as soft hyphens, and reads punctuation as a space. It reads the fields of one form as one text, so a paste can't be split between them. Words that a speaker has corrected away are no longer protected, and ones that staff saved as their own before recording them stay allowed. Wording that staff have since changed or removed everywhere no longer counts as theirs. A paste that an earlier release let through stays, and does count as theirs. It can't spot a shorter phrase, a paraphrase, a name, or a paste that's disguised on purpose.
 - A contributor is mailed when they're asked to approve, when a change cancels their answer, when a record is linked to them, and when a report that has one of their standing points is published. A record only counts as one of those once they've confirmed it, so a speaker who hasn't isn't told that the report is out. They aren't mailed when their quotation is removed. No request is mailed to a disabled account, and enabling it mails one for each quotation that's waiting, and each standing record in a draft that's unconfirmed.

@@ -12,7 +12,7 @@ Staff can also record what was said at a hui or on paper, and link it to its spe
 
     ADMIN_EMAIL=you@example.com ADMIN_PASSWORD=a-long-password stet run --watch
 
-Open http://127.0.0.1:8081, sign in, and open a consultation. To be a contributor, join from a private window. `stet run` prints the mail, including your code to join. The admin makes people staff on the People screen. This and `stet test` need Node 22.15 or later. A few tests need Chromium too, and `--scripts` needs Python 3.
+Open http://127.0.0.1:8081, sign in, and open a consultation. To be a contributor, join from a private window. `stet run` prints the mail, including your code to join. The admin makes people staff on the People screen. This and `stet test` need Node 22.15 or later. Some tests need Chromium too, and `--scripts` needs Python 3.
 
 ## What's proved, and what's only tested
 
@@ -32,7 +32,7 @@ Proved of every change that the server can save (src/rules.stet):
 - A consultation's title and question aren't changed once it has a point or a record.
 - Only staff change a consultation or a theme, sort a point, or write a quotation.
 - A point's theme exists, and its quotation is under that theme.
-- An account is never renamed. That an invitation under another name is refused is only tested.
+- An account's name is never replaced by another.
 
 Proved of what the server is asked and what it answers:
 
@@ -42,7 +42,7 @@ Proved of what the server is asked and what it answers:
 | **A record's words are saved as staff sent them,** for the account that they chose, and only if they came with the title and question as they're now worded (src/recording.stet). | Its other details, the limits on its day, and that a good record is taken. |
 | **A speaker can answer their record.** They can confirm or disown it exactly when it's linked to them, it's neither confirmed nor withdrawn, and the report is still a draft. It then stays where staff sorted it. They can't correct it at any other time, and a correction confirms it (src/confirming.stet). | That a good correction is taken, and saves what they typed. That a disowned record loses its speaker's name. |
 | **A quotation is word for word.** Its text is just the chosen words, in order, with one “[…]” for each gap, at its ends too (share/excerpt.stet). | Splitting a point into words, which is tested for every Unicode character. |
-| **An answer is to the paragraph that was shown.** The approval screen is sent the saved paragraph, heading and summary. The point's author can approve or decline exactly when the report is still a draft, and the wording and the last answer that their page sends back are still the saved ones. The answer that was sent is then saved (src/approvals.stet). | That the page draws what it was sent, sends back what it drew, and notices a change while it's being read. The name that the form offers. That a second press in the same place doesn't reverse an answer, which is tested in Chromium. Any new way to answer would need a claim of its own. |
+| **An answer is to the paragraph that was shown.** The approval screen is sent the saved paragraph, heading and summary. The point's author can approve or decline exactly when the report is still a draft, and the wording and the last answer that their page sends back are still the saved ones. The answer that was sent is then saved (src/approvals.stet). | That the page draws what it was sent, sends back what it drew, and notices a change while it's being read. The name that the form offers. Nothing proves that a press was meant. Any new way to answer would need a claim of its own. |
 | **Cancelling someone's approvals misses none.** Each that they've given in a draft goes back to waiting, and no other quotation changes (src/quoting.stet). | That disabling an account does this, which is checked on every change that staff make, and the number that staff are told. |
 | **The report accounts for every point.** Its register has one true line for each, which says whether it's a standing record, and whether that was confirmed. A point that has a theme is in exactly one section, with that theme's heading, summary and response. No point in a published report is unanswered (src/report_claims.stet). | The order of the sections, the dates, and the totals, which the page counts from the register. |
 | **A section's counts are true of the points under it.** Each person who raised or confirmed any of them counts once, and nobody counts for an unconfirmed record. That count is sent exactly when it's five or more. Its number of unconfirmed records is exact (src/report_claims.stet). | The line that the page makes of those numbers, and the counts in staff's list of themes. |
@@ -66,7 +66,9 @@ Checked on every change, and not proved:
 Only tested:
 - Everything on the page, the mail, the accounts, and which instant ends a New Zealand day.
 - That no two themes share a title.
-- That withdrawing an invitation unlinks all of its records in drafts.
+- That withdrawing an invitation unlinks all of its records in drafts, and the number that staff are told.
+- That an invited address is refused under another name, with nothing changed or mailed.
+- That a second press in the same place does nothing unasked, on the approval and People screens. That's tested in Chromium, from 320 to 1,920 pixels wide, at the usual size of text.
 - That no call tells an outsider what a point says, who raised it or whom it speaks for, where or when a record's words were said, or what a draft has done with it. src/access.tests compares what outsiders are sent when only one of those differs. It doesn't compare timing or mail. The compiler also limits which functions can open a point's words.
 - That no request panics or breaks a checked rule, by a search of generated requests.
 

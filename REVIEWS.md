@@ -1,5 +1,7 @@
 # Reviews
 
+Each review describes the commit that it names. The three bugs below have since been fixed, and so has the renaming of an invited account. Gap 4 now has a warning.
+
 ## 2027-01-08, at e2200b1
 
 I read the server and the page, and drove the built server by its calls and in Chromium, at desktop, tablet and phone sizes. I tried odd text in points, titles and pastes, edge dates, repeated calls, presses made twice, two staff editing one quotation, the record form's account picker, leaving unsaved text, signing out on a shared device, printing, a mail relay that was down or refused some addresses, restarts, and up to 30,000 points.
