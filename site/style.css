@@ -33,8 +33,8 @@ article.card > *, article.card .stack > *, .eyebrow + h1 { margin-block: 0 }
 .invitation { max-width: none }
 .invitation .columns { --gap: 1rem; --column-width: 14rem }
 
-/* Approve, and the button that accepts any question, are right of the middle. A button that acts
-   without asking keeps to the left, so that a second press on one of those can't land on it. */
+/* Approve, and the button that accepts any question, are right of the middle. Decline and Invite
+   don't ask, so they keep to the left, where a second press on one of those can't land. */
 form > footer.keep-left { justify-content: start }
 form > footer.keep-left > button, .answers footer > button { flex: none }
 .answers { display: flex; flex-flow: row-reverse wrap; gap: 1rem }

@@ -12,7 +12,12 @@ pub fn awaits_answer(consultation: Overview, point: OwnPoint) -> Bool {
   point.record?.is_confirmed == false and consultation.stage is not :published
 }
 
-pub view OwnPointCard(consultation: Overview, point: OwnPoint, links_to_record: Bool = true, on.disowned) {
+pub view OwnPointCard(
+  consultation: Overview,
+  point: OwnPoint,
+  links_to_record: Bool = true,
+  on.disowned,
+) {
   live is_withdrawn = point.outcome is :withdrawn
 
   <article class="card stack own-point" tabindex="-1">
@@ -27,7 +32,11 @@ pub view OwnPointCard(consultation: Overview, point: OwnPoint, links_to_record: 
         if not point.speaks_for.is_blank() { " for {point.speaks_for}" }
       </small>
       if awaits_answer(consultation, point) {
-        <WithdrawRecordButton consultation_id={consultation.id} number={point.number} on.disowned={await on.disowned()}/>
+        <WithdrawRecordButton
+          consultation_id={consultation.id}
+          number={point.number}
+          on.disowned={await on.disowned()}
+        />
       } else if not @is_withdrawn and consultation.stage is not :published {
         <WithdrawButton consultation_id={consultation.id} number={point.number}/>
       }
@@ -128,7 +137,11 @@ view WithdrawRecordButton(consultation_id: Str, number: Int, on.disowned) {
     "Withdraw"
   </button>
   if @is_asking {
-    <dialog.AlertDialog class="withdraw-record" aria-label="Withdraw point {number}?" on.close={@is_asking = false}>
+    <dialog.AlertDialog
+      class="withdraw-record"
+      aria-label="Withdraw point {number}?"
+      on.close={@is_asking = false}
+    >
       <h2>"Withdraw point {number}?"</h2>
       <p>
         "Staff recorded this, and withdrawing erases it for everyone. Only the person who said it should withdraw it."

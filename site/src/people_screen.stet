@@ -105,18 +105,12 @@ view PersonButtons(person: Person, is_admin: Bool) {
   <button
     class="ghost small"
     aria-label="{verb} {person.email}"
-    on.click={
-      if person.is_disabled { await enable(person) } else { await disable(person) }
-    }
+    on.click={if person.is_disabled { await enable(person) } else { await disable(person) }}
   >
     {verb}
   </button>
   if person.is_invited {
-    <button
-      class="ghost small"
-      aria-label="Delete {person.email}"
-      on.click={await delete(person)}
-    >
+    <button class="ghost small" aria-label="Delete {person.email}" on.click={await delete(person)}>
       "Delete"
     </button>
   }

@@ -18,7 +18,12 @@ view RecordScreen(id: Text, number: Int) at "/my-points/{id}/{number}/record" in
     <p class="eyebrow">"{@consultation.details.title} · Point {number}"</p>
     <h1>"A record of your words"</h1>
   </div>
-  <OwnPointCard consultation={@consultation} point={@point} links_to_record={false} on.disowned={router.replace("/my-points")}/>
+  <OwnPointCard
+    consultation={@consultation}
+    point={@point}
+    links_to_record={false}
+    on.disowned={router.replace("/my-points")}
+  />
   if awaits_answer(@consultation, @point) {
     <Answers consultation_id={id} point={@point}/>
   } else if @point.record?.is_confirmed == false {
