@@ -3,20 +3,25 @@ import server/access_test { Customer }
 import server/request_search
 import server/scenarios { TestClient, anonymous }
 import server/two_worlds
-import ./account { joined, signed_in }
-import ./confirming { correcting }
-import ./consultations { march, river_plan }
-import ./paragraphs { Paragraph, Proposal }
-import ./points { Scene, drains, parking, raising, tuna, with_points }
-import ./publishing { get_ready, try_to_publish }
-import ./quoting { ask_hine, hine_approves, requote, shown_to_hine, tuna_quoted }
-import ./recording { NewRecord, record_for, record_to, recording_of, said_by }
-import ./records { Passage }
-import ./sorting { Placed, answer_all, put }
-import ./themes
 import ./approvals
+import ./clients { id_of, invited, joined, signed_in }
+import ./confirming
+import ./consultations
 import ./main { play }
-import ./people { id_of, invited }
+import ./paragraphs { Paragraph, Proposal }
+import ./people
+import ./points
+import ./publishing
+import ./quoting
+import ./recording { NewRecord }
+import ./records { Passage }
+import ./scenes {
+  Scene, answer_all, ask_hine, correcting, drains, get_ready, hine_approves, march, parking, put,
+  raising, record_for, record_to, recording_of, requote, river_plan, said_by, shown_to_hine,
+  try_to_publish, tuna, tuna_quoted, with_points,
+}
+import ./sorting { Placed }
+import ./themes
 
 // This finds each export by itself, and fails if a contributor can see or change what's another's,
 // or use what's only for staff. What the app means to share is listed.

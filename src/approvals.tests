@@ -1,21 +1,18 @@
 import test_tabs { BoundingBox, BrowserTab, css }
 import server/scenarios { checkpoint, wait }
+import ./clients { mail_to }
+import ./consultations
 import ./main { play }
-import ./notices { mail_to }
-import ./points { Scene, with_points }
 import ./pressing {
   accepting_button, are_side_by_side, places_of, press_again, press_repeatedly, screen_sizes,
   screen_widths,
 }
-import ./publishing { try_to_publish }
-import ./quoting {
-  answer_quotation, ask_hine, consents, hine_approves, hine_declines, quote_whole, requote,
-  shown_to_hine, tuna_quoted, unquote,
-}
 import ./records { Consent }
-import ./sorting { put }
-import ./themes { rewrite }
-import ./consultations
+import ./scenes {
+  Scene, answer_quotation, ask_hine, consents, hine_approves, hine_declines, put, quote_whole,
+  requote, rewrite, shown_to_hine, try_to_publish, tuna_quoted, unquote, with_points,
+}
+import ./themes
 
 with scenarios, test_tabs
 

@@ -2,16 +2,16 @@ import calls { Seen }
 import tasks
 import test_tabs { BrowserTab, css }
 import server/scenarios { TestClient, anonymous, wait }
-import ./account { signed_in }
+import ./clients { id_of, signed_in }
 import ./consultations
 import ./main { play }
-import ./people { id_of }
-import ./points { Scene, raising }
-import ./publishing { try_to_publish }
-import ./quoting { consents, quote_whole }
-import ./recording {
-  NewRecord, answer_under_water, at_hui, link_as, record_for, record_to, said_by, seen_by_staff,
-  tuna_gone,
+import ./people
+import ./points
+import ./publishing
+import ./recording { NewRecord }
+import ./scenes {
+  Scene, answer_under_water, at_hui, consents, correcting, link_as, quote_whole, raising,
+  record_for, record_to, said_by, seen_by_staff, try_to_publish, tuna_gone,
 }
 import ./sorting { Placed }
 
@@ -20,19 +20,8 @@ with scenarios
 const support = "We support the outfall."
 const oppose = "We do not support the outfall."
 
-pub fn correcting(
-  id: Str,
-  number: Int,
-  text: Str,
-  was: Str = tuna_gone,
-  speaks_for: Str = "",
-) -> calls.ExportCall<NewPoint> {
-  edited = Edit.of(NewPoint { text: was, speaks_for: "" }, NewPoint { text, speaks_for })
-  Server.confirming.correct(id, number, edited)
-}
-
 // They can't confirm, correct or disown the point, and are told this.
-pub fn expect_no_answer(client: TestClient, id: Str, number: Int, reason: Str) {
+fn expect_no_answer(client: TestClient, id: Str, number: Int, reason: Str) {
   expect client.send(Server.confirming.confirm(id, number)) fails e and e.message.contains(reason)
   expect client.send(correcting(id, number, "No.")) fails e and e.message.contains(reason)
   expect client.send(Server.confirming.disown(id, number)) fails e and e.message.contains(reason)

@@ -1,21 +1,10 @@
 import test_tabs { css, open_tab }
 import server/scenarios { TestClient, anonymous }
-import ./account { joined, signed_in }
+import ./clients { joined, signed_in }
 import ./main { play }
-import ./points { raising, with_points }
+import ./scenes { raising, river_plan, with_points }
 
 with scenarios
-
-// A scene starts at 10 pm on 1 March 2027, New Zealand time.
-pub fn march(day: Int) -> Date { Date.of(2027, 3, day) else panic("March has no such day") }
-
-pub fn river_plan(last_day: Int = 12) -> Details {
-  Details {
-    title: "River plan",
-    question: "How should we care for the awa?",
-    last_day: march(last_day),
-  }
-}
 
 test "staff open a consultation, and a visitor sees it" with test_tabs {
   play(() => {

@@ -2,7 +2,7 @@
 import server/members
 import server/rules
 import server/scenarios
-import ./account { joined }  // so that stet eval has it
+import ./clients { joined }  // so that stet eval has it
 
 // Starts the server and runs a scene.
 pub fn play(scene: fn()) { scenarios.run(main, settings: scene_settings(), scene) }

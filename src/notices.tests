@@ -1,25 +1,19 @@
 import server/scenarios { Checkpoint, anonymous, checkpoint, kill, start, wait }
-import ./account { mailed_code, signed_in }
-import ./confirming
-import ./consultations { river_plan }
-import ./main { play }
-import ./people { disable_as, id_of }
-import ./points { Scene, with_points }
-import ./publishing { get_ready, try_to_publish }
-import ./quoting { ask_hine, consents, hine_approves, quote_whole, requote, shown_to_hine }
-import ./recording {
-  answer_under_water, at_hui, link_as, record_for, record_to, said_by, seen_by_staff,
-}
-import ./reset
-import ./themes { rewrite }
 import ./approvals
+import ./clients { disable_as, id_of, mail_to, mailed_code, signed_in }
+import ./confirming
+import ./consultations
+import ./main { play }
+import ./people
+import ./points
+import ./reset
+import ./scenes {
+  Scene, answer_under_water, ask_hine, at_hui, consents, get_ready, hine_approves, link_as,
+  quote_whole, record_for, record_to, requote, rewrite, river_plan, said_by, seen_by_staff,
+  shown_to_hine, try_to_publish, with_points,
+}
 
 with scenarios
-
-pub fn mail_to(name: Str, since: Checkpoint) -> List<Text> {
-  wait(20s)
-  since.outgoing_calls("MAIL {name}@example.com").map(call => call.body)
-}
 
 test "a contributor is mailed a link when they're asked, and again if their answer is cancelled" {
   play(() => {

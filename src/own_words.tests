@@ -1,15 +1,16 @@
 import calls { Edit }
 import test_tabs { css }
 import server/scenarios
-import ./account { joined, signed_in }
-import ./consultations { Details, river_plan }
+import ./clients { joined, signed_in }
+import ./consultations { Details }
 import ./main { play }
-import ./points { Scene, raising, tuna, with_points }
-import ./publishing { try_to_publish }
-import ./quoting { ask_hine, hine_approves, quote_whole, requote }
-import ./recording { NewRecord, at_hui, record_for, said_by }
-import ./sorting { answer_all, put }
-import ./themes { rewrite }
+import ./recording { NewRecord }
+import ./scenes {
+  Scene, answer_all, ask_hine, at_hui, hine_approves, put, quote_whole, raising, record_for,
+  requote, rewrite, river_plan, said_by, try_to_publish, tuna, with_points,
+}
+import ./sorting
+import ./themes
 
 with scenarios
 

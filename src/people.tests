@@ -1,46 +1,26 @@
 import tasks
 import test_tabs { css, open_tab }
 import server/scenarios { TestClient, anonymous, checkpoint, kill, start, wait }
-import ./account { mailed_code, signed_in }
-import ./consultations { river_plan }
+import ./account
+import ./approvals
+import ./clients { disable_as, id_of, invited, mail_to, mailed_code, signed_in }
+import ./consultations
 import ./main { play, play_with_old_data }
-import ./notices { mail_to }
-import ./people
-import ./points { Scene, raising, with_points }
+import ./points
 import ./pressing {
   accepting_button, are_side_by_side, press_repeatedly, screen_sizes, screen_widths,
 }
-import ./publishing { get_ready, try_to_publish }
-import ./quoting {
-  answer_quotation, ask_hine, consents, hine_approves, quote_whole, requote, shown_to_hine,
-}
-import ./recording {
-  NewRecord, answer_under_water, at_hui, record_for, record_to, said_by, seen_by_staff,
-}
+import ./publishing
+import ./recording { NewRecord }
 import ./records { Consent }
-import ./reset
-import ./roles { Role }
-import ./sorting { put }
-import ./themes { rewrite }
 import ./report
-import ./approvals
-
-// Returns someone whom the admin has invited, and their account's id.
-pub fn invited(name: Str, role: Role = :contributor) -> (TestClient, Text) {
-  (admin, since) = (signed_in("admin"), checkpoint())
-  admin.send(Server.people.invite(name, "{name}@example.com", role))
-  anonymous().send(Server.reset.set_password(mailed_code(name, since), "a-password"))
-  (signed_in(name), id_of(admin, name))
+import ./reset
+import ./scenes {
+  Scene, answer_quotation, answer_under_water, ask_hine, at_hui, consents, get_ready, hine_approves,
+  put, quote_whole, raising, record_for, record_to, requote, rewrite, river_plan, said_by,
+  seen_by_staff, shown_to_hine, try_to_publish, with_points,
 }
-
-pub fn id_of(staff: TestClient, name: Str) -> Text {
-  everyone = staff.send(Server.people.list())
-  copy (everyone.first_where(it => it.email == "{name}@example.com") else panic("not listed")).id
-}
-
-pub fn disable_as(staff: TestClient, id: Str) {
-  staff.send(Server.people.disable(id, Seen.of(staff.send(Server.people.approval_count(id)))))
-}
+import ./themes
 
 test "an admin invites someone as staff, demotes them, and disables them"
     with scenarios, test_tabs {

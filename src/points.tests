@@ -2,40 +2,12 @@ import calls { Edit }
 import tasks
 import test_tabs { css, open_tab }
 import server/scenarios { TestClient, anonymous, kill, start, wait }
-import ./account { join_by_form, joined, signed_in }
-import ./consultations { Details, river_plan }
+import ./clients { join_by_form, joined, signed_in }
+import ./consultations { Details }
 import ./main { play }
-import ./sorting { answer_all }
-import ./themes { rewrite }
+import ./scenes { Scene, answer_all, parking, raising, rewrite, river_plan, tuna, with_points }
 
 with scenarios
-
-pub const tuna = "The tuna are gone from our awa, and we do not support another outfall at Te Puna."
-pub const drains = "Stormwater runs straight into the swimming hole."
-pub const parking = "Parking outside the kura is dangerous."
-
-// A consultation in which Hine has raised points 1 and 3, and Tama point 2.
-pub data Scene { id: Text, staff: TestClient, hine: TestClient, tama: TestClient }
-
-pub fn with_points() -> Scene {
-  staff = signed_in("admin")
-  id = staff.send(Server.consultations.open(river_plan()))
-  (hine, tama) = (joined("Hine"), joined("Tama"))
-  _ = hine.send(raising(id, tuna, speaks_for: "Te Puna Marae"))
-  _ = tama.send(raising(id, drains))
-  _ = hine.send(raising(id, parking))
-  Scene { id, staff, hine, tama }
-}
-
-pub fn raising(
-  id: Str,
-  text: Str,
-  speaks_for: Str = "",
-  asked: Details = river_plan(),
-) -> calls.ExportCall<Int> {
-  seen = Seen.of(Wording { title: asked.title, question: asked.question })
-  Server.points.raise(id, seen, NewPoint { text, speaks_for })
-}
 
 test "a visitor joins, comes back to the consultation, and raises a point" with test_tabs {
   play(() => {

@@ -3,34 +3,18 @@ import tasks
 import test_tabs { BrowserTab, css }
 import server/scenarios { anonymous, kill, start, wait }
 import ./approvals
-import ./consultations { Stage, river_plan }
+import ./consultations { Stage }
 import ./main { play }
-import ./points { Scene, raising, with_points }
-import ./quoting { ask_hine, hine_approves, hine_declines, requote, shown_to_hine }
-import ./sorting { put }
-import ./themes { rewrite }
+import ./points
+import ./quoting
+import ./report
+import ./scenes {
+  Scene, ask_hine, get_ready, hine_approves, hine_declines, publishing_call, put, raising, requote,
+  rewrite, river_plan, shown_to_hine, try_to_publish, with_points,
+}
+import ./themes
 
 with scenarios
-
-// Does all that the report needs, and returns its one theme's id.
-pub fn get_ready(scene: Scene) -> Text {
-  water = ask_hine(scene)
-  hine_approves(scene)
-  scene.staff.send(Server.consultations.close_now(scene.id))
-  water
-}
-
-// The call that staff would make if they read the report now.
-fn publishing_call(scene: Scene) -> calls.ExportCall<()> {
-  version = scene.staff.send(Server.publishing.preview(scene.id)).version
-  Server.publishing.publish(scene.id, Seen.of(version))
-}
-
-// Returns why it was refused, or "" if it's now published.
-pub fn try_to_publish(scene: Scene) -> Text {
-  scene.staff.send(publishing_call(scene)) catch refusal { return refusal.message }
-  ""
-}
 
 test "a report isn't published while any one thing is outstanding" {
   play(() => {

@@ -1,79 +1,17 @@
 import tasks
 import test_tabs { BrowserTab, css }
 import server/scenarios { TestClient, wait }
-import ../share/excerpt { keeping }
 import ./approvals
 import ./main { play }
-import ./points { Scene, with_points }
-import ./records { Consent }
-import ./sorting { answer_all, put }
-import ./themes { Writing, rewrite }
+import ./points
+import ./scenes {
+  Scene, answer_all, ask_hine, hine_approves, put, requote, rewrite, shown_to_hine, tuna_quoted,
+  with_points,
+}
+import ./sorting
+import ./themes { Writing }
 
 with scenarios
-
-pub const tuna_quoted = "[…] we do not support another outfall […]"
-
-// Quotes Hine's first point, or changes that quotation.
-pub fn requote(scene: Scene, change: fn(edit Passage)) {
-  was = scene.staff.send(Server.sorting.list(scene.id))[0].passage
-  var passage = copy was
-  change(edit passage)
-  _ = scene.staff.send(Server.quoting.save(scene.id, 1, Edit.of(was, passage)))
-}
-
-// Answers every point, asks to quote Hine's first, and returns its theme's id.
-pub fn ask_hine(scene: Scene) -> Text {
-  water = answer_all(scene)
-  requote(scene, passage => {
-    passage = Passage {
-      lead_in: "One marae said:",
-      kept: keeping("........xxxxxx..."),
-      follow_on: "Others agreed.",
-    }
-  })
-
-  water
-}
-
-pub fn shown_to_hine(scene: Scene) -> Proposal {
-  scene.hine.send(Server.points.mine(scene.id))[0].quotation?.current else panic("it isn't quoted")
-}
-
-pub fn hine_approves(scene: Scene, credit: Str = "Hine") {
-  scene.hine.send(Server.approvals.approve(scene.id, 1, Seen.of(shown_to_hine(scene)), credit))
-}
-
-// Staff ask to quote the whole of a point that's in a theme.
-pub fn quote_whole(staff: TestClient, id: Str, number: Int) {
-  was = staff.send(Server.sorting.list(id))[number - 1].passage
-  _ = staff.send(Server.quoting.save(id, number, Edit.of(was, Passage {
-    ..was,
-    lead_in: "We heard:",
-  })))
-}
-
-pub fn answer_quotation(author: TestClient, id: Str, number: Int, consent: Consent) {
-  point = author.send(Server.points.one_of_mine(id, number))
-  seen = Seen.of(point.quotation?.current else panic("it isn't quoted"))
-  author.send(match consent {
-    :approved(credit) => Server.approvals.approve(id, number, seen, credit)
-    :declined(note) => Server.approvals.decline(id, number, seen, note)
-    :waiting => panic("that isn't an answer")
-  })
-}
-
-// The answer to each of a consultation's quotations, in the order of their points.
-pub fn consents(staff: TestClient, id: Str) -> List<Consent> {
-  staff.send(Server.sorting.list(id)).filter_map(point => point.quotation?.current.consent)
-}
-
-pub fn hine_declines(scene: Scene) {
-  scene.hine.send(Server.approvals.decline(scene.id, 1, Seen.of(shown_to_hine(scene)), ""))
-}
-
-pub fn unquote(scene: Scene) {
-  scene.staff.send(Server.quoting.remove(scene.id, 1, Seen.of(shown_to_hine(scene))))
-}
 
 test "the contributor is shown the quotation in its paragraph, under its heading" {
   play(() => {

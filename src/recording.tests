@@ -2,70 +2,21 @@ import calls { Edit }
 import tasks
 import test_tabs { BrowserTab, css }
 import server/scenarios { TestClient, anonymous, becomes_true, wait }
-import ./account { joined, signed_in }
-import ./confirming { correcting }
-import ./consultations { Details, march, river_plan }
+import ./clients { disable_as, id_of, signed_in }
+import ./confirming
+import ./consultations { Details }
 import ./main { play }
-import ./people { disable_as, id_of, invited }
 import ./people
-import ./points { Scene, raising }
-import ./publishing { try_to_publish }
-import ./quoting { quote_whole }
-import ./sorting { StaffPoint, put }
-import ./themes { rewrite }
+import ./points
 import ./report
+import ./scenes {
+  Scene, answer_under_water, at_hui, at_the_marae, correcting, link_as, march, put, quote_whole,
+  raising, record_for, record_to, recording_of, river_plan, said_by, seen_by_staff, try_to_publish,
+  tuna_gone,
+}
+import ./sorting
 
 with scenarios
-
-pub const tuna_gone = "The tuna are gone from our awa."
-pub const at_the_marae = "Hui at Te Puna Marae"
-
-// An open consultation with no points, whose staff member is the clerk.
-pub fn at_hui() -> Scene {
-  (clerk, _) = invited("clerk", :staff)
-  id = clerk.send(Server.consultations.open(river_plan()))
-  Scene { id, staff: clerk, hine: joined("Hine"), tama: joined("Tama") }
-}
-
-// What they said yesterday.
-pub fn said_by(speaker_name: Str, text: Str = tuna_gone) -> NewRecord {
-  day = Date.of(2027, 2, 28) else panic("February has that day")
-  NewRecord { text, speaker_name, speaks_for: "", occasion: at_the_marae, day }
-}
-
-pub fn recording_of(id: Str, heard: NewRecord) -> calls.ExportCall<Int> {
-  asked = river_plan()
-  Server.recording.record(
-    id,
-    Seen.of(Wording { title: asked.title, question: asked.question }),
-    heard,
-  )
-}
-
-pub fn record_for(scene: Scene, heard: NewRecord) -> Int {
-  scene.staff.send(recording_of(scene.id, heard))
-}
-
-// The clerk records it for this person's account.
-pub fn record_to(scene: Scene, name: Str, text: Str = tuna_gone) -> Int {
-  record_for(scene, NewRecord { ..said_by(name, text: text), account_id: id_of(scene.staff, name) })
-}
-
-pub fn link_as(staff: TestClient, id: Str, number: Int, name: Str) {
-  staff.send(Server.recording.link(id, number, id_of(staff, name)))
-}
-
-pub fn seen_by_staff(scene: Scene, number: Int) -> StaffPoint {
-  scene.staff.send(Server.sorting.list(scene.id))[number - 1]
-}
-
-// Puts these points under "Water", which has a response, and returns its id.
-pub fn answer_under_water(scene: Scene, numbers: [Int]) -> Text {
-  water = scene.staff.send(Server.themes.add(scene.id, "Water"))
-  rewrite(scene, water, writing => { writing.response = "We will not build it." })
-  for number in numbers { put(scene, number, :in_theme(water)) }
-  water
-}
 
 test "a record takes the next number, and can be sorted but not quoted" {
   play(() => {

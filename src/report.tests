@@ -1,18 +1,18 @@
 import calls { Seen }
 import test_tabs { BrowserTab, css, open_tab }
 import server/scenarios { anonymous, checkpoint, kill, start, wait }
-import ./account { joined, signed_in }
-import ./confirming { correcting }
-import ./consultations { river_plan }
+import ./clients { disable_as, id_of, joined, mail_to, signed_in }
+import ./confirming
+import ./consultations
 import ./main { play }
-import ./notices { mail_to }
-import ./people { disable_as, id_of }
-import ./points { Scene, drains, raising, with_points }
-import ./publishing { get_ready, try_to_publish }
-import ./quoting { answer_quotation, consents, hine_approves, quote_whole, tuna_quoted }
-import ./recording { answer_under_water, at_hui, record_for, record_to, said_by }
-import ./sorting { Placed, answer_all, put }
-import ./themes { rewrite }
+import ./points
+import ./scenes {
+  Scene, answer_all, answer_quotation, answer_under_water, at_hui, consents, correcting, drains,
+  get_ready, hine_approves, put, quote_whole, raising, record_for, record_to, rewrite, river_plan,
+  said_by, try_to_publish, tuna_quoted, with_points,
+}
+import ./sorting { Placed }
+import ./themes
 
 with scenarios, test_tabs
 

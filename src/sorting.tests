@@ -1,27 +1,11 @@
 import test_tabs { BrowserTab, css }
 import server/scenarios { wait }
 import ./main { play }
-import ./points { Scene, drains, parking, tuna, with_points }
-import ./quoting { ask_hine, unquote }
-import ./themes { rewrite }
+import ./points
+import ./scenes { answer_all, ask_hine, drains, parking, put, tuna, unquote, with_points }
+import ./themes
 
 with scenarios
-
-pub fn put(scene: Scene, number: Int, to: Place) {
-  point = scene.staff.send(Server.sorting.list(scene.id))[number - 1]
-  seen = Placed { number, place: point.place, is_reworded: point.record?.confirmation == :reworded }
-  scene.staff.send(Server.sorting.move(scene.id, Seen.of([seen]), to))
-}
-
-// Puts points 1 and 2 under a theme that has a response, sets point 3 aside, and returns the
-// theme's id.
-pub fn answer_all(scene: Scene) -> Text {
-  water = scene.staff.send(Server.themes.add(scene.id, "Water"))
-  for number in [1, 2] { put(scene, number, :in_theme(water)) }
-  put(scene, 3, :set_aside("Passed to the roading team."))
-  rewrite(scene, water, writing => { writing.response = "We will not build it." })
-  water
-}
 
 test "staff sort points into a theme, set one aside, and answer the rest" with test_tabs {
   play(() => {

@@ -1,20 +1,11 @@
 import test_tabs { css }
 import unicode
 import server/scenarios
+import ./clients { invited }
 import ./main { play }
-import ./people { invited }
-import ./points { Scene, with_points }
-import ./recording { record_for, said_by }
-import ./sorting { put }
+import ./scenes { Scene, put, record_for, rewrite, said_by, with_points }
 
 with scenarios
-
-pub fn rewrite(scene: Scene, theme_id: Str, change: fn(edit Writing)) {
-  was = scene.staff.send(Server.themes.one(scene.id, theme_id)).writing
-  var writing = copy was
-  change(edit writing)
-  _ = scene.staff.send(Server.themes.write(scene.id, theme_id, Edit.of(was, writing)))
-}
 
 test "staff add themes, respond to one and remove another" with test_tabs {
   play(() => {

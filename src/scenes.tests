@@ -1,0 +1,233 @@
+// Helpers that take a consultation through each of its stages.
+import calls { Edit, Seen }
+import time { Date }
+import server/scenarios { TestClient }
+import ../share/excerpt { keeping }
+import ./approvals
+import ./clients { id_of, invited, joined, signed_in }
+import ./confirming
+import ./consultations { Details, Wording }
+import ./paragraphs { Proposal }
+import ./points { NewPoint }
+import ./publishing
+import ./quoting
+import ./recording { NewRecord }
+import ./records { Consent, Passage, Place }
+import ./sorting { Placed, StaffPoint }
+import ./themes { Writing }
+
+// ## Opening a consultation, and raising points
+
+// A scene starts at 10 pm on 1 March 2027, New Zealand time.
+pub fn march(day: Int) -> Date { Date.of(2027, 3, day) else panic("March has no such day") }
+
+pub fn river_plan(last_day: Int = 12) -> Details {
+  Details {
+    title: "River plan",
+    question: "How should we care for the awa?",
+    last_day: march(last_day),
+  }
+}
+
+pub const tuna = "The tuna are gone from our awa, and we do not support another outfall at Te Puna."
+pub const drains = "Stormwater runs straight into the swimming hole."
+pub const parking = "Parking outside the kura is dangerous."
+
+// A consultation in which Hine has raised points 1 and 3, and Tama point 2.
+pub data Scene { id: Text, staff: TestClient, hine: TestClient, tama: TestClient }
+
+pub fn with_points() -> Scene {
+  staff = signed_in("admin")
+  id = staff.send(Server.consultations.open(river_plan()))
+  (hine, tama) = (joined("Hine"), joined("Tama"))
+  _ = hine.send(raising(id, tuna, speaks_for: "Te Puna Marae"))
+  _ = tama.send(raising(id, drains))
+  _ = hine.send(raising(id, parking))
+  Scene { id, staff, hine, tama }
+}
+
+pub fn raising(
+  id: Str,
+  text: Str,
+  speaks_for: Str = "",
+  asked: Details = river_plan(),
+) -> calls.ExportCall<Int> {
+  seen = Seen.of(Wording { title: asked.title, question: asked.question })
+  Server.points.raise(id, seen, NewPoint { text, speaks_for })
+}
+
+// ## Records
+
+pub const tuna_gone = "The tuna are gone from our awa."
+pub const at_the_marae = "Hui at Te Puna Marae"
+
+// An open consultation with no points, whose staff member is the clerk.
+pub fn at_hui() -> Scene {
+  (clerk, _) = invited("clerk", :staff)
+  id = clerk.send(Server.consultations.open(river_plan()))
+  Scene { id, staff: clerk, hine: joined("Hine"), tama: joined("Tama") }
+}
+
+// What they said yesterday.
+pub fn said_by(speaker_name: Str, text: Str = tuna_gone) -> NewRecord {
+  day = Date.of(2027, 2, 28) else panic("February has that day")
+  NewRecord { text, speaker_name, speaks_for: "", occasion: at_the_marae, day }
+}
+
+pub fn recording_of(id: Str, heard: NewRecord) -> calls.ExportCall<Int> {
+  asked = river_plan()
+  Server.recording.record(
+    id,
+    Seen.of(Wording { title: asked.title, question: asked.question }),
+    heard,
+  )
+}
+
+pub fn record_for(scene: Scene, heard: NewRecord) -> Int {
+  scene.staff.send(recording_of(scene.id, heard))
+}
+
+// The clerk records it for this person's account.
+pub fn record_to(scene: Scene, name: Str, text: Str = tuna_gone) -> Int {
+  record_for(scene, NewRecord { ..said_by(name, text: text), account_id: id_of(scene.staff, name) })
+}
+
+pub fn link_as(staff: TestClient, id: Str, number: Int, name: Str) {
+  staff.send(Server.recording.link(id, number, id_of(staff, name)))
+}
+
+pub fn correcting(
+  id: Str,
+  number: Int,
+  text: Str,
+  was: Str = tuna_gone,
+  speaks_for: Str = "",
+) -> calls.ExportCall<NewPoint> {
+  edited = Edit.of(NewPoint { text: was, speaks_for: "" }, NewPoint { text, speaks_for })
+  Server.confirming.correct(id, number, edited)
+}
+
+// ## Sorting and responding
+
+pub fn seen_by_staff(scene: Scene, number: Int) -> StaffPoint {
+  scene.staff.send(Server.sorting.list(scene.id))[number - 1]
+}
+
+pub fn put(scene: Scene, number: Int, to: Place) {
+  point = scene.staff.send(Server.sorting.list(scene.id))[number - 1]
+  seen = Placed { number, place: point.place, is_reworded: point.record?.confirmation == :reworded }
+  scene.staff.send(Server.sorting.move(scene.id, Seen.of([seen]), to))
+}
+
+pub fn rewrite(scene: Scene, theme_id: Str, change: fn(edit Writing)) {
+  was = scene.staff.send(Server.themes.one(scene.id, theme_id)).writing
+  var writing = copy was
+  change(edit writing)
+  _ = scene.staff.send(Server.themes.write(scene.id, theme_id, Edit.of(was, writing)))
+}
+
+// Puts these points under "Water", which has a response, and returns its id.
+pub fn answer_under_water(scene: Scene, numbers: [Int]) -> Text {
+  water = scene.staff.send(Server.themes.add(scene.id, "Water"))
+  rewrite(scene, water, writing => { writing.response = "We will not build it." })
+  for number in numbers { put(scene, number, :in_theme(water)) }
+  water
+}
+
+// Puts points 1 and 2 under a theme that has a response, sets point 3 aside, and returns the
+// theme's id.
+pub fn answer_all(scene: Scene) -> Text {
+  water = scene.staff.send(Server.themes.add(scene.id, "Water"))
+  for number in [1, 2] { put(scene, number, :in_theme(water)) }
+  put(scene, 3, :set_aside("Passed to the roading team."))
+  rewrite(scene, water, writing => { writing.response = "We will not build it." })
+  water
+}
+
+// ## Quoting
+
+pub const tuna_quoted = "[…] we do not support another outfall […]"
+
+// Quotes Hine's first point, or changes that quotation.
+pub fn requote(scene: Scene, change: fn(edit Passage)) {
+  was = scene.staff.send(Server.sorting.list(scene.id))[0].passage
+  var passage = copy was
+  change(edit passage)
+  _ = scene.staff.send(Server.quoting.save(scene.id, 1, Edit.of(was, passage)))
+}
+
+// Staff ask to quote the whole of a point that's in a theme.
+pub fn quote_whole(staff: TestClient, id: Str, number: Int) {
+  was = staff.send(Server.sorting.list(id))[number - 1].passage
+  _ = staff.send(Server.quoting.save(id, number, Edit.of(was, Passage {
+    ..was,
+    lead_in: "We heard:",
+  })))
+}
+
+pub fn unquote(scene: Scene) {
+  scene.staff.send(Server.quoting.remove(scene.id, 1, Seen.of(shown_to_hine(scene))))
+}
+
+// Answers every point, asks to quote Hine's first, and returns its theme's id.
+pub fn ask_hine(scene: Scene) -> Text {
+  water = answer_all(scene)
+  requote(scene, passage => {
+    passage = Passage {
+      lead_in: "One marae said:",
+      kept: keeping("........xxxxxx..."),
+      follow_on: "Others agreed.",
+    }
+  })
+
+  water
+}
+
+pub fn shown_to_hine(scene: Scene) -> Proposal {
+  scene.hine.send(Server.points.mine(scene.id))[0].quotation?.current else panic("it isn't quoted")
+}
+
+pub fn answer_quotation(author: TestClient, id: Str, number: Int, consent: Consent) {
+  point = author.send(Server.points.one_of_mine(id, number))
+  seen = Seen.of(point.quotation?.current else panic("it isn't quoted"))
+  author.send(match consent {
+    :approved(credit) => Server.approvals.approve(id, number, seen, credit)
+    :declined(note) => Server.approvals.decline(id, number, seen, note)
+    :waiting => panic("that isn't an answer")
+  })
+}
+
+pub fn hine_approves(scene: Scene, credit: Str = "Hine") {
+  scene.hine.send(Server.approvals.approve(scene.id, 1, Seen.of(shown_to_hine(scene)), credit))
+}
+
+pub fn hine_declines(scene: Scene) {
+  scene.hine.send(Server.approvals.decline(scene.id, 1, Seen.of(shown_to_hine(scene)), ""))
+}
+
+// The answer to each of a consultation's quotations, in the order of their points.
+pub fn consents(staff: TestClient, id: Str) -> List<Consent> {
+  staff.send(Server.sorting.list(id)).filter_map(point => point.quotation?.current.consent)
+}
+
+// ## Publishing
+
+// Does all that the report needs, and returns its one theme's id.
+pub fn get_ready(scene: Scene) -> Text {
+  water = ask_hine(scene)
+  hine_approves(scene)
+  scene.staff.send(Server.consultations.close_now(scene.id))
+  water
+}
+
+// The call that staff would make if they read the report now.
+pub fn publishing_call(scene: Scene) -> calls.ExportCall<()> {
+  version = scene.staff.send(Server.publishing.preview(scene.id)).version
+  Server.publishing.publish(scene.id, Seen.of(version))
+}
+
+// Returns why it was refused, or "" if it's now published.
+pub fn try_to_publish(scene: Scene) -> Text {
+  scene.staff.send(publishing_call(scene)) catch refusal { return refusal.message }
+  ""
+}
