@@ -16,8 +16,8 @@ import ./quoting
 import ./recording { NewRecord }
 import ./records { Passage }
 import ./scenes {
-  Scene, answer_all, ask_hine, correcting, drains, get_ready, hine_approves, march, parking, put,
-  raising, record_for, record_to, recording_of, requote, river_plan, said_by, shown_to_hine,
+  Scene, account_for_all, ask_hine, correcting, drains, get_ready, make_linked_record, make_record,
+  march, parking, put, quote, raising, recording_call, river_plan, said_by, set_consent, shown_to,
   try_to_publish, tuna, tuna_quoted, with_points,
 }
 import ./sorting { Placed }
@@ -152,7 +152,7 @@ test "only staff can read the draft response to someone else's point" with scena
   set_time_limit(5m)
   two_worlds.run(play, worlds => {
     scene = with_points()
-    _ = answer_all(scene)
+    _ = account_for_all(scene)
     roads = scene.staff.send(Server.themes.add(scene.id, "Roads"))
     put(scene, 3, :in_theme(roads))
     was = scene.staff.send(Server.themes.one(scene.id, roads)).writing
@@ -188,7 +188,7 @@ test "only staff can tell whether someone has approved a quotation in a draft" w
   two_worlds.run(play, worlds => {
     scene = with_points()
     _ = ask_hine(scene)
-    seen = Seen.of(shown_to_hine(scene))
+    seen = Seen.of(shown_to(scene, scene.hine))
     _ = worlds.secretly_either(
       owner: scene.hine,
       outsiders: [copy scene.tama, anonymous()],
@@ -216,8 +216,8 @@ test "only staff and its speaker can tell what a record says, or who said it, wh
     _ = worlds.secretly_either(
       owner: scene.staff,
       outsiders: [copy scene.tama, anonymous()],
-      () => scene.staff.post_call(recording_of(scene.id, hines)),
-      () => scene.staff.post_call(recording_of(scene.id, rewis)),
+      () => scene.staff.post_call(recording_call(scene.id, hines)),
+      () => scene.staff.post_call(recording_call(scene.id, rewis)),
     )
     pry_until_published(scene, 4)
   })
@@ -227,7 +227,7 @@ test "someone who has disowned a record can't tell what its speaker makes of it"
   set_time_limit(5m)
   two_worlds.run(play, worlds => {
     scene = with_points()
-    scene.tama.send(Server.confirming.disown(scene.id, record_to(scene, "Tama")))
+    scene.tama.send(Server.confirming.disown(scene.id, make_linked_record(scene, "Tama")))
     scene.staff.send(Server.recording.link(scene.id, 4, id_of(scene.staff, "Hine")))
     _ = worlds.secretly(
       owner: scene.hine,
@@ -266,7 +266,7 @@ fn meddle_with_point(contributor: TestClient, id: Str, number: Int) {
       outsider.post_call(Server.quoting.save(id, number, Edit.of(passage, passage))),
       outsider.post_call(Server.quoting.remove(id, number, guess)),
       outsider.post_call(Server.sorting.move_to_new_theme(id, unsorted, "Mine")),
-      outsider.post_call(recording_of(id, said_by("Rewi"))),
+      outsider.post_call(recording_call(id, said_by("Rewi"))),
       outsider.post_call(Server.recording.link(id, number, "")),
       outsider.post_call(Server.confirming.confirm(id, number)),
       outsider.post_call(correcting(id, number, "Mine")),
@@ -280,7 +280,7 @@ fn meddle_with_point(contributor: TestClient, id: Str, number: Int) {
 fn pry_until_published(scene: Scene, number: Int) {
   water = get_ready(scene)
   put(scene, number, :in_theme(water))
-  hine_approves(scene, credit: "")
+  set_consent(scene, scene.hine, :approved(""))
   meddle_with_point(scene.tama, scene.id, number)
   expect try_to_publish(scene) == ""
   pry(scene.tama, scene.id, number)
@@ -337,13 +337,15 @@ fn raise_and_answer(staff: TestClient, contributor: TestClient, name: Str) {
   _ = contributor.send(raising(id, "What {name} thinks"))
   scene = Scene { id, staff, hine: contributor, tama: anonymous() }
   put(scene, 1, :in_theme(staff.send(Server.themes.add(id, "Water"))))
-  requote(scene, passage => {
+  quote(scene, 1, passage => {
     passage.lead_in = "As {name} said:"
     passage.kept[0] = false
   })
 
-  contributor.send(Server.approvals.decline(id, 1, Seen.of(shown_to_hine(scene)), "Not {name}"))
-  hine_approves(scene, credit: name)
+  contributor.send(
+    Server.approvals.decline(id, 1, Seen.of(shown_to(scene, scene.hine)), "Not {name}")
+  )
+  set_consent(scene, scene.hine, :approved(name))
 
   // The test can't make up this call, whose arguments have to agree with a saved theme.
   spare = themes.Writing { title: "Spare", summary: "", response: "" }
@@ -358,7 +360,7 @@ fn leave_waiting(staff: TestClient, contributor: TestClient, name: Str) {
   _ = contributor.send(raising(id, "What else {name} thinks"))
   scene = Scene { id, staff, hine: contributor, tama: anonymous() }
   put(scene, 1, :in_theme(staff.send(Server.themes.add(id, "Water"))))
-  requote(scene, passage => { passage.lead_in = "As {name} added:" })
+  quote(scene, 1, passage => { passage.lead_in = "As {name} added:" })
 }
 
 // Has a contributor give each answer to a record, and leaves one to answer and one to link.
@@ -366,8 +368,8 @@ fn answer_records(staff: TestClient, contributor: TestClient, name: Str) {
   id = staff.send(Server.consultations.open(river_plan()))
   scene = Scene { id, staff, hine: contributor, tama: anonymous() }
   said = "What {name} said"
-  for _ in 1..=3 { _ = record_to(scene, name, text: said) }
-  for _ in 4..=5 { _ = record_for(scene, said_by(name, text: said)) }
+  for _ in 1..=3 { _ = make_linked_record(scene, name, text: said) }
+  for _ in 4..=5 { _ = make_record(scene, said_by(name, text: said)) }
   staff.send(Server.recording.link(id, 4, id_of(staff, name)))
   contributor.send(Server.confirming.confirm(id, 1))
   _ = contributor.send(correcting(id, 2, "What {name} meant", was: said))

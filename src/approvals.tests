@@ -9,10 +9,9 @@ import ./pressing {
 }
 import ./records { Consent }
 import ./scenes {
-  Scene, answer_quotation, ask_hine, consents, hine_approves, hine_declines, put, quote_whole,
-  requote, rewrite, shown_to_hine, try_to_publish, tuna_quoted, unquote, with_points,
+  Scene, answer_points, ask_hine, consents, quote, rewrite, set_consent, shown_to, try_to_publish,
+  tuna_quoted, unquote, with_points,
 }
-import ./themes
 
 with scenarios, test_tabs
 
@@ -35,7 +34,7 @@ test "a contributor reads the paragraph, approves it unnamed, and then changes t
     tab.type("Name me as", "")
     expect tab.texts(css(".credit")) == ["(a contributor)"]
     tab.click("Approve")
-    expect shown_to_hine(scene).consent == :approved("")
+    expect shown_to(scene, scene.hine).consent == :approved("")
     expect tab.count(css("nav .badge")) == 0
 
     tab.type("Tell staff why (optional)", "Keep the tuna in.")
@@ -50,8 +49,8 @@ test "after a change, a contributor is shown what changed, and keeps the name th
   play(() => {
     scene = with_points()
     _ = ask_hine(scene)
-    hine_approves(scene, credit: credit)
-    requote(scene, passage => { passage.follow_on = "Nobody agreed." })
+    set_consent(scene, scene.hine, :approved(credit))
+    quote(scene, 1, passage => { passage.follow_on = "Nobody agreed." })
     tab = scene.hine.open_tab("/my-points/{scene.id}/1")
     expect tab.is_visible("Changed, so needs approval again")
     expect tab.has_text(css(".card del"), "Others") and tab.has_text(css(".card ins"), "Nobody")
@@ -65,11 +64,9 @@ test "a contributor approves under the summary, and is asked again when it chang
     Scene { id, staff, hine, tama } = scene
     water = ask_hine(scene)
     rewrite(scene, water, writing => { writing.summary = "Most opposed the outfall." })
-    drains = staff.send(Server.themes.add(id, "Drains"))
-    rewrite(scene, drains, writing => { writing.response = "We will fix them." })
-    put(scene, 2, :in_theme(drains))
-    quote_whole(staff, id, 2)
-    answer_quotation(tama, id, 2, :approved("Tama"))
+    _ = answer_points(scene, [2], title: "Drains", response: "We will fix them.")
+    quote(scene, 2)
+    set_consent(scene, tama, :approved("Tama"), number: 2)
     staff.send(Server.consultations.close_now(id))
 
     tab = hine.open_tab("/my-points/{id}/1")
@@ -98,11 +95,16 @@ test "someone who chose not to be named isn't named when they're asked afresh" {
   play(() => {
     scene = with_points()
     _ = ask_hine(scene)
-    hine_approves(scene, credit: "")
-    if each(true, false) { hine_declines(scene) } else { unquote(scene) }
-    requote(scene, passage => { passage.lead_in = "We heard:" })
+    set_consent(scene, scene.hine, :approved(""))
+    if each(true, false) {
+      set_consent(scene, scene.hine, :declined(""))
+    } else {
+      unquote(scene, 1)
+    }
+
+    quote(scene, 1, passage => { passage.lead_in = "We heard:" })
     scene.hine.open_tab("/my-points/{scene.id}/1").click("Approve")
-    expect shown_to_hine(scene).consent == :approved("")
+    expect shown_to(scene, scene.hine).consent == :approved("")
   })
 }
 
@@ -114,16 +116,16 @@ type NewWording = Step where it is :reword | :retitle | :sum_up | :quote_afresh
 // `turn` makes each new wording differ from those before it.
 fn take_step(scene: Scene, theme_id: Str, step: Step, turn: Int) {
   match step {
-    :approve_unnamed => hine_approves(scene, credit: "")
-    :approve_as_kuia => hine_approves(scene, credit: "A kuia")
-    :decline => hine_declines(scene)
-    :reword => requote(scene, passage => { passage.lead_in = "Lead-in {turn}" })
+    :approve_unnamed => set_consent(scene, scene.hine, :approved(""))
+    :approve_as_kuia => set_consent(scene, scene.hine, :approved("A kuia"))
+    :decline => set_consent(scene, scene.hine, :declined(""))
+    :reword => quote(scene, 1, passage => { passage.lead_in = "Lead-in {turn}" })
     :retitle => rewrite(scene, theme_id, writing => { writing.title = "Heading {turn}" })
     :sum_up => rewrite(scene, theme_id, writing => { writing.summary = "Summary {turn}" })
     :quote_afresh => {
-      unquote(scene)
+      unquote(scene, 1)
       wait(5s)
-      requote(scene, passage => { passage.lead_in = "Lead-in {turn}" })
+      quote(scene, 1, passage => { passage.lead_in = "Lead-in {turn}" })
     }
   }
 
@@ -137,10 +139,10 @@ test "the form never offers a name other than the one that was last chosen" (ste
     water = ask_hine(scene)
     tab = scene.hine.open_tab("/my-points/{scene.id}/1")
     var chosen = ""
-    hine_approves(scene, credit: chosen)
+    set_consent(scene, scene.hine, :approved(chosen))
     for turn, step in steps {
       take_step(scene, water, step, turn)
-      if shown_to_hine(scene).consent is :approved(credit) {
+      if shown_to(scene, scene.hine).consent is :approved(credit) {
         chosen = credit
       } else {
         expect tab.value("Name me as") == chosen or tab.value("Name me as") == ""
@@ -181,10 +183,10 @@ test "one press never approves wording that came with the reply to her own answe
 
 fn expect_stopped_once(scene: Scene, tab: BrowserTab) {
   tab.click("Approve")
-  expect shown_to_hine(scene).consent is :waiting
+  expect shown_to(scene, scene.hine).consent is :waiting
   expect tab.has_text(css("body"), "has changed since")
   tab.click("Approve")
-  expect shown_to_hine(scene).consent is :approved(_)
+  expect shown_to(scene, scene.hine).consent is :approved(_)
 }
 
 test "Approve is stopped once if the paragraph changes while it's being read" {
@@ -192,14 +194,10 @@ test "Approve is stopped once if the paragraph changes while it's being read" {
     scene = with_points()
     _ = ask_hine(scene)
     tab = scene.hine.open_tab("/my-points/{scene.id}/1")
-    requote(scene, passage => { passage.kept[10] = false })
+    quote(scene, 1, passage => { passage.kept[10] = false })
     wait(5s)
     expect tab.texts(css(".quoted")) == ["“[…] we do […] support another outfall […]”"]
-    tab.click("Approve")
-    expect tab.has_text(css("body"), "has changed since")
-    expect shown_to_hine(scene).consent is :waiting
-    tab.click("Approve")
-    expect shown_to_hine(scene).consent is :approved(_)
+    expect_stopped_once(scene, tab)
   })
 }
 
@@ -208,15 +206,11 @@ test "Approve is stopped once if the summary changes, and the old summary can't 
     scene = with_points()
     water = ask_hine(scene)
     tab = scene.hine.open_tab("/my-points/{scene.id}/1")
-    stale = Server.approvals.approve(scene.id, 1, Seen.of(shown_to_hine(scene)), "")
+    stale = Server.approvals.approve(scene.id, 1, Seen.of(shown_to(scene, scene.hine)), "")
     rewrite(scene, water, writing => { writing.summary = "A few opposed the outfall." })
     wait(5s)
-    tab.click("Approve")
-    expect tab.has_text(css("body"), "has changed since")
     expect scene.hine.send(stale) fails e and e.message.contains("changed since you read it")
-    expect shown_to_hine(scene).consent is :waiting
-    tab.click("Approve")
-    expect shown_to_hine(scene).consent is :approved(_)
+    expect_stopped_once(scene, tab)
   })
 }
 
@@ -225,15 +219,11 @@ test "Approve is stopped once if the quotation is removed and replaced while it'
     scene = with_points()
     _ = ask_hine(scene)
     tab = scene.hine.open_tab("/my-points/{scene.id}/1")
-    unquote(scene)
+    unquote(scene, 1)
     wait(1m)
-    requote(scene, passage => { passage.lead_in = "Only one marae said:" })
+    quote(scene, 1, passage => { passage.lead_in = "Only one marae said:" })
     wait(5s)
-    tab.click("Approve")
-    expect shown_to_hine(scene).consent is :waiting
-    expect tab.has_text(css("body"), "has changed since")
-    tab.click("Approve")
-    expect shown_to_hine(scene).consent is :approved(_)
+    expect_stopped_once(scene, tab)
   })
 }
 
@@ -241,11 +231,11 @@ test "Approve is stopped once if a quotation that she'd approved is replaced whi
   play(() => {
     scene = with_points()
     _ = ask_hine(scene)
-    hine_approves(scene)
+    set_consent(scene, scene.hine, :approved("Hine"))
     tab = scene.hine.open_tab("/my-points/{scene.id}/1")
-    unquote(scene)
+    unquote(scene, 1)
     wait(each(0s, 1m))
-    requote(scene, passage => { passage.lead_in = "A crank said" })
+    quote(scene, 1, passage => { passage.lead_in = "A crank said" })
     wait(5s)
     expect_stopped_once(scene, tab)
   })
@@ -258,13 +248,13 @@ test "an approval that's overtaken by an edit is refused, and the next goes ahea
     tab = scene.hine.open_tab("/my-points/{scene.id}/1")
     tab.set_network(:late_request(2s))
     tab.click("Approve")
-    requote(scene, passage => { passage.lead_in = "Only one marae said:" })
+    quote(scene, 1, passage => { passage.lead_in = "Only one marae said:" })
     wait(10s)
     expect tab.has_text(css("body"), "This has changed since you read it.")
-    expect shown_to_hine(scene).consent is :waiting
+    expect shown_to(scene, scene.hine).consent is :waiting
     tab.set_network(:ok)
     tab.click("Approve")
-    expect shown_to_hine(scene).consent is :approved(_)
+    expect shown_to(scene, scene.hine).consent is :approved(_)
   })
 }
 
@@ -287,13 +277,13 @@ test "a quotation stays declined, with its note, however often Decline's spot is
     scene = with_points()
     _ = ask_hine(scene)
     scene.staff.send(Server.consultations.close_now(scene.id))
-    if each(false, true) { hine_approves(scene) }
+    if each(false, true) { set_consent(scene, scene.hine, :approved("Hine")) }
     tab = scene.hine.open_tab("/my-points/{scene.id}/1")
     (width, height) = screen_sizes[each(0..3)]
     tab.resize(width, height)
     tab.type("Tell staff why (optional)", refusal)
     press_repeatedly(tab, "Decline", 3, gap: each(600ms, 1s, 3s))
-    expect shown_to_hine(scene).consent == :declined(refusal)
+    expect shown_to(scene, scene.hine).consent == :declined(refusal)
     expect try_to_publish(scene) == "The quotation from point 1 hasn't been approved."
   })
 }
@@ -307,12 +297,12 @@ test "approving a quotation that stands declined asks first" {
     tab.click("Decline")
     tab.type("Name me as", "Hine")
     tab.click("Approve")
-    expect shown_to_hine(scene).consent == :declined(refusal)
+    expect shown_to(scene, scene.hine).consent == :declined(refusal)
     tab.click("Cancel")
-    expect shown_to_hine(scene).consent == :declined(refusal)
+    expect shown_to(scene, scene.hine).consent == :declined(refusal)
     tab.click("Approve")
     tab.click("Approve it")
-    expect shown_to_hine(scene).consent == :approved("Hine")
+    expect shown_to(scene, scene.hine).consent == :approved("Hine")
   })
 }
 
@@ -320,7 +310,7 @@ test "an approval is stopped if the paragraph changes while she's asked whether 
   play(() => {
     scene = with_points()
     water = ask_hine(scene)
-    hine_declines(scene)
+    set_consent(scene, scene.hine, :declined(""))
     tab = scene.hine.open_tab("/my-points/{scene.id}/1")
     tab.click("Approve")
     step = each(Step.reword, :quote_afresh)
@@ -328,7 +318,7 @@ test "an approval is stopped if the paragraph changes while she's asked whether 
 
     // The question goes when its quotation is removed.
     tab.click(if step is :reword { "Approve it" } else { "Approve" })
-    expect shown_to_hine(scene).consent is :waiting
+    expect shown_to(scene, scene.hine).consent is :waiting
     expect tab.has_text(css("body"), "has changed since")
   })
 }
@@ -353,11 +343,11 @@ test "whichever answer is given, and whatever came before, pressing again leaves
     press_repeatedly(tab, button, 1)
     if tab.is_visible(accepting_button()) { press_repeatedly(tab, accepting_button(), 1) }
     for _ in 0..3 {
-      expect shown_to_hine(scene).consent == answer
+      expect shown_to(scene, scene.hine).consent == answer
       press_again(tab)
     }
 
-    expect shown_to_hine(scene).consent == answer
+    expect shown_to(scene, scene.hine).consent == answer
   })
 }
 

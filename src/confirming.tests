@@ -10,8 +10,8 @@ import ./points
 import ./publishing
 import ./recording { NewRecord }
 import ./scenes {
-  Scene, answer_under_water, at_hui, consents, correcting, link_as, quote_whole, raising,
-  record_for, record_to, said_by, seen_by_staff, try_to_publish, tuna_gone,
+  Scene, answer_points, at_hui, consents, correcting, link_as, make_linked_record, make_record,
+  quote, raising, said_by, seen_by_staff, try_to_publish, tuna_gone,
 }
 import ./sorting { Placed }
 
@@ -32,8 +32,8 @@ test "only its speaker answers a record, and it can then be quoted where it is" 
     scene = at_hui()
     Scene { id, staff, hine, tama } = scene
     _ = tama.send(raising(id, "Plant the banks."))
-    _ = answer_under_water(scene, [record_to(scene, "Hine")])
-    expect quote_whole(staff, id, 2) fails e and e.message.contains("has confirmed it")
+    _ = answer_points(scene, [make_linked_record(scene, "Hine")])
+    expect quote(scene, 2) fails e and e.message.contains("has confirmed it")
     for other in [copy staff, signed_in("admin"), copy tama] {
       expect_no_answer(other, id, 2, "You haven't raised a point with that number.")
       expect other.send(Server.points.withdraw(id, 2)) fails e and e.kind is :not_found
@@ -43,7 +43,7 @@ test "only its speaker answers a record, and it can then be quoted where it is" 
     hine.send(Server.confirming.confirm(id, 2))
     expect seen_by_staff(scene, 2).theme_title == "Water"
     expect_no_answer(hine, id, 2, "isn't waiting for you")
-    quote_whole(staff, id, 2)
+    quote(scene, 2)
     expect consents(staff, id) == [:waiting]
   })
 }
@@ -52,7 +52,7 @@ test "corrected words replace the recorded ones, and have to be sorted again" {
   play(() => {
     scene = at_hui()
     Scene { id, staff, hine, .. } = scene
-    _ = answer_under_water(scene, [record_to(scene, "Hine", text: support)])
+    _ = answer_points(scene, [make_linked_record(scene, "Hine", text: support)])
     staff.send(Server.consultations.close_now(id))
     expect staff.send(Server.publishing.preview(id)).is_ready
 
@@ -75,7 +75,7 @@ test "corrected words replace the recorded ones, and have to be sorted again" {
 test "correcting only whom it speaks for confirms a record, and keeps its theme" {
   play(() => {
     scene = at_hui()
-    _ = answer_under_water(scene, [record_to(scene, "Hine")])
+    _ = answer_points(scene, [make_linked_record(scene, "Hine")])
     _ = scene.hine.send(correcting(scene.id, 1, tuna_gone, speaks_for: "Ngāti Awa"))
     point = seen_by_staff(scene, 1)
     expect (point.speaks_for, point.theme_title, point.record?.confirmation)
@@ -86,8 +86,8 @@ test "correcting only whom it speaks for confirms a record, and keeps its theme"
 test "a move that was decided on the old words doesn't sort the corrected ones" {
   play(() => {
     scene = at_hui()
-    _ = record_to(scene, "Hine", text: support)
-    water = answer_under_water(scene, [])
+    _ = make_linked_record(scene, "Hine", text: support)
+    water = answer_points(scene, [])
     _ = scene.hine.send(correcting(scene.id, 1, oppose, was: support))
     ticked = Placed { number: 1, place: :unsorted }
     expect scene.staff.send(
@@ -102,7 +102,7 @@ test "a disowned record keeps its place, and can be linked to anyone else" {
   play(() => {
     (scene, admin) = (at_hui(), signed_in("admin"))
     Scene { id, hine, tama, .. } = scene
-    _ = answer_under_water(scene, [record_to(scene, "Tama")])
+    _ = answer_points(scene, [make_linked_record(scene, "Tama")])
     tama.send(Server.confirming.disown(id, 1))
     expect tama.send(Server.points.all_mine()).is_empty()
     expect tama.send(Server.points.one_of_mine(id, 1)) fails e and e.kind is :not_found
@@ -129,7 +129,7 @@ test "a disowned record keeps its place, and can be linked to anyone else" {
 test "a record that its speaker has withdrawn has no details, and takes no other answer" {
   play(() => {
     scene = at_hui()
-    scene.hine.send(Server.points.withdraw(scene.id, record_to(scene, "Hine")))
+    scene.hine.send(Server.points.withdraw(scene.id, make_linked_record(scene, "Hine")))
     point = seen_by_staff(scene, 1)
     expect (point.text, point.author) == ("", "") and point.record is none
     expect_no_answer(scene.hine, scene.id, 1, "isn't waiting for you")
@@ -142,10 +142,10 @@ test "a record isn't part of anyone's 500" {
     scene = at_hui()
     Scene { id, hine, .. } = scene
     for count in 0..499 { _ = hine.send(raising(id, "Point {count}")) }
-    hine.send(Server.confirming.confirm(id, record_to(scene, "Hine")))
+    hine.send(Server.confirming.confirm(id, make_linked_record(scene, "Hine")))
     expect hine.send(raising(id, "The last")) == 501
     expect hine.send(raising(id, "One more")) fails e and e.message.contains("raised 500 points")
-    hine.send(Server.confirming.confirm(id, record_to(scene, "Hine")))
+    hine.send(Server.confirming.confirm(id, make_linked_record(scene, "Hine")))
   })
 }
 
@@ -153,7 +153,7 @@ test "if a correction races with publishing, just one of them succeeds" {
   play(() => {
     scene = at_hui()
     Scene { id, staff, hine, .. } = scene
-    _ = answer_under_water(scene, [record_to(scene, "Hine")])
+    _ = answer_points(scene, [make_linked_record(scene, "Hine")])
     staff.send(Server.consultations.close_now(id))
     version = staff.send(Server.publishing.preview(id)).version
     simulate(only: [], () => {
@@ -176,7 +176,7 @@ test "a speaker finds a record among their things to answer, and confirms it" wi
   play(() => {
     scene = at_hui()
     _ = scene.tama.send(raising(scene.id, "Plant the banks."))
-    _ = answer_under_water(scene, [record_to(scene, "Hine")])
+    _ = answer_points(scene, [make_linked_record(scene, "Hine")])
     for other in [copy scene.tama, anonymous()] {
       for path in ["/my-points", "/consultations/{scene.id}", "/my-points/{scene.id}/2/record"] {
         screen = other.open_tab(path).screen()
@@ -202,7 +202,7 @@ test "a speaker finds a record among their things to answer, and confirms it" wi
 test "a speaker corrects a record, once whatever the network does" with test_tabs {
   play(() => {
     scene = at_hui()
-    _ = answer_under_water(scene, [record_to(scene, "Hine", text: support)])
+    _ = answer_points(scene, [make_linked_record(scene, "Hine", text: support)])
     tab = scene.hine.open_tab("/consultations/{scene.id}")
     tab.click("Answer the record of point 1")
     tab.click("Correct it")
@@ -220,7 +220,7 @@ test "a speaker corrects a record, once whatever the network does" with test_tab
 test "a speaker says that it wasn't them, or withdraws it, and it has gone" with test_tabs {
   play(() => {
     scene = at_hui()
-    path = "/my-points/{scene.id}/{record_to(scene, "Tama")}/record"
+    path = "/my-points/{scene.id}/{make_linked_record(scene, "Tama")}/record"
     tab = scene.tama.open_tab(path)
     if each(true, false) {
       tab.click("This wasn't me")
@@ -240,7 +240,7 @@ test "a speaker says that it wasn't them, or withdraws it, and it has gone" with
 test "once the report is out, a record can be read but is no longer to answer" with test_tabs {
   play(() => {
     scene = at_hui()
-    _ = answer_under_water(scene, [record_to(scene, "Hine")])
+    _ = answer_points(scene, [make_linked_record(scene, "Hine")])
     scene.staff.send(Server.consultations.close_now(scene.id))
     expect try_to_publish(scene) == ""
     expect_no_answer(scene.hine, scene.id, 1, "has been published")
@@ -270,7 +270,7 @@ test "someone with another's record is warned before they erase it, and can diso
   play(() => {
     scene = at_hui()
     koros = NewRecord { ..said_by("Koro"), account_id: id_of(scene.staff, "Tama") }
-    _ = answer_under_water(scene, [record_for(scene, koros), record_for(scene, koros)])
+    _ = answer_points(scene, [make_record(scene, koros), make_record(scene, koros)])
     recorded = seen_by_staff(scene, 1)
     tab = scene.tama.open_tab("/my-points")
     tab.click("Withdraw point 1")
@@ -299,7 +299,12 @@ test "on every screen, Withdraw calls a point theirs only if they raised or conf
   play(() => {
     scene = at_hui()
     Scene { id, hine, .. } = scene
-    _ = if origin is :raised { hine.send(raising(id, tuna_gone)) } else { record_to(scene, "Hine") }
+    _ = if origin is :raised {
+      hine.send(raising(id, tuna_gone))
+    } else {
+      make_linked_record(scene, "Hine")
+    }
+
     if origin is :confirmed { hine.send(Server.confirming.confirm(id, 1)) }
     if origin is :corrected { _ = hine.send(correcting(id, 1, oppose)) }
     path = each("/my-points", "/consultations/{id}", "/my-points/{id}/1/record")

@@ -8,9 +8,9 @@ import ./people
 import ./points
 import ./reset
 import ./scenes {
-  Scene, answer_under_water, ask_hine, at_hui, consents, get_ready, hine_approves, link_as,
-  quote_whole, record_for, record_to, requote, rewrite, river_plan, said_by, seen_by_staff,
-  shown_to_hine, try_to_publish, with_points,
+  Scene, answer_points, ask_hine, at_hui, consents, get_ready, link_as, make_linked_record,
+  make_record, quote, rewrite, river_plan, said_by, seen_by_staff, set_consent, shown_to,
+  try_to_publish, with_points,
 }
 
 with scenarios
@@ -19,14 +19,14 @@ test "a contributor is mailed a link when they're asked, and again if their answ
   play(() => {
     (scene, since) = (with_points(), checkpoint())
     water = ask_hine(scene)
-    requote(scene, passage => { passage.follow_on = "" })
+    quote(scene, 1, passage => { passage.follow_on = "" })
     mails = mail_to("Hine", since)
     expect mails.size == 1 and mails[0].contains("https://app.example/my-points/{scene.id}/1")
     expect not mails[0].contains("outfall")
 
-    hine_approves(scene)
-    requote(scene, passage => { passage.follow_on = "Many agreed." })
-    hine_approves(scene)
+    set_consent(scene, scene.hine, :approved("Hine"))
+    quote(scene, 1, passage => { passage.follow_on = "Many agreed." })
+    set_consent(scene, scene.hine, :approved("Hine"))
     rewrite(scene, water, writing => { writing.title = "Wai" })
     expect mail_to("Hine", since).size == 3 and mail_to("Tama", since).is_empty()
   })
@@ -37,12 +37,13 @@ test "nobody is mailed about a new response, or a theme that's saved unchanged" 
     scene = with_points()
     water = ask_hine(scene)
     rewrite(scene, water, writing => { writing.summary = "Most opposed the outfall." })
-    hine_approves(scene)
+    set_consent(scene, scene.hine, :approved("Hine"))
     wait(20s)
     since = checkpoint()
     rewrite(scene, water, writing => { writing.response = "We will fence it." })
     rewrite(scene, water, _ => {})
-    expect mail_to("Hine", since).is_empty() and shown_to_hine(scene).consent == :approved("Hine")
+    expect mail_to("Hine", since).is_empty()
+      and shown_to(scene, scene.hine).consent == :approved("Hine")
   })
 }
 
@@ -65,8 +66,8 @@ test "each contributor is told once that the report is out" {
 test "a speaker is mailed one link when a record is linked to them, then or later" {
   play(() => {
     (scene, since) = (at_hui(), checkpoint())
-    _ = record_to(scene, "Hine")
-    _ = record_for(scene, said_by("Tama"))
+    _ = make_linked_record(scene, "Hine")
+    _ = make_record(scene, said_by("Tama"))
     expect mail_to("Tama", since).is_empty()
     link_as(scene.staff, scene.id, 2, "Tama")
     for (name, number) in [("Hine", 1), ("Tama", 2)] {
@@ -83,7 +84,7 @@ test "an invited speaker is mailed too, and confirms once they've chosen a passw
     (scene, since) = (at_hui(), checkpoint())
     scene.staff.send(Server.people.invite("rewi", "rewi@example.com", :contributor))
     code = mailed_code("rewi", since)
-    _ = record_to(scene, "rewi")
+    _ = make_linked_record(scene, "rewi")
     expect mail_to("rewi", since).count(text => text.contains("/1/record")) == 1
     anonymous().send(Server.reset.set_password(code, "a-password"))
     signed_in("rewi").send(Server.confirming.confirm(scene.id, 1))
@@ -95,15 +96,15 @@ test "disabling leaves a confirmation standing, and enabling mails what's left t
   play(() => {
     scene = at_hui()
     Scene { id, staff, hine, .. } = scene
-    for _ in 1..=3 { _ = record_to(scene, "Hine") }
-    _ = answer_under_water(scene, [1])
+    for _ in 1..=3 { _ = make_linked_record(scene, "Hine") }
+    _ = answer_points(scene, [1])
     hine.send(Server.confirming.confirm(id, 1))
     hine.send(Server.points.withdraw(id, 3))
-    quote_whole(staff, id, 1)
-    hine_approves(scene)
+    quote(scene, 1)
+    set_consent(scene, scene.hine, :approved("Hine"))
 
     published = Scene { ..scene, id: staff.send(Server.consultations.open(river_plan())) }
-    _ = answer_under_water(published, [record_to(published, "Hine")])
+    _ = answer_points(published, [make_linked_record(published, "Hine")])
     staff.send(Server.consultations.close_now(published.id))
     wait(20s)
     since = checkpoint()
@@ -131,7 +132,7 @@ test "a link that's still queued isn't mailed to a disabled account" {
   play(() => {
     scene = at_hui()
     scenarios.set_peer("smtp", :down)
-    _ = record_to(scene, "Hine")
+    _ = make_linked_record(scene, "Hine")
     wait(5s)
     disable_as(scene.staff, id_of(scene.staff, "Hine"))
     scenarios.set_peer("smtp", :ok)
@@ -146,7 +147,7 @@ test "a link that's still queued isn't mailed to a disabled account" {
 test "a speaker who hasn't confirmed isn't told that the report is out" {
   play(() => {
     scene = at_hui()
-    _ = answer_under_water(scene, [record_to(scene, "Hine")])
+    _ = answer_points(scene, [make_linked_record(scene, "Hine")])
     scene.staff.send(Server.consultations.close_now(scene.id))
     wait(20s)
     since = checkpoint()
@@ -158,7 +159,10 @@ test "a speaker who hasn't confirmed isn't told that the report is out" {
 test "a speaker who has confirmed is told that the report is out" {
   play(() => {
     scene = at_hui()
-    _ = answer_under_water(scene, [record_to(scene, "Hine"), record_for(scene, said_by("Rewi"))])
+    _ = answer_points(scene, [
+      make_linked_record(scene, "Hine"),
+      make_record(scene, said_by("Rewi")),
+    ])
     scene.hine.send(Server.confirming.confirm(scene.id, 1))
     scene.staff.send(Server.consultations.close_now(scene.id))
     wait(20s)

@@ -6,8 +6,8 @@ import ./consultations { Details }
 import ./main { play }
 import ./recording { NewRecord }
 import ./scenes {
-  Scene, answer_all, ask_hine, at_hui, hine_approves, put, quote_whole, raising, record_for,
-  requote, rewrite, river_plan, said_by, try_to_publish, tuna, with_points,
+  Scene, account_for_all, ask_hine, at_hui, make_record, put, quote, raising, rewrite, river_plan,
+  said_by, set_consent, try_to_publish, tuna, with_points,
 }
 import ./sorting
 import ./themes
@@ -22,8 +22,8 @@ test "staff can't paste a point into any of the report's own text" {
     expect scene.staff.send(Server.themes.add(scene.id, tuna)) fails e and e.message == refusal
     expect rewrite(scene, water, it => { it.summary = tuna }) fails e and e.message == refusal
     expect rewrite(scene, water, it => { it.response = tuna }) fails e and e.message == refusal
-    expect requote(scene, it => { it.lead_in = tuna }) fails e and e.message == refusal
-    expect requote(scene, it => { it.follow_on = tuna }) fails e and e.message == refusal
+    expect quote(scene, 1, it => { it.lead_in = tuna }) fails e and e.message == refusal
+    expect quote(scene, 1, it => { it.follow_on = tuna }) fails e and e.message == refusal
     expect put(scene, 2, :set_aside(tuna)) fails e and e.message == refusal
   })
 }
@@ -31,7 +31,7 @@ test "staff can't paste a point into any of the report's own text" {
 test "a contributor who repeats a draft response doesn't stop staff from editing it" {
   play(() => {
     scene = with_points()
-    water = answer_all(scene)
+    water = account_for_all(scene)
     response = "The council will end the discharge to the river before the end of 2032."
     rewrite(scene, water, it => { it.response = response })
     _ = scene.tama.send(raising(scene.id, "{response} That's too slow."))
@@ -84,7 +84,7 @@ fn coast_desk(people: Scene) -> Desk {
 
   theme_id = scene.staff.send(Server.themes.add(scene.id, "Dunes"))
   put(scene, 1, :in_theme(theme_id))
-  quote_whole(scene.staff, scene.id, 1)
+  quote(scene, 1)
   Desk { scene, theme_id, unanswered_id: scene.staff.send(Server.consultations.open(coast_plan())) }
 }
 
@@ -105,8 +105,8 @@ fn Desk.save(self, slot: Slot, text: Str) {
     :heading => rewrite(@scene, @theme_id, it => { it.title = text })
     :summary => rewrite(@scene, @theme_id, it => { it.summary = text })
     :response => rewrite(@scene, @theme_id, it => { it.response = text })
-    :lead_in => requote(@scene, it => { it.lead_in = text })
-    :follow_on => requote(@scene, it => { it.follow_on = text })
+    :lead_in => quote(@scene, 1, it => { it.lead_in = text })
+    :follow_on => quote(@scene, 1, it => { it.follow_on = text })
     :reason => put(@scene, 2, :set_aside(text))
   }
 }
@@ -119,8 +119,8 @@ fn with_urupa() -> Scene {
   theme_id = river.staff.send(Server.themes.add(river.id, "Wāhi tapu"))
   rewrite(river, theme_id, it => { it.response = "We will protect it." })
   put(river, 1, :in_theme(theme_id))
-  quote_whole(river.staff, river.id, 1)
-  hine_approves(river)
+  quote(river, 1)
+  set_consent(river, river.hine, :approved("Hine"))
   river.staff.send(Server.consultations.close_now(river.id))
   river
 }
@@ -160,7 +160,7 @@ test "the form for a new consultation says where its words came from" with test_
 test "a record's words are protected, and recording them again doesn't make them the council's" {
   play(() => {
     river = at_hui()
-    expect record_for(river, said_by("Rewi", text: urupa)) == 1
+    expect make_record(river, said_by("Rewi", text: urupa)) == 1
     (coast, water) = (coast_desk(river), river.staff.send(Server.themes.add(river.id, "Water")))
     for number in [2, 3] {
       expect rewrite(river, water, it => { it.summary = urupa }) fails e
@@ -169,7 +169,7 @@ test "a record's words are protected, and recording them again doesn't make them
 
       // Nor do a record's other fields.
       again = NewRecord { ..said_by(urupa, text: urupa), speaks_for: urupa, occasion: urupa }
-      expect record_for(river, again) == number
+      expect make_record(river, again) == number
     }
   })
 }
@@ -210,10 +210,10 @@ test "wording stops being the council's once it no longer stands anywhere" {
     scene = with_points()
     _ = ask_hine(scene)
     lead_in = "We heard the same thing from every marae that is on the river:"
-    requote(scene, it => { it.lead_in = lead_in })
-    hine_approves(scene)
+    quote(scene, 1, it => { it.lead_in = lead_in })
+    set_consent(scene, scene.hine, :approved("Hine"))
     _ = scene.tama.send(raising(scene.id, lead_in))
-    requote(scene, it => { it.lead_in = "We heard:" })
+    quote(scene, 1, it => { it.lead_in = "We heard:" })
     expect put(scene, 2, :set_aside(lead_in)) fails e and e.message.contains("point 4 of")
   })
 }

@@ -16,9 +16,9 @@ import ./records { Consent }
 import ./report
 import ./reset
 import ./scenes {
-  Scene, answer_quotation, answer_under_water, ask_hine, at_hui, consents, get_ready, hine_approves,
-  put, quote_whole, raising, record_for, record_to, requote, rewrite, river_plan, said_by,
-  seen_by_staff, shown_to_hine, try_to_publish, with_points,
+  Scene, answer_points, ask_hine, at_hui, consents, get_ready, make_linked_record, make_record, put,
+  quote, raising, rewrite, river_plan, said_by, seen_by_staff, set_consent, shown_to,
+  try_to_publish, with_points,
 }
 import ./themes
 
@@ -88,7 +88,7 @@ fn invite_mere(scene: Scene) -> Text {
   since = checkpoint()
   scene.staff.send(Server.people.invite("Mere", "whanau@example.com", :contributor))
   code = mailed_code("whanau", since)
-  _ = record_for(scene, NewRecord { ..said_by("Mere"), account_id: id_of(scene.staff, "whanau") })
+  _ = make_record(scene, NewRecord { ..said_by("Mere"), account_id: id_of(scene.staff, "whanau") })
   wait(20s)
   code
 }
@@ -149,7 +149,7 @@ test "an invitation only ever leads to the records of the person whom it names" 
     first_name = spellings[first][0]
     staff.send(Server.people.invite(first_name, "whanau@example.com", :contributor))
     first_id = id_of(staff, "whanau")
-    _ = record_for(scene, NewRecord { ..said_by(first_name), account_id: first_id })
+    _ = make_record(scene, NewRecord { ..said_by(first_name), account_id: first_id })
     if is_deleted_between { staff.send(Server.people.withdraw(first_id)) }
     wait(20s)
 
@@ -195,7 +195,7 @@ test "Delete asks about the person and their records, and takes nobody else's in
     }
 
     code = mailed_code("awhina", since)
-    numbers = ["aroha", "aroha", "awhina"].map(name => record_to(scene, name))
+    numbers = ["aroha", "aroha", "awhina"].map(name => make_linked_record(scene, name))
     everyone = scene.staff.send(Server.people.list())
     office = scene.staff.open_tab("/people")
     (width, height) = screen_sizes[each(0..3)]
@@ -219,7 +219,7 @@ test "Delete only mentions the records that it will unlink" with scenarios, test
   play(() => {
     scene = at_hui()
     scene.staff.send(Server.people.invite("rewi", "rewi@example.com", :contributor))
-    _ = answer_under_water(scene, [record_to(scene, "rewi")])
+    _ = answer_points(scene, [make_linked_record(scene, "rewi")])
     office = scene.staff.open_tab("/people")
     office.click("Delete rewi@example.com")
     expect office.has_text(css("dialog"), "This will unlink 1 record from")
@@ -322,8 +322,8 @@ fn quoting_tama(people: Scene, consent: Consent) -> Scene {
   banks = scene.staff.send(Server.themes.add(scene.id, "Banks"))
   rewrite(scene, banks, writing => { writing.response = "We will." })
   put(scene, 1, :in_theme(banks))
-  quote_whole(scene.staff, scene.id, 1)
-  answer_quotation(scene.tama, scene.id, 1, consent)
+  quote(scene, 1)
+  set_consent(scene, scene.tama, consent)
   scene.staff.send(Server.consultations.close_now(scene.id))
   scene
 }
@@ -383,13 +383,13 @@ test "a request that's made while an account is disabled is only mailed once it'
   play(() => {
     scene = with_points()
     water = ask_hine(scene)
-    hine_approves(scene)
+    set_consent(scene, scene.hine, :approved("Hine"))
     wait(20s)
     (hine_id, since) = (id_of(scene.staff, "Hine"), checkpoint())
     disable_as(scene.staff, hine_id)
-    requote(scene, passage => { passage.follow_on = "Nobody agreed." })
+    quote(scene, 1, passage => { passage.follow_on = "Nobody agreed." })
     put(scene, 3, :in_theme(water))
-    quote_whole(scene.staff, scene.id, 3)
+    quote(scene, 3)
     expect mail_to("Hine", since).is_empty()
 
     scene.staff.send(Server.people.enable(hine_id))
@@ -406,10 +406,10 @@ test "Disable is stopped if it would cancel an approval that staff weren't told 
     _ = ask_hine(scene)
     office = scene.staff.open_tab("/people")
     office.click("Disable Hine@example.com")
-    hine_approves(scene)
+    set_consent(scene, scene.hine, :approved("Hine"))
     office.click("Disable it")
     expect office.has_text(css("body"), "Press Disable again")
-    expect shown_to_hine(scene).consent == :approved("Hine")
+    expect shown_to(scene, scene.hine).consent == :approved("Hine")
     office.click("Disable Hine@example.com")
     expect office.has_text(css("dialog"), "This will cancel 1 approval that")
   })
@@ -420,7 +420,10 @@ test "if an approval races with disabling its author, just one of them succeeds"
     scene = with_points()
     _ = ask_hine(scene)
     racers = [
-      (copy scene.hine, Server.approvals.approve(scene.id, 1, Seen.of(shown_to_hine(scene)), "")),
+      (
+        copy scene.hine,
+        Server.approvals.approve(scene.id, 1, Seen.of(shown_to(scene, scene.hine)), ""),
+      ),
       (copy scene.staff, Server.people.disable(id_of(scene.staff, "Hine"), Seen.of(0))),
     ]
     simulate(only: [], () => {

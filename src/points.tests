@@ -5,7 +5,7 @@ import server/scenarios { TestClient, anonymous, kill, start, wait }
 import ./clients { join_by_form, joined, signed_in }
 import ./consultations { Details }
 import ./main { play }
-import ./scenes { Scene, answer_all, parking, raising, rewrite, river_plan, tuna, with_points }
+import ./scenes { Scene, account_for_all, parking, raising, rewrite, river_plan, tuna, with_points }
 
 with scenarios
 
@@ -152,7 +152,7 @@ test "a contributor sees where each of their own points went, and nobody else's"
     tab = scene.hine.open_tab("/my-points")
     expect tab.texts(css(".outcome strong")) == ["Received", "Received"]
 
-    water = answer_all(scene)
+    water = account_for_all(scene)
     wait(5s)
     expect tab.texts(css(".own-point .voice")) == [tuna, parking]
     expect tab.texts(css(".outcome strong"))

@@ -9,8 +9,8 @@ import ./points
 import ./quoting
 import ./report
 import ./scenes {
-  Scene, ask_hine, get_ready, hine_approves, hine_declines, publishing_call, put, raising, requote,
-  rewrite, river_plan, shown_to_hine, try_to_publish, with_points,
+  Scene, ask_hine, get_ready, publishing_call, put, quote, raising, rewrite, river_plan,
+  set_consent, shown_to, try_to_publish, with_points,
 }
 import ./themes
 
@@ -30,11 +30,11 @@ test "a report isn't published while any one thing is outstanding" {
         "Point 1 hasn't been answered or set aside."
       }
       2 => {
-        requote(scene, passage => { passage.follow_on = "" })
+        quote(scene, 1, passage => { passage.follow_on = "" })
         "The quotation from point 1 hasn't been approved."
       }
       3 => {
-        scene.hine.send(Server.approvals.decline(scene.id, 1, Seen.of(shown_to_hine(scene)), ""))
+        set_consent(scene, scene.hine, :declined(""))
         "The quotation from point 1 hasn't been approved."
       }
       else => {
@@ -53,7 +53,7 @@ test "a quotation isn't published under a summary that was written after it was 
   play(() => {
     scene = with_points()
     water = get_ready(scene)
-    hine_approves(scene, credit: "")
+    set_consent(scene, scene.hine, :approved(""))
     rewrite(scene, water, it => { it.summary = "Hine, who always complains, told us this:" })
     expect try_to_publish(scene) == "The quotation from point 1 hasn't been approved."
   })
@@ -65,7 +65,7 @@ test "a character that draws nothing doesn't pass for a response, a reason or a 
     scene = with_points()
     water = get_ready(scene)
     expect put(scene, 3, :set_aside(blank)) fails e and e.message == "Give a reason."
-    expect requote(scene, it => { it.lead_in = blank }) fails e and e.message.contains("lead in")
+    expect quote(scene, 1, it => { it.lead_in = blank }) fails e and e.message.contains("lead in")
     rewrite(scene, water, writing => { writing.response = blank })
     expect try_to_publish(scene) == "Point 1 hasn't been answered or set aside."
   })
@@ -99,16 +99,16 @@ test "any change that shows in the report stops a publish that was decided befor
     water = get_ready(scene)
     call = publishing_call(scene)
     match each(0..5) {
-      0 => hine_approves(scene, credit: "")
+      0 => set_consent(scene, scene.hine, :approved(""))
       1 => scene.tama.send(Server.points.withdraw(scene.id, 2))
       2 => put(scene, 3, :set_aside("Not ours."))
       3 => {
         rewrite(scene, water, writing => { writing.summary = "Few people minded." })
-        hine_approves(scene)
+        set_consent(scene, scene.hine, :approved("Hine"))
       }
       else => {
-        requote(scene, passage => { passage.kept[10] = false })
-        hine_approves(scene)
+        quote(scene, 1, passage => { passage.kept[10] = false })
+        set_consent(scene, scene.hine, :approved("Hine"))
       }
     }
 
@@ -123,7 +123,10 @@ test "if a refusal races with publishing, just one of them succeeds" {
     _ = get_ready(scene)
     racers = [
       (copy scene.staff, publishing_call(scene)),
-      (copy scene.hine, Server.approvals.decline(scene.id, 1, Seen.of(shown_to_hine(scene)), "")),
+      (
+        copy scene.hine,
+        Server.approvals.decline(scene.id, 1, Seen.of(shown_to(scene, scene.hine)), ""),
+      ),
     ]
     simulate(only: [], () => {
       replies = tasks.map_index(2, i => racers[i].0.post_call(racers[i].1))
@@ -131,7 +134,7 @@ test "if a refusal races with publishing, just one of them succeeds" {
     })
 
     is_published = anonymous().send(Server.consultations.one(scene.id)).stage is :published
-    expect is_published == (shown_to_hine(scene).consent is :approved(_))
+    expect is_published == (shown_to(scene, scene.hine).consent is :approved(_))
   })
 }
 
@@ -144,10 +147,10 @@ test "nothing changes a published report, and it outlasts a restart" {
     first_read = anonymous().send(Server.report.published(id))
 
     too_late = "The report has been published, so this can no longer be changed."
-    seen = Seen.of(shown_to_hine(scene))
+    seen = Seen.of(shown_to(scene, scene.hine))
     expect try_to_publish(scene) == too_late
     expect put(scene, 2, :unsorted) fails e and e.message == too_late
-    expect requote(scene, _ => {}) fails e and e.message == too_late
+    expect quote(scene, 1, _ => {}) fails e and e.message == too_late
     expect rewrite(scene, water, _ => {}) fails e and e.message == too_late
     expect staff.send(Server.themes.add(id, "More")) fails e and e.message == too_late
     expect staff.send(Server.themes.move(id, water, none)) fails e and e.message == too_late
@@ -184,7 +187,7 @@ test "staff are shown what's left, and publish when nothing is" with test_tabs {
     expect tab.texts(css(".verdict")) == ["Not yet", "Not yet", "Not yet"]
 
     for number in [4, 5] { put(scene, number, :set_aside("For the parks plan.")) }
-    hine_approves(scene)
+    set_consent(scene, scene.hine, :approved("Hine"))
     scene.staff.send(Server.consultations.close_now(scene.id))
     wait(5s)
     expect tab.texts(css(".meter strong")) == ["5 of 5", "1 of 1"]
@@ -249,14 +252,24 @@ test "Publish is stopped once if the report changes, even if it wasn't ready whe
     scene = with_points()
     water = ask_hine(scene)
     closing = Server.consultations.close_now(scene.id)
-    if is_approval_last { scene.staff.send(closing) } else { hine_approves(scene) }
+    if is_approval_last {
+      scene.staff.send(closing)
+    } else {
+      set_consent(scene, scene.hine, :approved("Hine"))
+    }
+
     tab = scene.staff.open_tab("/desk/{scene.id}/report")
     if is_rewritten {
       rewrite(scene, water, it => { it.response = "We will do nothing." })
     }
 
     wait(5s)
-    if is_approval_last { hine_approves(scene) } else { scene.staff.send(closing) }
+    if is_approval_last {
+      set_consent(scene, scene.hine, :approved("Hine"))
+    } else {
+      scene.staff.send(closing)
+    }
+
     expect not publishes(scene, tab)
     expect tab.has_text(css("body"), "The report has changed")
     expect publishes(scene, tab)
@@ -286,8 +299,8 @@ fn take_step(scene: Scene, theme_id: Str, step: Step) {
     :respond => rewrite(scene, theme_id, writing => { writing.response = "We will do nothing." })
     :unsort => put(scene, 3, :unsorted)
     :set_aside => put(scene, 3, :set_aside("Not ours."))
-    :approve => hine_approves(scene)
-    :decline => hine_declines(scene)
+    :approve => set_consent(scene, scene.hine, :approved("Hine"))
+    :decline => set_consent(scene, scene.hine, :declined(""))
     :close => scene.staff.send(Server.consultations.close_now(scene.id))
     :reopen => {
       was = scene.staff.send(Server.consultations.one(scene.id)).details

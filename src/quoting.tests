@@ -5,7 +5,7 @@ import ./approvals
 import ./main { play }
 import ./points
 import ./scenes {
-  Scene, answer_all, ask_hine, hine_approves, put, requote, rewrite, shown_to_hine, tuna_quoted,
+  Scene, account_for_all, ask_hine, put, quote, rewrite, set_consent, shown_to, tuna_quoted,
   with_points,
 }
 import ./sorting
@@ -17,7 +17,7 @@ test "the contributor is shown the quotation in its paragraph, under its heading
   play(() => {
     scene = with_points()
     _ = ask_hine(scene)
-    expect shown_to_hine(scene) == Proposal {
+    expect shown_to(scene, scene.hine) == Proposal {
       paragraph: paragraphs.Paragraph {
         heading: "Water",
         summary: "",
@@ -34,16 +34,16 @@ test "changing the quotation, its paragraph, its heading or its summary cancels 
   play(() => {
     scene = with_points()
     water = ask_hine(scene)
-    hine_approves(scene)
+    set_consent(scene, scene.hine, :approved("Hine"))
     match each(0..5) {
-      0 => requote(scene, passage => { passage.kept[10] = false })
-      1 => requote(scene, passage => { passage.lead_in = "Only one marae said:" })
-      2 => requote(scene, passage => { passage.follow_on = "Nobody agreed." })
+      0 => quote(scene, 1, passage => { passage.kept[10] = false })
+      1 => quote(scene, 1, passage => { passage.lead_in = "Only one marae said:" })
+      2 => quote(scene, 1, passage => { passage.follow_on = "Nobody agreed." })
       3 => rewrite(scene, water, writing => { writing.summary = "Few people minded." })
       else => rewrite(scene, water, writing => { writing.title = "Minor complaints" })
     }
 
-    expect shown_to_hine(scene).consent is :waiting
+    expect shown_to(scene, scene.hine).consent is :waiting
   })
 }
 
@@ -51,10 +51,10 @@ test "putting the old words back doesn't bring the approval back" {
   play(() => {
     scene = with_points()
     _ = ask_hine(scene)
-    hine_approves(scene)
-    requote(scene, passage => { passage.follow_on = "Nobody agreed." })
-    requote(scene, passage => { passage.follow_on = "Others agreed." })
-    expect shown_to_hine(scene).consent is :waiting
+    set_consent(scene, scene.hine, :approved("Hine"))
+    quote(scene, 1, passage => { passage.follow_on = "Nobody agreed." })
+    quote(scene, 1, passage => { passage.follow_on = "Others agreed." })
+    expect shown_to(scene, scene.hine).consent is :waiting
   })
 }
 
@@ -62,10 +62,10 @@ test "an approval outlasts a save that changes nothing, and a new response" {
   play(() => {
     scene = with_points()
     water = ask_hine(scene)
-    hine_approves(scene)
-    requote(scene, _ => {})
+    set_consent(scene, scene.hine, :approved("Hine"))
+    quote(scene, 1, _ => {})
     rewrite(scene, water, writing => { writing.response = "We will fence it." })
-    expect shown_to_hine(scene).consent == :approved("Hine")
+    expect shown_to(scene, scene.hine).consent == :approved("Hine")
   })
 }
 
@@ -73,7 +73,7 @@ test "only the person who is quoted can answer, and only to what they were shown
   play(() => {
     scene = with_points()
     _ = ask_hine(scene)
-    seen = Seen.of(shown_to_hine(scene))
+    seen = Seen.of(shown_to(scene, scene.hine))
     answering = if each(true, false) {
       Server.approvals.approve(scene.id, 1, seen, "")
     } else {
@@ -83,9 +83,9 @@ test "only the person who is quoted can answer, and only to what they were shown
     expect scene.staff.send(answering) fails e and e.kind is :not_found
     expect scene.tama.send(answering) fails e and e.kind is :not_found
 
-    requote(scene, passage => { passage.kept[10] = false })
+    quote(scene, 1, passage => { passage.kept[10] = false })
     expect scene.hine.send(answering) fails e and e.message.contains("changed since you read it")
-    expect shown_to_hine(scene).consent is :waiting
+    expect shown_to(scene, scene.hine).consent is :waiting
   })
 }
 
@@ -93,7 +93,7 @@ test "if an approval races with a new heading or summary, it never counts for th
   play(() => {
     scene = with_points()
     water = ask_hine(scene)
-    seen = Seen.of(shown_to_hine(scene))
+    seen = Seen.of(shown_to(scene, scene.hine))
     was = scene.staff.send(Server.themes.one(scene.id, water)).writing
     written =
       each(Writing { ..was, title: "Minor complaints" }, Writing { ..was, summary: "Few minded." })
@@ -105,7 +105,7 @@ test "if an approval races with a new heading or summary, it never counts for th
       })
     })
 
-    shown = shown_to_hine(scene)
+    shown = shown_to(scene, scene.hine)
     expect shown.paragraph.heading == written.title and shown.paragraph.summary == written.summary
     expect shown.consent is :waiting
   })
@@ -115,11 +115,11 @@ test "an approval that arrives late doesn't undo a refusal" {
   play(() => {
     scene = with_points()
     _ = ask_hine(scene)
-    seen = Seen.of(shown_to_hine(scene))
+    seen = Seen.of(shown_to(scene, scene.hine))
     scene.hine.send(Server.approvals.decline(scene.id, 1, seen, "Kāo."))
     expect scene.hine.send(Server.approvals.approve(scene.id, 1, seen, "")) fails e
       and e.code == "changed_elsewhere"
-    expect shown_to_hine(scene).consent == :declined("Kāo.")
+    expect shown_to(scene, scene.hine).consent == :declined("Kāo.")
   })
 }
 
@@ -127,23 +127,23 @@ test "a declined quotation has to be changed before staff ask again" {
   play(() => {
     scene = with_points()
     _ = ask_hine(scene)
-    scene.hine.send(Server.approvals.decline(scene.id, 1, Seen.of(shown_to_hine(scene)), ""))
-    expect requote(scene, _ => {}) fails e and e.message.contains("has been declined")
-    requote(scene, passage => passage.kept.fill(true))
-    expect shown_to_hine(scene).consent is :waiting
+    set_consent(scene, scene.hine, :declined(""))
+    expect quote(scene, 1, _ => {}) fails e and e.message.contains("has been declined")
+    quote(scene, 1, passage => passage.kept.fill(true))
+    expect shown_to(scene, scene.hine).consent is :waiting
   })
 }
 
 test "a quotation needs a theme, a lead-in and some of its point's words" {
   play(() => {
     scene = with_points()
-    expect requote(scene, _ => {}) fails e and e.message.contains("under a theme")
+    expect quote(scene, 1, _ => {}) fails e and e.message.contains("under a theme")
     _ = ask_hine(scene)
-    expect requote(scene, passage => { passage.lead_in = " " }) fails e
+    expect quote(scene, 1, passage => { passage.lead_in = " " }) fails e
       and e.message.contains("lead in")
-    expect requote(scene, passage => passage.kept.fill(false)) fails e
+    expect quote(scene, 1, passage => passage.kept.fill(false)) fails e
       and e.message.contains("own words")
-    expect requote(scene, passage => passage.kept.push(true)) fails e
+    expect quote(scene, 1, passage => passage.kept.push(true)) fails e
       and e.message.contains("own words")
   })
 }
@@ -152,7 +152,7 @@ test "a quoted point can't be moved, and withdrawing it takes the quotation too"
   play(() => {
     scene = with_points()
     _ = ask_hine(scene)
-    hine_approves(scene)
+    set_consent(scene, scene.hine, :approved("Hine"))
     expect put(scene, 1, :unsorted) fails e and e.message.contains("Remove its quotation")
     scene.hine.send(Server.points.withdraw(scene.id, 1))
     expect scene.staff.send(Server.sorting.list(scene.id))[0].quotation is none
@@ -164,7 +164,7 @@ test "a quoted point can't be moved, and withdrawing it takes the quotation too"
 test "staff pick the words to quote, change the paragraph, and remove it" with test_tabs {
   play(() => {
     scene = with_points()
-    tab = scene.staff.open_tab("/desk/{scene.id}/themes/{answer_all(scene)}")
+    tab = scene.staff.open_tab("/desk/{scene.id}/themes/{account_for_all(scene)}")
     tab.click("Quote point 1")
     tab.type("Before the quotation", "We heard that")
     tab.click("Leave all out")
@@ -174,7 +174,7 @@ test "staff pick the words to quote, change the paragraph, and remove it" with t
     tab.click("Ask for approval")
     expect tab.texts(css(".quotation-card .badge")) == ["Waiting for approval"]
 
-    hine_approves(scene)
+    set_consent(scene, scene.hine, :approved("Hine"))
     wait(5s)
     expect tab.texts(css(".quoted-paragraph")) == ["{expected} (Hine)"]
     tab.click("Edit the quotation of point 1")
@@ -197,7 +197,7 @@ test "staff are warned about the summary, and see it in what they're asking to h
     with test_tabs {
   play(() => {
     scene = with_points()
-    tab = scene.staff.open_tab("/desk/{scene.id}/themes/{answer_all(scene)}")
+    tab = scene.staff.open_tab("/desk/{scene.id}/themes/{account_for_all(scene)}")
     expect tab.has_text(
       css(".field", showing: "What we heard"),
       "Changing this summary cancels the approval",
@@ -212,7 +212,7 @@ test "staff are warned about the summary, and see it in what they're asking to h
 test "a shift-click leaves out a whole run of words" with test_tabs {
   play(() => {
     scene = with_points()
-    tab = scene.staff.open_tab("/desk/{scene.id}/themes/{answer_all(scene)}")
+    tab = scene.staff.open_tab("/desk/{scene.id}/themes/{account_for_all(scene)}")
     tab.click("Quote point 1")
     (first, second) = each(("from", "Te"), ("Te", "from"))
     tab.click(first)

@@ -10,8 +10,8 @@ import ./people
 import ./points
 import ./report
 import ./scenes {
-  Scene, answer_under_water, at_hui, at_the_marae, correcting, link_as, march, put, quote_whole,
-  raising, record_for, record_to, recording_of, river_plan, said_by, seen_by_staff, try_to_publish,
+  Scene, answer_points, at_hui, at_the_marae, correcting, link_as, make_linked_record, make_record,
+  march, put, quote, raising, recording_call, river_plan, said_by, seen_by_staff, try_to_publish,
   tuna_gone,
 }
 import ./sorting
@@ -22,11 +22,11 @@ test "a record takes the next number, and can be sorted but not quoted" {
   play(() => {
     scene = at_hui()
     _ = scene.tama.send(raising(scene.id, "Plant the banks."))
-    expect record_for(scene, said_by("Rewi")) == 2
-    _ = answer_under_water(scene, [2])
+    expect make_record(scene, said_by("Rewi")) == 2
+    _ = answer_points(scene, [2])
     point = seen_by_staff(scene, 2)
     expect (point.text, point.author, point.theme_title) == (tuna_gone, "Rewi", "Water")
-    expect quote_whole(scene.staff, scene.id, 2) fails e
+    expect quote(scene, 2) fails e
       and e.message == "Point 2 can't be quoted until its speaker has confirmed it."
     expect scene.staff.send(Server.points.withdraw(scene.id, 2)) fails e and e.kind is :not_found
   })
@@ -35,24 +35,24 @@ test "a record takes the next number, and can be sorted but not quoted" {
 test "a record that's refused takes no number" {
   play(() => {
     (scene, heard) = (at_hui(), said_by("Rewi"))
-    expect scene.tama.send(recording_of(scene.id, heard)) fails e and e.kind is :forbidden
-    expect anonymous().send(recording_of(scene.id, heard)) fails e and e.kind is :signed_out
+    expect scene.tama.send(recording_call(scene.id, heard)) fails e and e.kind is :forbidden
+    expect anonymous().send(recording_call(scene.id, heard)) fails e and e.kind is :signed_out
     for (bad, reason) in [
       (NewRecord { ..heard, day: march(2) }, "That day hasn't come yet."),
       (NewRecord { ..heard, occasion: "\u{2800}" }, "Enter the occasion."),
       (NewRecord { ..heard, speaker_name: "\u{3164}" }, "Enter the speaker's name."),
     ] {
-      expect record_for(scene, bad) fails e and e.message == reason
+      expect make_record(scene, bad) fails e and e.message == reason
     }
 
     disable_as(scene.staff, id_of(scene.staff, "Hine"))
-    expect record_to(scene, "Hine") fails e and e.message == "That account is disabled."
-    expect record_to(scene, "clerk") fails e and e.message.contains("your own account")
-    expect record_for(scene, NewRecord { ..heard, account_id: "nobody" }) fails e
+    expect make_linked_record(scene, "Hine") fails e and e.message == "That account is disabled."
+    expect make_linked_record(scene, "clerk") fails e and e.message.contains("your own account")
+    expect make_record(scene, NewRecord { ..heard, account_id: "nobody" }) fails e
       and e.message == "There's no such account."
 
     longest = NewRecord { ..heard, text: "ā".repeat(3_000), occasion: "ā".repeat(120) }
-    expect record_for(scene, longest) == 1
+    expect make_record(scene, longest) == 1
   })
 }
 
@@ -62,14 +62,14 @@ test "staff can record after closing, for a day on which it was open, until it's
     id = signed_in("clerk").send(Server.consultations.open(river_plan(last_day: 1)))
     wait(74h)
     scene = Scene { id, staff: signed_in("clerk"), hine: anonymous(), tama: anonymous() }
-    expect record_for(scene, NewRecord { ..said_by("Rewi"), day: march(2) }) fails e
+    expect make_record(scene, NewRecord { ..said_by("Rewi"), day: march(2) }) fails e
       and e.message == "That's after the consultation's last day."
-    expect record_for(scene, NewRecord { ..said_by("Rewi"), day: march(1) }) == 1
+    expect make_record(scene, NewRecord { ..said_by("Rewi"), day: march(1) }) == 1
 
     expect try_to_publish(scene) == "Point 1 hasn't been answered or set aside."
     put(scene, 1, :set_aside("Recorded twice."))
     expect try_to_publish(scene) == ""
-    expect record_for(scene, said_by("Rewi")) fails e and e.message.contains("has been published")
+    expect make_record(scene, said_by("Rewi")) fails e and e.message.contains("has been published")
     expect link_as(scene.staff, id, 1, "Hine") fails e and e.message.contains("has been published")
   })
 }
@@ -78,9 +78,9 @@ test "today is New Zealand's, though it's still yesterday in UTC" {
   play(() => {
     (scene, heard) = (at_hui(), NewRecord { ..said_by("Rewi"), day: march(2) })
     wait(118m)
-    expect record_for(scene, heard) fails e and e.message == "That day hasn't come yet."
+    expect make_record(scene, heard) fails e and e.message == "That day hasn't come yet."
     wait(2m)
-    expect record_for(scene, heard) == 1
+    expect make_record(scene, heard) == 1
   })
 }
 
@@ -90,10 +90,10 @@ test "a record is only saved under the question that staff were shown, and then 
     reworded = Details { ..river_plan(), question: "What does the awa need?" }
     rewording = Server.consultations.change(scene.id, Edit.of(river_plan(), reworded))
     _ = scene.staff.send(rewording)
-    expect record_for(scene, said_by("Rewi")) fails e and e.message.contains("has changed since")
+    expect make_record(scene, said_by("Rewi")) fails e and e.message.contains("has changed since")
 
     _ = scene.staff.send(Server.consultations.change(scene.id, Edit.of(reworded, river_plan())))
-    expect record_for(scene, said_by("Rewi")) == 1
+    expect make_record(scene, said_by("Rewi")) == 1
     expect scene.staff.send(rewording) fails e and e.message.contains("can't be changed")
   })
 }
@@ -102,8 +102,8 @@ test "records and points that arrive at the same time each get a number of their
   play(() => {
     scene = at_hui()
     senders = [
-      (copy scene.staff, recording_of(scene.id, said_by("Rewi"))),
-      (signed_in("admin"), recording_of(scene.id, said_by("Mere"))),
+      (copy scene.staff, recording_call(scene.id, said_by("Rewi"))),
+      (signed_in("admin"), recording_call(scene.id, said_by("Mere"))),
       (copy scene.tama, raising(scene.id, "Plant the banks.")),
     ]
     expect tasks.map_index(3, i => senders[i].0.send(senders[i].1)).sorted() == [1, 2, 3]
@@ -115,7 +115,7 @@ test "records and points that arrive at the same time each get a number of their
 test "staff link a record later, but not to themselves or its recorder, and only once" {
   play(() => {
     (scene, admin) = (at_hui(), signed_in("admin"))
-    _ = record_for(scene, said_by("Hine"))
+    _ = make_record(scene, said_by("Hine"))
     _ = scene.tama.send(raising(scene.id, "Plant the banks."))
     expect link_as(admin, scene.id, 1, "admin") fails e and e.message.contains("your own account")
     expect link_as(admin, scene.id, 1, "clerk") fails e and e.message.contains("who recorded it")
@@ -131,7 +131,7 @@ test "staff link a record later, but not to themselves or its recorder, and only
 test "if two staff link a record at the same time, just one person gets it" {
   play(() => {
     scene = at_hui()
-    _ = record_for(scene, said_by("Hine"))
+    _ = make_record(scene, said_by("Hine"))
     racers = [
       (copy scene.staff, Server.recording.link(scene.id, 1, id_of(scene.staff, "Hine"))),
       (signed_in("admin"), Server.recording.link(scene.id, 1, id_of(scene.staff, "Tama"))),
@@ -148,8 +148,8 @@ test "withdrawing an invitation unlinks its records, and leaves a published repo
     draft = at_hui()
     published = Scene { ..draft, id: draft.staff.send(Server.consultations.open(river_plan())) }
     draft.staff.send(Server.people.invite("Rewi", "Rewi@example.com", :contributor))
-    for scene in [copy draft, copy draft, copy published] { _ = record_to(scene, "Rewi") }
-    _ = answer_under_water(published, [1])
+    for scene in [copy draft, copy draft, copy published] { _ = make_linked_record(scene, "Rewi") }
+    _ = answer_points(published, [1])
     draft.staff.send(Server.consultations.close_now(published.id))
     expect try_to_publish(published) == ""
     report = anonymous().send(Server.report.published(published.id))
@@ -244,9 +244,9 @@ test "staff see each record's state, filter by it, and link one that was disowne
     tab = staff.open_tab("/desk/{id}/points")
     expect tab.count(css("th", text: "Record")) == 0
 
-    _ = hine.send(correcting(id, record_to(scene, "Hine"), "The tuna are few."))
-    tama.send(Server.confirming.disown(id, record_to(scene, "Tama")))
-    _ = record_for(scene, said_by("Rewi", text: "Open the gate."))
+    _ = hine.send(correcting(id, make_linked_record(scene, "Hine"), "The tuna are few."))
+    tama.send(Server.confirming.disown(id, make_linked_record(scene, "Tama")))
+    _ = make_record(scene, said_by("Rewi", text: "Open the gate."))
     wait(5s)
     expect tab.texts(css(".record .badge")) == ["Confirmed", "Not confirmed", "Not confirmed"]
     details = "{at_the_marae}, 28 February 2027 | Recorded by clerk"
@@ -275,7 +275,8 @@ test "staff sort a corrected record again, and are only offered confirmed ones t
     with test_tabs {
   play(() => {
     scene = at_hui()
-    water = answer_under_water(scene, [record_to(scene, "Hine"), record_to(scene, "Tama")])
+    water =
+      answer_points(scene, [make_linked_record(scene, "Hine"), make_linked_record(scene, "Tama")])
     _ = scene.hine.send(correcting(scene.id, 1, "The tuna are few."))
     tab = scene.staff.open_tab("/desk/{scene.id}/points")
     tab.click("Select 1")

@@ -7,9 +7,9 @@ import ./consultations
 import ./main { play }
 import ./points
 import ./scenes {
-  Scene, answer_all, answer_quotation, answer_under_water, at_hui, consents, correcting, drains,
-  get_ready, hine_approves, put, quote_whole, raising, record_for, record_to, rewrite, river_plan,
-  said_by, try_to_publish, tuna_quoted, with_points,
+  Scene, account_for_all, answer_points, at_hui, consents, correcting, drains, get_ready,
+  make_linked_record, make_record, put, quote, raising, river_plan, said_by, set_consent,
+  try_to_publish, tuna_quoted, with_points,
 }
 import ./sorting { Placed }
 import ./themes
@@ -24,9 +24,7 @@ test "a visitor reads a report that accounts for every point" {
     mere.send(Server.points.withdraw(scene.id, 4))
     water = get_ready(scene)
     _ = scene.staff.send(Server.themes.add(scene.id, "Unused"))
-    gates = scene.staff.send(Server.themes.add(scene.id, "Access"))
-    put(scene, 5, :in_theme(gates))
-    rewrite(scene, gates, writing => { writing.response = "It opens in May." })
+    gates = answer_points(scene, [5], title: "Access", response: "It opens in May.")
     scene.staff.send(Server.themes.move(scene.id, gates, water))
     expect try_to_publish(scene) == ""
 
@@ -124,7 +122,7 @@ test "a report and its preview only count their contributors from five" {
 test "a response's heading lists ten points, and only counts eleven" {
   play(() => {
     scene = with_points()
-    water = answer_all(scene)
+    water = account_for_all(scene)
     for _ in 4..=10 { _ = scene.tama.send(raising(scene.id, "Plant the banks.")) }
     for number in 3..=10 { put(scene, number, :in_theme(water)) }
     tab = scene.staff.open_tab("/desk/{scene.id}/report")
@@ -167,8 +165,8 @@ test "the totals count standing records, and a speaker once they've confirmed on
       _ = person.send(raising(id, "Plant the banks."))
     }
 
-    for name in ["Mere", "Mere", "Mere", "Hine"] { _ = record_to(scene, name) }
-    _ = record_for(scene, said_by("Rewi"))
+    for name in ["Mere", "Mere", "Mere", "Hine"] { _ = make_linked_record(scene, name) }
+    _ = make_record(scene, said_by("Rewi"))
     tab = staff.open_tab("/desk/{id}/report")
     expect tab.texts(css(".totals dt")).join(", ")
       == "Contributors, Points raised, Answered, Set aside, Withdrawn, Recorded by staff, Not confirmed"
@@ -198,7 +196,7 @@ test "a speaker who withdraws their only record is counted just if they'd confir
   (confirms, shown) = each((true, "5"), (false, "Fewer than 5"))
   play(() => {
     (scene, mere) = (with_contributors(4), joined("Mere"))
-    number = record_to(scene, "Mere")
+    number = make_linked_record(scene, "Mere")
     if confirms { mere.send(Server.confirming.confirm(scene.id, number)) }
     mere.send(Server.points.withdraw(scene.id, number))
     tab = scene.staff.open_tab("/desk/{scene.id}/report")
@@ -211,10 +209,10 @@ test "unconfirmed records are a warning, and the report says what they are and n
   play(() => {
     scene = at_hui()
     Scene { id, staff, .. } = scene
-    _ = (record_for(scene, said_by("Rewi")), record_to(scene, "Hine"))
+    _ = (make_record(scene, said_by("Rewi")), make_linked_record(scene, "Hine"))
     staff.send(Server.consultations.close_now(id))
     expect try_to_publish(scene) == "Point 1 hasn't been answered or set aside."
-    water = answer_under_water(scene, [1])
+    water = answer_points(scene, [1])
     expect try_to_publish(scene) == "Point 2 hasn't been answered or set aside."
     put(scene, 2, :in_theme(water))
 
@@ -239,7 +237,7 @@ test "unconfirmed records are a warning, and the report says what they are and n
 test "a confirmation stops a publish that was decided on the old count" {
   play(() => {
     scene = at_hui()
-    _ = answer_under_water(scene, [record_to(scene, "Hine")])
+    _ = answer_points(scene, [make_linked_record(scene, "Hine")])
     scene.staff.send(Server.consultations.close_now(scene.id))
     office = scene.staff.open_tab("/desk/{scene.id}/report")
     office.click("Publish")
@@ -259,16 +257,14 @@ test "a confirmation stops a publish that was decided on the old count" {
 // points 13 to 18, from those four, Pita and Kiri. This returns the id of "Water" too.
 fn with_two_themes() -> (Scene, Text) {
   scene = at_hui()
-  Scene { id, staff, hine, tama } = scene
+  Scene { id, hine, tama, .. } = scene
   others = [tama] + ["Mere", "Rewi", "Aroha", "Pita", "Kiri"].map(name => joined(name))
   for person in List.filled(8, hine) + others[..4] + others {
     _ = person.send(raising(id, "Plant the banks."))
   }
 
-  water = answer_under_water(scene, List.filled_by(12, i => i + 1))
-  gates = staff.send(Server.themes.add(id, "Access"))
-  rewrite(scene, gates, writing => { writing.response = "It opens in May." })
-  for number in 13..=18 { put(scene, number, :in_theme(gates)) }
+  water = answer_points(scene, List.filled_by(12, i => i + 1))
+  _ = answer_points(scene, List.filled_by(6, i => i + 13), title: "Access")
   (scene, water)
 }
 
@@ -342,8 +338,8 @@ test "a section counts a disabled account, but no point that has left its theme"
 test "a record counts its speaker in a section once they've confirmed it" {
   play(() => {
     (scene, water) = with_two_themes()
-    (pitas, hines) = (record_to(scene, "Pita"), record_to(scene, "Hine"))
-    for number in [pitas, hines, record_for(scene, said_by("Koro"))] {
+    (pitas, hines) = (make_linked_record(scene, "Pita"), make_linked_record(scene, "Hine"))
+    for number in [pitas, hines, make_record(scene, said_by("Koro"))] {
       put(scene, number, :in_theme(water))
     }
 
@@ -366,7 +362,7 @@ test "a section of nothing but unconfirmed records says only that" {
     (scene, _) = with_two_themes()
     sacred = scene.staff.send(Server.themes.add(scene.id, "Wāhi tapu"))
     for _ in 0..2 {
-      put(scene, record_for(scene, said_by("Koro")), :in_theme(sacred))
+      put(scene, make_record(scene, said_by("Koro")), :in_theme(sacred))
     }
 
     tab = preview_of(scene)
@@ -382,11 +378,11 @@ test "a section of nothing but unconfirmed records says only that" {
 test "a change in a section's line cancels no approval" {
   play(() => {
     (scene, water) = with_two_themes()
-    quote_whole(scene.staff, scene.id, 1)
-    hine_approves(scene)
+    quote(scene, 1)
+    set_consent(scene, scene.hine, :approved("Hine"))
     tab = preview_of(scene)
     wait(20s)
-    (since, number) = (checkpoint(), record_to(scene, "Kiri"))
+    (since, number) = (checkpoint(), make_linked_record(scene, "Kiri"))
     put(scene, number, :in_theme(water))
     expect lines(tab)[0]
       == "Raised by 5 contributors. 1 of its points was recorded by staff and not confirmed."
@@ -410,8 +406,8 @@ test "a section only counts its contributors from five, though its report has se
     (scene, _) = with_two_themes()
     for number in last_kept + 1..=12 { put(scene, number, :set_aside("For the parks plan.")) }
     for (number, credit) in [(1, "Hine"), (2, "")] {
-      quote_whole(scene.staff, scene.id, number)
-      answer_quotation(scene.hine, scene.id, number, :approved(credit))
+      quote(scene, number)
+      set_consent(scene, scene.hine, :approved(credit), number: number)
     }
 
     shown: List<Text> = ["Raised by fewer than 5 contributors.", "Raised by 6 contributors."]

@@ -74,7 +74,7 @@ pub fn said_by(speaker_name: Str, text: Str = tuna_gone) -> NewRecord {
   NewRecord { text, speaker_name, speaks_for: "", occasion: at_the_marae, day }
 }
 
-pub fn recording_of(id: Str, heard: NewRecord) -> calls.ExportCall<Int> {
+pub fn recording_call(id: Str, heard: NewRecord) -> calls.ExportCall<Int> {
   asked = river_plan()
   Server.recording.record(
     id,
@@ -83,13 +83,16 @@ pub fn recording_of(id: Str, heard: NewRecord) -> calls.ExportCall<Int> {
   )
 }
 
-pub fn record_for(scene: Scene, heard: NewRecord) -> Int {
-  scene.staff.send(recording_of(scene.id, heard))
+pub fn make_record(scene: Scene, heard: NewRecord) -> Int {
+  scene.staff.send(recording_call(scene.id, heard))
 }
 
-// The clerk records it for this person's account.
-pub fn record_to(scene: Scene, name: Str, text: Str = tuna_gone) -> Int {
-  record_for(scene, NewRecord { ..said_by(name, text: text), account_id: id_of(scene.staff, name) })
+// Staff record it, and link it to this person's account.
+pub fn make_linked_record(scene: Scene, name: Str, text: Str = tuna_gone) -> Int {
+  make_record(scene, NewRecord {
+    ..said_by(name, text: text),
+    account_id: id_of(scene.staff, name),
+  })
 }
 
 pub fn link_as(staff: TestClient, id: Str, number: Int, name: Str) {
@@ -114,7 +117,7 @@ pub fn seen_by_staff(scene: Scene, number: Int) -> StaffPoint {
 }
 
 pub fn put(scene: Scene, number: Int, to: Place) {
-  point = scene.staff.send(Server.sorting.list(scene.id))[number - 1]
+  point = seen_by_staff(scene, number)
   seen = Placed { number, place: point.place, is_reworded: point.record?.confirmation == :reworded }
   scene.staff.send(Server.sorting.move(scene.id, Seen.of([seen]), to))
 }
@@ -126,53 +129,49 @@ pub fn rewrite(scene: Scene, theme_id: Str, change: fn(edit Writing)) {
   _ = scene.staff.send(Server.themes.write(scene.id, theme_id, Edit.of(was, writing)))
 }
 
-// Puts these points under "Water", which has a response, and returns its id.
-pub fn answer_under_water(scene: Scene, numbers: [Int]) -> Text {
-  water = scene.staff.send(Server.themes.add(scene.id, "Water"))
-  rewrite(scene, water, writing => { writing.response = "We will not build it." })
-  for number in numbers { put(scene, number, :in_theme(water)) }
-  water
+// Puts these points under a new theme that has a response, and returns its id.
+pub fn answer_points(
+  scene: Scene,
+  numbers: [Int],
+  title: Str = "Water",
+  response: Str = "We will not build it.",
+) -> Text {
+  theme_id = scene.staff.send(Server.themes.add(scene.id, title))
+  rewrite(scene, theme_id, writing => { writing.response = response })
+  for number in numbers { put(scene, number, :in_theme(theme_id)) }
+  theme_id
 }
 
-// Puts points 1 and 2 under a theme that has a response, sets point 3 aside, and returns the
-// theme's id.
-pub fn answer_all(scene: Scene) -> Text {
-  water = scene.staff.send(Server.themes.add(scene.id, "Water"))
-  for number in [1, 2] { put(scene, number, :in_theme(water)) }
+// After `with_points`, this answers points 1 and 2, sets point 3 aside, and returns the theme's id.
+pub fn account_for_all(scene: Scene) -> Text {
   put(scene, 3, :set_aside("Passed to the roading team."))
-  rewrite(scene, water, writing => { writing.response = "We will not build it." })
-  water
+  answer_points(scene, [1, 2])
 }
 
 // ## Quoting
 
 pub const tuna_quoted = "[…] we do not support another outfall […]"
 
-// Quotes Hine's first point, or changes that quotation.
-pub fn requote(scene: Scene, change: fn(edit Passage)) {
-  was = scene.staff.send(Server.sorting.list(scene.id))[0].passage
+// Staff ask to quote a point that's in a theme, or change its quotation. A new one keeps every
+// word.
+pub fn quote(scene: Scene, number: Int, change: fn(edit Passage) = add_lead_in) {
+  was = seen_by_staff(scene, number).passage
   var passage = copy was
   change(edit passage)
-  _ = scene.staff.send(Server.quoting.save(scene.id, 1, Edit.of(was, passage)))
+  _ = scene.staff.send(Server.quoting.save(scene.id, number, Edit.of(was, passage)))
 }
 
-// Staff ask to quote the whole of a point that's in a theme.
-pub fn quote_whole(staff: TestClient, id: Str, number: Int) {
-  was = staff.send(Server.sorting.list(id))[number - 1].passage
-  _ = staff.send(Server.quoting.save(id, number, Edit.of(was, Passage {
-    ..was,
-    lead_in: "We heard:",
-  })))
+pub fn add_lead_in(edit passage: Passage) { passage.lead_in = "We heard:" }
+
+pub fn unquote(scene: Scene, number: Int) {
+  seen = seen_by_staff(scene, number).quotation?.current else panic("it isn't quoted")
+  scene.staff.send(Server.quoting.remove(scene.id, number, Seen.of(seen)))
 }
 
-pub fn unquote(scene: Scene) {
-  scene.staff.send(Server.quoting.remove(scene.id, 1, Seen.of(shown_to_hine(scene))))
-}
-
-// Answers every point, asks to quote Hine's first, and returns its theme's id.
+// Accounts for every point, asks to quote Hine's first, and returns its theme's id.
 pub fn ask_hine(scene: Scene) -> Text {
-  water = answer_all(scene)
-  requote(scene, passage => {
+  water = account_for_all(scene)
+  quote(scene, 1, passage => {
     passage = Passage {
       lead_in: "One marae said:",
       kept: keeping("........xxxxxx..."),
@@ -183,29 +182,22 @@ pub fn ask_hine(scene: Scene) -> Text {
   water
 }
 
-pub fn shown_to_hine(scene: Scene) -> Proposal {
-  scene.hine.send(Server.points.mine(scene.id))[0].quotation?.current else panic("it isn't quoted")
+pub fn shown_to(scene: Scene, author: TestClient, number: Int = 1) -> Proposal {
+  point = author.send(Server.points.mine(scene.id)).first_where(it => it.number == number)
+  point?.quotation?.current else panic("it isn't quoted")
 }
 
-pub fn answer_quotation(author: TestClient, id: Str, number: Int, consent: Consent) {
-  point = author.send(Server.points.one_of_mine(id, number))
-  seen = Seen.of(point.quotation?.current else panic("it isn't quoted"))
+// Its author approves or declines a quotation, as it's now worded.
+pub fn set_consent(scene: Scene, author: TestClient, consent: Consent, number: Int = 1) {
+  seen = Seen.of(shown_to(scene, author, number: number))
   author.send(match consent {
-    :approved(credit) => Server.approvals.approve(id, number, seen, credit)
-    :declined(note) => Server.approvals.decline(id, number, seen, note)
-    :waiting => panic("that isn't an answer")
+    :approved(credit) => Server.approvals.approve(scene.id, number, seen, credit)
+    :declined(note) => Server.approvals.decline(scene.id, number, seen, note)
+    :waiting => panic("only staff can put a quotation back to waiting")
   })
 }
 
-pub fn hine_approves(scene: Scene, credit: Str = "Hine") {
-  scene.hine.send(Server.approvals.approve(scene.id, 1, Seen.of(shown_to_hine(scene)), credit))
-}
-
-pub fn hine_declines(scene: Scene) {
-  scene.hine.send(Server.approvals.decline(scene.id, 1, Seen.of(shown_to_hine(scene)), ""))
-}
-
-// The answer to each of a consultation's quotations, in the order of their points.
+// The consent to each of a consultation's quotations, in the order of their points.
 pub fn consents(staff: TestClient, id: Str) -> List<Consent> {
   staff.send(Server.sorting.list(id)).filter_map(point => point.quotation?.current.consent)
 }
@@ -215,7 +207,7 @@ pub fn consents(staff: TestClient, id: Str) -> List<Consent> {
 // Does all that the report needs, and returns its one theme's id.
 pub fn get_ready(scene: Scene) -> Text {
   water = ask_hine(scene)
-  hine_approves(scene)
+  set_consent(scene, scene.hine, :approved("Hine"))
   scene.staff.send(Server.consultations.close_now(scene.id))
   water
 }

@@ -2,7 +2,7 @@ import test_tabs { BrowserTab, css }
 import server/scenarios { wait }
 import ./main { play }
 import ./points
-import ./scenes { answer_all, ask_hine, drains, parking, put, tuna, unquote, with_points }
+import ./scenes { account_for_all, ask_hine, drains, parking, put, tuna, unquote, with_points }
 import ./themes
 
 with scenarios
@@ -56,7 +56,7 @@ test "a new theme isn't added if its points can't move, so staff can try again" 
     expect tab.has_text(css("dialog"), "Remove its quotation before you move it.")
     expect scene.staff.send(Server.themes.list(scene.id)).size == 1
 
-    unquote(scene)
+    unquote(scene, 1)
     tab.click("Add it and move them")
     expect scene.staff.send(Server.sorting.list(scene.id))[0].theme_title == "Tuna"
   })
@@ -87,7 +87,7 @@ test "a move is stopped just if someone else has moved a point since it was tick
   moved_number = each(1, 2, 3)
   play(() => {
     scene = with_points()
-    _ = answer_all(scene)
+    _ = account_for_all(scene)
     _ = scene.staff.send(Server.themes.add(scene.id, "Roads"))
     tab = scene.staff.open_tab("/desk/{scene.id}/points")
     tab.click("Select 1")
@@ -110,7 +110,7 @@ test "staff who are writing a reason don't undo a colleague's move" with test_ta
     tab.click("Select 2")
     tab.click("Set aside…")
     tab.type("Reason", "Out of scope.")
-    _ = answer_all(scene)
+    _ = account_for_all(scene)
     wait(5s)
     tab.click("Set aside with this reason")
     expect scene.staff.send(Server.sorting.list(scene.id))[1].standing is :answered
@@ -146,7 +146,7 @@ test "staff can't withdraw a point, or lose it in a theme that's gone" {
     expect put(scene, 1, :withdrawn) fails e and e.kind is :forbidden
     expect put(scene, 1, :in_theme("gone")) fails e and e.message == "That theme has been removed."
 
-    water = answer_all(scene)
+    water = account_for_all(scene)
     writing = scene.staff.send(Server.themes.one(scene.id, water)).writing
     expect scene.staff.send(Server.themes.remove(scene.id, water, Seen.of(writing))) fails e
       and e.message == "Move this theme's points somewhere else before you remove it."

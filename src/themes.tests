@@ -3,7 +3,7 @@ import unicode
 import server/scenarios
 import ./clients { invited }
 import ./main { play }
-import ./scenes { Scene, put, record_for, rewrite, said_by, with_points }
+import ./scenes { Scene, make_record, put, rewrite, said_by, with_points }
 
 with scenarios
 
@@ -32,7 +32,7 @@ test "staff add themes, respond to one and remove another" with test_tabs {
 test "staff's list gives each theme's contributors exactly, unless it has none" with test_tabs {
   play(() => {
     scene = with_points()
-    for _ in 4..=5 { _ = record_for(scene, said_by("Koro")) }
+    for _ in 4..=5 { _ = make_record(scene, said_by("Koro")) }
     ids = ["A", "B", "C", "D"].map(title => scene.staff.send(Server.themes.add(scene.id, title)))
     for i, theme in [0, 1, 0, 2, 2] { put(scene, i + 1, :in_theme(ids[theme])) }
     tab = scene.staff.open_tab("/desk/{scene.id}/themes")
