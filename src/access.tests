@@ -17,8 +17,8 @@ import ./recording { NewRecord }
 import ./records { Passage }
 import ./scenes {
   Scene, account_for_all, ask_hine, correcting, drains, get_ready, make_linked_record, make_record,
-  march, parking, put, quote, raising, recording_call, river_plan, said_by, set_consent, shown_to,
-  try_to_publish, tuna, tuna_quoted, with_points,
+  march, opened_by, parking, put, quote, raising, recording_call, river_plan, said_by, set_consent,
+  shown_to, try_to_publish, tuna, tuna_quoted, with_points,
 }
 import ./sorting { Placed }
 import ./themes
@@ -68,14 +68,14 @@ test "only staff can tell what a member's email address is" with scenarios {
 test "only staff can tell what a point says, even once the report is out" with scenarios {
   set_time_limit(5m)
   two_worlds.run(play, worlds => {
-    scene = with_points()
+    (scene, hine, tama) = with_points()
     _ = worlds.secretly_either(
-      owner: scene.hine,
-      outsiders: [copy scene.tama, anonymous()],
-      () => scene.hine.post_call(raising(scene.id, "The urupā is north")),
-      () => scene.hine.post_call(raising(scene.id, "The urupā is south")),
+      owner: hine,
+      outsiders: [copy tama, anonymous()],
+      () => hine.post_call(raising(scene.id, "The urupā is north")),
+      () => hine.post_call(raising(scene.id, "The urupā is south")),
     )
-    pry_until_published(scene, 4)
+    pry_until_published(scene, hine, tama, 4)
   })
 }
 
@@ -91,7 +91,7 @@ test "only staff can tell whom a point speaks for, even once it's quoted" with s
       () => hine.post_call(raising(id, tuna)),
     )
     for text in [drains, parking] { _ = tama.send(raising(id, text)) }
-    pry_until_published(Scene { id, staff, hine, tama }, 1)
+    pry_until_published(Scene { id, staff }, hine, tama, 1)
   })
 }
 
@@ -100,31 +100,33 @@ test "only staff can tell whom a point speaks for, even once it's quoted" with s
 test "only staff can tell who raised a point, even once the report is out" with scenarios {
   set_time_limit(5m)
   two_worlds.run(play, worlds => {
-    (scene, mere) = (with_points(), joined("Mere"))
+    (scene, hine, tama) = with_points()
+    mere = joined("Mere")
     put(scene, mere.send(raising(scene.id, "Plant the banks.")), :set_aside("For the parks plan."))
     complaint = raising(scene.id, "The council has ignored us.")
     _ = worlds.secretly_either(
       owner: scene.staff,
-      outsiders: [copy scene.tama, anonymous()],
-      () => scene.hine.post_call(complaint),
+      outsiders: [copy tama, anonymous()],
+      () => hine.post_call(complaint),
       () => mere.post_call(complaint),
     )
-    pry_until_published(scene, 5)
+    pry_until_published(scene, hine, tama, 5)
   })
 }
 
 test "only staff can tell how many people answered, if it's fewer than five" with scenarios {
   set_time_limit(5m)
   two_worlds.run(play, worlds => {
-    (scene, mere) = (with_points(), joined("Mere"))
+    (scene, hine, tama) = with_points()
+    mere = joined("Mere")
     complaint = raising(scene.id, "The council has ignored us.")
     _ = worlds.secretly_either(
       owner: scene.staff,
-      outsiders: [copy scene.tama, anonymous()],
-      () => scene.hine.post_call(complaint),
+      outsiders: [copy tama, anonymous()],
+      () => hine.post_call(complaint),
       () => mere.post_call(complaint),
     )
-    pry_until_published(scene, 4)
+    pry_until_published(scene, hine, tama, 4)
   })
 }
 
@@ -132,7 +134,8 @@ test "only staff can tell how many people answered, if it's fewer than five" wit
 test "only staff can tell how many people raised a theme, if it's fewer than five" with scenarios {
   set_time_limit(5m)
   two_worlds.run(play, worlds => {
-    (scene, others) = (with_points(), ["Mere", "Ana", "Pita"].map(name => joined(name)))
+    (scene, hine, tama) = with_points()
+    others = ["Mere", "Ana", "Pita"].map(name => joined(name))
     for person in others {
       put(scene, person.send(raising(scene.id, "Plant the banks.")), :set_aside("Not ours."))
     }
@@ -140,62 +143,62 @@ test "only staff can tell how many people raised a theme, if it's fewer than fiv
     complaint = raising(scene.id, "The council has ignored us.")
     _ = worlds.secretly_either(
       owner: scene.staff,
-      outsiders: [copy scene.tama, anonymous()],
-      () => scene.hine.post_call(complaint),
+      outsiders: [copy tama, anonymous()],
+      () => hine.post_call(complaint),
       () => others[0].post_call(complaint),
     )
-    pry_until_published(scene, 7)
+    pry_until_published(scene, hine, tama, 7)
   })
 }
 
 test "only staff can read the draft response to someone else's point" with scenarios {
   set_time_limit(5m)
   two_worlds.run(play, worlds => {
-    scene = with_points()
+    (scene, hine, tama) = with_points()
     _ = account_for_all(scene)
     roads = scene.staff.send(Server.themes.add(scene.id, "Roads"))
     put(scene, 3, :in_theme(roads))
     was = scene.staff.send(Server.themes.one(scene.id, roads)).writing
     draft = themes.Writing { title: "Safety", summary: "It's a worry.", response: "We'll fix it." }
     _ = worlds.secretly(
-      owner: scene.hine,
-      outsiders: [copy scene.tama, anonymous()],
+      owner: hine,
+      outsiders: [copy tama, anonymous()],
       () => scene.staff.post_call(Server.themes.write(scene.id, roads, Edit.of(was, draft))),
     )
-    pry(scene.tama, scene.id, 3)
+    pry(tama, scene.id, 3)
   })
 }
 
 test "only staff can tell where someone else's point went in a draft, or why" with scenarios {
   set_time_limit(5m)
   two_worlds.run(play, worlds => {
-    scene = with_points()
+    (scene, hine, tama) = with_points()
     water = scene.staff.send(Server.themes.add(scene.id, "Water"))
     put(scene, 2, :in_theme(water))
     hines = Seen<List<Placed>>.of([Placed { number: 1, place: :unsorted }])
     _ = worlds.secretly_either(
-      owner: scene.hine,
-      outsiders: [copy scene.tama, anonymous()],
+      owner: hine,
+      outsiders: [copy tama, anonymous()],
       () => scene.staff.post_call(Server.sorting.move(scene.id, hines, :in_theme(water))),
       () => scene.staff.post_call(Server.sorting.move(scene.id, hines, :set_aside("Not ours."))),
     )
-    pry(scene.tama, scene.id, 1)
+    pry(tama, scene.id, 1)
   })
 }
 
 test "only staff can tell whether someone has approved a quotation in a draft" with scenarios {
   set_time_limit(5m)
   two_worlds.run(play, worlds => {
-    scene = with_points()
+    (scene, hine, tama) = with_points()
     _ = ask_hine(scene)
-    seen = Seen.of(shown_to(scene, scene.hine))
+    seen = Seen.of(shown_to(scene, hine))
     _ = worlds.secretly_either(
-      owner: scene.hine,
-      outsiders: [copy scene.tama, anonymous()],
-      () => scene.hine.post_call(Server.approvals.approve(scene.id, 1, seen, "Hine")),
-      () => scene.hine.post_call(Server.approvals.decline(scene.id, 1, seen, "Kāo.")),
+      owner: hine,
+      outsiders: [copy tama, anonymous()],
+      () => hine.post_call(Server.approvals.approve(scene.id, 1, seen, "Hine")),
+      () => hine.post_call(Server.approvals.decline(scene.id, 1, seen, "Kāo.")),
     )
-    pry(scene.tama, scene.id, 1)
+    pry(tama, scene.id, 1)
   })
 }
 
@@ -203,7 +206,7 @@ test "only staff and its speaker can tell what a record says, or who said it, wh
     with scenarios {
   set_time_limit(5m)
   two_worlds.run(play, worlds => {
-    scene = with_points()
+    (scene, hine, tama) = with_points()
     hines = NewRecord { ..said_by("Hine"), account_id: id_of(scene.staff, "Hine") }
     rewis = NewRecord {
       text: "The urupā is north",
@@ -215,26 +218,26 @@ test "only staff and its speaker can tell what a record says, or who said it, wh
 
     _ = worlds.secretly_either(
       owner: scene.staff,
-      outsiders: [copy scene.tama, anonymous()],
+      outsiders: [copy tama, anonymous()],
       () => scene.staff.post_call(recording_call(scene.id, hines)),
       () => scene.staff.post_call(recording_call(scene.id, rewis)),
     )
-    pry_until_published(scene, 4)
+    pry_until_published(scene, hine, tama, 4)
   })
 }
 
 test "someone who has disowned a record can't tell what its speaker makes of it" with scenarios {
   set_time_limit(5m)
   two_worlds.run(play, worlds => {
-    scene = with_points()
-    scene.tama.send(Server.confirming.disown(scene.id, make_linked_record(scene, "Tama")))
+    (scene, hine, tama) = with_points()
+    tama.send(Server.confirming.disown(scene.id, make_linked_record(scene, "Tama")))
     scene.staff.send(Server.recording.link(scene.id, 4, id_of(scene.staff, "Hine")))
     _ = worlds.secretly(
-      owner: scene.hine,
-      outsiders: [copy scene.tama, anonymous()],
-      () => scene.hine.post_call(correcting(scene.id, 4, "The urupā is north")),
+      owner: hine,
+      outsiders: [copy tama, anonymous()],
+      () => hine.post_call(correcting(scene.id, 4, "The urupā is north")),
     )
-    pry(scene.tama, scene.id, 4)
+    pry(tama, scene.id, 4)
   })
 }
 
@@ -277,14 +280,14 @@ fn meddle_with_point(contributor: TestClient, id: Str, number: Int) {
 }
 
 // Outsiders pry into a point in the draft, and again in the report, which quotes Hine unnamed.
-fn pry_until_published(scene: Scene, number: Int) {
-  water = get_ready(scene)
+fn pry_until_published(scene: Scene, hine: TestClient, tama: TestClient, number: Int) {
+  water = get_ready(scene, hine)
   put(scene, number, :in_theme(water))
-  set_consent(scene, scene.hine, :approved(""))
-  meddle_with_point(scene.tama, scene.id, number)
+  set_consent(scene, hine, :approved(""))
+  meddle_with_point(tama, scene.id, number)
   expect try_to_publish(scene) == ""
-  pry(scene.tama, scene.id, number)
-  for outsider in [copy scene.tama, anonymous()] {
+  pry(tama, scene.id, number)
+  for outsider in [copy tama, anonymous()] {
     expect 400 <= outsider.post_call(Server.themes.one(scene.id, water)).status() < 500
     expect 400 <= outsider.post_call(Server.sorting.in_theme(scene.id, water)).status() < 500
   }
@@ -333,19 +336,17 @@ fn set_up_users(name: Str) -> Customer {
 
 // Gives a contributor a point that's quoted, and has them decline that and then approve it.
 fn raise_and_answer(staff: TestClient, contributor: TestClient, name: Str) {
-  id = staff.send(Server.consultations.open(river_plan()))
+  scene = opened_by(staff)
+  id = scene.id
   _ = contributor.send(raising(id, "What {name} thinks"))
-  scene = Scene { id, staff, hine: contributor, tama: anonymous() }
   put(scene, 1, :in_theme(staff.send(Server.themes.add(id, "Water"))))
   quote(scene, 1, passage => {
     passage.lead_in = "As {name} said:"
     passage.kept[0] = false
   })
 
-  contributor.send(
-    Server.approvals.decline(id, 1, Seen.of(shown_to(scene, scene.hine)), "Not {name}")
-  )
-  set_consent(scene, scene.hine, :approved(name))
+  set_consent(scene, contributor, :declined("Not {name}"))
+  set_consent(scene, contributor, :approved(name))
 
   // The test can't make up this call, whose arguments have to agree with a saved theme.
   spare = themes.Writing { title: "Spare", summary: "", response: "" }
@@ -356,17 +357,17 @@ fn raise_and_answer(staff: TestClient, contributor: TestClient, name: Str) {
 
 // Gives a contributor a quotation that they've yet to answer.
 fn leave_waiting(staff: TestClient, contributor: TestClient, name: Str) {
-  id = staff.send(Server.consultations.open(river_plan()))
+  scene = opened_by(staff)
+  id = scene.id
   _ = contributor.send(raising(id, "What else {name} thinks"))
-  scene = Scene { id, staff, hine: contributor, tama: anonymous() }
   put(scene, 1, :in_theme(staff.send(Server.themes.add(id, "Water"))))
   quote(scene, 1, passage => { passage.lead_in = "As {name} added:" })
 }
 
 // Has a contributor give each answer to a record, and leaves one to answer and one to link.
 fn answer_records(staff: TestClient, contributor: TestClient, name: Str) {
-  id = staff.send(Server.consultations.open(river_plan()))
-  scene = Scene { id, staff, hine: contributor, tama: anonymous() }
+  scene = opened_by(staff)
+  id = scene.id
   said = "What {name} said"
   for _ in 1..=3 { _ = make_linked_record(scene, name, text: said) }
   for _ in 4..=5 { _ = make_record(scene, said_by(name, text: said)) }

@@ -1,5 +1,5 @@
 import test_tabs { BoundingBox, BrowserTab, css }
-import server/scenarios { checkpoint, wait }
+import server/scenarios { TestClient, checkpoint, wait }
 import ./clients { mail_to }
 import ./consultations
 import ./main { play }
@@ -17,11 +17,11 @@ with scenarios, test_tabs
 
 test "a contributor reads the paragraph, approves it unnamed, and then changes their mind" {
   play(() => {
-    scene = with_points()
+    (scene, hine, tama) = with_points()
     water = ask_hine(scene)
-    tab = scene.hine.open_tab("/my-points")
+    tab = hine.open_tab("/my-points")
     expect tab.texts(css("nav .badge")) == ["1 to answer"]
-    expect scene.tama.open_tab("/").count(css("nav .badge")) == 0
+    expect tama.open_tab("/").count(css("nav .badge")) == 0
 
     tab.click("Read the quotation of point 1")
     expect tab.texts(css(".paper h2")) == ["Water"]
@@ -34,7 +34,7 @@ test "a contributor reads the paragraph, approves it unnamed, and then changes t
     tab.type("Name me as", "")
     expect tab.texts(css(".credit")) == ["(a contributor)"]
     tab.click("Approve")
-    expect shown_to(scene, scene.hine).consent == :approved("")
+    expect shown_to(scene, hine).consent == :approved("")
     expect tab.count(css("nav .badge")) == 0
 
     tab.type("Tell staff why (optional)", "Keep the tuna in.")
@@ -47,11 +47,11 @@ test "a contributor reads the paragraph, approves it unnamed, and then changes t
 test "after a change, a contributor is shown what changed, and keeps the name that they chose" {
   credit = each("", "A kuia")
   play(() => {
-    scene = with_points()
+    (scene, hine, _) = with_points()
     _ = ask_hine(scene)
-    set_consent(scene, scene.hine, :approved(credit))
+    set_consent(scene, hine, :approved(credit))
     quote(scene, 1, passage => { passage.follow_on = "Nobody agreed." })
-    tab = scene.hine.open_tab("/my-points/{scene.id}/1")
+    tab = hine.open_tab("/my-points/{scene.id}/1")
     expect tab.is_visible("Changed, so needs approval again")
     expect tab.has_text(css(".card del"), "Others") and tab.has_text(css(".card ins"), "Nobody")
     expect tab.value("Name me as") == credit
@@ -60,8 +60,8 @@ test "after a change, a contributor is shown what changed, and keeps the name th
 
 test "a contributor approves under the summary, and is asked again when it changes" {
   play(() => {
-    scene = with_points()
-    Scene { id, staff, hine, tama } = scene
+    (scene, hine, tama) = with_points()
+    Scene { id, staff } = scene
     water = ask_hine(scene)
     rewrite(scene, water, writing => { writing.summary = "Most opposed the outfall." })
     _ = answer_points(scene, [2], title: "Drains", response: "We will fix them.")
@@ -93,18 +93,14 @@ test "a contributor approves under the summary, and is asked again when it chang
 
 test "someone who chose not to be named isn't named when they're asked afresh" {
   play(() => {
-    scene = with_points()
+    (scene, hine, _) = with_points()
     _ = ask_hine(scene)
-    set_consent(scene, scene.hine, :approved(""))
-    if each(true, false) {
-      set_consent(scene, scene.hine, :declined(""))
-    } else {
-      unquote(scene, 1)
-    }
+    set_consent(scene, hine, :approved(""))
+    if each(true, false) { set_consent(scene, hine, :declined("")) } else { unquote(scene, 1) }
 
     quote(scene, 1, passage => { passage.lead_in = "We heard:" })
-    scene.hine.open_tab("/my-points/{scene.id}/1").click("Approve")
-    expect shown_to(scene, scene.hine).consent == :approved("")
+    hine.open_tab("/my-points/{scene.id}/1").click("Approve")
+    expect shown_to(scene, hine).consent == :approved("")
   })
 }
 
@@ -114,11 +110,11 @@ type Steps = List<Step> where it.size <= 5
 type NewWording = Step where it is :reword | :retitle | :sum_up | :quote_afresh
 
 // `turn` makes each new wording differ from those before it.
-fn take_step(scene: Scene, theme_id: Str, step: Step, turn: Int) {
+fn take_step(scene: Scene, hine: TestClient, theme_id: Str, step: Step, turn: Int) {
   match step {
-    :approve_unnamed => set_consent(scene, scene.hine, :approved(""))
-    :approve_as_kuia => set_consent(scene, scene.hine, :approved("A kuia"))
-    :decline => set_consent(scene, scene.hine, :declined(""))
+    :approve_unnamed => set_consent(scene, hine, :approved(""))
+    :approve_as_kuia => set_consent(scene, hine, :approved("A kuia"))
+    :decline => set_consent(scene, hine, :declined(""))
     :reword => quote(scene, 1, passage => { passage.lead_in = "Lead-in {turn}" })
     :retitle => rewrite(scene, theme_id, writing => { writing.title = "Heading {turn}" })
     :sum_up => rewrite(scene, theme_id, writing => { writing.summary = "Summary {turn}" })
@@ -135,14 +131,14 @@ fn take_step(scene: Scene, theme_id: Str, step: Step, turn: Int) {
 test "the form never offers a name other than the one that was last chosen" (steps: Steps) {
   set_time_limit(2m)
   play(() => {
-    scene = with_points()
+    (scene, hine, _) = with_points()
     water = ask_hine(scene)
-    tab = scene.hine.open_tab("/my-points/{scene.id}/1")
+    tab = hine.open_tab("/my-points/{scene.id}/1")
     var chosen = ""
-    set_consent(scene, scene.hine, :approved(chosen))
+    set_consent(scene, hine, :approved(chosen))
     for turn, step in steps {
-      take_step(scene, water, step, turn)
-      if shown_to(scene, scene.hine).consent is :approved(credit) {
+      take_step(scene, hine, water, step, turn)
+      if shown_to(scene, hine).consent is :approved(credit) {
         chosen = credit
       } else {
         expect tab.value("Name me as") == chosen or tab.value("Name me as") == ""
@@ -158,111 +154,111 @@ test "one press never approves other wording than the tab was opened on" (
 ) {
   set_time_limit(2m)
   play(() => {
-    scene = with_points()
+    (scene, hine, _) = with_points()
     water = ask_hine(scene)
-    if earlier is some(step) { take_step(scene, water, step, -1) }
-    tab = scene.hine.open_tab("/my-points/{scene.id}/1")
-    for turn, step in steps { take_step(scene, water, step, turn) }
-    take_step(scene, water, last, steps.size)
-    expect_stopped_once(scene, tab)
+    if earlier is some(step) { take_step(scene, hine, water, step, -1) }
+    tab = hine.open_tab("/my-points/{scene.id}/1")
+    for turn, step in steps { take_step(scene, hine, water, step, turn) }
+    take_step(scene, hine, water, last, steps.size)
+    expect_stopped_once(scene, hine, tab)
   })
 }
 
 test "one press never approves wording that came with the reply to her own answer" {
   play(() => {
-    scene = with_points()
+    (scene, hine, _) = with_points()
     water = ask_hine(scene)
-    tab = scene.hine.open_tab("/my-points/{scene.id}/1")
+    tab = hine.open_tab("/my-points/{scene.id}/1")
     tab.set_network(:lost_reply(1))
     tab.click(each("Approve", "Decline"))
-    take_step(scene, water, each(Step.reword, :retitle, :sum_up, :quote_afresh), 0)
+    take_step(scene, hine, water, each(Step.reword, :retitle, :sum_up, :quote_afresh), 0)
     wait(45s)
-    expect_stopped_once(scene, tab)
+    expect_stopped_once(scene, hine, tab)
   })
 }
 
-fn expect_stopped_once(scene: Scene, tab: BrowserTab) {
+fn expect_stopped_once(scene: Scene, hine: TestClient, tab: BrowserTab) {
   tab.click("Approve")
-  expect shown_to(scene, scene.hine).consent is :waiting
+  expect shown_to(scene, hine).consent is :waiting
   expect tab.has_text(css("body"), "has changed since")
   tab.click("Approve")
-  expect shown_to(scene, scene.hine).consent is :approved(_)
+  expect shown_to(scene, hine).consent is :approved(_)
 }
 
 test "Approve is stopped once if the paragraph changes while it's being read" {
   play(() => {
-    scene = with_points()
+    (scene, hine, _) = with_points()
     _ = ask_hine(scene)
-    tab = scene.hine.open_tab("/my-points/{scene.id}/1")
+    tab = hine.open_tab("/my-points/{scene.id}/1")
     quote(scene, 1, passage => { passage.kept[10] = false })
     wait(5s)
     expect tab.texts(css(".quoted")) == ["“[…] we do […] support another outfall […]”"]
-    expect_stopped_once(scene, tab)
+    expect_stopped_once(scene, hine, tab)
   })
 }
 
 test "Approve is stopped once if the summary changes, and the old summary can't be approved" {
   play(() => {
-    scene = with_points()
+    (scene, hine, _) = with_points()
     water = ask_hine(scene)
-    tab = scene.hine.open_tab("/my-points/{scene.id}/1")
-    stale = Server.approvals.approve(scene.id, 1, Seen.of(shown_to(scene, scene.hine)), "")
+    tab = hine.open_tab("/my-points/{scene.id}/1")
+    stale = Server.approvals.approve(scene.id, 1, Seen.of(shown_to(scene, hine)), "")
     rewrite(scene, water, writing => { writing.summary = "A few opposed the outfall." })
     wait(5s)
-    expect scene.hine.send(stale) fails e and e.message.contains("changed since you read it")
-    expect_stopped_once(scene, tab)
+    expect hine.send(stale) fails e and e.message.contains("changed since you read it")
+    expect_stopped_once(scene, hine, tab)
   })
 }
 
 test "Approve is stopped once if the quotation is removed and replaced while it's open" {
   play(() => {
-    scene = with_points()
+    (scene, hine, _) = with_points()
     _ = ask_hine(scene)
-    tab = scene.hine.open_tab("/my-points/{scene.id}/1")
+    tab = hine.open_tab("/my-points/{scene.id}/1")
     unquote(scene, 1)
     wait(1m)
     quote(scene, 1, passage => { passage.lead_in = "Only one marae said:" })
     wait(5s)
-    expect_stopped_once(scene, tab)
+    expect_stopped_once(scene, hine, tab)
   })
 }
 
 test "Approve is stopped once if a quotation that she'd approved is replaced while it's open" {
   play(() => {
-    scene = with_points()
+    (scene, hine, _) = with_points()
     _ = ask_hine(scene)
-    set_consent(scene, scene.hine, :approved("Hine"))
-    tab = scene.hine.open_tab("/my-points/{scene.id}/1")
+    set_consent(scene, hine, :approved("Hine"))
+    tab = hine.open_tab("/my-points/{scene.id}/1")
     unquote(scene, 1)
     wait(each(0s, 1m))
     quote(scene, 1, passage => { passage.lead_in = "A crank said" })
     wait(5s)
-    expect_stopped_once(scene, tab)
+    expect_stopped_once(scene, hine, tab)
   })
 }
 
 test "an approval that's overtaken by an edit is refused, and the next goes ahead" {
   play(() => {
-    scene = with_points()
+    (scene, hine, _) = with_points()
     _ = ask_hine(scene)
-    tab = scene.hine.open_tab("/my-points/{scene.id}/1")
+    tab = hine.open_tab("/my-points/{scene.id}/1")
     tab.set_network(:late_request(2s))
     tab.click("Approve")
     quote(scene, 1, passage => { passage.lead_in = "Only one marae said:" })
     wait(10s)
     expect tab.has_text(css("body"), "This has changed since you read it.")
-    expect shown_to(scene, scene.hine).consent is :waiting
+    expect shown_to(scene, hine).consent is :waiting
     tab.set_network(:ok)
     tab.click("Approve")
-    expect shown_to(scene, scene.hine).consent is :approved(_)
+    expect shown_to(scene, hine).consent is :approved(_)
   })
 }
 
 test "nobody else can open a contributor's quotation" {
   play(() => {
-    scene = with_points()
+    (scene, _, tama) = with_points()
     _ = ask_hine(scene)
-    tab = scene.tama.open_tab("/my-points/{scene.id}/1")
+    tab = tama.open_tab("/my-points/{scene.id}/1")
     expect tab.is_visible("You haven't raised a point with that number.")
   })
 }
@@ -274,51 +270,51 @@ const refusal = "Please do not quote me"
 test "a quotation stays declined, with its note, however often Decline's spot is pressed" {
   set_time_limit(5m)
   play(() => {
-    scene = with_points()
+    (scene, hine, _) = with_points()
     _ = ask_hine(scene)
     scene.staff.send(Server.consultations.close_now(scene.id))
-    if each(false, true) { set_consent(scene, scene.hine, :approved("Hine")) }
-    tab = scene.hine.open_tab("/my-points/{scene.id}/1")
+    if each(false, true) { set_consent(scene, hine, :approved("Hine")) }
+    tab = hine.open_tab("/my-points/{scene.id}/1")
     (width, height) = screen_sizes[each(0..3)]
     tab.resize(width, height)
     tab.type("Tell staff why (optional)", refusal)
     press_repeatedly(tab, "Decline", 3, gap: each(600ms, 1s, 3s))
-    expect shown_to(scene, scene.hine).consent == :declined(refusal)
+    expect shown_to(scene, hine).consent == :declined(refusal)
     expect try_to_publish(scene) == "The quotation from point 1 hasn't been approved."
   })
 }
 
 test "approving a quotation that stands declined asks first" {
   play(() => {
-    scene = with_points()
+    (scene, hine, _) = with_points()
     _ = ask_hine(scene)
-    tab = scene.hine.open_tab("/my-points/{scene.id}/1")
+    tab = hine.open_tab("/my-points/{scene.id}/1")
     tab.type("Tell staff why (optional)", refusal)
     tab.click("Decline")
     tab.type("Name me as", "Hine")
     tab.click("Approve")
-    expect shown_to(scene, scene.hine).consent == :declined(refusal)
+    expect shown_to(scene, hine).consent == :declined(refusal)
     tab.click("Cancel")
-    expect shown_to(scene, scene.hine).consent == :declined(refusal)
+    expect shown_to(scene, hine).consent == :declined(refusal)
     tab.click("Approve")
     tab.click("Approve it")
-    expect shown_to(scene, scene.hine).consent == :approved("Hine")
+    expect shown_to(scene, hine).consent == :approved("Hine")
   })
 }
 
 test "an approval is stopped if the paragraph changes while she's asked whether she's sure" {
   play(() => {
-    scene = with_points()
+    (scene, hine, _) = with_points()
     water = ask_hine(scene)
-    set_consent(scene, scene.hine, :declined(""))
-    tab = scene.hine.open_tab("/my-points/{scene.id}/1")
+    set_consent(scene, hine, :declined(""))
+    tab = hine.open_tab("/my-points/{scene.id}/1")
     tab.click("Approve")
     step = each(Step.reword, :quote_afresh)
-    take_step(scene, water, step, 0)
+    take_step(scene, hine, water, step, 0)
 
     // The question goes when its quotation is removed.
     tab.click(if step is :reword { "Approve it" } else { "Approve" })
-    expect shown_to(scene, scene.hine).consent is :waiting
+    expect shown_to(scene, hine).consent is :waiting
     expect tab.has_text(css("body"), "has changed since")
   })
 }
@@ -326,7 +322,7 @@ test "an approval is stopped if the paragraph changes while she's asked whether 
 test "whichever answer is given, and whatever came before, pressing again leaves it" {
   set_time_limit(5m)
   play(() => {
-    scene = with_points()
+    (scene, hine, _) = with_points()
     water = ask_hine(scene)
     (earlier, button, answer): (List<Step>, Str, Consent) = each(
       ([], "Approve", :approved("")),
@@ -336,31 +332,31 @@ test "whichever answer is given, and whatever came before, pressing again leaves
       ([:approve_as_kuia, :reword], "Approve", :approved("A kuia")),
       ([:approve_as_kuia, :reword], "Decline", :declined("")),
     )
-    for turn, step in earlier { take_step(scene, water, step, turn) }
-    tab = scene.hine.open_tab("/my-points/{scene.id}/1")
+    for turn, step in earlier { take_step(scene, hine, water, step, turn) }
+    tab = hine.open_tab("/my-points/{scene.id}/1")
     (width, height) = screen_sizes[each(0..3)]
     tab.resize(width, height)
     press_repeatedly(tab, button, 1)
     if tab.is_visible(accepting_button()) { press_repeatedly(tab, accepting_button(), 1) }
     for _ in 0..3 {
-      expect shown_to(scene, scene.hine).consent == answer
+      expect shown_to(scene, hine).consent == answer
       press_again(tab)
     }
 
-    expect shown_to(scene, scene.hine).consent == answer
+    expect shown_to(scene, hine).consent == answer
   })
 }
 
 test "at any width, nothing that approves is ever above or below where Decline has been" {
   set_time_limit(5m)
   play(() => {
-    scene = with_points()
+    (scene, hine, _) = with_points()
     water = ask_hine(scene)
-    tab = scene.hine.open_tab("/my-points/{scene.id}/1")
+    tab = hine.open_tab("/my-points/{scene.id}/1")
     tab.resize(screen_widths[each(0..screen_widths.size)], 800)
     var approving = List<BoundingBox>(), declining = List<BoundingBox>()
     for turn, step in [Step.reword, :approve_as_kuia, :reword, :decline] {
-      take_step(scene, water, step, turn)
+      take_step(scene, hine, water, step, turn)
       approving.append(places_of(tab, css(".answers button", text: "Approve")))
       declining.append(places_of(tab, css(".answers button", text: "Decline")))
     }

@@ -29,8 +29,8 @@ fn expect_no_answer(client: TestClient, id: Str, number: Int, reason: Str) {
 
 test "only its speaker answers a record, and it can then be quoted where it is" {
   play(() => {
-    scene = at_hui()
-    Scene { id, staff, hine, tama } = scene
+    (scene, hine, tama) = at_hui()
+    Scene { id, staff } = scene
     _ = tama.send(raising(id, "Plant the banks."))
     _ = answer_points(scene, [make_linked_record(scene, "Hine")])
     expect quote(scene, 2) fails e and e.message.contains("has confirmed it")
@@ -50,8 +50,8 @@ test "only its speaker answers a record, and it can then be quoted where it is" 
 
 test "corrected words replace the recorded ones, and have to be sorted again" {
   play(() => {
-    scene = at_hui()
-    Scene { id, staff, hine, .. } = scene
+    (scene, hine, _) = at_hui()
+    Scene { id, staff } = scene
     _ = answer_points(scene, [make_linked_record(scene, "Hine", text: support)])
     staff.send(Server.consultations.close_now(id))
     expect staff.send(Server.publishing.preview(id)).is_ready
@@ -74,9 +74,9 @@ test "corrected words replace the recorded ones, and have to be sorted again" {
 
 test "correcting only whom it speaks for confirms a record, and keeps its theme" {
   play(() => {
-    scene = at_hui()
+    (scene, hine, _) = at_hui()
     _ = answer_points(scene, [make_linked_record(scene, "Hine")])
-    _ = scene.hine.send(correcting(scene.id, 1, tuna_gone, speaks_for: "Ngāti Awa"))
+    _ = hine.send(correcting(scene.id, 1, tuna_gone, speaks_for: "Ngāti Awa"))
     point = seen_by_staff(scene, 1)
     expect (point.speaks_for, point.theme_title, point.record?.confirmation)
       == ("Ngāti Awa", "Water", :confirmed)
@@ -85,10 +85,10 @@ test "correcting only whom it speaks for confirms a record, and keeps its theme"
 
 test "a move that was decided on the old words doesn't sort the corrected ones" {
   play(() => {
-    scene = at_hui()
+    (scene, hine, _) = at_hui()
     _ = make_linked_record(scene, "Hine", text: support)
     water = answer_points(scene, [])
-    _ = scene.hine.send(correcting(scene.id, 1, oppose, was: support))
+    _ = hine.send(correcting(scene.id, 1, oppose, was: support))
     ticked = Placed { number: 1, place: :unsorted }
     expect scene.staff.send(
       Server.sorting.move(scene.id, Seen.of([ticked]), :in_theme(water))
@@ -100,8 +100,9 @@ test "a move that was decided on the old words doesn't sort the corrected ones" 
 
 test "a disowned record keeps its place, and can be linked to anyone else" {
   play(() => {
-    (scene, admin) = (at_hui(), signed_in("admin"))
-    Scene { id, hine, tama, .. } = scene
+    (scene, hine, tama) = at_hui()
+    admin = signed_in("admin")
+    id = scene.id
     _ = answer_points(scene, [make_linked_record(scene, "Tama")])
     tama.send(Server.confirming.disown(id, 1))
     expect tama.send(Server.points.all_mine()).is_empty()
@@ -128,19 +129,19 @@ test "a disowned record keeps its place, and can be linked to anyone else" {
 
 test "a record that its speaker has withdrawn has no details, and takes no other answer" {
   play(() => {
-    scene = at_hui()
-    scene.hine.send(Server.points.withdraw(scene.id, make_linked_record(scene, "Hine")))
+    (scene, hine, _) = at_hui()
+    hine.send(Server.points.withdraw(scene.id, make_linked_record(scene, "Hine")))
     point = seen_by_staff(scene, 1)
     expect (point.text, point.author) == ("", "") and point.record is none
-    expect_no_answer(scene.hine, scene.id, 1, "isn't waiting for you")
+    expect_no_answer(hine, scene.id, 1, "isn't waiting for you")
   })
 }
 
 test "a record isn't part of anyone's 500" {
   set_time_limit(2m)
   play(() => {
-    scene = at_hui()
-    Scene { id, hine, .. } = scene
+    (scene, hine, _) = at_hui()
+    id = scene.id
     for count in 0..499 { _ = hine.send(raising(id, "Point {count}")) }
     hine.send(Server.confirming.confirm(id, make_linked_record(scene, "Hine")))
     expect hine.send(raising(id, "The last")) == 501
@@ -151,8 +152,8 @@ test "a record isn't part of anyone's 500" {
 
 test "if a correction races with publishing, just one of them succeeds" {
   play(() => {
-    scene = at_hui()
-    Scene { id, staff, hine, .. } = scene
+    (scene, hine, _) = at_hui()
+    Scene { id, staff } = scene
     _ = answer_points(scene, [make_linked_record(scene, "Hine")])
     staff.send(Server.consultations.close_now(id))
     version = staff.send(Server.publishing.preview(id)).version
@@ -174,17 +175,17 @@ test "if a correction races with publishing, just one of them succeeds" {
 
 test "a speaker finds a record among their things to answer, and confirms it" with test_tabs {
   play(() => {
-    scene = at_hui()
-    _ = scene.tama.send(raising(scene.id, "Plant the banks."))
+    (scene, hine, tama) = at_hui()
+    _ = tama.send(raising(scene.id, "Plant the banks."))
     _ = answer_points(scene, [make_linked_record(scene, "Hine")])
-    for other in [copy scene.tama, anonymous()] {
+    for other in [copy tama, anonymous()] {
       for path in ["/my-points", "/consultations/{scene.id}", "/my-points/{scene.id}/2/record"] {
         screen = other.open_tab(path).screen()
         expect ["tuna", "Te Puna", "clerk", "to answer"].all(it => not screen.contains(it))
       }
     }
 
-    tab = scene.hine.open_tab("/my-points")
+    tab = hine.open_tab("/my-points")
     expect tab.texts(css("nav .badge")) == ["1 to answer"]
     expect tab.texts(css(".own-point .voice")) == [tuna_gone]
     expect tab.is_visible("Said on 28 February 2027")
@@ -201,9 +202,9 @@ test "a speaker finds a record among their things to answer, and confirms it" wi
 
 test "a speaker corrects a record, once whatever the network does" with test_tabs {
   play(() => {
-    scene = at_hui()
+    (scene, hine, _) = at_hui()
     _ = answer_points(scene, [make_linked_record(scene, "Hine", text: support)])
-    tab = scene.hine.open_tab("/consultations/{scene.id}")
+    tab = hine.open_tab("/consultations/{scene.id}")
     tab.click("Answer the record of point 1")
     tab.click("Correct it")
     expect tab.value("What you said") == support
@@ -219,9 +220,9 @@ test "a speaker corrects a record, once whatever the network does" with test_tab
 
 test "a speaker says that it wasn't them, or withdraws it, and it has gone" with test_tabs {
   play(() => {
-    scene = at_hui()
+    (scene, _, tama) = at_hui()
     path = "/my-points/{scene.id}/{make_linked_record(scene, "Tama")}/record"
-    tab = scene.tama.open_tab(path)
+    tab = tama.open_tab(path)
     if each(true, false) {
       tab.click("This wasn't me")
       tab.click("It wasn't me")
@@ -239,15 +240,15 @@ test "a speaker says that it wasn't them, or withdraws it, and it has gone" with
 
 test "once the report is out, a record can be read but is no longer to answer" with test_tabs {
   play(() => {
-    scene = at_hui()
+    (scene, hine, _) = at_hui()
     _ = answer_points(scene, [make_linked_record(scene, "Hine")])
     scene.staff.send(Server.consultations.close_now(scene.id))
     expect try_to_publish(scene) == ""
-    expect_no_answer(scene.hine, scene.id, 1, "has been published")
-    expect scene.hine.send(Server.points.withdraw(scene.id, 1)) fails e
+    expect_no_answer(hine, scene.id, 1, "has been published")
+    expect hine.send(Server.points.withdraw(scene.id, 1)) fails e
       and e.message.contains("has been published")
 
-    tab = scene.hine.open_tab("/my-points/{scene.id}/1/record")
+    tab = hine.open_tab("/my-points/{scene.id}/1/record")
     expect tab.has_text(css(".alert"), "wasn't confirmed") and not tab.is_visible("Confirm")
     tab.click("Back to my points")
     expect tab.texts(css(".own-point .voice")) == [tuna_gone]
@@ -268,11 +269,11 @@ fn expect_warning_of_record(tab: BrowserTab) {
 test "someone with another's record is warned before they erase it, and can disown it instead"
     with test_tabs {
   play(() => {
-    scene = at_hui()
+    (scene, _, tama) = at_hui()
     koros = NewRecord { ..said_by("Koro"), account_id: id_of(scene.staff, "Tama") }
     _ = answer_points(scene, [make_record(scene, koros), make_record(scene, koros)])
     recorded = seen_by_staff(scene, 1)
-    tab = scene.tama.open_tab("/my-points")
+    tab = tama.open_tab("/my-points")
     tab.click("Withdraw point 1")
     expect_warning_of_record(tab)
     tab.click("Cancel")
@@ -287,7 +288,7 @@ test "someone with another's record is warned before they erase it, and can diso
     tab.click("Withdraw point 2")
     tab.click("I said this, withdraw it")
     expect seen_by_staff(scene, 2).place == :withdrawn
-    expect scene.tama.send(Server.points.my_numbers(scene.id)).is_empty()
+    expect tama.send(Server.points.my_numbers(scene.id)).is_empty()
   })
 }
 
@@ -297,8 +298,8 @@ test "on every screen, Withdraw calls a point theirs only if they raised or conf
     with test_tabs {
   origin = Origin.all[each(0..Origin.all.size)]
   play(() => {
-    scene = at_hui()
-    Scene { id, hine, .. } = scene
+    (scene, hine, _) = at_hui()
+    id = scene.id
     _ = if origin is :raised {
       hine.send(raising(id, tuna_gone))
     } else {

@@ -51,20 +51,19 @@ test "a question can be corrected until someone answers it" {
 
 test "staff close a consultation early, and open it again with a later day" with test_tabs {
   play(() => {
-    scene = with_points()
+    (scene, hine, _) = with_points()
     tab = scene.staff.open_tab("/desk/{scene.id}/details")
     tab.click("Close early")
     tab.click("Close it now")
     expect tab.value("Last day to raise a point") == "2027-03-01"
     tab.click("Save")
     expect tab.is_visible("Report being written")
-    expect scene.hine.send(raising(scene.id, "One more")) fails e
-      and e.message.contains("has closed")
+    expect hine.send(raising(scene.id, "One more")) fails e and e.message.contains("has closed")
 
     tab.type("Last day to raise a point", "2027-03-20")
     tab.click("Save")
     expect tab.is_visible("Open until 20 March 2027")
-    expect scene.hine.send(raising(scene.id, "One more")) == 4
+    expect hine.send(raising(scene.id, "One more")) == 4
   })
 }
 

@@ -9,7 +9,7 @@ import ./points
 import ./reset
 import ./scenes {
   Scene, answer_points, ask_hine, at_hui, consents, get_ready, link_as, make_linked_record,
-  make_record, quote, rewrite, river_plan, said_by, seen_by_staff, set_consent, shown_to,
+  make_record, opened_by, quote, rewrite, said_by, seen_by_staff, set_consent, shown_to,
   try_to_publish, with_points,
 }
 
@@ -17,16 +17,17 @@ with scenarios
 
 test "a contributor is mailed a link when they're asked, and again if their answer is cancelled" {
   play(() => {
-    (scene, since) = (with_points(), checkpoint())
+    (scene, hine, _) = with_points()
+    since = checkpoint()
     water = ask_hine(scene)
     quote(scene, 1, passage => { passage.follow_on = "" })
     mails = mail_to("Hine", since)
     expect mails.size == 1 and mails[0].contains("https://app.example/my-points/{scene.id}/1")
     expect not mails[0].contains("outfall")
 
-    set_consent(scene, scene.hine, :approved("Hine"))
+    set_consent(scene, hine, :approved("Hine"))
     quote(scene, 1, passage => { passage.follow_on = "Many agreed." })
-    set_consent(scene, scene.hine, :approved("Hine"))
+    set_consent(scene, hine, :approved("Hine"))
     rewrite(scene, water, writing => { writing.title = "Wai" })
     expect mail_to("Hine", since).size == 3 and mail_to("Tama", since).is_empty()
   })
@@ -34,23 +35,22 @@ test "a contributor is mailed a link when they're asked, and again if their answ
 
 test "nobody is mailed about a new response, or a theme that's saved unchanged" {
   play(() => {
-    scene = with_points()
+    (scene, hine, _) = with_points()
     water = ask_hine(scene)
     rewrite(scene, water, writing => { writing.summary = "Most opposed the outfall." })
-    set_consent(scene, scene.hine, :approved("Hine"))
+    set_consent(scene, hine, :approved("Hine"))
     wait(20s)
     since = checkpoint()
     rewrite(scene, water, writing => { writing.response = "We will fence it." })
     rewrite(scene, water, _ => {})
-    expect mail_to("Hine", since).is_empty()
-      and shown_to(scene, scene.hine).consent == :approved("Hine")
+    expect mail_to("Hine", since).is_empty() and shown_to(scene, hine).consent == :approved("Hine")
   })
 }
 
 test "each contributor is told once that the report is out" {
   play(() => {
-    scene = with_points()
-    _ = get_ready(scene)
+    (scene, hine, _) = with_points()
+    _ = get_ready(scene, hine)
     wait(20s)
     since = checkpoint()
     expect try_to_publish(scene) == ""
@@ -65,7 +65,8 @@ test "each contributor is told once that the report is out" {
 
 test "a speaker is mailed one link when a record is linked to them, then or later" {
   play(() => {
-    (scene, since) = (at_hui(), checkpoint())
+    (scene, _, _) = at_hui()
+    since = checkpoint()
     _ = make_linked_record(scene, "Hine")
     _ = make_record(scene, said_by("Tama"))
     expect mail_to("Tama", since).is_empty()
@@ -81,7 +82,8 @@ test "a speaker is mailed one link when a record is linked to them, then or late
 
 test "an invited speaker is mailed too, and confirms once they've chosen a password" {
   play(() => {
-    (scene, since) = (at_hui(), checkpoint())
+    (scene, _, _) = at_hui()
+    since = checkpoint()
     scene.staff.send(Server.people.invite("rewi", "rewi@example.com", :contributor))
     code = mailed_code("rewi", since)
     _ = make_linked_record(scene, "rewi")
@@ -94,16 +96,16 @@ test "an invited speaker is mailed too, and confirms once they've chosen a passw
 test "disabling leaves a confirmation standing, and enabling mails what's left to answer" {
   restarts = each(false, true)
   play(() => {
-    scene = at_hui()
-    Scene { id, staff, hine, .. } = scene
+    (scene, hine, _) = at_hui()
+    Scene { id, staff } = scene
     for _ in 1..=3 { _ = make_linked_record(scene, "Hine") }
     _ = answer_points(scene, [1])
     hine.send(Server.confirming.confirm(id, 1))
     hine.send(Server.points.withdraw(id, 3))
     quote(scene, 1)
-    set_consent(scene, scene.hine, :approved("Hine"))
+    set_consent(scene, hine, :approved("Hine"))
 
-    published = Scene { ..scene, id: staff.send(Server.consultations.open(river_plan())) }
+    published = opened_by(staff)
     _ = answer_points(published, [make_linked_record(published, "Hine")])
     staff.send(Server.consultations.close_now(published.id))
     wait(20s)
@@ -130,7 +132,7 @@ test "disabling leaves a confirmation standing, and enabling mails what's left t
 
 test "a link that's still queued isn't mailed to a disabled account" {
   play(() => {
-    scene = at_hui()
+    (scene, _, _) = at_hui()
     scenarios.set_peer("smtp", :down)
     _ = make_linked_record(scene, "Hine")
     wait(5s)
@@ -146,7 +148,7 @@ test "a link that's still queued isn't mailed to a disabled account" {
 
 test "a speaker who hasn't confirmed isn't told that the report is out" {
   play(() => {
-    scene = at_hui()
+    (scene, _, _) = at_hui()
     _ = answer_points(scene, [make_linked_record(scene, "Hine")])
     scene.staff.send(Server.consultations.close_now(scene.id))
     wait(20s)
@@ -158,12 +160,12 @@ test "a speaker who hasn't confirmed isn't told that the report is out" {
 
 test "a speaker who has confirmed is told that the report is out" {
   play(() => {
-    scene = at_hui()
+    (scene, hine, _) = at_hui()
     _ = answer_points(scene, [
       make_linked_record(scene, "Hine"),
       make_record(scene, said_by("Rewi")),
     ])
-    scene.hine.send(Server.confirming.confirm(scene.id, 1))
+    hine.send(Server.confirming.confirm(scene.id, 1))
     scene.staff.send(Server.consultations.close_now(scene.id))
     wait(20s)
     since = checkpoint()

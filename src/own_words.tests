@@ -1,13 +1,13 @@
 import calls { Edit }
 import test_tabs { css }
-import server/scenarios
+import server/scenarios { TestClient }
 import ./clients { joined, signed_in }
 import ./consultations { Details }
 import ./main { play }
 import ./recording { NewRecord }
 import ./scenes {
-  Scene, account_for_all, ask_hine, at_hui, make_record, put, quote, raising, rewrite, river_plan,
-  said_by, set_consent, try_to_publish, tuna, with_points,
+  Scene, account_for_all, ask_hine, at_hui, make_record, opened_by, put, quote, raising, rewrite,
+  river_plan, said_by, set_consent, try_to_publish, tuna, with_points,
 }
 import ./sorting
 import ./themes
@@ -16,7 +16,7 @@ with scenarios
 
 test "staff can't paste a point into any of the report's own text" {
   play(() => {
-    scene = with_points()
+    (scene, _, _) = with_points()
     water = ask_hine(scene)
     refusal = "“The tuna are gone from our awa and we do” is from point 1 of “River plan”. Put it in your own words, or ask to quote it."
     expect scene.staff.send(Server.themes.add(scene.id, tuna)) fails e and e.message == refusal
@@ -30,11 +30,11 @@ test "staff can't paste a point into any of the report's own text" {
 
 test "a contributor who repeats a draft response doesn't stop staff from editing it" {
   play(() => {
-    scene = with_points()
+    (scene, _, tama) = with_points()
     water = account_for_all(scene)
     response = "The council will end the discharge to the river before the end of 2032."
     rewrite(scene, water, it => { it.response = response })
-    _ = scene.tama.send(raising(scene.id, "{response} That's too slow."))
+    _ = tama.send(raising(scene.id, "{response} That's too slow."))
     rewrite(scene, water, it => { it.response = "{response} We'll try for sooner." })
   })
 }
@@ -45,13 +45,13 @@ fn coast_plan() -> Details { Details { ..river_plan(), title: "Coast plan" } }
 
 test "a point can't become a new consultation's question, or another one's summary" {
   play(() => {
-    scene = with_points()
-    _ = scene.hine.send(raising(scene.id, urupa))
+    (scene, hine, _) = with_points()
+    _ = hine.send(raising(scene.id, urupa))
     if each(true, false) {
       opening = Server.consultations.open(Details { ..coast_plan(), question: urupa })
       expect scene.staff.send(opening) fails e and e.kind is :invalid
     } else {
-      coast = Scene { ..scene, id: scene.staff.send(Server.consultations.open(coast_plan())) }
+      coast = opened_by(scene.staff, asked: coast_plan())
       dunes = coast.staff.send(Server.themes.add(coast.id, "Dunes"))
       expect rewrite(coast, dunes, it => { it.summary = urupa }) fails e and e.kind is :invalid
     }
@@ -76,10 +76,10 @@ type Slot =
 // `unanswered_id`.
 data Desk { scene: Scene, theme_id: Text, unanswered_id: Text }
 
-fn coast_desk(people: Scene) -> Desk {
-  scene = Scene { ..people, id: people.staff.send(Server.consultations.open(coast_plan())) }
+fn coast_desk(staff: TestClient, tama: TestClient) -> Desk {
+  scene = opened_by(staff, asked: coast_plan())
   for text in ["Fence the dunes.", "Open the gate."] {
-    _ = scene.tama.send(raising(scene.id, text, asked: coast_plan()))
+    _ = tama.send(raising(scene.id, text, asked: coast_plan()))
   }
 
   theme_id = scene.staff.send(Server.themes.add(scene.id, "Dunes"))
@@ -113,23 +113,22 @@ fn Desk.save(self, slot: Slot, text: Str) {
 
 // Hine's point about the urupā is point 1 of "River plan", and is quoted in full with her approval.
 fn with_urupa() -> Scene {
-  (staff, hine, tama) = (signed_in("admin"), joined("Hine"), joined("Tama"))
-  river = Scene { id: staff.send(Server.consultations.open(river_plan())), staff, hine, tama }
-  _ = river.hine.send(raising(river.id, urupa))
+  (river, hine) = (opened_by(signed_in("admin")), joined("Hine"))
+  _ = hine.send(raising(river.id, urupa))
   theme_id = river.staff.send(Server.themes.add(river.id, "Wāhi tapu"))
   rewrite(river, theme_id, it => { it.response = "We will protect it." })
   put(river, 1, :in_theme(theme_id))
   quote(river, 1)
-  set_consent(river, river.hine, :approved("Hine"))
+  set_consent(river, hine, :approved("Hine"))
   river.staff.send(Server.consultations.close_now(river.id))
   river
 }
 
 test "ten words of a point are refused everywhere, even once it's published, and nine aren't" {
   play(() => {
-    river = with_urupa()
+    (river, tama) = (with_urupa(), joined("Tama"))
     if each(false, true) { expect try_to_publish(river) == "" }
-    coast = coast_desk(river)
+    coast = coast_desk(river.staff, tama)
     (staff, id) = (river.staff, coast.scene.id)
     asked = staff.send(Server.consultations.list())
     (listed, points) = (staff.send(Server.themes.list(id)), staff.send(Server.sorting.list(id)))
@@ -159,9 +158,10 @@ test "the form for a new consultation says where its words came from" with test_
 
 test "a record's words are protected, and recording them again doesn't make them the council's" {
   play(() => {
-    river = at_hui()
+    (river, _, tama) = at_hui()
     expect make_record(river, said_by("Rewi", text: urupa)) == 1
-    (coast, water) = (coast_desk(river), river.staff.send(Server.themes.add(river.id, "Water")))
+    (coast, water) =
+      (coast_desk(river.staff, tama), river.staff.send(Server.themes.add(river.id, "Water")))
     for number in [2, 3] {
       expect rewrite(river, water, it => { it.summary = urupa }) fails e
         and e.message.contains("point 1 of “River plan”")
@@ -178,12 +178,12 @@ test "a record's words are protected, and recording them again doesn't make them
 
 test "a contributor who repeats a reason doesn't stop staff from giving it to others" {
   play(() => {
-    scene = with_points()
-    coast = coast_desk(scene)
+    (scene, hine, tama) = with_points()
+    coast = coast_desk(scene.staff, tama)
     reason = "This is a matter for the regional council, and we have passed it on to them."
     her_own = "They say that the stopbank is yours and that you must fix it."
     put(scene, 3, :set_aside(reason))
-    _ = scene.hine.send(raising(scene.id, "You told me: {reason} {her_own}"))
+    _ = hine.send(raising(scene.id, "You told me: {reason} {her_own}"))
     put(scene, 2, :set_aside(reason))
     coast.save(:reason, reason)
     expect put(scene, 2, :set_aside(her_own)) fails e and e.message.contains("point 4 of")
@@ -194,12 +194,12 @@ test "whatever staff have saved can be used anywhere else, after a point has rep
   set_time_limit(2m)
   first = Slot.all[each(0..Slot.all.size)]
   play(() => {
-    scene = with_points()
-    (coast, harbour) = (coast_desk(scene), coast_desk(scene))
+    (scene, hine, tama) = with_points()
+    (coast, harbour) = (coast_desk(scene.staff, tama), coast_desk(scene.staff, tama))
     for next in Slot.all {
       text = List.filled_by(10, i => "w{Int(next)}x{i}").join(" ")
       coast.save(first, text)
-      _ = scene.hine.send(raising(scene.id, "You said {text} to us."))
+      _ = hine.send(raising(scene.id, "You said {text} to us."))
       harbour.save(next, text)
     }
   })
@@ -207,12 +207,12 @@ test "whatever staff have saved can be used anywhere else, after a point has rep
 
 test "wording stops being the council's once it no longer stands anywhere" {
   play(() => {
-    scene = with_points()
+    (scene, hine, tama) = with_points()
     _ = ask_hine(scene)
     lead_in = "We heard the same thing from every marae that is on the river:"
     quote(scene, 1, it => { it.lead_in = lead_in })
-    set_consent(scene, scene.hine, :approved("Hine"))
-    _ = scene.tama.send(raising(scene.id, lead_in))
+    set_consent(scene, hine, :approved("Hine"))
+    _ = tama.send(raising(scene.id, lead_in))
     quote(scene, 1, it => { it.lead_in = "We heard:" })
     expect put(scene, 2, :set_aside(lead_in)) fails e and e.message.contains("point 4 of")
   })

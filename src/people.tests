@@ -16,8 +16,8 @@ import ./records { Consent }
 import ./report
 import ./reset
 import ./scenes {
-  Scene, answer_points, ask_hine, at_hui, consents, get_ready, make_linked_record, make_record, put,
-  quote, raising, rewrite, river_plan, said_by, seen_by_staff, set_consent, shown_to,
+  Scene, answer_points, ask_hine, at_hui, consents, get_ready, make_linked_record, make_record,
+  opened_by, put, quote, raising, rewrite, said_by, seen_by_staff, set_consent, shown_to,
   try_to_publish, with_points,
 }
 import ./themes
@@ -102,7 +102,7 @@ fn expect_meres_account(scene: Scene, code: Str) {
 
 test "an address that's invited can't be invited under another name" with scenarios, test_tabs {
   play(() => {
-    scene = at_hui()
+    (scene, _, _) = at_hui()
     code = invite_mere(scene)
     (office, since) = (scene.staff.open_tab("/people"), checkpoint())
     office.type("Their name", "Rewi")
@@ -120,7 +120,7 @@ test "an address that's invited can't be invited under another name" with scenar
 
 test "inviting the same person again mails one new link to the same account" with scenarios {
   play(() => {
-    scene = at_hui()
+    (scene, _, _) = at_hui()
     first_code = invite_mere(scene)
     since = checkpoint()
     scene.staff.send(Server.people.invite("mere", "Whanau@Example.com", :contributor))
@@ -144,7 +144,7 @@ test "an invitation only ever leads to the records of the person whom it names" 
   (first, second) = (each(0..spellings.size), each(0..spellings.size))
   is_deleted_between = each(false, true)
   play(() => {
-    scene = at_hui()
+    (scene, _, _) = at_hui()
     staff = scene.staff
     first_name = spellings[first][0]
     staff.send(Server.people.invite(first_name, "whanau@example.com", :contributor))
@@ -189,7 +189,8 @@ test "Delete asks about the person and their records, and takes nobody else's in
     with scenarios, test_tabs {
   set_time_limit(2m)
   play(() => {
-    (scene, since) = (at_hui(), checkpoint())
+    (scene, _, _) = at_hui()
+    since = checkpoint()
     for name in ["aroha", "awhina"] {
       scene.staff.send(Server.people.invite(name, "{name}@example.com", :contributor))
     }
@@ -217,7 +218,7 @@ test "Delete asks about the person and their records, and takes nobody else's in
 
 test "Delete only mentions the records that it will unlink" with scenarios, test_tabs {
   play(() => {
-    scene = at_hui()
+    (scene, _, _) = at_hui()
     scene.staff.send(Server.people.invite("rewi", "rewi@example.com", :contributor))
     _ = answer_points(scene, [make_linked_record(scene, "rewi")])
     office = scene.staff.open_tab("/people")
@@ -308,22 +309,22 @@ test "at any width, Invite is never above or below the button that accepts a que
 
 test "staff can't lock an approval in by disabling its author" with scenarios {
   play(() => {
-    scene = with_points()
-    _ = get_ready(scene)
+    (scene, hine, _) = with_points()
+    _ = get_ready(scene, hine)
     disable_as(scene.staff, id_of(scene.staff, "Hine"))
     expect try_to_publish(scene) == "The quotation from point 1 hasn't been approved."
   })
 }
 
 // A closed consultation whose only point is Tama's, which is quoted and has his answer.
-fn quoting_tama(people: Scene, consent: Consent) -> Scene {
-  scene = Scene { ..people, id: people.staff.send(Server.consultations.open(river_plan())) }
-  _ = scene.tama.send(raising(scene.id, "Plant the banks."))
+fn quoting_tama(staff: TestClient, tama: TestClient, consent: Consent) -> Scene {
+  scene = opened_by(staff)
+  _ = tama.send(raising(scene.id, "Plant the banks."))
   banks = scene.staff.send(Server.themes.add(scene.id, "Banks"))
   rewrite(scene, banks, writing => { writing.response = "We will." })
   put(scene, 1, :in_theme(banks))
   quote(scene, 1)
-  set_consent(scene, scene.tama, consent)
+  set_consent(scene, tama, consent)
   scene.staff.send(Server.consultations.close_now(scene.id))
   scene
 }
@@ -331,12 +332,15 @@ fn quoting_tama(people: Scene, consent: Consent) -> Scene {
 test "disabling cancels someone's approvals in drafts, and enabling asks for them again"
     with scenarios, test_tabs {
   play(() => {
-    hines = with_points()
-    _ = get_ready(hines)
+    (hines, hine, tama) = with_points()
+    _ = get_ready(hines, hine)
     staff = hines.staff
-    drafts = [quoting_tama(hines, :approved("Tama")), quoting_tama(hines, :approved(""))]
+    drafts = [
+      quoting_tama(staff, tama, :approved("Tama")),
+      quoting_tama(staff, tama, :approved("")),
+    ]
     (declined, published) =
-      (quoting_tama(hines, :declined("Kāo.")), quoting_tama(hines, :approved("Tama")))
+      (quoting_tama(staff, tama, :declined("Kāo.")), quoting_tama(staff, tama, :approved("Tama")))
     expect try_to_publish(published) == ""
     report = staff.send(Server.report.published(published.id))
     wait(20s)
@@ -381,9 +385,9 @@ test "disabling cancels someone's approvals in drafts, and enabling asks for the
 test "a request that's made while an account is disabled is only mailed once it's enabled"
     with scenarios, test_tabs {
   play(() => {
-    scene = with_points()
+    (scene, hine, _) = with_points()
     water = ask_hine(scene)
-    set_consent(scene, scene.hine, :approved("Hine"))
+    set_consent(scene, hine, :approved("Hine"))
     wait(20s)
     (hine_id, since) = (id_of(scene.staff, "Hine"), checkpoint())
     disable_as(scene.staff, hine_id)
@@ -402,14 +406,14 @@ test "a request that's made while an account is disabled is only mailed once it'
 test "Disable is stopped if it would cancel an approval that staff weren't told of"
     with scenarios, test_tabs {
   play(() => {
-    scene = with_points()
+    (scene, hine, _) = with_points()
     _ = ask_hine(scene)
     office = scene.staff.open_tab("/people")
     office.click("Disable Hine@example.com")
-    set_consent(scene, scene.hine, :approved("Hine"))
+    set_consent(scene, hine, :approved("Hine"))
     office.click("Disable it")
     expect office.has_text(css("body"), "Press Disable again")
-    expect shown_to(scene, scene.hine).consent == :approved("Hine")
+    expect shown_to(scene, hine).consent == :approved("Hine")
     office.click("Disable Hine@example.com")
     expect office.has_text(css("dialog"), "This will cancel 1 approval that")
   })
@@ -417,13 +421,10 @@ test "Disable is stopped if it would cancel an approval that staff weren't told 
 
 test "if an approval races with disabling its author, just one of them succeeds" with scenarios {
   play(() => {
-    scene = with_points()
+    (scene, hine, _) = with_points()
     _ = ask_hine(scene)
     racers = [
-      (
-        copy scene.hine,
-        Server.approvals.approve(scene.id, 1, Seen.of(shown_to(scene, scene.hine)), ""),
-      ),
+      (copy hine, Server.approvals.approve(scene.id, 1, Seen.of(shown_to(scene, hine)), "")),
       (copy scene.staff, Server.people.disable(id_of(scene.staff, "Hine"), Seen.of(0))),
     ]
     simulate(only: [], () => {
@@ -438,9 +439,12 @@ test "if an approval races with disabling its author, just one of them succeeds"
 
 test "an approval that an earlier release locked in is cancelled at the start" with scenarios {
   play_with_old_data(() => {
-    scene = with_points()
-    _ = get_ready(scene)
-    (draft, published) = (quoting_tama(scene, :approved("")), quoting_tama(scene, :approved("")))
+    (scene, hine, tama) = with_points()
+    _ = get_ready(scene, hine)
+    (draft, published) = (
+      quoting_tama(scene.staff, tama, :approved("")),
+      quoting_tama(scene.staff, tama, :approved("")),
+    )
     expect try_to_publish(published) == ""
     tama_id = id_of(scene.staff, "Tama")
     kill()

@@ -11,7 +11,8 @@ with scenarios
 
 test "a visitor joins, comes back to the consultation, and raises a point" with test_tabs {
   play(() => {
-    (scene, tab) = (with_points(), open_tab("/"))
+    (scene, _, _) = with_points()
+    tab = open_tab("/")
     tab.click("Have your say on River plan")
     tab.click("Sign in to have your say")
     join_by_form(tab, "Mere")
@@ -30,7 +31,7 @@ test "a visitor joins, comes back to the consultation, and raises a point" with 
 
 test "a point is saved once whatever the network does, and outlasts a restart" with test_tabs {
   play(() => {
-    Scene { id, tama, .. } = with_points()
+    (Scene { id, .. }, _, tama) = with_points()
     tab = tama.open_tab("/consultations/{id}")
     tab.type("Your point", "Plant the banks.")
     tab.set_network(each(:lost_request(1), :lost_reply(1), :repeat(5s)))
@@ -95,7 +96,7 @@ test "a point is stopped once if the question changes, even if the form went awa
 
 test "points that are raised at the same time each get a number of their own" {
   play(() => {
-    Scene { id, hine, tama, .. } = with_points()
+    (Scene { id, .. }, hine, tama) = with_points()
     people = [copy hine, copy tama, hine, tama]
     numbers = tasks.map_index(people.size, i => people[i].send(raising(id, "Point {i}")))
     expect numbers.sorted() == [4, 5, 6, 7]
@@ -105,7 +106,7 @@ test "points that are raised at the same time each get a number of their own" {
 test "one account can't bury a consultation in points, even by withdrawing them" {
   set_time_limit(2m)
   play(() => {
-    Scene { id, staff, hine, tama } = with_points()
+    (Scene { id, staff }, hine, tama) = with_points()
     for count in 2..500 { _ = tama.send(raising(id, "Point {count}")) }
     tama.send(Server.points.withdraw(id, 2))
     replies = tasks.map_index(3, i => tama.post_call(raising(id, "The last, try {i}")))
@@ -132,7 +133,7 @@ test "a consultation closes at midnight in New Zealand, though it's still that d
 
 test "only the person who raised a point can withdraw it" with test_tabs {
   play(() => {
-    Scene { id, staff, hine, tama } = with_points()
+    (Scene { id, staff }, hine, tama) = with_points()
     for other in [staff, tama] {
       expect other.send(Server.points.withdraw(id, 1)) fails e and e.kind is :not_found
     }
@@ -148,8 +149,8 @@ test "only the person who raised a point can withdraw it" with test_tabs {
 
 test "a contributor sees where each of their own points went, and nobody else's" with test_tabs {
   play(() => {
-    scene = with_points()
-    tab = scene.hine.open_tab("/my-points")
+    (scene, hine, _) = with_points()
+    tab = hine.open_tab("/my-points")
     expect tab.texts(css(".outcome strong")) == ["Received", "Received"]
 
     water = account_for_all(scene)

@@ -1,7 +1,7 @@
 import calls { Edit }
 import tasks
 import test_tabs { BrowserTab, css }
-import server/scenarios { anonymous, kill, start, wait }
+import server/scenarios { TestClient, anonymous, kill, start, wait }
 import ./approvals
 import ./consultations { Stage }
 import ./main { play }
@@ -18,8 +18,8 @@ with scenarios
 
 test "a report isn't published while any one thing is outstanding" {
   play(() => {
-    scene = with_points()
-    water = get_ready(scene)
+    (scene, hine, _) = with_points()
+    water = get_ready(scene, hine)
     reason = match each(0..5) {
       0 => {
         put(scene, 3, :unsorted)
@@ -34,7 +34,7 @@ test "a report isn't published while any one thing is outstanding" {
         "The quotation from point 1 hasn't been approved."
       }
       3 => {
-        set_consent(scene, scene.hine, :declined(""))
+        set_consent(scene, hine, :declined(""))
         "The quotation from point 1 hasn't been approved."
       }
       else => {
@@ -51,9 +51,9 @@ test "a report isn't published while any one thing is outstanding" {
 
 test "a quotation isn't published under a summary that was written after it was approved" {
   play(() => {
-    scene = with_points()
-    water = get_ready(scene)
-    set_consent(scene, scene.hine, :approved(""))
+    (scene, hine, _) = with_points()
+    water = get_ready(scene, hine)
+    set_consent(scene, hine, :approved(""))
     rewrite(scene, water, it => { it.summary = "Hine, who always complains, told us this:" })
     expect try_to_publish(scene) == "The quotation from point 1 hasn't been approved."
   })
@@ -62,8 +62,8 @@ test "a quotation isn't published under a summary that was written after it was 
 test "a character that draws nothing doesn't pass for a response, a reason or a lead-in" {
   blank = each("\u{3164}", "\u{2800}", "\u{fe0f}")
   play(() => {
-    scene = with_points()
-    water = get_ready(scene)
+    (scene, hine, _) = with_points()
+    water = get_ready(scene, hine)
     expect put(scene, 3, :set_aside(blank)) fails e and e.message == "Give a reason."
     expect quote(scene, 1, it => { it.lead_in = blank }) fails e and e.message.contains("lead in")
     rewrite(scene, water, writing => { writing.response = blank })
@@ -73,10 +73,10 @@ test "a character that draws nothing doesn't pass for a response, a reason or a 
 
 test "another consultation's points neither hold a report up nor appear in it" {
   play(() => {
-    scene = with_points()
+    (scene, hine, tama) = with_points()
     other = scene.staff.send(Server.consultations.open(river_plan()))
-    _ = scene.tama.send(raising(other, "Something else"))
-    _ = get_ready(scene)
+    _ = tama.send(raising(other, "Something else"))
+    _ = get_ready(scene, hine)
     expect try_to_publish(scene) == ""
     expect anonymous().send(Server.report.published(scene.id)).register.size == 3
   })
@@ -84,10 +84,10 @@ test "another consultation's points neither hold a report up nor appear in it" {
 
 test "only staff can publish, and only the report that they've read" {
   play(() => {
-    scene = with_points()
-    water = get_ready(scene)
+    (scene, hine, _) = with_points()
+    water = get_ready(scene, hine)
     call = publishing_call(scene)
-    expect scene.hine.send(call) fails e and e.kind is :forbidden
+    expect hine.send(call) fails e and e.kind is :forbidden
     rewrite(scene, water, writing => { writing.response = "We will build it." })
     expect scene.staff.send(call) fails e and e.message.contains("has changed since you read it")
   })
@@ -95,20 +95,20 @@ test "only staff can publish, and only the report that they've read" {
 
 test "any change that shows in the report stops a publish that was decided before it" {
   play(() => {
-    scene = with_points()
-    water = get_ready(scene)
+    (scene, hine, tama) = with_points()
+    water = get_ready(scene, hine)
     call = publishing_call(scene)
     match each(0..5) {
-      0 => set_consent(scene, scene.hine, :approved(""))
-      1 => scene.tama.send(Server.points.withdraw(scene.id, 2))
+      0 => set_consent(scene, hine, :approved(""))
+      1 => tama.send(Server.points.withdraw(scene.id, 2))
       2 => put(scene, 3, :set_aside("Not ours."))
       3 => {
         rewrite(scene, water, writing => { writing.summary = "Few people minded." })
-        set_consent(scene, scene.hine, :approved("Hine"))
+        set_consent(scene, hine, :approved("Hine"))
       }
       else => {
         quote(scene, 1, passage => { passage.kept[10] = false })
-        set_consent(scene, scene.hine, :approved("Hine"))
+        set_consent(scene, hine, :approved("Hine"))
       }
     }
 
@@ -119,14 +119,11 @@ test "any change that shows in the report stops a publish that was decided befor
 
 test "if a refusal races with publishing, just one of them succeeds" {
   play(() => {
-    scene = with_points()
-    _ = get_ready(scene)
+    (scene, hine, _) = with_points()
+    _ = get_ready(scene, hine)
     racers = [
       (copy scene.staff, publishing_call(scene)),
-      (
-        copy scene.hine,
-        Server.approvals.decline(scene.id, 1, Seen.of(shown_to(scene, scene.hine)), ""),
-      ),
+      (copy hine, Server.approvals.decline(scene.id, 1, Seen.of(shown_to(scene, hine)), "")),
     ]
     simulate(only: [], () => {
       replies = tasks.map_index(2, i => racers[i].0.post_call(racers[i].1))
@@ -134,20 +131,20 @@ test "if a refusal races with publishing, just one of them succeeds" {
     })
 
     is_published = anonymous().send(Server.consultations.one(scene.id)).stage is :published
-    expect is_published == (shown_to(scene, scene.hine).consent is :approved(_))
+    expect is_published == (shown_to(scene, hine).consent is :approved(_))
   })
 }
 
 test "nothing changes a published report, and it outlasts a restart" {
   play(() => {
-    scene = with_points()
-    Scene { id, staff, hine, .. } = scene
-    water = get_ready(scene)
+    (scene, hine, _) = with_points()
+    Scene { id, staff } = scene
+    water = get_ready(scene, hine)
     expect try_to_publish(scene) == ""
     first_read = anonymous().send(Server.report.published(id))
 
     too_late = "The report has been published, so this can no longer be changed."
-    seen = Seen.of(shown_to(scene, scene.hine))
+    seen = Seen.of(shown_to(scene, hine))
     expect try_to_publish(scene) == too_late
     expect put(scene, 2, :unsorted) fails e and e.message == too_late
     expect quote(scene, 1, _ => {}) fails e and e.message == too_late
@@ -169,11 +166,9 @@ test "nothing changes a published report, and it outlasts a restart" {
 
 test "staff are shown what's left, and publish when nothing is" with test_tabs {
   play(() => {
-    scene = with_points()
+    (scene, hine, tama) = with_points()
     _ = ask_hine(scene)
-    for text in ["Open the gate.", "Plant the banks."] {
-      _ = scene.tama.send(raising(scene.id, text))
-    }
+    for text in ["Open the gate.", "Plant the banks."] { _ = tama.send(raising(scene.id, text)) }
 
     put(scene, 4, :in_theme(scene.staff.send(Server.themes.add(scene.id, "Access"))))
 
@@ -187,7 +182,7 @@ test "staff are shown what's left, and publish when nothing is" with test_tabs {
     expect tab.texts(css(".verdict")) == ["Not yet", "Not yet", "Not yet"]
 
     for number in [4, 5] { put(scene, number, :set_aside("For the parks plan.")) }
-    set_consent(scene, scene.hine, :approved("Hine"))
+    set_consent(scene, hine, :approved("Hine"))
     scene.staff.send(Server.consultations.close_now(scene.id))
     wait(5s)
     expect tab.texts(css(".meter strong")) == ["5 of 5", "1 of 1"]
@@ -204,8 +199,8 @@ test "staff are shown what's left, and publish when nothing is" with test_tabs {
 test "Publish is stopped if the report changes while staff are asked whether they're sure"
     with test_tabs {
   play(() => {
-    scene = with_points()
-    _ = get_ready(scene)
+    (scene, hine, _) = with_points()
+    _ = get_ready(scene, hine)
     tab = scene.staff.open_tab("/desk/{scene.id}/report")
     tab.click("Publish")
     put(scene, 2, :set_aside("Not ours."))
@@ -219,8 +214,8 @@ test "Publish is stopped if the report changes while staff are asked whether the
 test "Publish is stopped once if the report changes, even if the button went away meanwhile"
     with test_tabs {
   play(() => {
-    scene = with_points()
-    _ = get_ready(scene)
+    (scene, hine, _) = with_points()
+    _ = get_ready(scene, hine)
     tab = scene.staff.open_tab("/desk/{scene.id}/report")
     if each(false, true) {
       put(scene, 2, :unsorted)
@@ -249,13 +244,13 @@ test "Publish is stopped once if the report changes, even if it wasn't ready whe
     with test_tabs {
   (is_approval_last, is_rewritten) = each((true, true), (true, false), (false, true))
   play(() => {
-    scene = with_points()
+    (scene, hine, _) = with_points()
     water = ask_hine(scene)
     closing = Server.consultations.close_now(scene.id)
     if is_approval_last {
       scene.staff.send(closing)
     } else {
-      set_consent(scene, scene.hine, :approved("Hine"))
+      set_consent(scene, hine, :approved("Hine"))
     }
 
     tab = scene.staff.open_tab("/desk/{scene.id}/report")
@@ -265,7 +260,7 @@ test "Publish is stopped once if the report changes, even if it wasn't ready whe
 
     wait(5s)
     if is_approval_last {
-      set_consent(scene, scene.hine, :approved("Hine"))
+      set_consent(scene, hine, :approved("Hine"))
     } else {
       scene.staff.send(closing)
     }
@@ -278,8 +273,8 @@ test "Publish is stopped once if the report changes, even if it wasn't ready whe
 
 test "a try that a change has overtaken is refused, and the next goes ahead" with test_tabs {
   play(() => {
-    scene = with_points()
-    _ = get_ready(scene)
+    (scene, hine, _) = with_points()
+    _ = get_ready(scene, hine)
     tab = scene.staff.open_tab("/desk/{scene.id}/report")
     tab.set_network(:late_request(2s))
     expect not publishes(scene, tab)
@@ -294,13 +289,13 @@ test "a try that a change has overtaken is refused, and the next goes ahead" wit
 // What others can do to a report. Some of these undo one another, and some change nothing.
 type Step = respond | unsort | set_aside | approve | decline | close | reopen
 
-fn take_step(scene: Scene, theme_id: Str, step: Step) {
+fn take_step(scene: Scene, hine: TestClient, theme_id: Str, step: Step) {
   match step {
     :respond => rewrite(scene, theme_id, writing => { writing.response = "We will do nothing." })
     :unsort => put(scene, 3, :unsorted)
     :set_aside => put(scene, 3, :set_aside("Not ours."))
-    :approve => set_consent(scene, scene.hine, :approved("Hine"))
-    :decline => set_consent(scene, scene.hine, :declined(""))
+    :approve => set_consent(scene, hine, :approved("Hine"))
+    :decline => set_consent(scene, hine, :declined(""))
     :close => scene.staff.send(Server.consultations.close_now(scene.id))
     :reopen => {
       was = scene.staff.send(Server.consultations.one(scene.id)).details
@@ -315,14 +310,17 @@ test "the first try publishes exactly when the report has stayed as it was opene
   set_time_limit(5m)
   finishing: List<Step> = [:set_aside, :approve, :close]
   play(() => {
-    scene = with_points()
+    (scene, hine, _) = with_points()
     water = ask_hine(scene)
-    for step in finishing + [Step.all[each(0..Step.all.size)]] { take_step(scene, water, step) }
+    for step in finishing + [Step.all[each(0..Step.all.size)]] {
+      take_step(scene, hine, water, step)
+    }
+
     tab = scene.staff.open_tab("/desk/{scene.id}/report")
     opened = scene.staff.send(Server.publishing.preview(scene.id)).report
     var has_changed = false
     for step in [Step.all[each(0..Step.all.size)]] + finishing {
-      take_step(scene, water, step)
+      take_step(scene, hine, water, step)
       if scene.staff.send(Server.publishing.preview(scene.id)).report != opened {
         has_changed = true
       }

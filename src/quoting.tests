@@ -15,9 +15,9 @@ with scenarios
 
 test "the contributor is shown the quotation in its paragraph, under its heading" {
   play(() => {
-    scene = with_points()
+    (scene, hine, _) = with_points()
     _ = ask_hine(scene)
-    expect shown_to(scene, scene.hine) == Proposal {
+    expect shown_to(scene, hine) == Proposal {
       paragraph: paragraphs.Paragraph {
         heading: "Water",
         summary: "",
@@ -32,9 +32,9 @@ test "the contributor is shown the quotation in its paragraph, under its heading
 
 test "changing the quotation, its paragraph, its heading or its summary cancels the approval" {
   play(() => {
-    scene = with_points()
+    (scene, hine, _) = with_points()
     water = ask_hine(scene)
-    set_consent(scene, scene.hine, :approved("Hine"))
+    set_consent(scene, hine, :approved("Hine"))
     match each(0..5) {
       0 => quote(scene, 1, passage => { passage.kept[10] = false })
       1 => quote(scene, 1, passage => { passage.lead_in = "Only one marae said:" })
@@ -43,37 +43,37 @@ test "changing the quotation, its paragraph, its heading or its summary cancels 
       else => rewrite(scene, water, writing => { writing.title = "Minor complaints" })
     }
 
-    expect shown_to(scene, scene.hine).consent is :waiting
+    expect shown_to(scene, hine).consent is :waiting
   })
 }
 
 test "putting the old words back doesn't bring the approval back" {
   play(() => {
-    scene = with_points()
+    (scene, hine, _) = with_points()
     _ = ask_hine(scene)
-    set_consent(scene, scene.hine, :approved("Hine"))
+    set_consent(scene, hine, :approved("Hine"))
     quote(scene, 1, passage => { passage.follow_on = "Nobody agreed." })
     quote(scene, 1, passage => { passage.follow_on = "Others agreed." })
-    expect shown_to(scene, scene.hine).consent is :waiting
+    expect shown_to(scene, hine).consent is :waiting
   })
 }
 
 test "an approval outlasts a save that changes nothing, and a new response" {
   play(() => {
-    scene = with_points()
+    (scene, hine, _) = with_points()
     water = ask_hine(scene)
-    set_consent(scene, scene.hine, :approved("Hine"))
+    set_consent(scene, hine, :approved("Hine"))
     quote(scene, 1, _ => {})
     rewrite(scene, water, writing => { writing.response = "We will fence it." })
-    expect shown_to(scene, scene.hine).consent == :approved("Hine")
+    expect shown_to(scene, hine).consent == :approved("Hine")
   })
 }
 
 test "only the person who is quoted can answer, and only to what they were shown" {
   play(() => {
-    scene = with_points()
+    (scene, hine, tama) = with_points()
     _ = ask_hine(scene)
-    seen = Seen.of(shown_to(scene, scene.hine))
+    seen = Seen.of(shown_to(scene, hine))
     answering = if each(true, false) {
       Server.approvals.approve(scene.id, 1, seen, "")
     } else {
@@ -81,31 +81,31 @@ test "only the person who is quoted can answer, and only to what they were shown
     }
 
     expect scene.staff.send(answering) fails e and e.kind is :not_found
-    expect scene.tama.send(answering) fails e and e.kind is :not_found
+    expect tama.send(answering) fails e and e.kind is :not_found
 
     quote(scene, 1, passage => { passage.kept[10] = false })
-    expect scene.hine.send(answering) fails e and e.message.contains("changed since you read it")
-    expect shown_to(scene, scene.hine).consent is :waiting
+    expect hine.send(answering) fails e and e.message.contains("changed since you read it")
+    expect shown_to(scene, hine).consent is :waiting
   })
 }
 
 test "if an approval races with a new heading or summary, it never counts for that" {
   play(() => {
-    scene = with_points()
+    (scene, hine, _) = with_points()
     water = ask_hine(scene)
-    seen = Seen.of(shown_to(scene, scene.hine))
+    seen = Seen.of(shown_to(scene, hine))
     was = scene.staff.send(Server.themes.one(scene.id, water)).writing
     written =
       each(Writing { ..was, title: "Minor complaints" }, Writing { ..was, summary: "Few minded." })
     simulate(only: [], () => {
       _ = tasks.map_index(2, racer => if racer == 0 {
-        _ = scene.hine.post_call(Server.approvals.approve(scene.id, 1, seen, "Hine"))
+        _ = hine.post_call(Server.approvals.approve(scene.id, 1, seen, "Hine"))
       } else {
         _ = scene.staff.send(Server.themes.write(scene.id, water, Edit.of(was, written)))
       })
     })
 
-    shown = shown_to(scene, scene.hine)
+    shown = shown_to(scene, hine)
     expect shown.paragraph.heading == written.title and shown.paragraph.summary == written.summary
     expect shown.consent is :waiting
   })
@@ -113,30 +113,30 @@ test "if an approval races with a new heading or summary, it never counts for th
 
 test "an approval that arrives late doesn't undo a refusal" {
   play(() => {
-    scene = with_points()
+    (scene, hine, _) = with_points()
     _ = ask_hine(scene)
-    seen = Seen.of(shown_to(scene, scene.hine))
-    scene.hine.send(Server.approvals.decline(scene.id, 1, seen, "Kāo."))
-    expect scene.hine.send(Server.approvals.approve(scene.id, 1, seen, "")) fails e
+    seen = Seen.of(shown_to(scene, hine))
+    hine.send(Server.approvals.decline(scene.id, 1, seen, "Kāo."))
+    expect hine.send(Server.approvals.approve(scene.id, 1, seen, "")) fails e
       and e.code == "changed_elsewhere"
-    expect shown_to(scene, scene.hine).consent == :declined("Kāo.")
+    expect shown_to(scene, hine).consent == :declined("Kāo.")
   })
 }
 
 test "a declined quotation has to be changed before staff ask again" {
   play(() => {
-    scene = with_points()
+    (scene, hine, _) = with_points()
     _ = ask_hine(scene)
-    set_consent(scene, scene.hine, :declined(""))
+    set_consent(scene, hine, :declined(""))
     expect quote(scene, 1, _ => {}) fails e and e.message.contains("has been declined")
     quote(scene, 1, passage => passage.kept.fill(true))
-    expect shown_to(scene, scene.hine).consent is :waiting
+    expect shown_to(scene, hine).consent is :waiting
   })
 }
 
 test "a quotation needs a theme, a lead-in and some of its point's words" {
   play(() => {
-    scene = with_points()
+    (scene, _, _) = with_points()
     expect quote(scene, 1, _ => {}) fails e and e.message.contains("under a theme")
     _ = ask_hine(scene)
     expect quote(scene, 1, passage => { passage.lead_in = " " }) fails e
@@ -150,11 +150,11 @@ test "a quotation needs a theme, a lead-in and some of its point's words" {
 
 test "a quoted point can't be moved, and withdrawing it takes the quotation too" {
   play(() => {
-    scene = with_points()
+    (scene, hine, _) = with_points()
     _ = ask_hine(scene)
-    set_consent(scene, scene.hine, :approved("Hine"))
+    set_consent(scene, hine, :approved("Hine"))
     expect put(scene, 1, :unsorted) fails e and e.message.contains("Remove its quotation")
-    scene.hine.send(Server.points.withdraw(scene.id, 1))
+    hine.send(Server.points.withdraw(scene.id, 1))
     expect scene.staff.send(Server.sorting.list(scene.id))[0].quotation is none
   })
 }
@@ -163,7 +163,7 @@ test "a quoted point can't be moved, and withdrawing it takes the quotation too"
 
 test "staff pick the words to quote, change the paragraph, and remove it" with test_tabs {
   play(() => {
-    scene = with_points()
+    (scene, hine, _) = with_points()
     tab = scene.staff.open_tab("/desk/{scene.id}/themes/{account_for_all(scene)}")
     tab.click("Quote point 1")
     tab.type("Before the quotation", "We heard that")
@@ -174,7 +174,7 @@ test "staff pick the words to quote, change the paragraph, and remove it" with t
     tab.click("Ask for approval")
     expect tab.texts(css(".quotation-card .badge")) == ["Waiting for approval"]
 
-    set_consent(scene, scene.hine, :approved("Hine"))
+    set_consent(scene, hine, :approved("Hine"))
     wait(5s)
     expect tab.texts(css(".quoted-paragraph")) == ["{expected} (Hine)"]
     tab.click("Edit the quotation of point 1")
@@ -196,7 +196,7 @@ test "staff pick the words to quote, change the paragraph, and remove it" with t
 test "staff are warned about the summary, and see it in what they're asking to have approved"
     with test_tabs {
   play(() => {
-    scene = with_points()
+    (scene, _, _) = with_points()
     tab = scene.staff.open_tab("/desk/{scene.id}/themes/{account_for_all(scene)}")
     expect tab.has_text(
       css(".field", showing: "What we heard"),
@@ -211,7 +211,7 @@ test "staff are warned about the summary, and see it in what they're asking to h
 
 test "a shift-click leaves out a whole run of words" with test_tabs {
   play(() => {
-    scene = with_points()
+    (scene, _, _) = with_points()
     tab = scene.staff.open_tab("/desk/{scene.id}/themes/{account_for_all(scene)}")
     tab.click("Quote point 1")
     (first, second) = each(("from", "Te"), ("Te", "from"))
@@ -225,7 +225,7 @@ test "a shift-click leaves out a whole run of words" with test_tabs {
 
 test "Escape asks before it drops what was typed in the editor" with test_tabs {
   play(() => {
-    scene = with_points()
+    (scene, _, _) = with_points()
     tab = scene.staff.open_tab("/desk/{scene.id}/themes/{ask_hine(scene)}")
     tab.click("Edit the quotation of point 1")
     tab.click("Puna.")
@@ -268,7 +268,7 @@ test "a dialog asks before it closes just if something in it is unsaved" with te
   (entry, is_changed, is_by_key) =
     (Entry.all[each(0..Entry.all.size)], each(false, true), each(false, true))
   play(() => {
-    scene = with_points()
+    (scene, _, _) = with_points()
     tab = open_dialog(scene, ask_hine(scene), entry)
     saved = scene.staff.send(Server.sorting.list(scene.id))
     if is_changed {

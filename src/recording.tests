@@ -11,8 +11,8 @@ import ./points
 import ./report
 import ./scenes {
   Scene, answer_points, at_hui, at_the_marae, correcting, link_as, make_linked_record, make_record,
-  march, put, quote, raising, recording_call, river_plan, said_by, seen_by_staff, try_to_publish,
-  tuna_gone,
+  march, opened_by, put, quote, raising, recording_call, river_plan, said_by, seen_by_staff,
+  try_to_publish, tuna_gone,
 }
 import ./sorting
 
@@ -20,8 +20,8 @@ with scenarios
 
 test "a record takes the next number, and can be sorted but not quoted" {
   play(() => {
-    scene = at_hui()
-    _ = scene.tama.send(raising(scene.id, "Plant the banks."))
+    (scene, _, tama) = at_hui()
+    _ = tama.send(raising(scene.id, "Plant the banks."))
     expect make_record(scene, said_by("Rewi")) == 2
     _ = answer_points(scene, [2])
     point = seen_by_staff(scene, 2)
@@ -34,8 +34,9 @@ test "a record takes the next number, and can be sorted but not quoted" {
 
 test "a record that's refused takes no number" {
   play(() => {
-    (scene, heard) = (at_hui(), said_by("Rewi"))
-    expect scene.tama.send(recording_call(scene.id, heard)) fails e and e.kind is :forbidden
+    (scene, _, tama) = at_hui()
+    heard = said_by("Rewi")
+    expect tama.send(recording_call(scene.id, heard)) fails e and e.kind is :forbidden
     expect anonymous().send(recording_call(scene.id, heard)) fails e and e.kind is :signed_out
     for (bad, reason) in [
       (NewRecord { ..heard, day: march(2) }, "That day hasn't come yet."),
@@ -61,7 +62,7 @@ test "staff can record after closing, for a day on which it was open, until it's
     _ = at_hui()
     id = signed_in("clerk").send(Server.consultations.open(river_plan(last_day: 1)))
     wait(74h)
-    scene = Scene { id, staff: signed_in("clerk"), hine: anonymous(), tama: anonymous() }
+    scene = Scene { id, staff: signed_in("clerk") }
     expect make_record(scene, NewRecord { ..said_by("Rewi"), day: march(2) }) fails e
       and e.message == "That's after the consultation's last day."
     expect make_record(scene, NewRecord { ..said_by("Rewi"), day: march(1) }) == 1
@@ -76,7 +77,8 @@ test "staff can record after closing, for a day on which it was open, until it's
 
 test "today is New Zealand's, though it's still yesterday in UTC" {
   play(() => {
-    (scene, heard) = (at_hui(), NewRecord { ..said_by("Rewi"), day: march(2) })
+    (scene, _, _) = at_hui()
+    heard = NewRecord { ..said_by("Rewi"), day: march(2) }
     wait(118m)
     expect make_record(scene, heard) fails e and e.message == "That day hasn't come yet."
     wait(2m)
@@ -86,7 +88,7 @@ test "today is New Zealand's, though it's still yesterday in UTC" {
 
 test "a record is only saved under the question that staff were shown, and then fixes it" {
   play(() => {
-    scene = at_hui()
+    (scene, _, _) = at_hui()
     reworded = Details { ..river_plan(), question: "What does the awa need?" }
     rewording = Server.consultations.change(scene.id, Edit.of(river_plan(), reworded))
     _ = scene.staff.send(rewording)
@@ -100,11 +102,11 @@ test "a record is only saved under the question that staff were shown, and then 
 
 test "records and points that arrive at the same time each get a number of their own" {
   play(() => {
-    scene = at_hui()
+    (scene, _, tama) = at_hui()
     senders = [
       (copy scene.staff, recording_call(scene.id, said_by("Rewi"))),
       (signed_in("admin"), recording_call(scene.id, said_by("Mere"))),
-      (copy scene.tama, raising(scene.id, "Plant the banks.")),
+      (copy tama, raising(scene.id, "Plant the banks.")),
     ]
     expect tasks.map_index(3, i => senders[i].0.send(senders[i].1)).sorted() == [1, 2, 3]
   })
@@ -114,23 +116,24 @@ test "records and points that arrive at the same time each get a number of their
 
 test "staff link a record later, but not to themselves or its recorder, and only once" {
   play(() => {
-    (scene, admin) = (at_hui(), signed_in("admin"))
+    (scene, hine, tama) = at_hui()
+    admin = signed_in("admin")
     _ = make_record(scene, said_by("Hine"))
-    _ = scene.tama.send(raising(scene.id, "Plant the banks."))
+    _ = tama.send(raising(scene.id, "Plant the banks."))
     expect link_as(admin, scene.id, 1, "admin") fails e and e.message.contains("your own account")
     expect link_as(admin, scene.id, 1, "clerk") fails e and e.message.contains("who recorded it")
     expect link_as(admin, scene.id, 2, "Hine") fails e and e.message == "Point 2 isn't a record."
-    expect scene.hine.send(Server.points.mine(scene.id)).is_empty()
+    expect hine.send(Server.points.mine(scene.id)).is_empty()
 
     link_as(admin, scene.id, 1, "Hine")
-    expect scene.hine.send(Server.points.mine(scene.id)).map(point => point.text) == [tuna_gone]
+    expect hine.send(Server.points.mine(scene.id)).map(point => point.text) == [tuna_gone]
     expect link_as(admin, scene.id, 1, "Tama") fails e and e.message.contains("already linked")
   })
 }
 
 test "if two staff link a record at the same time, just one person gets it" {
   play(() => {
-    scene = at_hui()
+    (scene, hine, tama) = at_hui()
     _ = make_record(scene, said_by("Hine"))
     racers = [
       (copy scene.staff, Server.recording.link(scene.id, 1, id_of(scene.staff, "Hine"))),
@@ -138,15 +141,15 @@ test "if two staff link a record at the same time, just one person gets it" {
     ]
     statuses = tasks.map_index(2, i => racers[i].0.post_call(racers[i].1).status())
     expect statuses.sorted() == [200, 400]
-    expect [copy scene.hine, copy scene.tama].map(it => it.send(Server.points.mine(scene.id)).size)
+    expect [copy hine, copy tama].map(it => it.send(Server.points.mine(scene.id)).size)
       == statuses.map(status => if status == 200 { 1 } else { 0 })
   })
 }
 
 test "withdrawing an invitation unlinks its records, and leaves a published report alone" {
   play(() => {
-    draft = at_hui()
-    published = Scene { ..draft, id: draft.staff.send(Server.consultations.open(river_plan())) }
+    (draft, _, _) = at_hui()
+    published = opened_by(draft.staff)
     draft.staff.send(Server.people.invite("Rewi", "Rewi@example.com", :contributor))
     for scene in [copy draft, copy draft, copy published] { _ = make_linked_record(scene, "Rewi") }
     _ = answer_points(published, [1])
@@ -178,8 +181,8 @@ fn pick_account(tab: BrowserTab, label: Str, name: Str) {
 test "the form keeps the occasion and the day for the next record, and nothing else"
     with test_tabs {
   play(() => {
-    scene = at_hui()
-    _ = scene.tama.send(raising(scene.id, "Plant the banks."))
+    (scene, _, tama) = at_hui()
+    _ = tama.send(raising(scene.id, "Plant the banks."))
     tab = scene.staff.open_tab("/desk/{scene.id}/points")
     tab.click("Record")
     tab.type("Occasion", at_the_marae)
@@ -207,7 +210,7 @@ test "the form keeps the occasion and the day for the next record, and nothing e
 
 test "the form says what's wrong with a record, and saves nothing" with test_tabs {
   play(() => {
-    scene = at_hui()
+    (scene, _, _) = at_hui()
     tab = scene.staff.open_tab("/desk/{scene.id}/record")
     too_long = "Write your point, in up to 3,000 characters."
     no_occasion = "Say what the occasion was, in up to 120 characters."
@@ -238,8 +241,8 @@ test "the form says what's wrong with a record, and saves nothing" with test_tab
 
 test "staff see each record's state, filter by it, and link one that was disowned" with test_tabs {
   play(() => {
-    scene = at_hui()
-    Scene { id, staff, hine, tama } = scene
+    (scene, hine, tama) = at_hui()
+    Scene { id, staff } = scene
     _ = tama.send(raising(id, "Plant the banks."))
     tab = staff.open_tab("/desk/{id}/points")
     expect tab.count(css("th", text: "Record")) == 0
@@ -274,10 +277,10 @@ test "staff see each record's state, filter by it, and link one that was disowne
 test "staff sort a corrected record again, and are only offered confirmed ones to quote"
     with test_tabs {
   play(() => {
-    scene = at_hui()
+    (scene, hine, _) = at_hui()
     water =
       answer_points(scene, [make_linked_record(scene, "Hine"), make_linked_record(scene, "Tama")])
-    _ = scene.hine.send(correcting(scene.id, 1, "The tuna are few."))
+    _ = hine.send(correcting(scene.id, 1, "The tuna are few."))
     tab = scene.staff.open_tab("/desk/{scene.id}/points")
     tab.click("Select 1")
     tab.click("Move to a theme")

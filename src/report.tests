@@ -1,6 +1,6 @@
 import calls { Seen }
 import test_tabs { BrowserTab, css, open_tab }
-import server/scenarios { anonymous, checkpoint, kill, start, wait }
+import server/scenarios { TestClient, anonymous, checkpoint, kill, start, wait }
 import ./clients { disable_as, id_of, joined, mail_to, signed_in }
 import ./confirming
 import ./consultations
@@ -8,7 +8,7 @@ import ./main { play }
 import ./points
 import ./scenes {
   Scene, account_for_all, answer_points, at_hui, consents, correcting, drains, get_ready,
-  make_linked_record, make_record, put, quote, raising, river_plan, said_by, set_consent,
+  make_linked_record, make_record, opened_by, put, quote, raising, said_by, set_consent,
   try_to_publish, tuna_quoted, with_points,
 }
 import ./sorting { Placed }
@@ -18,11 +18,11 @@ with scenarios, test_tabs
 
 test "a visitor reads a report that accounts for every point" {
   play(() => {
-    scene = with_points()
+    (scene, hine, _) = with_points()
     mere = joined("Mere")
     for text in ["Never mind.", "Open the gate."] { _ = mere.send(raising(scene.id, text)) }
     mere.send(Server.points.withdraw(scene.id, 4))
-    water = get_ready(scene)
+    water = get_ready(scene, hine)
     _ = scene.staff.send(Server.themes.add(scene.id, "Unused"))
     gates = answer_points(scene, [5], title: "Access", response: "It opens in May.")
     scene.staff.send(Server.themes.move(scene.id, gates, water))
@@ -54,12 +54,12 @@ test "a visitor reads a report that accounts for every point" {
 
 test "a contributor is told which of a report's points are theirs, and gets the final answers" {
   play(() => {
-    scene = with_points()
-    _ = get_ready(scene)
+    (scene, hine, _) = with_points()
+    _ = get_ready(scene, hine)
     expect open_tab("/reports/{scene.id}").is_visible("This report hasn't been published yet.")
     expect try_to_publish(scene) == ""
 
-    tab = scene.hine.open_tab("/reports/{scene.id}")
+    tab = hine.open_tab("/reports/{scene.id}")
     expect tab.is_visible("You raised points 1 and 3. Only you see this note.")
     tab.click("See what became of your kōrero")
     expect tab.texts(css(".outcome strong")) == ["Answered under “Water”", "Set aside"]
@@ -72,17 +72,17 @@ test "a contributor is told which of a report's points are theirs, and gets the 
 test "a long report has every point on the page at once, for a reader to find or copy" {
   set_time_limit(2m)
   play(() => {
-    scene = with_points()
+    (scene, hine, tama) = with_points()
     var later = List<Placed>()
     for _ in 4..=150 {
-      number = scene.tama.send(raising(scene.id, "Plant the banks."))
+      number = tama.send(raising(scene.id, "Plant the banks."))
       later.push(Placed { number, place: :unsorted })
     }
 
     scene.staff.send(
       Server.sorting.move(scene.id, Seen.of(later), :set_aside("For the parks plan."))
     )
-    _ = get_ready(scene)
+    _ = get_ready(scene, hine)
     expect try_to_publish(scene) == ""
     tab = open_tab("/reports/{scene.id}")
     expect tab.texts(css("td:first-child .wraps")) == List.filled_by(150, i => "{i + 1}")
@@ -91,19 +91,17 @@ test "a long report has every point on the page at once, for a reader to find or
 
 // A closed consultation with six points that are set aside, from this many people.
 fn with_contributors(count: Int) -> Scene {
-  staff = signed_in("admin")
-  id = staff.send(Server.consultations.open(river_plan()))
-  scene = Scene { id, staff, hine: anonymous(), tama: anonymous() }
+  scene = opened_by(signed_in("admin"))
   people = List.filled_by(count, i => joined("person{i}of{count}"))
   for i in 0..6 {
     put(
       scene,
-      people[i % count].send(raising(id, "Plant the banks.")),
+      people[i % count].send(raising(scene.id, "Plant the banks.")),
       :set_aside("For the parks plan."),
     )
   }
 
-  scene.staff.send(Server.consultations.close_now(id))
+  scene.staff.send(Server.consultations.close_now(scene.id))
   scene
 }
 
@@ -121,15 +119,15 @@ test "a report and its preview only count their contributors from five" {
 
 test "a response's heading lists ten points, and only counts eleven" {
   play(() => {
-    scene = with_points()
+    (scene, _, tama) = with_points()
     water = account_for_all(scene)
-    for _ in 4..=10 { _ = scene.tama.send(raising(scene.id, "Plant the banks.")) }
+    for _ in 4..=10 { _ = tama.send(raising(scene.id, "Plant the banks.")) }
     for number in 3..=10 { put(scene, number, :in_theme(water)) }
     tab = scene.staff.open_tab("/desk/{scene.id}/report")
     expect tab.texts(css(".response h3"))
       == ["The council's response to points 1, 2, 3, 4, 5, 6, 7, 8, 9 and 10"]
 
-    put(scene, scene.tama.send(raising(scene.id, "Open the gate.")), :in_theme(water))
+    put(scene, tama.send(raising(scene.id, "Open the gate.")), :in_theme(water))
     wait(5s)
     expect tab.texts(css(".response h3")) == ["The council's response to 11 points"]
     expect tab.texts(css("td:first-child .wraps")) == List.filled_by(11, i => "{i + 1}")
@@ -143,12 +141,14 @@ test "no heading grows with its points, and their author is still told each numb
 ) {
   set_time_limit(2m)
   play(() => {
-    scene = with_points()
-    numbers = List.filled_by(count, _ => scene.tama.send(raising(scene.id, "Plant the banks.")))
+    (scene, hine, tama) = with_points()
+    numbers = List.filled_by(count, _ => tama.send(raising(scene.id, "Plant the banks.")))
     placed = numbers.map(number => Placed { number, place: :unsorted })
-    scene.staff.send(Server.sorting.move(scene.id, Seen.of(placed), :in_theme(get_ready(scene))))
+    scene.staff.send(
+      Server.sorting.move(scene.id, Seen.of(placed), :in_theme(get_ready(scene, hine)))
+    )
     expect try_to_publish(scene) == ""
-    tab = scene.tama.open_tab("/reports/{scene.id}")
+    tab = tama.open_tab("/reports/{scene.id}")
     expect tab.texts(css(".report :is(h1, h2, h3)")).all(heading => heading.size <= 40)
     expect tab.texts(css(".response h3")) == ["The council's response to {count + 2} points"]
     expect tab.has_text(css(".request"), numbers[..count - 1].map(it => "{it}").join(", "))
@@ -159,8 +159,9 @@ test "no heading grows with its points, and their author is still told each numb
 
 test "the totals count standing records, and a speaker once they've confirmed one" {
   play(() => {
-    (scene, mere) = (at_hui(), joined("Mere"))
-    Scene { id, staff, hine, tama } = scene
+    (scene, hine, tama) = at_hui()
+    mere = joined("Mere")
+    Scene { id, staff } = scene
     for person in [copy hine, tama, joined("Ana"), joined("Pita")] {
       _ = person.send(raising(id, "Plant the banks."))
     }
@@ -207,8 +208,8 @@ test "a speaker who withdraws their only record is counted just if they'd confir
 
 test "unconfirmed records are a warning, and the report says what they are and no more" {
   play(() => {
-    scene = at_hui()
-    Scene { id, staff, .. } = scene
+    (scene, _, _) = at_hui()
+    Scene { id, staff } = scene
     _ = (make_record(scene, said_by("Rewi")), make_linked_record(scene, "Hine"))
     staff.send(Server.consultations.close_now(id))
     expect try_to_publish(scene) == "Point 1 hasn't been answered or set aside."
@@ -236,13 +237,13 @@ test "unconfirmed records are a warning, and the report says what they are and n
 
 test "a confirmation stops a publish that was decided on the old count" {
   play(() => {
-    scene = at_hui()
+    (scene, hine, _) = at_hui()
     _ = answer_points(scene, [make_linked_record(scene, "Hine")])
     scene.staff.send(Server.consultations.close_now(scene.id))
     office = scene.staff.open_tab("/desk/{scene.id}/report")
     office.click("Publish")
     expect office.has_text(css("dialog"), "1 record isn't confirmed")
-    scene.hine.send(Server.confirming.confirm(scene.id, 1))
+    hine.send(Server.confirming.confirm(scene.id, 1))
     wait(5s)
     office.click("Publish it")
     expect office.has_text(css("body"), "has changed since")
@@ -254,10 +255,10 @@ test "a confirmation stops a publish that was decided on the old count" {
 // ## How many people raised each theme
 
 // "Water" has points 1 to 8 from Hine, and 9 to 12 from Tama, Mere, Rewi and Aroha. "Access" has
-// points 13 to 18, from those four, Pita and Kiri. This returns the id of "Water" too.
-fn with_two_themes() -> (Scene, Text) {
-  scene = at_hui()
-  Scene { id, hine, tama, .. } = scene
+// points 13 to 18, from those four, Pita and Kiri. This returns Hine and the id of "Water" too.
+fn with_two_themes() -> (Scene, TestClient, Text) {
+  (scene, hine, tama) = at_hui()
+  id = scene.id
   others = [tama] + ["Mere", "Rewi", "Aroha", "Pita", "Kiri"].map(name => joined(name))
   for person in List.filled(8, hine) + others[..4] + others {
     _ = person.send(raising(id, "Plant the banks."))
@@ -265,7 +266,7 @@ fn with_two_themes() -> (Scene, Text) {
 
   water = answer_points(scene, List.filled_by(12, i => i + 1))
   _ = answer_points(scene, List.filled_by(6, i => i + 13), title: "Access")
-  (scene, water)
+  (scene, hine, water)
 }
 
 fn preview_of(scene: Scene) -> BrowserTab { scene.staff.open_tab("/desk/{scene.id}/report") }
@@ -292,7 +293,7 @@ fn expect_two_themes(tab: BrowserTab) {
 
 test "each section counts its people once, in the preview and the report, and after a restart" {
   play(() => {
-    (scene, _) = with_two_themes()
+    (scene, _, _) = with_two_themes()
     expect_two_themes(preview_of(scene))
     scene.staff.send(Server.consultations.close_now(scene.id))
     expect try_to_publish(scene) == ""
@@ -305,7 +306,7 @@ test "each section counts its people once, in the preview and the report, and af
 
 test "staff's list and the preview both follow a point that's moved" {
   play(() => {
-    (scene, water) = with_two_themes()
+    (scene, _, water) = with_two_themes()
     _ = scene.staff.send(Server.themes.add(scene.id, "Cost"))
     tab = preview_of(scene)
     expect theme_rows(scene)
@@ -322,9 +323,9 @@ test "staff's list and the preview both follow a point that's moved" {
 
 test "a section counts a disabled account, but no point that has left its theme" {
   play(() => {
-    (scene, _) = with_two_themes()
+    (scene, hine, _) = with_two_themes()
     tab = preview_of(scene)
-    scene.hine.send(Server.points.withdraw(scene.id, 1))
+    hine.send(Server.points.withdraw(scene.id, 1))
     put(scene, 2, :set_aside("For the parks plan."))
     disable_as(scene.staff, id_of(scene.staff, "Pita"))
     expect lines(tab) == ["Raised by 5 contributors.", "Raised by 6 contributors."]
@@ -337,7 +338,7 @@ test "a section counts a disabled account, but no point that has left its theme"
 
 test "a record counts its speaker in a section once they've confirmed it" {
   play(() => {
-    (scene, water) = with_two_themes()
+    (scene, hine, water) = with_two_themes()
     (pitas, hines) = (make_linked_record(scene, "Pita"), make_linked_record(scene, "Hine"))
     for number in [pitas, hines, make_record(scene, said_by("Koro"))] {
       put(scene, number, :in_theme(water))
@@ -351,7 +352,7 @@ test "a record counts its speaker in a section once they've confirmed it" {
     signed_in("Pita").send(Server.confirming.confirm(scene.id, pitas))
     expect lines(tab)[0]
       == "Raised by 6 contributors. 2 of its points were recorded by staff and not confirmed."
-    scene.hine.send(Server.confirming.confirm(scene.id, hines))
+    hine.send(Server.confirming.confirm(scene.id, hines))
     expect lines(tab)[0]
       == "Raised by 6 contributors. 1 of its points was recorded by staff and not confirmed."
   })
@@ -359,7 +360,7 @@ test "a record counts its speaker in a section once they've confirmed it" {
 
 test "a section of nothing but unconfirmed records says only that" {
   play(() => {
-    (scene, _) = with_two_themes()
+    (scene, _, _) = with_two_themes()
     sacred = scene.staff.send(Server.themes.add(scene.id, "Wāhi tapu"))
     for _ in 0..2 {
       put(scene, make_record(scene, said_by("Koro")), :in_theme(sacred))
@@ -377,9 +378,9 @@ test "a section of nothing but unconfirmed records says only that" {
 
 test "a change in a section's line cancels no approval" {
   play(() => {
-    (scene, water) = with_two_themes()
+    (scene, hine, water) = with_two_themes()
     quote(scene, 1)
-    set_consent(scene, scene.hine, :approved("Hine"))
+    set_consent(scene, hine, :approved("Hine"))
     tab = preview_of(scene)
     wait(20s)
     (since, number) = (checkpoint(), make_linked_record(scene, "Kiri"))
@@ -403,11 +404,11 @@ test "a change in a section's line cancels no approval" {
 test "a section only counts its contributors from five, though its report has seven" {
   (last_kept, row) = each((8, "8 points, 1 contributor"), (11, "11 points, 4 contributors"))
   play(() => {
-    (scene, _) = with_two_themes()
+    (scene, hine, _) = with_two_themes()
     for number in last_kept + 1..=12 { put(scene, number, :set_aside("For the parks plan.")) }
     for (number, credit) in [(1, "Hine"), (2, "")] {
       quote(scene, number)
-      set_consent(scene, scene.hine, :approved(credit), number: number)
+      set_consent(scene, hine, :approved(credit), number: number)
     }
 
     shown: List<Text> = ["Raised by fewer than 5 contributors.", "Raised by 6 contributors."]

@@ -33,17 +33,21 @@ pub const tuna = "The tuna are gone from our awa, and we do not support another 
 pub const drains = "Stormwater runs straight into the swimming hole."
 pub const parking = "Parking outside the kura is dangerous."
 
-// A consultation in which Hine has raised points 1 and 3, and Tama point 2.
-pub data Scene { id: Text, staff: TestClient, hine: TestClient, tama: TestClient }
+// A consultation, and the staff member who runs it.
+pub data Scene { id: Text, staff: TestClient }
 
-pub fn with_points() -> Scene {
-  staff = signed_in("admin")
-  id = staff.send(Server.consultations.open(river_plan()))
+pub fn opened_by(staff: TestClient, asked: Details = river_plan()) -> Scene {
+  Scene { id: staff.send(Server.consultations.open(asked)), staff }
+}
+
+// Returns a consultation, Hine, who has raised points 1 and 3, and Tama, who has raised point 2.
+pub fn with_points() -> (Scene, TestClient, TestClient) {
+  scene = opened_by(signed_in("admin"))
   (hine, tama) = (joined("Hine"), joined("Tama"))
-  _ = hine.send(raising(id, tuna, speaks_for: "Te Puna Marae"))
-  _ = tama.send(raising(id, drains))
-  _ = hine.send(raising(id, parking))
-  Scene { id, staff, hine, tama }
+  _ = hine.send(raising(scene.id, tuna, speaks_for: "Te Puna Marae"))
+  _ = tama.send(raising(scene.id, drains))
+  _ = hine.send(raising(scene.id, parking))
+  (scene, hine, tama)
 }
 
 pub fn raising(
@@ -61,11 +65,9 @@ pub fn raising(
 pub const tuna_gone = "The tuna are gone from our awa."
 pub const at_the_marae = "Hui at Te Puna Marae"
 
-// An open consultation with no points, whose staff member is the clerk.
-pub fn at_hui() -> Scene {
-  (clerk, _) = invited("clerk", :staff)
-  id = clerk.send(Server.consultations.open(river_plan()))
-  Scene { id, staff: clerk, hine: joined("Hine"), tama: joined("Tama") }
+// Returns a consultation that the clerk runs, and Hine and Tama, who have raised no points.
+pub fn at_hui() -> (Scene, TestClient, TestClient) {
+  (opened_by(invited("clerk", :staff).0), joined("Hine"), joined("Tama"))
 }
 
 // What they said yesterday.
@@ -205,9 +207,9 @@ pub fn consents(staff: TestClient, id: Str) -> List<Consent> {
 // ## Publishing
 
 // Does all that the report needs, and returns its one theme's id.
-pub fn get_ready(scene: Scene) -> Text {
+pub fn get_ready(scene: Scene, hine: TestClient) -> Text {
   water = ask_hine(scene)
-  set_consent(scene, scene.hine, :approved("Hine"))
+  set_consent(scene, hine, :approved("Hine"))
   scene.staff.send(Server.consultations.close_now(scene.id))
   water
 }

@@ -9,7 +9,7 @@ with scenarios
 
 test "staff sort points into a theme, set one aside, and answer the rest" with test_tabs {
   play(() => {
-    scene = with_points()
+    (scene, _, _) = with_points()
     tab = scene.staff.open_tab("/")
     tab.click("Work on River plan")
     expect tab.texts(css(".point-text p")) == [tuna, drains, parking]
@@ -45,7 +45,7 @@ test "staff sort points into a theme, set one aside, and answer the rest" with t
 
 test "a new theme isn't added if its points can't move, so staff can try again" with test_tabs {
   play(() => {
-    scene = with_points()
+    (scene, _, _) = with_points()
     _ = ask_hine(scene)
     tab = scene.staff.open_tab("/desk/{scene.id}/points")
     tab.click("Select 1")
@@ -86,7 +86,7 @@ test "a move is stopped just if someone else has moved a point since it was tick
   to = each(Destination.theme, Destination.new_theme, Destination.not_sorted, Destination.aside)
   moved_number = each(1, 2, 3)
   play(() => {
-    scene = with_points()
+    (scene, _, _) = with_points()
     _ = account_for_all(scene)
     _ = scene.staff.send(Server.themes.add(scene.id, "Roads"))
     tab = scene.staff.open_tab("/desk/{scene.id}/points")
@@ -105,7 +105,7 @@ test "a move is stopped just if someone else has moved a point since it was tick
 
 test "staff who are writing a reason don't undo a colleague's move" with test_tabs {
   play(() => {
-    scene = with_points()
+    (scene, _, _) = with_points()
     tab = scene.staff.open_tab("/desk/{scene.id}/points")
     tab.click("Select 2")
     tab.click("Set aside…")
@@ -123,7 +123,7 @@ test "staff who are writing a reason don't undo a colleague's move" with test_ta
 
 test "nothing moves if one of the points has been moved or withdrawn meanwhile" {
   play(() => {
-    scene = with_points()
+    (scene, _, tama) = with_points()
     both: List<Placed> = [
       Placed { number: 1, place: :unsorted },
       Placed { number: 2, place: :unsorted },
@@ -131,7 +131,7 @@ test "nothing moves if one of the points has been moved or withdrawn meanwhile" 
     moving = Server.sorting.move(scene.id, Seen.of(both), :set_aside("Out of scope"))
     put(scene, 2, :set_aside("Already fixed"))
     expect scene.staff.send(moving) fails e and e.message.contains("has just moved point 2")
-    scene.tama.send(Server.points.withdraw(scene.id, 2))
+    tama.send(Server.points.withdraw(scene.id, 2))
     expect scene.staff.send(moving) fails e and e.message == "Point 2 has been withdrawn."
 
     listed = scene.staff.send(Server.sorting.list(scene.id))
@@ -142,7 +142,7 @@ test "nothing moves if one of the points has been moved or withdrawn meanwhile" 
 
 test "staff can't withdraw a point, or lose it in a theme that's gone" {
   play(() => {
-    scene = with_points()
+    (scene, _, _) = with_points()
     expect put(scene, 1, :withdrawn) fails e and e.kind is :forbidden
     expect put(scene, 1, :in_theme("gone")) fails e and e.message == "That theme has been removed."
 

@@ -9,7 +9,7 @@ with scenarios
 
 test "staff add themes, respond to one and remove another" with test_tabs {
   play(() => {
-    scene = with_points()
+    (scene, _, _) = with_points()
     tab = scene.staff.open_tab("/desk/{scene.id}/themes")
     for title in ["Water", "Access", "Roads", "water "] {
       tab.type("New theme", title)
@@ -31,7 +31,7 @@ test "staff add themes, respond to one and remove another" with test_tabs {
 
 test "staff's list gives each theme's contributors exactly, unless it has none" with test_tabs {
   play(() => {
-    scene = with_points()
+    (scene, _, _) = with_points()
     for _ in 4..=5 { _ = make_record(scene, said_by("Koro")) }
     ids = ["A", "B", "C", "D"].map(title => scene.staff.send(Server.themes.add(scene.id, title)))
     for i, theme in [0, 1, 0, 2, 2] { put(scene, i + 1, :in_theme(ids[theme])) }
@@ -49,7 +49,7 @@ test "staff's list gives each theme's contributors exactly, unless it has none" 
 // The register names a point's section by its title.
 test "a theme can't be renamed to another's title" {
   play(() => {
-    scene = with_points()
+    (scene, _, _) = with_points()
     ids = ["Wāhi tapu", "Roads"].map(title => scene.staff.send(Server.themes.add(scene.id, title)))
     for title in ["Wāhi tapu", " WA\u{304}HI TAPU"] {
       expect rewrite(scene, ids[1], writing => { writing.title = title }) fails e
@@ -62,7 +62,7 @@ test "a theme can't be renamed to another's title" {
 
 test "a theme's title has to be seen, and to read differently from the others" {
   play(() => {
-    Scene { id, staff, .. } = with_points()
+    (Scene { id, staff }, _, _) = with_points()
     _ = staff.send(Server.themes.add(id, "Clean water"))
     (title, refusal) = each(
       ("Clean  water", "There's already a theme with that title."),
@@ -96,7 +96,7 @@ test "a theme that's already saved with a look-alike title can still be written"
 
 test "themes stay in the order that staff put them in" {
   play(() => {
-    Scene { id, staff, .. } = with_points()
+    (Scene { id, staff }, _, _) = with_points()
     ids = ["A", "B", "C"].map(title => staff.send(Server.themes.add(id, title)))
     staff.send(Server.themes.move(id, ids[2], ids[0]))
     staff.send(Server.themes.move(id, ids[0], none))
@@ -107,7 +107,7 @@ test "themes stay in the order that staff put them in" {
 
 test "one writer doesn't overwrite another's response" with test_tabs {
   play(() => {
-    Scene { id, staff, .. } = with_points()
+    (Scene { id, staff }, _, _) = with_points()
     water = staff.send(Server.themes.add(id, "Water"))
     address = "/desk/{id}/themes/{water}"
     (first, second) = (staff.open_tab(address), invited("sam", :staff).0.open_tab(address))
@@ -122,7 +122,7 @@ test "one writer doesn't overwrite another's response" with test_tabs {
 
 test "a theme that's moved on the page stays where it was dropped" with test_tabs {
   play(() => {
-    Scene { id, staff, .. } = with_points()
+    (Scene { id, staff }, _, _) = with_points()
     for title in ["Water", "Access", "Roads"] { _ = staff.send(Server.themes.add(id, title)) }
     tab = staff.open_tab("/desk/{id}/themes")
     tab.set_network(:late_request(2s))
