@@ -11,14 +11,13 @@ import ./main { play }
 import ./paragraphs { Paragraph, Proposal }
 import ./people
 import ./points
-import ./publishing
 import ./quoting
 import ./recording { NewRecord }
 import ./records { Passage }
 import ./scenes {
   Scene, account_for_all, ask_hine, correcting, drains, get_ready, make_linked_record, make_record,
-  march, opened_by, parking, put, quote, raising, recording_call, river_plan, said_by, set_consent,
-  shown_to, try_to_publish, tuna, tuna_quoted, with_points,
+  march, opened_by, parking, publishing_call, put, quote, raising, recording_call, river_plan,
+  said_by, set_consent, shown_to, try_to_publish, tuna, tuna_quoted, with_points, with_quoted_point,
 }
 import ./sorting { Placed }
 import ./themes
@@ -82,8 +81,8 @@ test "only staff can tell what a point says, even once the report is out" with s
 test "only staff can tell whom a point speaks for, even once it's quoted" with scenarios {
   set_time_limit(5m)
   two_worlds.run(play, worlds => {
-    (staff, hine, tama) = (signed_in("admin"), joined("Hine"), joined("Tama"))
-    id = staff.send(Server.consultations.open(river_plan()))
+    (scene, hine, tama) = (opened_by(signed_in("admin")), joined("Hine"), joined("Tama"))
+    id = scene.id
     _ = worlds.secretly_either(
       owner: hine,
       outsiders: [copy tama, anonymous()],
@@ -91,7 +90,7 @@ test "only staff can tell whom a point speaks for, even once it's quoted" with s
       () => hine.post_call(raising(id, tuna)),
     )
     for text in [drains, parking] { _ = tama.send(raising(id, text)) }
-    pry_until_published(Scene { id, staff }, hine, tama, 1)
+    pry_until_published(scene, hine, tama, 1)
   })
 }
 
@@ -310,9 +309,8 @@ fn set_up_users(name: Str) -> Customer {
   ((clerk, clerk_id), (leaver, leaver_id)) =
     (invited("clerk-{name}"), invited("left-{name}", :staff))
   admin.send(Server.people.set_role(clerk_id, :staff))
-  answer_records(admin, user, name)
-  raise_and_answer(admin, user, name)
-  leave_waiting(admin, user, name)
+  give_records(admin, user, name)
+  quote_twice(admin, user, name)
   publish_empty_report(admin)
   Customer {
     people: [user],
@@ -334,38 +332,30 @@ fn set_up_users(name: Str) -> Customer {
   }
 }
 
-// Gives a contributor a point that's quoted, and has them decline that and then approve it.
-fn raise_and_answer(staff: TestClient, contributor: TestClient, name: Str) {
-  scene = opened_by(staff)
-  id = scene.id
-  _ = contributor.send(raising(id, "What {name} thinks"))
-  put(scene, 1, :in_theme(staff.send(Server.themes.add(id, "Water"))))
-  quote(scene, 1, passage => {
-    passage.lead_in = "As {name} said:"
-    passage.kept[0] = false
-  })
-
+// Gives a contributor a quotation that they decline and then approve, and one that's left waiting.
+fn quote_twice(staff: TestClient, contributor: TestClient, name: Str) {
+  (scene, _) =
+    with_quoted_point(staff, contributor, text: "What {name} thinks", lead_in: "As {name} said:")
+  quote(scene, 1, passage => { passage.kept[0] = false })
   set_consent(scene, contributor, :declined("Not {name}"))
   set_consent(scene, contributor, :approved(name))
 
   // The test can't make up this call, whose arguments have to agree with a saved theme.
   spare = themes.Writing { title: "Spare", summary: "", response: "" }
-  staff.send(
-    Server.themes.remove(id, staff.send(Server.themes.add(id, spare.title)), Seen.of(spare))
+  spare_id = staff.send(Server.themes.add(scene.id, spare.title))
+  staff.send(Server.themes.remove(scene.id, spare_id, Seen.of(spare)))
+
+  _ = with_quoted_point(
+    staff,
+    contributor,
+    text: "What else {name} thinks",
+    lead_in: "As {name} added:",
   )
 }
 
-// Gives a contributor a quotation that they've yet to answer.
-fn leave_waiting(staff: TestClient, contributor: TestClient, name: Str) {
-  scene = opened_by(staff)
-  id = scene.id
-  _ = contributor.send(raising(id, "What else {name} thinks"))
-  put(scene, 1, :in_theme(staff.send(Server.themes.add(id, "Water"))))
-  quote(scene, 1, passage => { passage.lead_in = "As {name} added:" })
-}
-
-// Has a contributor give each answer to a record, and leaves one to answer and one to link.
-fn answer_records(staff: TestClient, contributor: TestClient, name: Str) {
+// Has a contributor confirm, correct and disown a record, and leaves one to confirm and one to
+// link.
+fn give_records(staff: TestClient, contributor: TestClient, name: Str) {
   scene = opened_by(staff)
   id = scene.id
   said = "What {name} said"
@@ -378,8 +368,7 @@ fn answer_records(staff: TestClient, contributor: TestClient, name: Str) {
 }
 
 fn publish_empty_report(staff: TestClient) {
-  id = staff.send(Server.consultations.open(river_plan()))
-  staff.send(Server.consultations.close_now(id))
-  version = staff.send(Server.publishing.preview(id)).version
-  staff.send(Server.publishing.publish(id, Seen.of(version)))
+  scene = opened_by(staff)
+  staff.send(Server.consultations.close_now(scene.id))
+  staff.send(publishing_call(scene))
 }

@@ -7,7 +7,7 @@ import ./main { play }
 import ./recording { NewRecord }
 import ./scenes {
   Scene, account_for_all, ask_hine, at_hui, make_record, opened_by, put, quote, raising, rewrite,
-  river_plan, said_by, set_consent, try_to_publish, tuna, with_points,
+  river_plan, said_by, set_consent, try_to_publish, tuna, with_points, with_quoted_point,
 }
 import ./sorting
 import ./themes
@@ -77,15 +77,9 @@ type Slot =
 data Desk { scene: Scene, theme_id: Text, unanswered_id: Text }
 
 fn coast_desk(staff: TestClient, tama: TestClient) -> Desk {
-  scene = opened_by(staff, asked: coast_plan())
-  for text in ["Fence the dunes.", "Open the gate."] {
-    _ = tama.send(raising(scene.id, text, asked: coast_plan()))
-  }
-
-  theme_id = scene.staff.send(Server.themes.add(scene.id, "Dunes"))
-  put(scene, 1, :in_theme(theme_id))
-  quote(scene, 1)
-  Desk { scene, theme_id, unanswered_id: scene.staff.send(Server.consultations.open(coast_plan())) }
+  (scene, theme_id) = with_quoted_point(staff, tama, asked: coast_plan())
+  _ = tama.send(raising(scene.id, "Open the gate.", asked: coast_plan()))
+  Desk { scene, theme_id, unanswered_id: opened_by(staff, asked: coast_plan()).id }
 }
 
 fn Desk.save(self, slot: Slot, text: Str) {
@@ -111,25 +105,15 @@ fn Desk.save(self, slot: Slot, text: Str) {
   }
 }
 
-// Hine's point about the urupā is point 1 of "River plan", and is quoted in full with her approval.
-fn with_urupa() -> Scene {
-  (river, hine) = (opened_by(signed_in("admin")), joined("Hine"))
-  _ = hine.send(raising(river.id, urupa))
-  theme_id = river.staff.send(Server.themes.add(river.id, "Wāhi tapu"))
-  rewrite(river, theme_id, it => { it.response = "We will protect it." })
-  put(river, 1, :in_theme(theme_id))
-  quote(river, 1)
-  set_consent(river, hine, :approved("Hine"))
-  river.staff.send(Server.consultations.close_now(river.id))
-  river
-}
-
 test "ten words of a point are refused everywhere, even once it's published, and nine aren't" {
   play(() => {
-    (river, tama) = (with_urupa(), joined("Tama"))
+    (staff, hine, tama) = (signed_in("admin"), joined("Hine"), joined("Tama"))
+    (river, _) = with_quoted_point(staff, hine, text: urupa)
+    set_consent(river, hine, :approved("Hine"))
+    staff.send(Server.consultations.close_now(river.id))
     if each(false, true) { expect try_to_publish(river) == "" }
-    coast = coast_desk(river.staff, tama)
-    (staff, id) = (river.staff, coast.scene.id)
+    coast = coast_desk(staff, tama)
+    id = coast.scene.id
     asked = staff.send(Server.consultations.list())
     (listed, points) = (staff.send(Server.themes.list(id)), staff.send(Server.sorting.list(id)))
     for slot in Slot.all {
@@ -147,7 +131,8 @@ test "ten words of a point are refused everywhere, even once it's published, and
 
 test "the form for a new consultation says where its words came from" with test_tabs {
   play(() => {
-    tab = with_urupa().staff.open_tab("/new")
+    (river, _) = with_quoted_point(signed_in("admin"), joined("Hine"), text: urupa)
+    tab = river.staff.open_tab("/new")
     tab.type("Title", "Coast plan")
     tab.type("What the council is asking", urupa)
     tab.type("Last day to raise a point", "2027-03-12")

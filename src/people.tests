@@ -16,11 +16,10 @@ import ./records { Consent }
 import ./report
 import ./reset
 import ./scenes {
-  Scene, answer_points, ask_hine, at_hui, consents, get_ready, make_linked_record, make_record,
-  opened_by, put, quote, raising, rewrite, said_by, seen_by_staff, set_consent, shown_to,
-  try_to_publish, with_points,
+  Scene, answer_points, ask_hine, at_hui, consents, get_ready, make_linked_record, make_record, put,
+  quote, said_by, seen_by_staff, set_consent, shown_to, try_to_publish, with_points,
+  with_quoted_point,
 }
-import ./themes
 
 test "an admin invites someone as staff, demotes them, and disables them"
     with scenarios, test_tabs {
@@ -316,16 +315,12 @@ test "staff can't lock an approval in by disabling its author" with scenarios {
   })
 }
 
-// A closed consultation whose only point is Tama's, which is quoted and has his answer.
-fn quoting_tama(staff: TestClient, tama: TestClient, consent: Consent) -> Scene {
-  scene = opened_by(staff)
-  _ = tama.send(raising(scene.id, "Plant the banks."))
-  banks = scene.staff.send(Server.themes.add(scene.id, "Banks"))
-  rewrite(scene, banks, writing => { writing.response = "We will." })
-  put(scene, 1, :in_theme(banks))
-  quote(scene, 1)
+// A closed consultation whose only point is Tama's, and whose quotation he has approved or
+// declined.
+fn closed_with(staff: TestClient, tama: TestClient, consent: Consent) -> Scene {
+  (scene, _) = with_quoted_point(staff, tama)
   set_consent(scene, tama, consent)
-  scene.staff.send(Server.consultations.close_now(scene.id))
+  staff.send(Server.consultations.close_now(scene.id))
   scene
 }
 
@@ -335,12 +330,9 @@ test "disabling cancels someone's approvals in drafts, and enabling asks for the
     (hines, hine, tama) = with_points()
     _ = get_ready(hines, hine)
     staff = hines.staff
-    drafts = [
-      quoting_tama(staff, tama, :approved("Tama")),
-      quoting_tama(staff, tama, :approved("")),
-    ]
+    drafts = [closed_with(staff, tama, :approved("Tama")), closed_with(staff, tama, :approved(""))]
     (declined, published) =
-      (quoting_tama(staff, tama, :declined("Kāo.")), quoting_tama(staff, tama, :approved("Tama")))
+      (closed_with(staff, tama, :declined("Kāo.")), closed_with(staff, tama, :approved("Tama")))
     expect try_to_publish(published) == ""
     report = staff.send(Server.report.published(published.id))
     wait(20s)
@@ -441,10 +433,8 @@ test "an approval that an earlier release locked in is cancelled at the start" w
   play_with_old_data(() => {
     (scene, hine, tama) = with_points()
     _ = get_ready(scene, hine)
-    (draft, published) = (
-      quoting_tama(scene.staff, tama, :approved("")),
-      quoting_tama(scene.staff, tama, :approved("")),
-    )
+    (draft, published) =
+      (closed_with(scene.staff, tama, :approved("")), closed_with(scene.staff, tama, :approved("")))
     expect try_to_publish(published) == ""
     tama_id = id_of(scene.staff, "Tama")
     kill()

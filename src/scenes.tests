@@ -170,6 +170,22 @@ pub fn unquote(scene: Scene, number: Int) {
   scene.staff.send(Server.quoting.remove(scene.id, number, Seen.of(seen)))
 }
 
+// Opens a consultation whose only point is this author's, answers it under "Water", and asks to
+// quote all of it. Returns the theme's id too.
+pub fn with_quoted_point(
+  staff: TestClient,
+  author: TestClient,
+  text: Str = "The weir is unsafe.",
+  lead_in: Str = "One said",
+  asked: Details = river_plan(),
+) -> (Scene, Text) {
+  scene = opened_by(staff, asked: asked)
+  number = author.send(raising(scene.id, text, asked: asked))
+  water = answer_points(scene, [number], response: "We will fix the weir.")
+  quote(scene, number, passage => { passage.lead_in = lead_in })
+  (scene, water)
+}
+
 // Accounts for every point, asks to quote Hine's first, and returns its theme's id.
 pub fn ask_hine(scene: Scene) -> Text {
   water = account_for_all(scene)
