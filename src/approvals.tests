@@ -1,6 +1,6 @@
 import test_tabs { BoundingBox, BrowserTab, css }
 import server/scenarios { TestClient, checkpoint, wait }
-import ./clients { mail_to }
+import ./clients { joined, mail_to, signed_in }
 import ./consultations
 import ./main { play }
 import ./pressing {
@@ -10,7 +10,7 @@ import ./pressing {
 import ./records { Consent }
 import ./scenes {
   Scene, answer_points, ask_hine, consents, quote, rewrite, set_consent, shown_to, try_to_publish,
-  tuna_quoted, unquote, with_points,
+  tuna_quoted, unquote, with_points, with_quoted_point,
 }
 
 with scenarios, test_tabs
@@ -42,6 +42,47 @@ test "a contributor reads the paragraph, approves it unnamed, and then changes t
     office = scene.staff.open_tab("/desk/{scene.id}/themes/{water}")
     expect office.is_visible("Declined") and office.is_visible("Hine says: Keep the tuna in.")
   })
+}
+
+test "both forms keep their places, and show the consent that stands until it's cancelled" {
+  set_time_limit(2m)
+  play(() => {
+    hine = joined("Hine")
+    (scene, water) = with_quoted_point(signed_in("admin"), hine)
+    set_consent(scene, hine, :approved("A kuia"))
+    tab = hine.open_tab("/my-points/{scene.id}/1")
+    (name, note) = ("Name me as", "Tell staff why (optional)")
+    expect tab.is_visible("You've approved this")
+    expect tab.value(name) == "A kuia" and tab.attribute(name, "readonly") is not none
+    expect tab.is_disabled("Approve") and tab.is_disabled("Use my name")
+    expect_forms_in_place(tab)
+
+    tab.type(note, "Not me, please")
+    tab.click("Decline")
+    expect tab.is_visible("You've declined this")
+    expect tab.value(note) == "Not me, please" and tab.attribute(note, "readonly") is not none
+    expect tab.is_disabled("Decline") and tab.value(name) == ""
+    expect_forms_in_place(tab)
+
+    rewrite(scene, water, writing => { writing.title = "Wai" })
+    wait(5s)
+    expect tab.is_visible("Staff changed this after you answered, so your answer no longer counts.")
+    for field in [name, note] {
+      expect tab.value(field) == "" and tab.attribute(field, "readonly") is none
+    }
+
+    expect not tab.is_disabled("Approve") and not tab.is_disabled("Decline")
+    expect_forms_in_place(tab)
+  })
+}
+
+// Decline's form is on the left of a wide screen, and below Approve's on a phone.
+fn expect_forms_in_place(tab: BrowserTab) {
+  (declining, approving) = (css("form:has(textarea)"), css("form:has(.primary)"))
+  tab.resize(390, 800)
+  expect tab.bounding_box(declining).y > tab.bounding_box(approving).y
+  tab.resize(1200, 900)
+  expect tab.bounding_box(declining).x < tab.bounding_box(approving).x
 }
 
 test "after a change, a contributor is shown what changed, and keeps the name that they chose" {

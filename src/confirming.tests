@@ -2,7 +2,7 @@ import calls { Seen }
 import tasks
 import test_tabs { BrowserTab, css }
 import server/scenarios { TestClient, anonymous, wait }
-import ./clients { id_of, signed_in }
+import ./clients { id_of, joined, signed_in }
 import ./consultations
 import ./main { play }
 import ./people
@@ -11,7 +11,7 @@ import ./publishing
 import ./recording { NewRecord }
 import ./scenes {
   Scene, answer_points, at_hui, consents, correcting, link_as, make_linked_record, make_record,
-  quote, raising, said_by, seen_by_staff, try_to_publish, tuna_gone,
+  quote, raising, said_by, seen_by_staff, try_to_publish, tuna_gone, with_quoted_point,
 }
 import ./sorting { Placed }
 
@@ -197,6 +197,25 @@ test "a speaker finds a record among their things to answer, and confirms it" wi
     expect tab.texts(css(".record-note .badge")) == ["Confirmed"]
     expect tab.texts(css(".outcome strong")) == ["Draft answer under “Water”"]
     expect tab.count(css("nav .badge")) == 0 and not tab.is_visible("Correct it")
+  })
+}
+
+test "a record to confirm is listed above a quotation to approve, and both are counted"
+    with test_tabs {
+  play(() => {
+    hine = joined("Hine")
+    (scene, _) = with_quoted_point(signed_in("admin"), hine)
+    _ = make_linked_record(scene, "Hine", text: "The tuna are gone.")
+    tab = hine.open_tab("/my-points")
+    expect tab.texts(css("nav .badge")) == ["2 to answer"]
+    expect tab.texts(css(".request :is(strong, p, a)")) == [
+      "Staff have recorded something that you said",
+      "River plan, point 2",
+      "Read the record",
+      "The council would like to quote you",
+      "River plan, point 1",
+      "Read the quotation",
+    ]
   })
 }
 

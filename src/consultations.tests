@@ -36,6 +36,15 @@ test "only staff can open a consultation" {
   })
 }
 
+test "only staff are offered the form for a new consultation" with test_tabs {
+  play(() => {
+    tab = joined("Hine").open_tab("/new")
+    expect tab.is_visible("Only council staff can open a consultation.")
+    expect tab.count(css("form")) == 0
+    expect open_tab("/new").texts(css("form button")) == ["Sign in"]
+  })
+}
+
 test "a question can be corrected until someone answers it" {
   play(() => {
     staff = signed_in("admin")

@@ -232,6 +232,23 @@ test "Delete only mentions the records that it will unlink" with scenarios, test
   })
 }
 
+test "Delete goes ahead if another record is linked while staff are being asked"
+    with scenarios, test_tabs {
+  play(() => {
+    (scene, _, _) = at_hui()
+    scene.staff.send(Server.people.invite("Aroha", "Aroha@example.com", :contributor))
+    _ = make_linked_record(scene, "Aroha")
+    office = signed_in("admin").open_tab("/people")
+    office.click("Delete Aroha@example.com")
+    expect office.has_text(css("dialog"), "This will unlink 1 record from their account.")
+    _ = make_linked_record(scene, "Aroha")
+    wait(5s)
+    office.click("Delete it")
+    office.visit("/desk/{scene.id}/points")
+    expect office.count(css(".record small", text: "No account")) == 2
+  })
+}
+
 test "a change of role asks first, and a second press changes nothing" with scenarios, test_tabs {
   set_time_limit(2m)
   play(() => {

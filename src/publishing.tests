@@ -3,6 +3,7 @@ import tasks
 import test_tabs { BrowserTab, css }
 import server/scenarios { TestClient, anonymous, kill, start, wait }
 import ./approvals
+import ./clients { joined, signed_in }
 import ./consultations { Stage }
 import ./main { play }
 import ./points
@@ -10,7 +11,7 @@ import ./quoting
 import ./report
 import ./scenes {
   Scene, ask_hine, get_ready, publishing_call, put, quote, raising, rewrite, river_plan,
-  set_consent, shown_to, try_to_publish, with_points,
+  set_consent, shown_to, try_to_publish, with_points, with_quoted_point,
 }
 import ./themes
 
@@ -193,6 +194,26 @@ test "staff are shown what's left, and publish when nothing is" with test_tabs {
     tab.click("Publish it")
     wait(45s)
     expect tab.is_visible("This report has been published, and can't be changed.")
+  })
+}
+
+test "once the report is out, nobody is offered a form to approve or to record" with test_tabs {
+  play(() => {
+    hine = joined("Hine")
+    (scene, water) = with_quoted_point(signed_in("admin"), hine)
+    set_consent(scene, hine, :approved("Hine"))
+    put(scene, hine.send(raising(scene.id, "Plant the banks.")), :in_theme(water))
+    scene.staff.send(Server.consultations.close_now(scene.id))
+    expect try_to_publish(scene) == ""
+
+    tab = hine.open_tab("/my-points/{scene.id}/1")
+    expect tab.is_visible("The report has been published with this quotation, as you approved it.")
+    expect tab.count(css("form")) == 0
+    tab.visit("/my-points/{scene.id}/2")
+    expect tab.is_visible("The council isn't asking to quote this point.")
+    office = scene.staff.open_tab("/desk/{scene.id}/record")
+    expect office.is_visible("The report has been published, so nothing more can be recorded.")
+    expect office.count(css("form")) == 0
   })
 }
 

@@ -2,11 +2,12 @@ import tasks
 import test_tabs { BrowserTab, css }
 import server/scenarios { TestClient, wait }
 import ./approvals
+import ./clients { invited, joined }
 import ./main { play }
 import ./points
 import ./scenes {
-  Scene, account_for_all, ask_hine, put, quote, rewrite, set_consent, shown_to, tuna_quoted,
-  with_points,
+  Scene, account_for_all, ask_hine, consents, not_saved, put, quote, rewrite, seen_by_staff,
+  set_consent, shown_to, tuna_quoted, with_points, with_quoted_point,
 }
 import ./sorting
 import ./themes { Writing }
@@ -190,6 +191,25 @@ test "staff pick the words to quote, change the paragraph, and remove it" with t
     tab.click("Remove the quotation of point 1")
     tab.click("Remove it")
     expect tab.is_visible("Nobody is quoted in this theme.")
+  })
+}
+
+test "Remove is stopped once if the quotation is approved while staff are being asked"
+    with test_tabs {
+  play(() => {
+    (sam, hine) = (invited("sam", :staff).0, joined("Hine"))
+    (scene, water) = with_quoted_point(sam, hine)
+    tab = sam.open_tab("/desk/{scene.id}/themes/{water}")
+    tab.click("Remove the quotation of point 1")
+    set_consent(scene, hine, :approved("Hine"))
+    wait(5s)
+    expect tab.texts(css(".quotation-card .badge")) == ["Approved"]
+    tab.click("Remove it")
+    expect tab.is_visible(not_saved) and consents(sam, scene.id) == [:approved("Hine")]
+
+    tab.click("Remove the quotation of point 1")
+    tab.click("Remove it")
+    expect consents(sam, scene.id).is_empty() and seen_by_staff(scene, 1).standing is :answered
   })
 }
 

@@ -2,7 +2,7 @@ import calls { Edit }
 import tasks
 import test_tabs { BrowserTab, css }
 import server/scenarios { TestClient, anonymous, becomes_true, wait }
-import ./clients { disable_as, id_of, signed_in }
+import ./clients { disable_as, id_of, invited, signed_in }
 import ./confirming
 import ./consultations { Details }
 import ./main { play }
@@ -11,8 +11,8 @@ import ./points
 import ./report
 import ./scenes {
   Scene, answer_points, at_hui, at_the_marae, correcting, link_as, make_linked_record, make_record,
-  march, opened_by, put, quote, raising, recording_call, river_plan, said_by, seen_by_staff,
-  try_to_publish, tuna_gone,
+  march, not_saved, opened_by, put, quote, raising, recording_call, river_plan, said_by,
+  seen_by_staff, try_to_publish, tuna_gone,
 }
 import ./sorting
 
@@ -236,6 +236,25 @@ test "the form says what's wrong with a record, and saves nothing" with test_tab
     }
 
     expect scene.staff.send(Server.sorting.list(scene.id)).is_empty()
+  })
+}
+
+test "a record is stopped once if the question is reworded as it's typed" with test_tabs {
+  play(() => {
+    scene = opened_by(signed_in("admin"))
+    tab = invited("sam", :staff).0.open_tab("/desk/{scene.id}/record")
+    tab.type("Occasion", at_the_marae)
+    tab.type("Day", "2027-02-28")
+    fill_in(tab, "Rewi", "The tuna are gone.")
+    reworded = Details { ..river_plan(), question: "What does the awa need?" }
+    _ = scene.staff.send(Server.consultations.change(scene.id, Edit.of(river_plan(), reworded)))
+    expect becomes_true(10s, () => tab.is_visible(reworded.question))
+
+    tab.click("Record this point")
+    expect tab.is_visible(not_saved) and tab.value("What they said") == "The tuna are gone."
+    expect scene.staff.send(Server.sorting.list(scene.id)).is_empty()
+    tab.click("Record this point")
+    expect tab.is_visible("Recorded as point 1.")
   })
 }
 

@@ -16,6 +16,10 @@ import ./records { Consent, Passage, Place }
 import ./sorting { Placed, StaffPoint }
 import ./themes { Writing }
 
+// What a screen says when it stops a press, unless it has words of its own for that.
+pub const not_saved =
+  "That wasn't saved, because this has changed since you opened it. Please check it and try again."
+
 // ## Opening a consultation, and raising points
 
 // A scene starts at 10 pm on 1 March 2027, New Zealand time.

@@ -1,9 +1,11 @@
 import test_tabs { css }
 import unicode
 import server/scenarios
-import ./clients { invited }
+import ./clients { invited, signed_in }
 import ./main { play }
-import ./scenes { Scene, make_record, put, rewrite, said_by, with_points }
+import ./scenes {
+  Scene, answer_points, make_record, not_saved, opened_by, put, rewrite, said_by, with_points,
+}
 
 with scenarios
 
@@ -26,6 +28,23 @@ test "staff add themes, respond to one and remove another" with test_tabs {
     tab.click("Remove it")
     expect tab.texts(css(".theme-row a")) == ["Water", "Access"]
     expect tab.texts(css(".theme-row .badge")) == ["Needs a response", "Has a response"]
+  })
+}
+
+test "removing a theme is stopped once if it changes while staff are being asked" with test_tabs {
+  play(() => {
+    scene = opened_by(signed_in("admin"))
+    water = answer_points(scene, [])
+    tab = invited("sam", :staff).0.open_tab("/desk/{scene.id}/themes/{water}")
+    tab.click("Remove this theme")
+    rewrite(scene, water, writing => { writing.response = "We will fence it." })
+    scenarios.wait(5s)
+    tab.click("Remove it")
+    expect tab.is_visible(not_saved) and scene.staff.send(Server.themes.list(scene.id)).size == 1
+
+    tab.click("Remove this theme")
+    tab.click("Remove it")
+    expect scene.staff.send(Server.themes.list(scene.id)).is_empty()
   })
 }
 
