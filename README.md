@@ -76,7 +76,7 @@ The access test notes that it never moved a point to or from “withdrawn”. Th
 
 ## Reading the code
 
-Start with src/records.stet, which has the saved rows, then src/rules.stet, and src/access.stet, which says who may see what. share/excerpt.stet makes a quotation, and src/report_claims.stet says what makes a report faithful. Most other files in src/ export what the screens in site/src/ call.
+Start with src/saved_rows.stet, which has the saved rows, then src/rules.stet, and src/access.stet, which says who may see what. share/excerpt.stet makes a quotation, and src/report_claims.stet says what makes a report faithful. Most other files in src/ export what the screens in site/src/ call.
 
 The page uses Stet's look, data tables, sortable list, prose diff, combobox, dialogs, menus, toasts and icons. It leaves out these parts:
 - Tabs, since each of a consultation's sections has an address, so they're links.

@@ -4,7 +4,7 @@ import calls
 import server/backend { Staff, Tx, User }
 import server/private_rows
 import ./paragraphs { Credited }
-import ./records {
+import ./saved_rows {
   Consultation, Point, PointKey, Recording, Submission, Theme, ThemeKey, max_points_each,
 }
 import ./roles { Role }

@@ -13,7 +13,7 @@ import ./people
 import ./points
 import ./quoting
 import ./recording { NewRecord }
-import ./records { Passage }
+import ./saved_rows { Passage }
 import ./scenes {
   Scene, account_for_all, ask_hine, correcting, drains, get_ready, make_linked_record, make_record,
   march, opened_by, parking, publishing_call, put, quote, raising, recording_call, river_plan,

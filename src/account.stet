@@ -3,11 +3,11 @@ import calls
 import server/backend { Password, Session, User }
 import ../share/joining { anyone_may_join }
 import ./account_mail
-import ./records
+import ./saved_rows
 import ./roles { Role }
 import ./state { database, State }
 
-pub type UserName = records.UserName
+pub type UserName = saved_rows.UserName
 
 pub fn name_of(db: State, user_id: Str) -> Text { db.names.get(user_id) else "" }
 

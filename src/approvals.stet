@@ -4,7 +4,7 @@ import calls { Seen }
 import server/backend { User }
 import ./access
 import ./paragraphs { Proposal }
-import ./records { Consent, Credit, Note, PointKey, Quotation }
+import ./saved_rows { Consent, Credit, Note, PointKey, Quotation }
 import ./state { State }
 
 // The quotations and the records that they've yet to answer.

@@ -7,7 +7,7 @@ import ./pressing {
   accepting_button, are_side_by_side, places_of, press_again, press_repeatedly, screen_sizes,
   screen_widths,
 }
-import ./records { Consent }
+import ./saved_rows { Consent }
 import ./scenes {
   Scene, answer_points, ask_hine, consents, quote, rewrite, set_consent, shown_to, try_to_publish,
   tuna_quoted, unquote, with_points, with_quoted_point,

@@ -52,7 +52,7 @@ fn limits_each_author(before: State, after: State) -> Bool {
     (some(author_id), none) = (point.author_id, point.recording) else return true
     theirs = after.points.all_with_key(it => it.author, author_id).keys()
     theirs.count(other => other.0 == key.0 and after.points.get(other)?.recording is none)
-      <= records.max_points_each
+      <= saved_rows.max_points_each
   })
 }
 
@@ -82,7 +82,7 @@ fn keeps_words(before: State, after: State, user_id: Str) -> Bool {
 // words have to be sorted again.
 fn is_speakers_change(recorded: Submission, saved: Submission, point: Point) -> Bool {
   if point.author_id is none {
-    nameless = recorded.hearing.map(was => records.Hearing { ..was, speaker_name: none })
+    nameless = recorded.hearing.map(was => saved_rows.Hearing { ..was, speaker_name: none })
     return saved == Submission { ..recorded, hearing: nameless }
   }
 
@@ -104,7 +104,7 @@ fn has_own_words(db: State, key: PointKey) -> Bool {
 fn owner_of_words(row: Point?) -> Text? {
   point = try row
   if point.place is :withdrawn { return none }
-  point.author_id else records.no_owner
+  point.author_id else saved_rows.no_owner
 }
 
 fn keeps_answered_question(before: State, after: State) -> Bool {

@@ -5,7 +5,7 @@ import server/private_rows
 import server/private_rows { Private }
 import ./access
 import ./points { NewPoint }
-import ./records { Hearing, Point, PointKey, Recording, Submission, no_owner }
+import ./saved_rows { Hearing, Point, PointKey, Recording, Submission, no_owner }
 import ./state { State }
 
 // Only the speaker can change a record's words, and that confirms it. So these are the words that

@@ -6,7 +6,7 @@ import ./access
 import ./nz_time
 import ./own_words
 import ./progress
-import ./records { Consultation, Question, Title }
+import ./saved_rows { Consultation, Question, Title }
 import ./state { State }
 
 pub type Stage = open | drafting | published

@@ -9,7 +9,7 @@ import server/mail
 import server/saved_state { Tx }
 import ./access
 import ./mail_settings { Mailer }
-import ./records { PointKey }
+import ./saved_rows { PointKey }
 import ./state { State, database }
 
 type News = quotation_to_answer(number: Int) | report_published | record_to_confirm(number: Int)

@@ -3,7 +3,7 @@
 import json { Json }
 import server/private_rows
 import ../share/excerpt
-import ./records { Cancellation, Consent, Passage, PointKey, Quotation }
+import ./saved_rows { Cancellation, Consent, Passage, PointKey, Quotation }
 import ./state { State }
 
 // The heading and the summary are its theme's, and are printed above it.

@@ -12,7 +12,7 @@ import ./pressing {
 }
 import ./publishing
 import ./recording { NewRecord }
-import ./records { Consent }
+import ./saved_rows { Consent }
 import ./report
 import ./reset
 import ./scenes {

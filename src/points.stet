@@ -12,11 +12,11 @@ import ./consultations { Wording }
 import ./nz_time
 import ./approvals
 import ./paragraphs
-import ./records { Hearing, Place, Point, PointKey, Submission }
+import ./saved_rows { Hearing, Place, Point, PointKey, Submission }
 import ./report { Report }
 import ./state { State }
 
-pub data NewPoint { text: records.PointText, speaks_for: records.Affiliation }
+pub data NewPoint { text: saved_rows.PointText, speaks_for: saved_rows.Affiliation }
 
 // Where a point went.
 pub type Outcome =

@@ -6,7 +6,7 @@ import server/backend { User }
 import server/private_rows { Private }
 import ./approvals
 import ./points { OwnPoint }
-import ./records { PointKey, Quotation, Submission, Theme, ThemeKey }
+import ./saved_rows { PointKey, Quotation, Submission, Theme, ThemeKey }
 import ./state { State }
 
 // Add a case for each new query that a contributor may call. `points.all_mine` calls `mine` for

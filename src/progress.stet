@@ -1,7 +1,7 @@
 // How far the report has got with each point.
 import json { Json }
 import ../share/texts { has_content }
-import ./records { Place, PointKey }
+import ./saved_rows { Place, PointKey }
 import ./state { State }
 import ./text_rules { can_be_seen }
 
@@ -21,7 +21,7 @@ pub fn standing(db: State, consultation_id: Str, place: Place) -> Standing {
   }
 }
 
-pub fn theme_of(db: State, consultation_id: Str, place: Place) -> records.Theme? {
+pub fn theme_of(db: State, consultation_id: Str, place: Place) -> saved_rows.Theme? {
   :in_theme(theme_id) = place else return none
   db.themes.get((consultation_id, theme_id))
 }

@@ -7,7 +7,7 @@ import server/backend { Now, Request, Staff, Tx }
 import ./access
 import ./notices
 import ./progress
-import ./records { Consultation }
+import ./saved_rows { Consultation }
 import ./report { Report }
 import ./sorting { StaffPoint }
 import ./state { State, database }

@@ -7,7 +7,7 @@ import ./access
 import ./notices
 import ./own_words
 import ./paragraphs { Proposal }
-import ./records { Cancellation, EarlierAnswer, Passage, PointKey, Quotation, Theme, ThemeKey }
+import ./saved_rows { Cancellation, EarlierAnswer, Passage, PointKey, Quotation, Theme, ThemeKey }
 import ./state { State }
 
 // The saved passage, or else the one that a new quotation starts from, which keeps every word.

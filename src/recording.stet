@@ -9,14 +9,14 @@ import ./access
 import ./consultations { Wording }
 import ./notices
 import ./nz_time
-import ./records { Consultation, Hearing, Point, PointKey, Recording, Submission, no_owner }
+import ./saved_rows { Consultation, Hearing, Point, PointKey, Recording, Submission, no_owner }
 import ./state { State }
 
 pub data NewRecord {
-  text: records.PointText,
-  speaker_name: records.UserName,
-  speaks_for: records.Affiliation,
-  occasion: records.Occasion,
+  text: saved_rows.PointText,
+  speaker_name: saved_rows.UserName,
+  speaks_for: saved_rows.Affiliation,
+  occasion: saved_rows.Occasion,
   day: Date,
   account_id: Text? = none,
 }

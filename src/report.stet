@@ -8,7 +8,7 @@ import ./access { ReportPass }
 import ./nz_time
 import ./paragraphs { Credited }
 import ./progress { Standing }
-import ./records { Point, PointKey, Theme, count_contributors }
+import ./saved_rows { Point, PointKey, Theme, count_contributors }
 import ./state { State }
 import ./text_rules { can_be_seen }
 import ./themes

@@ -12,7 +12,7 @@ import ./points { NewPoint }
 import ./publishing
 import ./quoting
 import ./recording { NewRecord }
-import ./records { Consent, Passage, Place }
+import ./saved_rows { Consent, Passage, Place }
 import ./sorting { Placed, StaffPoint }
 import ./themes { Writing }
 

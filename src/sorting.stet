@@ -9,7 +9,7 @@ import ./account
 import ./paragraphs
 import ./quoting
 import ./progress { Standing }
-import ./records { Hearing, Place, Point, PointKey }
+import ./saved_rows { Hearing, Place, Point, PointKey }
 import ./state { State }
 import ./themes
 import ./themes { ThemeTitle }
@@ -22,14 +22,14 @@ pub data StaffPoint {
   place: Place,
   standing: Standing,
   theme_title: Text,
-  passage: records.Passage,
+  passage: saved_rows.Passage,
   quotation: paragraphs.Request?,
   record: StaffRecord?,  // none once it's withdrawn
 }
 
 // `account` is the name on the account that it's linked to.
 pub data StaffRecord {
-  confirmation: records.Confirmation,
+  confirmation: saved_rows.Confirmation,
   occasion: Text,
   day: Date,
   recorder: Text,

@@ -9,8 +9,8 @@ import server/saved_state { Tx }
 import server/store
 import ../share/excerpt
 import ./progress
-import ./records
-import ./records {
+import ./saved_rows
+import ./saved_rows {
   Consultation, Passage, Place, Point, PointKey, Quotation, Submission, Theme, ThemeKey, UserName,
 }
 import ./roles { Role }

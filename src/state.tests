@@ -2,7 +2,7 @@
 // one were weakened or removed.
 
 import time
-import ./records
+import ./saved_rows
 
 const closing_time = Moment.epoch() + 24h
 
@@ -140,8 +140,8 @@ test "a point's theme exists" {
 
 // Point 2 is an unconfirmed record.
 fn add_record(edit db: State, account_id: Text?, recorder_id: Str = "staff") {
-  recording = records.Recording { recorder_id }
-  hearing = records.Hearing {
+  recording = saved_rows.Recording { recorder_id }
+  hearing = saved_rows.Hearing {
     speaker_name: "Tama",
     occasion: "A hui",
     day: time.date(Moment.epoch()),
@@ -160,7 +160,7 @@ fn recorded_state(account_id: Text?) -> State {
   db
 }
 
-fn edit_recording(edit db: State, change: fn(edit records.Recording)) {
+fn edit_recording(edit db: State, change: fn(edit saved_rows.Recording)) {
   _ = db.points.update(("awa", 2), point => {
     if edit point.recording is some(recording) { change(edit recording) }
   })
@@ -227,7 +227,7 @@ test "only its speaker confirms or disowns a record, and that's final" {
   var answered = recorded_state("tama")
   if each(true, false) { confirm(edit answered) } else { disown(edit answered) }
   expect broken_by(user_id, before: answered, db => {
-    edit_recording(edit db, it => { it = records.Recording { recorder_id: "clerk" } })
+    edit_recording(edit db, it => { it = saved_rows.Recording { recorder_id: "clerk" } })
   }) == refused
 }
 
@@ -294,8 +294,8 @@ test "a record is linked to a usable account, until it's disowned or the account
 
 test "a record isn't quoted until it's confirmed" {
   (confirmation, rule) = each(
-    (records.Confirmation.unconfirmed, "a record isn't quoted until it's confirmed"),
-    (records.Confirmation.confirmed, ""),
+    (saved_rows.Confirmation.unconfirmed, "a record isn't quoted until it's confirmed"),
+    (saved_rows.Confirmation.confirmed, ""),
   )
   var before = recorded_state("tama")
   edit_recording(edit before, it => { it.confirmation = confirmation })
@@ -308,16 +308,21 @@ test "a record isn't quoted until it's confirmed" {
 // ## Quotations and the report
 
 // Hine's point is quoted, and she has answered as `consent` says.
-fn quoted_state(consent: records.Consent) -> State {
+fn quoted_state(consent: saved_rows.Consent) -> State {
   var db = sample_state()
-  passage = records.Passage { lead_in: "She said", kept: [true, true, true, true], follow_on: "" }
+  passage = saved_rows.Passage {
+    lead_in: "She said",
+    kept: [true, true, true, true],
+    follow_on: "",
+  }
+
   db.quotations.put(("awa", 1), Quotation { theme_id: "water", passage, consent })
   db
 }
 
 fn broken_by_editing_quotation(
   user_id: Str,
-  consent: records.Consent,
+  consent: saved_rows.Consent,
   change: fn(edit Quotation),
 ) -> Text {
   broken_by(user_id, before: quoted_state(consent), db => {
@@ -370,7 +375,7 @@ test "changing a heading or a summary cancels the approvals under it" {
 
 test "a disabled account has no approval in a draft" {
   (consent, is_published, is_disabled) = (
-    each(records.Consent.approved(""), :declined(""), :waiting),
+    each(saved_rows.Consent.approved(""), :declined(""), :waiting),
     each(false, true),
     each(false, true),
   )

@@ -5,7 +5,7 @@ import ../share/texts { as_read, has_content }
 import ./access
 import ./own_words
 import ./quoting
-import ./records { Consultation, Prose, Theme, ThemeKey, Title, count_contributors }
+import ./saved_rows { Consultation, Prose, Theme, ThemeKey, Title, count_contributors }
 import ./state { State }
 
 pub type ThemeTitle = Title

@@ -14,7 +14,7 @@ import ./points_screen
 import ./recording_screen
 import ./my_points_screen
 import ./approval_screen
-import ./record_screen
+import ./confirmation_screen
 import ./report_screen
 import ./publish_screen
 import ./reset_screens

@@ -7,7 +7,7 @@ import ../../src/approvals
 import ../../src/consultations
 import ../../src/paragraphs { Paragraph, Proposal, Request }
 import ../../src/points { OwnPoint }
-import ../../src/records { Credit, Note }
+import ../../src/saved_rows { Credit, Note }
 import ./changes
 import ./layout { Field, LongField, Narrow }
 import ./quotation_parts { Changes, ConsentBadge, QuotedParagraph, Summary }

@@ -3,7 +3,7 @@ import calls
 import icons { Icon }
 import widgets/dialog
 import widgets/menus
-import ../../src/records { Place, Reason }
+import ../../src/saved_rows { Place, Reason }
 import ../../src/sorting { Placed, StaffPoint }
 import ../../src/themes { ListedTheme, ThemeTitle }
 import ./layout { Field, LongField, may_discard }

@@ -9,7 +9,7 @@ import ../../src/points { NewPoint, OwnPoint }
 import ./layout { Field, LongField, Narrow }
 import ./own_point { OwnPointCard, awaits_answer }
 
-view RecordScreen(id: Text, number: Int) at "/my-points/{id}/{number}/record" in Narrow {
+view ConfirmationScreen(id: Text, number: Int) at "/my-points/{id}/{number}/record" in Narrow {
   live consultation = await Server.consultations.one(id)
   live point = await Server.points.one_of_mine(id, number)
 

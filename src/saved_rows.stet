@@ -1,4 +1,4 @@
-// The rows that the server saves. A form shows the message that follows each `where`.
+// Every kind of row that the server saves. A form shows the message that follows each `where`.
 import time { Date }
 import ../share/texts { is_filled_in }
 
