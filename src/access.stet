@@ -62,7 +62,7 @@ pub fn check_may_raise_another(db: State, user: User, consultation_id: Str) {
   }
 }
 
-// Someone else's point gets the same answer as one that doesn't exist.
+// Someone else's point gets the same reply as one that doesn't exist.
 pub fn own_point(db: State, user_id: Str, key: PointKey) -> Point {
   claim succeeds == (db.points.row(key)?.author_id == user_id)
 
@@ -84,17 +84,17 @@ pub fn own_submission(db: State, user: User, key: PointKey) -> Submission? {
 }
 
 // The records that an account can still confirm, correct or disown.
-pub fn records_to_answer(db: State, account_id: Text) -> List<PointKey> {
-  db.points.all_with_key(it => it.author, account_id).keys().filter(key => is_to_answer(db, key))
+pub fn records_to_confirm(db: State, account_id: Text) -> List<PointKey> {
+  db.points.all_with_key(it => it.author, account_id).keys().filter(key => is_to_confirm(db, key))
 }
 
-pub fn is_to_answer(db: State, key: PointKey) -> Bool {
+pub fn is_to_confirm(db: State, key: PointKey) -> Bool {
   db.points.get(key) is some(point)
     and point.awaits_speaker()
     and db.consultations.get(key.0)?.published_at is none
 }
 
-pub fn own_record_to_answer(db: State, user_id: Str, key: PointKey) -> (Point, Recording) {
+pub fn own_record_to_confirm(db: State, user_id: Str, key: PointKey) -> (Point, Recording) {
   point = own_point_to_change(db, user_id, key)
   if point.awaits_speaker() and point.recording is some(recording) { return (point, recording) }
   fail calls.invalid("This point isn't waiting for you to confirm it.")
@@ -173,10 +173,10 @@ pub fn draft_report(db: State, _staff: Staff, id: Str) -> ReportPass {
 // This is the only way for a contributor's words to get into a report.
 pub fn approved_quotation(db: State, pass: ReportPass, number: Int) -> Credited? {
   spec quoted_key = (pass.consultation_id, number)
-  spec answer = db.quotations.row(quoted_key)?.consent
-  claim (result is not none) == (answer is some(:approved(_)) and db.submissions.has(quoted_key))
+  spec consent = db.quotations.row(quoted_key)?.consent
+  claim (result is not none) == (consent is some(:approved(_)) and db.submissions.has(quoted_key))
   claim if result is some(shown) {
-    answer == :approved(shown.credit)
+    consent == :approved(shown.credit)
       and paragraphs.is_paragraph_of(db, quoted_key, shown.paragraph)
   }
 

@@ -107,7 +107,7 @@ fn owner_of_words(row: Point?) -> Text? {
   point.author_id else saved_rows.no_owner
 }
 
-fn keeps_answered_question(before: State, after: State) -> Bool {
+fn keeps_question_of_points(before: State, after: State) -> Bool {
   after.consultations.all_changes(before.consultations, (id, old_row, new_row) => {
     was = old_row else return true
     new_row is some(row)
@@ -145,7 +145,7 @@ fn marks_records(before: State, after: State, user_id: Str) -> Bool {
 }
 
 // Only the account that a record is linked to can confirm or disown it, and neither is undone.
-fn is_answered_by_speaker(before: State, after: State, user_id: Str) -> Bool {
+fn is_confirmed_or_disowned_by_speaker(before: State, after: State, user_id: Str) -> Bool {
   after.points.all_changes(before.points, (_, old_point, new_point) => {
     (some(was), some(point)) = (old_point, new_point) else return true
     (some(recorded), some(saved)) = (was.recording, point.recording) else return true
@@ -196,7 +196,7 @@ fn is_confirmed_if_quoted(db: State, key: PointKey) -> Bool {
 
 // ## Quotations
 
-fn is_answered_by_author(before: State, after: State, user_id: Str) -> Bool {
+fn has_consent_only_from_author(before: State, after: State, user_id: Str) -> Bool {
   after.quotations.all_changes(before.quotations, (key, old_quotation, new_quotation) => {
     quotation = new_quotation else return true
     quotation.consent is :waiting
@@ -219,13 +219,13 @@ fn cancels_when_reframed(before: State, after: State) -> Bool {
   after.themes.all_changes(before.themes, (key, old_theme, new_theme) => {
     (some(was), some(theme)) = (old_theme, new_theme) else return true
     (was.title == theme.title and was.summary == theme.summary)
-      or after.quotations.count_by(it => it.answered_under, key) == 0
+      or after.quotations.count_by(it => it.approved_or_declined, key) == 0
   })
 }
 
-// Whoever has an answer standing after a change has the same paragraph as they had before it, under
-// the same theme. Only the response, which comes after the quotations, may differ.
-spec fn keeps_answered_paragraphs(before: State, after: State) -> Bool {
+// A quotation that stands approved or declined after a change has the paragraph that it had before,
+// under the same theme. Only the response, which comes after the quotations, may differ.
+spec fn keeps_paragraphs_with_consent(before: State, after: State) -> Bool {
   every key: PointKey {
     if after.quotations.row(key) is some(quotation) and quotation.consent is not :waiting {
       before.quotations.row(key) is some(was)
@@ -402,7 +402,8 @@ fn leaves_published_alone(before: State, after: State) -> Bool {
 
 fn is_unpublished(db: State, id: Str) -> Bool { db.consultations.get(id)?.published_at is none }
 
-// Without staff, a point can only be raised or withdrawn, and a record or a quotation answered.
+// Without staff, a point can only be raised or withdrawn, a record confirmed, corrected or
+// disowned, and a quotation approved or declined.
 fn leaves_staff_work(before: State, after: State) -> Bool {
   after.consultations.all_changes(before.consultations, (_, _, _) => false)
     and after.themes.all_changes(before.themes, (_, _, _) => false)

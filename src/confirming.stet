@@ -1,4 +1,5 @@
-// A speaker answers what staff have recorded for them. They withdraw it as they would any point.
+// A speaker confirms, corrects or disowns what staff have recorded for them. They withdraw it as
+// they would any point.
 import calls { Edit }
 import server/backend { User }
 import server/private_rows
@@ -11,15 +12,15 @@ import ./state { State }
 // Only the speaker can change a record's words, and that confirms it. So these are the words that
 // they were shown.
 export mutation confirm(user: User, edit db: State, consultation_id: Text, number: Int) {
-  spec answered = (consultation_id, number)
-  claim succeeds == may_answer(old db, user.id, answered)
+  spec record_key = (consultation_id, number)
+  claim succeeds == may_confirm(old db, user.id, record_key)
   claim if succeeds {
-    db.points.row(answered)?.recording?.confirmation == :confirmed
-      and db.points.row(answered)?.place == old db.points.row(answered)?.place
+    db.points.row(record_key)?.recording?.confirmation == :confirmed
+      and db.points.row(record_key)?.place == old db.points.row(record_key)?.place
   }
 
   key: PointKey = (consultation_id, number)
-  (point, recording) = access.own_record_to_answer(db, user.id, key)
+  (point, recording) = access.own_record_to_confirm(db, user.id, key)
   confirmed = Recording { ..recording, confirmation: :confirmed }
   db.points.put(key, Point { ..point, recording: confirmed })
 }
@@ -32,16 +33,16 @@ export mutation correct(
   number: Int,
   edited: Edit<NewPoint>,
 ) -> NewPoint {
-  spec answered = (consultation_id, number)
+  spec record_key = (consultation_id, number)
   claim if succeeds {
-    may_answer(old db, user.id, answered)
-      and db.points.row(answered)?.recording?.confirmation is some(:confirmed | :reworded)
-      and db.submissions.row(answered) is some(stored)
+    may_confirm(old db, user.id, record_key)
+      and db.points.row(record_key)?.recording?.confirmation is some(:confirmed | :reworded)
+      and db.submissions.row(record_key) is some(stored)
       and stored.read(private_rows.read_as(user.id))?.text == result.text
   }
 
   key: PointKey = (consultation_id, number)
-  (point, recording) = access.own_record_to_answer(db, user.id, key)
+  (point, recording) = access.own_record_to_confirm(db, user.id, key)
   recorded = words_of(db, user, key)
   corrected = edited.over(NewPoint { text: recorded.text, speaks_for: recorded.speaks_for })
   if corrected.text == recorded.text {
@@ -59,17 +60,17 @@ export mutation correct(
 
 // Somebody may still have said it, so the report still has to account for it.
 export mutation disown(user: User, edit db: State, consultation_id: Text, number: Int) {
-  spec answered = (consultation_id, number)
-  claim succeeds == may_answer(old db, user.id, answered)
+  spec record_key = (consultation_id, number)
+  claim succeeds == may_confirm(old db, user.id, record_key)
   claim if succeeds {
-    db.points.row(answered) is some(saved)
+    db.points.row(record_key) is some(saved)
       and saved.author_id is none
-      and saved.place == old db.points.row(answered)?.place
+      and saved.place == old db.points.row(record_key)?.place
       and saved.recording?.disowned_by.has(user.id) == true
   }
 
   key: PointKey = (consultation_id, number)
-  (point, recording) = access.own_record_to_answer(db, user.id, key)
+  (point, recording) = access.own_record_to_confirm(db, user.id, key)
   recorded = words_of(db, user, key)
   disowned = Recording { ..recording, disowned_by: recording.disowned_by + [user.id] }
   hearing = recorded.hearing.map(was => Hearing { ..was, speaker_name: none })
@@ -81,8 +82,9 @@ fn words_of(db: State, user: User, key: PointKey) -> Submission {
   access.own_submission(db, user, key) else panic("a standing record has its words")
 }
 
-// It's linked to them, they haven't answered it, and the report is still a draft.
-spec fn may_answer(db: State, user_id: Text, key: PointKey) -> Bool {
+// It's linked to them, it's neither confirmed nor withdrawn, and the report is still a draft.
+// That's also when they may correct or disown it.
+spec fn may_confirm(db: State, user_id: Text, key: PointKey) -> Bool {
   db.points.row(key) is some(point)
     and point.author_id == user_id
     and point.recording?.confirmation == :unconfirmed

@@ -21,7 +21,7 @@ const support = "We support the outfall."
 const oppose = "We do not support the outfall."
 
 // They can't confirm, correct or disown the point, and are told this.
-fn expect_no_answer(client: TestClient, id: Str, number: Int, reason: Str) {
+fn expect_unable_to_confirm(client: TestClient, id: Str, number: Int, reason: Str) {
   expect client.send(Server.confirming.confirm(id, number)) fails e and e.message.contains(reason)
   expect client.send(correcting(id, number, "No.")) fails e and e.message.contains(reason)
   expect client.send(Server.confirming.disown(id, number)) fails e and e.message.contains(reason)
@@ -35,14 +35,14 @@ test "only its speaker answers a record, and it can then be quoted where it is" 
     _ = answer_points(scene, [make_linked_record(scene, "Hine")])
     expect quote(scene, 2) fails e and e.message.contains("has confirmed it")
     for other in [copy staff, signed_in("admin"), copy tama] {
-      expect_no_answer(other, id, 2, "You haven't raised a point with that number.")
+      expect_unable_to_confirm(other, id, 2, "You haven't raised a point with that number.")
       expect other.send(Server.points.withdraw(id, 2)) fails e and e.kind is :not_found
     }
 
-    expect_no_answer(tama, id, 1, "isn't waiting for you")
+    expect_unable_to_confirm(tama, id, 1, "isn't waiting for you")
     hine.send(Server.confirming.confirm(id, 2))
     expect seen_by_staff(scene, 2).theme_title == "Water"
-    expect_no_answer(hine, id, 2, "isn't waiting for you")
+    expect_unable_to_confirm(hine, id, 2, "isn't waiting for you")
     quote(scene, 2)
     expect consents(staff, id) == [:waiting]
   })
@@ -68,7 +68,7 @@ test "corrected words replace the recorded ones, and have to be sorted again" {
       expect reply.contains(oppose) and not reply.contains(support)
     }
 
-    expect_no_answer(hine, id, 1, "isn't waiting for you")
+    expect_unable_to_confirm(hine, id, 1, "isn't waiting for you")
   })
 }
 
@@ -133,7 +133,7 @@ test "a record that its speaker has withdrawn has no details, and takes no other
     hine.send(Server.points.withdraw(scene.id, make_linked_record(scene, "Hine")))
     point = seen_by_staff(scene, 1)
     expect (point.text, point.author) == ("", "") and point.record is none
-    expect_no_answer(hine, scene.id, 1, "isn't waiting for you")
+    expect_unable_to_confirm(hine, scene.id, 1, "isn't waiting for you")
   })
 }
 
@@ -263,7 +263,7 @@ test "once the report is out, a record can be read but is no longer to answer" w
     _ = answer_points(scene, [make_linked_record(scene, "Hine")])
     scene.staff.send(Server.consultations.close_now(scene.id))
     expect try_to_publish(scene) == ""
-    expect_no_answer(hine, scene.id, 1, "has been published")
+    expect_unable_to_confirm(hine, scene.id, 1, "has been published")
     expect hine.send(Server.points.withdraw(scene.id, 1)) fails e
       and e.message.contains("has been published")
 

@@ -12,6 +12,7 @@ import ./mail_settings { Mailer }
 import ./saved_rows { PointKey }
 import ./state { State, database }
 
+// Mail that's waiting to be sent is saved under these names.
 type News = quotation_to_answer(number: Int) | report_published | record_to_confirm(number: Int)
 data Notice { user_id: Text, consultation_id: Text, news: News }
 
@@ -49,7 +50,7 @@ pub fn ask_for_each_waiting(db: State, edit tx: Tx, author_id: Text) {
     if db.quotations.get(key)?.consent == :waiting { ask_for_approval(db, edit tx, key) }
   }
 
-  for key in access.records_to_answer(db, author_id) {
+  for key in access.records_to_confirm(db, author_id) {
     ask_for_confirmation(edit tx, author_id, key)
   }
 }
@@ -79,7 +80,7 @@ pub fn send_all() {
 fn send(mailer: Mailer, site_url: Href, job: jobs.Job<Notice>) {
   member = database.members().get(job.value.user_id) else return
 
-  // They couldn't sign in to answer. They're asked when their account is enabled.
+  // They couldn't sign in to approve or confirm. They're asked when their account is enabled.
   if member.disabled and job.value.news is not :report_published { return }
   address =
     smtp.Address.parse_international(member.name) else fail jobs.give_up(error.other("bad address"))

@@ -72,28 +72,29 @@ type Slot =
   | follow_on
   | reason
 
-// In a Desk, point 1 is under a theme and point 2 isn't sorted. Nobody has answered
-// `unanswered_id`.
-data Desk { scene: Scene, theme_id: Text, unanswered_id: Text }
+// In a Desk, point 1 is under a theme and point 2 isn't sorted. The consultation
+// `empty_id` has no points.
+data Desk { scene: Scene, theme_id: Text, empty_id: Text }
 
 fn coast_desk(staff: TestClient, tama: TestClient) -> Desk {
   (scene, theme_id) = with_quoted_point(staff, tama, asked: coast_plan())
   _ = tama.send(raising(scene.id, "Open the gate.", asked: coast_plan()))
-  Desk { scene, theme_id, unanswered_id: opened_by(staff, asked: coast_plan()).id }
+  Desk { scene, theme_id, empty_id: opened_by(staff, asked: coast_plan()).id }
 }
 
 fn Desk.save(self, slot: Slot, text: Str) {
   staff = @scene.staff
-  was = staff.send(Server.consultations.one(@unanswered_id)).details
+  was = staff.send(Server.consultations.one(@empty_id)).details
   match slot {
     :new_title => _ = staff.send(Server.consultations.open(Details { ..coast_plan(), title: text }))
     :new_question =>
       _ = staff.send(Server.consultations.open(Details { ..coast_plan(), question: text }))
-    :changed_title => _ = staff.send(
-      Server.consultations.change(@unanswered_id, Edit.of(was, Details { ..was, title: text }))
-    )
+    :changed_title => _ = staff.send(Server.consultations.change(@empty_id, Edit.of(was, Details {
+      ..was,
+      title: text,
+    })))
     :changed_question => _ = staff.send(
-      Server.consultations.change(@unanswered_id, Edit.of(was, Details { ..was, question: text }))
+      Server.consultations.change(@empty_id, Edit.of(was, Details { ..was, question: text }))
     )
     :new_heading => _ = staff.send(Server.themes.add(@scene.id, text))
     :heading => rewrite(@scene, @theme_id, it => { it.title = text })

@@ -12,7 +12,7 @@ pub data Paragraph { heading: Text, summary: Text, lead_in: Text, quoted: Text, 
 // A paragraph, and what the person who is quoted has said to it.
 pub data Proposal { paragraph: Paragraph, consent: Consent }
 
-// `earlier` is what they last answered, if that has been cancelled since.
+// `earlier` is what they last approved or declined, if that has been cancelled since.
 pub data Request {
   current: Proposal,
   kept: List<Bool>,
@@ -70,7 +70,7 @@ pub spec fn is_paragraph_of(db: State, key: PointKey, shown: Paragraph) -> Bool 
     and excerpt.quote(submission.text, saved.passage.kept) == shown.quoted
 }
 
-// Whether that's the point's paragraph, and `consent` is its author's answer.
+// Whether that's the point's paragraph, and `consent` is what its author has said to it.
 pub spec fn stands_as(db: State, key: PointKey, shown: Paragraph, consent: Consent) -> Bool {
   is_paragraph_of(db, key, shown) and db.quotations.row(key)?.consent == consent
 }

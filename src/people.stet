@@ -86,7 +86,7 @@ Invitation is backend.Change {
 
 // How many records withdrawing someone's invitation would unlink.
 export query record_count(_staff: Staff, db: State, id: Text) -> Int {
-  access.records_to_answer(db, id).size
+  access.records_to_confirm(db, id).size
 }
 
 // Removes someone who hasn't accepted, which ends their link and frees their address.

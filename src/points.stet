@@ -50,7 +50,7 @@ export mutation raise(
   seen: Seen<Wording>,
   point: NewPoint,
 ) -> Int {
-  // What's saved is their own words, under the very question that they were answering.
+  // What's saved is their own words, under the very question that they were shown.
   claim if succeeds {
     db.consultations.row(consultation_id) is some(asked)
       and asked.title == seen.value.title

@@ -61,7 +61,7 @@ pub fn hides_words(
   proof_only(identical(before, after))
 }
 
-// Whether someone else is quoted, in what paragraph, and how they've answered.
+// Whether someone else is quoted, in what paragraph, and whether they've approved it.
 pub fn hides_quotation(
   edit db: State,
   user: User,

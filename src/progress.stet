@@ -51,7 +51,7 @@ pub spec fn needs_answer(db: State, consultation_id: Text, place: Place) -> Bool
   }
 }
 
-// The points whose quotations are waiting for an answer, or have been declined.
+// The points whose quotations are waiting for approval, or have been declined.
 pub fn unapproved(db: State, consultation_id: Text) -> List<PointKey> {
   rows = db.quotations.all().under(consultation_id).to_list()
   rows.filter(row => row.1.consent is not :approved(_)).map(row => row.0)

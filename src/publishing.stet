@@ -16,7 +16,7 @@ pub data Checklist {
   is_open: Bool,
   unanswered: List<StaffPoint>,
   unapproved: List<StaffPoint>,
-  waiting_on_disabled: List<Int>,  // the points whose authors can't sign in to answer
+  waiting_on_disabled: List<Int>,  // the points whose authors can't sign in to approve
   unconfirmed: List<StaffPoint>,   // These don't hold the report up.
 }
 

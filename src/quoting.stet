@@ -7,7 +7,7 @@ import ./access
 import ./notices
 import ./own_words
 import ./paragraphs { Proposal }
-import ./saved_rows { Cancellation, EarlierAnswer, Passage, PointKey, Quotation, Theme, ThemeKey }
+import ./saved_rows { Cancellation, EarlierConsent, Passage, PointKey, Quotation, Theme, ThemeKey }
 import ./state { State }
 
 // The saved passage, or else the one that a new quotation starts from, which keeps every word.
@@ -42,7 +42,7 @@ export mutation save(
   was_waiting = db.quotations.get(key)?.consent == :waiting
   var quotation = db.quotations.get(key) else Quotation { theme_id, passage }
   if quotation.passage != passage {
-    cancel_answer(edit quotation, access.theme(db, staff, (consultation_id, theme_id)), :rewording)
+    cancel_consent(edit quotation, access.theme(db, staff, (consultation_id, theme_id)), :rewording)
     quotation.passage = passage
   } else if quotation.consent is :declined(_) {
     fail calls.invalid("This wording has been declined. Change it before you ask again.")
@@ -72,14 +72,14 @@ export mutation remove(
 
 // People approve a theme's heading and summary too, so a change to either means asking them all
 // again.
-pub fn cancel_answers_under(edit db: State, edit tx: Tx, theme: ThemeKey, was: Theme) {
-  for key in db.quotations.all_with_key(it => it.answered_under, theme).keys() {
-    _ = db.quotations.update(key, quotation => cancel_answer(edit quotation, was, :rewording))
+pub fn cancel_consents_under(edit db: State, edit tx: Tx, theme: ThemeKey, was: Theme) {
+  for key in db.quotations.all_with_key(it => it.approved_or_declined, theme).keys() {
+    _ = db.quotations.update(key, quotation => cancel_consent(edit quotation, was, :rewording))
     notices.ask_for_approval(db, edit tx, key)
   }
 
-  if db.quotations.count_by(it => it.answered_under, theme) != 0 {
-    panic("the loop has cancelled every answer")
+  if db.quotations.count_by(it => it.approved_or_declined, theme) != 0 {
+    panic("the loop has cancelled every consent")
   }
 }
 
@@ -112,15 +112,15 @@ pub fn cancel_approvals_by(edit db: State, author_id: Text) {
   for key in approved_in_drafts(db, author_id) {
     var quotation = db.quotations.get(key) else panic("an approved quotation exists")
     theme = db.themes.get((key.0, quotation.theme_id)) else panic("a quoted point's theme exists")
-    cancel_answer(edit quotation, theme, :disabling)
+    cancel_consent(edit quotation, theme, :disabling)
     db.quotations.put(key, quotation)
   }
 }
 
-// Call this before the change, since it keeps what was answered for the contributor to compare.
-fn cancel_answer(edit quotation: Quotation, theme: Theme, cancelled_by: Cancellation) {
+// Call this before the change, since it keeps the old wording for the contributor to compare.
+fn cancel_consent(edit quotation: Quotation, theme: Theme, cancelled_by: Cancellation) {
   if quotation.consent is :waiting { return }
-  quotation.earlier = EarlierAnswer {
+  quotation.earlier = EarlierConsent {
     heading: theme.title,
     summary: theme.summary,
     passage: quotation.passage,

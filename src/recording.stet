@@ -93,7 +93,7 @@ pub fn unlink_from(edit db: State, staff: Staff, account_id: Text) {
     // The rule on a point's words needs this, since each record has a row in two tables.
     invariant every other: PointKey { is_kept_or_unlinked(old db, db, other) }
 
-    if not access.is_to_answer(db, key) { continue }
+    if not access.is_to_confirm(db, key) { continue }
     prove is_kept_or_unlinked(old db, db, key)
     set_account(edit db, staff, key, access.any_point(db, staff, key), none)
     prove is_kept_or_unlinked(old db, db, key)

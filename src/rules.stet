@@ -53,7 +53,7 @@ pub State is saved_state.Stored {
 
     speaker = tx.keeps_rule(
       "only its speaker confirms or disowns a record, and that's final",
-      is_answered_by_speaker(before, after, tx.user_id),
+      is_confirmed_or_disowned_by_speaker(before, after, tx.user_id),
     )
     proved require speaker
 
@@ -70,13 +70,13 @@ pub State is saved_state.Stored {
 
     question = tx.keeps_rule(
       "a question that has been answered isn't changed",
-      keeps_answered_question(before, after),
+      keeps_question_of_points(before, after),
     )
     proved require question
 
     consent = tx.keeps_rule(
       "only the person who is quoted can answer",
-      is_answered_by_author(before, after, tx.user_id),
+      has_consent_only_from_author(before, after, tx.user_id),
     )
     proved require consent
 
@@ -92,10 +92,10 @@ pub State is saved_state.Stored {
     )
     proved require framing
 
-    // The harm that those rules are for. This doesn't go by the index of answers, as they and the
+    // The harm that those rules are for. This doesn't go by the quotations' index, as they and the
     // mutations do, so it would catch a slip there.
     if not tx.skips_proof {
-      proved require if before.is_valid() { keeps_answered_paragraphs(before, after) }
+      proved require if before.is_valid() { keeps_paragraphs_with_consent(before, after) }
     }
 
     // This reads every draft's quotations. Only staff can disable someone, so others are spared it.

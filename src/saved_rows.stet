@@ -96,9 +96,9 @@ pub data Passage { lead_in: Prose, kept: List<Bool>, follow_on: Prose }
 // `credit` is the name that they asked to be quoted under. If it's blank, they aren't named.
 pub type Consent = waiting | approved(credit: Credit) | declined(note: Note)
 
-// An answer that a change has cancelled, with the wording that it was given to. One that was saved
-// with no summary was given without seeing any.
-pub data EarlierAnswer {
+// An approval or a decline that has been cancelled, with the wording that it was given to. One that
+// was saved with no summary was given without seeing any.
+pub data EarlierConsent {
   heading: Text,
   summary: Text = "",
   passage: Passage,
@@ -113,7 +113,7 @@ pub data Quotation {
   theme_id: Text,
   passage: Passage,
   consent: Consent = :waiting,
-  earlier: EarlierAnswer? = none,
+  earlier: EarlierConsent? = none,
 }
 
 // ## Each field that staff have typed, in each kind of row

@@ -37,12 +37,12 @@ pub PointIndexes is store.Indexes<PointKey, Point> {
   }
 }
 
-// `answered_under` finds a theme's quotations that have been approved or declined.
-pub data QuotationIndexes { answered_under: store.Index<ThemeKey> }
+// This finds the quotations whose consent a change to their theme would cancel.
+pub data QuotationIndexes { approved_or_declined: store.Index<ThemeKey> }
 
 pub QuotationIndexes is store.Indexes<PointKey, Quotation> {
   fn add_keys(edit self, key: PointKey, quotation: Quotation) {
-    if quotation.consent is not :waiting { @answered_under.add((key.0, quotation.theme_id)) }
+    if quotation.consent is not :waiting { @approved_or_declined.add((key.0, quotation.theme_id)) }
   }
 }
 

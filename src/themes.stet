@@ -91,7 +91,7 @@ export mutation write(
   theme = Theme { title, summary, response }
   own_words.check_writing(db, staff, theme.writing())
   if title != saved.title or summary != saved.summary {
-    quoting.cancel_answers_under(edit db, edit tx, (consultation_id, id), saved)
+    quoting.cancel_consents_under(edit db, edit tx, (consultation_id, id), saved)
   }
 
   db.themes.put((consultation_id, id), theme)

@@ -7,7 +7,7 @@ import ../../src/confirming
 import ../../src/consultations
 import ../../src/points { NewPoint, OwnPoint }
 import ./layout { Field, LongField, Narrow }
-import ./own_point { OwnPointCard, awaits_answer }
+import ./own_point { OwnPointCard, awaits_confirmation }
 
 view ConfirmationScreen(id: Text, number: Int) at "/my-points/{id}/{number}/record" in Narrow {
   live consultation = await Server.consultations.one(id)
@@ -24,8 +24,8 @@ view ConfirmationScreen(id: Text, number: Int) at "/my-points/{id}/{number}/reco
     links_to_record={false}
     on.disowned={router.replace("/my-points")}
   />
-  if awaits_answer(@consultation, @point) {
-    <Answers consultation_id={id} point={@point}/>
+  if awaits_confirmation(@consultation, @point) {
+    <ConfirmationChoices consultation_id={id} point={@point}/>
   } else if @point.record?.is_confirmed == false {
     <p class="alert">
       "The report has been published, and says that this record wasn't confirmed."
@@ -34,7 +34,7 @@ view ConfirmationScreen(id: Text, number: Int) at "/my-points/{id}/{number}/reco
   <a href="/my-points">"Back to my points"</a>
 }
 
-view Answers(consultation_id: Str, point: OwnPoint) {
+view ConfirmationChoices(consultation_id: Str, point: OwnPoint) {
   var is_correcting = false
 
   if @is_correcting {

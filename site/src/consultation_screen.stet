@@ -1,4 +1,4 @@
-// One consultation as a contributor sees it: the question, a form to answer it, and their points.
+// One consultation as a contributor sees it: the question, a form for a point, and their points.
 import widgets/toasts
 import ../../src/account
 import ../../src/consultations { Overview, Wording }

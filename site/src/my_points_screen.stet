@@ -3,7 +3,7 @@ import icons { Icon }
 import ../../src/points { Contribution }
 import ./consultation_parts { StageBadge }
 import ./layout { Narrow }
-import ./own_point { OwnPointCard, awaits_answer }
+import ./own_point { OwnPointCard, awaits_confirmation }
 
 view MyPoints() at "/my-points" in Narrow {
   live contributions = await Server.points.all_mine()
@@ -39,7 +39,7 @@ view MyPoints() at "/my-points" in Narrow {
 view WaitingRequests(contribution: Contribution) {
   consultation = contribution.consultation
 
-  for point in contribution.points if awaits_answer(consultation, point) {
+  for point in contribution.points if awaits_confirmation(consultation, point) {
     <div class="card row request">
       <div>
         <strong>"Staff have recorded something that you said"</strong>

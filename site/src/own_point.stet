@@ -8,7 +8,7 @@ import ../../src/points { Outcome, OwnPoint }
 import ./point_parts { ConfirmationBadge }
 import ./quotation_parts { ConsentBadge }
 
-pub fn awaits_answer(consultation: Overview, point: OwnPoint) -> Bool {
+pub fn awaits_confirmation(consultation: Overview, point: OwnPoint) -> Bool {
   point.record?.is_confirmed == false and consultation.stage is not :published
 }
 
@@ -31,7 +31,7 @@ pub view OwnPointCard(
         }
         if not point.speaks_for.is_blank() { " for {point.speaks_for}" }
       </small>
-      if awaits_answer(consultation, point) {
+      if awaits_confirmation(consultation, point) {
         <WithdrawRecordButton
           consultation_id={consultation.id}
           number={point.number}
@@ -46,7 +46,7 @@ pub view OwnPointCard(
       <div class="row record-note">
         <span>"Staff's record, made by {record.recorder}. Occasion: {record.occasion}"</span>
         <ConfirmationBadge is_confirmed={record.is_confirmed}/>
-        if links_to_record and awaits_answer(consultation, point) {
+        if links_to_record and awaits_confirmation(consultation, point) {
           <a
             class="end"
             href="/my-points/{consultation.id}/{point.number}/record"

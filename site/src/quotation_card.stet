@@ -1,4 +1,4 @@
-// A quotation as staff see it in its theme, with the contributor's answer.
+// A quotation as staff see it in its theme, with the contributor's consent.
 import calls
 import widgets/dialog
 import ../../src/paragraphs { Proposal, Request }

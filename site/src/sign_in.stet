@@ -50,7 +50,7 @@ pub view SignInForm() {
   </div>
 }
 
-// The server first answers by mailing a code. The form is then sent again with that.
+// The server first replies by mailing a code. The form is then sent again with that.
 view JoinForm() {
   var needs_code = false
 
