@@ -1,5 +1,5 @@
 // What the council is asking, and until when.
-import calls { Edit }
+import calls { Edit, Seen }
 import time { Date }
 import server/backend { Now, Staff, Tx }
 import ./access
@@ -14,7 +14,7 @@ pub type Stage = open | drafting | published
 pub data Details { title: Title, question: Question, last_day: Date }
 pub data Overview { key id: Text, details: Details, stage: Stage }
 
-// What a contributor reads before they raise a point.
+// What someone reads before they raise a point or record one.
 pub data Wording { title: Text, question: Text }
 
 pub data DeskOverview {
@@ -28,6 +28,11 @@ pub data DeskOverview {
 fn details_of(saved: Consultation) -> Details {
   last_day = nz_time.last_day_before(saved.closes_at)
   Details { title: saved.title, question: saved.question, last_day }
+}
+
+// Refuses a point or a record that was written under another title or question.
+pub fn check_wording(saved: Consultation, seen: Seen<Wording>, message: Str) {
+  seen.check_unchanged(Wording { title: saved.title, question: saved.question }, message: message)
 }
 
 pub fn overview(id: Str, saved: Consultation, now: Moment) -> Overview {

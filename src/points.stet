@@ -12,7 +12,7 @@ import ./consultations { Wording }
 import ./nz_time
 import ./approvals
 import ./paragraphs
-import ./saved_rows { Hearing, Place, Point, PointKey, Submission }
+import ./saved_rows { Hearing, Place, Point, PointKey, Submission, no_owner }
 import ./report { Report }
 import ./state { State }
 
@@ -64,17 +64,27 @@ export mutation raise(
 
   access.check_open(db, consultation_id, tx.now)
   access.check_may_raise_another(db, user, consultation_id)
-  consultation = access.consultation(db, consultation_id)
-  seen.check_unchanged(
-    Wording { title: consultation.title, question: consultation.question },
-    message: "The question has changed since you read it. Please read it again before you answer.",
+  consultations.check_wording(
+    access.consultation(db, consultation_id),
+    seen,
+    "The question has changed since you read it. Please read it again before you answer.",
   )
 
+  submission = Submission { text: point.text, speaks_for: point.speaks_for }
+  add(edit db, consultation_id, Point { author_id: tx.user_id, raised_at: tx.now }, submission)
+}
+
+// Saves a new point or record with its words, and returns the number that it takes.
+pub fn add(
+  edit db: State,
+  consultation_id: Text,
+  take point: Point,
+  take words: Submission,
+) -> Int {
   number = db.points.count_under(consultation_id) + 1
   key: PointKey = (consultation_id, number)
-  submission = Submission { text: point.text, speaks_for: point.speaks_for }
-  db.points.insert(key, Point { author_id: tx.user_id, raised_at: tx.now })
-  db.submissions.insert(key, Private(tx.user_id, submission))
+  db.submissions.insert(key, Private(point.author_id else no_owner, words))
+  db.points.insert(key, point)
   number
 }
 

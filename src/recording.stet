@@ -9,6 +9,7 @@ import ./access
 import ./consultations { Wording }
 import ./notices
 import ./nz_time
+import ./points
 import ./saved_rows { Consultation, Hearing, Point, PointKey, Recording, Submission, no_owner }
 import ./state { State }
 
@@ -44,19 +45,18 @@ export mutation record(
   }
 
   consultation = access.consultation_to_change(db, staff, consultation_id)
-  seen.check_unchanged(
-    Wording { title: consultation.title, question: consultation.question },
-    message: "The question has changed since you read it. Please read it again before you record.",
+  consultations.check_wording(
+    consultation,
+    seen,
+    "The question has changed since you read it. Please read it again before you record.",
   )
   check_details(heard, consultation, tx.now)
 
   NewRecord { text, speaker_name, speaks_for, occasion, day, account_id } = heard
-  number = db.points.count_under(consultation_id) + 1
-  key: PointKey = (consultation_id, number)
   recording = Recording { recorder_id: tx.user_id }
+  point = Point { author_id: none, raised_at: tx.now, recording }
   submission = Submission { text, speaks_for, hearing: Hearing { speaker_name, occasion, day } }
-  db.points.insert(key, Point { author_id: none, raised_at: tx.now, recording })
-  db.submissions.insert(key, Private(no_owner, submission))
+  number = points.add(edit db, consultation_id, point, submission)
   if account_id is some(id) { link(staff, edit db, edit tx, consultation_id, number, id) }
   number
 }

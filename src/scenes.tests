@@ -60,8 +60,11 @@ pub fn raising(
   speaks_for: Str = "",
   asked: Details = river_plan(),
 ) -> calls.ExportCall<Int> {
-  seen = Seen.of(Wording { title: asked.title, question: asked.question })
-  Server.points.raise(id, seen, NewPoint { text, speaks_for })
+  Server.points.raise(id, seen_wording(asked), NewPoint { text, speaks_for })
+}
+
+fn seen_wording(asked: Details) -> Seen<Wording> {
+  Seen.of(Wording { title: asked.title, question: asked.question })
 }
 
 // ## Records
@@ -81,12 +84,7 @@ pub fn said_by(speaker_name: Str, text: Str = tuna_gone) -> NewRecord {
 }
 
 pub fn recording_call(id: Str, heard: NewRecord) -> calls.ExportCall<Int> {
-  asked = river_plan()
-  Server.recording.record(
-    id,
-    Seen.of(Wording { title: asked.title, question: asked.question }),
-    heard,
-  )
+  Server.recording.record(id, seen_wording(river_plan()), heard)
 }
 
 pub fn make_record(scene: Scene, heard: NewRecord) -> Int {
