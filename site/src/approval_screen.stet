@@ -5,25 +5,19 @@ import ../../share/excerpt
 import ../../src/account
 import ../../src/approvals
 import ../../src/consultations
-import ../../src/paragraphs { Paragraph, Proposal, Request }
+import ../../src/paragraphs { Proposal, Request }
 import ../../src/points { OwnPoint }
 import ../../src/saved_rows { Credit, Note }
 import ./changes
 import ./layout { Field, LongField, Narrow }
 import ./quotation_parts { Changes, ConsentBadge, QuotedParagraph, Summary }
 
-// This stands for what the screen shows while the point isn't quoted.
-const no_proposal = Proposal {
-  paragraph: Paragraph { heading: "", summary: "", lead_in: "", quoted: "", follow_on: "" },
-  consent: :waiting,
-}
-
 view ApprovalScreen(id: Text, number: Int) at "/my-points/{id}/{number}" in Narrow {
   live name = await Server.account.my_name()
   live consultation = await Server.consultations.one(id)
   live point = await Server.points.one_of_mine(id, number)
   live decision = changes.watch(
-    @point.quotation?.current else no_proposal,
+    @point.quotation?.current,
     "This has changed since you opened it. Please read it again before you answer.",
   )
 

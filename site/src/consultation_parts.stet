@@ -1,8 +1,13 @@
 // Pieces of a consultation that several screens draw.
 import editing { Draft }
 import locale
-import ../../src/consultations { Details, Overview }
+import ../../src/consultations { Details, Overview, Wording }
 import ./layout { Field, LongField }
+
+// What a screen watches while someone raises a point or records one.
+pub fn wording_of(consultation: Overview) -> Wording {
+  Wording { title: consultation.details.title, question: consultation.details.question }
+}
 
 pub view StageBadge(consultation: Overview) {
   match consultation.stage {

@@ -4,7 +4,7 @@ import ../../src/account
 import ../../src/consultations { Overview, Wording }
 import ../../src/points { NewPoint }
 import ./changes
-import ./consultation_parts { StageBadge }
+import ./consultation_parts { StageBadge, wording_of }
 import ./layout { Field, LongField, Narrow }
 import ./own_point { OwnPointCard }
 
@@ -12,7 +12,7 @@ view ConsultationScreen(id: Text) at "/consultations/{id}" in Narrow {
   live me = await Server.account.me()
   live consultation = await Server.consultations.one(id)
   live decision = changes.watch(
-    Wording { title: @consultation.details.title, question: @consultation.details.question },
+    wording_of(@consultation),
     "The question has changed since you opened it. Please read it again before you answer.",
   )
 

@@ -1,22 +1,27 @@
 // Where staff record what was said at a hui or on paper, one point at a time.
-import calls
 import widgets/toasts
-import ../../src/consultations { Details, Wording }
+import ../../src/consultations { Wording }
 import ../../src/people { Person }
 import ../../src/recording { NewRecord }
 import ./account_picker { AccountPicker }
+import ./changes
+import ./consultation_parts { wording_of }
 import ./desk { Desk }
 import ./layout { Field, LongField }
 
 view RecordingScreen(id: Text) at "/desk/{id}/record" in Desk {
   live consultation = await Server.consultations.one(id)
   live everyone = await Server.people.list()
+  live decision = changes.watch(
+    wording_of(@consultation),
+    "That wasn't saved, because this has changed since you opened it. Please check it and try again.",
+  )
 
   if @consultation.stage is :published {
     <p class="empty">"The report has been published, so nothing more can be recorded."</p>
   } else {
     <div class="with-aside">
-      <NewRecordForm consultation_id={id} asked={@consultation.details} everyone={@everyone}/>
+      <NewRecordForm consultation_id={id} decision={@decision} everyone={@everyone}/>
       <aside class="card stack">
         <h3>"What we asked"</h3>
         <p class="prose">{@consultation.details.question}</p>
@@ -28,19 +33,19 @@ view RecordingScreen(id: Text) at "/desk/{id}/record" in Desk {
   }
 }
 
-view NewRecordForm(consultation_id: Str, asked: Details, everyone: [Person]) {
-  live decision = calls.deciding_on(Wording { title: asked.title, question: asked.question })
-
+view NewRecordForm(consultation_id: Str, decision: changes.watch<Wording>, everyone: [Person]) {
   // Many points come from one hui, so the last record's occasion and day are the next one's
   // defaults.
   var occasion = ""
   var day = ""
 
   fn save(heard: NewRecord) {
-    number = await Server.recording.record(consultation_id, @decision.seen, heard)
-    @occasion = heard.occasion
-    @day = "{heard.day}"
-    toasts.show("Recorded as point {number}.", kind: :success)
+    await decision.decide(seen => {
+      number = await Server.recording.record(consultation_id, seen, heard)
+      @occasion = heard.occasion
+      @day = "{heard.day}"
+      toasts.show("Recorded as point {number}.", kind: :success)
+    })
   }
 
   // allow(unchecked-edit): this only adds, and its defaults are what was last typed in it.
