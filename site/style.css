@@ -36,10 +36,7 @@ article.card > *, article.card .stack > *, .eyebrow + h1 { margin-block: 0 }
 /* Approve, and the button that accepts any question, are right of the middle. Decline and Invite
    don't ask, so they keep to the left, where a second press on one of those can't land. */
 form > footer.keep-left { justify-content: start }
-form > footer.keep-left > button, .answers footer > button { flex: none }
-.answers { display: flex; flex-flow: row-reverse wrap; gap: 1rem }
-.answers form { flex: 1 1 17rem; max-width: none; grid-template-rows: auto 1fr auto }
-.answers textarea { min-height: 4rem }
+form > footer.keep-left > button { flex: none }
 
 .sorting-bar { position: sticky; top: calc(var(--look-bars) + .5rem); z-index: 3; padding-block: .6rem }
 @media (width < 34rem) { .sorting-bar > p { flex-basis: 100% } }

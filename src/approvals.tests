@@ -398,8 +398,8 @@ test "at any width, nothing that approves is ever above or below where Decline h
     var approving = List<BoundingBox>(), declining = List<BoundingBox>()
     for turn, step in [Step.reword, :approve_as_kuia, :reword, :decline] {
       take_step(scene, hine, water, step, turn)
-      approving.append(places_of(tab, css(".answers button", text: "Approve")))
-      declining.append(places_of(tab, css(".answers button", text: "Decline")))
+      approving.append(places_of(tab, css(".consent-forms button", text: "Approve")))
+      declining.append(places_of(tab, css(".consent-forms button", text: "Decline")))
     }
 
     expect approving.size >= 3 and declining.size >= 3

@@ -1,15 +1,12 @@
 // Where a contributor reads a quotation in its paragraph, and approves or declines it.
-import widgets/dialog
-import widgets/toasts
 import ../../share/excerpt
 import ../../src/account
-import ../../src/approvals
 import ../../src/consultations
 import ../../src/paragraphs { Proposal, Request }
 import ../../src/points { OwnPoint }
-import ../../src/saved_rows { Credit, Note }
 import ./changes
-import ./layout { Field, LongField, Narrow }
+import ./consent_forms { ApproveForm, DeclineForm }
+import ./layout { Narrow }
 import ./quotation_parts { Changes, ConsentBadge, QuotedParagraph, Summary }
 
 view ApprovalScreen(id: Text, number: Int) at "/my-points/{id}/{number}" in Narrow {
@@ -53,11 +50,7 @@ view Approval(
 ) {
   var typed_credit: Text = chosen_credit(request)
   live paragraph = request.current.paragraph
-  live credit: Text = if request.current.consent is :approved(chosen) {
-    chosen
-  } else {
-    @typed_credit
-  }
+  live shown_credit: Text = approved_credit(request.current) else @typed_credit
 
   if request.earlier is some(earlier) {
     <div class="card stack">
@@ -80,29 +73,44 @@ view Approval(
     </div>
     <h2>{@paragraph.heading}</h2>
     <Summary text={@paragraph.summary}/>
-    <QuotedParagraph paragraph={@paragraph} credit={@credit}/>
+    <QuotedParagraph paragraph={@paragraph} credit={@shown_credit}/>
   </div>
   <Source text={point.text} kept={request.kept}/>
   if is_published {
     <p class="alert">"The report has been published with this quotation, as you approved it."</p>
   } else {
-    <Answers
-      consultation_id={consultation_id}
-      number={point.number}
-      proposal={request.current}
-      decision={decision}
-      own_name={if point.speaks_for.is_blank() { name } else { "{name}, {point.speaks_for}" }}
-      typed_credit={edit @typed_credit}
-    />
+    <div class="consent-forms">
+      <DeclineForm
+        consultation_id={consultation_id}
+        number={point.number}
+        proposal={request.current}
+        decision={decision}
+      />
+      <ApproveForm
+        consultation_id={consultation_id}
+        number={point.number}
+        proposal={request.current}
+        decision={decision}
+        own_name={if point.speaks_for.is_blank() { name } else { "{name}, {point.speaks_for}" }}
+        shown_credit={@shown_credit}
+        typed_credit={edit @typed_credit}
+      />
+    </div>
+    <p class="muted">
+      "Your point has to be accounted for either way. You can change your answer until the report is published, but not afterwards. If staff change the quotation, its paragraph, or the heading or summary above it, they have to ask you again."
+    </p>
   }
 }
 
 // Someone who chose not to be named mustn't be named just because they were asked again. That
 // choice isn't kept once they decline or the quotation is removed, so a name is never assumed.
 fn chosen_credit(request: Request) -> Text {
-  if request.current.consent is :approved(credit) { return credit }
-  if request.earlier?.consent is some(:approved(credit)) { return credit }
-  ""
+  approved_credit(request.current) else approved_credit(request.earlier) else ""
+}
+
+fn approved_credit(proposal: Proposal?) -> Text? {
+  some(:approved(credit)) = proposal?.consent else return none
+  credit
 }
 
 view Source(text: Str, kept: [Bool]) {
@@ -117,90 +125,4 @@ view Source(text: Str, kept: [Bool]) {
       }
     </p>
   </div>
-}
-
-view Answers(
-  consultation_id: Str,
-  number: Int,
-  proposal: Proposal,
-  decision: changes.watch<Proposal>,
-  own_name: Str,
-  edit typed_credit: Text,
-) {
-  live consent = proposal.consent
-  live is_approved = @consent is :approved(_)
-  live is_declined = @consent is :declined(_)
-
-  fn approve(credit: Credit) {
-    if @is_declined and not await means_to_approve() { return }
-    await decision.decide(
-      becomes: Proposal { ..proposal, consent: :approved(credit) },
-      seen => await Server.approvals.approve(consultation_id, number, seen, credit),
-    )
-    toasts.show("Ngā mihi. You've approved this quotation.", kind: :success)
-  }
-
-  fn decline(note: Note) {
-    await decision.decide(
-      becomes: Proposal { ..proposal, consent: :declined(note) },
-      seen => await Server.approvals.decline(consultation_id, number, seen, note),
-    )
-    toasts.show("You've declined, so this can't be published.")
-  }
-
-  // Both forms stay once one has been sent, so that a second press lands on a disabled button.
-  <div class="answers">
-    <form class="card" on.submit={await approve(form)}>
-      <h3>
-        if @is_approved { "You've approved this" } else { "Āe, you may quote me" }
-      </h3>
-      if @consent is :approved(chosen) {
-        <Field
-          label="Name me as"
-          hint="To change it, decline and approve again."
-          value={chosen}
-          readonly
-        />
-      } else {
-        <Field
-          label="Name me as"
-          hint="Leave this empty to be called “a contributor”."
-          name="credit"
-          value={edit @typed_credit}
-        />
-      }
-      <footer>
-        <button type="button" disabled={@is_approved} on.click={@typed_credit = own_name}>
-          "Use my name"
-        </button>
-        <button class="primary" disabled={@is_approved}>"Approve"</button>
-      </footer>
-    </form>
-    <form class="card" on.submit={await decline(form)}>
-      <h3>
-        match @consent {
-          :waiting => "Kāo, not like this"
-          :approved(_) => "Changed your mind?"
-          :declined(_) => "You've declined this"
-        }
-      </h3>
-      if @consent is :declined(note) {
-        <LongField label="Tell staff why (optional)" value={note} readonly/>
-      } else {
-        <LongField label="Tell staff why (optional)" name="note"/>
-      }
-      <footer class="keep-left"><button disabled={@is_declined}>"Decline"</button></footer>
-    </form>
-  </div>
-  <p class="muted">
-    "Your point has to be accounted for either way. You can change your answer until the report is published, but not afterwards. If staff change the quotation, its paragraph, or the heading or summary above it, they have to ask you again."
-  </p>
-}
-
-fn means_to_approve() -> Bool {
-  await dialog.confirm(
-    "Approve this quotation after all?",
-    detail: "You've declined it. If you approve it, staff can publish it, and any note that you left them is removed.",
-    accept: "Approve it",
-  )
 }
