@@ -311,6 +311,21 @@ test "someone with another's record is warned before they erase it, and can diso
   })
 }
 
+test "the question about whose record it is goes once they've confirmed it elsewhere"
+    with test_tabs {
+  play(() => {
+    (scene, hine, _) = at_hui()
+    _ = make_linked_record(scene, "Hine")
+    tab = hine.open_tab("/my-points")
+    tab.click("Withdraw point 1")
+    hine.send(Server.confirming.confirm(scene.id, 1))
+    wait(5s)
+    expect not tab.is_visible(css("dialog"))
+    tab.click("Withdraw point 1")
+    expect tab.texts(css("dialog button")) == ["Cancel", "Withdraw it"]
+  })
+}
+
 type Origin = raised | recorded | confirmed | corrected
 
 test "on every screen, Withdraw calls a point theirs only if they raised or confirmed it"

@@ -1,6 +1,5 @@
 // Where a speaker reads what staff recorded for them, and confirms, corrects or disowns it.
 import editing { Draft }
-import router
 import widgets/dialog
 import widgets/toasts
 import ../../src/confirming
@@ -8,6 +7,7 @@ import ../../src/consultations
 import ../../src/points { NewPoint, OwnPoint }
 import ./layout { Field, LongField, Narrow }
 import ./own_point { OwnPointCard, awaits_confirmation }
+import ./withdrawing { disown }
 
 view ConfirmationScreen(id: Text, number: Int) at "/my-points/{id}/{number}/record" in Narrow {
   live consultation = await Server.consultations.one(id)
@@ -18,12 +18,7 @@ view ConfirmationScreen(id: Text, number: Int) at "/my-points/{id}/{number}/reco
     <p class="eyebrow">"{@consultation.details.title} · Point {number}"</p>
     <h1>"A record of your words"</h1>
   </div>
-  <OwnPointCard
-    consultation={@consultation}
-    point={@point}
-    links_to_record={false}
-    on.disowned={router.replace("/my-points")}
-  />
+  <OwnPointCard consultation={@consultation} point={@point} is_on_its_own_screen/>
   if awaits_confirmation(@consultation, @point) {
     <ConfirmationChoices consultation_id={id} point={@point}/>
   } else if @point.record?.is_confirmed == false {
@@ -57,7 +52,7 @@ view ConfirmationChoices(consultation_id: Str, point: OwnPoint) {
           "Confirm"
         </button>
         <button on.click={@is_correcting = true}>"Correct it"</button>
-        <button on.click={await disown(consultation_id, point.number)}>"This wasn't me"</button>
+        <button on.click={await offer_to_disown(consultation_id, point.number)}>"This wasn't me"</button>
       </div>
     </div>
   }
@@ -96,14 +91,12 @@ view CorrectionForm(consultation_id: Str, point: OwnPoint, on.cancel) {
   </form>
 }
 
-fn disown(consultation_id: Str, number: Int) {
+fn offer_to_disown(consultation_id: Str, number: Int) {
   is_sure = await dialog.confirm(
     "Say that point {number} wasn't you?",
     detail: "You won't be able to read it again, and it can never be linked back to you. The report will still account for it.",
     accept: "It wasn't me",
     is_destructive: true,
   )
-  if not is_sure { return }
-  await Server.confirming.disown(consultation_id, number)
-  router.replace("/my-points")
+  if is_sure { await disown(consultation_id, number, is_on_its_own_screen: true) }
 }

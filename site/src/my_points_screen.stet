@@ -1,5 +1,6 @@
 // A contributor's private account of where each of their points went.
 import icons { Icon }
+import ../../src/consultations { Overview }
 import ../../src/points { Contribution }
 import ./consultation_parts { StageBadge }
 import ./layout { Narrow }
@@ -40,33 +41,33 @@ view WaitingRequests(contribution: Contribution) {
   consultation = contribution.consultation
 
   for point in contribution.points if awaits_confirmation(consultation, point) {
-    <div class="card row request">
-      <div>
-        <strong>"Staff have recorded something that you said"</strong>
-        <p>"{consultation.details.title}, point {point.number}"</p>
-      </div>
-      <a
-        class="button primary end"
-        href="/my-points/{consultation.id}/{point.number}/record"
-        aria-label="Read the record of point {point.number}"
-      >
-        "Read the record"
-      </a>
-    </div>
+    <RequestCard
+      heading="Staff have recorded something that you said"
+      consultation={consultation}
+      number={point.number}
+      subject="record"
+      to="/my-points/{consultation.id}/{point.number}/record"
+    />
   }
   for point in contribution.points if point.quotation?.current.consent == :waiting {
-    <div class="card row request">
-      <div>
-        <strong>"The council would like to quote you"</strong>
-        <p>"{consultation.details.title}, point {point.number}"</p>
-      </div>
-      <a
-        class="button primary end"
-        href="/my-points/{consultation.id}/{point.number}"
-        aria-label="Read the quotation of point {point.number}"
-      >
-        "Read the quotation"
-      </a>
-    </div>
+    <RequestCard
+      heading="The council would like to quote you"
+      consultation={consultation}
+      number={point.number}
+      subject="quotation"
+      to="/my-points/{consultation.id}/{point.number}"
+    />
   }
+}
+
+view RequestCard(heading: Str, consultation: Overview, number: Int, subject: Str, to: Href) {
+  <div class="card row request">
+    <div>
+      <strong>{heading}</strong>
+      <p>"{consultation.details.title}, point {number}"</p>
+    </div>
+    <a class="button primary end" href={to} aria-label="Read the {subject} of point {number}">
+      "Read the {subject}"
+    </a>
+  </div>
 }
