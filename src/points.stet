@@ -6,25 +6,17 @@ import server/private_rows
 import server/private_rows { Private }
 import ./access
 import ./account
-import ../share/texts { has_content }
 import ./consultations
 import ./consultations { Wording }
 import ./nz_time
 import ./approvals
 import ./paragraphs
-import ./saved_rows { Hearing, Place, Point, PointKey, Submission, no_owner }
+import ./progress { Outcome }
+import ./saved_rows { Hearing, Point, PointKey, Submission, no_owner }
 import ./report { Report }
 import ./state { State }
 
 pub data NewPoint { text: saved_rows.PointText, speaks_for: saved_rows.Affiliation }
-
-// Where a point went.
-pub type Outcome =
-  | unsorted
-  | unanswered(theme_title: Text)
-  | answered(theme_title: Text, response: Text)
-  | set_aside(reason: Text)
-  | withdrawn
 
 pub data OwnPoint {
   key number: Int,
@@ -157,7 +149,7 @@ fn own_point(db: State, user: User, key: PointKey) -> OwnPoint {
     text: submission?.text else "",
     speaks_for: submission?.speaks_for else "",
     raised_on: nz_time.date_at(point.raised_at),
-    outcome: outcome(db, key.0, point.place),
+    outcome: progress.outcome(db, key.0, point.place),
     quotation: approvals.own_request(db, user, key),
     record: own_record(db, point, submission?.hearing),
   }
@@ -170,22 +162,6 @@ fn own_record(db: State, point: Point, hearing: Hearing?) -> OwnRecord? {
     occasion: heard.occasion,
     day: heard.day,
     recorder: account.name_of(db, recording.recorder_id),
-  }
-}
-
-fn outcome(db: State, consultation_id: Str, place: Place) -> Outcome {
-  match place {
-    :unsorted => :unsorted
-    :in_theme(theme_id) => {
-      theme = db.themes.get((consultation_id, theme_id)) else return :unsorted
-      if has_content(theme.response) {
-        :answered(theme.title, theme.response)
-      } else {
-        :unanswered(theme.title)
-      }
-    }
-    :set_aside(reason) => if has_content(reason) { :set_aside(reason) } else { :unsorted }
-    :withdrawn => :withdrawn
   }
 }
 

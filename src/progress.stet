@@ -1,27 +1,47 @@
 // How far the report has got with each point.
 import json { Json }
 import ../share/texts { has_content }
-import ./saved_rows { Place, PointKey }
+import ./saved_rows { Place, PointKey, Theme }
 import ./state { State }
 import ./text_rules { can_be_seen }
 
+// Where a point went.
+pub type Outcome =
+  | unsorted
+  | unanswered(theme_title: Text)
+  | answered(theme_title: Text, response: Text)
+  | set_aside(reason: Text)
+  | withdrawn
+
+// An Outcome without its words.
 pub type Standing = unsorted | unanswered | answered | set_aside | withdrawn
 
 pub Standing is Json
 
-pub fn standing(db: State, consultation_id: Str, place: Place) -> Standing {
+pub fn outcome(db: State, consultation_id: Str, place: Place) -> Outcome {
   match place {
     :unsorted => :unsorted
     :in_theme(theme_id) => {
       theme = db.themes.get((consultation_id, theme_id)) else return :unsorted
-      if has_content(theme.response) { :answered } else { :unanswered }
+      Theme { title, response, .. } = take theme
+      if has_content(response) { :answered(title, response) } else { :unanswered(title) }
     }
-    :set_aside(reason) => if has_content(reason) { :set_aside } else { :unsorted }
+    :set_aside(reason) => if has_content(reason) { :set_aside(reason) } else { :unsorted }
     :withdrawn => :withdrawn
   }
 }
 
-pub fn theme_of(db: State, consultation_id: Str, place: Place) -> saved_rows.Theme? {
+pub fn standing(db: State, consultation_id: Str, place: Place) -> Standing {
+  match outcome(db, consultation_id, place) {
+    :unsorted => :unsorted
+    :unanswered(_) => :unanswered
+    :answered(_, _) => :answered
+    :set_aside(_) => :set_aside
+    :withdrawn => :withdrawn
+  }
+}
+
+pub fn theme_of(db: State, consultation_id: Str, place: Place) -> Theme? {
   :in_theme(theme_id) = place else return none
   db.themes.get((consultation_id, theme_id))
 }

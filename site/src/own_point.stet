@@ -2,7 +2,8 @@
 import icons { Icon }
 import locale
 import ../../src/consultations { Overview }
-import ../../src/points { Outcome, OwnPoint }
+import ../../src/points { OwnPoint }
+import ../../src/progress { Outcome }
 import ./point_parts { ConfirmationBadge }
 import ./quotation_parts { ConsentBadge }
 import ./withdrawing { WithdrawButton }
