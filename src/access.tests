@@ -3,6 +3,7 @@ import server/access_test { Customer }
 import server/request_search
 import server/scenarios { TestClient, anonymous }
 import server/two_worlds
+import ../share/places { Placed }
 import ./approvals
 import ./clients { id_of, invited, joined, signed_in }
 import ./confirming
@@ -19,7 +20,7 @@ import ./scenes {
   march, opened_by, parking, publishing_call, put, quote, raising, recording_call, river_plan,
   said_by, set_consent, shown_to, try_to_publish, tuna, tuna_quoted, with_points, with_quoted_point,
 }
-import ./sorting { Placed }
+import ./sorting
 import ./themes
 
 // This finds each export by itself, and fails if a contributor can see or change what's another's,

@@ -2,6 +2,7 @@ import calls { Seen }
 import tasks
 import test_tabs { BrowserTab, css }
 import server/scenarios { TestClient, anonymous, wait }
+import ../share/places { Placed }
 import ./clients { id_of, joined, signed_in }
 import ./consultations
 import ./main { play }
@@ -13,7 +14,7 @@ import ./scenes {
   Scene, answer_points, at_hui, consents, correcting, link_as, make_linked_record, make_record,
   quote, raising, said_by, seen_by_staff, try_to_publish, tuna_gone, with_quoted_point,
 }
-import ./sorting { Placed }
+import ./sorting
 
 with scenarios
 

@@ -158,7 +158,7 @@ fn own_point(db: State, user: User, key: PointKey) -> OwnPoint {
 fn own_record(db: State, point: Point, hearing: Hearing?) -> OwnRecord? {
   (recording, heard) = (try point.recording, try hearing)
   OwnRecord {
-    is_confirmed: not point.is_unconfirmed(),
+    is_confirmed: recording.confirmation.is_confirmed,
     occasion: heard.occasion,
     day: heard.day,
     recorder: account.name_of(db, recording.recorder_id),

@@ -1,7 +1,8 @@
 // How far the report has got with each point.
 import json { Json }
+import ../share/places { Place }
 import ../share/texts { has_content }
-import ./saved_rows { Place, PointKey, Theme }
+import ./saved_rows { PointKey, Theme }
 import ./state { State }
 import ./text_rules { can_be_seen }
 

@@ -3,6 +3,7 @@ part report_claims
 
 import json { Json }
 import time { Date }
+import ../share/confirmation { Recorded }
 import ../share/counting { fewest_counted }
 import ./access { ReportPass }
 import ./nz_time
@@ -27,8 +28,6 @@ pub data Section {
 // `recorded` is none unless it's a standing record.
 pub data Entry { number: Int, standing: Standing, detail: Text, recorded: Recorded? }
 
-pub type Recorded = confirmed | unconfirmed
-
 pub data Report {
   title: Text,
   question: Text,
@@ -40,7 +39,6 @@ pub data Report {
 }
 
 pub Section is Json
-pub Recorded is Json
 pub Entry is Json
 pub Report is Json
 
@@ -181,6 +179,5 @@ fn entry(db: State, id: Str, number: Int, point: Point) -> Entry {
 }
 
 fn recorded(point: Point) -> Recorded? {
-  if point.recording is none or point.place is :withdrawn { return none }
-  if point.is_unconfirmed() { :unconfirmed } else { :confirmed }
+  if point.place is :withdrawn { none } else { point.recording?.confirmation.recorded }
 }

@@ -1,6 +1,7 @@
 import calls { Seen }
 import test_tabs { BrowserTab, css, open_tab }
 import server/scenarios { TestClient, anonymous, checkpoint, kill, start, wait }
+import ../share/places { Placed }
 import ./clients { disable_as, id_of, joined, mail_to, signed_in }
 import ./confirming
 import ./consultations
@@ -11,7 +12,7 @@ import ./scenes {
   make_linked_record, make_record, opened_by, put, quote, raising, said_by, set_consent,
   try_to_publish, tuna_quoted, with_points,
 }
-import ./sorting { Placed }
+import ./sorting
 import ./themes
 
 with scenarios, test_tabs

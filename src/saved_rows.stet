@@ -1,5 +1,7 @@
 // Every kind of row that the server saves. A form shows the message that follows each `where`.
 import time { Date }
+import ../share/confirmation { Confirmation }
+import ../share/places { Place }
 import ../share/texts { is_filled_in }
 
 pub type UserName = Text where is_filled_in(it, 100), "Enter a name of up to 100 characters."
@@ -11,7 +13,6 @@ pub type Question = Text
 pub type PointText = Text
   where is_filled_in(it, 3_000), "Write your point, in up to 3,000 characters."
 
-pub type Reason = Text where is_filled_in(it, 1_000), "Give a reason, in up to 1,000 characters."
 pub type Prose = Text where it.char_count() <= 6_000, "Keep this to 6,000 characters."
 pub type Note = Text where it.char_count() <= 1_000, "Keep this to 1,000 characters."
 pub type Credit = Text where it.char_count() <= 250, "Keep this to 250 characters."
@@ -61,10 +62,7 @@ pub data Recording {
   disowned_by: List<Text> = [],
 }
 
-// A speaker who has changed the words has confirmed them too.
-pub type Confirmation = unconfirmed | confirmed | reworded
-
-pub fn Point.is_unconfirmed(self) -> Bool { @recording?.confirmation == :unconfirmed }
+pub fn Point.is_unconfirmed(self) -> Bool { @recording?.confirmation.is_confirmed == false }
 
 pub fn Point.awaits_speaker(self) -> Bool { @is_unconfirmed() and @place is not :withdrawn }
 
@@ -80,8 +78,6 @@ pub fn count_contributors(points: [Point]) -> Int {
 
   Set.of(points.filter_map(point => point.contributor_id())).size
 }
-
-pub type Place = unsorted | in_theme(theme_id: Text) | set_aside(reason: Reason) | withdrawn
 
 // A consultation's id, and a theme's.
 pub type ThemeKey = (Text, Text)

@@ -3,6 +3,7 @@ import calls { Edit, Seen }
 import time { Date }
 import server/scenarios { TestClient }
 import ../share/excerpt { keeping }
+import ../share/places { Place, Placed }
 import ./approvals
 import ./clients { id_of, invited, joined, signed_in }
 import ./confirming
@@ -12,8 +13,8 @@ import ./points { NewPoint }
 import ./publishing
 import ./quoting
 import ./recording { NewRecord }
-import ./saved_rows { Consent, Passage, Place }
-import ./sorting { Placed, StaffPoint }
+import ./saved_rows { Consent, Passage }
+import ./sorting { StaffPoint }
 import ./themes { Writing }
 
 // What a screen says when it stops a press, unless it has words of its own for that.
@@ -122,7 +123,7 @@ pub fn seen_by_staff(scene: Scene, number: Int) -> StaffPoint {
 
 pub fn put(scene: Scene, number: Int, to: Place) {
   point = seen_by_staff(scene, number)
-  seen = Placed { number, place: point.place, is_reworded: point.record?.confirmation == :reworded }
+  seen = Placed(number, point.place, point.record?.confirmation)
   scene.staff.send(Server.sorting.move(scene.id, Seen.of([seen]), to))
 }
 

@@ -2,16 +2,17 @@
 import calls { Seen }
 import time { Date }
 import server/backend { Staff, Tx }
+import ../share/confirmation { Confirmation }
+import ../share/places { Place, Placed }
 import ../share/texts { has_content }
 import ./access
-import ./own_words
 import ./account
+import ./own_words
 import ./paragraphs
-import ./quoting
 import ./progress { Standing }
-import ./saved_rows { Hearing, Place, Point, PointKey }
+import ./quoting
+import ./saved_rows { Hearing, Point, PointKey }
 import ./state { State }
-import ./themes
 import ./themes { ThemeTitle }
 
 pub data StaffPoint {
@@ -29,16 +30,13 @@ pub data StaffPoint {
 
 // `account` is the name on the account that it's linked to.
 pub data StaffRecord {
-  confirmation: saved_rows.Confirmation,
+  confirmation: Confirmation,
   occasion: Text,
   day: Date,
   recorder: Text,
   account: Text?,
   was_disowned: Bool,
 }
-
-// Where a point was when someone chose to move it, and whether its speaker had changed its words.
-pub data Placed { number: Int, place: Place, is_reworded: Bool = false }
 
 pub fn staff_point(db: State, staff: Staff, key: PointKey) -> StaffPoint {
   point = access.any_point(db, staff, key)
@@ -144,11 +142,12 @@ export mutation move_to_new_theme(
 fn movable_point(db: State, staff: Staff, key: PointKey, seen: Placed) -> Point {
   (point, number) = (access.any_point(db, staff, key), key.1)
   if point.place is :withdrawn { fail calls.invalid("Point {number} has been withdrawn.") }
-  if (point.recording?.confirmation == :reworded) != seen.is_reworded {
+  saved = Placed(number, point.place, point.recording?.confirmation)
+  if saved.is_reworded != seen.is_reworded {
     fail calls.invalid("Its speaker has just corrected point {number}. Read it, and try again.")
   }
 
-  if point.place != seen.place {
+  if saved.place != seen.place {
     fail calls.invalid(
       "Someone else has just moved point {number}. Check where it is, and try again."
     )

@@ -1,5 +1,6 @@
 import test_tabs { BrowserTab, css }
 import server/scenarios { wait }
+import ../share/places { Placed }
 import ./main { play }
 import ./points
 import ./scenes { account_for_all, ask_hine, drains, parking, put, tuna, unquote, with_points }

@@ -8,12 +8,12 @@ import server/private_rows { Private }
 import server/saved_state { Tx }
 import server/store
 import ../share/excerpt
+import ../share/places { Place }
 import ./progress
-import ./saved_rows
-import ./saved_rows {
-  Consultation, Passage, Place, Point, PointKey, Quotation, Submission, Theme, ThemeKey, UserName,
-}
 import ./roles { Role }
+import ./saved_rows {
+  Consultation, Passage, Point, PointKey, Quotation, Submission, Theme, ThemeKey, UserName,
+}
 import ./text_rules { can_be_seen }
 
 pub type State {

@@ -2,6 +2,7 @@
 // one were weakened or removed.
 
 import time
+import ../share/confirmation { Confirmation }
 import ./saved_rows
 
 const closing_time = Moment.epoch() + 24h
@@ -294,8 +295,8 @@ test "a record is linked to a usable account, until it's disowned or the account
 
 test "a record isn't quoted until it's confirmed" {
   (confirmation, rule) = each(
-    (saved_rows.Confirmation.unconfirmed, "a record isn't quoted until it's confirmed"),
-    (saved_rows.Confirmation.confirmed, ""),
+    (Confirmation.unconfirmed, "a record isn't quoted until it's confirmed"),
+    (Confirmation.confirmed, ""),
   )
   var before = recorded_state("tama")
   edit_recording(edit before, it => { it.confirmation = confirmation })

@@ -52,7 +52,9 @@ view ConfirmationChoices(consultation_id: Str, point: OwnPoint) {
           "Confirm"
         </button>
         <button on.click={@is_correcting = true}>"Correct it"</button>
-        <button on.click={await offer_to_disown(consultation_id, point.number)}>"This wasn't me"</button>
+        <button on.click={await offer_to_disown(consultation_id, point.number)}>
+          "This wasn't me"
+        </button>
       </div>
     </div>
   }
@@ -98,5 +100,7 @@ fn offer_to_disown(consultation_id: Str, number: Int) {
     accept: "It wasn't me",
     is_destructive: true,
   )
-  if is_sure { await disown(consultation_id, number, is_on_its_own_screen: true) }
+  if is_sure {
+    await disown(consultation_id, number, is_on_its_own_screen: true)
+  }
 }

@@ -32,11 +32,7 @@ fn row_of(point: StaffPoint) -> PointRow {
     speaks_for,
     theme: theme_title,
     status: standing_label(standing),
-    record: if record is some(it) {
-      confirmation_label(it.confirmation != :unconfirmed)
-    } else {
-      ""
-    },
+    record: record.map(it => confirmation_label(it.confirmation.is_confirmed)) else "",
   }
 }
 
@@ -88,8 +84,8 @@ view PointsScreen(id: Text) at "/desk/{id}/points" in Desk {
 
 view RecordCell(number: Int, record: StaffRecord, may_link: Bool, on.link) {
   <div class="wraps record">
-    <ConfirmationBadge is_confirmed={record.confirmation != :unconfirmed}/>
-    if record.confirmation is :reworded { <small>"Corrected by its speaker"</small> }
+    <ConfirmationBadge is_confirmed={record.confirmation.is_confirmed}/>
+    if record.confirmation.is_reworded { <small>"Corrected by its speaker"</small> }
     if record.was_disowned {
       <small class="danger">"Disowned by someone it was linked to"</small>
     }

@@ -3,11 +3,12 @@ import fields
 import icons { Icon }
 import locale
 import extra/data_table
+import ../../share/confirmation { Recorded }
 import ../../share/counting { fewest_counted }
 import ../../src/account
 import ../../src/points
 import ../../src/progress { Standing }
-import ../../src/report { Entry, Recorded, Report, Section }
+import ../../src/report { Entry, Report, Section }
 import ./layout { Layout }
 import ./point_parts { standing_label }
 import ./quotation_parts { QuotedParagraph, Summary }

@@ -3,8 +3,8 @@ import calls
 import icons { Icon }
 import widgets/dialog
 import widgets/menus
-import ../../src/saved_rows { Place, Reason }
-import ../../src/sorting { Placed, StaffPoint }
+import ../../share/places { Place, Placed, Reason }
+import ../../src/sorting { StaffPoint }
 import ../../src/themes { ListedTheme, ThemeTitle }
 import ./layout { Field, LongField, may_discard }
 
@@ -16,12 +16,7 @@ pub view SortingBar(
   choices: [ListedTheme],
   on.moved,
 ) {
-  live placed = selected.map(point => Placed {
-    number: point.number,
-    place: point.place,
-    is_reworded: point.record?.confirmation == :reworded,
-  })
-
+  live placed = selected.map(point => Placed(point.number, point.place, point.record?.confirmation))
   live decision = calls.deciding_on(@placed)
   var asking = Asking.no_question
 

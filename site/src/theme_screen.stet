@@ -51,7 +51,7 @@ view ThemeScreen(id: Text, theme_id: Text) at "/desk/{id}/themes/{theme_id}" in 
       }
       for point in @points {
         <PointCard point={point}>
-          if point.record?.confirmation == :unconfirmed {
+          if point.record?.confirmation.is_confirmed == false {
             <p class="muted">
               "Recorded by staff, and can't be quoted unless its speaker confirms it."
             </p>

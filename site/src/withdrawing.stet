@@ -56,7 +56,11 @@ fn means_to_withdraw(number: Int) -> Bool {
 
 // The record may have been linked to them by mistake, and then its words are someone else's.
 view WhoseRecordDialog(number: Int, on.cancel, on.disown, on.withdraw) {
-  <dialog.AlertDialog class="withdraw-record" aria-label="Withdraw point {number}?" on.close={on.cancel()}>
+  <dialog.AlertDialog
+    class="withdraw-record"
+    aria-label="Withdraw point {number}?"
+    on.close={on.cancel()}
+  >
     <h2>"Withdraw point {number}?"</h2>
     <p>
       "Staff recorded this, and withdrawing erases it for everyone. Only the person who said it should withdraw it."
