@@ -1,5 +1,5 @@
-// What counts as having written something. A reason that is only a no-break space, or some other
-// character that can't be seen, mustn't pass for a reason.
+// Text as a reader sees it: whether anything is written at all, and whether two names read alike. A
+// character that can't be seen mustn't pass for a reason, or make a name or a title a new one.
 import unicode
 
 pub fn has_content(text: Str) -> Bool {

@@ -3,11 +3,9 @@ import calls
 import server/backend { Password, Session, User }
 import ../share/joining { anyone_may_join }
 import ./account_mail
-import ./saved_rows
 import ./roles { Role }
+import ./saved_rows { UserName }
 import ./state { database, State }
-
-pub type UserName = saved_rows.UserName
 
 pub fn name_of(db: State, user_id: Str) -> Text { db.names.get(user_id) else "" }
 

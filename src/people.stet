@@ -12,14 +12,13 @@ import server/rules
 import ../share/texts { as_read }
 import ./access
 import ./account
-import ./account { UserName }
 import ./account_mail
 import ./notices
 import ./quoting
 import ./recording
-import ./roles
 import ./roles { Role }
-import ./state { database, State }
+import ./saved_rows { UserName }
+import ./state { State, database }
 
 // If the role went to whoever joined first, a stranger could take over a new server. If no admin
 // can sign in, a new ADMIN_EMAIL adds another, who can then disable the old ones.

@@ -11,9 +11,9 @@ import ./own_words
 import ./paragraphs
 import ./progress { Standing }
 import ./quoting
-import ./saved_rows { Hearing, Point, PointKey }
+import ./saved_rows { Hearing, Point, PointKey, Title }
 import ./state { State }
-import ./themes { ThemeTitle }
+import ./themes
 
 pub data StaffPoint {
   key number: Int,
@@ -133,7 +133,7 @@ export mutation move_to_new_theme(
   edit tx: Tx,
   consultation_id: Text,
   points: Seen<List<Placed>>,
-  title: ThemeTitle,
+  title: Title,
 ) {
   theme_id = themes.add(staff, edit db, edit tx, consultation_id, title)
   move(staff, edit db, consultation_id, points, :in_theme(theme_id))

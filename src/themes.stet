@@ -8,8 +8,6 @@ import ./quoting
 import ./saved_rows { Consultation, Prose, Theme, ThemeKey, Title, count_contributors }
 import ./state { State }
 
-pub type ThemeTitle = Title
-
 pub data Writing { title: Title, summary: Prose, response: Prose }
 
 pub data ListedTheme {
@@ -65,7 +63,7 @@ export mutation add(
   edit db: State,
   edit tx: Tx,
   consultation_id: Text,
-  title: ThemeTitle,
+  title: Title,
 ) -> Text {
   _ = access.consultation_to_change(db, staff, consultation_id)
   id = tx.new_id()

@@ -16,7 +16,8 @@ import ./my_points_screen
 import ./approval_screen
 import ./confirmation_screen
 import ./report_screen
-import ./publish_screen
+import ./checklist_screen
+import ./preview_screen
 import ./reset_screens
 import ./sign_in { SignInForm }
 

@@ -24,6 +24,10 @@ pub fn confirmation_label(is_confirmed: Bool) -> Str {
   if is_confirmed { "Confirmed" } else { "Not confirmed" }
 }
 
+pub fn not_confirmed(count: Int) -> Text {
+  "{count.with_noun("record isn't", "records aren't")} confirmed"
+}
+
 pub view ConfirmationBadge(is_confirmed: Bool) {
   <span class="badge" class.success={is_confirmed} class.warning={not is_confirmed}>
     {confirmation_label(is_confirmed)}

@@ -3,6 +3,7 @@ import calls
 import router
 import ../../share/joining { anyone_may_join }
 import ../../src/account
+import ../../src/saved_rows { UserName }
 import ./layout { Field, Layout }
 
 // For a visitor this screen's query is refused, so the error page draws the form in its place.
@@ -54,7 +55,7 @@ pub view SignInForm() {
 view JoinForm() {
   var needs_code = false
 
-  action join(name: account.UserName, email: Text, password: Text, code: Text?) {
+  action join(name: UserName, email: Text, password: Text, code: Text?) {
     skip if running
 
     await Server.account.join(name, email, password, code) catch error {

@@ -4,8 +4,9 @@ import icons { Icon }
 import widgets/dialog
 import widgets/menus
 import ../../share/places { Place, Placed, Reason }
+import ../../src/saved_rows { Title }
 import ../../src/sorting { StaffPoint }
-import ../../src/themes { ListedTheme, ThemeTitle }
+import ../../src/themes { ListedTheme }
 import ./layout { Field, LongField, may_discard }
 
 type Asking = no_question | reason | theme_title
@@ -27,7 +28,7 @@ pub view SortingBar(
 
   fn set_aside(reason: Reason) { await move_to(:set_aside(reason)) }
 
-  fn move_to_new_theme(title: ThemeTitle) {
+  fn move_to_new_theme(title: Title) {
     await Server.sorting.move_to_new_theme(consultation_id, @decision.seen, title)
     await finish()
   }
