@@ -131,6 +131,29 @@ test "inviting the same person again mails one new link to the same account" wit
   })
 }
 
+test "a refusal only gives an invited name to someone who could invite that person again"
+    with scenarios {
+  play(() => {
+    (admin, (clerk, _), _) = (signed_in("admin"), invited("clerk", :staff), invited("joined"))
+    for (name, role) in [("mere", Role.contributor), ("locked", :contributor), ("senior", :staff)] {
+      admin.send(Server.people.invite(name, "{name}@example.com", role))
+    }
+
+    disable_as(admin, id_of(admin, "locked"))
+    for (inviter, address, role, status, is_named) in [
+      (copy clerk, "mere", Role.contributor, 400, true),
+      (copy admin, "senior", Role.contributor, 400, true),
+      (copy clerk, "senior", Role.contributor, 403, false),
+      (copy clerk, "mere", Role.staff, 403, false),
+      (copy clerk, "locked", Role.contributor, 409, false),
+      (copy clerk, "joined", Role.contributor, 409, false),
+    ] {
+      reply = inviter.post_call(Server.people.invite("Rewi", "{address}@example.com", role))
+      expect (reply.status(), reply.contains("already invited, as")) == (status, is_named)
+    }
+  })
+}
+
 // Each list has the ways that one person's name might be typed.
 const spellings: List<List<Text>> = [
   ["Mere", " MERE\u{a0}"],
