@@ -1,7 +1,9 @@
-// Who may see and do what. Queries and mutations get their rows from these functions, and don't
-// test the caller themselves.
+// Who may see and do what. An export that takes `Staff` refuses anyone else, and Stet's accounts
+// refuse a change to someone who outranks the caller. Every other refusal that depends on who is
+// calling is here.
 import calls
 import server/backend { Staff, Tx, User }
+import server/members { Member }
 import server/private_rows
 import ./paragraphs { Credited }
 import ./saved_rows {
@@ -148,6 +150,16 @@ pub fn record_to_link(db: State, staff: Staff, tx: Tx, key: PointKey, account_id
 }
 
 fn bad_link(reason: Str) -> calls.CallError { calls.invalid(reason, field: "account_id") }
+
+// ## Accounts
+
+// Staff can change those of a lower rank, and admins can also change each other.
+pub fn may_change_account(staff: Staff, member: Member) -> Bool {
+  member.role < staff.role
+    or (member.role == staff.role and staff.role >= Role.admin.rank() and member.id != staff.id)
+}
+
+pub fn check_may_give_roles(staff: Staff) { roles.check_at_least(staff.role, :admin) }
 
 // ## Reports
 
