@@ -5,8 +5,9 @@
 // Nothing here sets a password or an address, since whoever can do that can sign in as anyone, and
 // read what's private to them. People choose their own passwords, by a link that's mailed to them.
 import calls { Seen }
+import unicode
 import server/backend { After, Staff, Tx }
-import server/members
+import server/members { Member }
 import server/password_reset
 import server/rules
 import ../share/texts { as_read }
@@ -54,7 +55,9 @@ export query list(staff: Staff) -> List<Person> {
   })
 }
 
-// Adds a member, and mails them a link. Until they've used it, inviting them again sends a new one.
+// Adds a member, and mails them a link. Until they've used it, inviting that address again sends a
+// new link if the name is the same, and is refused if it isn't.
+//
 // Checking the mail settings needs a port, which a transaction can't use. So this returns `After`,
 // and Invitation's `save` is the transaction.
 export mutation invite(_: Staff, name: UserName, email: Text, role: Role) -> After<Invitation, ()> {
@@ -67,18 +70,33 @@ data Invitation { name: UserName, email: Text, role: Role }
 Invitation is backend.Change {
   fn save(self, staff: Staff, edit db: State, edit tx: Tx) {
     if @role is not :contributor { access.check_may_give_roles(staff) }
+    invitee = invitee_at(tx, staff, @email)
+    if invitee is some(member) { check_same_name(account.name_of(db, member.id), @name) }
+
+    // An address that's already invited gives the same member, who keeps their name.
     member = password_reset.invite(edit tx, @email, members.as_staff(staff), database)
     members.set_role(edit tx, member.id, @role.rank(), members.as_staff(staff), database)
+    if invitee is none { db.names.insert(member.id, @name) }
+  }
+}
 
-    // An address that's already invited gives the same member. Failing undoes all of the above.
-    if not db.names.has(member.id) { db.names.insert(member.id, @name) }
-    invited_as = account.name_of(db, member.id)
-    if as_read(invited_as) != as_read(@name) {
-      fail calls.invalid(
-        "That address is already invited, as {invited_as}. Each person needs their own address.",
-        field: "email",
-      )
-    }
+// Whoever would be sent a new link if staff invited this address again. `password_reset.invite`
+// refuses a malformed address, or one that anyone else holds, and gives its own reason.
+fn invitee_at(tx: Tx, staff: Staff, email: Str) -> Member? {
+  if unicode.trim(email) != email { return none }  // `by_name` would overlook the spaces.
+  holder = try tx.members.by_name(email)
+  may_invite_again =
+    holder.invited and not holder.disabled and access.may_change_account(staff, holder)
+  if may_invite_again { holder } else { none }
+}
+
+// Otherwise the new link would give one person's account and records to another.
+fn check_same_name(invited_as: Str, name: Str) {
+  if as_read(invited_as) != as_read(name) {
+    fail calls.invalid(
+      "That address is already invited, as {invited_as}. Each person needs their own address.",
+      field: "email",
+    )
   }
 }
 

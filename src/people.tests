@@ -145,6 +145,7 @@ test "a refusal only gives an invited name to someone who could invite that pers
       (copy admin, "senior", Role.contributor, 400, true),
       (copy clerk, "senior", Role.contributor, 403, false),
       (copy clerk, "mere", Role.staff, 403, false),
+      (copy clerk, " mere", Role.contributor, 400, false),
       (copy clerk, "locked", Role.contributor, 409, false),
       (copy clerk, "joined", Role.contributor, 409, false),
     ] {
