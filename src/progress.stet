@@ -33,6 +33,8 @@ pub fn outcome(db: State, consultation_id: Str, place: Place) -> Outcome {
 }
 
 pub fn standing(db: State, consultation_id: Str, place: Place) -> Standing {
+  claim (result is :unsorted | :unanswered) == needs_answer(db, consultation_id, place)
+
   match outcome(db, consultation_id, place) {
     :unsorted => :unsorted
     :unanswered(_) => :unanswered

@@ -62,7 +62,7 @@ pub data Recording {
   disowned_by: List<Text> = [],
 }
 
-pub fn Point.is_unconfirmed(self) -> Bool { @recording?.confirmation.is_confirmed == false }
+pub fn Point.is_unconfirmed(self) -> Bool { @recording?.confirmation == :unconfirmed }
 
 pub fn Point.awaits_speaker(self) -> Bool { @is_unconfirmed() and @place is not :withdrawn }
 
