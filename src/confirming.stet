@@ -48,6 +48,8 @@ export mutation correct(
   if corrected.text == recorded.text {
     confirm(user, edit db, consultation_id, number)
   } else {
+    // This can't happen, but that's another rule, which a proof can't assume. With this line, it's
+    // proved that no quotation is left behind in the theme that the point leaves.
     if db.quotations.has(key) { panic("an unconfirmed record isn't quoted") }
     reworded = Recording { ..recording, confirmation: :reworded }
     db.points.put(key, Point { ..point, place: :unsorted, recording: reworded })

@@ -78,6 +78,8 @@ pub fn cancel_consents_under(edit db: State, edit tx: Tx, theme: ThemeKey, was: 
     notices.ask_for_approval(db, edit tx, key)
   }
 
+  // This can't happen. The prover doesn't follow the index through the loop, so this line is how it
+  // knows that no consent outlasts a new heading or summary.
   if db.quotations.count_by(it => it.approved_or_declined, theme) != 0 {
     panic("the loop has cancelled every consent")
   }
