@@ -1,100 +1,131 @@
 # Kōrero Pono
 
-A web app for a New Zealand council that consults Māori communities. Its report accounts for every point raised, and quotes people only in the context that they've approved.
+Kōrero Pono is a web app for a New Zealand council that consults Māori communities. It helps the council publish a report that accounts for every point raised, and that quotes people only in a context that they've approved.
 
-Contributors raise points, and see privately where each one went. Staff sort the points into themes, respond or set them aside, and pick passages to quote. The person quoted reads the paragraph under its heading and summary, approves or declines, and chooses how to be named. Staff publish when nothing is left. Each section of the report says how many people raised it, or “fewer than 5”. NOTES.md has the rules, and the open questions.
+Contributors raise points, and see privately where each one went. Staff sort the points into themes and respond to them, or set them aside with a reason. Staff can also ask to quote a point, and its author then reads the paragraph, approves or declines it, and chooses how to be named. The report can be published once the consultation has closed and nothing is outstanding.
 
-Staff can also record what was said at a hui or on paper, and link it to its speaker's account. The speaker confirms it, corrects it, withdraws it or says that it wasn't them. It can't be quoted until it's confirmed, and the report says which records were.
+When someone speaks at a hui or writes on paper, staff can type their point for them. That point is called a record. Staff link it to the speaker's account, where the speaker can confirm it, correct it, withdraw it or say that it wasn't them. It can't be quoted until it's confirmed.
 
-**The app can't check that an account is really the speaker's.** Whoever holds the linked account can read the record, confirm, correct or withdraw it, and approve its quotation. Before they withdraw an unconfirmed one, they're warned that it's erased for everyone and offered “This wasn't me”, but the app can't tell who really spoke. Staff can't link one to their own account or the recorder's, but nothing stops them from linking the wrong person, or a second account that they control. Nor can it tell who opens an invitation at a shared address, or tell apart two people who are invited there under one name.
+NOTES.md has the rules in full.
 
-## Starting it
+## Running a consultation
 
-    ADMIN_EMAIL=you@example.com ADMIN_PASSWORD=a-long-password stet run --watch
+You need Stet, and Node 22.15 or later. Start the server from this folder:
 
-Open http://127.0.0.1:8081, sign in, and open a consultation. To be a contributor, join from a private window. `stet run` prints the mail, including your code to join. The admin makes people staff on the People screen. This and `stet test` need Node 22.15 or later. Some tests need Chromium too, and `--scripts` needs Python 3.
+    ADMIN_EMAIL=admin@example.com ADMIN_PASSWORD=a-long-password stet run
+
+The server saves in the folder data/, and prints its mail in the terminal. Once it prints `ready 8080`, open http://127.0.0.1:8080 twice: in an ordinary window for staff, and in a private window for a contributor called Hine.
+
+1. **Staff open a consultation.** Press “Sign in or join”, and sign in with the address and the password above. Press “New consultation”. Enter the title `River plan`, the question `How should we care for the awa?` and any day after today, and press “Open the consultation”.
+2. **Hine joins.** In the private window, press “Have your say”, “Sign in to have your say” and “Create an account”. Enter `hine@example.com`, the name `Hine` and the password `another-long-password`, and press “Join”. Find “Your code to join” in the terminal, enter the code on the line below it, and press “Join” again.
+3. **Hine raises a point.** Type `The weir is unsafe.` under “Your point”, and press “Send this point”.
+4. **Staff sort it.** The point is now in staff's window. Tick it, and press “Move to a theme” and “A new theme…”. Enter the title `Water`, and press “Add it and move them”.
+5. **Staff respond.** Press “Themes” and then “Water”. Type `We will fix the weir.` under “The council's response”, and press “Save”.
+6. **Staff ask to quote Hine.** Press “Quote this”, type `One said` under “Before the quotation”, and press “Ask for approval”.
+7. **Hine approves.** In the private window, press “My points” and “Read the quotation”. Press “Use my name”, and then “Approve”.
+8. **Staff close the consultation.** Press “Details”, “Close early” and “Close it now”. “What's left” now says that everything is done.
+9. **Staff publish.** Press “Report”, “Publish” and “Publish it”, and then “Open the public page”.
+
+Anyone can now read the report without signing in. Its one theme says:
+
+> **Water**
+>
+> One said “The weir is unsafe.” (Hine)
+>
+> The council's response to point 1
+>
+> Raised by fewer than 5 contributors.
+>
+> We will fix the weir.
+
+Press Ctrl-C to stop the server. In real use, the admin invites the other staff on the People screen, and they enter records on a consultation's Record screen.
 
 ## What's proved, and what's only tested
 
-A “person” below is an account. Anyone can join, so someone who has two accounts counts as two people.
+A person here means an account. These things are proved of the server, for every input:
 
-Proved of every change that the server can save (src/rules.stet):
-- A report is only published after its consultation has closed, with every quotation approved, and with every point in a theme that has a response, set aside with a reason, or withdrawn. A response or a reason only counts if it has a character that isn't a space, a control or one of Unicode's invisible ones.
-- Nothing that's saved about a published consultation changes.
-- Only the person who raised a point, or confirmed its record, can approve or decline its quotation.
-- Changing a quotation's words, its paragraph, or the heading or summary above it cancels that answer. This doesn't cover the response or the neighbouring paragraphs, which they don't approve.
-- No point is lost, and only its author can withdraw it.
-- A point that someone raises themselves is in their own name, arrives before the consultation closes, and is never reworded. That deadline doesn't apply to records.
-- Only staff make a record or link it. It starts unconfirmed, and always says who made it. It's only linked while it has no account, and never to whoever is linking it, its recorder, or someone who has disowned it.
-- Only the linked account can confirm, correct, disown or withdraw a record. Once it's confirmed, it can only be withdrawn.
-- Changing a record's words confirms it, and sends it back to be sorted again.
-- A record has no quotation until it's confirmed.
-- A consultation's title and question aren't changed once it has a point or a record.
-- Only staff change a consultation or a theme, sort a point, or write a quotation.
-- A point's theme exists, and its quotation is under that theme.
-- An account's name is never replaced by another.
+- **Publishing.** A report is only published after its consultation has closed, with every quotation approved, and with every point answered, set aside with a reason or withdrawn. Staff can always publish a finished report by sending back its preview's current version. The public can read it exactly when it's published, and nothing that's saved about that consultation changes afterwards.
+- **Points.** No point is lost, and only its author withdraws it. A point that someone raises is saved in their own name and words, before the deadline, and is never reworded. A point or a record is only saved with the current title and question, which then can't change.
+- **Records.** Only staff make or link a record, and its words are saved as they sent them. It's never linked to its recorder, to whoever is linking it or to someone who has disowned it. Only the linked person can confirm, correct, disown or withdraw it, and they can confirm or disown any that's waiting in a draft. New words confirm it and send it back to be sorted. It isn't quoted until it's confirmed.
+- **Quotations.** A quotation is just the chosen words of its point, in order, with one “[…]” for each gap. Only the point's author can approve or decline it, and they can do so exactly when the report is a draft and they send back the saved paragraph and consent. Changing its words, paragraph, heading or summary cancels that consent.
+- **The report.** Its register has one true line for each point. Each point that has a theme is in exactly one section, with that theme's text. The report has the approved quotations, with their chosen names, and no others. A section's counts are true of its points, and no count of contributors below five is published.
+- **A contributor's own points.** Their list for a consultation has all of their points and no others, and tells them what the report says. It gives away nothing of another person's words, quotation or record, or of a theme that has none of their points.
+- **Staff's work.** Only staff change a consultation or a theme, sort a point or write a quotation. An account is never renamed. The step that cancels someone's approvals cancels all of those in drafts, and no others.
 
-Proved of what the server is asked and what it answers:
+The proofs trust Stet's store, its sign-in and its Unicode tables. They don't cover a call that panics or runs out of memory or time, or a report that an earlier release published.
 
-| What's proved | Where the proof stops, and tests take over |
-|-|-|
-| **A point's words are saved as they were sent,** and only if they came with the consultation's title and question as they're now worded (src/points.stet). | That the page sends back the question that it drew, and that a good point is taken. |
-| **A record's words are saved as staff sent them,** for the account that they chose, and only if they came with the title and question as they're now worded (src/recording.stet). | Its other details, the limits on its day, and that a good record is taken. |
-| **A speaker can answer their record.** They can confirm or disown it exactly when it's linked to them, it's neither confirmed nor withdrawn, and the report is still a draft. It then stays where staff sorted it. They can't correct it at any other time, and a correction confirms it (src/confirming.stet). | That a good correction is taken, and saves what they typed. That a disowned record loses its speaker's name. |
-| **A quotation is word for word.** Its text is just the chosen words, in order, with one “[…]” for each gap, at its ends too (share/excerpt.stet). | Splitting a point into words, which is tested for every Unicode character. |
-| **An answer is to the paragraph that was shown.** The approval screen is sent the saved paragraph, heading and summary. The point's author can approve or decline exactly when the report is still a draft, and the wording and the last answer that their page sends back are still the saved ones. The answer that was sent is then saved (src/approvals.stet). | That the page draws what it was sent, sends back what it drew, and notices a change while it's being read. The name that the form offers. Nothing proves that a press was meant. Any new way to answer would need a claim of its own. |
-| **Cancelling someone's approvals misses none.** Each that they've given in a draft goes back to waiting, and no other quotation changes (src/quoting.stet). | That disabling an account does this, which is checked on every change that staff make, and the number that staff are told. |
-| **The report accounts for every point.** Its register has one true line for each, which says whether it's a standing record, and whether that was confirmed. A point that has a theme is in exactly one section, with that theme's heading, summary and response. No point in a published report is unanswered (src/report_claims.stet). | The order of the sections, the dates, and the totals, which the page counts from the register. |
-| **A section's counts are true of the points under it.** Each person who raised or confirmed any of them counts once, and nobody counts for an unconfirmed record. That count is sent exactly when it's five or more. Its number of unconfirmed records is exact (src/report_claims.stet). | The line that the page makes of those numbers, and the counts in staff's list of themes. |
-| **A published report never gives a count of contributors that's below five,** in its totals or in a section (src/report.stet). | That the report's total is right, has only the speakers who've confirmed, and is sent from five up. That no other reply gives a small count away. A reader can still work some out, since the report shows how many points were raised, withdrawn and put in each section. A section of one point has at most one contributor, and one with as many contributors as points has one from each. People who withdrew are in the total. |
-| **The report has the approved quotations, and no others.** Each is in its point's section, with that point's words, and the heading, summary, paragraph and name that were approved. None is of an unconfirmed record. | Drawing the report. The proof doesn't cover what staff type themselves. That's checked for pasted words (see below), but not for names or short phrases. |
-| **A contributor is told what the report says.** Their list for a consultation has all of their own points and no others, and each has the register's outcome and its section's response (src/points.stet). | That each is shown with its own words, and that “My points” lists every consultation that they've answered. |
-| **A finished report can be published,** once its consultation has closed, by staff who send back its preview's current version. The public can read it exactly when it's published (src/publishing.stet, src/report.stet). | That staff have previewed what's published: that the preview shows this report, that its version (a hash) changes whenever the report does, and that the page notices a change while it's being read. |
-| **Looking up your own points in a consultation gives nothing away about anyone else's,** even in a refusal. That covers their words, whom they speak for, their quotation and their answer to it, and a record's speaker, occasion and day. It also covers any theme that has none of your points (src/privacy.stet). | The “My points” screen, and all other calls. That nothing gives away who raised a point, or where it went. |
+These rules aren't proved, but are checked on every change, which is refused if it breaks one:
 
-These proofs are about calls that don't panic, or run out of memory or time. A call also has to pass the checks below. The proofs trust Stet's store, its sign-in and its Unicode tables. “No point in a published report is unanswered” only covers the reports that this build publishes. An approval that was saved before the approval screen showed the summary still stands, so its author may not have read that summary.
+- Staff don't paste ten words in a row from someone's point into their own text.
+- No change by staff leaves a disabled account with an approval in a draft.
+- A point has its words until it's withdrawn, and a quotation fits those words. The proofs about the report rely on this.
+- A record is only linked to a usable account, and only unlinked if it's disowned or that account is gone.
+- An account raises at most 500 points in a consultation, and only staff set someone else's name.
 
-Checked on every change, and not proved:
-- Staff don't paste ten words in a row from any consultation's standing points into a title, a question, a theme, a paragraph or a reason, unless those words already stand in something that staff have saved. The mutations and the rule search separately, and both are tested against a plain model. Nobody can overrule this check. Withdrawn words aren't kept, nor those that a speaker has corrected, so it can't spot them. Nor can it stop staff from using a speaker's words before they record them, and a long name that a point used first has to be shortened. NOTES.md says what else it misses.
-- No change by staff, who alone can disable an account, leaves a disabled account with an approval in a draft.
-- A saved quotation fits its point's words.
-- A record is only linked to an account that exists and isn't disabled, and only unlinked if it's disowned or that account is gone.
-- A point has its author's words until it's withdrawn, and none afterwards. The proofs about the report rely on this check.
-- One account raises at most 500 points in a consultation, not counting records.
-- Only staff set someone else's name.
+Everything else is only tested. That includes:
 
-Only tested:
-- Everything on the page, the mail, the accounts, and which instant ends a New Zealand day.
-- That no two themes share a title.
-- That withdrawing an invitation unlinks all of its records in drafts, and the number that staff are told.
-- That an invited address is refused under another name, with nothing changed or mailed.
-- That a second press in the same place does nothing unasked, on the approval and People screens. That's tested in Chromium, from 320 to 1,920 pixels wide, at the usual size of text.
-- That no call tells an outsider what a point says, who raised it or whom it speaks for, where or when a record's words were said, or what a draft has done with it. src/access.tests compares what outsiders are sent when only one of those differs. It doesn't compare timing or mail. The compiler also limits which functions can open a point's words.
-- That no request panics or breaks a checked rule, by a search of generated requests.
+- Every screen is only tested. So nothing proves that a page draws what it was sent, sends back what it drew, notices a change while it's open, or ignores a second press.
+- The mail, the accounts and the invitations are only tested, and so are New Zealand's days, a record's details and the titles of themes.
+- Tests alone show that a good point, record or correction is accepted, and how a point is split into words.
+- Tests alone cover the report's dates, its totals and the order of its sections, and that the preview's version changes whenever the report does.
+- Privacy is only tested for the “My points” screen and all other calls, and for who raised a point or where it went. Those tests compare what outsiders are sent when one secret differs, but not timing or mail.
 
-The access test notes that it never moved a point to or from “withdrawn”. That's never allowed, as is proved above, and src/sorting.tests tries both refusals.
+`stet prove --thorough` runs the proofs, and `stet test --thorough --scripts` runs the tests, which need Chromium and Python 3. The access test notes that it never moved a point to “withdrawn”. That's expected, since staff may not.
+
+## Limits
+
+**The app can't tell who is behind an account.**
+
+- Anyone can join, and someone with two accounts counts as two contributors.
+- One staff member can publish words in anyone's name. They can link a record to a second account of their own, and confirm and approve it there. They can also raise a copy of someone's point, and approve its quotation under any name.
+- Nobody checks whom a contributor speaks for, and any text that they choose as their name is published.
+- If a record is linked to the wrong person, that person can read, confirm or correct it, approve its quotation, or erase it after a warning.
+- The app can't tell who opens an invitation at a shared address, or tell apart two people who are invited there under one name.
+
+**Consent doesn't cover everything.**
+
+- Nobody approves the response or the neighbouring paragraphs, so staff can use those to name someone who chose not to be named.
+- A contributor's own “[…]” looks just like the council's mark for an omission.
+- Staff can disable any contributor, who then can't withdraw their points.
+- A new heading or summary turns a declined quotation back into a request, and takes the person's note off staff's screen, even if it says never to quote them.
+- Data from earlier releases may hold an approval whose author never saw the summary, or whose author was disabled and then enabled. It still stands. Nor is an account repaired if a second invitation once took it over.
+
+**The check for pasted words misses some things, and blocks others.**
+
+- It can't spot fewer than ten words, a paraphrase, a name, or a paste that's disguised on purpose.
+- It doesn't protect words that have been withdrawn or corrected away, or ones that staff used before recording them. Staff can publish those without asking.
+- Nobody can overrule it. If a point is the first to use a long name, a law or a link, the council can't use it while that point stands, which is for good once it's published.
+
+**Some things can be worked out, or linger.**
+
+- A reader can work out some small counts of contributors. For example, a section of one point has at most one.
+- Staff aren't shown who disowned a record, but they find out if they try to link it to that person again.
+- The store's log and its backups may still hold withdrawn or corrected words.
+- A point, a person's name, or a consultation's title or question can be just a rare character that draws nothing, such as Braille's blank.
+- Second presses are only tested with a mouse, in Chromium, at the usual size of text. A question that opens under the pointer can still be accepted unread.
+
+**A very large consultation can fail.**
+
+- Staff's screens fetch all of a consultation's points at once, which is 10 MB for 2,000 of the longest in ordinary letters. Staff's list and “What's left” have failed for lack of memory at 15,000 points of 3,000 emoji, though the list loaded at 10,000. No other screen can sort a point, so thirty accounts could stop a report for good. Records, which have no limit on their number, and quotations add to that list too.
+- Staff can set 2,000 points aside at once with a 1,000-character reason, but moving them all again is refused as too large. Moving 1,200 at a time works.
+- The check for pasted words reads every consultation, and other changes wait for it. It has taken 0.22 s with 2,000 of the longest points, and 2.3 s with 20,000. At about 90,000 it would pass a request's 10 s of CPU time, which `cpu` in src/routes.stet's `http.Config` can raise.
 
 ## Reading the code
 
-Start with src/saved_rows.stet, which has the saved rows, then src/rules.stet, and src/access.stet, which says who may see what. share/excerpt.stet makes a quotation, and src/report_claims.stet says what makes a report faithful. Most other files in src/ export what the screens in site/src/ call.
+The server is in src/, the page is in site/, and share/ has what both use. Start with src/saved_rows.stet, which has the data, then src/rules.stet, which every change has to pass, and src/access.stet, which says who may see what. src/report_claims.stet says what makes a report faithful. AGENTS.md says how to make a change.
 
 The page uses Stet's look, data tables, sortable list, prose diff, combobox, dialogs, menus, toasts and icons. It leaves out these parts:
-- Tabs, since each of a consultation's sections has an address, so they're links.
-- Panes, since a theme's two columns have to stack on a phone.
-- Shortcuts, and the combobox for themes, since a consultation has few enough for a menu.
-- Tooltips, since hints are printed under their fields, where they show on a phone too.
-- Uploads, since a quotation can't be matched word for word against a file.
-- `calls.deciding_on`, for approving, publishing and raising a point, since it lets some changes through. site/src/changes.stet stops those too.
 
-Staff's screens fetch all of a consultation's points at once. test/large.py takes 2,000 of the longest points through the server, where that list is 10 MB before compression. At 20,000 of them it can outgrow a request's memory, and the screen then fails. Each quotation is sent with its theme's summary, and 500 of the longest, all waiting to be approved again, make that list 32 MB. Records have no limit on their number. With 2,000 of the longest, that list is 11 MB, and “What's left” is 23 MB while they're all unsorted and unconfirmed.
-
-The check for pasted words reads every consultation, so a save that has ten new words in a row gets slower as the data grows, and other changes wait for it. On the machine where it was measured, it took 0.22 s with 2,000 of the longest points, and 2.3 s with 20,000. Each megabyte of the council's own text added 0.06 s. A request gets 10 s of CPU time, so such saves would fail at about 90,000 of the longest points, or 270 million characters. `cpu` in src/routes.stet's `http.Config` can raise that limit.
+- It has no tabs, since each of a consultation's sections has an address, and no panes, since a theme's two columns have to stack on a phone.
+- It has no shortcuts, and no combobox for themes, since a consultation has few enough for a menu.
+- It has no tooltips, since hints are printed under their fields, where they show on a phone too.
+- It has no uploads, since a quotation can't be matched word for word against a file.
 
 ## Putting it online
-Stet's pages are experimental, and `stet doc KNOWN.pages` lists their known bugs.
 
-For a hosting service, run `stet release --verify --target x86_64-linux-gnu` and then `stet deploy docker`, which adds a Dockerfile and out/backup. Ship everything in out/, and give it these settings. `stet doc DEPLOY BACKUPS` has the rest.
-- HOST=0.0.0.0 serves other machines, and PORT is 8080 by default. HOSTS lists the names that people call it by, separated by commas, such as notes.example.com or a router's nas.lan or nas.fritz.box. The server refuses any other, apart from an address or a local name such as localhost.
+Stet's support for web pages is experimental. For a hosting service, run `stet release --verify --target x86_64-linux-gnu` and then `stet deploy docker`, which adds a Dockerfile and out/backup. Ship everything in out/, and give it these settings:
+
+- HOST=0.0.0.0 serves other machines, and PORT is 8080 by default. HOSTS lists the names that people call it by, separated by commas. The server refuses any other, apart from an address or a local name such as localhost.
 - STET_BEHIND_PROXY=https says that a proxy in front of it handles TLS. With no proxy, as on a local network, set it to `none`. Passwords and cookies then travel unencrypted.
 - DATA is the folder that it saves in, which has to be on a disk that lasts. After the first start, set DATA_THERE=1, so that it won't start empty if that disk is missing. Back it up with `out/backup --from FOLDER --to NEW_FOLDER`, and never with cp.
 - ADMIN_EMAIL and ADMIN_PASSWORD add an admin. Use an address that's yours, since its mail can reset the password. If no admin can sign in, a new address adds another.
