@@ -45,11 +45,11 @@ Press Ctrl-C to stop the server. In real use, the admin invites the other staff 
 A person here means an account. These things are proved of the server, for every input:
 
 - **Publishing.** A report is only published after its consultation has closed, with every quotation approved, and with every point answered, set aside with a reason or withdrawn. Staff can always publish a finished report by sending back its preview's current version. The public can read it exactly when it's published, and nothing that's saved about that consultation changes afterwards.
-- **Points.** No point is lost, and only its author withdraws it. A point that someone raises is saved in their own name and words, before the deadline, and is never reworded. A point or a record is only saved with the current title and question, which then can't change.
+- **Points.** No point is lost, and only its author withdraws it. A point that someone raises is saved in their own name and words, before the deadline, and is never reworded. A point or a record is only saved if it's sent with the current title and question, which then can't change.
 - **Records.** Only staff make or link a record, and its words are saved as they sent them. It's never linked to its recorder, to whoever is linking it or to someone who has disowned it. Only the linked person can confirm, correct, disown or withdraw it, and they can confirm or disown any that's waiting in a draft. New words confirm it and send it back to be sorted. It isn't quoted until it's confirmed.
 - **Quotations.** A quotation is just the chosen words of its point, in order, with one “[…]” for each gap. Only the point's author can approve or decline it, and they can do so exactly when the report is a draft and they send back the saved paragraph and consent. Changing its words, paragraph, heading or summary cancels that consent.
 - **The report.** Its register has one true line for each point. Each point that has a theme is in exactly one section, with that theme's text. The report has the approved quotations, with their chosen names, and no others. A section's counts are true of its points, and no count of contributors below five is published.
-- **A contributor's own points.** Their list for a consultation has all of their points and no others, and tells them what the report says. It gives away nothing of another person's words, quotation or record, or of a theme that has none of their points.
+- **A contributor's own points.** Their list for a consultation has all of their points and no others, and tells them what the report says. It gives away nothing of another person's words or quotation, of who spoke in another's record or where or when, or of a theme that has none of their points.
 - **Staff's work.** Only staff change a consultation or a theme, sort a point or write a quotation. An account is never renamed. The step that cancels someone's approvals cancels all of those in drafts, and no others.
 
 The proofs trust Stet's store, its sign-in and its Unicode tables. They don't cover a call that panics or runs out of memory or time, or a report that an earlier release published.
@@ -66,7 +66,7 @@ Everything else is only tested. That includes:
 
 - Every screen is only tested. So nothing proves that a page draws what it was sent, sends back what it drew, notices a change while it's open, or ignores a second press.
 - The mail, the accounts and the invitations are only tested, and so are New Zealand's days, a record's details and the titles of themes.
-- Tests alone show that a good point, record or correction is accepted, and how a point is split into words.
+- Tests alone show that a good point, record or correction is accepted, that a correction saves what was typed, and that a contributor's list shows each point with its own words. Splitting a point into words is only tested too.
 - Tests alone cover the report's dates, its totals and the order of its sections, and that the preview's version changes whenever the report does.
 - Privacy is only tested for the “My points” screen and all other calls, and for who raised a point or where it went. Those tests compare what outsiders are sent when one secret differs, but not timing or mail.
 

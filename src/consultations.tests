@@ -1,5 +1,5 @@
 import test_tabs { css, open_tab }
-import server/scenarios { TestClient, anonymous }
+import server/scenarios { anonymous }
 import ./clients { joined, signed_in }
 import ./main { play }
 import ./scenes { raising, river_plan, with_points }

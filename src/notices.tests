@@ -1,4 +1,4 @@
-import server/scenarios { Checkpoint, anonymous, checkpoint, kill, start, wait }
+import server/scenarios { anonymous, checkpoint, kill, start, wait }
 import ./approvals
 import ./clients { disable_as, id_of, mail_to, mailed_code, signed_in }
 import ./confirming
